@@ -1,0 +1,42 @@
+// Who is calling, and which rows they may reach. A statement takes each table from one of these
+// functions, and the library adds the owner's condition, so a handler can't forget it.
+
+import keys
+import sql
+import server/auth
+import server/http { Staff }
+import server/row_ids
+import server/tables
+
+// ## Callers
+
+// In order of rank, since the library knows a role by its number.
+pub type Role = district | operator
+
+pub type Operator = Staff<Text>
+
+pub fn sign_in(request: http.SignInRequest, operator_token: keys.Key) -> auth.SignIn<Text> {
+  proof = auth.verify_key("OPERATOR_TOKEN", request.bearer(), operator_token) catch e {
+    return auth.key_unavailable(e)
+  }
+
+  auth.by_proof_lookup(proof, _ => :found("operator", Int(Role.operator)))
+}
+
+// ## Tables
+
+pub type Districts {}
+
+Districts is tables.OfMember {
+  name = "district"
+  member_column = "id"
+}
+
+pub Districts is row_ids.Table {
+  Key = Int
+  fn column() -> row_ids.Column { Districts.whole().ids_in("id") }
+}
+
+pub fn all_districts(operator: Operator) -> sql.Writable<Districts, sql.Everyone> {
+  Districts.whole().for_staff(operator)
+}
