@@ -4,7 +4,7 @@
 import keys
 import sql
 import server/auth
-import server/http { Staff }
+import server/http { MaybeStaff, Staff }
 import server/row_ids
 import server/tables
 
@@ -15,12 +15,25 @@ pub type Role = district | operator
 
 pub type Operator = Staff<Text>
 
+// The operator, who sees every district's rows, or a district, which sees its own.
+pub type Viewer = MaybeStaff<Text>
+
+data TokenOwner is sql.Row { id: Int }
+
+// The operator's token is a setting. A district's is stored, as its hash.
 pub fn sign_in(request: http.SignInRequest, operator_token: keys.Key) -> auth.SignIn<Text> {
   proof = auth.verify_key("OPERATOR_TOKEN", request.bearer(), operator_token) catch e {
     return auth.key_unavailable(e)
   }
 
-  auth.by_proof_lookup(proof, _ => :found("operator", Int(Role.operator)))
+  if proof is not none {
+    return auth.by_proof_lookup(proof, _ => :found("operator", Int(Role.operator)))
+  }
+
+  auth.by_hash(request.bearer(), hash => {
+    owner = Districts.whole().find_by_token<TokenOwner>("token_hash", hash) else return :unknown
+    :found("{owner.id}", Int(Role.district))
+  })
 }
 
 // ## Tables
@@ -39,4 +52,9 @@ pub Districts is row_ids.Table {
 
 pub fn all_districts(operator: Operator) -> sql.Writable<Districts, sql.Everyone> {
   Districts.whole().for_staff(operator)
+}
+
+pub fn visible_districts(viewer: Viewer) -> sql.Rows<Districts> {
+  if viewer.staff is some(operator) { return all_districts(operator).read_only() }
+  Districts.readable(viewer.caller.owner())
 }

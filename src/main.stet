@@ -1,6 +1,5 @@
-// Tracks whose water is in a shared reservoir, and schedules releases to reach the districts'
-// gates. Any number of copies can share the database. NOTES.md lists the rules that must always
-// hold.
+// Tracks whose water is in a shared reservoir, and times releases to reach the districts' gates.
+// Any number of copies can share the database. NOTES.md lists the rules that must always hold.
 
 import cores
 import keys

@@ -35,3 +35,29 @@ test "the operator adds a district, with a name of its own and some space" {
     expect post_district(anonymous(), "South", 400).status() == 401
   })
 }
+
+fn add_district(name: Str, space: Int) -> TestClient {
+  id = post_district(operator(), name, space).int_at("id")
+  with_token(name, operator().post("/districts/{id}/token", "").text_at("token"))
+}
+
+test "only the operator hands out tokens, and a new token ends the last one" {
+  with_server(() => {
+    north = add_district("North", 600)
+    expect north.get("/districts").status() == 200
+    expect north.post("/districts/1/token", "").status() == 403
+    expect operator().post("/districts/1/token", "").status() == 201
+    expect north.get("/districts").status() == 401
+  })
+}
+
+test "a district sees only itself, and only the operator changes its space" {
+  with_server(() => {
+    (north, south) = (add_district("North", 600), add_district("South", 400))
+    expect south.patch("/districts/2", `{"space":900}`).status() == 403
+    expect operator().patch("/districts/2", `{"space":500}`).status() == 200
+    expect operator().get("/districts").int_at("items.size") == 2
+    expect north.get("/districts").json_at("items") == `[{"id":1,"name":"North","space":600}]`
+    expect south.get("/districts").json_at("items") == `[{"id":2,"name":"South","space":500}]`
+  })
+}
