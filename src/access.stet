@@ -7,6 +7,7 @@ import server/auth
 import server/http { MaybeStaff, Staff }
 import server/row_ids
 import server/tables
+import ./curve
 
 // ## Callers
 
@@ -57,4 +58,17 @@ pub fn all_districts(operator: Operator) -> sql.Writable<Districts, sql.Everyone
 pub fn visible_districts(viewer: Viewer) -> sql.Rows<Districts> {
   if viewer.staff is some(operator) { return all_districts(operator).read_only() }
   Districts.readable(viewer.caller.owner())
+}
+
+pub type SurveyPoints {}
+
+SurveyPoints is tables.Unowned {
+  name = "survey_point"
+  Public = curve.Point
+}
+
+pub fn survey_points() -> sql.Rows<curve.Point> { SurveyPoints.readable() }
+
+pub fn all_survey_points(operator: Operator) -> sql.Writable<SurveyPoints, sql.Everyone> {
+  SurveyPoints.whole().for_staff(operator)
 }

@@ -21,5 +21,13 @@ pub Migrations is db.Schema {
           token_hash bytea unique)
         """,
     ),
+    db.step(
+      "create_survey_point",
+      """
+        create table survey_point (
+          level numeric(8, 3) primary key,
+          volume bigint not null check (volume >= 0))
+        """,
+    ),
   ]
 }

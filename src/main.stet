@@ -11,9 +11,11 @@ import server/http
 import ./access { Role }
 import ./database
 import ./districts
+import ./survey
 
 fn add_routes(edit router: http.Router<Text>) {
   districts.add_routes(edit router)
+  survey.add_routes(edit router)
   router.health("/healthz", () => true)
 }
 

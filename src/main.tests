@@ -61,3 +61,21 @@ test "a district sees only itself, and only the operator changes its space" {
     expect south.get("/districts").json_at("items") == `[{"id":2,"name":"South","space":500}]`
   })
 }
+
+// ## The survey
+
+// A level of 100.6 is a volume of 600.
+const survey_body: Str =
+  `{"points":[{"level":100.000,"volume":0},{"level":110.000,"volume":10000}]}`
+
+test "the operator replaces the survey, with one that rises" {
+  with_server(() => {
+    north = add_district("North", 600)
+    first = `{"points":[{"level":-1,"volume":0},{"level":1,"volume":9},{"level":2.5,"volume":50}]}`
+    expect operator().put("/survey", first).status() == 204
+    expect operator().put("/survey", survey_body).status() == 204
+    expect operator().put("/survey", first.replace("50", "8")).status() == 400
+    expect north.put("/survey", first).status() == 403
+    expect north.get("/survey").body == survey_body
+  })
+}
