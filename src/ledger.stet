@@ -1,0 +1,126 @@
+// Divides one day's water among the owners.
+import json { Json }
+import sql { Row }
+import ./portions { has_no_negatives, is_in_proportion, minus, plus, take_from }
+import ./units { PositiveVolume, Volume }
+
+// `share` is what the owner held as the day began, and `scheduled` is what was to be released for
+// its orders, out of that share.
+pub data Owner { space: PositiveVolume, share: Volume, scheduled: Volume } where scheduled <= share
+
+// What was measured. `stored` is the volume at the end of the day.
+pub data Measured { inflow: Volume, outlet: Volume, spillway: Volume, stored: Volume }
+
+// What happened to one owner's share, in the order that it's applied.
+pub data Entry is Json, Row {
+  opening: Int,
+  inflow: Int,
+  released: Int,   // for its own orders
+  unordered: Int,  // its part of what the outlet passed beyond the schedule
+  evaporation: Int,
+  overflow: Int,
+  closing: Int,
+}
+
+// The water that's gone without passing a gate. It's negative if there's more than was seen coming.
+spec fn missing(owners: [Owner], day: Measured) -> Int {
+  owners.sum(owner => owner.share) + day.inflow - day.outlet - day.spillway - day.stored
+}
+
+pub fn settle(owners: [Owner], day: Measured) -> List<Entry> {
+  require not owners.is_empty()
+
+  spec arrived = day.inflow + max(-missing(owners, day), 0)
+  spec evaporated = max(missing(owners, day), 0)
+
+  claim result.size == owners.size
+
+  // The shares add up to the stored volume, and each kind of flow to what was measured.
+  claim result.sum(entry => entry.closing) == day.stored
+  claim result.sum(entry => entry.overflow) == day.spillway
+  claim result.sum(entry => entry.released) + result.sum(entry => entry.unordered) == day.outlet
+  claim result.sum(entry => entry.released) == min(day.outlet, owners.sum(owner => owner.scheduled))
+  claim result.sum(entry => entry.evaporation) == evaporated
+  claim result.sum(entry => entry.inflow) == arrived
+
+  // Each owner's entry explains its share, and charges it for no more than its own orders.
+  claim every i, entry in result {
+    entry.opening == owners[i].share
+      and 0 <= entry.released <= owners[i].scheduled
+      and entry.inflow >= 0
+      and entry.unordered >= 0
+      and entry.evaporation >= 0
+      and entry.overflow >= 0
+      and entry.closing >= 0
+      and entry.closing
+        == entry.opening
+          + entry.inflow
+          - entry.released
+          - entry.unordered
+          - entry.evaporation
+          - entry.overflow
+  }
+
+  // Inflow goes by space, and evaporation by the water that's held once the outlet has been paid.
+  claim every i, entry in result {
+    is_in_proportion(entry.inflow, arrived, owners[i].space, owners.sum(owner => owner.space))
+  }
+
+  claim every entry in result {
+    is_in_proportion(
+      entry.evaporation,
+      evaporated,
+      entry.opening + entry.inflow - entry.released - entry.unordered,
+      day.stored + day.spillway + evaporated,
+    )
+  }
+
+  // Nobody loses water that fit in their space, while someone else keeps water that doesn't.
+  claim every i, loser in result {
+    if loser.overflow > 0 and loser.closing < owners[i].space {
+      every j, other in result { other.closing <= owners[j].space }
+    }
+  }
+
+  opening: List<Int> = owners.map(owner => owner.share)
+  spaces: List<Int> = owners.map(owner => owner.space)
+  scheduled: List<Int> = owners.map(owner => owner.scheduled)
+  unexplained = opening.sum() + day.inflow - day.outlet - day.spillway - day.stored
+  prove unexplained == missing(owners, day)
+
+  inflow = portions.divide(day.inflow + max(-unexplained, 0), spaces)
+  released = take_from(scheduled, day.outlet)
+  after_orders = minus(plus(opening, inflow), released)
+  unordered = take_from(after_orders, day.outlet - released.sum())
+  after_outlet = minus(after_orders, unordered)
+  evaporation = take_from(after_outlet, max(unexplained, 0))
+  after_evaporation = minus(after_outlet, evaporation)
+  overflow = spill(after_evaporation, spaces, day.spillway)
+  closing = minus(after_evaporation, overflow)
+
+  List.filled_by(owners.size, i => Entry {
+    opening: opening[i],
+    inflow: inflow[i],
+    released: released[i],
+    unordered: unordered[i],
+    evaporation: evaporation[i],
+    overflow: overflow[i],
+    closing: closing[i],
+  })
+}
+
+// Takes overflow from the water that owners hold above their space, in proportion to it. Only when
+// that's all gone does it take from the water that's left.
+fn spill(held: [Int], spaces: [Int], amount: Int) -> List<Int> {
+  require held.size == spaces.size
+  proved require has_no_negatives(held) and has_no_negatives(spaces) and 0 <= amount <= held.sum()
+
+  claim result.size == held.size and result.sum() == amount
+  claim every i in 0..held.size { 0 <= result[i] <= held[i] }
+  claim (every i in 0..held.size { result[i] <= max(held[i] - spaces[i], 0) })
+    or (every i in 0..held.size { result[i] >= held[i] - spaces[i] })
+
+  excess = List.filled_by(held.size, i => max(held[i] - spaces[i], 0))
+  first = take_from(excess, amount)
+  plus(first, take_from(minus(held, first), amount - first.sum()))
+}

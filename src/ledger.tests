@@ -1,0 +1,53 @@
+fn owner(space: PositiveVolume, share: Volume, scheduled: Volume = 0) -> Owner {
+  Owner { space, share, scheduled }
+}
+
+fn measured(
+  stored: Volume,
+  inflow: Volume = 0,
+  outlet: Volume = 0,
+  spillway: Volume = 0,
+) -> Measured {
+  Measured { inflow, outlet, spillway, stored }
+}
+
+fn closings(entries: [Entry]) -> List<Int> { entries.map(entry => entry.closing) }
+
+test "inflow goes by space, and so does water that the gauges missed" {
+  owners = [owner(600, 100), owner(400, 300)]
+  expect closings(settle(owners, measured(500, inflow: 100))) == [160, 340]
+  expect closings(settle(owners, measured(500, inflow: 50))) == [160, 340]
+}
+
+test "evaporation goes by what each owner holds" {
+  entries = settle([owner(600, 100), owner(400, 300), owner(50, 0)], measured(360))
+  expect entries.map(entry => entry.evaporation) == [10, 30, 0]
+}
+
+test "overflow comes from water above its owner's space, and then from everyone's" {
+  owners = [owner(100, 160), owner(100, 120), owner(100, 50)]
+  expect closings(settle(owners, measured(290, spillway: 40))) == [130, 110, 50]
+  expect closings(settle(owners, measured(250, spillway: 80))) == [100, 100, 50]
+  expect closings(settle(owners, measured(225, spillway: 105))) == [90, 90, 45]
+}
+
+test "an owner's release makes room for its water before anything spills" {
+  owners = [owner(100, 150, scheduled: 50), owner(100, 120)]
+  expect closings(settle(owners, measured(200, outlet: 50, spillway: 20))) == [100, 100]
+}
+
+test "a short release is shared by those who ordered, and a surplus by everyone" {
+  owners = [owner(900, 400, scheduled: 300), owner(900, 200, scheduled: 100), owner(900, 200)]
+  expect closings(settle(owners, measured(600, outlet: 200))) == [250, 150, 200]
+  expect closings(settle(owners, measured(360, outlet: 440))) == [90, 90, 180]
+}
+
+test "an empty reservoir can pass a flood and end up empty" {
+  flood = units.max_volume
+  entries = settle([owner(1, 0), owner(flood, 0)], measured(0, outlet: flood, spillway: flood))
+  expect closings(entries) == [0, 0]
+}
+
+test "any day's readings can be settled" (first: Owner, others: List<Owner>, day: Measured) {
+  expect closings(settle([first] + others, day)).sum() == day.stored
+}
