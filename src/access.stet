@@ -1,13 +1,16 @@
 // Who is calling, and which rows they may reach. A statement takes each table from one of these
 // functions, and the library adds the owner's condition, so a handler can't forget it.
 
+import json
 import keys
 import sql
+import time { Date }
 import server/auth
 import server/http { MaybeStaff, Staff }
 import server/row_ids
 import server/tables
 import ./curve
+import ./units { Volume }
 
 // ## Callers
 
@@ -71,4 +74,47 @@ pub fn survey_points() -> sql.Rows<curve.Point> { SurveyPoints.readable() }
 
 pub fn all_survey_points(operator: Operator) -> sql.Writable<SurveyPoints, sql.Everyone> {
   SurveyPoints.whole().for_staff(operator)
+}
+
+// The whole reservoir's water on one day, which every district may see. `gain` is what the level
+// shows to have come in beyond the measured inflow.
+pub data Day is json.Json, sql.Row {
+  day: Date,
+  level: curve.Level,
+  opening: Volume,
+  inflow: Volume = 0,
+  gain: Int = 0,
+  outlet: Volume = 0,
+  evaporation: Int = 0,
+  spillway: Volume = 0,
+  stored: Volume,
+}
+
+pub type Days {}
+
+Days is tables.Unowned {
+  name = "day"
+  Public = Day
+}
+
+pub fn days() -> sql.Rows<Day> { Days.readable() }
+
+pub fn all_days(operator: Operator) -> sql.Writable<Days, sql.Everyone> {
+  Days.whole().for_staff(operator)
+}
+
+pub type Entries {}
+
+Entries is tables.OfMember {
+  name = "entry"
+  member_column = "district_id"
+}
+
+pub fn all_entries(operator: Operator) -> sql.Writable<Entries, sql.Everyone> {
+  Entries.whole().for_staff(operator)
+}
+
+pub fn visible_entries(viewer: Viewer) -> sql.Rows<Entries> {
+  if viewer.staff is some(operator) { return all_entries(operator).read_only() }
+  Entries.readable(viewer.caller.owner())
 }

@@ -1,5 +1,6 @@
 // The tables, and the rules that the database keeps whichever route writes to them.
 import server/db
+import server/db_rules
 import server/idempotency_sql
 
 pub type Migrations {}
@@ -28,6 +29,42 @@ pub Migrations is db.Schema {
           level numeric(8, 3) primary key,
           volume bigint not null check (volume >= 0))
         """,
+    ),
+    db.step(
+      "create_day",
+      """
+        create table day (
+          day date primary key,
+          level numeric(8, 3) not null,
+          opening bigint not null,
+          inflow bigint not null,
+          gain bigint not null,
+          outlet bigint not null,
+          evaporation bigint not null,
+          spillway bigint not null,
+          stored bigint not null,
+          constraint day_balances
+            check (stored = opening + inflow + gain - outlet - evaporation - spillway));
+        create table entry (
+          district_id bigint not null references district,
+          day date not null references day on delete cascade,
+          opening bigint not null,
+          inflow bigint not null,
+          released bigint not null,
+          unordered bigint not null,
+          evaporation bigint not null,
+          overflow bigint not null,
+          closing bigint not null check (closing >= 0),
+          primary key (district_id, day),
+          constraint entry_balances
+            check (closing = opening + inflow - released - unordered - evaporation - overflow));
+        create index entry_by_day on entry (day)
+        """,
+    ),
+    db_rules.always(
+      "shares_add_up",
+      "day",
+      "stored = (select sum(closing) from entry where entry.day = day.day)",
     ),
   ]
 }

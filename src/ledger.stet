@@ -14,11 +14,11 @@ pub data Measured { inflow: Volume, outlet: Volume, spillway: Volume, stored: Vo
 // What happened to one owner's share, in the order that it's applied.
 pub data Entry is Json, Row {
   opening: Int,
-  inflow: Int,
-  released: Int,   // for its own orders
-  unordered: Int,  // its part of what the outlet passed beyond the schedule
-  evaporation: Int,
-  overflow: Int,
+  inflow: Int = 0,
+  released: Int = 0,   // for its own orders
+  unordered: Int = 0,  // its part of what the outlet passed beyond the schedule
+  evaporation: Int = 0,
+  overflow: Int = 0,
   closing: Int,
 }
 

@@ -9,13 +9,16 @@ import server/config
 import server/db { Db, Tx }
 import server/http
 import ./access { Role }
+import ./calendar
 import ./database
+import ./days
 import ./districts
 import ./survey
 
 fn add_routes(edit router: http.Router<Text>) {
   districts.add_routes(edit router)
   survey.add_routes(edit router)
+  days.add_routes(edit router)
   router.health("/healthz", () => true)
 }
 
@@ -30,6 +33,9 @@ fn main() {
     fail config.invalid("OPERATOR_TOKEN", "it's under 16 bytes, so it could be guessed")
   }
 
+  utc_offset = settings.parsed("UTC_OFFSET", calendar.parse_offset, "an offset such as -07:00")
+    else calendar.UtcOffset { ahead: 0s }
+
   http_config = http.Config { max_body: 65_536, staff_role: Int(Role.operator) }
 
   // Check the settings first, since a migration can't be undone.
@@ -43,7 +49,7 @@ fn main() {
   // Up to four cores serve requests. They share what's created above, and the database's
   // connections. Each has its own copy of anything that's created inside this call.
   cores.each(config.core_count(port), _ => {
-    with Db = opened {
+    with Db = opened, settings.Given = settings.give(utc_offset) {
       http.serve(
         host,
         port,

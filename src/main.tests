@@ -2,7 +2,7 @@
 import json
 import keys { FakeKeys }
 import server/db { Schema }
-import server/scenarios { Reply, TestClient, anonymous, as_user }
+import server/scenarios { Reply, TestClient, anonymous, as_user, kill, start }
 import server/test_db
 
 with scenarios
@@ -77,5 +77,68 @@ test "the operator replaces the survey, with one that rises" {
     expect operator().put("/survey", first.replace("50", "8")).status() == 400
     expect north.put("/survey", first).status() == 403
     expect north.get("/survey").body == survey_body
+  })
+}
+
+// ## The books
+// The clock starts on 2027-03-01, just after 09:00 UTC.
+
+fn expect_refusal(reply: Reply, code: Str, status: Int = 409) {
+  expect reply.status() == status and reply.text_at("code") == code
+}
+
+// Returns one field of each district's entry in a day's report.
+fn column(report: Reply, field: Str) -> List<Int> {
+  List.filled_by(report.int_at("districts.size"), i => report.int_at("districts.{i}.{field}"))
+}
+
+// North has 6,000 of space and South 4,000. The books aren't open yet.
+fn add_reservoir() -> (TestClient, TestClient) {
+  expect operator().put("/survey", survey_body).status() == 204
+  (add_district("North", 6_000), add_district("South", 4_000))
+}
+
+fn open_books(on_day: Str = "2027-02-28", level: Str = "105") -> Reply {
+  operator().post("/opening", "\{\"day\":\"{on_day}\",\"level\":{level}\}")
+}
+
+test "the books open once, with the water divided by space" {
+  with_server(() => {
+    expect_refusal(open_books(), "no_survey")
+    _ = operator().put("/survey", survey_body)
+    expect_refusal(open_books(), "no_districts")
+    (_, south) = add_reservoir()
+    expect_refusal(open_books(level: "110.001"), "outside_survey", 400)
+    expect column(open_books(level: "105.001"), "closing") == [3_001, 2_000]
+    expect_refusal(open_books(), "already_open")
+
+    seen = south.get("/days/2027-02-28")
+    expect seen.int_at("stored") == 5_001 and column(seen, "closing") == [2_000]
+    expect south.get("/days/2027-02-27").status() == 404
+  })
+}
+
+test "the books can open with given shares, if they add up" {
+  with_server(() => {
+    _ = add_reservoir()
+    _ = add_district("West", 100)
+    body = `{"day":"2027-02-28","level":105,"shares":[`
+      + `{"district_id":3,"volume":4000},{"district_id":1,"volume":1000}]}`
+    for (right, wrong) in [("4000", "4001"), (`id":3`, `id":1`), (`id":3`, `id":4`)] {
+      expect operator().post("/opening", body.replace(right, wrong)).status() == 400
+    }
+
+    expect column(operator().post("/opening", body), "closing") == [1_000, 0, 4_000]
+  })
+}
+
+test "a day ends by the dam's clock" {
+  with_server(() => {
+    _ = add_reservoir()
+    expect_refusal(open_books("2027-03-01"), "too_early")
+    kill()
+    start(["UTC_OFFSET=-10:00"])
+    expect_refusal(open_books("2027-02-28"), "too_early")
+    expect open_books("2027-02-27").status() == 201
   })
 }

@@ -5,7 +5,8 @@ import server/db { Tx }
 import server/http { SignedIn }
 import server/verbs { Verbs }
 import ./access { Operator }
-import ./curve { Point }
+import ./curve { Level, Point }
+import ./units { Volume }
 
 pub fn add_routes(edit router: http.Router<Text>) {
   router.query("GET /survey", show_survey)
@@ -18,6 +19,16 @@ data Survey is Json { points: List<Point> }
 
 fn load_points(edit tx: Tx) -> List<Point> {
   tx.all<Point>("select * from {access.survey_points()} order by level")
+}
+
+pub fn volume_at(edit tx: Tx, level: Level) -> Volume {
+  points = load_points(edit tx)
+  if points.is_empty() {
+    fail error.conflict("enter the survey first", code: "no_survey")
+  }
+
+  curve.volume_at(points, level)
+    else fail error.bad_request("that level is outside the survey", code: "outside_survey")
 }
 
 fn show_survey(_: SignedIn<Text>, edit tx: Tx) -> Survey { Survey { points: load_points(edit tx) } }

@@ -1,0 +1,19 @@
+// Days and hours at the dam. Its clock is a fixed offset from UTC, so every day has 24 hours.
+import settings
+import time { Date }
+
+pub data UtcOffset { ahead: Duration }
+
+// Reads an offset such as -07:00.
+pub fn parse_offset(text: Str) -> UtcOffset? {
+  if not (text.starts_with("+") or text.starts_with("-")) { return none }
+  UtcOffset { ahead: Moment.epoch() - try time.parse("1970-01-01T00:00:00{text}") }
+}
+
+fn wall_clock() -> Moment { Clock.now() + settings.Given<UtcOffset>.get().ahead }
+
+pub fn today() -> Date { time.date(wall_clock()) }
+
+expect parse_offset("-07:00")?.ahead == -7h
+expect parse_offset("+05:30")?.ahead == 330m
+expect parse_offset("7") is none and parse_offset("") is none and parse_offset(".5Z") is none
