@@ -66,5 +66,14 @@ pub Migrations is db.Schema {
       "day",
       "stored = (select sum(closing) from entry where entry.day = day.day)",
     ),
+    db_rules.on_insert(
+      "share_carries_over",
+      "entry",
+      """
+        not exists (select 1 from day where day.day < new.day)
+        or new.opening = coalesce(
+          (select closing from entry where district_id = new.district_id and day = new.day - 1), 0)
+        """,
+    ),
   ]
 }

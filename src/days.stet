@@ -5,8 +5,9 @@ import format
 import json { Json }
 import sql { Row }
 import time { Date }
-import server/db { Tx }
-import server/http { Created }
+import server/db { Page, Tx }
+import server/http { Created, SignedIn }
+import server/owned
 import server/verbs { Verbs }
 import ./access { Day, Operator, Viewer }
 import ./calendar
@@ -18,7 +19,10 @@ import ./units { PositiveVolume, Volume }
 
 pub fn add_routes(edit router: http.Router<Text>) {
   router.change("POST /opening", open_books)
+  router.change("POST /days", enter_day)
+  router.read("GET /days", list_days)
   router.query("GET /days/:day", show_day)
+  router.change("DELETE /days/:day", take_back_day)
 }
 
 data Posting is Row { day: Date, district_id: Int, entry: Entry }
@@ -32,6 +36,10 @@ fn report(totals: Day, postings: [Posting]) -> DayReport {
   })
 
   DayReport { totals: format.Flat(totals), districts }
+}
+
+fn list_days(_: SignedIn<Text>, paging: owned.Wanted<400>) -> Page<Day> {
+  db.page<Day>(access.days(), "day desc", paging.page())
 }
 
 fn show_day(viewer: Viewer, edit tx: Tx, day: Date) -> DayReport {
@@ -112,4 +120,69 @@ fn shares_as_given(given: [OpeningShare], districts: [Allotment], stored: Volume
   }
 
   districts.map(district => by_id.get(district.id) else 0)
+}
+
+// ## Entering a day
+
+// `level` is read at the end of the day, and the rest are the day's volumes. None has a default,
+// since a forgotten gate would be booked as evaporation.
+data Readings is Json { day: Date, level: Level, inflow: Volume, outlet: Volume, spillway: Volume }
+
+fn enter_day(operator: Operator, edit tx: Tx, readings: Readings) -> Created<DayReport> {
+  Readings { day, level, inflow, outlet, spillway } = readings
+  last = last_entered(edit tx) else fail error.conflict("open the books first", code: "not_open")
+  if time.days_between(last.day, day) != 1 {
+    fail error.conflict("only the day after the last one can be entered", code: "out_of_order")
+  }
+
+  check_has_ended(day)
+  stored = survey.volume_at(edit tx, level)
+  districts = load_allotments(operator, edit tx)
+  shares = shares_after(access.all_entries(operator).read_only(), edit tx, last.day)
+  owners = districts.map(district => ledger.Owner {
+    space: district.space,
+    share: shares.get(district.id) else 0,
+    scheduled: 0,
+  })
+
+  entries = ledger.settle(owners, ledger.Measured { inflow, outlet, spillway, stored })
+  postings = List.filled_by(districts.size, i => Posting {
+    day,
+    district_id: districts[i].id,
+    entry: entries[i],
+  })
+
+  totals = Day {
+    day,
+    level,
+    opening: last.stored,
+    inflow,
+    gain: entries.sum(entry => entry.inflow) - inflow,
+    outlet,
+    evaporation: entries.sum(entry => entry.evaporation),
+    spillway,
+    stored,
+  }
+
+  save(operator, edit tx, totals, postings)
+}
+
+data Share is Row { district_id: Int, closing: Volume }
+
+// Returns the shares at the end of `day`, by district. One that was added since then has none.
+fn shares_after(entries: sql.Rows<access.Entries>, edit tx: Tx, day: Date) -> Map<Int, Volume> {
+  shares = tx.all<Share>("select district_id, closing from {entries} where day = {day}")
+  Map.of(shares, share => (share.district_id, share.closing))
+}
+
+// This is how a wrong reading is corrected. Each day starts from the one before, so only the last
+// can be taken back.
+fn take_back_day(operator: Operator, edit tx: Tx, day: Date) {
+  last = error.found(last_entered(edit tx))
+  if day > last.day { fail error.not_found() }
+  if day < last.day {
+    fail error.conflict("take back the later days first", code: "not_last")
+  }
+
+  tx.must_change("delete from {access.all_days(operator)} where day = {day}")
 }

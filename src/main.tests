@@ -1,6 +1,8 @@
 // These tests run the real server beside an empty database, on a simulated network and clock.
 import json
 import keys { FakeKeys }
+import sql
+import tasks
 import server/db { Schema }
 import server/scenarios { Reply, TestClient, anonymous, as_user, kill, start }
 import server/test_db
@@ -140,5 +142,93 @@ test "a day ends by the dam's clock" {
     start(["UTC_OFFSET=-10:00"])
     expect_refusal(open_books("2027-02-28"), "too_early")
     expect open_books("2027-02-27").status() == 201
+  })
+}
+
+fn enter_day(
+  on_day: Str,
+  level: Str,
+  inflow: Int = 0,
+  outlet: Int = 0,
+  spillway: Int = 0,
+) -> Reply {
+  flows = "\"inflow\":{inflow},\"outlet\":{outlet},\"spillway\":{spillway}"
+  operator().post("/days", "\{\"day\":\"{on_day}\",\"level\":{level},{flows}\}")
+}
+
+test "a day's inflow, evaporation and overflow are divided among the owners" {
+  with_server(() => {
+    _ = add_reservoir()
+    _ = operator().post(
+      "/opening",
+      `{"day":"2027-02-25","level":109,"shares":[`
+        + `{"district_id":1,"volume":4000},{"district_id":2,"volume":5000}]}`,
+    )
+
+    wet = enter_day("2027-02-26", "109.4", inflow: 1_000, spillway: 500)
+    expect wet.int_at("stored") == 9_400 and wet.int_at("evaporation") == 100
+    expect column(wet, "inflow") == [600, 400] and column(wet, "evaporation") == [46, 54]
+    expect column(wet, "overflow") == [0, 500] and column(wet, "closing") == [4_554, 4_846]
+    expect operator().get("/days/2027-02-26").body == wet.body
+
+    // A new district starts with nothing, and gets its part of the rain.
+    _ = add_district("West", 10_000)
+    rainy = enter_day("2027-02-27", "109.5")
+    expect rainy.int_at("gain") == 100 and column(rainy, "closing") == [4_584, 4_866, 50]
+  })
+}
+
+test "days are entered in order, and taken back in reverse" {
+  with_server(() => {
+    (north, _) = add_reservoir()
+    expect_refusal(enter_day("2027-02-27", "104"), "not_open")
+    _ = open_books("2027-02-26")
+    expect_refusal(enter_day(each("2027-02-26", "2027-02-28"), "104"), "out_of_order")
+    expect enter_day("2027-02-27", "104").status() == 201
+    expect enter_day("2027-02-28", "101").status() == 201
+    expect_refusal(enter_day("2027-03-01", "101"), "too_early")
+
+    expect_refusal(operator().delete("/days/2027-02-27"), "not_last")
+    expect north.delete("/days/2027-02-28").status() == 403
+    expect operator().delete("/days/2027-02-28").status() == 204
+    expect operator().delete("/days/2027-02-28").status() == 404
+    expect column(enter_day("2027-02-28", "103"), "closing") == [1_800, 1_200]
+    expect north.get("/days").int_at("items.size") == 3
+    expect north.get("/days?limit=1").int_at("items.0.stored") == 3_000
+  })
+}
+
+test "a day that's entered twice at once is only booked once" {
+  with_server(() => {
+    _ = add_reservoir()
+    _ = open_books("2027-02-27")
+    statuses = tasks.map_index(2, _ => enter_day("2027-02-28", "106", inflow: 1_000).status())
+    expect statuses.sorted() == [201, 409]
+    expect column(operator().get("/days/2027-02-28"), "closing") == [3_600, 2_400]
+  })
+}
+
+// Sends a statement straight to the database, and returns why it was refused.
+fn refusal_of(statement: sql.Statement) -> Text {
+  with db.Pool = db.new_pool(), db.Db = test_db.of_scene() {
+    db.transaction(tx => tx.execute(statement)) catch e {
+      return if e.cause is :constraint(name) { name } else { "{e}" }
+    }
+  }
+
+  ""
+}
+
+test "the database refuses shares that don't add up, or don't follow from the day before" {
+  with_server(() => {
+    _ = add_reservoir()
+    _ = open_books()
+    expect refusal_of("delete from entry where district_id = 1").contains("shares_add_up")
+    expect refusal_of("update entry set closing = closing + 1").contains("entry_balances")
+    expect refusal_of("""
+      with added as (insert into day values ('2027-03-01', 105, 5000, 0, 0, 0, 0, 0, 5000))
+      insert into entry values (1, '2027-03-01', 5000, 0, 0, 0, 0, 0, 5000)
+      """)
+      .contains("share_carries_over")
   })
 }
