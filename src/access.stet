@@ -10,7 +10,8 @@ import server/http { MaybeStaff, Staff }
 import server/row_ids
 import server/tables
 import ./curve
-import ./units { Volume }
+import ./routing
+import ./units { Name, Volume }
 
 // ## Callers
 
@@ -117,4 +118,52 @@ pub fn all_entries(operator: Operator) -> sql.Writable<Entries, sql.Everyone> {
 pub fn visible_entries(viewer: Viewer) -> sql.Rows<Entries> {
   if viewer.staff is some(operator) { return all_entries(operator).read_only() }
   Entries.readable(viewer.caller.owner())
+}
+
+pub data Stretch is json.Json, sql.Row {
+  id: row_ids.Id<Stretches>,
+  name: Name,
+  upstream_id: Int?,
+  travel_hours: routing.TravelHours,
+  seepage_percent: routing.Seepage,
+}
+
+pub type Stretches {}
+
+Stretches is tables.Unowned {
+  name = "stretch"
+  Public = Stretch
+  fixed = ["upstream_id"]
+}
+
+pub Stretches is row_ids.Table {
+  Key = Int
+  fn column() -> row_ids.Column { Stretches.whole().ids_in("id") }
+}
+
+pub fn stretches() -> sql.Rows<Stretch> { Stretches.readable() }
+
+pub fn all_stretches(operator: Operator) -> sql.Writable<Stretches, sql.Everyone> {
+  Stretches.whole().for_staff(operator)
+}
+
+pub type Gates {}
+
+Gates is tables.OfMember {
+  name = "gate"
+  member_column = "district_id"
+}
+
+pub Gates is row_ids.Table {
+  Key = Int
+  fn column() -> row_ids.Column { Gates.whole().ids_in("id") }
+}
+
+pub fn all_gates(operator: Operator) -> sql.Writable<Gates, sql.Everyone> {
+  Gates.whole().for_staff(operator)
+}
+
+pub fn visible_gates(viewer: Viewer) -> sql.Rows<Gates> {
+  if viewer.staff is some(operator) { return all_gates(operator).read_only() }
+  Gates.readable(viewer.caller.owner())
 }

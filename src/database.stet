@@ -75,5 +75,24 @@ pub Migrations is db.Schema {
           (select closing from entry where district_id = new.district_id and day = new.day - 1), 0)
         """,
     ),
+    db.step(
+      "create_canals",
+      """
+        create table stretch (
+          id bigserial primary key,
+          name text not null unique,
+          upstream_id bigint references stretch,
+          travel_hours bigint not null check (travel_hours >= 0),
+          seepage_percent numeric(4, 2) not null check (seepage_percent >= 0),
+          constraint canals_have_no_loops check (upstream_id < id));
+        create table gate (
+          id bigserial primary key,
+          name text not null,
+          district_id bigint not null references district,
+          stretch_id bigint not null references stretch,
+          unique (district_id, id),
+          unique (district_id, name))
+        """,
+    ),
   ]
 }

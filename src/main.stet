@@ -10,6 +10,7 @@ import server/db { Db, Tx }
 import server/http
 import ./access { Role }
 import ./calendar
+import ./canals
 import ./database
 import ./days
 import ./districts
@@ -19,6 +20,7 @@ fn add_routes(edit router: http.Router<Text>) {
   districts.add_routes(edit router)
   survey.add_routes(edit router)
   days.add_routes(edit router)
+  canals.add_routes(edit router)
   router.health("/healthz", () => true)
 }
 

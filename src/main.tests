@@ -232,3 +232,46 @@ test "the database refuses shares that don't add up, or don't follow from the da
       .contains("share_carries_over")
   })
 }
+
+// ## Canals
+
+fn post_gate(name: Str, district_id: Int, stretch_id: Int) -> Reply {
+  gate =
+    json.object().put("name", name).put("district_id", district_id).put("stretch_id", stretch_id)
+  operator().post("/gates", gate.finish())
+}
+
+// North's gate, number 1, is 30 hours from the dam and gets 72% of a release. South's, number 2, is
+// 24 hours away and gets 90%.
+fn add_canals() {
+  for body in [
+    `{"name":"Main","travel_hours":20,"seepage_percent":10}`,
+    `{"name":"South branch","upstream_id":1,"travel_hours":4,"seepage_percent":0}`,
+    `{"name":"North branch","upstream_id":1,"travel_hours":10,"seepage_percent":20}`,
+  ] {
+    expect operator().post("/stretches", body).status() == 201
+  }
+
+  expect post_gate("Orchard", 1, 3).status() == 201 and post_gate("Meadow", 2, 2).status() == 201
+}
+
+test "the operator lays out the canals, and a district sees only its own gates" {
+  with_server(() => {
+    (north, _) = add_reservoir()
+    add_canals()
+    expect north.get("/stretches").int_at("items.size") == 3
+    expect north.get("/gates").json_at("items")
+      == `[{"id":1,"name":"Orchard","district_id":1,"stretch_id":3}]`
+
+    expect post_gate("Lost", 3, 1).text_at("field") == "district_id"
+    expect post_gate("Lost", 1, 4).text_at("field") == "stretch_id"
+    feeds_itself = `{"name":"Loop","upstream_id":4,"travel_hours":1,"seepage_percent":1}`
+    expect operator().post("/stretches", feeds_itself).text_at("field") == "upstream_id"
+
+    expect operator().patch("/stretches/1", `{"seepage_percent":100}`).status() == 400
+    expect operator().patch("/stretches/1", `{"upstream_id":3}`).status() == 400
+    expect operator().patch("/stretches/1", `{"seepage_percent":12.5}`).status() == 200
+    expect north.get("/stretches").json_at("items.0")
+      == `{"id":1,"name":"Main","travel_hours":20,"seepage_percent":12.50}`
+  })
+}
