@@ -18,12 +18,12 @@ pub data Stretch { travel_hours: TravelHours, seepage: Seepage }
 pub data Flow { hour: Int, volume: PositiveVolume }
 
 // What comes out of `route` when `volume` goes in. Parts of a cubic meter count as lost.
-spec fn arriving(route: [Stretch], volume: Int) -> Int {
+pub spec fn arriving(route: [Stretch], volume: Int) -> Int {
   first = route.first() else return volume
   arriving(route[1..], passing(first, volume))
 }
 
-spec fn passing(stretch: Stretch, volume: Int) -> Int {
+pub spec fn passing(stretch: Stretch, volume: Int) -> Int {
   claim if volume >= 0 { 0 <= result <= volume }
 
   (volume * (10_000 - stretch.seepage.units)).floor_div(10_000)
