@@ -1,6 +1,7 @@
 // Who is calling, and which rows they may reach. A statement takes each table from one of these
 // functions, and the library adds the owner's condition, so a handler can't forget it.
 
+import error
 import json
 import keys
 import sql
@@ -9,6 +10,7 @@ import server/auth
 import server/http { MaybeStaff, Staff }
 import server/row_ids
 import server/tables
+import server/verbs
 import ./curve
 import ./routing
 import ./units { Name, Volume }
@@ -22,6 +24,17 @@ pub type Operator = Staff<Text>
 
 // The operator, who sees every district's rows, or a district, which sees its own.
 pub type Viewer = MaybeStaff<Text>
+
+// A district, acting for itself. The operator can't order in its name.
+pub check District { owner: auth.Owner }
+
+pub District is verbs.Caller<Text> {
+  checks = ["district"]
+  fn admit(take by: http.SignedIn<Text>, _: (), edit _tx: verbs.NoDatabase) -> District {
+    if by.role != Int(Role.district) { fail error.forbidden("only a district can do that") }
+    District { owner: by.owner() }
+  }
+}
 
 data TokenOwner is sql.Row { id: Int }
 
@@ -115,6 +128,8 @@ pub fn all_entries(operator: Operator) -> sql.Writable<Entries, sql.Everyone> {
   Entries.whole().for_staff(operator)
 }
 
+pub fn own_entries(district: District) -> sql.Rows<Entries> { Entries.readable(district.owner) }
+
 pub fn visible_entries(viewer: Viewer) -> sql.Rows<Entries> {
   if viewer.staff is some(operator) { return all_entries(operator).read_only() }
   Entries.readable(viewer.caller.owner())
@@ -163,7 +178,42 @@ pub fn all_gates(operator: Operator) -> sql.Writable<Gates, sql.Everyone> {
   Gates.whole().for_staff(operator)
 }
 
+pub fn own_gates(district: District) -> sql.Rows<Gates> { Gates.readable(district.owner) }
+
 pub fn visible_gates(viewer: Viewer) -> sql.Rows<Gates> {
   if viewer.staff is some(operator) { return all_gates(operator).read_only() }
   Gates.readable(viewer.caller.owner())
+}
+
+pub type Orders {}
+
+Orders is tables.OfMember {
+  name = "water_order"
+  member_column = "district_id"
+}
+
+pub Orders is row_ids.Table {
+  Key = Int
+  fn column() -> row_ids.Column { Orders.whole().ids_in("id") }
+}
+
+pub fn own_orders(district: District) -> sql.Writable<Orders> { Orders.writable(district.owner) }
+
+pub fn visible_orders(viewer: Viewer) -> sql.Rows<Orders> {
+  if viewer.staff is some(operator) { return Orders.whole().for_staff(operator).read_only() }
+  Orders.readable(viewer.caller.owner())
+}
+
+// The part of an order's release that leaves the dam on each day.
+pub type Draws {}
+
+Draws is tables.OfMember {
+  name = "draw"
+  member_column = "district_id"
+}
+
+pub fn own_draws(district: District) -> sql.Writable<Draws> { Draws.writable(district.owner) }
+
+pub fn all_draws(operator: Operator) -> sql.Rows<Draws> {
+  Draws.whole().for_staff(operator).read_only()
 }

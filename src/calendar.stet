@@ -14,6 +14,15 @@ fn wall_clock() -> Moment { Clock.now() + settings.Given<UtcOffset>.get().ahead 
 
 pub fn today() -> Date { time.date(wall_clock()) }
 
+// Hours are numbered from midnight on 1970-01-01, so that travel times can be subtracted from them.
+pub fn hour_number(day: Date, hour: Int) -> Int { day.day_number() * 24 + hour }
+
+pub fn day_and_hour(number: Int) -> (Date, Int) {
+  (Date.from_day_number(number.floor_div(24)), number.floor_mod(24))
+}
+
+pub fn current_hour() -> Int { wall_clock().seconds().floor_div(3_600) }
+
 expect parse_offset("-07:00")?.ahead == -7h
 expect parse_offset("+05:30")?.ahead == 330m
 expect parse_offset("7") is none and parse_offset("") is none and parse_offset(".5Z") is none

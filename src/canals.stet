@@ -94,6 +94,21 @@ fn add_gate(operator: Operator, edit tx: Tx, new: NewGate) -> Created<Gate> {
     """)))
 }
 
+data Leg is Row { travel_hours: TravelHours, seepage_percent: Seepage }
+
+// Returns the stretches from the dam to `gate`. Ids rise downstream, by a check in the table.
+pub fn route_to(edit tx: Tx, gate: Gate) -> List<routing.Stretch> {
+  legs = tx.all<Leg>("""
+    with recursive route as (
+      select * from {access.stretches()} where id = {gate.stretch_id}
+      union all
+      select stretch.* from route join {access.stretches()} on stretch.id = route.upstream_id)
+    select travel_hours, seepage_percent from route order by id
+    """)
+
+  legs.map(leg => routing.Stretch { travel_hours: leg.travel_hours, seepage: leg.seepage_percent })
+}
+
 fn list_gates(viewer: Viewer, paging: owned.Wanted<500>) -> Page<Gate> {
   db.page<Gate>(access.visible_gates(viewer), "id", paging.page())
 }

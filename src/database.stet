@@ -94,5 +94,49 @@ pub Migrations is db.Schema {
           unique (district_id, name))
         """,
     ),
+    db.step(
+      "create_orders",
+      """
+        create table water_order (
+          id bigserial primary key,
+          district_id bigint not null,
+          gate_id bigint not null,
+          day date not null,
+          volume bigint not null check (volume > 0),
+          release_volume bigint not null check (release_volume >= volume),
+          loss bigint not null generated always as (release_volume - volume) stored,
+          release_day date not null,
+          release_hour bigint not null check (release_hour between 0 and 23),
+          unique (district_id, id),
+          foreign key (district_id, gate_id) references gate (district_id, id));
+        create index water_order_by_district on water_order (district_id, day, id);
+        create index water_order_by_day on water_order (day, id);
+        create table draw (
+          district_id bigint not null,
+          order_id bigint not null,
+          gate_id bigint not null,
+          day date not null,
+          from_hour bigint not null,
+          until_hour bigint not null,
+          volume bigint not null check (volume > 0),
+          primary key (district_id, order_id, day),
+          check (0 <= from_hour and from_hour < until_hour and until_hour <= 24),
+          foreign key (district_id, gate_id) references gate (district_id, id),
+          foreign key (district_id, order_id) references water_order (district_id, id)
+            on delete cascade);
+        create index draw_by_district on draw (district_id, day);
+        create index draw_by_day on draw (day)
+        """,
+    ),
+    db_rules.on_insert(
+      "order_is_covered",
+      "water_order",
+      """
+        (select sum(volume) from draw
+          where district_id = new.district_id and day > (select max(day.day) from day))
+        <= (select closing from entry
+          where district_id = new.district_id and day = (select max(day.day) from day))
+        """,
+    ),
   ]
 }

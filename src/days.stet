@@ -14,6 +14,7 @@ import ./calendar
 import ./curve { Level }
 import ./ledger { Entry }
 import ./portions
+import ./standings { last_entered }
 import ./survey
 import ./units { PositiveVolume, Volume }
 
@@ -49,10 +50,6 @@ fn show_day(viewer: Viewer, edit tx: Tx, day: Date) -> DayReport {
   )
 
   report(totals, postings)
-}
-
-pub fn last_entered(edit tx: Tx) -> Day? {
-  tx.one<Day>("select * from {access.days()} order by day desc limit 1")
 }
 
 // A day's level is the one at its end. Waiting for that also means that no order can be placed or
@@ -138,10 +135,15 @@ fn enter_day(operator: Operator, edit tx: Tx, readings: Readings) -> Created<Day
   check_has_ended(day)
   stored = survey.volume_at(edit tx, level)
   districts = load_allotments(operator, edit tx)
-  shares = shares_after(access.all_entries(operator).read_only(), edit tx, last.day)
+  held = standings.after(
+    edit tx,
+    last.day,
+    access.all_entries(operator).read_only(),
+    access.all_draws(operator),
+  )
   owners = districts.map(district => ledger.Owner {
     space: district.space,
-    share: shares.get(district.id) else 0,
+    share: held.of_district(district.id).share,
     scheduled: 0,
   })
 
@@ -165,14 +167,6 @@ fn enter_day(operator: Operator, edit tx: Tx, readings: Readings) -> Created<Day
   }
 
   save(operator, edit tx, totals, postings)
-}
-
-data Share is Row { district_id: Int, closing: Volume }
-
-// Returns the shares at the end of `day`, by district. One that was added since then has none.
-fn shares_after(entries: sql.Rows<access.Entries>, edit tx: Tx, day: Date) -> Map<Int, Volume> {
-  shares = tx.all<Share>("select district_id, closing from {entries} where day = {day}")
-  Map.of(shares, share => (share.district_id, share.closing))
 }
 
 // This is how a wrong reading is corrected. Each day starts from the one before, so only the last

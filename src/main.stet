@@ -14,6 +14,7 @@ import ./canals
 import ./database
 import ./days
 import ./districts
+import ./orders
 import ./survey
 
 fn add_routes(edit router: http.Router<Text>) {
@@ -21,6 +22,7 @@ fn add_routes(edit router: http.Router<Text>) {
   survey.add_routes(edit router)
   days.add_routes(edit router)
   canals.add_routes(edit router)
+  orders.add_routes(edit router)
   router.health("/healthz", () => true)
 }
 

@@ -275,3 +275,90 @@ test "the operator lays out the canals, and a district sees only its own gates" 
       == `{"id":1,"name":"Main","travel_hours":20,"seepage_percent":12.50}`
   })
 }
+
+// ## Orders
+
+// North holds 3,000 and South 2,000, as of yesterday.
+fn add_everything() -> (TestClient, TestClient) {
+  districts = add_reservoir()
+  add_canals()
+  expect open_books().status() == 201
+  districts
+}
+
+fn order(client: TestClient, gate_id: Int, on_day: Str, volume: Int) -> Reply {
+  body = json.object().put("gate_id", gate_id).put("day", on_day).put("volume", volume)
+  client.post("/orders", body.finish())
+}
+
+test "an order is released early enough, with enough to spare for seepage" {
+  with_server(() => {
+    (north, south) = add_everything()
+    placed = order(north, 1, "2027-03-04", 720)
+    expect placed.status() == 201
+    expect placed.body
+      == `{"id":1,"district_id":1,"gate_id":1,"day":"2027-03-04","volume":720,`
+        + `"loss":280,"release_volume":1000,"release_day":"2027-03-02","release_hour":18}`
+    expect north.get("/orders/1").body == placed.body and south.get("/orders/1").status() == 404
+
+    _ = order(south, 2, "2027-03-03", 90)
+    expect south.get("/orders").int_at("items.size") == 1
+    expect operator().get("/orders").int_at("items.size") == 2
+    expect operator().get("/orders?from=2027-03-04").json_at("items") == "[{placed.body}]"
+  })
+}
+
+test "an order is refused if the district can't cover both the water and its losses" {
+  with_server(() => {
+    (north, _) = add_everything()
+    expect_refusal(order(north, 1, "2027-03-04", 2_161), "not_covered")
+    expect order(north, 1, "9999-12-31", 720).status() == 201
+    expect_refusal(order(north, 1, "2027-03-04", 1_441), "not_covered")
+    expect order(north, 1, "2027-03-04", 1_440).status() == 201
+    expect_refusal(order(north, 1, "2027-03-05", 1), "not_covered")
+  })
+}
+
+test "an order is refused if it's too late, or isn't for the district's own gate" {
+  with_server(() => {
+    (north, south) = add_everything()
+    expect_refusal(order(south, 2, each("2027-03-02", "0000-01-01"), 9), "too_late")
+    expect order(north, 2, "2027-03-04", 9).text_at("field") == "gate_id"
+    expect order(operator(), 2, "2027-03-04", 9).status() == 403
+
+    // It's just after 09:00, so a release can start at 10:00, and not at 09:00.
+    _ = operator().patch("/stretches/1", `{"travel_hours":11}`)
+    expect_refusal(order(south, 2, "2027-03-02", 9), "too_late")
+    _ = operator().patch("/stretches/1", `{"travel_hours":10}`)
+    expect order(south, 2, "2027-03-02", 9).int_at("release_hour") == 10
+  })
+}
+
+test "orders that are placed at once can't spend the same water" {
+  with_server(() => {
+    (north, _) = add_everything()
+    statuses = tasks.map_index(5, _ => order(north, 1, "2027-03-04", 720).status())
+    expect statuses.sorted() == [201, 201, 201, 409, 409]
+  })
+}
+
+// This runs many times, and loses a different reply inside `simulate` each time.
+test "a retry doesn't order twice, even if a reply is lost" {
+  with_server(() => {
+    north = add_everything().0.with_header("idempotency-key", "k")
+    _ = simulate(only: [:lost_reply], () => order(north, 1, "2027-03-04", 720))
+    expect order(north, 1, "2027-03-04", 720).status() == 201
+    expect north.get("/orders").int_at("items.size") == 1
+  })
+}
+
+test "the database refuses an order that isn't covered" {
+  with_server(() => {
+    _ = add_everything()
+    expect refusal_of("""
+      with drawn as (insert into draw values (2, 1, 2, '2027-03-03', 0, 24, 2001))
+      insert into water_order values (1, 2, 2, '2027-03-04', 1800, 2001, default, '2027-03-03', 0)
+      """)
+      .contains("order_is_covered")
+  })
+}

@@ -1,0 +1,109 @@
+// Districts order water for a day at one of their gates.
+import error
+import json { Json }
+import sql { Row }
+import time { Date }
+import server/db { Page, Tx }
+import server/http { Created }
+import server/owned
+import server/row
+import server/row_ids { Id }
+import server/verbs { Verbs }
+import ./access { Day, District, Orders, Viewer }
+import ./booking { HourOfDay, Standing }
+import ./calendar
+import ./canals { Gate }
+import ./routing { Flow }
+import ./standings
+import ./units { PositiveVolume, Volume }
+
+pub fn add_routes(edit router: http.Router<Text>) {
+  router.change("POST /orders", place_order)
+  router.read("GET /orders", list_orders)
+  router.query("GET /orders/:id", show_order)
+}
+
+// For each district, counting the orders whose day isn't in the books yet.
+const max_open_orders = 10_000
+
+data NewOrder is Json { gate_id: Int, day: Date, volume: PositiveVolume }
+
+// `volume` reaches the gate during `day`. The release is that plus `loss`, and starts to leave the
+// dam at `release_hour` on `release_day`.
+data Order is Json, Row {
+  id: Id<Orders>,
+  district_id: Int,
+  gate_id: Int,
+  day: Date,
+  volume: PositiveVolume,
+  loss: Volume,
+  release_volume: PositiveVolume,
+  release_day: Date,
+  release_hour: HourOfDay,
+}
+
+// The earliest hour whose releases can still be changed. That's the next one, unless the clock has
+// been set back into a day that's already in the books.
+fn first_open_hour(last: Day) -> Int {
+  max(calendar.current_hour() + 1, calendar.hour_number(last.day, 24))
+}
+
+fn place_order(district: District, edit tx: Tx, new: NewOrder) -> Created<Order> {
+  found = tx.find<Gate>(access.own_gates(district), new.gate_id)
+  gate = error.check_field("gate_id", found, "isn't one of your gates")
+  last = standings.last_entered(edit tx)
+    else fail error.conflict("the books aren't open yet", code: "not_open")
+
+  (orders, draws) = (access.own_orders(district), access.own_draws(district))
+  if row.required(tx.one<Int>("select count(*) from {orders} where day > {last.day}"))
+      >= max_open_orders {
+    fail error.conflict("you can have at most {max_open_orders} open orders", code: "over_quota")
+  }
+
+  standing = standings.after(edit tx, last.day, access.own_entries(district), draws.read_only())
+    .of_district(gate.district_id)
+  route = canals.route_to(edit tx, gate)
+  wanted = Flow { hour: calendar.hour_number(new.day, 0), volume: new.volume }
+  release = booking.accept(route, wanted, standing, first_open_hour(last)) catch refusal {
+    fail explain(refusal, standing)
+  }
+
+  (release_day, release_hour) = calendar.day_and_hour(release.hour)
+  order = row.required(tx.execute_one<Order>("""
+    insert into {orders} (gate_id, day, volume, release_volume, release_day, release_hour)
+    values ({new.gate_id}, {new.day}, {new.volume}, {release.volume}, {release_day}, {release_hour})
+    returning *
+    """))
+
+  for draw in booking.draws(release) {
+    tx.execute("""
+      insert into {draws} (order_id, gate_id, day, from_hour, until_hour, volume)
+      values ({order.id}, {order.gate_id}, {Date.from_day_number(draw.day_number)},
+        {draw.from_hour}, {draw.until_hour}, {draw.volume})
+      """)
+  }
+
+  Created(order)
+}
+
+fn explain(refusal: booking.Refusal, standing: Standing) -> error.Error {
+  match refusal {
+    :too_late => error.conflict("the water couldn't reach the gate in time", code: "too_late")
+    :not_covered => error.conflict(
+      "the water and its losses come to more than the {standing.available()} that you have left",
+      code: "not_covered",
+    )
+  }
+}
+
+data Filter is http.Query { from: Date? = none }
+
+fn list_orders(viewer: Viewer, filter: Filter, paging: owned.Wanted<500>) -> Page<Order> {
+  var orders = access.visible_orders(viewer)
+  if filter.from is some(from) { orders = orders.where("day >= {from}") }
+  db.page<Order>(orders, "day, id", paging.page())
+}
+
+fn show_order(viewer: Viewer, edit tx: Tx, id: Int) -> Order {
+  error.found(tx.find<Order>(access.visible_orders(viewer), id))
+}
