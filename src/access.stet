@@ -7,6 +7,7 @@ import keys
 import sql
 import time { Date }
 import server/auth
+import server/db
 import server/http { MaybeStaff, Staff }
 import server/row_ids
 import server/tables
@@ -202,6 +203,14 @@ pub fn own_orders(district: District) -> sql.Writable<Orders> { Orders.writable(
 pub fn visible_orders(viewer: Viewer) -> sql.Rows<Orders> {
   if viewer.staff is some(operator) { return Orders.whole().for_staff(operator).read_only() }
   Orders.readable(viewer.caller.owner())
+}
+
+pub fn delete_order(viewer: Viewer, edit tx: db.Tx, id: Int) {
+  if viewer.staff is some(operator) {
+    tx.must_change("delete from {Orders.whole().for_staff(operator)} where id = {id}")
+  } else {
+    tx.must_change("delete from {Orders.writable(viewer.caller.owner())} where id = {id}")
+  }
 }
 
 // The part of an order's release that leaves the dam on each day.

@@ -4,7 +4,7 @@ import keys { FakeKeys }
 import sql
 import tasks
 import server/db { Schema }
-import server/scenarios { Reply, TestClient, anonymous, as_user, kill, start }
+import server/scenarios { Reply, TestClient, anonymous, as_user, day, kill, move_clock, start }
 import server/test_db
 
 with scenarios
@@ -360,5 +360,35 @@ test "the database refuses an order that isn't covered" {
       insert into water_order values (1, 2, 2, '2027-03-04', 1800, 2001, default, '2027-03-03', 0)
       """)
       .contains("order_is_covered")
+  })
+}
+
+test "an order can be canceled until its release starts, which frees its water" {
+  with_server(() => {
+    (north, south) = add_everything()
+    _ = order(north, 1, "2027-03-03", 2_160)
+    expect south.delete("/orders/1").status() == 404
+    expect each(north, operator()).delete("/orders/1").status() == 204
+    expect north.get("/orders/1").status() == 404
+
+    // These both start at 18:00.
+    for _ in 0..2 { expect order(north, 1, "2027-03-03", 1_080).status() == 201 }
+    move_clock(8h + 59m)
+    expect north.delete("/orders/2").status() == 204
+    move_clock(1m)
+    expect_refusal(north.delete("/orders/3"), "too_late")
+  })
+}
+
+test "a day in the books is closed to orders and cancellations, even if the clock goes back" {
+  with_server(() => {
+    (_, south) = add_everything()
+    _ = order(south, 2, "2027-03-03", 90)
+    move_clock(day * 2)
+    for on_day in ["2027-03-01", "2027-03-02"] { expect enter_day(on_day, "105").status() == 201 }
+    move_clock(day * -2)
+    expect_refusal(south.delete("/orders/1"), "too_late")
+    expect_refusal(order(south, 2, "2027-03-03", 90), "too_late")
+    expect order(south, 2, "2027-03-04", 90).status() == 201
   })
 }

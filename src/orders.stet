@@ -21,6 +21,7 @@ pub fn add_routes(edit router: http.Router<Text>) {
   router.change("POST /orders", place_order)
   router.read("GET /orders", list_orders)
   router.query("GET /orders/:id", show_order)
+  router.change("DELETE /orders/:id", cancel_order)
 }
 
 // For each district, counting the orders whose day isn't in the books yet.
@@ -44,8 +45,9 @@ data Order is Json, Row {
 
 // The earliest hour whose releases can still be changed. That's the next one, unless the clock has
 // been set back into a day that's already in the books.
-fn first_open_hour(last: Day) -> Int {
-  max(calendar.current_hour() + 1, calendar.hour_number(last.day, 24))
+fn first_open_hour(last: Day?) -> Int {
+  next = calendar.current_hour() + 1
+  if last is some(entered) { max(next, calendar.hour_number(entered.day, 24)) } else { next }
 }
 
 fn place_order(district: District, edit tx: Tx, new: NewOrder) -> Created<Order> {
@@ -106,4 +108,15 @@ fn list_orders(viewer: Viewer, filter: Filter, paging: owned.Wanted<500>) -> Pag
 
 fn show_order(viewer: Viewer, edit tx: Tx, id: Int) -> Order {
   error.found(tx.find<Order>(access.visible_orders(viewer), id))
+}
+
+// The operator can cancel too, as when a canal is closed. The order's draws are deleted with it.
+fn cancel_order(viewer: Viewer, edit tx: Tx, id: Int) {
+  order = show_order(viewer, edit tx, id)
+  start = calendar.hour_number(order.release_day, order.release_hour)
+  if start < first_open_hour(standings.last_entered(edit tx)) {
+    fail error.conflict("its release has already started", code: "too_late")
+  }
+
+  access.delete_order(viewer, edit tx, id)
 }
