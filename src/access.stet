@@ -226,3 +226,8 @@ pub fn own_draws(district: District) -> sql.Writable<Draws> { Draws.writable(dis
 pub fn all_draws(operator: Operator) -> sql.Rows<Draws> {
   Draws.whole().for_staff(operator).read_only()
 }
+
+pub fn visible_draws(viewer: Viewer) -> sql.Rows<Draws> {
+  if viewer.staff is some(operator) { return all_draws(operator) }
+  Draws.readable(viewer.caller.owner())
+}

@@ -13,6 +13,19 @@ pub fn Standing.available(self) -> Volume {
   if @committed < @share { @share - @committed } else { 0 }
 }
 
+// Returns what to release for each of a day's orders, given what's committed on the days before it.
+// If evaporation has left too little for them all, each is cut by the same fraction.
+pub fn Standing.ration(self, ordered: [Int]) -> List<Int> {
+  proved require portions.has_no_negatives(ordered)
+
+  claim result.size == ordered.size and result.sum() <= max(@share - @committed, 0)
+  claim every i in 0..ordered.size { 0 <= result[i] <= ordered[i] }
+  claim result == ordered or result.sum() == max(@share - @committed, 0)
+  claim if @committed + ordered.sum() <= @share { result == ordered }
+
+  portions.take_from(ordered, @available())
+}
+
 pub type Refusal = too_late | not_covered
 
 // Returns the release for an order. `first_hour` is the earliest that one could still start.

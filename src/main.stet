@@ -15,6 +15,7 @@ import ./database
 import ./days
 import ./districts
 import ./orders
+import ./schedule
 import ./survey
 
 fn add_routes(edit router: http.Router<Text>) {
@@ -23,6 +24,7 @@ fn add_routes(edit router: http.Router<Text>) {
   days.add_routes(edit router)
   canals.add_routes(edit router)
   orders.add_routes(edit router)
+  schedule.add_routes(edit router)
   router.health("/healthz", () => true)
 }
 

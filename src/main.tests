@@ -392,3 +392,47 @@ test "a day in the books is closed to orders and cancellations, even if the cloc
     expect order(south, 2, "2027-03-04", 90).status() == 201
   })
 }
+
+// ## The schedule
+
+test "the schedule has each day's releases by the hour, and what each district has left" {
+  with_server(() => {
+    (north, south) = add_everything()
+    _ = order(north, 1, "2027-03-04", 720)
+    for _ in 0..2 { _ = order(south, 2, "2027-03-04", 108) }
+
+    evening = operator().get("/schedule/2027-03-02")
+    expect evening.json_at("hourly") == json.encode(List.filled(18, 0) + [42, 42, 42, 42, 41, 41])
+    expect evening.int_at("total") == 250 and column(evening, "left") == [2_750, 2_000]
+
+    next = operator().get("/schedule/2027-03-03")
+    expect next.json_at("hourly")
+      == json.encode(List.filled(12, 52) + List.filled(6, 51) + List.filled(6, 10))
+    expect next.int_at("total") == 990 and column(next, "left") == [2_000, 1_760]
+
+    own = south.get("/schedule/2027-03-03")
+    expect own.int_at("total") == 240 and own.text_at("as_of") == "2027-02-28"
+    expect own.json_at("districts")
+      == `[{"district_id":2,"share":2000,"releases":[{"gate_id":2,`
+        + `"from_hour":0,"until_hour":24,"ordered":240,"volume":240}],"left":1760}]`
+
+    expect operator().get("/schedule/2027-03-04").int_at("total") == 0
+    expect_refusal(operator().get("/schedule/2027-02-28"), "not_open")
+  })
+}
+
+test "the schedule releases only what a district still has, until inflow restores it" {
+  with_server(() => {
+    (_, south) = add_everything()
+    for on_day in ["2027-03-05", "2027-03-06"] { _ = order(south, 2, on_day, 900) }
+    move_clock(day * 2)
+    _ = enter_day("2027-03-01", "104.5")
+    expect operator().get("/schedule/2027-03-04").int_at("total") == 1_000
+    cut = operator().get("/schedule/2027-03-05")
+    expect cut.int_at("total") == 800 and cut.int_at("districts.1.releases.0.ordered") == 1_000
+    expect column(cut, "left") == [2_700, 0]
+
+    _ = enter_day("2027-03-02", "105.5", inflow: 1_000)
+    expect operator().get("/schedule/2027-03-05").int_at("total") == 1_000
+  })
+}

@@ -46,6 +46,8 @@ fn entering(stretch: Stretch, leaving: PositiveVolume) -> PositiveVolume? {
 // `route` runs from the dam to the gate. Returns the flow into its first stretch that has `wanted`
 // come out of its last, or none if that takes more than any reservoir holds.
 pub fn release_for(route: [Stretch], wanted: Flow) -> Flow? {
+  claim terminates
+
   // The water arrives on time and in full, and no smaller release would do.
   claim if result is some(release) {
     release.hour + route.sum(stretch => stretch.travel_hours) == wanted.hour

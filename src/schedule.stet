@@ -1,0 +1,94 @@
+// The releases for a day, and what each district has left after them.
+import error
+import json { Json }
+import sql { Row }
+import time { Date }
+import server/db { Tx }
+import server/http
+import server/verbs { Verbs }
+import ./access { Viewer }
+import ./booking { HourOfDay }
+import ./standings
+import ./units { Volume }
+
+pub fn add_routes(edit router: http.Router<Text>) {
+  router.query("GET /schedule/:day", show_schedule)
+}
+
+// A gate's orders that leave the dam over the same hours.
+data Demand is Row {
+  district_id: Int,
+  gate_id: Int,
+  from_hour: HourOfDay,
+  until_hour: HourOfDay,
+  volume: Size,
+}
+
+// `volume` is what to release. It's less than `ordered` if the district no longer has that much.
+data Release is Json {
+  gate_id: Int,
+  from_hour: HourOfDay,
+  until_hour: HourOfDay,
+  ordered: Int,
+  volume: Int,
+}
+
+// `left` is the share at the end of `as_of`, less the releases from then to the end of this day.
+data DistrictPlan is Json { district_id: Int, share: Volume, releases: List<Release>, left: Int }
+
+// `hourly` is the volume for the outlet to pass in each hour.
+data Schedule is Json {
+  day: Date,
+  as_of: Date,
+  total: Int,
+  hourly: List<Int>,
+  districts: List<DistrictPlan>,
+}
+
+// A district sees only its own part, in the totals too.
+fn show_schedule(viewer: Viewer, edit tx: Tx, day: Date) -> Schedule {
+  as_of = tx.one<Date>(
+    "select day from {access.days()} where day < {day} order by day desc limit 1"
+  ) else fail error.conflict("the books don't open before that day", code: "not_open")
+
+  draws = access.visible_draws(viewer)
+  held = standings.after(edit tx, as_of, access.visible_entries(viewer), draws.where("day < {day}"))
+  demands = tx.all<Demand>("""
+    select district_id, gate_id, from_hour, until_hour, sum(volume)::bigint as volume
+    from {access.visible_draws(viewer)} where day = {day}
+    group by district_id, gate_id, from_hour, until_hour order by from_hour, gate_id, until_hour
+    """)
+    .group_by(demand => demand.district_id)
+
+  ids = tx.all<Int>("select id from {access.visible_districts(viewer)} order by id")
+  districts = ids.map(id => plan_for(id, held.of_district(id), demands.get(id) else []))
+  hourly = by_hour(districts.flat_map(district => district.releases))
+  Schedule { day, as_of, total: hourly.sum(), hourly, districts }
+}
+
+fn plan_for(district_id: Int, standing: booking.Standing, demands: [Demand]) -> DistrictPlan {
+  volumes = standing.ration(demands.map(demand => demand.volume))
+  releases = List.filled_by(demands.size, i => Release {
+    gate_id: demands[i].gate_id,
+    from_hour: demands[i].from_hour,
+    until_hour: demands[i].until_hour,
+    ordered: demands[i].volume,
+    volume: volumes[i],
+  })
+
+  left = standing.available() - volumes.sum()
+  DistrictPlan { district_id, share: standing.share, releases, left }
+}
+
+// Spreads each release evenly over its hours, with any odd cubic meters in the earliest.
+fn by_hour(releases: [Release]) -> List<Int> {
+  var hourly = List.filled(24, 0)
+  for release in releases {
+    hours = release.until_hour - release.from_hour
+    for i in 0..hours {
+      hourly[release.from_hour + i] += (release.volume - i).ceil_div(hours)
+    }
+  }
+
+  hourly
+}
