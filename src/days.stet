@@ -10,6 +10,7 @@ import server/http { Created, SignedIn }
 import server/owned
 import server/verbs { Verbs }
 import ./access { Day, Operator, Viewer }
+import ./booking { Standing }
 import ./calendar
 import ./curve { Level }
 import ./ledger { Entry }
@@ -135,16 +136,13 @@ fn enter_day(operator: Operator, edit tx: Tx, readings: Readings) -> Created<Day
   check_has_ended(day)
   stored = survey.volume_at(edit tx, level)
   districts = load_allotments(operator, edit tx)
-  held = standings.after(
-    edit tx,
-    last.day,
-    access.all_entries(operator).read_only(),
-    access.all_draws(operator),
-  )
-  owners = districts.map(district => ledger.Owner {
-    space: district.space,
-    share: held.of_district(district.id).share,
-    scheduled: 0,
+  draws = access.all_draws(operator).where("day <= {day}")
+  held = standings.after(edit tx, last.day, access.all_entries(operator).read_only(), draws)
+  owners = districts.map(district => {
+    Standing { share, committed } = held.of_district(district.id)
+
+    // As in the schedule, a district's releases stop at what it has.
+    ledger.Owner { space: district.space, share, scheduled: min(committed, share) }
   })
 
   entries = ledger.settle(owners, ledger.Measured { inflow, outlet, spillway, stored })

@@ -436,3 +436,53 @@ test "the schedule releases only what a district still has, until inflow restore
     expect operator().get("/schedule/2027-03-05").int_at("total") == 1_000
   })
 }
+
+test "each district pays for its own releases, on the days that they leave the dam" {
+  with_server(() => {
+    (north, south) = add_everything()
+    _ = order(north, 1, "2027-03-03", 720)
+    _ = order(south, 2, "2027-03-03", 450)
+    move_clock(day * 2)
+    expect column(enter_day("2027-03-01", "104.75", outlet: 250), "released") == [250, 0]
+
+    // What's been paid is no longer committed, so North has just 2,000 to spare.
+    expect_refusal(order(north, 1, "2027-03-09", 1_441), "not_covered")
+    expect order(north, 1, "2027-03-09", 1_440).status() == 201
+
+    // 1,250 was scheduled.
+    short = enter_day("2027-03-02", "103.75", outlet: 1_000)
+    expect column(short, "released") == [600, 400]
+    _ = operator().delete("/days/2027-03-02")
+    surplus = enter_day("2027-03-02", "103.43", outlet: 1_320)
+    expect column(surplus, "released") == [750, 500] and column(surplus, "unordered") == [40, 30]
+    expect column(surplus, "closing") == [1_960, 1_470]
+  })
+}
+
+test "a district whose order was cut pays for what was scheduled, and nobody pays for the rest" {
+  with_server(() => {
+    (north, south) = add_everything()
+    _ = order(south, 2, "2027-03-03", 1_800)
+    _ = order(north, 1, "2027-03-04", 720)
+    move_clock(day * 2)
+    _ = enter_day("2027-03-01", "104.5")
+    expect operator().get("/schedule/2027-03-02").int_at("total") == 2_050
+    entered = enter_day("2027-03-02", "103.45", inflow: 1_000, outlet: 2_050)
+    expect column(entered, "released") == [250, 1_800] and column(entered, "unordered") == [0, 0]
+  })
+}
+
+test "an order that's placed as a day is entered is judged before it or after it" {
+  with_server(() => {
+    (_, south) = add_everything()
+    move_clock(day)
+    replies = tasks.map_index(2, i => {
+      if i == 0 { enter_day("2027-03-01", "104.5") } else { order(south, 2, "2027-03-05", 1_800) }
+    })
+
+    expect column(replies[0], "closing") == [2_700, 1_800]
+    if replies[1].status() != 201 { expect_refusal(replies[1], "not_covered") }
+    expect operator().get("/schedule/2027-03-04").int_at("total")
+      == if replies[1].status() == 201 { 1_800 } else { 0 }
+  })
+}
