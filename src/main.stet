@@ -16,6 +16,7 @@ import ./days
 import ./districts
 import ./orders
 import ./schedule
+import ./statements
 import ./survey
 
 fn add_routes(edit router: http.Router<Text>) {
@@ -25,6 +26,7 @@ fn add_routes(edit router: http.Router<Text>) {
   canals.add_routes(edit router)
   orders.add_routes(edit router)
   schedule.add_routes(edit router)
+  statements.add_routes(edit router)
   router.health("/healthz", () => true)
 }
 

@@ -486,3 +486,30 @@ test "an order that's placed as a day is entered is judged before it or after it
       == if replies[1].status() == 201 { 1_800 } else { 0 }
   })
 }
+
+// ## Statements
+
+test "a statement says what a district has left, and how it came to that" {
+  with_server(() => {
+    (north, south) = add_everything()
+    _ = order(south, 2, "2027-03-09", 1_710)
+    expect south.get("/districts/2/statement").int_at("available") == 100
+    move_clock(day)
+    _ = enter_day("2027-03-01", "104.5")
+    _ = operator().patch("/districts/2", `{"space":1500}`)
+
+    statement = south.get("/districts/2/statement?limit=1")
+    expect statement.body.starts_with(
+      `{"district_id":2,"as_of":"2027-03-01","space":1500,"share":1800,"above_space":300,`
+        + `"committed":1900,"available":0,"shortfall":100,`
+    )
+    expect statement.json_at("days.items")
+      == `[{"day":"2027-03-01","opening":2000,"inflow":0,`
+        + `"released":0,"unordered":0,"evaporation":200,"overflow":0,"closing":1800}]`
+
+    older = south.get("/districts/2/statement?after={statement.text_at("days.next")}")
+    expect older.text_at("days.items.0.day") == "2027-02-28"
+    expect operator().get("/districts/2/statement?limit=1").body == statement.body
+    expect north.get("/districts/2/statement").status() == 404
+  })
+}

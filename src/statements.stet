@@ -1,0 +1,59 @@
+// A district's statement: what it has left, and the daily entries that led there.
+import error
+import format
+import json { Json }
+import sql { Row }
+import time { Date }
+import server/db { Page, Tx }
+import server/http
+import server/owned
+import server/verbs { Verbs }
+import ./access { Viewer }
+import ./ledger { Entry }
+import ./standings
+import ./units { PositiveVolume, Volume }
+
+pub fn add_routes(edit router: http.Router<Text>) {
+  router.query("GET /districts/:id/statement", show_statement)
+}
+
+data DatedEntry is Row { day: Date, entry: Entry }
+data Line is Json { day: Date, entry: format.Flat<Entry> }
+
+data Statement is Json {
+  district_id: Int,
+  as_of: Date,
+  space: PositiveVolume,
+  share: Volume,
+  above_space: Int,   // the first to go if the reservoir spills
+  committed: Size,    // to releases after `as_of`
+  available: Volume,  // for new orders
+  shortfall: Int,     // what the schedule has to cut, unless inflow comes
+  days: Page<Line>,   // newest first
+}
+
+fn show_statement(viewer: Viewer, edit tx: Tx, id: Int, paging: owned.Wanted<400>) -> Statement {
+  space = error.found(
+    tx.one<PositiveVolume>("select space from {access.visible_districts(viewer)} where id = {id}")
+  )
+  last = standings.last_entered(edit tx)
+    else fail error.conflict("the books aren't open yet", code: "not_open")
+
+  entries = access.visible_entries(viewer).where("district_id = {id}")
+  draws = access.visible_draws(viewer).where("district_id = {id}")
+  standing = standings.after(edit tx, last.day, entries, draws).of_district(id)
+  page = tx.page<DatedEntry>(entries, "day desc", paging.page())
+  lines = page.items.map(each => Line { day: each.day, entry: format.Flat(each.entry) })
+
+  Statement {
+    district_id: id,
+    as_of: last.day,
+    space,
+    share: standing.share,
+    above_space: max(standing.share - space, 0),
+    committed: standing.committed,
+    available: standing.available(),
+    shortfall: max(standing.committed - standing.share, 0),
+    days: Page { items: lines, next: page.next },
+  }
+}
