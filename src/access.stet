@@ -231,3 +231,19 @@ pub fn visible_draws(viewer: Viewer) -> sql.Rows<Draws> {
   if viewer.staff is some(operator) { return all_draws(operator) }
   Draws.readable(viewer.caller.owner())
 }
+
+pub type GateReadings {}
+
+GateReadings is tables.OfMember {
+  name = "gate_reading"
+  member_column = "district_id"
+}
+
+pub fn all_gate_readings(operator: Operator) -> sql.Writable<GateReadings, sql.Everyone> {
+  GateReadings.whole().for_staff(operator)
+}
+
+pub fn visible_gate_readings(viewer: Viewer) -> sql.Rows<GateReadings> {
+  if viewer.staff is some(operator) { return all_gate_readings(operator).read_only() }
+  GateReadings.readable(viewer.caller.owner())
+}

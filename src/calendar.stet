@@ -1,4 +1,5 @@
 // Days and hours at the dam. Its clock is a fixed offset from UTC, so every day has 24 hours.
+import error
 import settings
 import time { Date }
 
@@ -12,7 +13,13 @@ pub fn parse_offset(text: Str) -> UtcOffset? {
 
 fn wall_clock() -> Moment { Clock.now() + settings.Given<UtcOffset>.get().ahead }
 
-pub fn today() -> Date { time.date(wall_clock()) }
+// Readings cover a whole day. Waiting for its end also means that no order can be placed or
+// canceled for a release that's already in the books.
+pub fn check_has_ended(day: Date) {
+  if day >= time.date(wall_clock()) {
+    fail error.conflict("that day hasn't ended yet", code: "too_early")
+  }
+}
 
 // Hours are numbered from midnight on 1970-01-01, so that travel times can be subtracted from them.
 pub fn hour_number(day: Date, hour: Int) -> Int { day.day_number() * 24 + hour }

@@ -138,5 +138,18 @@ pub Migrations is db.Schema {
           where district_id = new.district_id and day = (select max(day.day) from day))
         """,
     ),
+    db.step(
+      "create_gate_reading",
+      """
+        create table gate_reading (
+          district_id bigint not null,
+          gate_id bigint not null,
+          day date not null,
+          volume bigint not null check (volume >= 0),
+          primary key (district_id, gate_id, day),
+          foreign key (district_id, gate_id) references gate (district_id, id));
+        create index water_order_by_gate on water_order (gate_id, day)
+        """,
+    ),
   ]
 }

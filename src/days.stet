@@ -53,14 +53,6 @@ fn show_day(viewer: Viewer, edit tx: Tx, day: Date) -> DayReport {
   report(totals, postings)
 }
 
-// A day's level is the one at its end. Waiting for that also means that no order can be placed or
-// canceled for a release that's already in the books.
-fn check_has_ended(day: Date) {
-  if day >= calendar.today() {
-    fail error.conflict("that day hasn't ended yet", code: "too_early")
-  }
-}
-
 data Allotment is Row { id: Int, space: PositiveVolume }
 
 fn load_allotments(operator: Operator, edit tx: Tx) -> List<Allotment> {
@@ -83,7 +75,7 @@ fn open_books(operator: Operator, edit tx: Tx, opening: Opening) -> Created<DayR
     fail error.conflict("the books are already open", code: "already_open")
   }
 
-  check_has_ended(opening.day)
+  calendar.check_has_ended(opening.day)
   stored = survey.volume_at(edit tx, opening.level)
   districts = load_allotments(operator, edit tx)
   if districts.is_empty() {
@@ -133,7 +125,7 @@ fn enter_day(operator: Operator, edit tx: Tx, readings: Readings) -> Created<Day
     fail error.conflict("only the day after the last one can be entered", code: "out_of_order")
   }
 
-  check_has_ended(day)
+  calendar.check_has_ended(day)
   stored = survey.volume_at(edit tx, level)
   districts = load_allotments(operator, edit tx)
   draws = access.all_draws(operator).where("day <= {day}")

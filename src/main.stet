@@ -13,6 +13,7 @@ import ./calendar
 import ./canals
 import ./database
 import ./days
+import ./deliveries
 import ./districts
 import ./orders
 import ./schedule
@@ -27,6 +28,7 @@ fn add_routes(edit router: http.Router<Text>) {
   orders.add_routes(edit router)
   schedule.add_routes(edit router)
   statements.add_routes(edit router)
+  deliveries.add_routes(edit router)
   router.health("/healthz", () => true)
 }
 

@@ -513,3 +513,27 @@ test "a statement says what a district has left, and how it came to that" {
     expect north.get("/districts/2/statement").status() == 404
   })
 }
+
+// ## Deliveries
+
+test "readings at the districts' gates are shown beside what was ordered" {
+  with_server(() => {
+    (north, south) = add_everything()
+    for volume in [700, 20] { _ = order(north, 1, "2027-03-03", volume) }
+    path = "/gates/1/readings/2027-03-03"
+    expect_refusal(operator().put(path, `{"volume":70}`), "too_early")
+    move_clock(day * 3)
+    for body in [`{"volume":70}`, `{"volume":705}`] {
+      expect operator().put(path, body).status() == 204
+    }
+
+    expect north.put(path, `{"volume":0}`).status() == 403
+    expect operator().put("/gates/3/readings/2027-03-03", `{"volume":1}`).status() == 404
+
+    expect north.get("/deliveries/2027-03-03").json_at("items")
+      == `[{"gate_id":1,"district_id":1,"ordered":720,"delivered":705}]`
+    expect south.get("/deliveries/2027-03-03").json_at("items")
+      == `[{"gate_id":2,"district_id":2,"ordered":0,"delivered":null}]`
+    expect operator().get("/deliveries/2027-03-03").int_at("items.size") == 2
+  })
+}
