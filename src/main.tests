@@ -3,7 +3,9 @@ import json
 import keys { FakeKeys }
 import sql
 import tasks
+import server/access_test { Customer }
 import server/db { Schema }
+import server/request_search
 import server/scenarios { Reply, TestClient, anonymous, as_user, day, kill, move_clock, start }
 import server/test_db
 
@@ -536,4 +538,64 @@ test "readings at the districts' gates are shown beside what was ordered" {
       == `[{"gate_id":2,"district_id":2,"ordered":0,"delivered":null}]`
     expect operator().get("/deliveries/2027-03-03").int_at("items.size") == 2
   })
+}
+
+// ## Every route
+
+// Every district shares the survey, one canal and the books.
+fn with_reservoir(scene: fn()) {
+  with_server(() => {
+    _ = operator().put("/survey", survey_body)
+    _ = operator().post("/stretches", `{"name":"Main","travel_hours":20,"seepage_percent":10}`)
+    for i, name in access_test.names { _ = post_district(operator(), name, 1_000 + i * 700) }
+    expect open_books("2027-02-26").status() == 201
+    scene()
+  })
+}
+
+fn set_up_district(name: Str) -> Customer {
+  id = 1 + (access_test.names.find(name) else panic("with_reservoir adds each name"))
+  district = with_token(name, operator().post("/districts/{id}/token", "").text_at("token"))
+  gate_id = post_gate("{name}'s gate", id, 1).int_at("id")
+  _ = operator().put("/gates/{gate_id}/readings/2027-02-28", `{"volume":5}`)
+  for on_day in ["2027-03-04", "2027-03-05"] {
+    expect order(district, gate_id, on_day, 90).status() == 201
+  }
+
+  for path in ["/days/2027-02-26", "/schedule/2027-03-04", "/deliveries/2027-03-04"] {
+    expect district.get(path).status() == 200
+  }
+
+  Customer {
+    people: [district],
+    staff: [operator()],
+    staff_only: ["POST PUT PATCH DELETE /* except /orders/*"],
+  }
+}
+
+// This finds each route by itself, and fails if one district can see or change another's data.
+test "each route keeps districts apart" {
+  set_time_limit(5m)
+  access_test.run(with_reservoir, set_up_district, [
+    :shared_reply("GET /survey"),
+    :shared_reply("GET /days"),
+
+    // A date is nobody's. Scenes above test that a district sees just its own part of one.
+    :shared_input("GET /days/:day", "day"),
+    :shared_input("GET /schedule/:day", "day"),
+    :shared_input("GET /deliveries/:day", "day"),
+  ])
+}
+
+// The search learns the operator's requests from these, which leave the books as they were.
+fn set_up_everyone(name: Str) -> Customer {
+  expect enter_day("2027-02-27", "105", inflow: 300, outlet: 100, spillway: 100).status() == 201
+  for on_day in ["2027-02-27", "2027-02-26"] { _ = operator().delete("/days/{on_day}") }
+  expect open_books("2027-02-26").status() == 201
+  Customer { people: set_up_district(name).people + [operator()] }
+}
+
+test "no sequence of requests breaks a rule or gets a 500" (seed: request_search.Seed) {
+  set_time_limit(5m)
+  request_search.run(with_reservoir, seed, set_up_everyone)
 }
