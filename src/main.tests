@@ -1,6 +1,7 @@
 // These tests run the real server beside an empty database, on a simulated network and clock.
 import json
 import keys { FakeKeys }
+import random
 import sql
 import tasks
 import server/access_test { Customer }
@@ -625,10 +626,30 @@ fn reaching_gate(side: Side, volume: Int) -> Int {
 
 fn march(day_of_month: Int) -> Text { "2027-03-{day_of_month.zero_pad(2)}" }
 
-test "over any season, the operator can follow the schedule and each district pays just its own way" (
-  season: Season,
-) {
+test "over any season, each district pays just its own way" (season: Season) {
   set_time_limit(5m)
+  run_season(season)
+}
+
+// A generated season is short, and seldom lasts until an order is released. These do.
+test "over a busy month, each district pays just its own way" {
+  set_time_limit(5m)
+  var rng = random.new(each(1, 2, 3)), events = List<Event>()
+  for _ in 0..25 {
+    for side in Side.all {
+      events.push(:order(side, 1 + rng.below(4), 1 + rng.below(1_500)))
+    }
+
+    if rng.below(3) == 0 { events.push(:cancel_newest(Side.all[rng.below(2)])) }
+    events.push(
+      :pass_day(1 + rng.below(1_500), 1 + rng.below(600), Amount.of(rng.below(900) - 600))
+    )
+  }
+
+  run_season(events)
+}
+
+fn run_season(season: [Event]) {
   with_server(() => {
     (north, south) = add_everything()
     clients = [north, south]
