@@ -1,0 +1,142 @@
+#!/usr/bin/env python3
+"""Runs two copies of the built server on one database, fills it to its quotas, and races orders.
+
+It places 500 orders, or with --all-orders one at every gate and a district's whole quota.
+"""
+import datetime, http.client, json, os, subprocess, sys, threading, time
+from concurrent.futures import ThreadPoolExecutor
+
+DISTRICTS, STRETCHES, GATES, OPEN_ORDERS, POINTS = 500, 2_000, 5_000, 10_000, 20_001
+MAX_VOLUME = 10**12
+ALL_ORDERS = "--all-orders" in sys.argv
+OPERATOR = "the-operator-token-for-this-script"
+PORTS = [int(os.environ["PORT"]), int(os.environ["PORT"]) + 1]
+TODAY = datetime.datetime.now(datetime.timezone.utc).date()
+local = threading.local()
+
+
+def day(offset):
+    return str(TODAY + datetime.timedelta(days=offset))
+
+
+def send(method, path, body=None, token=OPERATOR, copy=0):
+    connections = local.__dict__.setdefault("connections", {})
+    if copy not in connections:
+        connections[copy] = http.client.HTTPConnection("127.0.0.1", PORTS[copy], timeout=60)
+    headers = {"authorization": f"Bearer {token}", "content-type": "application/json"}
+    connections[copy].request(method, path, body and json.dumps(body), headers)
+    reply = connections[copy].getresponse()
+    return reply.status, json.loads(reply.read() or "null")
+
+
+def call(method, path, body=None, token=OPERATOR):
+    status, reply = send(method, path, body, token)
+    assert status < 300, (method, path, status, reply)
+    return reply
+
+
+def timed(method, path, body=None, token=OPERATOR):
+    start = time.monotonic()
+    reply = call(method, path, body, token)
+    print(f"{time.monotonic() - start:6.3f} s  {method} {path}", flush=True)
+    return reply
+
+
+def expect_full(path, body, token=OPERATOR):
+    status, reply = send("POST", path, body, token)
+    assert (status, reply.get("code")) == (409, "over_quota"), (path, status, reply)
+
+
+def wait_until_up(copy):
+    for _ in range(300):
+        try:
+            return send("GET", "/districts", copy=copy)
+        except OSError:
+            local.connections.clear()
+            time.sleep(0.1)
+    raise TimeoutError("the server didn't start")
+
+
+def lay_out():
+    """Makes one long canal, with the first district's first gate at its far end."""
+    points = [{"level": i - 10_000, "volume": i * MAX_VOLUME // (POINTS - 1)} for i in range(POINTS)]
+    timed("PUT", "/survey", {"points": points})
+    for i in range(DISTRICTS):
+        call("POST", "/districts", {"name": f"district {i}", "space": 10**9 + i * 999_983})
+    expect_full("/districts", {"name": "another", "space": 1})
+
+    stretch = {"travel_hours": 1, "seepage_percent": 0.01}
+    for i in range(STRETCHES):
+        call("POST", "/stretches", {**stretch, "name": f"stretch {i}", "upstream_id": i or None})
+    expect_full("/stretches", {**stretch, "name": "another"})
+
+    for i in range(GATES):
+        gate = {"name": f"gate {i}", "district_id": i % DISTRICTS + 1}
+        call("POST", "/gates", {**gate, "stretch_id": i % 23 + 1 if i else STRETCHES})
+    expect_full("/gates", {"name": "another", "district_id": 1, "stretch_id": 1})
+
+
+def enter_flood():
+    timed("POST", "/opening", {"day": day(-2), "level": 9_999.999})
+    flows = {"inflow": MAX_VOLUME, "outlet": 10**11 + 7, "spillway": 9 * 10**11 + 1}
+    report = timed("POST", "/days", {"day": day(-1), "level": 9_000.001, **flows})
+    assert report["stored"] == 950_000_050_000
+    assert sum(entry["closing"] for entry in report["districts"]) == report["stored"]
+
+
+def race_orders(token):
+    """Forty orders, through both copies at once, of which the district can cover seven."""
+    volume = call("GET", "/districts/2/statement")["available"] * 2 // 15
+    order = {"gate_id": 2, "day": day(9), "volume": volume}
+    with ThreadPoolExecutor(40) as pool:
+        replies = list(pool.map(lambda i: send("POST", "/orders", order, token, i % 2), range(40)))
+    outcomes = sorted((status, reply.get("code")) for status, reply in replies)
+    assert outcomes == [(201, None)] * 7 + [(409, "not_covered")] * 33, outcomes
+
+
+def order_at_gates(count, tokens):
+    def place(i):
+        order = {"gate_id": i + 1, "day": day(5 if i else 90), "volume": 10**6}
+        return call("POST", "/orders", order, tokens[i % DISTRICTS])
+
+    with ThreadPoolExecutor(8) as pool:
+        orders = list(pool.map(place, range(count)))
+    assert orders[0]["loss"] > 221_000  # 1 / 0.9999^2000 is 1.2214
+    scheduled = sum(timed("GET", f"/schedule/{day(offset)}")["total"] for offset in (4, 5))
+    assert scheduled == sum(order["release_volume"] for order in orders[1:])
+    timed("GET", f"/deliveries/{day(5)}")
+
+
+def fill_open_orders(token):
+    order = {"gate_id": 3, "day": day(20), "volume": 1_000}
+    for _ in range(OPEN_ORDERS - GATES // DISTRICTS - 1):
+        call("POST", "/orders", order, token)
+    timed("POST", "/orders", order, token)
+    expect_full("/orders", order, token)
+    timed("GET", "/districts/3/statement", token=token)
+    timed("GET", "/orders")
+
+
+def main():
+    settings = {**os.environ, "OPERATOR_TOKEN": OPERATOR}
+    servers = []
+    with open("server.log", "w") as log:
+        try:
+            for copy, port in enumerate(PORTS):
+                env = {**settings, "PORT": str(port)}
+                servers.append(subprocess.Popen([os.environ["PROGRAM"]], env=env, stderr=log))
+                wait_until_up(copy)
+            lay_out()
+            enter_flood()
+            tokens = [call("POST", f"/districts/{i + 1}/token")["token"] for i in range(DISTRICTS)]
+            order_at_gates(GATES if ALL_ORDERS else DISTRICTS, tokens)
+            race_orders(tokens[1])
+            if ALL_ORDERS:
+                fill_open_orders(tokens[2])
+        finally:
+            for server in servers:
+                server.terminate()
+                server.wait()
+
+
+main()
