@@ -22,6 +22,30 @@ SPEC.md is silent on these. Each says what the program does until the owner deci
 3. My order is refused if I can't cover both the water and its losses along the way, counting what
    I've already ordered. If I can, and there's time to get it to me, it's accepted.
 4. What's released for my order is enough to reach my gate in full, on the day that I asked for.
-5. I'm never charged for more than was scheduled for me, and the schedule never gives my water to
-   another district.
-6. No other district can see my share or my orders, or order or cancel in my name.
+5. My orders never cost me more than was scheduled for them, and the schedule never gives my water
+   to another district.
+6. No other district is shown my share or my orders, or can order or cancel in my name. (All see the
+   reservoir's totals, so where there are just two, each can work out the other's share.)
+
+## Other rules
+- Within a day, inflow comes first, then releases, then evaporation, and overflow last.
+- Owners above their space bear overflow in proportion to their excess. Once that's all gone, every
+  owner bears the rest in proportion to what it holds.
+- An odd cubic meter goes to the largest remainder, and in a tie to the district that was added first.
+- A day can be entered, or a gate read, only once that day has ended. Days are entered with no gaps.
+- A day is divided by the survey and the spaces as they are when it's entered, even if it's being
+  entered again. A new survey's change in volume is booked as the next day's evaporation or gain.
+- A level outside the survey is refused. One inside it is rounded down to a whole cubic meter.
+- A district that's added after the opening starts with no water.
+- Seepage is a fixed percentage of what enters a stretch, so orders that share a stretch bear its loss
+  in proportion. Each order's loss is rounded up, stretch by stretch. Canals have no limit on flow.
+- An order arrives evenly over its whole day. Its release starts on the hour, the next at the soonest,
+  and is paid for on the one or two days that it leaves the dam.
+- An order is judged on the last day entered. Expected inflow and evaporation aren't counted.
+- The schedule rests on the last day entered before it, its `as_of`. A cut can change until the day
+  before is entered, and the books go by the schedule as it is then. One day's cut takes the same
+  fraction of each of that district's releases.
+- Changing a stretch leaves the releases of existing orders as they were. A canceled order is deleted.
+- The dam's clock has no daylight saving, so every day has 24 hours.
+- There can be 500 districts, 2,000 stretches and 5,000 gates, and none can be removed. A district can
+  have 10,000 orders for days that aren't entered yet. A volume is at most a trillion cubic meters.

@@ -59,6 +59,8 @@ pub fn release_for(route: [Stretch], wanted: Flow) -> Flow? {
   }
 
   first = route.first() else return wanted
+
+  // allow(deep-input): there's a level for each stretch, and canals.stet has a quota on those.
   onward = try release_for(route[1..], wanted)
   Flow { hour: onward.hour - first.travel_hours, volume: try entering(first, onward.volume) }
 }
