@@ -84,7 +84,9 @@ The arithmetic is proved, for every input on which it returns:
   between those of the points on either side.
 
 The database checks at each commit that a day's shares add up, that a new entry starts from the day
-before's, and that a new order is covered.
+before's and charges a district for no more than its own orders, that an order's draws (its parts on
+each day) are exactly its release, that none is added to or taken from a day in the books, and that
+a new order is covered.
 
 The rest is only tested: loading the shares, orders and routes that those functions are given, saving
 and showing their answers, the calendar, the straight line between survey points, the hourly figures,

@@ -151,5 +151,35 @@ pub Migrations is db.Schema {
         create index water_order_by_gate on water_order (gate_id, day)
         """,
     ),
+    // `order_is_covered` counts only the draws on days that aren't entered. These two rules make
+    // sure that those are all of a new order's release.
+    db_rules.always(
+      "draws_make_up_release",
+      "water_order",
+      """
+        release_volume = (select sum(draw.volume) from draw
+          where draw.district_id = water_order.district_id and draw.order_id = water_order.id)
+        and not exists (select 1 from draw
+          where draw.district_id = water_order.district_id and draw.order_id = water_order.id
+            and (draw.gate_id, draw.day, draw.from_hour, draw.until_hour) not in (
+              (water_order.gate_id, water_order.release_day, water_order.release_hour, 24),
+              (water_order.gate_id, water_order.release_day + 1, 0, water_order.release_hour)))
+        """,
+    ),
+    db_rules.on_insert("draw_is_not_backdated", "draw", "new.day > (select max(day.day) from day)"),
+    db_rules.on_update("draw_is_not_edited", "draw", "false"),
+    db_rules.on_delete(
+      "paid_draw_is_kept",
+      "draw",
+      "not exists (select 1 from day where day.day = old.day)",
+    ),
+    db_rules.on_insert(
+      "pays_only_for_own_orders",
+      "entry",
+      """
+        new.released between 0 and (select coalesce(sum(draw.volume), 0) from draw
+          where draw.district_id = new.district_id and draw.day = new.day)
+        """,
+    ),
   ]
 }

@@ -366,6 +366,57 @@ test "the database refuses an order that isn't covered" {
   })
 }
 
+test "the database refuses draws that aren't just their order's release" {
+  with_server(() => {
+    // Each of these is more than South has, but leaves its later draws within its share.
+    expect order(add_everything().1, 2, "2027-03-04", 90).status() == 201
+    expect refusal_of("""
+      with drawn as (insert into draw values (2, 9, 2, '2027-03-03', 0, 24, 1))
+      insert into water_order values (9, 2, 2, '2027-03-04', 9000, 10000, default, '2027-03-03', 0)
+      """)
+      .contains("draws_make_up_release")
+    expect refusal_of("""
+      with drawn as (insert into draw values (2, 9, 2, '2027-02-28', 0, 24, 10000))
+      insert into water_order values (9, 2, 2, '2027-03-01', 9000, 10000, default, '2027-02-28', 0)
+      """)
+      .contains("draw_is_not_backdated")
+  })
+}
+
+test "the database keeps an order and its draws together, and keeps those that were paid for" {
+  with_server(() => {
+    (north, _) = add_everything()
+    _ = post_gate("Vineyard", 1, 3)
+    expect order(north, 1, "2027-03-03", 720).status() == 201
+    for refusal in [
+      refusal_of("update water_order set release_volume = 999"),
+      refusal_of("update water_order set release_hour = 17"),
+      refusal_of("update water_order set release_day = '2027-03-02'"),
+      refusal_of("update water_order set gate_id = 3"),
+      refusal_of("delete from draw where day = '2027-03-02'"),
+    ] {
+      expect refusal.contains("draws_make_up_release")
+    }
+
+    expect refusal_of("update draw set volume = 500").contains("draw_is_not_edited")
+    move_clock(day)
+    expect enter_day("2027-03-01", "104.75", outlet: 250).status() == 201
+    expect refusal_of("delete from water_order").contains("paid_draw_is_kept")
+  })
+}
+
+test "the database refuses to charge a district for another's order" {
+  with_server(() => {
+    _ = order(add_everything().0, 1, "2027-03-03", 720)
+    expect refusal_of("""
+      with added as (insert into day values ('2027-03-01', 104.75, 5000, 0, 0, 250, 0, 0, 4750))
+      insert into entry values
+        (1, '2027-03-01', 3000, 0, 0, 0, 0, 0, 3000), (2, '2027-03-01', 2000, 0, 250, 0, 0, 0, 1750)
+      """)
+      .contains("pays_only_for_own_orders")
+  })
+}
+
 test "an order can be canceled until its release starts, which frees its water" {
   with_server(() => {
     (north, south) = add_everything()
