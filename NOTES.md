@@ -15,6 +15,10 @@ SPEC.md is silent on these. Each says what the program does until the owner deci
 5. **What if the outlet doesn't pass what was scheduled?** If it passed less, each district pays the
    same fraction of what was scheduled for it, and the rest isn't sent later. If it passed more, all
    owners bear the surplus, like evaporation.
+6. **What does the operator release while the books are behind?** Until the day before is entered,
+   nobody knows what each district has. So a later day's schedule is only a forecast, and one for a
+   day that has begun is refused. That asks the operator to enter each day soon after midnight. If
+   a forecast is released anyway, whatever a district turns out not to have is a surplus, as in 5.
 
 ## Rules that must always hold
 1. The owners' shares add up exactly to the stored volume, and no share is below zero.
@@ -42,8 +46,7 @@ SPEC.md is silent on these. Each says what the program does until the owner deci
 - An order arrives evenly over its whole day. Its release starts on the hour, the next at the soonest,
   and is paid for on the one or two days that it leaves the dam.
 - An order is judged on the last day entered. Expected inflow and evaporation aren't counted.
-- The schedule rests on the last day entered before it, its `as_of`. A cut can change until the day
-  before is entered, and the books go by the schedule as it is then. One day's cut takes the same
+- The schedule rests on the last day entered before it, its `as_of`. One day's cut takes the same
   fraction of each of that district's releases.
 - Changing a stretch leaves the releases of existing orders as they were. A canceled order is deleted.
 - The dam's clock has no daylight saving, so every day has 24 hours.

@@ -13,10 +13,12 @@ pub fn parse_offset(text: Str) -> UtcOffset? {
 
 fn wall_clock() -> Moment { Clock.now() + settings.Given<UtcOffset>.get().ahead }
 
+pub fn today() -> Date { time.date(wall_clock()) }
+
 // Readings cover a whole day. Waiting for its end also means that no order can be placed or
 // canceled for a release that's already in the books.
 pub fn check_has_ended(day: Date) {
-  if day >= time.date(wall_clock()) {
+  if day >= today() {
     fail error.conflict("that day hasn't ended yet", code: "too_early")
   }
 }

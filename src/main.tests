@@ -526,6 +526,37 @@ test "a district whose order was cut pays for what was scheduled, and nobody pay
   })
 }
 
+test "a day that has begun has no schedule until the day before is entered" {
+  with_server(() => {
+    _ = operator().put("/survey", survey_body.replace("10000", "50000000"))
+    (_, south) = (add_district("North", 45_000_000), add_district("South", 1_000_000))
+    add_canals()
+    expect column(open_books(level: "109.2"), "closing") == [45_000_000, 1_000_000]
+    expect order(south, 2, "2027-03-04", 900_000).int_at("release_volume") == 1_000_000
+
+    // It's 23:59 on March 2.
+    move_clock(day + 14h + 59m)
+    forecast = operator().get("/schedule/2027-03-03")
+    expect forecast.json_at("is_forecast") == "true" and forecast.int_at("total") == 1_000_000
+
+    // 50,000 evaporates each day, so South no longer has that much.
+    move_clock(1m)
+    for (on_day, level) in [("2027-03-01", "109.19"), ("2027-03-02", "109.18")] {
+      for client in [operator(), south] {
+        expect_refusal(client.get("/schedule/2027-03-03"), "books_behind")
+      }
+
+      expect enter_day(on_day, level).int_at("evaporation") == 50_000
+    }
+
+    plan = operator().get("/schedule/2027-03-03")
+    expect plan.json_at("is_forecast") == "false" and plan.int_at("total") == 997_826
+    move_clock(day)
+    report = enter_day("2027-03-03", "108.97", outlet: 997_826)
+    expect column(report, "released") == [0, 997_826] and column(report, "unordered") == [0, 0]
+  })
+}
+
 test "an order that's placed as a day is entered is judged before it or after it" {
   with_server(() => {
     (_, south) = add_everything()

@@ -8,6 +8,7 @@ import server/http
 import server/verbs { Verbs }
 import ./access { Viewer }
 import ./booking { HourOfDay }
+import ./calendar
 import ./standings
 import ./units { Volume }
 
@@ -36,10 +37,12 @@ data Release is Json {
 // `left` is the share at the end of `as_of`, less the releases from then to the end of this day.
 data DistrictPlan is Json { district_id: Int, share: Volume, releases: List<Release>, left: Int }
 
-// `hourly` is the volume for the outlet to pass in each hour.
+// `hourly` is the volume for the outlet to pass in each hour. It's a forecast until the day before
+// is entered, since evaporation or overflow may yet take water that it counts on.
 data Schedule is Json {
   day: Date,
   as_of: Date,
+  is_forecast: Bool,
   total: Int,
   hourly: List<Int>,
   districts: List<DistrictPlan>,
@@ -50,6 +53,12 @@ fn show_schedule(viewer: Viewer, edit tx: Tx, day: Date) -> Schedule {
   as_of = tx.one<Date>(
     "select day from {access.days()} where day < {day} order by day desc limit 1"
   ) else fail error.conflict("the books don't open before that day", code: "not_open")
+
+  // To run the outlet by a forecast could send one district's water to another.
+  is_forecast = time.days_between(as_of, day) > 1
+  if is_forecast and day <= calendar.today() {
+    fail error.conflict("the days before that one have to be entered first", code: "books_behind")
+  }
 
   draws = access.visible_draws(viewer)
   held = standings.after(edit tx, as_of, access.visible_entries(viewer), draws.where("day < {day}"))
@@ -63,7 +72,7 @@ fn show_schedule(viewer: Viewer, edit tx: Tx, day: Date) -> Schedule {
   ids = tx.all<Int>("select id from {access.visible_districts(viewer)} order by id")
   districts = ids.map(id => plan_for(id, held.of_district(id), demands.get(id) else []))
   hourly = by_hour(districts.flat_map(district => district.releases))
-  Schedule { day, as_of, total: hourly.sum(), hourly, districts }
+  Schedule { day, as_of, is_forecast, total: hourly.sum(), hourly, districts }
 }
 
 fn plan_for(district_id: Int, standing: booking.Standing, demands: [Demand]) -> DistrictPlan {
