@@ -19,6 +19,9 @@ SPEC.md is silent on these. Each says what the program does until the owner deci
    nobody knows what each district has. So a later day's schedule is only a forecast, and one for a
    day that has begun is refused. That asks the operator to enter each day soon after midnight. If
    a forecast is released anyway, whatever a district turns out not to have is a surplus, as in 5.
+7. **What if a correction shows that a district was sent more than it had?** It pays all that it
+   has, with that day's inflow. No share can be below zero, so the other owners bear the rest as a
+   surplus, and nobody repays them.
 
 ## Rules that must always hold
 1. The owners' shares add up exactly to the stored volume, and no share is below zero.
@@ -48,6 +51,8 @@ SPEC.md is silent on these. Each says what the program does until the owner deci
 - An order is judged on the last day entered. Expected inflow and evaporation aren't counted.
 - The schedule rests on the last day entered before it, its `as_of`. One day's cut takes the same
   fraction of each of that district's releases.
+- The books charge by the schedule as it was when its day ended. A correction during the day changes
+  the whole day's schedule, and a later one doesn't change it, unless there was none by then.
 - Changing a stretch leaves the releases of existing orders as they were. A canceled order is deleted.
 - The dam's clock has no daylight saving, so every day has 24 hours.
 - There can be 500 districts, 2,000 stretches and 5,000 gates, and none can be removed. A district can

@@ -136,6 +136,23 @@ pub fn visible_entries(viewer: Viewer) -> sql.Rows<Entries> {
   Entries.readable(viewer.caller.owner())
 }
 
+// The share that the schedule went by on each day.
+pub type Allowances {}
+
+Allowances is tables.OfMember {
+  name = "allowance"
+  member_column = "district_id"
+}
+
+pub fn all_allowances(operator: Operator) -> sql.Writable<Allowances, sql.Everyone> {
+  Allowances.whole().for_staff(operator)
+}
+
+pub fn visible_allowances(viewer: Viewer) -> sql.Rows<Allowances> {
+  if viewer.staff is some(operator) { return all_allowances(operator).read_only() }
+  Allowances.readable(viewer.caller.owner())
+}
+
 pub data Stretch is json.Json, sql.Row {
   id: row_ids.Id<Stretches>,
   name: Name,

@@ -26,6 +26,17 @@ pub fn Standing.ration(self, ordered: [Int]) -> List<Int> {
   portions.take_from(ordered, @available())
 }
 
+// What the schedule releases in all, for what's committed.
+pub fn Standing.releasable(self) -> Volume { min(@committed, @share) }
+
+// The books charge a day's orders as one sum, and the schedule cuts them one by one.
+pub proof fn books_agree_with_schedule(share: Volume, ordered: [Int], committed: Size) {
+  require portions.has_no_negatives(ordered) and ordered.sum() == committed
+
+  claim Standing { share, committed }.releasable()
+    == Standing { share, committed: 0 }.ration(ordered).sum()
+}
+
 pub type Refusal = too_late | not_covered
 
 // Returns the release for an order. `first_hour` is the earliest that one could still start.

@@ -181,5 +181,18 @@ pub Migrations is db.Schema {
           where draw.district_id = new.district_id and draw.day = new.day)
         """,
     ),
+    // A district's share as the books had it while `day` ran, which is the most that the schedule
+    // would release for it. It refers to no day's row, since it has to outlast a correction.
+    db.step(
+      "create_allowance",
+      """
+        create table allowance (
+          district_id bigint not null references district,
+          day date not null,
+          volume bigint not null check (volume >= 0),
+          primary key (district_id, day));
+        create index allowance_by_day on allowance (day)
+        """,
+    ),
   ]
 }

@@ -10,12 +10,11 @@ import server/http { Created, SignedIn }
 import server/owned
 import server/verbs { Verbs }
 import ./access { Day, Operator, Viewer }
-import ./booking { Standing }
 import ./calendar
 import ./curve { Level }
 import ./ledger { Entry }
 import ./portions
-import ./standings { last_entered }
+import ./standings { Allowance, last_entered }
 import ./survey
 import ./units { PositiveVolume, Volume }
 
@@ -62,6 +61,23 @@ fn load_allotments(operator: Operator, edit tx: Tx) -> List<Allotment> {
 fn save(operator: Operator, edit tx: Tx, totals: Day, postings: [Posting]) -> Created<DayReport> {
   tx.insert(access.all_days(operator), totals)
   _ = tx.insert_all(access.all_entries(operator), postings)
+
+  // Today's schedule now goes by these shares. One whose day has ended stays as it was run.
+  today = calendar.today()
+  if time.days_between(totals.day, today) == 1 {
+    allowances = postings.map(posting => Allowance {
+      district_id: posting.district_id,
+      day: today,
+      volume: posting.entry.closing,
+    })
+
+    _ = tx.insert_all(
+      access.all_allowances(operator),
+      allowances,
+      on_conflict: "(district_id, day) do update set volume = excluded.volume",
+    )
+  }
+
   Created(report(totals, postings))
 }
 
@@ -130,11 +146,11 @@ fn enter_day(operator: Operator, edit tx: Tx, readings: Readings) -> Created<Day
   districts = load_allotments(operator, edit tx)
   draws = access.all_draws(operator).where("day <= {day}")
   held = standings.after(edit tx, last.day, access.all_entries(operator).read_only(), draws)
-  owners = districts.map(district => {
-    Standing { share, committed } = held.of_district(district.id)
-
-    // As in the schedule, a district's releases stop at what it has.
-    ledger.Owner { space: district.space, share, scheduled: min(committed, share) }
+  planned = held.as_scheduled(edit tx, day, access.all_allowances(operator).read_only())
+  owners = districts.map(district => ledger.Owner {
+    space: district.space,
+    share: held.of_district(district.id).share,
+    scheduled: planned.of_district(district.id).releasable(),
   })
 
   entries = ledger.settle(owners, ledger.Measured { inflow, outlet, spillway, stored })
@@ -169,4 +185,7 @@ fn take_back_day(operator: Operator, edit tx: Tx, day: Date) {
   }
 
   tx.must_change("delete from {access.all_days(operator)} where day = {day}")
+
+  // Today's schedule is withdrawn, so the books mustn't go by it.
+  tx.execute("delete from {access.all_allowances(operator)} where day >= {calendar.today()}")
 }

@@ -5,8 +5,8 @@ import ./portions { has_no_negatives, is_in_proportion, minus, plus, take_from }
 import ./units { PositiveVolume, Volume }
 
 // `share` is what the owner held as the day began, and `scheduled` is what was to be released for
-// its orders, out of that share.
-pub data Owner { space: PositiveVolume, share: Volume, scheduled: Volume } where scheduled <= share
+// its orders. That's only more than the share if the books were corrected after the water had run.
+pub data Owner { space: PositiveVolume, share: Volume, scheduled: Volume }
 
 // What was measured. `stored` is the volume at the end of the day.
 pub data Measured { inflow: Volume, outlet: Volume, spillway: Volume, stored: Volume }
@@ -39,7 +39,10 @@ pub fn settle(owners: [Owner], day: Measured) -> List<Entry> {
   claim result.sum(entry => entry.closing) == day.stored
   claim result.sum(entry => entry.overflow) == day.spillway
   claim result.sum(entry => entry.released) + result.sum(entry => entry.unordered) == day.outlet
-  claim result.sum(entry => entry.released) == min(day.outlet, owners.sum(owner => owner.scheduled))
+  claim if every i, entry in result { owners[i].scheduled <= entry.opening + entry.inflow } {
+    result.sum(entry => entry.released) == min(day.outlet, owners.sum(owner => owner.scheduled))
+  }
+
   claim result.sum(entry => entry.evaporation) == evaporated
   claim result.sum(entry => entry.inflow) == arrived
 
@@ -89,8 +92,9 @@ pub fn settle(owners: [Owner], day: Measured) -> List<Entry> {
   prove unexplained == missing(owners, day)
 
   inflow = portions.divide(day.inflow + max(-unexplained, 0), spaces)
-  released = take_from(scheduled, day.outlet)
-  after_orders = minus(plus(opening, inflow), released)
+  after_inflow = plus(opening, inflow)
+  released = portions.at_most(take_from(scheduled, day.outlet), after_inflow)
+  after_orders = minus(after_inflow, released)
   unordered = take_from(after_orders, day.outlet - released.sum())
   after_outlet = minus(after_orders, unordered)
   evaporation = take_from(after_outlet, max(unexplained, 0))

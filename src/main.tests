@@ -557,6 +557,79 @@ test "a day that has begun has no schedule until the day before is entered" {
   })
 }
 
+// On March 2, South's order draws all of its 2,000, and North's draws 250. It's now that day.
+fn order_for_march_2() -> (TestClient, TestClient) {
+  (north, south) = add_everything()
+  expect order(south, 2, "2027-03-03", 1_800).status() == 201
+  expect order(north, 1, "2027-03-04", 720).status() == 201
+  move_clock(day)
+  (north, south)
+}
+
+fn correct_march_1(level: Str) {
+  expect operator().delete("/days/2027-03-01").status() == 204
+  expect enter_day("2027-03-01", level).status() == 201
+}
+
+test "a correction doesn't charge a district for more than the schedule that was run" {
+  with_server(() => {
+    _ = order_for_march_2()
+    _ = enter_day("2027-03-01", "104")
+    plan = operator().get("/schedule/2027-03-02")
+    expect plan.int_at("total") == 1_850
+
+    move_clock(day)
+    correct_march_1("105")
+    report = enter_day("2027-03-02", "103.15", outlet: 1_850)
+    expect column(report, "released") == [250, 1_600] and column(report, "unordered") == [0, 0]
+    expect operator().get("/schedule/2027-03-02").body == plan.body
+  })
+}
+
+test "if a correction leaves a district with less than it was sent, it pays all that it can" {
+  with_server(() => {
+    _ = order_for_march_2()
+    _ = enter_day("2027-03-01", "105")
+    expect operator().get("/schedule/2027-03-02").int_at("total") == 2_250
+
+    // South turns out to have had 1,800, and gets 40% of the inflow.
+    move_clock(day)
+    correct_march_1("104.5")
+    wet = enter_day("2027-03-02", "102.75", inflow: 500, outlet: 2_250)
+    expect column(wet, "released") == [250, 2_000] and column(wet, "unordered") == [0, 0]
+
+    _ = operator().delete("/days/2027-03-02")
+    dry = enter_day("2027-03-02", "102.35", inflow: 100, outlet: 2_250)
+    expect column(dry, "released") == [250, 1_840] and column(dry, "unordered") == [160, 0]
+  })
+}
+
+test "a correction changes a schedule that's still running, or that was never shown" {
+  with_server(() => {
+    _ = order_for_march_2()
+    move_clock(each(0h, day))
+    _ = enter_day("2027-03-01", "101")
+    correct_march_1("104.5")
+    expect operator().get("/schedule/2027-03-02").int_at("total") == 2_050
+
+    move_clock(day)
+    expect column(enter_day("2027-03-02", "102.45", outlet: 2_050), "released") == [250, 1_800]
+  })
+}
+
+test "the books don't go by a schedule that was withdrawn during its day" {
+  with_server(() => {
+    _ = order_for_march_2()
+    _ = enter_day("2027-03-01", "101")
+    expect operator().delete("/days/2027-03-01").status() == 204
+    expect_refusal(operator().get("/schedule/2027-03-02"), "books_behind")
+
+    move_clock(day)
+    _ = enter_day("2027-03-01", "105")
+    expect column(enter_day("2027-03-02", "102.75", outlet: 2_250), "released") == [250, 2_000]
+  })
+}
+
 test "an order that's placed as a day is entered is judged before it or after it" {
   with_server(() => {
     (_, south) = add_everything()

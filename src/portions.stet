@@ -64,6 +64,16 @@ pub fn minus(left: [Int], right: [Int]) -> List<Int> {
   List.filled_by(left.size, i => left[i] - right[i])
 }
 
+pub fn at_most(amounts: [Int], limits: [Int]) -> List<Int> {
+  require amounts.size == limits.size
+
+  claim result.size == amounts.size and result.sum() <= amounts.sum()
+  claim every i in 0..amounts.size { result[i] == min(amounts[i], limits[i]) }
+  claim if every i in 0..amounts.size { amounts[i] <= limits[i] } { result == amounts }
+
+  List.filled_by(amounts.size, i => min(amounts[i], limits[i]))
+}
+
 expect divide(100, [1, 1, 1]) == [34, 33, 33]
 expect divide(10, [0, 1, 2]) == [0, 3, 7]
 expect divide(0, [0, 0]) == [0, 0]

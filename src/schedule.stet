@@ -62,6 +62,7 @@ fn show_schedule(viewer: Viewer, edit tx: Tx, day: Date) -> Schedule {
 
   draws = access.visible_draws(viewer)
   held = standings.after(edit tx, as_of, access.visible_entries(viewer), draws.where("day < {day}"))
+    .as_scheduled(edit tx, day, access.visible_allowances(viewer))
   demands = tx.all<Demand>("""
     select district_id, gate_id, from_hour, until_hour, sum(volume)::bigint as volume
     from {access.visible_draws(viewer)} where day = {day}

@@ -2,7 +2,7 @@
 import sql { Row }
 import time { Date }
 import server/db { Tx }
-import ./access { Day, Draws, Entries }
+import ./access { Allowances, Day, Draws, Entries }
 import ./booking { Standing }
 import ./units { Volume }
 
@@ -32,6 +32,24 @@ pub fn after(
     shares: Map.of(shares, share => (share.district_id, share.closing)),
     committed: Map.of(commitments, each => (each.district_id, each.volume)),
   }
+}
+
+pub data Allowance is Row { district_id: Int, day: Date, volume: Volume }
+
+// Returns these standings with the shares that the schedule for `day` goes by. Those differ if the
+// books were corrected after that day's water had run.
+pub fn Standings.as_scheduled(
+  self,
+  edit tx: Tx,
+  day: Date,
+  allowances: sql.Rows<Allowances>,
+) -> Standings {
+  var shares = @shares
+  for allowance in tx.all<Allowance>("select * from {allowances} where day = {day}") {
+    shares[allowance.district_id] = allowance.volume
+  }
+
+  Standings { shares, committed: @committed }
 }
 
 // A district that was added after the day has no entry in it, and holds nothing.
