@@ -22,6 +22,10 @@ SPEC.md is silent on these. Each says what the program does until the owner deci
 7. **What if a correction shows that a district was sent more than it had?** It pays all that it
    has, with that day's inflow. No share can be below zero, so the other owners bear the rest as a
    surplus, and nobody repays them.
+8. **What happens to orders when a stretch changes?** Each whose release hasn't started gets a new
+   one, and its district pays the new loss. If one would be late or no longer covered, the change is
+   refused until that order is canceled. A release that has started goes on by the old terms, since
+   a busy canal always has one, and could otherwise never be changed.
 
 ## Rules that must always hold
 1. The owners' shares add up exactly to the stored volume, and no share is below zero.
@@ -53,7 +57,7 @@ SPEC.md is silent on these. Each says what the program does until the owner deci
   fraction of each of that district's releases.
 - The books charge by the schedule as it was when its day ended. A correction during the day changes
   the whole day's schedule, and a later one doesn't change it, unless there was none by then.
-- Changing a stretch leaves the releases of existing orders as they were. A canceled order is deleted.
+- A canceled order is deleted.
 - The dam's clock has no daylight saving, so every day has 24 hours.
 - There can be 500 districts, 2,000 stretches and 5,000 gates, and none can be removed. A district can
   have 10,000 orders for days that aren't entered yet. A volume is at most a trillion cubic meters.

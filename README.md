@@ -51,7 +51,7 @@ survey, the stretches and the reservoir's daily totals, and otherwise only what'
 | `PUT /survey` | operator | `points`, each a `level` and a `volume`, both rising |
 | `POST /districts`, `PATCH /districts/:id` | operator | `name` and allotted `space` |
 | `POST /districts/:id/token` | operator | Shows a new token once, and ends the last |
-| `POST /stretches`, `PATCH /stretches/:id` | operator | `name`, `travel_hours` and `seepage_percent`. A new one has an `upstream_id`, unless it starts at the dam |
+| `POST /stretches`, `PATCH /stretches/:id` | operator | `name`, `travel_hours` and `seepage_percent`. A new one has an `upstream_id`, unless it starts at the dam. A change plans the waiting orders again, or is refused with 409 `not_covered` or `too_late`, naming one that it would break |
 | `POST /gates` | operator | `name`, `district_id`, and the `stretch_id` at whose end it stands |
 | `POST /opening` | operator | `day` and `level`. Give `shares`, each a `district_id` and a `volume`, or the water is divided by space |
 | `POST /days` | operator | `day`, its closing `level`, its `inflow`, and what passed the dam's `outlet` and `spillway` |

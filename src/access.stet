@@ -217,14 +217,18 @@ pub Orders is row_ids.Table {
 
 pub fn own_orders(district: District) -> sql.Writable<Orders> { Orders.writable(district.owner) }
 
+pub fn all_orders(operator: Operator) -> sql.Writable<Orders, sql.Everyone> {
+  Orders.whole().for_staff(operator)
+}
+
 pub fn visible_orders(viewer: Viewer) -> sql.Rows<Orders> {
-  if viewer.staff is some(operator) { return Orders.whole().for_staff(operator).read_only() }
+  if viewer.staff is some(operator) { return all_orders(operator).read_only() }
   Orders.readable(viewer.caller.owner())
 }
 
 pub fn delete_order(viewer: Viewer, edit tx: db.Tx, id: Int) {
   if viewer.staff is some(operator) {
-    tx.must_change("delete from {Orders.whole().for_staff(operator)} where id = {id}")
+    tx.must_change("delete from {all_orders(operator)} where id = {id}")
   } else {
     tx.must_change("delete from {Orders.writable(viewer.caller.owner())} where id = {id}")
   }
@@ -240,12 +244,12 @@ Draws is tables.OfMember {
 
 pub fn own_draws(district: District) -> sql.Writable<Draws> { Draws.writable(district.owner) }
 
-pub fn all_draws(operator: Operator) -> sql.Rows<Draws> {
-  Draws.whole().for_staff(operator).read_only()
+pub fn all_draws(operator: Operator) -> sql.Writable<Draws, sql.Everyone> {
+  Draws.whole().for_staff(operator)
 }
 
 pub fn visible_draws(viewer: Viewer) -> sql.Rows<Draws> {
-  if viewer.staff is some(operator) { return all_draws(operator) }
+  if viewer.staff is some(operator) { return all_draws(operator).read_only() }
   Draws.readable(viewer.caller.owner())
 }
 

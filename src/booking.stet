@@ -61,6 +61,40 @@ pub fn accept(route: [Stretch], wanted: Flow, standing: Standing, first_hour: In
   release
 }
 
+// Returns a new release for an order whose route has changed, and commits it in place of `before`.
+pub fn Standing.replan(
+  edit self,
+  route: [Stretch],
+  wanted: Flow,
+  before: PositiveVolume,
+  first_hour: Int,
+) -> Flow {
+  require before <= @committed
+
+  spec start = wanted.hour - route.sum(stretch => stretch.travel_hours)
+
+  // The order keeps the water that it had, and can add whatever the district has to spare.
+  claim succeeds
+    == (start >= first_hour
+      and arriving(route, before + max(old @share - old @committed, 0)) >= wanted.volume)
+
+  claim if succeeds {
+    result.hour == start
+      and arriving(route, result.volume) >= wanted.volume
+      and arriving(route, result.volume - 1) < wanted.volume
+  }
+
+  claim if succeeds { @committed == old @committed - before + result.volume }
+
+  // It never leaves the district short of water, or shorter than it was.
+  claim @share == old @share and @committed <= max(@share, old @committed)
+
+  release =
+    accept(route, wanted, Standing { share: before + @available(), committed: 0 }, first_hour)
+  @committed = @committed - before + release.volume
+  release
+}
+
 pub type HourOfDay = Int where 0 <= it <= 24
 
 // The part of a release that leaves the dam on one day.

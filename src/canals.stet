@@ -9,15 +9,20 @@ import server/row
 import server/row_ids { Id }
 import server/verbs { Verbs }
 import ./access { Gates, Operator, Stretch, Viewer }
+import ./orders
 import ./routing { Seepage, TravelHours }
 import ./units { Name }
 
 pub fn add_routes(edit router: http.Router<Text>) {
   router.change("POST /stretches", add_stretch)
   router.read("GET /stretches", list_stretches)
-  router.change("PATCH /stretches/:id", change_stretch)
   router.change("POST /gates", add_gate)
   router.read("GET /gates", list_gates)
+
+  // This may plan every open order again, and one gate can have 10,000 of them.
+  router.with(http.Options { time_limit: 5m, cpu: 10s }, group => {
+    group.change("PATCH /stretches/:id", change_stretch)
+  })
 }
 
 const max_stretches = 2_000
@@ -57,7 +62,6 @@ fn list_stretches(_: SignedIn<Text>, paging: owned.Wanted<500>) -> Page<Stretch>
 
 data Terms is Json { name: Name, travel_hours: TravelHours, seepage_percent: Seepage }
 
-// Orders that are already placed keep the release that they were given.
 fn change_stretch(operator: Operator, edit tx: Tx, id: Int, patch: http.Patch<Terms>) -> Stretch {
   stretches = access.all_stretches(operator)
   before = error.found(tx.find<Stretch>(stretches, id))
@@ -69,6 +73,10 @@ fn change_stretch(operator: Operator, edit tx: Tx, id: Int, patch: http.Patch<Te
 
   after = Stretch { ..copy before, name, travel_hours, seepage_percent }
   tx.save(stretches, before, after)
+  if (travel_hours, seepage_percent) != (before.travel_hours, before.seepage_percent) {
+    orders.replan(operator, edit tx, gates_below(operator, edit tx, id))
+  }
+
   after
 }
 
@@ -96,17 +104,31 @@ fn add_gate(operator: Operator, edit tx: Tx, new: NewGate) -> Created<Gate> {
 
 data Leg is Row { travel_hours: TravelHours, seepage_percent: Seepage }
 
-// Returns the stretches from the dam to `gate`. Ids rise downstream, by a check in the table.
+// Returns the stretches from the dam to `gate`. Ids rise downstream, by a check in the table. The
+// limit makes Postgres look each one up, where a join would scan the table at every step.
 pub fn route_to(edit tx: Tx, gate: Gate) -> List<routing.Stretch> {
   legs = tx.all<Leg>("""
     with recursive route as (
       select * from {access.stretches()} where id = {gate.stretch_id}
       union all
-      select stretch.* from route join {access.stretches()} on stretch.id = route.upstream_id)
+      select above.* from route,
+        lateral (select * from {access.stretches()} where id = route.upstream_id limit 1) above)
     select travel_hours, seepage_percent from route order by id
     """)
 
   legs.map(leg => routing.Stretch { travel_hours: leg.travel_hours, seepage: leg.seepage_percent })
+}
+
+// Returns the gates whose water passes through a stretch.
+fn gates_below(operator: Operator, edit tx: Tx, stretch_id: Int) -> List<Gate> {
+  tx.all<Gate>("""
+    with recursive below as (
+      select id from {access.stretches()} where id = {stretch_id}
+      union all
+      select stretch.id from below join {access.stretches()} on stretch.upstream_id = below.id)
+    select * from {access.all_gates(operator)}
+    where stretch_id in (select id from below) order by id
+    """)
 }
 
 fn list_gates(viewer: Viewer, paging: owned.Wanted<500>) -> Page<Gate> {

@@ -144,7 +144,7 @@ fn enter_day(operator: Operator, edit tx: Tx, readings: Readings) -> Created<Day
   calendar.check_has_ended(day)
   stored = survey.volume_at(edit tx, level)
   districts = load_allotments(operator, edit tx)
-  draws = access.all_draws(operator).where("day <= {day}")
+  draws = access.all_draws(operator).read_only().where("day <= {day}")
   held = standings.after(edit tx, last.day, access.all_entries(operator).read_only(), draws)
   planned = held.as_scheduled(edit tx, day, access.all_allowances(operator).read_only())
   owners = districts.map(district => ledger.Owner {

@@ -645,6 +645,79 @@ test "an order that's placed as a day is entered is judged before it or after it
   })
 }
 
+// ## When a canal changes
+
+fn release_of(id: Int) -> (Int, Text, Int) {
+  placed = operator().get("/orders/{id}")
+  (placed.int_at("release_volume"), placed.text_at("release_day"), placed.int_at("release_hour"))
+}
+
+test "an order still arrives in full and on its day after a stretch above its gate changes" {
+  with_server(() => {
+    (north, south) = add_everything()
+    _ = order(north, 1, "2027-03-06", 720)
+    _ = order(south, 2, "2027-03-06", 900)
+    slower = `{"travel_hours":44,"seepage_percent":25}`
+    expect operator().patch("/stretches/1", slower).status() == 200
+    expect release_of(1) == (1_200, "2027-03-03", 18) and release_of(2) == (1_200, "2027-03-04", 0)
+    expect column(operator().get("/schedule/2027-03-03"), "left") == [2_700, 2_000]
+    expect column(operator().get("/schedule/2027-03-04"), "left") == [1_800, 800]
+
+    _ = operator().patch("/stretches/3", `{"travel_hours":0,"seepage_percent":0}`)
+    expect release_of(1) == (960, "2027-03-04", 4) and release_of(2) == (1_200, "2027-03-04", 0)
+    expect north.get("/districts/1/statement").int_at("committed") == 960
+  })
+}
+
+test "a stretch can't be changed while that would leave an order late or uncovered" {
+  with_server(() => {
+    (_, south) = add_everything()
+    _ = post_gate("Pasture", 2, 1)
+    _ = order(south, 2, "2027-03-03", 810)
+    _ = order(south, 3, "2027-03-09", 810)
+
+    // South could cover either order's extra loss, but not both.
+    (change, code, id) =
+      each((`{"travel_hours":35}`, "too_late", 1), (`{"seepage_percent":19.01}`, "not_covered", 2))
+    refused = operator().patch("/stretches/1", change)
+    expect_refusal(refused, code)
+    expect refused.contains("order {id} ") and release_of(1) == (900, "2027-03-02", 0)
+    expect south.get("/stretches").json_at("items.0").ends_with(`20,"seepage_percent":10.00}`)
+
+    at_the_limit = `{"travel_hours":34,"seepage_percent":19}`
+    expect operator().patch("/stretches/1", at_the_limit).status() == 200
+    expect release_of(1) == (1_000, "2027-03-01", 10)
+    expect operator().delete("/orders/{id}").status() == 204
+    expect operator().patch("/stretches/1", change).status() == 200
+  })
+}
+
+test "a release that has started stays as it is, and a shortfall only blocks a greater loss" {
+  with_server(() => {
+    (_, south) = add_everything()
+    for on_day in ["2027-03-03", "2027-03-06"] { _ = order(south, 2, on_day, 900) }
+    move_clock(day)
+    _ = enter_day("2027-03-01", "104")
+    expect_refusal(operator().patch("/stretches/2", `{"seepage_percent":1}`), "not_covered")
+    expect operator().patch("/stretches/2", `{"travel_hours":28}`).status() == 200
+    expect operator().patch("/stretches/1", `{"seepage_percent":0}`).status() == 200
+    expect release_of(1) == (1_000, "2027-03-02", 0) and release_of(2) == (900, "2027-03-04", 0)
+  })
+}
+
+test "an order that's placed as its stretch changes goes by the new terms" {
+  with_server(() => {
+    (_, south) = add_everything()
+    statuses = simulate(only: [], () => tasks.map_index(2, i => {
+      if i == 0 { return order(south, 2, "2027-03-06", 900).status() }
+      operator().patch("/stretches/1", `{"travel_hours":44,"seepage_percent":25}`).status()
+    }))
+
+    expect statuses == [201, 200]
+    expect column(operator().get("/schedule/2027-03-04"), "left") == [3_000, 800]
+  })
+}
+
 // ## Statements
 
 test "a statement says what a district has left, and how it came to that" {

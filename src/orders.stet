@@ -9,7 +9,7 @@ import server/owned
 import server/row
 import server/row_ids { Id }
 import server/verbs { Verbs }
-import ./access { Day, District, Orders, Viewer }
+import ./access { Day, District, Operator, Orders, Viewer }
 import ./booking { HourOfDay, Standing }
 import ./calendar
 import ./canals { Gate }
@@ -119,4 +119,72 @@ fn cancel_order(viewer: Viewer, edit tx: Tx, id: Int) {
   }
 
   access.delete_order(viewer, edit tx, id)
+}
+
+// ## When a canal changes
+
+// Works out a new release for each order at `gates` whose water hasn't started to leave the dam.
+// It fails if one of them could no longer be kept.
+pub fn replan(operator: Operator, edit tx: Tx, gates: [Gate]) {
+  last = standings.last_entered(edit tx)
+  first_hour = first_open_hour(last)
+  (first_day, hour) = calendar.day_and_hour(first_hour)
+  waiting = access.all_orders(operator)
+    .read_only()
+    .where("day >= {first_day} and (release_day, release_hour) >= ({first_day}, {hour})")
+
+  in_use = Set.of(tx.all<Int>("select distinct gate_id from {waiting}"))
+  affected = gates.filter(gate => in_use.has(gate.id.value))
+  if affected.is_empty() { return }
+
+  as_of = last?.day else fail error.conflict("open the books first", code: "not_open")
+  entries = access.all_entries(operator).read_only()
+  held = standings.after(edit tx, as_of, entries, access.all_draws(operator).read_only())
+  for district_id, own_gates in affected.group_by(gate => gate.district_id) {
+    var standing = held.of_district(district_id)
+    for gate in own_gates {
+      route = canals.route_to(edit tx, gate)
+      for order in tx.all<Order>("select * from {waiting} where gate_id = {gate.id} order by id") {
+        wanted = Flow { hour: calendar.hour_number(order.day, 0), volume: order.volume }
+        release = standing.replan(route, wanted, order.release_volume, first_hour) catch refusal {
+          fail explain_obstacle(refusal, order)
+        }
+
+        save_release(operator, edit tx, order, release)
+      }
+    }
+  }
+}
+
+fn explain_obstacle(refusal: booking.Refusal, order: Order) -> error.Error {
+  match refusal {
+    :too_late =>
+      error.conflict("order {order.id} would be late, so cancel it first", code: "too_late")
+    :not_covered => error.conflict(
+      "order {order.id} would no longer be covered, so cancel it first",
+      code: "not_covered",
+    )
+  }
+}
+
+fn save_release(operator: Operator, edit tx: Tx, order: Order, release: Flow) {
+  (day, hour) = calendar.day_and_hour(release.hour)
+  tx.must_change("""
+    update {access.all_orders(operator)}
+    set release_volume = {release.volume}, release_day = {day}, release_hour = {hour}
+    where id = {order.id}
+    """)
+
+  draws = access.all_draws(operator)
+  tx.execute("""
+    delete from {draws} where district_id = {order.district_id} and order_id = {order.id}
+    """)
+
+  for draw in booking.draws(release) {
+    tx.execute("""
+      insert into {draws} (district_id, order_id, gate_id, day, from_hour, until_hour, volume)
+      values ({order.district_id}, {order.id}, {order.gate_id},
+        {Date.from_day_number(draw.day_number)}, {draw.from_hour}, {draw.until_hour}, {draw.volume})
+      """)
+  }
 }

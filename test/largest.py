@@ -117,6 +117,13 @@ def fill_open_orders(token):
     timed("GET", "/orders")
 
 
+def change_canal():
+    """Every gate is below the first stretch, so each release moves to the day before."""
+    before = [call("GET", f"/schedule/{day(offset)}")["hourly"] for offset in (4, 5, 19, 20)]
+    timed("PATCH", "/stretches/1", {"travel_hours": 25})
+    assert [call("GET", f"/schedule/{day(offset)}")["hourly"] for offset in (3, 4, 18, 19)] == before
+
+
 def main():
     settings = {**os.environ, "OPERATOR_TOKEN": OPERATOR}
     servers = []
@@ -133,6 +140,7 @@ def main():
             race_orders(tokens[1])
             if ALL_ORDERS:
                 fill_open_orders(tokens[2])
+            change_canal()
         finally:
             for server in servers:
                 server.terminate()
