@@ -9,10 +9,12 @@ import server/db { Schema }
 import server/request_search
 import server/scenarios { Reply, TestClient, anonymous, as_user, day, kill, move_clock, start }
 import server/test_db
+import ./requests {
+  add_canals, add_district, column, enter_day, expect_refusal, open_books, operator, operator_token,
+  order, post_district, post_gate, survey_body, with_token,
+}
 
 with scenarios
-
-const operator_token: Str = "the operator's token for tests"
 
 // The test database accepts any client, so its password is empty.
 with Keys, KeyChecks =
@@ -20,17 +22,7 @@ with Keys, KeyChecks =
 
 fn with_server(scene: fn()) { test_db.run(main, database.Migrations.steps, scene) }
 
-fn with_token(name: Str, token: Str) -> TestClient {
-  as_user(name).with_header("authorization", "Bearer {token}")
-}
-
-fn operator() -> TestClient { with_token("operator", operator_token) }
-
 // ## Districts
-
-fn post_district(client: TestClient, name: Str, space: Int) -> Reply {
-  client.post("/districts", json.object().put("name", name).put("space", space).finish())
-}
 
 test "the operator adds a district, with a name of its own and some space" {
   with_server(() => {
@@ -39,11 +31,6 @@ test "the operator adds a district, with a name of its own and some space" {
     expect post_district(operator(), "South", 0).status() == 400
     expect post_district(anonymous(), "South", 400).status() == 401
   })
-}
-
-fn add_district(name: Str, space: Int) -> TestClient {
-  id = post_district(operator(), name, space).int_at("id")
-  with_token(name, operator().post("/districts/{id}/token", "").text_at("token"))
 }
 
 test "only the operator hands out tokens, and a new token ends the last one" {
@@ -69,10 +56,6 @@ test "a district sees only itself, and only the operator changes its space" {
 
 // ## The survey
 
-// A level of 100.6 is a volume of 600.
-const survey_body: Str =
-  `{"points":[{"level":100.000,"volume":0},{"level":110.000,"volume":10000}]}`
-
 test "the operator replaces the survey, with one that rises" {
   with_server(() => {
     north = add_district("North", 600)
@@ -88,23 +71,10 @@ test "the operator replaces the survey, with one that rises" {
 // ## The books
 // The clock starts on 2027-03-01, just after 09:00 UTC.
 
-fn expect_refusal(reply: Reply, code: Str, status: Int = 409) {
-  expect reply.status() == status and reply.text_at("code") == code
-}
-
-// Returns one field of each district's entry in a day's report.
-fn column(report: Reply, field: Str) -> List<Int> {
-  List.filled_by(report.int_at("districts.size"), i => report.int_at("districts.{i}.{field}"))
-}
-
 // North has 6,000 of space and South 4,000. The books aren't open yet.
 fn add_reservoir() -> (TestClient, TestClient) {
   expect operator().put("/survey", survey_body).status() == 204
   (add_district("North", 6_000), add_district("South", 4_000))
-}
-
-fn open_books(on_day: Str = "2027-02-28", level: Str = "105") -> Reply {
-  operator().post("/opening", "\{\"day\":\"{on_day}\",\"level\":{level}\}")
 }
 
 test "the books open once, with the water divided by space" {
@@ -146,17 +116,6 @@ test "a day ends by the dam's clock" {
     expect_refusal(open_books("2027-02-28"), "too_early")
     expect open_books("2027-02-27").status() == 201
   })
-}
-
-fn enter_day(
-  on_day: Str,
-  level: Str,
-  inflow: Int = 0,
-  outlet: Int = 0,
-  spillway: Int = 0,
-) -> Reply {
-  flows = "\"inflow\":{inflow},\"outlet\":{outlet},\"spillway\":{spillway}"
-  operator().post("/days", "\{\"day\":\"{on_day}\",\"level\":{level},{flows}\}")
 }
 
 test "a day's inflow, evaporation and overflow are divided among the owners" {
@@ -238,26 +197,6 @@ test "the database refuses shares that don't add up, or don't follow from the da
 
 // ## Canals
 
-fn post_gate(name: Str, district_id: Int, stretch_id: Int) -> Reply {
-  gate =
-    json.object().put("name", name).put("district_id", district_id).put("stretch_id", stretch_id)
-  operator().post("/gates", gate.finish())
-}
-
-// North's gate, number 1, is 30 hours from the dam and gets 72% of a release. South's, number 2, is
-// 24 hours away and gets 90%.
-fn add_canals() {
-  for body in [
-    `{"name":"Main","travel_hours":20,"seepage_percent":10}`,
-    `{"name":"South branch","upstream_id":1,"travel_hours":4,"seepage_percent":0}`,
-    `{"name":"North branch","upstream_id":1,"travel_hours":10,"seepage_percent":20}`,
-  ] {
-    expect operator().post("/stretches", body).status() == 201
-  }
-
-  expect post_gate("Orchard", 1, 3).status() == 201 and post_gate("Meadow", 2, 2).status() == 201
-}
-
 test "the operator lays out the canals, and a district sees only its own gates" {
   with_server(() => {
     (north, _) = add_reservoir()
@@ -287,11 +226,6 @@ fn add_everything() -> (TestClient, TestClient) {
   add_canals()
   expect open_books().status() == 201
   districts
-}
-
-fn order(client: TestClient, gate_id: Int, on_day: Str, volume: Int) -> Reply {
-  body = json.object().put("gate_id", gate_id).put("day", on_day).put("volume", volume)
-  client.post("/orders", body.finish())
 }
 
 test "an order is released early enough, with enough to spare for seepage" {
