@@ -1,3 +1,6 @@
+import random
+import ./model { Account, Flows }
+
 fn owner(space: PositiveVolume, share: Volume, scheduled: Volume = 0) -> Owner {
   Owner { space, share, scheduled }
 }
@@ -50,4 +53,36 @@ test "an empty reservoir can pass a flood and end up empty" {
 
 test "any day's readings can be settled" (first: Owner, others: List<Owner>, day: Measured) {
   expect closings(settle([first] + others, day)).sum() == day.stored
+}
+
+// Small volumes make for many ties and odd cubic meters.
+test "a day is divided just as the plain version divides it" (seed: u64) {
+  var rng = random.new(seed)
+  for most in [3, 10, 100, 1_000_000] {
+    owners = List.filled_by(1 + rng.below(6), _ => {
+      owner(1 + rng.below(most), rng.below(most), rng.below(2) * rng.below(most))
+    })
+
+    day = measured(rng.below(3 * most), rng.below(most), rng.below(most), rng.below(2 * most))
+    shares = owners.map(each => Int(each.share))
+    gone = shares.sum() + day.inflow - day.outlet - day.spillway - day.stored
+    expected = model.divide_day(
+      shares,
+      owners.map(each => Int(each.space)),
+      owners.map(each => Int(each.scheduled)),
+      Flows {
+        inflow: day.inflow + max(-gone, 0),
+        outlet: day.outlet,
+        evaporation: max(gone, 0),
+        spillway: day.spillway,
+      },
+    )
+
+    entries = settle(owners, day)
+    expect closings(entries) == model.holdings(expected)
+    expect expected == entries.map(entry => {
+      Entry { opening, inflow, released, unordered, evaporation, overflow, closing: _ } = entry
+      Account { opening, inflow, released, unordered, evaporation, overflow }
+    })
+  }
 }

@@ -1,0 +1,54 @@
+// A slow, plain version of a day's division, written from NOTES.md. It mustn't call the real code,
+// or one slip would change both.
+
+pub data Account {
+  opening: Int,
+  inflow: Int = 0,
+  released: Int = 0,
+  unordered: Int = 0,
+  evaporation: Int = 0,
+  overflow: Int = 0,
+}
+
+pub fn Account.held(self) -> Int {
+  @opening + @inflow - @released - @unordered - @evaporation - @overflow
+}
+
+// `inflow` includes any gain.
+pub data Flows { inflow: Int, outlet: Int, evaporation: Int, spillway: Int }
+
+// Rounds each part down, and hands out what's left by the largest remainder, and then by position.
+pub fn shared_out(amount: Int, weights: [Int]) -> List<Int> {
+  if amount == 0 { return weights.map(_ => 0) }
+  total = weights.sum()
+  var parts = weights.map(weight => amount * weight / total)
+  queue = List.filled_by(weights.size, i => i).sorted_by(i => -(amount * weights[i] % total))
+  for i in queue[..amount - parts.sum()] { parts[i] += 1 }
+  parts
+}
+
+pub fn up_to(amount: Int, limits: [Int]) -> List<Int> {
+  shared_out(min(amount, limits.sum()), limits)
+}
+
+pub fn divide_day(shares: [Int], spaces: [Int], scheduled: [Int], flows: Flows) -> List<Account> {
+  var accounts = shares.map(share => Account { opening: share })
+  for i, part in shared_out(flows.inflow, spaces) { accounts[i].inflow = part }
+  for i, part in up_to(flows.outlet, scheduled) {
+    accounts[i].released = min(part, accounts[i].held())
+  }
+
+  surplus = flows.outlet - accounts.sum(account => account.released)
+  for i, part in shared_out(surplus, holdings(accounts)) { accounts[i].unordered = part }
+  for i, part in shared_out(flows.evaporation, holdings(accounts)) {
+    accounts[i].evaporation = part
+  }
+
+  excess = List.filled_by(spaces.size, i => max(accounts[i].held() - spaces[i], 0))
+  for i, part in up_to(flows.spillway, excess) { accounts[i].overflow = part }
+  rest = flows.spillway - accounts.sum(account => account.overflow)
+  for i, part in shared_out(rest, holdings(accounts)) { accounts[i].overflow += part }
+  accounts
+}
+
+pub fn holdings(accounts: [Account]) -> List<Int> { accounts.map(account => account.held()) }

@@ -1,0 +1,73 @@
+// The requests that tests of the whole server send.
+import json
+import server/scenarios { Reply, TestClient, as_user }
+
+pub const operator_token: Str = "the operator's token for tests"
+
+pub fn with_token(name: Str, token: Str) -> TestClient {
+  as_user(name).with_header("authorization", "Bearer {token}")
+}
+
+pub fn operator() -> TestClient { with_token("operator", operator_token) }
+
+pub fn post_district(client: TestClient, name: Str, space: Int) -> Reply {
+  client.post("/districts", json.object().put("name", name).put("space", space).finish())
+}
+
+pub fn add_district(name: Str, space: Int) -> TestClient {
+  id = post_district(operator(), name, space).int_at("id")
+  with_token(name, operator().post("/districts/{id}/token", "").text_at("token"))
+}
+
+// A level of 100.6 is a volume of 600.
+pub const survey_body: Str =
+  `{"points":[{"level":100.000,"volume":0},{"level":110.000,"volume":10000}]}`
+
+pub fn expect_refusal(reply: Reply, code: Str, status: Int = 409) {
+  expect reply.status() == status and reply.text_at("code") == code
+}
+
+// Returns one field of each district's entry in a day's report.
+pub fn column(report: Reply, field: Str) -> List<Int> {
+  List.filled_by(report.int_at("districts.size"), i => report.int_at("districts.{i}.{field}"))
+}
+
+pub fn open_books(on_day: Str = "2027-02-28", level: Str = "105") -> Reply {
+  operator().post("/opening", "\{\"day\":\"{on_day}\",\"level\":{level}\}")
+}
+
+pub fn enter_day(
+  on_day: Str,
+  level: Str,
+  inflow: Int = 0,
+  outlet: Int = 0,
+  spillway: Int = 0,
+) -> Reply {
+  flows = "\"inflow\":{inflow},\"outlet\":{outlet},\"spillway\":{spillway}"
+  operator().post("/days", "\{\"day\":\"{on_day}\",\"level\":{level},{flows}\}")
+}
+
+pub fn post_gate(name: Str, district_id: Int, stretch_id: Int) -> Reply {
+  gate =
+    json.object().put("name", name).put("district_id", district_id).put("stretch_id", stretch_id)
+  operator().post("/gates", gate.finish())
+}
+
+// North's gate, number 1, is 30 hours from the dam and gets 72% of a release. South's, number 2, is
+// 24 hours away and gets 90%.
+pub fn add_canals() {
+  for body in [
+    `{"name":"Main","travel_hours":20,"seepage_percent":10}`,
+    `{"name":"South branch","upstream_id":1,"travel_hours":4,"seepage_percent":0}`,
+    `{"name":"North branch","upstream_id":1,"travel_hours":10,"seepage_percent":20}`,
+  ] {
+    expect operator().post("/stretches", body).status() == 201
+  }
+
+  expect post_gate("Orchard", 1, 3).status() == 201 and post_gate("Meadow", 2, 2).status() == 201
+}
+
+pub fn order(client: TestClient, gate_id: Int, on_day: Str, volume: Int) -> Reply {
+  body = json.object().put("gate_id", gate_id).put("day", on_day).put("volume", volume)
+  client.post("/orders", body.finish())
+}
