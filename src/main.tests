@@ -1,7 +1,6 @@
 // These tests run the real server beside an empty database, on a simulated network and clock.
 import json
 import keys { FakeKeys }
-import random
 import sql
 import tasks
 import server/access_test { Customer }
@@ -13,6 +12,7 @@ import ./requests {
   add_canals, add_district, column, enter_day, expect_refusal, open_books, operator, operator_token,
   order, post_district, post_gate, survey_body, with_token,
 }
+import ./season
 
 with scenarios
 
@@ -765,120 +765,28 @@ test "no sequence of requests breaks a rule or gets a 500" (seed: request_search
 
 // ## A season
 
-type Side = north | south
-type DaysAhead = Int where 1 <= it <= 4
-type Amount = Int where 1 <= it <= 1_500
+type Season = List<season.Event> where it.size <= 14
 
-type Event =
-  | order(Side, DaysAhead, Amount)
-  | cancel_newest(Side)
-  | pass_day(inflow: Amount?, evaporation: Amount?, spillway: Amount?)
-  | crash
-
-type Season = List<Event> where it.size <= 14
-
-// What a district's own clerk would keep: its water by the reports, and the releases of its orders.
-data Clerk { share: Int, releases: List<(Int, Int)> = [], unpaid: Int = 0 }
-
-// Sends `volume` down the canals of `add_canals`.
-fn reaching_gate(side: Side, volume: Int) -> Int {
-  after_main = volume * 9 / 10
-  if side == :north { after_main * 8 / 10 } else { after_main }
-}
-
-fn march(day_of_month: Int) -> Text { "2027-03-{day_of_month.zero_pad(2)}" }
-
-test "over any season, each district pays just its own way" (season: Season) {
+test "over any season, the server agrees with a clerk's books" (events: Season) {
   set_time_limit(5m)
-  run_season(season)
+  with_server(() => _ = season.play(events))
 }
 
 // A generated season is short, and seldom lasts until an order is released. These do.
-test "over a busy month, each district pays just its own way" {
+test "over three busy months, the server agrees with a clerk's books" {
   set_time_limit(5m)
-  var rng = random.new(each(1, 2, 3)), events = List<Event>()
-  for _ in 0..25 {
-    for side in Side.all {
-      events.push(:order(side, 1 + rng.below(4), 1 + rng.below(1_500)))
-    }
-
-    if rng.below(3) == 0 { events.push(:cancel_newest(Side.all[rng.below(2)])) }
-    events.push(
-      :pass_day(1 + rng.below(1_500), 1 + rng.below(600), Amount.of(rng.below(900) - 600))
-    )
-  }
-
-  run_season(events)
-}
-
-fn run_season(season: [Event]) {
+  events = season.busy_month(1) + season.busy_month(2) + season.busy_month(3)
   with_server(() => {
-    (north, south) = add_everything()
-    clients = [north, south]
-    var clerks = [Clerk { share: 3_000 }, Clerk { share: 2_000 }], today = 1
-    for event in season {
-      match event {
-        :order(side, ahead, volume) => {
-          edit clerk = clerks[Int(side)]
-          reply = order(clients[Int(side)], Int(side) + 1, march(today + ahead), volume)
-          is_covered = reaching_gate(side, clerk.share - clerk.unpaid) >= volume
-          expect reply.status() == if ahead >= 2 and is_covered { 201 } else { 409 }
-          if reply.status() == 201 {
-            clerk.releases.push((reply.int_at("id"), reply.int_at("release_volume")))
-            clerk.unpaid += reply.int_at("release_volume")
-          }
-        }
-        :cancel_newest(side) => if clerks[Int(side)].releases.pop() is some((id, release)) {
-          client = clients[Int(side)]
-          placed = client.get("/orders/{id}")
-          has_started =
-            (placed.text_at("release_day"), placed.int_at("release_hour")) <= (march(today), 9)
-          expect client.delete("/orders/{id}").status() == if has_started { 409 } else { 204 }
-          if not has_started { clerks[Int(side)].unpaid -= release }
-        }
-        :pass_day(inflow, evaporation, spillway) => {
-          pass_day(edit clerks, march(today), inflow else 0, evaporation else 0, spillway else 0)
-          today += 1
-        }
-        :crash => {
-          kill()
-          start([])
-        }
-      }
-
-      for i, clerk in clerks {
-        statement = clients[i].get("/districts/{i + 1}/statement")
-        expect statement.int_at("share") == clerk.share
-        expect statement.int_at("committed") == clerk.unpaid
-      }
+    seen = season.play(events)
+    for case in [
+      "cut",
+      "late books",
+      "short release",
+      "surplus release",
+      "overflow from some",
+      "overflow from within a space",
+    ] {
+      expect seen.has(case)
     }
   })
-}
-
-// The operator releases what the schedule says, and enters the day once it has ended.
-fn pass_day(edit clerks: [Clerk], on_day: Str, inflow: Int, drying: Int, spilling: Int) {
-  plan = operator().get("/schedule/{on_day}")
-  outlet = plan.int_at("total")
-  water = clerks.sum(clerk => clerk.share) + inflow - outlet
-  evaporation = min(drying, water)
-  spillway = max(min(spilling, water - evaporation), water - evaporation - 10_000)
-  stored = water - evaporation - spillway
-  move_clock(day)
-  report = enter_day(
-    on_day,
-    "{100 + stored / 1_000}.{(stored % 1_000).zero_pad(3)}",
-    inflow,
-    outlet,
-    spillway,
-  )
-
-  expect column(report, "closing").sum() == stored and column(report, "unordered") == [0, 0]
-  expect report.int_at("evaporation") == evaporation
-  for i in 0..clerks.size {
-    expect column(report, "released")[i] == clerks[i].share - column(plan, "left")[i]
-    clerks[i].share = column(report, "closing")[i]
-    for at in 0..plan.int_at("districts.{i}.releases.size") {
-      clerks[i].unpaid -= plan.int_at("districts.{i}.releases.{at}.ordered")
-    }
-  }
 }

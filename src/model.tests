@@ -1,7 +1,8 @@
 // A slow, plain version of a day's division, written from NOTES.md. It mustn't call the real code,
 // or one slip would change both.
+import json { Json }
 
-pub data Account {
+pub data Account is Json {
   opening: Int,
   inflow: Int = 0,
   released: Int = 0,

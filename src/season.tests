@@ -1,0 +1,308 @@
+// Plays a season on the server, beside a clerk who keeps the same books by hand and expects each
+// reply. Day 1 is 2027-03-01, and hours are counted from the start of day 0.
+import json { Json }
+import random
+import time { Date }
+import server/scenarios { Reply, TestClient, kill, move_clock, start }
+import ./model { Account, Flows }
+import ./requests {
+  add_canals, add_district, column, enter_day, expect_refusal, open_books, operator, order,
+  post_gate, survey_body,
+}
+
+pub type GateId = Int where 1 <= it <= 4
+pub type DaysAhead = Int where 1 <= it <= 4
+pub type Amount = Int where 1 <= it <= 1_500
+pub type Difference = Int where -300 <= it <= 600
+
+// A negative `drying` is a gain. `off_schedule` is what the outlet passed beyond the schedule.
+pub data Weather { inflow: Amount?, drying: Difference, spill: Amount?, off_schedule: Difference? }
+
+pub type Event =
+  | order(GateId, DaysAhead, Amount)
+  | cancel_newest(GateId)
+  | wait_six_hours
+  | end_day            // and leave it unentered
+  | pass_day(Weather)  // and enter each day that has ended
+  | crash
+
+// Districts and stretches go by their positions, which are one less than their ids.
+data Gate { district: Int, route: List<Int> }
+
+const gates: List<Gate> = [
+  Gate { district: 0, route: [0, 2] },
+  Gate { district: 1, route: [0, 1] },
+  Gate { district: 2, route: [0] },
+  Gate { district: 0, route: [3] },
+]
+
+data Stretch { hours: Int, percent: Int }
+data Order { id: Int, gate: Int, day: Int, volume: Int, release: Int = 0, start: Int = 0 }
+
+fn Order.district(self) -> Int { gates[@gate - 1].district }
+
+fn Order.drawn_on(self, day: Int) -> Int {
+  early = (@release * (24 - @start % 24) + 23) / 24
+  if day == @start / 24 { early } else if day == @start / 24 + 1 { @release - early } else { 0 }
+}
+
+type Clerk {
+  clients: List<TestClient>,
+  spaces: List<Int>,
+  stretches: List<Stretch>,
+  books: List<List<Int>>,  // the shares at the end of each day that's entered
+  orders: List<Order> = [],
+  // each district's releases, by the schedule that ended each day
+  ran: Map<Int, List<Int>> = Map(),
+  hour: Int = 24 + 9,
+  seen: Set<Text> = Set(),
+}
+
+// Returns the rarer things that happened, so that a test can tell that it reached them.
+pub fn play(events: [Event]) -> Set<Text> {
+  var clerk = set_up()
+  for event in events {
+    match event {
+      :order(gate, ahead, volume) => clerk.place(gate, clerk.today() + ahead, volume)
+      :cancel_newest(gate) => clerk.cancel_newest(gate)
+      :wait_six_hours => clerk.wait(min(6, 23 - clerk.hour % 24))
+      :end_day => clerk.end_day()
+      :pass_day(weather) => {
+        clerk.end_day()
+        clerk.catch_up(weather)
+      }
+      :crash => {
+        kill()
+        start([])
+      }
+    }
+
+    clerk.check_statements()
+  }
+
+  clerk.seen
+}
+
+fn set_up() -> Clerk {
+  _ = operator().put("/survey", survey_body)
+  spaces: List<Int> = [3_000, 2_000, 1_000]
+  clients = List.filled_by(3, i => add_district("District {i}", spaces[i]))
+  add_canals()
+  _ = operator().post("/stretches", `{"name":"Pipe","travel_hours":5,"seepage_percent":2}`)
+  expect post_gate("Vineyard", 3, 1).status() == 201 and post_gate("Town", 1, 4).status() == 201
+  expect open_books(level: "104.8").status() == 201
+
+  stretches =
+    [(20, 10), (4, 0), (10, 20), (5, 2)].map(((hours, percent)) => Stretch { hours, percent })
+  Clerk { clients, spaces, stretches, books: [[2_400, 1_600, 800]] }
+}
+
+fn date(day: Int) -> Text {
+  "{Date.parse("2027-02-28")?.plus_days(day) else panic("a short season")}"
+}
+
+fn Clerk.today(self) -> Int { @hour / 24 }
+fn Clerk.last_entered(self) -> Int { @books.size - 1 }
+fn Clerk.share(self, district: Int) -> Int { @books[@last_entered()][district] }
+
+// What a district's orders draw after the last day entered, and before `until`.
+fn Clerk.committed(self, district: Int, until: Int = 1_000) -> Int {
+  var total = 0
+  for each in @orders {
+    for day in [each.start / 24, each.start / 24 + 1] {
+      if each.district() == district and @last_entered() < day < until {
+        total += each.drawn_on(day)
+      }
+    }
+  }
+
+  total
+}
+
+fn Clerk.available(self, district: Int, until: Int = 1_000) -> Int {
+  max(@share(district) - @committed(district, until), 0)
+}
+
+fn Clerk.check_statements(self) {
+  for i, client in @clients {
+    statement = client.get("/districts/{i + 1}/statement?limit=1")
+    expect statement.int_at("share") == @share(i) and statement.int_at("committed") == @committed(i)
+    expect statement.int_at("available") == @available(i)
+    expect statement.int_at("shortfall") == max(@committed(i) - @share(i), 0)
+    expect statement.int_at("above_space") == max(@share(i) - @spaces[i], 0)
+  }
+}
+
+// ## Orders
+
+// Finds the least release by trying each in turn.
+fn Clerk.planned(self, wanted: Order) -> Order {
+  route = gates[wanted.gate - 1].route.map(at => @stretches[at])
+  var release = wanted.volume
+  while reaching_gate(route, release) < wanted.volume { release += 1 }
+  Order { ..wanted, release, start: wanted.day * 24 - route.sum(stretch => stretch.hours) }
+}
+
+fn reaching_gate(route: [Stretch], release: Int) -> Int {
+  var flowing = release
+  for stretch in route { flowing = flowing * (100 - stretch.percent) / 100 }
+  flowing
+}
+
+fn expect_release(reply: Reply, expected: Order) {
+  expect reply.int_at("release_volume") == expected.release
+  expect reply.text_at("release_day") == date(expected.start / 24)
+  expect reply.int_at("release_hour") == expected.start % 24
+}
+
+fn Clerk.place(edit self, gate: Int, day: Int, volume: Int) {
+  new = @planned(Order { id: 0, gate, day, volume })
+  reply = order(@clients[new.district()], gate, date(day), volume)
+  if new.start <= @hour { return expect_refusal(reply, "too_late") }
+  if new.release > @available(new.district()) { return expect_refusal(reply, "not_covered") }
+  expect_release(reply, new)
+  @orders.push(Order { ..new, id: reply.int_at("id") })
+}
+
+fn Clerk.cancel_newest(edit self, gate: Int) {
+  at = @orders.find_last_where(each => each.gate == gate) else return
+  reply = @clients[@orders[at].district()].delete("/orders/{@orders[at].id}")
+  if @orders[at].start <= @hour { return expect_refusal(reply, "too_late") }
+  expect reply.status() == 204
+  _ = @orders.remove(at)
+}
+
+// ## The schedule
+
+fn Clerk.wait(edit self, hours: Int) {
+  move_clock(1h * hours)
+  @hour += hours
+}
+
+// The operator releases what the schedule shows by the end of the day.
+fn Clerk.end_day(edit self) {
+  today = @today()
+  @wait(23 - @hour % 24)
+  plan = operator().get("/schedule/{date(today)}")
+  if @last_entered() < today - 1 {
+    expect_refusal(plan, "books_behind")
+    @seen.add("late books")
+  } else {
+    @check_schedule(plan, today)
+    @ran[today] = @scheduled(today)
+  }
+
+  @check_schedule(operator().get("/schedule/{date(today + 2)}"), today + 2)
+  @wait(1)
+}
+
+fn Clerk.ordered(self, district: Int, day: Int) -> Int {
+  @committed(district, day + 1) - @committed(district, day)
+}
+
+fn Clerk.scheduled(self, day: Int) -> List<Int> {
+  List.filled_by(@clients.size, i => min(@ordered(i, day), @available(i, day)))
+}
+
+data Release is Json { gate_id: Int, ordered: Int, volume: Int }
+
+fn Clerk.check_schedule(edit self, plan: Reply, day: Int) {
+  scheduled = @scheduled(day)
+  expect plan.json_at("is_forecast") == "{day > @last_entered() + 1}"
+  expect plan.int_at("total") == scheduled.sum() and plan.int_at("districts.size") == scheduled.size
+  for i, volume in scheduled {
+    expect plan.int_at("districts.{i}.left") == @available(i, day) - volume
+    releases = json.decode<List<Release>>(plan.json_at("districts.{i}.releases"))
+    expect releases.map(each => each.volume)
+      == model.up_to(volume, releases.map(each => each.ordered))
+    for gate in 1..=gates.size {
+      expect releases.filter(each => each.gate_id == gate).sum(each => each.ordered)
+        == @orders
+          .filter(each => each.gate == gate and each.district() == i)
+          .sum(each => each.drawn_on(day))
+    }
+
+    if volume < @ordered(i, day) { @seen.add("cut") }
+  }
+}
+
+// ## The books
+
+fn Clerk.catch_up(edit self, weather: Weather) {
+  while @last_entered() < @today() - 1 { @enter_next_day(weather) }
+}
+
+// Bends the weather just enough for the water to fit the survey.
+fn Weather.flows(self, opening: Int, scheduled: Int) -> Flows {
+  outlet = max(scheduled + (@off_schedule else 0), 0)
+  inflow = max(@inflow else 0, outlet - opening)
+  evaporation = min(@drying, opening + inflow - outlet)
+  water = opening + inflow - outlet - evaporation
+  Flows { inflow, outlet, evaporation, spillway: max(min(@spill else 0, water), water - 10_000) }
+}
+
+fn Clerk.enter_next_day(edit self, weather: Weather) {
+  day = @last_entered() + 1
+  shares = List.filled_by(@clients.size, i => @share(i))
+  scheduled = @ran.get(day) else @scheduled(day)
+  Flows { inflow, outlet, evaporation, spillway } = weather.flows(shares.sum(), scheduled.sum())
+  stored = shares.sum() + inflow - outlet - evaporation - spillway
+  level = "{100 + stored / 1_000}.{(stored % 1_000).zero_pad(3)}"
+  report = enter_day(date(day), level, inflow, outlet, spillway)
+
+  gain = max(-evaporation, 0)
+  flows = Flows { inflow: inflow + gain, outlet, evaporation: evaporation + gain, spillway }
+  accounts = json.decode<List<Account>>(report.json_at("districts"))
+  @check_for_harm(accounts, scheduled, outlet)
+  expect accounts == model.divide_day(shares, @spaces, scheduled, flows)
+  expect report.int_at("gain") == gain and report.int_at("evaporation") == flows.evaporation
+  closing = column(report, "closing")
+  expect closing == model.holdings(accounts) and closing.sum() == stored
+  @books.push(closing)
+}
+
+// Rules 2 and 5, from the owners' side and without the model.
+fn Clerk.check_for_harm(edit self, accounts: [Account], scheduled: [Int], outlet: Int) {
+  for i, account in accounts {
+    expect account.held() >= 0 and account.released <= scheduled[i]
+    if outlet <= scheduled.sum() { expect account.unordered == 0 }
+    if account.overflow > 0 and account.held() < @spaces[i] {
+      for j, other in accounts { expect other.held() <= @spaces[j] }
+      @seen.add("overflow from within a space")
+    }
+  }
+
+  if outlet < scheduled.sum() { @seen.add("short release") }
+  if outlet > scheduled.sum() { @seen.add("surplus release") }
+  if accounts.any(each => each.overflow > 0) and accounts.any(each => each.overflow == 0) {
+    @seen.add("overflow from some")
+  }
+}
+
+// ## A busy month
+
+pub fn busy_month(seed: u64) -> List<Event> {
+  var rng = random.new(seed), events = List<Event>()
+  for day in 0..30 {
+    // The reservoir fills past the districts' space, and then they order it dry.
+    is_wet = day < 10
+    for gate in 1..=4 {
+      events.push(:order(gate, 1 + rng.below(4), 1 + rng.below(if is_wet { 200 } else { 900 })))
+      if rng.below(8) == 0 { events.push(:cancel_newest(1 + rng.below(4))) }
+      if rng.below(4) == 0 { events.push(:wait_six_hours) }
+    }
+
+    events.push(if rng.below(6) == 0 { :end_day } else { :pass_day(any_weather(edit rng, is_wet)) })
+  }
+
+  events
+}
+
+fn any_weather(edit rng: random.Rng, is_wet: Bool) -> Weather {
+  Weather {
+    inflow: rng.below(700) + if is_wet { 800 } else { 1 },
+    drying: rng.below(900) - 300,
+    spill: Amount.of(rng.below(1_500) - 900),
+    off_schedule: Difference.of(rng.below(1_800) - 1_400),
+  }
+}
