@@ -785,6 +785,11 @@ test "over three busy months, the server agrees with a clerk's books" {
       "surplus release",
       "overflow from some",
       "overflow from within a space",
+      "corrected after it ran",
+      "overdrawn",
+      "new release",
+      "stretch too_late",
+      "stretch not_covered",
     ] {
       expect seen.has(case)
     }

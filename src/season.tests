@@ -11,6 +11,10 @@ import ./requests {
 }
 
 pub type GateId = Int where 1 <= it <= 4
+pub type DistrictId = Int where 1 <= it <= 3
+pub type StretchId = Int where 1 <= it <= 4
+pub type Hours = Int where 0 <= it <= 30
+pub type Percent = Int where 0 <= it <= 30
 pub type DaysAhead = Int where 1 <= it <= 4
 pub type Amount = Int where 1 <= it <= 1_500
 pub type Difference = Int where -300 <= it <= 600
@@ -24,6 +28,11 @@ pub type Event =
   | wait_six_hours
   | end_day            // and leave it unentered
   | pass_day(Weather)  // and enter each day that has ended
+  | take_back_day
+  | catch_up(Weather)
+  | change_space(DistrictId, Amount)
+  | change_stretch(StretchId, Hours, Percent)
+  | add_district(Amount)
   | crash
 
 // Districts and stretches go by their positions, which are one less than their ids.
@@ -71,6 +80,11 @@ pub fn play(events: [Event]) -> Set<Text> {
         clerk.end_day()
         clerk.catch_up(weather)
       }
+      :take_back_day => clerk.take_back_day()
+      :catch_up(weather) => clerk.catch_up(weather)
+      :change_space(id, amount) => clerk.change_space(id, 2 * amount)
+      :change_stretch(id, hours, percent) => clerk.change_stretch(id, Stretch { hours, percent })
+      :add_district(space) => clerk.add_district(space)
       :crash => {
         kill()
         start([])
@@ -103,7 +117,9 @@ fn date(day: Int) -> Text {
 
 fn Clerk.today(self) -> Int { @hour / 24 }
 fn Clerk.last_entered(self) -> Int { @books.size - 1 }
-fn Clerk.share(self, district: Int) -> Int { @books[@last_entered()][district] }
+
+// A district that was added later holds nothing.
+fn Clerk.share(self, district: Int) -> Int { @books[@last_entered()].get(district) else 0 }
 
 // What a district's orders draw after the last day entered, and before `until`.
 fn Clerk.committed(self, district: Int, until: Int = 1_000) -> Int {
@@ -131,6 +147,16 @@ fn Clerk.check_statements(self) {
     expect statement.int_at("shortfall") == max(@committed(i) - @share(i), 0)
     expect statement.int_at("above_space") == max(@share(i) - @spaces[i], 0)
   }
+}
+
+fn Clerk.change_space(edit self, id: Int, space: Int) {
+  expect operator().patch("/districts/{id}", "\{\"space\":{space}\}").status() == 200
+  @spaces[id - 1] = space
+}
+
+fn Clerk.add_district(edit self, space: Int) {
+  @clients.push(add_district("District {@clients.size}", space))
+  @spaces.push(space)
 }
 
 // ## Orders
@@ -170,6 +196,35 @@ fn Clerk.cancel_newest(edit self, gate: Int) {
   if @orders[at].start <= @hour { return expect_refusal(reply, "too_late") }
   expect reply.status() == 204
   _ = @orders.remove(at)
+}
+
+// Rule 4. Every order that hasn't started has to suit the canals as they are afterward.
+fn Clerk.change_stretch(edit self, id: Int, terms: Stretch) {
+  var changed = copy self
+  changed.stretches[id - 1] = terms
+  waiting = List.filled_by(@orders.size, i => i).filter(i => @orders[i].start > @hour)
+  for i in waiting { changed.orders[i] = changed.planned(@orders[i]) }
+
+  var obstacles = List<Text>()
+  if waiting.any(i => changed.orders[i].start <= @hour) { obstacles.push("too_late") }
+  for i in 0..@clients.size {
+    if changed.committed(i) > max(@share(i), @committed(i)) { obstacles.push("not_covered") }
+  }
+
+  body = json.object().put("travel_hours", terms.hours).put("seepage_percent", terms.percent)
+  reply = operator().patch("/stretches/{id}", body.finish())
+  if obstacles.is_empty() {
+    expect reply.status() == 200
+    if changed.orders != @orders { changed.seen.add("new release") }
+    self = changed
+  } else {
+    expect reply.status() == 409 and obstacles.has(reply.text_at("code"))
+    @seen.add("stretch {reply.text_at("code")}")
+  }
+
+  for each in @orders.filter(each => each.day >= @today()) {
+    expect_release(operator().get("/orders/{each.id}"), each)
+  }
 }
 
 // ## The schedule
@@ -232,6 +287,12 @@ fn Clerk.catch_up(edit self, weather: Weather) {
   while @last_entered() < @today() - 1 { @enter_next_day(weather) }
 }
 
+fn Clerk.take_back_day(edit self) {
+  if @last_entered() == 0 { return }
+  expect operator().delete("/days/{date(@last_entered())}").status() == 204
+  _ = @books.pop()
+}
+
 // Bends the weather just enough for the water to fit the survey.
 fn Weather.flows(self, opening: Int, scheduled: Int) -> Flows {
   outlet = max(scheduled + (@off_schedule else 0), 0)
@@ -244,7 +305,9 @@ fn Weather.flows(self, opening: Int, scheduled: Int) -> Flows {
 fn Clerk.enter_next_day(edit self, weather: Weather) {
   day = @last_entered() + 1
   shares = List.filled_by(@clients.size, i => @share(i))
-  scheduled = @ran.get(day) else @scheduled(day)
+  var scheduled = copy @ran.get(day) else @scheduled(day)
+  scheduled.grow_to(@clients.size, 0)
+  if scheduled != @scheduled(day) { @seen.add("corrected after it ran") }
   Flows { inflow, outlet, evaporation, spillway } = weather.flows(shares.sum(), scheduled.sum())
   stored = shares.sum() + inflow - outlet - evaporation - spillway
   level = "{100 + stored / 1_000}.{(stored % 1_000).zero_pad(3)}"
@@ -263,9 +326,12 @@ fn Clerk.enter_next_day(edit self, weather: Weather) {
 
 // Rules 2 and 5, from the owners' side and without the model.
 fn Clerk.check_for_harm(edit self, accounts: [Account], scheduled: [Int], outlet: Int) {
+  // Only a correction can show that a district was sent more than it had.
+  overdrawn = List.filled_by(accounts.size, i => scheduled[i] > accounts[i].opening).has(true)
+  if overdrawn { @seen.add("overdrawn") }
   for i, account in accounts {
     expect account.held() >= 0 and account.released <= scheduled[i]
-    if outlet <= scheduled.sum() { expect account.unordered == 0 }
+    if outlet <= scheduled.sum() and not overdrawn { expect account.unordered == 0 }
     if account.overflow > 0 and account.held() < @spaces[i] {
       for j, other in accounts { expect other.held() <= @spaces[j] }
       @seen.add("overflow from within a space")
@@ -292,6 +358,20 @@ pub fn busy_month(seed: u64) -> List<Event> {
       if rng.below(4) == 0 { events.push(:wait_six_hours) }
     }
 
+    if rng.below(3) == 0 {
+      events.push(:change_stretch(1 + rng.below(4), rng.below(31), rng.below(31)))
+    }
+
+    if rng.below(8) == 0 {
+      events.push(:change_space(1 + rng.below(3), 500 + rng.below(1_000)))
+    }
+
+    if rng.below(4) == 0 {
+      events.grow_by(1 + rng.below(3), :take_back_day)
+      if rng.below(4) > 0 { events.push(:catch_up(any_weather(edit rng, is_wet))) }
+    }
+
+    if day == 20 { events.push(:add_district(1 + rng.below(500))) }
     events.push(if rng.below(6) == 0 { :end_day } else { :pass_day(any_weather(edit rng, is_wet)) })
   }
 
