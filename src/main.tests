@@ -8,6 +8,7 @@ import server/db { Schema }
 import server/request_search
 import server/scenarios { Reply, TestClient, anonymous, as_user, day, kill, move_clock, start }
 import server/test_db
+import server/two_worlds
 import ./requests {
   add_canals, add_district, column, enter_day, expect_refusal, open_books, operator, operator_token,
   order, post_district, post_gate, survey_body, with_token,
@@ -743,7 +744,8 @@ test "each route keeps districts apart" {
     :shared_reply("GET /survey"),
     :shared_reply("GET /days"),
 
-    // A date is nobody's. Scenes above test that a district sees just its own part of one.
+    // A date is nobody's. The secrets and seasons below test that a district sees just its own
+    // part.
     :shared_input("GET /days/:day", "day"),
     :shared_input("GET /schedule/:day", "day"),
     :shared_input("GET /deliveries/:day", "day"),
@@ -761,6 +763,100 @@ fn set_up_everyone(name: Str) -> Customer {
 test "no sequence of requests breaks a rule or gets a 500" (seed: request_search.Seed) {
   set_time_limit(5m)
   request_search.run(with_reservoir, seed, set_up_everyone)
+}
+
+// ## Secrets
+// Each scene is played in two worlds, and North has to be sent the same bytes in both.
+
+// North and South have gates 1 and 2, and West has 3.
+fn add_three_districts() -> (TestClient, TestClient) {
+  districts = add_reservoir()
+  _ = add_district("West", 4_000)
+  add_canals()
+  expect post_gate("Vineyard", 3, 2).status() == 201
+  districts
+}
+
+// North holds 3,000, and South and West 5,000 between them.
+fn open_with_south_holding(volume: Int) -> Reply {
+  shares = [(1, 3_000), (2, volume), (3, 5_000 - volume)].map(
+    ((id, share)) => json.object().put("district_id", id).put("volume", share).finish()
+  )
+  operator()
+    .post("/opening", `{"day":"2027-02-28","level":108,"shares":[` + shares.join(",") + "]\}")
+}
+
+// The search for inputs wouldn't put together a date and a route by itself.
+fn dated_paths() -> List<Text> {
+  ["2027-02-28", "2027-03-01", "2027-03-02", "2027-03-03", "2027-03-04"].flat_map(on_day => [
+    "/days/{on_day}",
+    "/schedule/{on_day}",
+    "/deliveries/{on_day}",
+    "/orders?from={on_day}",
+  ])
+}
+
+// North orders, cancels, is refused, and is released to, while a tenth of the water evaporates.
+fn go_about_norths_business(north: TestClient) {
+  expect north.delete("/orders/1").status() == 404
+  expect north.delete("/orders/{order(north, 1, "2027-03-09", 72).int_at("id")}").status() == 204
+  expect order(north, 1, "2027-03-04", 720).status() == 201
+  expect_refusal(order(north, 1, "2027-03-04", 2_000), "not_covered")
+  expect order(north, 2, "2027-03-04", 2_000).status() == 400
+  move_clock(day * 2)
+  expect enter_day("2027-03-01", "107.2").status() == 201
+  expect enter_day("2027-03-02", "106.95", outlet: 250).status() == 201
+}
+
+test "a district can't tell how the rest of the water is divided" {
+  set_time_limit(5m)
+  two_worlds.run(with_server, worlds => {
+    (north, south) = add_three_districts()
+    _ = worlds.secretly_either(
+      owner: south,
+      outsiders: [north],
+      () => open_with_south_holding(1_000),
+      () => open_with_south_holding(4_500),
+    )
+
+    go_about_norths_business(north)
+    worlds.also_get(dated_paths() + ["/districts/2/statement"])
+  })
+}
+
+// Ids come from one counter, so North can tell that there was an order. In the first world it's
+// one that evaporation cuts.
+test "a district can't tell what another has ordered, or for when" {
+  set_time_limit(5m)
+  two_worlds.run(with_server, worlds => {
+    (north, south) = add_three_districts()
+    _ = open_with_south_holding(2_000)
+    _ = worlds.secretly_either(
+      owner: south,
+      outsiders: [north],
+      () => order(south, 2, "2027-03-04", 1_800),
+      () => order(south, 2, "2027-03-05", 90),
+    )
+
+    go_about_norths_business(north)
+    worlds.also_get(dated_paths() + ["/districts/2/statement"])
+  })
+}
+
+test "a district can't tell that another's gate was read" {
+  set_time_limit(5m)
+  two_worlds.run(with_server, worlds => {
+    (north, south) = add_three_districts()
+    _ = open_with_south_holding(2_000)
+    _ = worlds.secretly(
+      owner: south,
+      outsiders: [north],
+      () => operator().put("/gates/2/readings/2027-02-28", `{"volume":77}`),
+    )
+
+    go_about_norths_business(north)
+    worlds.also_get(dated_paths())
+  })
 }
 
 // ## A season

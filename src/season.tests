@@ -249,6 +249,7 @@ fn Clerk.end_day(edit self) {
 
   @check_schedule(operator().get("/schedule/{date(today + 2)}"), today + 2)
   @wait(1)
+  @read_gates(today)
 }
 
 fn Clerk.ordered(self, district: Int, day: Int) -> Int {
@@ -278,7 +279,39 @@ fn Clerk.check_schedule(edit self, plan: Reply, day: Int) {
     }
 
     if volume < @ordered(i, day) { @seen.add("cut") }
+
+    // A district sees only its own part, in the totals too.
+    own = @clients[i].get("/schedule/{date(day)}")
+    expect own.json_at("districts") == "[{plan.json_at("districts.{i}")}]"
+    expect own.int_at("total") == volume
+    expect json.decode<List<Int>>(own.json_at("hourly")).sum() == volume
   }
+}
+
+data Delivery is Json { gate_id: Int, district_id: Int, ordered: Int, delivered: Int? }
+
+// One gate is read each day, in turn.
+fn Clerk.read_gates(self, day: Int) {
+  read_gate = 1 + day % gates.size
+  path = "/gates/{read_gate}/readings/{date(day)}"
+  expect operator().put(path, json.object().put("volume", day).finish()).status() == 204
+  deliveries = List.filled_by(gates.size, at => Delivery {
+    gate_id: at + 1,
+    district_id: gates[at].district + 1,
+    ordered: @orders
+      .filter(each => each.gate == at + 1 and each.day == day)
+      .sum(each => each.volume),
+    delivered: if at + 1 == read_gate { day } else { none },
+  })
+
+  expect deliveries_seen_by(operator(), day) == deliveries
+  for i, client in @clients {
+    expect deliveries_seen_by(client, day) == deliveries.filter(each => each.district_id == i + 1)
+  }
+}
+
+fn deliveries_seen_by(client: TestClient, day: Int) -> List<Delivery> {
+  json.decode<List<Delivery>>(client.get("/deliveries/{date(day)}").json_at("items"))
 }
 
 // ## The books
@@ -322,6 +355,10 @@ fn Clerk.enter_next_day(edit self, weather: Weather) {
   closing = column(report, "closing")
   expect closing == model.holdings(accounts) and closing.sum() == stored
   @books.push(closing)
+  for i, client in @clients {
+    own = client.get("/days/{date(day)}")
+    expect own.json_at("districts") == "[{report.json_at("districts.{i}")}]"
+  }
 }
 
 // Rules 2 and 5, from the owners' side and without the model.
