@@ -565,6 +565,17 @@ test "the books don't go by a schedule that was withdrawn during its day" {
   })
 }
 
+test "a day that never had a schedule is charged by the shares of the day before" {
+  with_server(() => {
+    _ = order(add_everything().1, 2, "2027-03-04", 1_800)
+    move_clock(day * 2)
+    _ = enter_day("2027-03-01", "104")
+    move_clock(day)
+    _ = enter_day("2027-03-02", "105", inflow: 1_000)
+    expect column(enter_day("2027-03-03", "103", outlet: 2_000), "released") == [0, 2_000]
+  })
+}
+
 test "an order that's placed as a day is entered is judged before it or after it" {
   with_server(() => {
     (_, south) = add_everything()
@@ -637,6 +648,18 @@ test "a release that has started stays as it is, and a shortfall only blocks a g
     expect operator().patch("/stretches/2", `{"travel_hours":28}`).status() == 200
     expect operator().patch("/stretches/1", `{"seepage_percent":0}`).status() == 200
     expect release_of(1) == (1_000, "2027-03-02", 0) and release_of(2) == (900, "2027-03-04", 0)
+  })
+}
+
+test "a release gets new terms until the hour that it starts" {
+  with_server(() => {
+    _ = order(add_everything().0, 1, "2027-03-03", 720)
+    move_clock(8h + 59m)
+    expect operator().patch("/stretches/3", `{"seepage_percent":0}`).status() == 200
+    expect release_of(1) == (800, "2027-03-01", 18)
+    move_clock(1m)
+    expect operator().patch("/stretches/3", `{"seepage_percent":50}`).status() == 200
+    expect release_of(1) == (800, "2027-03-01", 18)
   })
 }
 

@@ -29,9 +29,10 @@ pub type Event =
   | end_day            // and leave it unentered
   | pass_day(Weather)  // and enter each day that has ended
   | take_back_day
+  | enter_one_day(Weather)
   | catch_up(Weather)
   | change_space(DistrictId, Amount)
-  | change_stretch(StretchId, Hours, Percent)
+  | change_stretch(StretchId, Hours?, Percent?)
   | add_district(Amount)
   | crash
 
@@ -81,9 +82,10 @@ pub fn play(events: [Event]) -> Set<Text> {
         clerk.catch_up(weather)
       }
       :take_back_day => clerk.take_back_day()
+      :enter_one_day(weather) => if clerk.is_behind() { clerk.enter_next_day(weather) }
       :catch_up(weather) => clerk.catch_up(weather)
       :change_space(id, amount) => clerk.change_space(id, 2 * amount)
-      :change_stretch(id, hours, percent) => clerk.change_stretch(id, Stretch { hours, percent })
+      :change_stretch(id, hours, percent) => clerk.change_stretch(id, hours, percent)
       :add_district(space) => clerk.add_district(space)
       :crash => {
         kill()
@@ -199,7 +201,9 @@ fn Clerk.cancel_newest(edit self, gate: Int) {
 }
 
 // Rule 4. Every order that hasn't started has to suit the canals as they are afterward.
-fn Clerk.change_stretch(edit self, id: Int, terms: Stretch) {
+fn Clerk.change_stretch(edit self, id: Int, hours: Hours?, percent: Percent?) {
+  before = @stretches[id - 1]
+  terms = Stretch { hours: hours else before.hours, percent: percent else before.percent }
   var changed = copy self
   changed.stretches[id - 1] = terms
   waiting = List.filled_by(@orders.size, i => i).filter(i => @orders[i].start > @hour)
@@ -239,7 +243,7 @@ fn Clerk.end_day(edit self) {
   today = @today()
   @wait(23 - @hour % 24)
   plan = operator().get("/schedule/{date(today)}")
-  if @last_entered() < today - 1 {
+  if @is_behind() {
     expect_refusal(plan, "books_behind")
     @seen.add("late books")
   } else {
@@ -316,8 +320,10 @@ fn deliveries_seen_by(client: TestClient, day: Int) -> List<Delivery> {
 
 // ## The books
 
+fn Clerk.is_behind(self) -> Bool { @last_entered() < @today() - 1 }
+
 fn Clerk.catch_up(edit self, weather: Weather) {
-  while @last_entered() < @today() - 1 { @enter_next_day(weather) }
+  while @is_behind() { @enter_next_day(weather) }
 }
 
 fn Clerk.take_back_day(edit self) {
@@ -395,17 +401,20 @@ pub fn busy_month(seed: u64) -> List<Event> {
       if rng.below(4) == 0 { events.push(:wait_six_hours) }
     }
 
-    if rng.below(3) == 0 {
-      events.push(:change_stretch(1 + rng.below(4), rng.below(31), rng.below(31)))
+    if rng.below(3) > 0 {
+      events.push(
+        :change_stretch(1 + rng.below(4), Hours.of(rng.below(45)), Percent.of(rng.below(45)))
+      )
     }
 
     if rng.below(8) == 0 {
       events.push(:change_space(1 + rng.below(3), 500 + rng.below(1_000)))
     }
 
-    if rng.below(4) == 0 {
+    if rng.below(3) == 0 {
       events.grow_by(1 + rng.below(3), :take_back_day)
-      if rng.below(4) > 0 { events.push(:catch_up(any_weather(edit rng, is_wet))) }
+      weather = any_weather(edit rng, is_wet)
+      events.push(if rng.below(2) == 0 { :catch_up(weather) } else { :enter_one_day(weather) })
     }
 
     if day == 20 { events.push(:add_district(1 + rng.below(500))) }
@@ -417,7 +426,7 @@ pub fn busy_month(seed: u64) -> List<Event> {
 
 fn any_weather(edit rng: random.Rng, is_wet: Bool) -> Weather {
   Weather {
-    inflow: rng.below(700) + if is_wet { 800 } else { 1 },
+    inflow: Amount.of(rng.below(700) + if is_wet { 800 } else { -100 }),
     drying: rng.below(900) - 300,
     spill: Amount.of(rng.below(1_500) - 900),
     off_schedule: Difference.of(rng.below(1_800) - 1_400),
