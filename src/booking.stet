@@ -22,6 +22,9 @@ pub fn Standing.ration(self, ordered: [Int]) -> List<Int> {
   claim every i in 0..ordered.size { 0 <= result[i] <= ordered[i] }
   claim result == ordered or result.sum() == max(@share - @committed, 0)
   claim if @committed + ordered.sum() <= @share { result == ordered }
+  claim every i in 0..ordered.size {
+    portions.is_in_proportion(result[i], result.sum(), ordered[i], ordered.sum())
+  }
 
   portions.take_from(ordered, @available())
 }

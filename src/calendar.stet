@@ -27,6 +27,8 @@ pub fn check_has_ended(day: Date) {
 pub fn hour_number(day: Date, hour: Int) -> Int { day.day_number() * 24 + hour }
 
 pub fn day_and_hour(number: Int) -> (Date, Int) {
+  claim 0 <= result.1 < 24 and hour_number(result.0, result.1) == number
+
   (Date.from_day_number(number.floor_div(24)), number.floor_mod(24))
 }
 

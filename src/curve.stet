@@ -31,6 +31,14 @@ spec fn rises(points: [Point]) -> Bool {
   }
 }
 
+// `volume` is on the straight line between two points, or less than a cubic meter under it.
+spec fn is_on_line(below: Point, above: Point, level: Level, volume: Int) -> Bool {
+  span = above.level.units - below.level.units
+  exact = below.volume * (above.level.units - level.units)
+    + above.volume * (level.units - below.level.units)
+  volume * span <= exact < (volume + 1) * span
+}
+
 // Draws a straight line between the two nearest points, and rounds down. A level outside the table
 // has no volume, since it's more likely a misreading than something to extrapolate from.
 pub fn volume_at(points: [Point], level: Level) -> Volume? {
@@ -44,6 +52,12 @@ pub fn volume_at(points: [Point], level: Level) -> Volume? {
     }
   }
 
+  claim every i in 1..points.size {
+    if points[i - 1].level <= level <= points[i].level and result is some(volume) {
+      is_on_line(points[i - 1], points[i], level, volume)
+    }
+  }
+
   at = try points.find_where(point => point.level >= level)
   if points[at].level == level { return points[at].volume }
   if at == 0 { return none }
@@ -54,6 +68,7 @@ fn between(below: Point, above: Point, level: Level) -> Volume {
   require below.level < level < above.level and below.volume < above.volume
 
   claim below.volume <= result <= above.volume
+  claim is_on_line(below, above, level, result)
 
   (rise, span) = (level.units - below.level.units, above.level.units - below.level.units)
   below.volume + ((above.volume - below.volume).mul_div(rise, span, :floor) else never)

@@ -27,11 +27,18 @@ spec fn missing(owners: [Owner], day: Measured) -> Int {
   owners.sum(owner => owner.share) + day.inflow - day.outlet - day.spillway - day.stored
 }
 
+// `paid` is an owner's part of `amount`, or all that it `held` if that's less.
+spec fn pays_its_part(paid: Int, held: Int, amount: Int, scheduled: Int, total: Int) -> Bool {
+  is_in_proportion(paid, amount, scheduled, total)
+    or (paid == held and paid * total < amount * scheduled)
+}
+
 pub fn settle(owners: [Owner], day: Measured) -> List<Entry> {
   require not owners.is_empty()
 
   spec arrived = day.inflow + max(-missing(owners, day), 0)
   spec evaporated = max(missing(owners, day), 0)
+  spec planned = owners.sum(owner => owner.scheduled)
 
   claim result.size == owners.size
 
@@ -40,7 +47,7 @@ pub fn settle(owners: [Owner], day: Measured) -> List<Entry> {
   claim result.sum(entry => entry.overflow) == day.spillway
   claim result.sum(entry => entry.released) + result.sum(entry => entry.unordered) == day.outlet
   claim if every i, entry in result { owners[i].scheduled <= entry.opening + entry.inflow } {
-    result.sum(entry => entry.released) == min(day.outlet, owners.sum(owner => owner.scheduled))
+    result.sum(entry => entry.released) == min(day.outlet, planned)
   }
 
   claim result.sum(entry => entry.evaporation) == evaporated
@@ -62,6 +69,30 @@ pub fn settle(owners: [Owner], day: Measured) -> List<Entry> {
           - entry.unordered
           - entry.evaporation
           - entry.overflow
+  }
+
+  claim every i, entry in result {
+    pays_its_part(
+      entry.released,
+      entry.opening + entry.inflow,
+      min(day.outlet, planned),
+      owners[i].scheduled,
+      planned,
+    )
+  }
+
+  // If the outlet kept to a schedule that the shares covered, nobody pays for another's water.
+  claim if day.outlet <= planned and (every owner in owners { owner.scheduled <= owner.share }) {
+    every entry in result { entry.unordered == 0 }
+  }
+
+  claim every entry in result {
+    is_in_proportion(
+      entry.unordered,
+      result.sum(each => each.unordered),
+      entry.opening + entry.inflow - entry.released,
+      day.stored + day.spillway + evaporated + result.sum(each => each.unordered),
+    )
   }
 
   // Inflow goes by space, and evaporation by the water that's held once the outlet has been paid.
@@ -93,7 +124,7 @@ pub fn settle(owners: [Owner], day: Measured) -> List<Entry> {
 
   inflow = portions.divide(day.inflow + max(-unexplained, 0), spaces)
   after_inflow = plus(opening, inflow)
-  released = portions.at_most(take_from(scheduled, day.outlet), after_inflow)
+  released = charge(scheduled, after_inflow, day.outlet)
   after_orders = minus(after_inflow, released)
   unordered = take_from(after_orders, day.outlet - released.sum())
   after_outlet = minus(after_orders, unordered)
@@ -102,7 +133,7 @@ pub fn settle(owners: [Owner], day: Measured) -> List<Entry> {
   overflow = spill(after_evaporation, spaces, day.spillway)
   closing = minus(after_evaporation, overflow)
 
-  List.filled_by(owners.size, i => Entry {
+  entries = List.filled_by(owners.size, i => Entry {
     opening: opening[i],
     inflow: inflow[i],
     released: released[i],
@@ -111,6 +142,32 @@ pub fn settle(owners: [Owner], day: Measured) -> List<Entry> {
     overflow: overflow[i],
     closing: closing[i],
   })
+
+  prove planned == scheduled.sum()
+  prove entries.sum(each => each.unordered) == unordered.sum()
+  prove after_orders.sum() == day.stored + day.spillway + evaporated + unordered.sum()
+  prove every i in 0..owners.size {
+    is_in_proportion(unordered[i], unordered.sum(), after_orders[i], after_orders.sum())
+  }
+
+  entries
+}
+
+// Divides what the outlet passed on schedule among those that it was scheduled for.
+fn charge(scheduled: [Int], held: [Int], outlet: Int) -> List<Int> {
+  require scheduled.size == held.size
+  proved require has_no_negatives(scheduled) and has_no_negatives(held) and outlet >= 0
+
+  spec passed = min(outlet, scheduled.sum())
+
+  claim result.size == held.size and result.sum() <= passed
+  claim every i in 0..held.size { 0 <= result[i] <= min(scheduled[i], held[i]) }
+  claim if every i in 0..held.size { scheduled[i] <= held[i] } { result.sum() == passed }
+  claim every i in 0..held.size {
+    pays_its_part(result[i], held[i], passed, scheduled[i], scheduled.sum())
+  }
+
+  portions.at_most(take_from(scheduled, outlet), held)
 }
 
 // Takes overflow from the water that owners hold above their space, in proportion to it. Only when

@@ -77,6 +77,18 @@ fn show_schedule(viewer: Viewer, edit tx: Tx, day: Date) -> Schedule {
 }
 
 fn plan_for(district_id: Int, standing: booking.Standing, demands: [Demand]) -> DistrictPlan {
+  spec spare = max(standing.share - standing.committed, 0)
+
+  // A district's releases come out of its own water, and are only cut when that's all gone.
+  claim result.left >= 0 and result.left + result.releases.sum(release => release.volume) == spare
+  claim result.releases.size == demands.size
+  claim every i, release in result.releases {
+    (release.gate_id, release.from_hour, release.until_hour)
+        == (demands[i].gate_id, demands[i].from_hour, demands[i].until_hour)
+      and 0 <= release.volume <= demands[i].volume
+      and (release.volume == demands[i].volume or result.left == 0)
+  }
+
   volumes = standing.ration(demands.map(demand => demand.volume))
   releases = List.filled_by(demands.size, i => Release {
     gate_id: demands[i].gate_id,
@@ -92,11 +104,22 @@ fn plan_for(district_id: Int, standing: booking.Standing, demands: [Demand]) -> 
 
 // Spreads each release evenly over its hours, with any odd cubic meters in the earliest.
 fn by_hour(releases: [Release]) -> List<Int> {
+  require releases.all(release => release.from_hour < release.until_hour)
+
+  // The hours come to just what the districts are charged for.
+  claim result.size == 24 and result.sum() == releases.sum(release => release.volume)
+
   var hourly = List.filled(24, 0)
-  for release in releases {
+  for at, release in releases {
+    invariant hourly.size == 24 and hourly.sum() == releases[..at].sum(each => each.volume)
+
     hours = release.until_hour - release.from_hour
+    (each_hour, odd) = (release.volume.floor_div(hours), release.volume.floor_mod(hours))
+    spec before = hourly.sum()
     for i in 0..hours {
-      hourly[release.from_hour + i] += (release.volume - i).ceil_div(hours)
+      invariant hourly.size == 24 and hourly.sum() == before + i * each_hour + min(i, odd)
+
+      hourly[release.from_hour + i] += if i < odd { each_hour + 1 } else { each_hour }
     }
   }
 
