@@ -676,6 +676,28 @@ test "an order that's placed as its stretch changes goes by the new terms" {
   })
 }
 
+// ## Upgrading
+
+test "an order from before the rules on draws is kept, and charged by the day before's shares" {
+  old_rows: Sql = """
+    insert into survey_point values (100, 0), (110, 10000);
+    insert into district values (1, 'North', 6000);
+    insert into stretch values (1, 'Main', null, 6, 10);
+    insert into gate values (1, 'Orchard', 1, 1);
+    with added as (insert into day values ('2027-02-28', 105, 5000, 0, 0, 0, 0, 0, 5000))
+    insert into entry values (1, '2027-02-28', 5000, 0, 0, 0, 0, 0, 5000);
+    with drawn as (insert into draw values
+      (1, 1, 1, '2027-03-01', 18, 24, 250), (1, 1, 1, '2027-03-02', 0, 18, 750))
+    insert into water_order values (1, 1, 1, '2027-03-02', 900, 1000, default, '2027-03-01', 18)
+    """
+
+  test_db.run(main, database.Migrations.steps[..11], inserts: [old_rows], () => {
+    expect operator().get("/schedule/2027-03-01").int_at("total") == 250
+    move_clock(day)
+    expect column(enter_day("2027-03-01", "104.75", outlet: 250), "released") == [250]
+  })
+}
+
 // ## Statements
 
 test "a statement says what a district has left, and how it came to that" {
