@@ -32,9 +32,11 @@ SPEC.md is silent on these. Each says what the program does until the owner deci
 2. Overflow takes none of my water that fits in my space while anyone still holds more than theirs.
 3. My order is refused if I can't cover both the water and its losses along the way, counting what
    I've already ordered. If I can, and there's time to get it to me, it's accepted.
-4. What's released for my order is enough to reach my gate in full, on the day that I asked for.
+4. What's released for my order is enough to reach my gate in full, on the day that I asked for, by
+   the canals' terms as its release starts (question 8). It's only cut if I no longer have the
+   water, since rules 1 and 5 come first, and then my schedule shows the cut (question 4).
 5. My orders never cost me more than was scheduled for them, and the schedule never gives my water
-   to another district.
+   to another district, by the books as they are while it runs (questions 6 and 7).
 6. No other district is shown my share or my orders, or can order or cancel in my name. (All see the
    reservoir's totals, so where there are just two, each can work out the other's share.)
 
@@ -57,7 +59,8 @@ SPEC.md is silent on these. Each says what the program does until the owner deci
   fraction of each of that district's releases.
 - The books charge by the schedule as it was when its day ended. A correction during the day changes
   the whole day's schedule, and a later one doesn't change it, unless there was none by then.
-- A canceled order is deleted.
+- A canceled order is deleted. Orders are numbered from one counter, so a district can tell how many
+  the others have placed between them, but not whose they are, when they're for, or how large.
 - The dam's clock has no daylight saving, so every day has 24 hours.
 - There can be 500 districts, 2,000 stretches and 5,000 gates, and none can be removed. A district can
   have 10,000 orders for days that aren't entered yet. A volume is at most a trillion cubic meters.

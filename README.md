@@ -70,26 +70,49 @@ with the same `Idempotency-Key` header is only done once, except that each reque
 a new one.
 
 ## What's proved, and what isn't
-The arithmetic is proved, for every input on which it returns:
-- **A day's division** (src/ledger.stet). The shares add up exactly to the stored volume, and none is
-  negative. Inflow goes by space and evaporation by water held, to within a cubic meter. Overflow
-  takes nobody's water that fits in their space while anyone keeps more than theirs. No owner's
-  `released` is more than was scheduled for it.
-- **An order** (src/booking.stet, src/routing.stet). It's accepted exactly when there's time and the
-  district's uncommitted water would reach the gate in full. Its release is the least that would,
-  starts the route's travel time ahead, and is split between days with nothing lost.
-- **A cut in the schedule** (src/booking.stet). A district's releases never come to more than it has
-  left, and are only cut if they would.
-- **A level** (src/curve.stet) has a volume exactly when it's within the survey, and that lies
-  between those of the points on either side.
+The numbers are those of the rules in NOTES.md.
 
-The database checks at each commit that a day's shares add up, that a new entry starts from the day
-before's and charges a district for no more than its own orders, that an order's draws (its parts on
-each day) are exactly its release, that none is added to or taken from a day in the books, and that
-a new order is covered.
+**Proved.** Each proof is about one function's arithmetic, for every input on which it returns. None
+covers the SQL that loads its inputs or saves its answer.
+- **A day's division** (1, 2 and 5; src/ledger.stet). The shares add up exactly to the stored volume,
+  and none is negative. Overflow takes nobody's water that fits in their space while anyone keeps
+  more than theirs. No owner's `released` is more than was scheduled for it, and nobody is charged
+  as `unordered` if the outlet passed no more than a schedule that the shares covered. To within a
+  cubic meter, inflow goes by space, evaporation and a surplus release by water held, and a short
+  release by what was scheduled, as far as each owner can pay.
+- **An order** (3 and 4; src/booking.stet, src/routing.stet). It's accepted exactly when there's time
+  and the district's uncommitted water would reach the gate in full. Its release is the least that
+  would, starts the route's travel time ahead, and is split between days with nothing lost. The same
+  holds when it's planned again for a changed route, counting the water that it already had, and
+  that never leaves its district short, or shorter than it was.
+- **The schedule** (4 and 5; src/schedule.stet, src/booking.stet). A district's releases never come
+  to more than it has left, and are only cut if they would, each by the same fraction to within a
+  cubic meter. The hours add up to the releases. Given the same share and orders, the books and the
+  schedule arrive at the same total.
+- **A level** (src/curve.stet) has a volume exactly when it's within the survey, and that's on the
+  straight line between the points on either side, rounded down.
 
-The rest is only tested: loading the shares, orders and routes that those functions are given, saving
-and showing their answers, the calendar, the straight line between survey points, the hourly figures,
-how owners split overflow and a short or surplus release, cancellation, and keeping districts apart.
-The tests include generated seasons, simultaneous orders and lost replies. test/largest.py runs two
-copies of the built server at its quotas, and slow/all_orders.sh adds the most orders.
+**Checked by the database at each commit** (src/database.stet).
+- A day's shares add up, and none is negative (1). A new entry starts from the day before's.
+- A new entry's `released` is no more than that district's own orders draw on that day (5).
+- An order's draws, which are its parts on each day, add up to its release and are for its gate and
+  its hours. None is added to or taken from a day that's in the books.
+- A new order is covered (3). The database doesn't check that again when a stretch changes.
+
+**Only tested.**
+- Finding the shares, orders and routes that those functions are given, and saving and showing their
+  answers. That includes which orders a changed stretch affects, refusing a schedule while the books
+  are behind, and keeping the one that was run through a correction.
+- How overflow is split among the owners who bear it, who gets an odd cubic meter, which hours a
+  release falls in, the dam's clock, and cancellation.
+- Keeping districts apart (6). Every route is tried as another district, and scenes are played twice
+  to see that a district's replies don't change with another's share, order or gate readings. Those
+  scenes keep the reservoir's totals the same, and have no overflow or off-schedule release. A
+  district's own part of those does reflect the others' combined excess or orders.
+
+src/season.tests plays generated seasons and three busy months beside a clerk who keeps the same books
+by a plain model. They have three or more districts, late and corrected days, changed spaces and
+stretches, and an outlet that's off schedule. Other tests have simultaneous requests and lost replies.
+test/largest.py runs two copies of the built server at its quotas, and slow/all_orders.sh adds the
+most orders. There, changing a stretch above 15,000 orders takes 10 to 20 seconds, of the 5 minutes
+that it's allowed.
