@@ -114,5 +114,5 @@ src/season.tests plays generated seasons and three busy months beside a clerk wh
 by a plain model. They have three or more districts, late and corrected days, changed spaces and
 stretches, and an outlet that's off schedule. Other tests have simultaneous requests and lost replies.
 test/largest.py runs two copies of the built server at its quotas, and slow/all_orders.sh adds the
-most orders. There, changing a stretch above 15,000 orders takes 10 to 20 seconds, of the 5 minutes
+most orders. There, changing a stretch above 15,000 orders takes 7 to 20 seconds, of the 5 minutes
 that it's allowed.
