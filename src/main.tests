@@ -676,6 +676,46 @@ test "an order that's placed as its stretch changes goes by the new terms" {
   })
 }
 
+// ## A day that's under way
+
+// Returns what March 2's schedule, as it is now, releases for a district in some of its hours.
+fn sent_on_march_2(district: TestClient, from_hour: Int, until_hour: Int) -> Int {
+  hourly = json.decode<List<Int>>(district.get("/schedule/2027-03-02").json_at("hourly"))
+  hourly[from_hour..until_hour].sum()
+}
+
+// North has 1,400 left for a release of 1,500 that runs until 18:00 on March 2, and a second order,
+// for `later_day`. South has one of 1,000. The outlet follows the schedule, with `change` at 17:00.
+fn expect_each_pays_for_what_it_was_sent(later_day: Str, change: fn()) {
+  (north, south) = add_everything()
+  expect order(north, 1, "2027-03-03", 1_440).status() == 201
+  expect order(north, 1, later_day, 720).status() == 201
+  expect order(south, 2, "2027-03-03", 900).status() == 201
+  move_clock(15h)
+  expect column(enter_day("2027-03-01", "102.52", outlet: 500), "closing") == [1_400, 1_120]
+
+  move_clock(17h)
+  so_far = [north, south].map(district => sent_on_march_2(district, 0, 18))
+  change()
+  sent = [so_far[0] + sent_on_march_2(north, 18, 24), so_far[1] + sent_on_march_2(south, 18, 24)]
+
+  move_clock(7h)
+  report = enter_day("2027-03-02", "100", outlet: sent.sum())
+  expect column(report, "unordered") == [0, 0] and column(report, "released") == sent
+}
+
+test "a district that's short, and cancels an order, pays only for the water that it was sent" {
+  with_server(() => expect_each_pays_for_what_it_was_sent("2027-03-04", () => {
+    expect operator().delete("/orders/2").status() == 204
+  }))
+}
+
+test "a district that's short gets no other's water when a slower canal moves its order to today" {
+  with_server(() => expect_each_pays_for_what_it_was_sent("2027-03-05", () => {
+    expect operator().patch("/stretches/3", `{"travel_hours":34}`).status() == 200
+  }))
+}
+
 // ## Upgrading
 
 test "an order from before the rules on draws is kept, and charged by the day before's shares" {
