@@ -976,3 +976,10 @@ test "over three busy months, the server agrees with a clerk's books" {
     }
   })
 }
+
+test "through a drought, the server agrees with a clerk's books" {
+  set_time_limit(5m)
+  with_server(() => {
+    expect season.play(season.drought(1)).has("changed during a cut")
+  })
+}

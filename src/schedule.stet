@@ -83,10 +83,17 @@ fn plan_for(district_id: Int, standing: booking.Standing, demands: [Demand]) -> 
   claim result.left >= 0 and result.left + result.releases.sum(release => release.volume) == spare
   claim result.releases.size == demands.size
   claim every i, release in result.releases {
-    (release.gate_id, release.from_hour, release.until_hour)
-        == (demands[i].gate_id, demands[i].from_hour, demands[i].until_hour)
+    (release.gate_id, release.from_hour, release.until_hour, release.ordered)
+        == (demands[i].gate_id, demands[i].from_hour, demands[i].until_hour, demands[i].volume)
       and 0 <= release.volume <= demands[i].volume
       and (release.volume == demands[i].volume or result.left == 0)
+  }
+
+  // A release may be under way while later ones can still be changed, so they take nothing from it.
+  claim every early in result.releases {
+    every late in result.releases {
+      if early.from_hour < late.from_hour and late.volume > 0 { early.volume == early.ordered }
+    }
   }
 
   volumes = standing.ration(demands.map(demand => demand.volume))

@@ -65,6 +65,7 @@ type Clerk {
   // each district's releases, by the schedule that ended each day
   ran: Map<Int, List<Int>> = Map(),
   hour: Int = 24 + 9,
+  last_look: (Int, Schedule)? = none,  // today's schedule, and the hour that it was read in
   seen: Set<Text> = Set(),
 }
 
@@ -94,6 +95,7 @@ pub fn play(events: [Event]) -> Set<Text> {
     }
 
     clerk.check_statements()
+    clerk.check_what_has_run()
   }
 
   clerk.seen
@@ -253,6 +255,7 @@ fn Clerk.end_day(edit self) {
 
   @check_schedule(operator().get("/schedule/{date(today + 2)}"), today + 2)
   @wait(1)
+  @last_look = none
   @read_gates(today)
 }
 
@@ -264,7 +267,7 @@ fn Clerk.scheduled(self, day: Int) -> List<Int> {
   List.filled_by(@clients.size, i => min(@ordered(i, day), @available(i, day)))
 }
 
-data Release is Json { gate_id: Int, ordered: Int, volume: Int }
+data Release is Json { gate_id: Int, from_hour: Int, until_hour: Int, ordered: Int, volume: Int }
 
 fn Clerk.check_schedule(edit self, plan: Reply, day: Int) {
   scheduled = @scheduled(day)
@@ -290,6 +293,35 @@ fn Clerk.check_schedule(edit self, plan: Reply, day: Int) {
     expect own.int_at("total") == volume
     expect json.decode<List<Int>>(own.json_at("hourly")).sum() == volume
   }
+}
+
+data DistrictPlan is Json { releases: List<Release> }
+data Schedule is Json { hourly: List<Int>, districts: List<DistrictPlan> }
+
+fn Schedule.releases(self) -> List<Release> { @districts.flat_map(district => district.releases) }
+
+fn Schedule.begun_by(self, hour: Int) -> (List<Int>, List<Release>) {
+  (@hourly[..hour + 1], @releases().filter(each => each.from_hour <= hour))
+}
+
+// Rule 5. The books charge by the schedule as it ends the day, and water can't be called back. So
+// nothing but a correction may change an hour that has begun, or a release that has.
+fn Clerk.check_what_has_run(edit self) {
+  if @is_behind() {
+    @last_look = none
+    return
+  }
+
+  plan = json.decode<Schedule>(operator().get("/schedule/{date(@today())}").body)
+  if @last_look is some((hour, before)) {
+    expect plan.begun_by(hour) == before.begun_by(hour)
+    for i, district in before.districts {
+      is_cut = district.releases.any(each => each.volume < each.ordered)
+      if is_cut and plan.districts[i] != district { @seen.add("changed during a cut") }
+    }
+  }
+
+  @last_look = (@hour % 24, plan)
 }
 
 data Delivery is Json { gate_id: Int, district_id: Int, ordered: Int, delivered: Int? }
@@ -431,4 +463,31 @@ fn any_weather(edit rng: random.Rng, is_wet: Bool) -> Weather {
     spill: Amount.of(rng.below(1_500) - 900),
     off_schedule: Difference.of(rng.below(1_800) - 1_400),
   }
+}
+
+// ## A drought
+
+// Districts order on each shower, and the next day most of it is gone, which cuts their releases.
+// While those run, orders are canceled and the canals change.
+pub fn drought(seed: u64) -> List<Event> {
+  shower = Weather { inflow: 1_500, drying: 0, spill: none, off_schedule: none }
+  var rng = random.new(seed), events = List<Event>()
+
+  // The first three days empty the reservoir.
+  events.grow_by(3, :pass_day(Weather { ..shower, inflow: none, drying: 100, spill: 1_500 }))
+  for _ in 0..6 {
+    events.push(:pass_day(shower))
+    for (gate, ahead) in [(1, 2), (1, 3), (2, 2), (3, 1), (3, 2), (4, 2)] {
+      events.push(:order(gate, ahead, 50 + rng.below(150)))
+    }
+
+    events.push(:pass_day(Weather { ..shower, inflow: none, spill: 1_100 + rng.below(300) }))
+    for gate in [3, 4, 1] {
+      events.push(:change_stretch(1 + rng.below(4), rng.below(20), none))
+      events.push(:cancel_newest(gate))
+      events.push(:wait_six_hours)
+    }
+  }
+
+  events
 }
