@@ -11,7 +11,7 @@ SPEC.md is silent on these. Each says what the program does until the owner deci
    If the level is higher than they explain, the gain is divided like inflow.
 3. **Who gets the inflow?** Every district, in proportion to its allotted space, even if that's full.
 4. **What if evaporation eats into water that's been ordered?** The order stands, but the schedule
-   releases only what the district still has, earliest day first. Later inflow restores the rest.
+   releases only what the district still has, earliest release first. Later inflow restores the rest.
 5. **What if the outlet doesn't pass what was scheduled?** If it passed less, each district pays the
    same fraction of what was scheduled for it, and the rest isn't sent later. If it passed more, all
    owners bear the surplus, like evaporation.
@@ -55,8 +55,9 @@ SPEC.md is silent on these. Each says what the program does until the owner deci
 - An order arrives evenly over its whole day. Its release starts on the hour, the next at the soonest,
   and is paid for on the one or two days that it leaves the dam.
 - An order is judged on the last day entered. Expected inflow and evaporation aren't counted.
-- The schedule rests on the last day entered before it, its `as_of`. One day's cut takes the same
-  fraction of each of that district's releases.
+- The schedule rests on the last day entered before it, its `as_of`. A day's cut falls on the
+  district's latest releases, and takes the same fraction of those that start in the same hour. So
+  no order, cancellation or changed stretch alters an hour that has begun.
 - The books charge by the schedule as it was when its day ended. A correction during the day changes
   the whole day's schedule, and a later one doesn't change it, unless there was none by then.
 - A canceled order is deleted. Orders are numbered from one counter, so a district can tell how many

@@ -86,9 +86,10 @@ covers the SQL that loads its inputs or saves its answer.
   holds when it's planned again for a changed route, counting the water that it already had, and
   that never leaves its district short, or shorter than it was.
 - **The schedule** (4 and 5; src/schedule.stet, src/booking.stet). A district's releases never come
-  to more than it has left, and are only cut if they would, each by the same fraction to within a
-  cubic meter. The hours add up to the releases. Given the same share and orders, the books and the
-  schedule arrive at the same total.
+  to more than it has left, and are only cut if they would. A later one gets nothing while an earlier
+  one is cut, and those that start together lose the same fraction, to within a cubic meter. The hours
+  add up to the releases. Given the same share and orders, the books and the schedule arrive at the
+  same total.
 - **A level** (src/curve.stet) has a volume exactly when it's within the survey, and that's on the
   straight line between the points on either side, rounded down.
 
@@ -102,7 +103,8 @@ covers the SQL that loads its inputs or saves its answer.
 **Only tested.**
 - Finding the shares, orders and routes that those functions are given, and saving and showing their
   answers. That includes which orders a changed stretch affects, refusing a schedule while the books
-  are behind, and keeping the one that was run through a correction.
+  are behind, leaving alone the hours that have begun, and keeping the schedule that was run through
+  a later correction.
 - How overflow is split among the owners who bear it, who gets an odd cubic meter, which hours a
   release falls in, the dam's clock, and cancellation.
 - Keeping districts apart (6). Every route is tried as another district, and scenes are played twice
@@ -110,9 +112,10 @@ covers the SQL that loads its inputs or saves its answer.
   scenes keep the reservoir's totals the same, and have no overflow or off-schedule release. A
   district's own part of those does reflect the others' combined excess or orders.
 
-src/season.tests plays generated seasons and three busy months beside a clerk who keeps the same books
-by a plain model. They have three or more districts, late and corrected days, changed spaces and
-stretches, and an outlet that's off schedule. Other tests have simultaneous requests and lost replies.
+src/season.tests plays generated seasons, three busy months and a drought beside a clerk who keeps the
+same books by a plain model. They have three or more districts, late and corrected days, changed
+spaces and stretches, and an outlet that's off schedule. Other tests have simultaneous requests and
+lost replies.
 test/largest.py runs two copies of the built server at its quotas, and slow/all_orders.sh adds the
 most orders. There, changing a stretch above 15,000 orders takes 7 to 20 seconds, of the 5 minutes
 that it's allowed.

@@ -96,7 +96,8 @@ fn plan_for(district_id: Int, standing: booking.Standing, demands: [Demand]) -> 
     }
   }
 
-  volumes = standing.ration(demands.map(demand => demand.volume))
+  volumes =
+    standing.ration(demands.map(demand => demand.volume), demands.map(demand => demand.from_hour))
   releases = List.filled_by(demands.size, i => Release {
     gate_id: demands[i].gate_id,
     from_hour: demands[i].from_hour,

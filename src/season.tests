@@ -276,8 +276,12 @@ fn Clerk.check_schedule(edit self, plan: Reply, day: Int) {
   for i, volume in scheduled {
     expect plan.int_at("districts.{i}.left") == @available(i, day) - volume
     releases = json.decode<List<Release>>(plan.json_at("districts.{i}.releases"))
-    expect releases.map(each => each.volume)
-      == model.up_to(volume, releases.map(each => each.ordered))
+    for hour, together in releases.group_by(each => each.from_hour) {
+      earlier = releases.filter(each => each.from_hour < hour).sum(each => each.ordered)
+      expect together.map(each => each.volume)
+        == model.up_to(max(volume - earlier, 0), together.map(each => each.ordered))
+    }
+
     for gate in 1..=gates.size {
       expect releases.filter(each => each.gate_id == gate).sum(each => each.ordered)
         == @orders
