@@ -6,7 +6,9 @@ import tasks
 import server/access_test { Customer }
 import server/db { Schema }
 import server/request_search
-import server/scenarios { Reply, TestClient, anonymous, as_user, day, kill, move_clock, start }
+import server/scenarios {
+  Reply, TestClient, anonymous, as_user, day, kill, move_clock, set_peer, start,
+}
 import server/test_db
 import server/two_worlds
 import ./requests {
@@ -673,6 +675,34 @@ test "an order that's placed as its stretch changes goes by the new terms" {
 
     expect statuses == [201, 200]
     expect column(operator().get("/schedule/2027-03-04"), "left") == [3_000, 800]
+  })
+}
+
+// Every call to the database is slowed, so that planning these few orders again takes as long as
+// planning tens of thousands would.
+test "a stretch change that takes a while is saved, though a district keeps ordering" {
+  set_time_limit(5m)
+  with_server(() => {
+    (north, south) = add_everything()
+    for i in 0..20 {
+      expect order(north, post_gate("Field {i}", 1, 1).int_at("id"), "2027-03-09", 90).status()
+        == 201
+    }
+
+    set_peer("sql", :slow(100ms))
+    _ = tasks.map_index(2, i => {
+      if i == 0 {
+        expect operator().patch("/stretches/1", `{"seepage_percent":25}`).status() == 200
+        return
+      }
+
+      while south.get("/stretches").text_at("items.0.seepage_percent") != "25.00" {
+        expect south.delete("/orders/{order(south, 2, "2027-03-09", 9).int_at("id")}").status()
+          == 204
+      }
+    })
+
+    expect north.get("/districts/1/statement").int_at("committed") == 20 * 120
   })
 }
 
