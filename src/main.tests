@@ -678,31 +678,69 @@ test "an order that's placed as its stretch changes goes by the new terms" {
   })
 }
 
-// Every call to the database is slowed, so that planning these few orders again takes as long as
-// planning tens of thousands would.
-test "a stretch change that takes a while is saved, though a district keeps ordering" {
+// Runs `write` while each of `districts` places and cancels orders at its gate, all of which have
+// to succeed. Each call to the database takes `delay`, so that a few rows take as long as many
+// would.
+fn while_districts_order(districts: [(TestClient, Int)], delay: Duration, write: fn()) {
+  set_peer("sql", :slow(delay))
+  with Progress = Flag {} {
+    tasks.each_index(1 + districts.size, i => {
+      if i == districts.size {
+        write()
+        return Progress.finish()
+      }
+
+      (district, gate_id) = (districts[i].0.with_timeout(10m), districts[i].1)
+      while not Progress.is_finished() {
+        id = order(district, gate_id, "2027-03-09", 9).int_at("id")
+        expect district.delete("/orders/{id}").status() == 204
+      }
+    })
+  }
+}
+
+shared port Progress = Flag { finish, is_finished }
+
+type Flag { is_set: Bool = false }
+
+fn Flag.finish(edit self) { @is_set = true }
+fn Flag.is_finished(self) -> Bool { @is_set }
+
+// A stretch change makes two calls to the database for each gate that has orders.
+fn order_at_new_gates(north: TestClient, count: Int) {
+  for i in 0..count {
+    gate_id = post_gate("Field {i}", 1, 1).int_at("id")
+    expect order(north, gate_id, "2027-03-09", 9).int_at("release_volume") == 10
+  }
+}
+
+test "a stretch change that takes seconds or minutes is saved, though districts keep ordering" {
   set_time_limit(5m)
   with_server(() => {
     (north, south) = add_everything()
-    for i in 0..20 {
-      expect order(north, post_gate("Field {i}", 1, 1).int_at("id"), "2027-03-09", 90).status()
-        == 201
-    }
-
-    set_peer("sql", :slow(100ms))
-    _ = tasks.map_index(2, i => {
-      if i == 0 {
-        expect operator().patch("/stretches/1", `{"seepage_percent":25}`).status() == 200
-        return
-      }
-
-      while south.get("/stretches").text_at("items.0.seepage_percent") != "25.00" {
-        expect south.delete("/orders/{order(south, 2, "2027-03-09", 9).int_at("id")}").status()
-          == 204
-      }
+    (gates, delay) = each((20, 100ms), (100, 500ms))
+    order_at_new_gates(north, gates)
+    while_districts_order(each([(south, 2)], [(north, 1), (south, 2)]), delay, () => {
+      leakier = `{"seepage_percent":25}`
+      expect operator().with_timeout(10m).patch("/stretches/1", leakier).status() == 200
     })
 
-    expect north.get("/districts/1/statement").int_at("committed") == 20 * 120
+    expect north.get("/districts/1/statement").int_at("committed") == gates * 12
+  })
+}
+
+test "a slow entry or correction of a day is saved, though districts keep ordering" {
+  set_time_limit(5m)
+  with_server(() => {
+    (north, south) = add_everything()
+    move_clock(day)
+    is_correction = each(false, true)
+    if is_correction { _ = enter_day("2027-03-01", "104") }
+    while_districts_order([(north, 1), (south, 2)], each(20ms, 250ms), () => {
+      if is_correction { correct_march_1("105") } else { _ = enter_day("2027-03-01", "105") }
+    })
+
+    expect column(operator().get("/days/2027-03-01"), "closing") == [3_000, 2_000]
   })
 }
 
