@@ -62,6 +62,8 @@ SPEC.md is silent on these. Each says what the program does until the owner deci
   the whole day's schedule, and a later one doesn't change it, unless there was none by then.
 - A canceled order is deleted. Orders are numbered from one counter, so a district can tell how many
   the others have placed between them, but not whose they are, when they're for, or how large.
+- While a stretch's change is being saved, orders and cancellations may wait for it, for up to 5
+  minutes. Reads don't. A second long change may first wait four times as long as the first took.
 - The dam's clock has no daylight saving, so every day has 24 hours.
 - There can be 500 districts, 2,000 stretches and 5,000 gates, and none can be removed. A district can
   have 10,000 orders for days that aren't entered yet. A volume is at most a trillion cubic meters.

@@ -115,7 +115,8 @@ covers the SQL that loads its inputs or saves its answer.
 src/season.tests plays generated seasons, three busy months and a drought beside a clerk who keeps the
 same books by a plain model. They have three or more districts, late and corrected days, changed
 spaces and stretches, and an outlet that's off schedule. Other tests have simultaneous requests and
-lost replies.
-test/largest.py runs two copies of the built server at its quotas, and slow/all_orders.sh adds the
-most orders. There, changing a stretch above 15,000 orders takes 7 to 20 seconds, of the 5 minutes
-that it's allowed.
+lost replies, and slow changes while districts keep ordering.
+
+test/largest.py runs two copies of the built server at its quotas, and slow/all_orders.sh adds one
+district's whole quota of orders. There, changing a stretch above 15,000 orders takes 7 to 20 seconds,
+of the 5 minutes that it's allowed. Tried by hand, 360,000 orders took nearly all of those.

@@ -20,10 +20,12 @@ pub fn add_routes(edit router: http.Router<Text>) {
   router.read("GET /gates", list_gates)
 
   // This may plan every open order again, and one gate can have 10,000 of them.
-  router.with(http.Options { time_limit: 5m, cpu: 10s }, group => {
+  router.with(http.Options { time_limit: longest_change, cpu: 10s }, group => {
     group.change("PATCH /stretches/:id", change_stretch)
   })
 }
+
+pub const longest_change = 5m
 
 const max_stretches = 2_000
 const max_gates = 5_000

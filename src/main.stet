@@ -54,6 +54,10 @@ fn main() {
   // Transactions behave as if they ran one at a time, across all copies of the server. So what a
   // handler has checked is still true when it commits.
   var opened = db.open_from_settings(db.all_serializable())
+
+  // A write that keeps conflicting with others runs alone while they wait. That has to last for the
+  // longest one, or a stream of orders could keep it from ever being saved.
+  opened.max_write_pause = canals.longest_change
   opened.migrate<database.Migrations>()
 
   // Up to four cores serve requests. They share what's created above, and the database's

@@ -18,10 +18,14 @@ import ./standings
 import ./units { PositiveVolume, Volume }
 
 pub fn add_routes(edit router: http.Router<Text>) {
-  router.change("POST /orders", place_order)
   router.read("GET /orders", list_orders)
   router.query("GET /orders/:id", show_order)
-  router.change("DELETE /orders/:id", cancel_order)
+
+  // These have to outwait a stretch's change, and a write only waits for half of its time.
+  router.with(http.Options { time_limit: canals.longest_change * 2 }, group => {
+    group.change("POST /orders", place_order)
+    group.change("DELETE /orders/:id", cancel_order)
+  })
 }
 
 // For each district, counting the orders whose day isn't in the books yet.

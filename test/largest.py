@@ -117,10 +117,27 @@ def fill_open_orders(token):
     timed("GET", "/orders")
 
 
-def change_canal():
-    """Every gate is below the first stretch, so each release moves to the day before."""
+def keep_ordering(token, done):
+    order = {"gate_id": 4, "day": day(40), "volume": 1_000}
+    while not done.wait(0.1):
+        status, reply = send("POST", "/orders", order, token, copy=1)
+        assert status == 201, (status, reply)
+
+
+def change_canal(token):
+    """Every gate is below the first stretch, so each release moves to the day before.
+
+    Meanwhile a district keeps ordering through the other copy.
+    """
     before = [call("GET", f"/schedule/{day(offset)}")["hourly"] for offset in (4, 5, 19, 20)]
-    timed("PATCH", "/stretches/1", {"travel_hours": 25})
+    done = threading.Event()
+    with ThreadPoolExecutor(1) as pool:
+        ordering = pool.submit(keep_ordering, token, done)
+        try:
+            timed("PATCH", "/stretches/1", {"travel_hours": 25})
+        finally:
+            done.set()
+        ordering.result()
     assert [call("GET", f"/schedule/{day(offset)}")["hourly"] for offset in (3, 4, 18, 19)] == before
 
 
@@ -140,7 +157,7 @@ def main():
             race_orders(tokens[1])
             if ALL_ORDERS:
                 fill_open_orders(tokens[2])
-            change_canal()
+            change_canal(tokens[3])
         finally:
             for server in servers:
                 server.terminate()
