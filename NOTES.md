@@ -8,7 +8,10 @@ SPEC.md is silent on these. Each says what the program does until the owner deci
    water between owners. So a district that takes more than it ordered is seen, and isn't charged.
 2. **Where does evaporation come from?** Nobody enters it. It's whatever the level, the inflow and
    the dam's gates leave unexplained, and owners bear it in proportion to the water that they hold.
-   If the level is higher than they explain, the gain is divided like inflow.
+   If the level is higher than they explain, the gain is divided like inflow. So a gauge that reads
+   low one day and right the next moves water from full districts to empty ones. A month of that, at
+   1% of the volume, turned shares of 1,000 and 4,000 into 1,280 and 3,720. Dividing a gain by water
+   held would stop it, but would also give the rain on the lake to whoever has most.
 3. **Who gets the inflow?** Every district, in proportion to its allotted space, even if that's full.
 4. **What if evaporation eats into water that's been ordered?** The order stands, but the schedule
    releases only what the district still has, earliest release first. Later inflow restores the rest.
@@ -19,13 +22,26 @@ SPEC.md is silent on these. Each says what the program does until the owner deci
    nobody knows what each district has. So a later day's schedule is only a forecast, and one for a
    day that has begun is refused. That asks the operator to enter each day soon after midnight. If
    a forecast is released anyway, whatever a district turns out not to have is a surplus, as in 5.
+   If nothing is released until then, the missed hours count as a short release, as in 5, so a district
+   whose water was due in the morning pays for part of one whose water ran in the evening.
 7. **What if a correction shows that a district was sent more than it had?** It pays all that it
    has, with that day's inflow. No share can be below zero, so the other owners bear the rest as a
-   surplus, and nobody repays them.
+   surplus, and nobody repays them. If the correction is made on the day that the water is running,
+   it rewrites that day's past hours too, and the district pays no more than its corrected share,
+   even if the day's inflow would cover the rest. A share that's corrected upward makes those hours
+   look like a short release. Here and in 6, charging by what really ran would need each hour's
+   schedule to be kept, and a rule for what the outlet does while there's none.
 8. **What happens to orders when a stretch changes?** Each whose release hasn't started gets a new
    one, and its district pays the new loss. If one would be late or no longer covered, the change is
    refused until that order is canceled. A release that has started goes on by the old terms, since
-   a busy canal always has one, and could otherwise never be changed.
+   a busy canal always has one, and could otherwise never be changed. "Started" is judged as the
+   change begins, so a slow one can alter a release that starts while it's being saved.
+9. **How many open orders are there under one stretch?** The quotas allow 5 million, but a change has
+   5 minutes to plan them again, which is enough for about 350,000. Beyond that, its travel time and
+   seepage can't be changed. More would need lower quotas, or planning in the background.
+10. **Who shares in a day that's entered late, or again?** The districts, spaces and survey as they
+    are when it's entered. So a correction gives a district that has been added since a part of that
+    day's inflow, at the others' cost. The alternative is to give each change a date.
 
 ## Rules that must always hold
 1. The owners' shares add up exactly to the stored volume, and no share is below zero.
@@ -46,8 +62,7 @@ SPEC.md is silent on these. Each says what the program does until the owner deci
   owner bears the rest in proportion to what it holds.
 - An odd cubic meter goes to the largest remainder, and in a tie to the district that was added first.
 - A day can be entered, or a gate read, only once that day has ended. Days are entered with no gaps.
-- A day is divided by the survey and the spaces as they are when it's entered, even if it's being
-  entered again. A new survey's change in volume is booked as the next day's evaporation or gain.
+- A new survey's change in volume is booked as the next day's evaporation or gain.
 - A level outside the survey is refused. One inside it is rounded down to a whole cubic meter.
 - A district that's added after the opening starts with no water.
 - Seepage is a fixed percentage of what enters a stretch, so orders that share a stretch bear its loss
@@ -57,7 +72,7 @@ SPEC.md is silent on these. Each says what the program does until the owner deci
 - An order is judged on the last day entered. Expected inflow and evaporation aren't counted.
 - The schedule rests on the last day entered before it, its `as_of`. A day's cut falls on the
   district's latest releases, and takes the same fraction of those that start in the same hour. So
-  no order, cancellation or changed stretch alters an hour that has begun.
+  no order, cancellation or changed stretch alters an hour that had begun when it was sent.
 - The books charge by the schedule as it was when its day ended. A correction during the day changes
   the whole day's schedule, and a later one doesn't change it, unless there was none by then.
 - A canceled order is deleted. Orders are numbered from one counter, so a district can tell how many
