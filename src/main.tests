@@ -784,6 +784,52 @@ test "a district that's short gets no other's water when a slower canal moves it
   }))
 }
 
+// ## Two districts with equal spaces
+// Here a level of 100.6 is a volume of 6,000.
+
+// South has gate 1, which is right at the dam. The books aren't open yet.
+fn add_equal_districts() -> TestClient {
+  expect operator().put("/survey", survey_body.replace("10000", "100000")).status() == 204
+  (_, south) = (add_district("North", 50_000), add_district("South", 50_000))
+  _ = operator().post("/stretches", `{"name":"Pipe","travel_hours":0,"seepage_percent":0}`)
+  expect post_gate("Meadow", 2, 1).status() == 201
+  south
+}
+
+fn open_with_south_low() -> Reply {
+  shares = `[{"district_id":1,"volume":45200},{"district_id":2,"volume":4800}]`
+  operator().post("/opening", "\{\"day\":\"2027-02-28\",\"level\":105,\"shares\":{shares}\}")
+}
+
+// North holds 45,200 and South 4,800, as of yesterday.
+fn add_low_south() -> TestClient {
+  south = add_equal_districts()
+  expect open_with_south_low().status() == 201
+  south
+}
+
+test "a gauge that reads low and then right leaves each district with what it had" {
+  with_server(() => {
+    _ = add_low_south()
+    move_clock(day * 3)
+    expect column(enter_day("2027-03-01", "104.9"), "closing") == [44_296, 4_704]
+    expect column(enter_day("2027-03-02", "105"), "closing") == [45_200, 4_800]
+
+    wet = enter_day("2027-03-03", "106.6", inflow: 10_000)
+    expect wet.int_at("gain") == 6_000 and column(wet, "inflow") == [10_020, 5_980]
+    expect column(wet, "closing") == [55_220, 10_780]
+  })
+}
+
+test "a gain goes by space if nobody holds any water" {
+  with_server(() => {
+    _ = add_equal_districts()
+    _ = open_books(level: "100")
+    move_clock(day)
+    expect column(enter_day("2027-03-01", "100.1"), "closing") == [500, 500]
+  })
+}
+
 // ## Upgrading
 
 test "an order from before the rules on draws is kept, and charged by the day before's shares" {
