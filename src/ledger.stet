@@ -36,6 +36,7 @@ spec fn pays_its_part(paid: Int, held: Int, amount: Int, scheduled: Int, total: 
 pub fn settle(owners: [Owner], day: Measured) -> List<Entry> {
   require not owners.is_empty()
 
+  spec opened = owners.sum(owner => owner.share)
   spec arrived = day.inflow + max(-missing(owners, day), 0)
   spec evaporated = max(missing(owners, day), 0)
   spec planned = owners.sum(owner => owner.scheduled)
@@ -107,6 +108,13 @@ pub fn settle(owners: [Owner], day: Measured) -> List<Entry> {
       entry.opening + entry.inflow - entry.released - entry.unordered,
       day.stored + day.spillway + evaporated,
     )
+  }
+
+  // If nothing flowed, then whatever the gauge reads, each owner keeps its fraction of the water.
+  claim if day.inflow == 0 and day.outlet == 0 and day.spillway == 0 and opened > 0 {
+    every entry in result {
+      is_in_proportion(entry.closing, day.stored, entry.opening, opened)
+    }
   }
 
   // Nobody loses water that fit in their space, while someone else keeps water that doesn't.

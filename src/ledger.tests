@@ -86,3 +86,19 @@ test "a day is divided just as the plain version divides it" (seed: u64) {
     })
   }
 }
+
+test "a wobbling gauge costs an owner no more than rounding does" (seed: u64) {
+  var rng = random.new(seed)
+  first = List.filled_by(2 + rng.below(5), _ => {
+    owner(1 + rng.below(50_000_000), 100_000 + rng.below(50_000_000))
+  })
+
+  total = first.sum(each => Int(each.share))
+  var owners = copy first
+  readings = List.filled_by(119, _ => total - 100_000 + rng.below(200_001)) + [total]
+  for stored in readings {
+    for i, entry in settle(owners, measured(stored)) { owners[i].share = entry.closing }
+  }
+
+  for i, each in owners { expect (each.share - first[i].share).abs() <= readings.size }
+}
