@@ -6,12 +6,6 @@ SPEC.md is silent on these. Each says what the program does until the owner deci
 1. **Which gates are read?** The dam's outlet and spillway are, and the books follow those two.
    Readings at the districts' own gates are recorded and shown beside what was ordered, but move no
    water between owners. So a district that takes more than it ordered is seen, and isn't charged.
-2. **Where does evaporation come from?** Nobody enters it. It's whatever the level, the inflow and
-   the dam's gates leave unexplained, and owners bear it in proportion to the water that they hold.
-   If the level is higher than they explain, the gain is divided like inflow. So a gauge that reads
-   low one day and right the next moves water from full districts to empty ones. A month of that, at
-   1% of the volume, turned shares of 1,000 and 4,000 into 1,280 and 3,720. Dividing a gain by water
-   held would stop it, but would also give the rain on the lake to whoever has most.
 3. **Who gets the inflow?** Every district, in proportion to its allotted space, even if that's full.
 4. **What if evaporation eats into water that's been ordered?** The order stands, but the schedule
    releases only what the district still has, earliest release first. Later inflow restores the rest.
@@ -57,7 +51,12 @@ SPEC.md is silent on these. Each says what the program does until the owner deci
    reservoir's totals, so where there are just two, each can work out the other's share.)
 
 ## Other rules
-- Within a day, inflow comes first, then releases, then evaporation, and overflow last.
+- Nobody enters evaporation. It's whatever the level, the inflow and the dam's gates leave unexplained,
+  and owners bear it in proportion to the water that they hold.
+- If the level is higher than they explain, the gain goes by what each owner holds after that day's
+  inflow, and by space only if nobody holds any. It shows within each entry's `inflow`. Rain that
+  should go by space is entered as inflow.
+- Within a day, inflow comes first, then any gain, then releases, then evaporation, and overflow last.
 - Owners above their space bear overflow in proportion to their excess. Once that's all gone, every
   owner bears the rest in proportion to what it holds.
 - An odd cubic meter goes to the largest remainder, and in a tie to the district that was added first.

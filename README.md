@@ -78,8 +78,9 @@ covers the SQL that loads its inputs or saves its answer.
   and none is negative. Overflow takes nobody's water that fits in their space while anyone keeps
   more than theirs. No owner's `released` is more than was scheduled for it, and nobody is charged
   as `unordered` if the outlet passed no more than a schedule that the shares covered. To within a
-  cubic meter, inflow goes by space, evaporation and a surplus release by water held, and a short
-  release by what was scheduled, as far as each owner can pay.
+  cubic meter, inflow goes by space, evaporation, a gain and a surplus release by water held, and a
+  short release by what was scheduled, as far as each owner can pay. On a day with no flows, each
+  owner keeps its fraction of the water, to within a cubic meter, whatever the gauge reads.
 - **An order** (3 and 4; src/booking.stet, src/routing.stet). It's accepted exactly when there's time
   and the district's uncommitted water would reach the gate in full. Its release is the least that
   would, starts the route's travel time ahead, and is split between days with nothing lost. The same

@@ -33,11 +33,30 @@ spec fn pays_its_part(paid: Int, held: Int, amount: Int, scheduled: Int, total: 
     or (paid == held and paid * total < amount * scheduled)
 }
 
+// `arrived` is an owner's part of `inflow`, by space, and its part of `gain`, by what it then
+// holds.
+spec fn gets_its_part(
+  arrived: Int,
+  share: Int,
+  opened: Int,
+  space: Int,
+  allotted: Int,
+  inflow: Int,
+  gain: Int,
+) -> Bool {
+  if opened + inflow == 0 { return is_in_proportion(arrived, gain, space, allotted) }
+  any by_space: Int {
+    is_in_proportion(by_space, inflow, space, allotted)
+      and is_in_proportion(arrived - by_space, gain, share + by_space, opened + inflow)
+  }
+}
+
 pub fn settle(owners: [Owner], day: Measured) -> List<Entry> {
   require not owners.is_empty()
 
   spec opened = owners.sum(owner => owner.share)
-  spec arrived = day.inflow + max(-missing(owners, day), 0)
+  spec allotted = owners.sum(owner => owner.space)
+  spec gained = max(-missing(owners, day), 0)
   spec evaporated = max(missing(owners, day), 0)
   spec planned = owners.sum(owner => owner.scheduled)
 
@@ -52,7 +71,7 @@ pub fn settle(owners: [Owner], day: Measured) -> List<Entry> {
   }
 
   claim result.sum(entry => entry.evaporation) == evaporated
-  claim result.sum(entry => entry.inflow) == arrived
+  claim result.sum(entry => entry.inflow) == day.inflow + gained
 
   // Each owner's entry explains its share, and charges it for no more than its own orders.
   claim every i, entry in result {
@@ -96,11 +115,19 @@ pub fn settle(owners: [Owner], day: Measured) -> List<Entry> {
     )
   }
 
-  // Inflow goes by space, and evaporation by the water that's held once the outlet has been paid.
   claim every i, entry in result {
-    is_in_proportion(entry.inflow, arrived, owners[i].space, owners.sum(owner => owner.space))
+    gets_its_part(
+      entry.inflow,
+      entry.opening,
+      opened,
+      owners[i].space,
+      allotted,
+      day.inflow,
+      gained,
+    )
   }
 
+  // Evaporation goes by the water that's held once the outlet has been paid.
   claim every entry in result {
     is_in_proportion(
       entry.evaporation,
@@ -108,13 +135,6 @@ pub fn settle(owners: [Owner], day: Measured) -> List<Entry> {
       entry.opening + entry.inflow - entry.released - entry.unordered,
       day.stored + day.spillway + evaporated,
     )
-  }
-
-  // If nothing flowed, then whatever the gauge reads, each owner keeps its fraction of the water.
-  claim if day.inflow == 0 and day.outlet == 0 and day.spillway == 0 and opened > 0 {
-    every entry in result {
-      is_in_proportion(entry.closing, day.stored, entry.opening, opened)
-    }
   }
 
   // Nobody loses water that fit in their space, while someone else keeps water that doesn't.
@@ -130,7 +150,7 @@ pub fn settle(owners: [Owner], day: Measured) -> List<Entry> {
   unexplained = opening.sum() + day.inflow - day.outlet - day.spillway - day.stored
   prove unexplained == missing(owners, day)
 
-  inflow = portions.divide(day.inflow + max(-unexplained, 0), spaces)
+  inflow = divide_arrivals(opening, spaces, day.inflow, max(-unexplained, 0))
   after_inflow = plus(opening, inflow)
   released = charge(scheduled, after_inflow, day.outlet)
   after_orders = minus(after_inflow, released)
@@ -151,6 +171,7 @@ pub fn settle(owners: [Owner], day: Measured) -> List<Entry> {
     closing: closing[i],
   })
 
+  prove opened == opening.sum() and allotted == spaces.sum()
   prove planned == scheduled.sum()
   prove entries.sum(each => each.unordered) == unordered.sum()
   prove after_orders.sum() == day.stored + day.spillway + evaporated + unordered.sum()
@@ -159,6 +180,45 @@ pub fn settle(owners: [Owner], day: Measured) -> List<Entry> {
   }
 
   entries
+}
+
+// If nothing flowed, then whatever the gauge reads, each owner keeps its fraction of the water.
+pub proof fn gauge_moves_no_water(owners: [Owner], day: Measured, i: Int) {
+  require 0 <= i < owners.size and owners.sum(owner => owner.share) > 0
+  require day.inflow == 0 and day.outlet == 0 and day.spillway == 0
+
+  spec opened = owners.sum(owner => owner.share)
+  claim if settle(owners, day) returns entries {
+    is_in_proportion(entries[i].closing, day.stored, owners[i].share, opened)
+  }
+
+  prove if settle(owners, day) returns entries {
+    entries[i].released == 0 and entries[i].unordered == 0 and entries[i].overflow == 0
+  }
+
+  prove if settle(owners, day) returns entries {
+    is_in_proportion(entries[i].inflow, max(day.stored - opened, 0), owners[i].share, opened)
+  }
+
+  prove if settle(owners, day) returns entries {
+    is_in_proportion(entries[i].evaporation, max(opened - day.stored, 0), owners[i].share, opened)
+  }
+}
+
+// A gain may just be undoing a low reading, so it goes by water held, as that loss did.
+fn divide_arrivals(shares: [Int], spaces: [Int], inflow: Int, gain: Int) -> List<Int> {
+  require shares.size == spaces.size
+  proved require has_no_negatives(shares) and has_no_negatives(spaces) and spaces.sum() > 0
+  proved require inflow >= 0 and gain >= 0
+
+  claim result.size == shares.size and result.sum() == inflow + gain and has_no_negatives(result)
+  claim every i in 0..shares.size {
+    gets_its_part(result[i], shares[i], shares.sum(), spaces[i], spaces.sum(), inflow, gain)
+  }
+
+  by_space = portions.divide(inflow, spaces)
+  held = plus(shares, by_space)
+  plus(by_space, portions.divide(gain, if held.sum() > 0 { held } else { spaces }))
 }
 
 // Divides what the outlet passed on schedule among those that it was scheduled for.

@@ -16,10 +16,11 @@ fn measured(
 
 fn closings(entries: [Entry]) -> List<Int> { entries.map(entry => entry.closing) }
 
-test "inflow goes by space, and so does water that the gauges missed" {
+test "inflow goes by space, and a gain by what each owner then holds" {
   owners = [owner(600, 100), owner(400, 300)]
   expect closings(settle(owners, measured(500, inflow: 100))) == [160, 340]
-  expect closings(settle(owners, measured(500, inflow: 50))) == [160, 340]
+  expect closings(settle(owners, measured(500, inflow: 50))) == [144, 356]
+  expect closings(settle([owner(600, 0), owner(400, 0)], measured(100))) == [60, 40]
 }
 
 test "evaporation goes by what each owner holds" {
@@ -71,7 +72,8 @@ test "a day is divided just as the plain version divides it" (seed: u64) {
       owners.map(each => Int(each.space)),
       owners.map(each => Int(each.scheduled)),
       Flows {
-        inflow: day.inflow + max(-gone, 0),
+        inflow: day.inflow,
+        gain: max(-gone, 0),
         outlet: day.outlet,
         evaporation: max(gone, 0),
         spillway: day.spillway,

@@ -136,10 +136,10 @@ test "a day's inflow, evaporation and overflow are divided among the owners" {
     expect column(wet, "overflow") == [0, 500] and column(wet, "closing") == [4_554, 4_846]
     expect operator().get("/days/2027-02-26").body == wet.body
 
-    // A new district starts with nothing, and gets its part of the rain.
+    // A new district starts with nothing, and gets its part of the inflow.
     _ = add_district("West", 10_000)
-    rainy = enter_day("2027-02-27", "109.5")
-    expect rainy.int_at("gain") == 100 and column(rainy, "closing") == [4_584, 4_866, 50]
+    rainy = enter_day("2027-02-27", "109.6", inflow: 100)
+    expect rainy.int_at("gain") == 100 and column(rainy, "closing") == [4_632, 4_917, 51]
   })
 }
 

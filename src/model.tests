@@ -15,8 +15,7 @@ pub fn Account.held(self) -> Int {
   @opening + @inflow - @released - @unordered - @evaporation - @overflow
 }
 
-// `inflow` includes any gain.
-pub data Flows { inflow: Int, outlet: Int, evaporation: Int, spillway: Int }
+pub data Flows { inflow: Int, gain: Int, outlet: Int, evaporation: Int, spillway: Int }
 
 // Rounds each part down, and hands out what's left by the largest remainder, and then by position.
 pub fn shared_out(amount: Int, weights: [Int]) -> List<Int> {
@@ -35,6 +34,9 @@ pub fn up_to(amount: Int, limits: [Int]) -> List<Int> {
 pub fn divide_day(shares: [Int], spaces: [Int], scheduled: [Int], flows: Flows) -> List<Account> {
   var accounts = shares.map(share => Account { opening: share })
   for i, part in shared_out(flows.inflow, spaces) { accounts[i].inflow = part }
+  is_empty = accounts.all(account => account.held() == 0)
+  weights = if is_empty { copy spaces } else { holdings(accounts) }
+  for i, part in shared_out(flows.gain, weights) { accounts[i].inflow += part }
   for i, part in up_to(flows.outlet, scheduled) {
     accounts[i].released = min(part, accounts[i].held())
   }

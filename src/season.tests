@@ -374,7 +374,8 @@ fn Weather.flows(self, opening: Int, scheduled: Int) -> Flows {
   inflow = max(@inflow else 0, outlet - opening)
   evaporation = min(@drying, opening + inflow - outlet)
   water = opening + inflow - outlet - evaporation
-  Flows { inflow, outlet, evaporation, spillway: max(min(@spill else 0, water), water - 10_000) }
+  spillway = max(min(@spill else 0, water), water - 10_000)
+  Flows { inflow, gain: max(-evaporation, 0), outlet, evaporation: max(evaporation, 0), spillway }
 }
 
 fn Clerk.enter_next_day(edit self, weather: Weather) {
@@ -383,17 +384,16 @@ fn Clerk.enter_next_day(edit self, weather: Weather) {
   var scheduled = copy @ran.get(day) else @scheduled(day)
   scheduled.grow_to(@clients.size, 0)
   if scheduled != @scheduled(day) { @seen.add("corrected after it ran") }
-  Flows { inflow, outlet, evaporation, spillway } = weather.flows(shares.sum(), scheduled.sum())
-  stored = shares.sum() + inflow - outlet - evaporation - spillway
+  flows = weather.flows(shares.sum(), scheduled.sum())
+  Flows { inflow, gain, outlet, evaporation, spillway } = flows
+  stored = shares.sum() + inflow + gain - outlet - evaporation - spillway
   level = "{100 + stored / 1_000}.{(stored % 1_000).zero_pad(3)}"
   report = enter_day(date(day), level, inflow, outlet, spillway)
 
-  gain = max(-evaporation, 0)
-  flows = Flows { inflow: inflow + gain, outlet, evaporation: evaporation + gain, spillway }
   accounts = json.decode<List<Account>>(report.json_at("districts"))
   @check_for_harm(accounts, scheduled, outlet)
   expect accounts == model.divide_day(shares, @spaces, scheduled, flows)
-  expect report.int_at("gain") == gain and report.int_at("evaporation") == flows.evaporation
+  expect report.int_at("gain") == gain and report.int_at("evaporation") == evaporation
   closing = column(report, "closing")
   expect closing == model.holdings(accounts) and closing.sum() == stored
   @books.push(closing)
