@@ -830,6 +830,23 @@ test "a gain goes by space if nobody holds any water" {
   })
 }
 
+test "a district gets nothing from a day that ended before it was added" {
+  with_server(() => {
+    _ = add_low_south()
+    move_clock(day)
+    first = enter_day("2027-03-01", "105.3", inflow: 3_000)
+    expect column(first, "closing") == [46_700, 6_300]
+
+    _ = add_district("East", 50_000)
+    expect operator().delete("/days/2027-03-01").status() == 204
+    expect enter_day("2027-03-01", "105.3", inflow: 3_000).body == first.body
+
+    move_clock(day)
+    expect column(enter_day("2027-03-02", "105.6", inflow: 3_000), "inflow")
+      == [1_000, 1_000, 1_000]
+  })
+}
+
 // ## Upgrading
 
 test "an order from before the rules on draws is kept, and charged by the day before's shares" {
