@@ -847,6 +847,32 @@ test "a district gets nothing from a day that ended before it was added" {
   })
 }
 
+// Each item is a day, and has the space of a district that's added during it.
+type Newcomers = List<season.Amount?> where it.size <= 4
+
+test "the same readings give the same books again, whoever has been added" (spaces: Newcomers) {
+  with_server(() => {
+    _ = add_equal_districts()
+    var books: List<Text> = [open_books().body]
+    dates = List.filled_by(spaces.size, i => "2027-03-0{i + 1}")
+    for i, space in spaces {
+      if space is some(volume) { _ = add_district("District {i}", 100 * volume) }
+      move_clock(day)
+      books.push(enter_day(dates[i], "105.{i + 1}", inflow: 1_500).body)
+    }
+
+    _ = add_district("East", 50_000)
+    for on_day in dates.reversed() + ["2027-02-28"] {
+      expect operator().delete("/days/{on_day}").status() == 204
+    }
+
+    expect open_books().body == books[0]
+    for i, on_day in dates {
+      expect enter_day(on_day, "105.{i + 1}", inflow: 1_500).body == books[i + 1]
+    }
+  })
+}
+
 // ## Upgrading
 
 test "an order from before the rules on draws is kept, and charged by the day before's shares" {
@@ -1093,6 +1119,7 @@ test "over three busy months, the server agrees with a clerk's books" {
     for case in [
       "cut",
       "late books",
+      "added since",
       "short release",
       "surplus release",
       "overflow from some",

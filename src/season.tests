@@ -59,6 +59,7 @@ fn Order.drawn_on(self, day: Int) -> Int {
 type Clerk {
   clients: List<TestClient>,
   spaces: List<Int>,
+  added_on: List<Int> = [0, 0, 0],  // for each district
   stretches: List<Stretch>,
   books: List<List<Int>>,  // the shares at the end of each day that's entered
   orders: List<Order> = [],
@@ -161,6 +162,7 @@ fn Clerk.change_space(edit self, id: Int, space: Int) {
 fn Clerk.add_district(edit self, space: Int) {
   @clients.push(add_district("District {@clients.size}", space))
   @spaces.push(space)
+  @added_on.push(@today())
 }
 
 // ## Orders
@@ -380,10 +382,13 @@ fn Weather.flows(self, opening: Int, scheduled: Int) -> Flows {
 
 fn Clerk.enter_next_day(edit self, weather: Weather) {
   day = @last_entered() + 1
-  shares = List.filled_by(@clients.size, i => @share(i))
+  owners = @added_on.count(added => added <= day)
+  if owners < @clients.size { @seen.add("added since") }
+  shares = List.filled_by(owners, i => @share(i))
   var scheduled = copy @ran.get(day) else @scheduled(day)
   scheduled.grow_to(@clients.size, 0)
   if scheduled != @scheduled(day) { @seen.add("corrected after it ran") }
+  scheduled.truncate(owners)
   flows = weather.flows(shares.sum(), scheduled.sum())
   Flows { inflow, gain, outlet, evaporation, spillway } = flows
   stored = shares.sum() + inflow + gain - outlet - evaporation - spillway
@@ -391,15 +396,17 @@ fn Clerk.enter_next_day(edit self, weather: Weather) {
   report = enter_day(date(day), level, inflow, outlet, spillway)
 
   accounts = json.decode<List<Account>>(report.json_at("districts"))
+  expect accounts.size == owners
   @check_for_harm(accounts, scheduled, outlet)
-  expect accounts == model.divide_day(shares, @spaces, scheduled, flows)
+  expect accounts == model.divide_day(shares, @spaces[..owners], scheduled, flows)
   expect report.int_at("gain") == gain and report.int_at("evaporation") == evaporation
   closing = column(report, "closing")
   expect closing == model.holdings(accounts) and closing.sum() == stored
   @books.push(closing)
   for i, client in @clients {
     own = client.get("/days/{date(day)}")
-    expect own.json_at("districts") == "[{report.json_at("districts.{i}")}]"
+    entry = if i < owners { report.json_at("districts.{i}") } else { "" }
+    expect own.json_at("districts") == "[{entry}]"
   }
 }
 
@@ -447,13 +454,17 @@ pub fn busy_month(seed: u64) -> List<Event> {
       events.push(:change_space(1 + rng.below(3), 500 + rng.below(1_000)))
     }
 
+    if day == 20 {
+      events.push(:add_district(1 + rng.below(500)))
+      events.push(:take_back_day)
+    }
+
     if rng.below(3) == 0 {
       events.grow_by(1 + rng.below(3), :take_back_day)
       weather = any_weather(edit rng, is_wet)
       events.push(if rng.below(2) == 0 { :catch_up(weather) } else { :enter_one_day(weather) })
     }
 
-    if day == 20 { events.push(:add_district(1 + rng.below(500))) }
     events.push(if rng.below(6) == 0 { :end_day } else { :pass_day(any_weather(edit rng, is_wet)) })
   }
 
