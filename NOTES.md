@@ -33,9 +33,9 @@ SPEC.md is silent on these. Each says what the program does until the owner deci
 9. **How many open orders are there under one stretch?** The quotas allow 5 million, but a change has
    5 minutes to plan them again, which is enough for about 350,000. Beyond that, its travel time and
    seepage can't be changed. More would need lower quotas, or planning in the background.
-10. **Who shares in a day that's entered late, or again?** The districts, spaces and survey as they
-    are when it's entered. So a correction gives a district that has been added since a part of that
-    day's inflow, at the others' cost. The alternative is to give each change a date.
+10. **Does a district that was added after the opening share in it, if it's entered again?** It doesn't,
+    unless the operator lists it in `shares`. Then it counts as having been there from the start, which
+    is how to bring in one that was left out by mistake.
 
 ## Rules that must always hold
 1. The owners' shares add up exactly to the stored volume, and no share is below zero.
@@ -63,7 +63,9 @@ SPEC.md is silent on these. Each says what the program does until the owner deci
 - A day can be entered, or a gate read, only once that day has ended. Days are entered with no gaps.
 - A new survey's change in volume is booked as the next day's evaporation or gain.
 - A level outside the survey is refused. One inside it is rounded down to a whole cubic meter.
-- A district that's added after the opening starts with no water.
+- A district that's added after the opening starts with no water, and has no entry in a day that ended
+  before it was added. One that was saved before those dates were kept shares in every day.
+- Spaces and the survey count as they are when a day is entered, so that wrong ones can be corrected.
 - Seepage is a fixed percentage of what enters a stretch, so orders that share a stretch bear its loss
   in proportion. Each order's loss is rounded up, stretch by stretch. Canals have no limit on flow.
 - An order arrives evenly over its whole day. Its release starts on the hour, the next at the soonest,

@@ -194,5 +194,7 @@ pub Migrations is db.Schema {
         create index allowance_by_day on allowance (day)
         """,
     ),
+    // A district has entries from `first_day` on, or in every day if that's null.
+    db.step("add_district_first_day", "alter table district add column first_day date"),
   ]
 }

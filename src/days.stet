@@ -54,8 +54,12 @@ fn show_day(viewer: Viewer, edit tx: Tx, day: Date) -> DayReport {
 
 data Allotment is Row { id: Int, space: PositiveVolume }
 
-fn load_allotments(operator: Operator, edit tx: Tx) -> List<Allotment> {
-  tx.all<Allotment>("select id, space from {access.all_districts(operator)} order by id")
+// Returns the districts that share in `day`, with their spaces as they are now.
+fn load_allotments(operator: Operator, edit tx: Tx, day: Date) -> List<Allotment> {
+  tx.all<Allotment>("""
+    select id, space from {access.all_districts(operator)}
+    where first_day is null or first_day <= {day} order by id
+    """)
 }
 
 fn save(operator: Operator, edit tx: Tx, totals: Day, postings: [Posting]) -> Created<DayReport> {
@@ -93,7 +97,15 @@ fn open_books(operator: Operator, edit tx: Tx, opening: Opening) -> Created<DayR
 
   calendar.check_has_ended(opening.day)
   stored = survey.volume_at(edit tx, opening.level)
-  districts = load_allotments(operator, edit tx)
+
+  // If the opening is entered again, listing a district that was added since says that it was left
+  // out by mistake.
+  if opening.shares is some(given) {
+    ids = given.map(share => share.district_id)
+    tx.execute("update {access.all_districts(operator)} set first_day = null where id = any({ids})")
+  }
+
+  districts = load_allotments(operator, edit tx, opening.day)
   if districts.is_empty() {
     fail error.conflict("add the districts first", code: "no_districts")
   }
@@ -143,7 +155,7 @@ fn enter_day(operator: Operator, edit tx: Tx, readings: Readings) -> Created<Day
 
   calendar.check_has_ended(day)
   stored = survey.volume_at(edit tx, level)
-  districts = load_allotments(operator, edit tx)
+  districts = load_allotments(operator, edit tx, day)
   draws = access.all_draws(operator).read_only().where("day <= {day}")
   held = standings.after(edit tx, last.day, access.all_entries(operator).read_only(), draws)
   planned = held.as_scheduled(edit tx, day, access.all_allowances(operator).read_only())

@@ -10,6 +10,8 @@ import server/row
 import server/row_ids { Id }
 import server/verbs { Verbs }
 import ./access { Districts, Operator, Viewer }
+import ./calendar
+import ./standings
 import ./units { Name, PositiveVolume }
 
 pub fn add_routes(edit router: http.Router<Text>) {
@@ -32,13 +34,12 @@ fn add_district(operator: Operator, edit tx: Tx, new: Terms) -> Created<District
     fail error.conflict("there can be at most {max_districts} districts", code: "over_quota")
   }
 
-  Created(
-    row.required(
-      tx.execute_one<District>(
-        "insert into {districts} (name, space) values ({new.name}, {new.space}) returning *"
-      )
-    )
-  )
+  // Once the books are open, it has no part in a day that has ended, whenever that's entered.
+  first_day = standings.last_entered(edit tx).map(_ => calendar.today())
+  Created(row.required(tx.execute_one<District>("""
+    insert into {districts} (name, space, first_day) values ({new.name}, {new.space}, {first_day})
+    returning *
+    """)))
 }
 
 fn list_districts(viewer: Viewer, paging: owned.Wanted<max_districts>) -> Page<District> {

@@ -136,9 +136,14 @@ test "a day's inflow, evaporation and overflow are divided among the owners" {
     expect column(wet, "overflow") == [0, 500] and column(wet, "closing") == [4_554, 4_846]
     expect operator().get("/days/2027-02-26").body == wet.body
 
-    // A new district starts with nothing, and gets its part of the inflow.
+    // A new district starts with nothing, and gets its part of the inflow from that day on.
     _ = add_district("West", 10_000)
-    rainy = enter_day("2027-02-27", "109.6", inflow: 100)
+    for on_day in ["2027-02-27", "2027-02-28"] {
+      expect column(enter_day(on_day, "109.4"), "closing") == [4_554, 4_846]
+    }
+
+    move_clock(day)
+    rainy = enter_day("2027-03-01", "109.6", inflow: 100)
     expect rainy.int_at("gain") == 100 and column(rainy, "closing") == [4_632, 4_917, 51]
   })
 }
@@ -847,6 +852,19 @@ test "a district gets nothing from a day that ended before it was added" {
   })
 }
 
+test "a district that was left out of the opening can be listed when that's entered again" {
+  with_server(() => {
+    _ = add_equal_districts()
+    _ = open_books("2027-02-27")
+    _ = add_district("East", 50_000)
+    expect operator().delete("/days/2027-02-27").status() == 204
+    body = `{"day":"2027-02-27","level":105,"shares":[{"district_id":3,"volume":50000}]}`
+    expect column(operator().post("/opening", body), "closing") == [0, 0, 50_000]
+    expect column(enter_day("2027-02-28", "105.3", inflow: 3_000), "closing")
+      == [1_000, 1_000, 51_000]
+  })
+}
+
 // Each item is a day, and has the space of a district that's added during it.
 type Newcomers = List<season.Amount?> where it.size <= 4
 
@@ -892,6 +910,19 @@ test "an order from before the rules on draws is kept, and charged by the day be
     expect operator().get("/schedule/2027-03-01").int_at("total") == 250
     move_clock(day)
     expect column(enter_day("2027-03-01", "104.75", outlet: 250), "released") == [250]
+  })
+}
+
+test "a district that was saved with no first day shares in every day" {
+  old_rows: Sql = """
+    insert into survey_point values (100, 0), (110, 10000);
+    insert into district values (1, 'North', 6000), (2, 'Added later', 4000);
+    with added as (insert into day values ('2027-02-27', 105, 5000, 0, 0, 0, 0, 0, 5000))
+    insert into entry values (1, '2027-02-27', 5000, 0, 0, 0, 0, 0, 5000)
+    """
+
+  test_db.run(main, database.Migrations.steps[..11], inserts: [old_rows], () => {
+    expect column(enter_day("2027-02-28", "106", inflow: 1_000), "closing") == [5_600, 400]
   })
 }
 
