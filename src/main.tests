@@ -3,6 +3,7 @@ import json
 import keys { FakeKeys }
 import sql
 import tasks
+import time
 import server/access_test { Customer }
 import server/db { Schema }
 import server/request_search
@@ -888,6 +889,35 @@ test "the same readings give the same books again, whoever has been added" (spac
     for i, on_day in dates {
       expect enter_day(on_day, "105.{i + 1}", inflow: 1_500).body == books[i + 1]
     }
+  })
+}
+
+// ## Late and corrected books
+
+fn go_to_march(day_and_time: Str) {
+  move_clock((time.parse("2027-03-{day_and_time}:00Z") else panic("a time")) - Clock.now())
+}
+
+fn hourly(plan: Reply) -> List<Int> { json.decode<List<Int>>(plan.json_at("hourly")) }
+
+// Each run is a number of hours, and the volume in each of them.
+fn hours_of(runs: [(Int, Int)]) -> List<Int> {
+  runs.flat_map(((count, volume)) => List.filled(count, volume))
+}
+
+fn march_2() -> Reply { operator().get("/schedule/2027-03-02") }
+
+fn order_all_of_souths_water() {
+  expect order(add_low_south(), 1, "2027-03-02", 4_800).status() == 201
+}
+
+test "the outlet has a schedule before yesterday is entered" {
+  with_server(() => {
+    order_all_of_souths_water()
+    go_to_march("02T01:30")
+    plan = march_2()
+    expect plan.status() == 200 and plan.json_at("is_forecast") == "true"
+    expect hourly(plan) == hours_of([(24, 200)])
   })
 }
 
