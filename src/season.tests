@@ -96,6 +96,7 @@ pub fn play(events: [Event]) -> Set<Text> {
     }
 
     clerk.check_statements()
+    clerk.check_there_is_a_schedule()
     clerk.check_what_has_run()
   }
 
@@ -246,15 +247,8 @@ fn Clerk.wait(edit self, hours: Int) {
 fn Clerk.end_day(edit self) {
   today = @today()
   @wait(23 - @hour % 24)
-  plan = operator().get("/schedule/{date(today)}")
-  if @is_behind() {
-    expect_refusal(plan, "books_behind")
-    @seen.add("late books")
-  } else {
-    @check_schedule(plan, today)
-    @ran[today] = @scheduled(today)
-  }
-
+  @check_schedule(operator().get("/schedule/{date(today)}"), today)
+  if @is_behind() { @seen.add("late books") } else { @ran[today] = @scheduled(today) }
   @check_schedule(operator().get("/schedule/{date(today + 2)}"), today + 2)
   @wait(1)
   @last_look = none
@@ -298,6 +292,14 @@ fn Clerk.check_schedule(edit self, plan: Reply, day: Int) {
     expect own.json_at("districts") == "[{plan.json_at("districts.{i}")}]"
     expect own.int_at("total") == volume
     expect json.decode<List<Int>>(own.json_at("hourly")).sum() == volume
+  }
+}
+
+// However far behind the books are, the outlet has something to run by.
+fn Clerk.check_there_is_a_schedule(self) {
+  for day in max(@today() - 1, 1)..=@today() {
+    plan = operator().get("/schedule/{date(day)}")
+    expect plan.status() == 200 and plan.json_at("is_forecast") == "{day > @last_entered() + 1}"
   }
 }
 
