@@ -12,12 +12,8 @@ SPEC.md is silent on these. Each says what the program does until the owner deci
 5. **What if the outlet doesn't pass what was scheduled?** If it passed less, each district pays the
    same fraction of what was scheduled for it, and the rest isn't sent later. If it passed more, all
    owners bear the surplus, like evaporation.
-6. **What does the operator release while the books are behind?** Until the day before is entered,
-   nobody knows what each district has. So a later day's schedule is only a forecast, and one for a
-   day that has begun is refused. That asks the operator to enter each day soon after midnight. If
-   a forecast is released anyway, whatever a district turns out not to have is a surplus, as in 5.
-   If nothing is released until then, the missed hours count as a short release, as in 5, so a district
-   whose water was due in the morning pays for part of one whose water ran in the evening.
+6. **What if the outlet is run by a forecast?** Whatever a district turns out not to have is a
+   surplus, as in 5.
 7. **What if a correction shows that a district was sent more than it had?** It pays all that it
    has, with that day's inflow. No share can be below zero, so the other owners bear the rest as a
    surplus, and nobody repays them. If the correction is made on the day that the water is running,

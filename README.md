@@ -59,7 +59,7 @@ survey, the stretches and the reservoir's daily totals, and otherwise only what'
 | `PUT /gates/:id/readings/:day` | operator | The `volume` that passed a district's gate |
 | `POST /orders` | district | `gate_id`, `day` and `volume`. It's refused with 409 `not_covered` or `too_late` |
 | `DELETE /orders/:id` | both | Cancels an order whose release hasn't started |
-| `GET /schedule/:day` | both | The day's releases by gate and by hour, and what each district has `left`. Until the day before is entered it `is_forecast`, or if its day has begun, it's refused with 409 `books_behind` |
+| `GET /schedule/:day` | both | The day's releases by gate and by hour, and what each district has `left`. Until the day before is entered it `is_forecast` |
 | `GET /districts/:id/statement` | both | Its `share`, what's `committed` and `available`, and its daily entries |
 | `GET /days/:day` | both | How that day's water was divided |
 | `GET /deliveries/:day` | both | What was `ordered` and `delivered` at each gate |
@@ -103,8 +103,7 @@ covers the SQL that loads its inputs or saves its answer.
 
 **Only tested.**
 - Finding the shares, orders and routes that those functions are given, and saving and showing their
-  answers. That includes which orders a changed stretch affects, refusing a schedule while the books
-  are behind, leaving alone the hours that have begun, and keeping the schedule that was run through
+  answers. That includes which orders a changed stretch affects, leaving alone the hours that have begun, and keeping the schedule that was run through
   a later correction.
 - How overflow is split among the owners who bear it, who gets an odd cubic meter, which hours a
   release falls in, the dam's clock, and cancellation.

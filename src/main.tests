@@ -469,7 +469,7 @@ test "a district whose order was cut pays for what was scheduled, and nobody pay
   })
 }
 
-test "a day that has begun has no schedule until the day before is entered" {
+test "a day's schedule is a forecast until the day before is entered" {
   with_server(() => {
     _ = operator().put("/survey", survey_body.replace("10000", "50000000"))
     (_, south) = (add_district("North", 45_000_000), add_district("South", 1_000_000))
@@ -486,7 +486,7 @@ test "a day that has begun has no schedule until the day before is entered" {
     move_clock(1m)
     for (on_day, level) in [("2027-03-01", "109.19"), ("2027-03-02", "109.18")] {
       for client in [operator(), south] {
-        expect_refusal(client.get("/schedule/2027-03-03"), "books_behind")
+        expect client.get("/schedule/2027-03-03").json_at("is_forecast") == "true"
       }
 
       expect enter_day(on_day, level).int_at("evaporation") == 50_000
@@ -565,7 +565,7 @@ test "the books don't go by a schedule that was withdrawn during its day" {
     _ = order_for_march_2()
     _ = enter_day("2027-03-01", "101")
     expect operator().delete("/days/2027-03-01").status() == 204
-    expect_refusal(operator().get("/schedule/2027-03-02"), "books_behind")
+    expect operator().get("/schedule/2027-03-02").int_at("total") == 2_250
 
     move_clock(day)
     _ = enter_day("2027-03-01", "105")

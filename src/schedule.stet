@@ -8,7 +8,6 @@ import server/http
 import server/verbs { Verbs }
 import ./access { Viewer }
 import ./booking { HourOfDay }
-import ./calendar
 import ./standings
 import ./units { Volume }
 
@@ -54,12 +53,7 @@ fn show_schedule(viewer: Viewer, edit tx: Tx, day: Date) -> Schedule {
     "select day from {access.days()} where day < {day} order by day desc limit 1"
   ) else fail error.conflict("the books don't open before that day", code: "not_open")
 
-  // To run the outlet by a forecast could send one district's water to another.
   is_forecast = time.days_between(as_of, day) > 1
-  if is_forecast and day <= calendar.today() {
-    fail error.conflict("the days before that one have to be entered first", code: "books_behind")
-  }
-
   draws = access.visible_draws(viewer)
   held = standings.after(edit tx, as_of, access.visible_entries(viewer), draws.where("day < {day}"))
     .as_scheduled(edit tx, day, access.visible_allowances(viewer))
