@@ -921,6 +921,92 @@ test "the outlet has a schedule before yesterday is entered" {
   })
 }
 
+// South's share turns out to be 3,600, when it has been sent 1,600 of its 4,800.
+fn enter_march_1_late() {
+  order_all_of_souths_water()
+  go_to_march("02T07:30")
+  expect column(enter_day("2027-03-01", "103.75"), "closing") == [33_900, 3_600]
+}
+
+test "a day that's entered late cuts only the hours to come" {
+  with_server(() => {
+    enter_march_1_late()
+    kill()
+    start([])
+    plan = march_2()
+    expect plan.json_at("is_forecast") == "false"
+      and hourly(plan) == hours_of([(8, 200), (16, 125)])
+    expect plan.json_at("districts.1.releases")
+      == `[{"gate_id":1,"from_hour":0,"until_hour":24,"ordered":4800,"volume":3600}]`
+
+    go_to_march("03T00:00")
+    expect column(enter_day("2027-03-02", "103.39", outlet: 3_600), "closing") == [33_900, 0]
+  })
+}
+
+test "a correction restores the hours to come, and doesn't make up what was cut" {
+  with_server(() => {
+    enter_march_1_late()
+    go_to_march("02T15:30")
+    correct_march_1("105")
+    plan = march_2()
+    expect hourly(plan) == hours_of([(8, 200), (8, 125), (8, 200)])
+    expect plan.int_at("total") == 4_200 and plan.int_at("districts.1.left") == 600
+
+    go_to_march("03T00:00")
+    expect column(enter_day("2027-03-02", "104.58", outlet: 4_200), "closing") == [45_200, 600]
+  })
+}
+
+test "a district that a correction shows to be overdrawn pays for the hours that ran" {
+  with_server(() => {
+    order_all_of_souths_water()
+    go_to_march("02T00:30")
+    _ = enter_day("2027-03-01", "105")
+    go_to_march("02T22:30")
+    correct_march_1("103.75")
+    plan = march_2()
+    expect hourly(plan) == hours_of([(23, 200), (1, 0)])
+    expect plan.int_at("districts.1.share") == 3_600 and plan.int_at("districts.1.left") == 0
+
+    go_to_march("03T00:00")
+    wet = enter_day("2027-03-02", "103.69", inflow: 4_000, outlet: 4_600)
+    expect column(wet, "released") == [0, 4_600] and column(wet, "unordered") == [0, 0]
+    expect column(wet, "closing") == [35_900, 1_000]
+
+    expect operator().delete("/days/2027-03-02").status() == 204
+    dry = enter_day("2027-03-02", "103.29", outlet: 4_600)
+    expect column(dry, "released") == [0, 3_600] and column(dry, "unordered") == [1_000, 0]
+    expect column(dry, "closing") == [32_900, 0] and march_2().int_at("total") == 4_600
+  })
+}
+
+test "a forecast that ran is charged for, though nobody asked to see it" {
+  with_server(() => {
+    order_all_of_souths_water()
+    go_to_march("03T09:00")
+    _ = enter_day("2027-03-01", "103.75")
+    report = enter_day("2027-03-02", "103.67", inflow: 4_000, outlet: 4_800)
+    expect column(report, "released") == [0, 4_800] and column(report, "closing") == [35_900, 800]
+    expect hourly(march_2()) == hours_of([(24, 200)])
+  })
+}
+
+test "what's left for the hours to come counts all that was sent since the last day entered" {
+  with_server(() => {
+    south = add_low_south()
+    for on_day in ["2027-03-02", "2027-03-03"] { _ = order(south, 1, on_day, 2_400) }
+    go_to_march("03T05:30")
+    _ = enter_day("2027-03-01", "103.75")
+    expect hourly(march_2()) == hours_of([(24, 100)])
+      and march_2().int_at("districts.1.left") == 1_200
+
+    plan = operator().get("/schedule/2027-03-03")
+    expect plan.json_at("is_forecast") == "true"
+    expect hourly(plan) == hours_of([(6, 100), (6, 34), (12, 33)])
+  })
+}
+
 // ## Upgrading
 
 test "an order from before the rules on draws is kept, and charged by the day before's shares" {
