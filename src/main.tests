@@ -1288,3 +1288,13 @@ test "through a drought, the server agrees with a clerk's books" {
     expect season.play(season.drought(1)).has("changed during a cut")
   })
 }
+
+test "however the books are muddled, the server agrees with a clerk's" {
+  set_time_limit(5m)
+  with_server(() => {
+    seen = season.play(season.muddle(each(1, 2, 3)))
+    for case in ["cut under way", "restored under way", "paid for by the others"] {
+      expect seen.has(case)
+    }
+  })
+}

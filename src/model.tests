@@ -1,5 +1,5 @@
-// A slow, plain version of a day's division, written from NOTES.md. It mustn't call the real code,
-// or one slip would change both.
+// A slow, plain version of a day's division and of the schedule, written from NOTES.md. It mustn't
+// call the real code, or one slip would change both.
 import json { Json }
 
 pub data Account is Json {
@@ -55,3 +55,40 @@ pub fn divide_day(shares: [Int], spaces: [Int], scheduled: [Int], flows: Flows) 
 }
 
 pub fn holdings(accounts: [Account]) -> List<Int> { accounts.map(account => account.held()) }
+
+// ## The schedule
+
+// `hourly` has the day's 24 hours, and those before `kept_until` can't be planned again.
+pub data Run {
+  day: Int,
+  gate_id: Int,
+  from_hour: Int,
+  until_hour: Int,
+  ordered: Int = 0,
+  hourly: List<Int> = List.filled(24, 0),
+  kept_until: Int = 0,
+}
+
+fn spread(volume: Int, from_hour: Int, until_hour: Int) -> List<Int> {
+  shared_out(volume, List.filled_by(24, hour => if from_hour <= hour < until_hour { 1 } else { 0 }))
+}
+
+fn Run.still_ordered(self) -> Int {
+  spread(@ordered, @from_hour, @until_hour)[@kept_until..].sum()
+}
+
+// Plans the hours that aren't kept, for one district's runs in order. It had `share` at the end of
+// day `as_of`.
+pub fn plan_runs(edit runs: List<Run>, share: Int, as_of: Int) {
+  sent = runs.filter(run => run.day > as_of).sum(run => run.hourly[..run.kept_until].sum())
+  var water = max(share - sent, 0)
+  open = List.filled_by(runs.size, i => i).filter(i => runs[i].kept_until < 24)
+  for _, together in open.group_by(i => (runs[i].day, runs[i].from_hour)) {
+    for at, part in up_to(water, together.map(i => runs[i].still_ordered())) {
+      edit run = runs[together[at]]
+      to_come = spread(part, max(run.from_hour, run.kept_until), run.until_hour)
+      run.hourly = run.hourly[..run.kept_until] + to_come[run.kept_until..]
+      water -= part
+    }
+  }
+}

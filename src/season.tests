@@ -4,7 +4,7 @@ import json { Json }
 import random
 import time { Date }
 import server/scenarios { Reply, TestClient, kill, move_clock, start }
-import ./model { Account, Flows }
+import ./model { Account, Flows, Run }
 import ./requests {
   add_canals, add_district, column, enter_day, expect_refusal, open_books, operator, order,
   post_gate, survey_body,
@@ -63,10 +63,10 @@ type Clerk {
   stretches: List<Stretch>,
   books: List<List<Int>>,  // the shares at the end of each day that's entered
   orders: List<Order> = [],
-  // each district's releases, by the schedule that ended each day
-  ran: Map<Int, List<Int>> = Map(),
+  runs: Map<Int, List<Run>> = Map(),  // each district's schedule, in order
   hour: Int = 24 + 9,
-  last_look: (Int, Schedule)? = none,  // today's schedule, and the hour that it was read in
+  looks: Map<Int, Look> = Map(),  // each day's schedule, as it was last read
+  book_changes: Int = 0,
   seen: Set<Text> = Set(),
 }
 
@@ -96,8 +96,7 @@ pub fn play(events: [Event]) -> Set<Text> {
     }
 
     clerk.check_statements()
-    clerk.check_there_is_a_schedule()
-    clerk.check_what_has_run()
+    for day in max(clerk.today() - 1, 1)..=clerk.today() { clerk.look_at_schedule(day) }
   }
 
   clerk.seen
@@ -127,23 +126,19 @@ fn Clerk.last_entered(self) -> Int { @books.size - 1 }
 // A district that was added later holds nothing.
 fn Clerk.share(self, district: Int) -> Int { @books[@last_entered()].get(district) else 0 }
 
-// What a district's orders draw after the last day entered, and before `until`.
-fn Clerk.committed(self, district: Int, until: Int = 1_000) -> Int {
+// What a district's orders draw after the last day entered.
+fn Clerk.committed(self, district: Int) -> Int {
   var total = 0
   for each in @orders {
     for day in [each.start / 24, each.start / 24 + 1] {
-      if each.district() == district and @last_entered() < day < until {
-        total += each.drawn_on(day)
-      }
+      if each.district() == district and day > @last_entered() { total += each.drawn_on(day) }
     }
   }
 
   total
 }
 
-fn Clerk.available(self, district: Int, until: Int = 1_000) -> Int {
-  max(@share(district) - @committed(district, until), 0)
-}
+fn Clerk.available(self, district: Int) -> Int { max(@share(district) - @committed(district), 0) }
 
 fn Clerk.check_statements(self) {
   for i, client in @clients {
@@ -195,6 +190,7 @@ fn Clerk.place(edit self, gate: Int, day: Int, volume: Int) {
   if new.release > @available(new.district()) { return expect_refusal(reply, "not_covered") }
   expect_release(reply, new)
   @orders.push(Order { ..new, id: reply.int_at("id") })
+  @reschedule(:orders)
 }
 
 fn Clerk.cancel_newest(edit self, gate: Int) {
@@ -203,6 +199,7 @@ fn Clerk.cancel_newest(edit self, gate: Int) {
   if @orders[at].start <= @hour { return expect_refusal(reply, "too_late") }
   expect reply.status() == 204
   _ = @orders.remove(at)
+  @reschedule(:orders)
 }
 
 // Rule 4. Every order that hasn't started has to suit the canals as they are afterward.
@@ -226,6 +223,7 @@ fn Clerk.change_stretch(edit self, id: Int, hours: Hours?, percent: Percent?) {
     expect reply.status() == 200
     if changed.orders != @orders { changed.seen.add("new release") }
     self = changed
+    @reschedule(:orders)
   } else {
     expect reply.status() == 409 and obstacles.has(reply.text_at("code"))
     @seen.add("stretch {reply.text_at("code")}")
@@ -243,93 +241,136 @@ fn Clerk.wait(edit self, hours: Int) {
   @hour += hours
 }
 
-// The operator releases what the schedule shows by the end of the day.
 fn Clerk.end_day(edit self) {
   today = @today()
   @wait(23 - @hour % 24)
-  @check_schedule(operator().get("/schedule/{date(today)}"), today)
-  if @is_behind() { @seen.add("late books") } else { @ran[today] = @scheduled(today) }
-  @check_schedule(operator().get("/schedule/{date(today + 2)}"), today + 2)
+  if @is_behind() { @seen.add("late books") }
+  for day in [today, today + 2] { @check_own_schedules(day) }
   @wait(1)
-  @last_look = none
   @read_gates(today)
 }
 
-fn Clerk.ordered(self, district: Int, day: Int) -> Int {
-  @committed(district, day + 1) - @committed(district, day)
+type Change = books | orders
+
+// A change to the books plans every hour that hasn't begun. One to the orders only plans the
+// releases that haven't.
+fn Clerk.reschedule(edit self, change: Change) {
+  if change == :books { @book_changes += 1 }
+  for district in 0..@clients.size {
+    before = Map.of(@runs.get(district) else [], run => (run.key(), run.hourly))
+    var runs = @ordered_runs(district)
+    for edit run in runs {
+      begun = (@hour + 1 - run.day * 24).clamp(0, 24)
+      run.kept_until = if change == :orders and run.from_hour < begun { 24 } else { begun }
+      if before.get(run.key()) is some(hourly) { run.hourly = hourly }
+    }
+
+    model.plan_runs(edit runs, @share(district), @last_entered())
+    for run in runs.filter(run => run.from_hour < run.kept_until < run.until_hour) {
+      was = before.get(run.key()) else panic("it had begun")
+      if run.hourly.sum() < was.sum() { @seen.add("cut under way") }
+      if run.hourly.sum() > was.sum() { @seen.add("restored under way") }
+    }
+
+    @runs[district] = runs
+  }
 }
 
-fn Clerk.scheduled(self, day: Int) -> List<Int> {
-  List.filled_by(@clients.size, i => min(@ordered(i, day), @available(i, day)))
+fn Run.key(self) -> (Int, Int, Int, Int) { (@day, @from_hour, @gate_id, @until_hour) }
+
+fn Clerk.ordered_runs(self, district: Int) -> List<Run> {
+  var runs = Map<(Int, Int, Int, Int), Run>()
+  for each in @orders.filter(each => each.district() == district) {
+    (first_day, hour) = (each.start / 24, each.start % 24)
+    for (day, from_hour, until_hour) in [(first_day, hour, 24), (first_day + 1, 0, hour)] {
+      run = Run { day, gate_id: each.gate, from_hour, until_hour }
+      runs.get_or_insert(run.key(), run).ordered += each.drawn_on(day)
+    }
+  }
+
+  runs.values().filter(run => run.ordered > 0).sorted_by(run => run.key())
+}
+
+fn Clerk.runs_on(self, district: Int, day: Int) -> List<Run> {
+  (@runs.get(district) else []).filter(run => run.day == day)
 }
 
 data Release is Json { gate_id: Int, from_hour: Int, until_hour: Int, ordered: Int, volume: Int }
+data DistrictPlan is Json { district_id: Int, share: Int, releases: List<Release>, left: Int }
 
-fn Clerk.check_schedule(edit self, plan: Reply, day: Int) {
-  scheduled = @scheduled(day)
-  expect plan.json_at("is_forecast") == "{day > @last_entered() + 1}"
-  expect plan.int_at("total") == scheduled.sum() and plan.int_at("districts.size") == scheduled.size
-  for i, volume in scheduled {
-    expect plan.int_at("districts.{i}.left") == @available(i, day) - volume
-    releases = json.decode<List<Release>>(plan.json_at("districts.{i}.releases"))
-    for hour, together in releases.group_by(each => each.from_hour) {
-      earlier = releases.filter(each => each.from_hour < hour).sum(each => each.ordered)
-      expect together.map(each => each.volume)
-        == model.up_to(max(volume - earlier, 0), together.map(each => each.ordered))
-    }
+data Schedule is Json {
+  as_of: Text,
+  is_forecast: Bool,
+  total: Int,
+  hourly: List<Int>,
+  districts: List<DistrictPlan>,
+}
 
-    for gate in 1..=gates.size {
-      expect releases.filter(each => each.gate_id == gate).sum(each => each.ordered)
-        == @orders
-          .filter(each => each.gate == gate and each.district() == i)
-          .sum(each => each.drawn_on(day))
-    }
+fn Clerk.expected_schedule(self, day: Int, districts: [Int]) -> Schedule {
+  as_of = min(@last_entered(), day - 1)
+  runs = districts.flat_map(district => @runs_on(district, day))
+  hourly = List.filled_by(24, hour => runs.sum(run => run.hourly[hour]))
+  plans = districts.map(district => {
+    share = @books[as_of].get(district) else 0
+    since = (@runs.get(district) else []).filter(run => as_of < run.day <= day)
+    releases = @runs_on(district, day).map(run => {
+      Run { gate_id, from_hour, until_hour, ordered, .. } = run
+      Release { gate_id, from_hour, until_hour, ordered, volume: run.hourly.sum() }
+    })
 
-    if volume < @ordered(i, day) { @seen.add("cut") }
+    left = max(share - since.sum(run => run.hourly.sum()), 0)
+    DistrictPlan { district_id: district + 1, share, releases, left }
+  })
 
-    // A district sees only its own part, in the totals too.
-    own = @clients[i].get("/schedule/{date(day)}")
-    expect own.json_at("districts") == "[{plan.json_at("districts.{i}")}]"
-    expect own.int_at("total") == volume
-    expect json.decode<List<Int>>(own.json_at("hourly")).sum() == volume
-  }
+  is_forecast = as_of < day - 1
+  Schedule { as_of: date(as_of), is_forecast, total: hourly.sum(), hourly, districts: plans }
 }
 
 // However far behind the books are, the outlet has something to run by.
-fn Clerk.check_there_is_a_schedule(self) {
-  for day in max(@today() - 1, 1)..=@today() {
-    plan = operator().get("/schedule/{date(day)}")
-    expect plan.status() == 200 and plan.json_at("is_forecast") == "{day > @last_entered() + 1}"
+fn schedule_seen_by(client: TestClient, day: Int) -> Schedule {
+  reply = client.get("/schedule/{date(day)}")
+  expect reply.status() == 200
+  json.decode<Schedule>(reply.body)
+}
+
+// A district sees only its own part, in the totals too.
+fn Clerk.check_own_schedules(edit self, day: Int) {
+  @look_at_schedule(day)
+  for i, client in @clients {
+    expect schedule_seen_by(client, day) == @expected_schedule(day, [i])
   }
 }
 
-data DistrictPlan is Json { releases: List<Release> }
-data Schedule is Json { hourly: List<Int>, districts: List<DistrictPlan> }
+data Look { plan: Schedule, begun_hours: Int, book_changes: Int }
+
+fn Clerk.look_at_schedule(edit self, day: Int) {
+  plan = schedule_seen_by(operator(), day)
+  begun_hours = (@hour + 1 - day * 24).clamp(0, 24)
+  look = Look { plan, begun_hours, book_changes: @book_changes }
+  if @looks.get(day) is some(before) { @check_what_has_run(copy before, look) }
+  @looks[day] = look
+
+  expect plan == @expected_schedule(day, List.filled_by(@clients.size, i => i))
+  if plan.releases().any(each => each.volume < each.ordered) { @seen.add("cut") }
+}
 
 fn Schedule.releases(self) -> List<Release> { @districts.flat_map(district => district.releases) }
 
-fn Schedule.begun_by(self, hour: Int) -> (List<Int>, List<Release>) {
-  (@hourly[..hour + 1], @releases().filter(each => each.from_hour <= hour))
-}
+// Rule 7, without the model. Water can't be called back, so nothing may change an hour that has
+// begun, and only the books may change the rest of a release that has.
+fn Clerk.check_what_has_run(edit self, before: Look, after: Look) {
+  hours = before.begun_hours
+  expect after.plan.hourly[..hours] == before.plan.hourly[..hours]
+  expect after.plan.releases().filter(each => each.until_hour <= hours)
+    == before.plan.releases().filter(each => each.until_hour <= hours)
+  if after.book_changes > before.book_changes or hours == 0 { return }
 
-// Rule 5. The books charge by the schedule as it ends the day, and water can't be called back. So
-// nothing but a correction may change an hour that has begun, or a release that has.
-fn Clerk.check_what_has_run(edit self) {
-  if @is_behind() {
-    @last_look = none
-    return
+  expect after.plan.releases().filter(each => each.from_hour < hours)
+    == before.plan.releases().filter(each => each.from_hour < hours)
+  for i, district in before.plan.districts {
+    is_cut = district.releases.any(each => each.volume < each.ordered)
+    if is_cut and after.plan.districts[i] != district { @seen.add("changed during a cut") }
   }
-
-  plan = json.decode<Schedule>(operator().get("/schedule/{date(@today())}").body)
-  if @last_look is some((hour, before)) {
-    expect plan.begun_by(hour) == before.begun_by(hour)
-    for i, district in before.districts {
-      is_cut = district.releases.any(each => each.volume < each.ordered)
-      if is_cut and plan.districts[i] != district { @seen.add("changed during a cut") }
-    }
-  }
-
-  @last_look = (@hour % 24, plan)
 }
 
 data Delivery is Json { gate_id: Int, district_id: Int, ordered: Int, delivered: Int? }
@@ -370,6 +411,7 @@ fn Clerk.take_back_day(edit self) {
   if @last_entered() == 0 { return }
   expect operator().delete("/days/{date(@last_entered())}").status() == 204
   _ = @books.pop()
+  @reschedule(:books)
 }
 
 // Bends the weather just enough for the water to fit the survey.
@@ -387,10 +429,9 @@ fn Clerk.enter_next_day(edit self, weather: Weather) {
   owners = @added_on.count(added => added <= day)
   if owners < @clients.size { @seen.add("added since") }
   shares = List.filled_by(owners, i => @share(i))
-  var scheduled = copy @ran.get(day) else @scheduled(day)
-  scheduled.grow_to(@clients.size, 0)
-  if scheduled != @scheduled(day) { @seen.add("corrected after it ran") }
-  scheduled.truncate(owners)
+  scheduled = List.filled_by(owners, i => @runs_on(i, day).sum(run => run.hourly.sum()))
+  affordable = List.filled_by(owners, i => min(@runs_on(i, day).sum(run => run.ordered), shares[i]))
+  if scheduled != affordable { @seen.add("corrected after it ran") }
   flows = weather.flows(shares.sum(), scheduled.sum())
   Flows { inflow, gain, outlet, evaporation, spillway } = flows
   stored = shares.sum() + inflow + gain - outlet - evaporation - spillway
@@ -405,6 +446,8 @@ fn Clerk.enter_next_day(edit self, weather: Weather) {
   closing = column(report, "closing")
   expect closing == model.holdings(accounts) and closing.sum() == stored
   @books.push(closing)
+  @reschedule(:books)
+  @look_at_schedule(day)
   for i, client in @clients {
     own = client.get("/days/{date(day)}")
     entry = if i < owners { report.json_at("districts.{i}") } else { "" }
@@ -414,12 +457,17 @@ fn Clerk.enter_next_day(edit self, weather: Weather) {
 
 // Rules 2 and 5, from the owners' side and without the model.
 fn Clerk.check_for_harm(edit self, accounts: [Account], scheduled: [Int], outlet: Int) {
-  // Only a correction can show that a district was sent more than it had.
+  // Only a late or corrected day can show that a district was sent more than it had.
   overdrawn = List.filled_by(accounts.size, i => scheduled[i] > accounts[i].opening).has(true)
   if overdrawn { @seen.add("overdrawn") }
   for i, account in accounts {
     expect account.held() >= 0 and account.released <= scheduled[i]
     if outlet <= scheduled.sum() and not overdrawn { expect account.unordered == 0 }
+    if outlet == scheduled.sum() and account.released < scheduled[i] {
+      expect account.held() == 0
+      @seen.add("paid for by the others")
+    }
+
     if account.overflow > 0 and account.held() < @spaces[i] {
       for j, other in accounts { expect other.held() <= @spaces[j] }
       @seen.add("overflow from within a space")
@@ -504,6 +552,43 @@ pub fn drought(seed: u64) -> List<Event> {
       events.push(:cancel_newest(gate))
       events.push(:wait_six_hours)
     }
+  }
+
+  events
+}
+
+// ## Muddled books
+
+// Districts order most of their water, and at all hours the operator enters days late, takes them
+// back, and enters them again with very different readings. The outlet keeps to the schedule.
+pub fn muddle(seed: u64) -> List<Event> {
+  var rng = random.new(seed), events = List<Event>()
+  for _ in 0..12 {
+    for gate in 1..=4 {
+      events.push(:order(gate, 1 + rng.below(3), 100 + rng.below(500)))
+    }
+
+    for _ in 0..4 {
+      if rng.below(3) == 0 { events.grow_by(1 + rng.below(2), :take_back_day) }
+      weather = Weather {
+        inflow: Amount.of(1_500 * rng.below(2)),
+        drying: rng.below(200) - 100,
+        spill: Amount.of(rng.below(3_000) - 1_500),
+        off_schedule: none,
+      }
+
+      events.push(match rng.below(8) {
+        0 => :cancel_newest(1 + rng.below(4))
+        1 => :change_stretch(1 + rng.below(4), rng.below(20), none)
+        2 => :order(1 + rng.below(4), 1, 1 + rng.below(300))
+        3 | 4 => :enter_one_day(weather)
+        else => :catch_up(weather)
+      })
+
+      events.push(:wait_six_hours)
+    }
+
+    events.push(:end_day)
   }
 
   events
