@@ -1,0 +1,123 @@
+// Plans one district's releases for a day, hour by hour.
+import sql { Row }
+import ./booking { HourOfDay, Standing }
+import ./portions { has_no_negatives }
+import ./units { Volume }
+
+// A gate's orders that leave the dam over the same hours.
+pub data Demand is Row {
+  district_id: Int,
+  gate_id: Int,
+  from_hour: HourOfDay,
+  until_hour: HourOfDay,
+  volume: Size,
+} where from_hour < until_hour
+
+// What's ordered for `hour` and the rest of the day.
+pub fn Demand.due_from(self, hour: HourOfDay) -> Int {
+  claim 0 <= result <= @volume
+  claim if hour <= @from_hour { result == @volume }
+  claim if hour >= @until_hour { result == 0 }
+
+  spread(@volume, @from_hour, @until_hour)[hour..].sum()
+}
+
+// A volume for each hour of a day.
+pub type Hourly = List<Int> where it.size == 24
+
+// Spreads `volume` evenly over some hours, with any odd cubic meters in the earliest.
+fn spread(volume: Int, from_hour: HourOfDay, until_hour: HourOfDay) -> Hourly {
+  require volume == 0 or (volume > 0 and from_hour < until_hour)
+
+  claim result.sum() == volume and has_no_negatives(result)
+  claim every hour in 0..24 {
+    if hour < from_hour or hour >= until_hour { result[hour] == 0 }
+  }
+
+  claim every early in from_hour..until_hour {
+    every late in early..until_hour { 0 <= result[early] - result[late] <= 1 }
+  }
+
+  var hourly = List.filled(24, 0)
+  if volume == 0 { return hourly }
+  hours = until_hour - from_hour
+  (each_hour, odd) = (volume / hours, volume % hours)
+  for i in 0..hours {
+    invariant hourly.size == 24 and hourly.sum() == i * each_hour + min(i, odd)
+    invariant every hour in 0..24 {
+      hourly[hour]
+        == if not (from_hour <= hour < from_hour + i) {
+          0
+        } else if hour - from_hour < odd {
+          each_hour + 1
+        } else {
+          each_hour
+        }
+    }
+
+    hourly[from_hour + i] = if i < odd { each_hour + 1 } else { each_hour }
+  }
+
+  hourly
+}
+
+// What the outlet is to pass for a demand.
+pub data Release { demand: Demand, hourly: Hourly = List.filled(24, 0) }
+
+pub fn Release.volume(self) -> Int { @hourly.sum() }
+
+spec fn Release.to_come(self, hour: HourOfDay) -> Int { @hourly[hour..].sum() }
+
+// Plans `part` for what's left of this release from `hour` on.
+fn Release.with_part(self, part: Int, hour: HourOfDay) -> Release {
+  require part == 0 or (part > 0 and hour < @demand.until_hour)
+
+  claim result.demand == @demand and result.hourly[..hour] == @hourly[..hour]
+  claim result.to_come(hour) == part
+
+  to_come = spread(part, max(@demand.from_hour, hour), @demand.until_hour)
+  Release { demand: @demand, hourly: @hourly[..hour] + to_come[hour..] }
+}
+
+// Plans the hours from `hour` on, when the district has `water` for them.
+pub fn replan(releases: [Release], hour: HourOfDay, water: Volume) -> List<Release> {
+  // The hours that have begun stay as they were.
+  claim result.size == releases.size
+  claim every i, release in result {
+    release.demand == releases[i].demand and release.hourly[..hour] == releases[i].hourly[..hour]
+  }
+
+  // The rest come out of the district's own water, and are only cut when that's all gone. None gets
+  // more than was ordered for those hours, so an earlier cut isn't made up.
+  claim result.sum(release => release.to_come(hour))
+    == min(water, releases.sum(release => release.demand.due_from(hour)))
+  claim every release in result { 0 <= release.to_come(hour) <= release.demand.due_from(hour) }
+
+  // A release may be under way while later ones can still be changed, so they take nothing from it.
+  claim every early in result {
+    every late in result {
+      if early.demand.from_hour < late.demand.from_hour and late.to_come(hour) > 0 {
+        early.to_come(hour) == early.demand.due_from(hour)
+      }
+    }
+  }
+
+  due = releases.map(release => release.demand.due_from(hour))
+  starts = releases.map(release => release.demand.from_hour)
+  parts = Standing { share: water, committed: 0 }.ration(due, starts)
+  List.filled_by(releases.size, i => releases[i].with_part(parts[i], hour))
+}
+
+pub fn by_hour(releases: [Release]) -> Hourly {
+  // The hours come to just what the districts are charged for.
+  claim result.sum() == releases.sum(release => release.hourly.sum())
+
+  var hourly = List.filled(24, 0)
+  for at, release in releases {
+    invariant hourly.size == 24 and hourly.sum() == releases[..at].sum(each => each.hourly.sum())
+
+    hourly = portions.plus(hourly, release.hourly)
+  }
+
+  hourly
+}
