@@ -12,15 +12,6 @@ SPEC.md is silent on these. Each says what the program does until the owner deci
 5. **What if the outlet doesn't pass what was scheduled?** If it passed less, each district pays the
    same fraction of what was scheduled for it, and the rest isn't sent later. If it passed more, all
    owners bear the surplus, like evaporation.
-6. **What if the outlet is run by a forecast?** Whatever a district turns out not to have is a
-   surplus, as in 5.
-7. **What if a correction shows that a district was sent more than it had?** It pays all that it
-   has, with that day's inflow. No share can be below zero, so the other owners bear the rest as a
-   surplus, and nobody repays them. If the correction is made on the day that the water is running,
-   it rewrites that day's past hours too, and the district pays no more than its corrected share,
-   even if the day's inflow would cover the rest. A share that's corrected upward makes those hours
-   look like a short release. Here and in 6, charging by what really ran would need each hour's
-   schedule to be kept, and a rule for what the outlet does while there's none.
 8. **What happens to orders when a stretch changes?** Each whose release hasn't started gets a new
    one, and its district pays the new loss. If one would be late or no longer covered, the change is
    refused until that order is canceled. A release that has started goes on by the old terms, since
@@ -39,12 +30,15 @@ SPEC.md is silent on these. Each says what the program does until the owner deci
 3. My order is refused if I can't cover both the water and its losses along the way, counting what
    I've already ordered. If I can, and there's time to get it to me, it's accepted.
 4. What's released for my order is enough to reach my gate in full, on the day that I asked for, by
-   the canals' terms as its release starts (question 8). It's only cut if I no longer have the
-   water, since rules 1 and 5 come first, and then my schedule shows the cut (question 4).
-5. My orders never cost me more than was scheduled for them, and the schedule never gives my water
-   to another district, by the books as they are while it runs (questions 6 and 7).
+   the canals' terms as its release starts. It's only cut if the books, as the hour began, showed
+   that I hadn't the water, and then my schedule shows the cut.
+5. My orders never cost me more than the schedule showed for them. If the outlet keeps to the
+   schedule, I pay for another district's water only when that district ends the day with none.
 6. No other district is shown my share or my orders, or can order or cancel in my name. (All see the
    reservoir's totals, so where there are just two, each can work out the other's share.)
+7. What the schedule showed for an hour never changes once that hour has begun. That holds for each
+   release, whether or not anyone asked to see it, and after a restart. The one exception is a write
+   that's still being saved as the hour begins.
 
 ## Other rules
 - Nobody enters evaporation. It's whatever the level, the inflow and the dam's gates leave unexplained,
@@ -67,11 +61,19 @@ SPEC.md is silent on these. Each says what the program does until the owner deci
 - An order arrives evenly over its whole day. Its release starts on the hour, the next at the soonest,
   and is paid for on the one or two days that it leaves the dam.
 - An order is judged on the last day entered. Expected inflow and evaporation aren't counted.
-- The schedule rests on the last day entered before it, its `as_of`. A day's cut falls on the
-  district's latest releases, and takes the same fraction of those that start in the same hour. So
-  no order, cancellation or changed stretch alters an hour that had begun when it was sent.
-- The books charge by the schedule as it was when its day ended. A correction during the day changes
-  the whole day's schedule, and a later one doesn't change it, unless there was none by then.
+- There's a schedule for any day after the opening. It's a forecast until the day before is entered.
+- When the books change, a district's water for the hours to come is its share on the last day
+  entered, less what the schedule has sent it since, or none if that's negative. While the opening is
+  taken back, it has none.
+- That water goes to what's ordered for those hours, earliest release first. Those that start in the
+  same hour lose the same fraction, and one that began the day before counts as starting at midnight.
+- A release's part is spread evenly over its remaining hours, with odd cubic meters in the earliest.
+  What was cut from a begun hour isn't made up.
+- A release's `volume` is the sum of its hours. The books charge a district by those volumes, as far
+  as its share and that day's inflow and gain go. The other owners bear any rest, and aren't repaid.
+- A schedule's `as_of` is the last day entered before it, and its `share` is the one at the end of
+  that day, as the books now have it. `left` is that less what the schedule sends from then to the end
+  of its day, and never below zero.
 - A canceled order is deleted. Orders are numbered from one counter, so a district can tell how many
   the others have placed between them, but not whose they are, when they're for, or how large.
 - While a stretch's change is being saved, orders and cancellations may wait for it, for up to 5

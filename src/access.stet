@@ -136,7 +136,7 @@ pub fn visible_entries(viewer: Viewer) -> sql.Rows<Entries> {
   Entries.readable(viewer.caller.owner())
 }
 
-// The share that the schedule went by on each day.
+// What the schedule had to go by, after each change to the books.
 pub type Allowances {}
 
 Allowances is tables.OfMember {
@@ -148,7 +148,7 @@ pub fn all_allowances(operator: Operator) -> sql.Writable<Allowances, sql.Everyo
   Allowances.whole().for_staff(operator)
 }
 
-pub fn visible_allowances(viewer: Viewer) -> sql.Rows<Allowances> {
+fn visible_allowances(viewer: Viewer) -> sql.Rows<Allowances> {
   if viewer.staff is some(operator) { return all_allowances(operator).read_only() }
   Allowances.readable(viewer.caller.owner())
 }
@@ -251,6 +251,29 @@ pub fn all_draws(operator: Operator) -> sql.Writable<Draws, sql.Everyone> {
 pub fn visible_draws(viewer: Viewer) -> sql.Rows<Draws> {
   if viewer.staff is some(operator) { return all_draws(operator).read_only() }
   Draws.readable(viewer.caller.owner())
+}
+
+// The rows that a schedule is worked out from.
+pub data Accounts {
+  entries: sql.Rows<Entries>,
+  allowances: sql.Rows<Allowances>,
+  draws: sql.Rows<Draws>,
+}
+
+pub fn all_accounts(operator: Operator) -> Accounts {
+  Accounts {
+    entries: all_entries(operator).read_only(),
+    allowances: all_allowances(operator).read_only(),
+    draws: all_draws(operator).read_only(),
+  }
+}
+
+pub fn visible_accounts(viewer: Viewer) -> Accounts {
+  Accounts {
+    entries: visible_entries(viewer),
+    allowances: visible_allowances(viewer),
+    draws: visible_draws(viewer),
+  }
 }
 
 pub type GateReadings {}

@@ -88,8 +88,8 @@ fn starting_at(hour: Int, volumes: [Int], starts: [HourOfDay]) -> List<Int> {
 // What the schedule releases in all, for what's committed.
 pub fn Standing.releasable(self) -> Volume { min(@committed, @share) }
 
-// The books charge a day's orders as one sum, and the schedule cuts them one by one.
-pub proof fn books_agree_with_schedule(
+// An allowance is carried past a day's orders as one sum, and the schedule cuts them one by one.
+pub proof fn total_agrees_with_schedule(
   share: Volume,
   ordered: [Int],
   starts: [HourOfDay],

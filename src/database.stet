@@ -196,5 +196,54 @@ pub Migrations is db.Schema {
     ),
     // A district has entries from `first_day` on, or in every day if that's null.
     db.step("add_district_first_day", "alter table district add column first_day date"),
+    // An allowance now starts at any hour, and lasts until the next (allowances.stet). An older
+    // build wouldn't renew them.
+    db.step(
+      "add_allowance_hour",
+      """
+        alter table allowance
+          add column hour bigint not null default 0 check (hour between 0 and 23),
+          add column sent bigint not null default 0,
+          drop constraint allowance_pkey,
+          add primary key (district_id, day, hour);
+        drop index allowance_by_day;
+        create index allowance_by_hour on allowance (day, hour)
+        """,
+    ).block_rollback(),
+    // Keeps the schedules that were shown before. Each went by its day's allowance, or else by the
+    // share of the day before, or else by what was `spare` of the last share in the books. An
+    // allowance that the books no longer agree with lasted for just its own day.
+    db.step(
+      "fill_allowances",
+      """
+        with recursive start as (
+          select day, lag(day, 1, date '-infinity') over (order by day) as previous from (
+            select day + 1 as day from day
+            union select day from allowance
+            union select day + 1 from allowance where not exists (select 1 from entry
+              where entry.district_id = allowance.district_id and entry.day = allowance.day - 1
+                and closing = allowance.volume)) days
+        ), replay (district_id, day, volume, sent, spare) as (
+          select id, date '-infinity', 0::bigint, 0::bigint, 0::bigint from district
+          union all
+          select replay.district_id, start.day,
+            coalesce(
+              (select volume from allowance
+                where district_id = replay.district_id and day = start.day),
+              books.spare),
+            replay.sent + ran.volume, books.spare
+          from replay join start on start.previous = replay.day,
+            lateral (select least(replay.volume, coalesce(sum(volume), 0))::bigint as volume
+              from draw
+              where district_id = replay.district_id and day >= replay.day and day < start.day) ran,
+            lateral (select coalesce(
+              (select closing from entry
+                where district_id = replay.district_id and day = start.day - 1),
+              greatest(replay.spare - ran.volume, 0)) as spare) books)
+        insert into allowance (district_id, day, volume, sent)
+        select district_id, day, volume, sent from replay where isfinite(day)
+        on conflict (district_id, day, hour) do update set sent = excluded.sent
+        """,
+    ),
   ]
 }

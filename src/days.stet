@@ -10,20 +10,27 @@ import server/http { Created, SignedIn }
 import server/owned
 import server/verbs { Verbs }
 import ./access { Day, Operator, Viewer }
+import ./allowances
 import ./calendar
+import ./canals
 import ./curve { Level }
 import ./ledger { Entry }
 import ./portions
-import ./standings { Allowance, last_entered }
+import ./standings { last_entered }
 import ./survey
 import ./units { PositiveVolume, Volume }
 
 pub fn add_routes(edit router: http.Router<Text>) {
-  router.change("POST /opening", open_books)
-  router.change("POST /days", enter_day)
   router.read("GET /days", list_days)
   router.query("GET /days/:day", show_day)
-  router.change("DELETE /days/:day", take_back_day)
+
+  // These plan today's releases again. While districts keep ordering, one may have to try several
+  // times, and then wait for its turn to run alone.
+  router.with(http.Options { time_limit: canals.longest_change }, group => {
+    group.change("POST /opening", open_books)
+    group.change("POST /days", enter_day)
+    group.change("DELETE /days/:day", take_back_day)
+  })
 }
 
 data Posting is Row { day: Date, district_id: Int, entry: Entry }
@@ -65,23 +72,7 @@ fn load_allotments(operator: Operator, edit tx: Tx, day: Date) -> List<Allotment
 fn save(operator: Operator, edit tx: Tx, totals: Day, postings: [Posting]) -> Created<DayReport> {
   tx.insert(access.all_days(operator), totals)
   _ = tx.insert_all(access.all_entries(operator), postings)
-
-  // Today's schedule now goes by these shares. One whose day has ended stays as it was run.
-  today = calendar.today()
-  if time.days_between(totals.day, today) == 1 {
-    allowances = postings.map(posting => Allowance {
-      district_id: posting.district_id,
-      day: today,
-      volume: posting.entry.closing,
-    })
-
-    _ = tx.insert_all(
-      access.all_allowances(operator),
-      allowances,
-      on_conflict: "(district_id, day) do update set volume = excluded.volume",
-    )
-  }
-
+  allowances.renew(operator, edit tx)
   Created(report(totals, postings))
 }
 
@@ -156,13 +147,10 @@ fn enter_day(operator: Operator, edit tx: Tx, readings: Readings) -> Created<Day
   calendar.check_has_ended(day)
   stored = survey.volume_at(edit tx, level)
   districts = load_allotments(operator, edit tx, day)
-  draws = access.all_draws(operator).read_only().where("day <= {day}")
-  held = standings.after(edit tx, last.day, access.all_entries(operator).read_only(), draws)
-  planned = held.as_scheduled(edit tx, day, access.all_allowances(operator).read_only())
-  owners = districts.map(district => ledger.Owner {
-    space: district.space,
-    share: held.of_district(district.id).share,
-    scheduled: planned.of_district(district.id).releasable(),
+  plans = allowances.load(edit tx, access.all_accounts(operator), last.day, day)
+  owners = districts.map(district => {
+    plan = plans.of_district(district.id)
+    ledger.Owner { space: district.space, share: plan.share, scheduled: plan.total() }
   })
 
   entries = ledger.settle(owners, ledger.Measured { inflow, outlet, spillway, stored })
@@ -197,7 +185,5 @@ fn take_back_day(operator: Operator, edit tx: Tx, day: Date) {
   }
 
   tx.must_change("delete from {access.all_days(operator)} where day = {day}")
-
-  // Today's schedule is withdrawn, so the books mustn't go by it.
-  tx.execute("delete from {access.all_allowances(operator)} where day >= {calendar.today()}")
+  allowances.renew(operator, edit tx)
 }

@@ -5,7 +5,7 @@ import ./portions { has_no_negatives, is_in_proportion, minus, plus, take_from }
 import ./units { PositiveVolume, Volume }
 
 // `share` is what the owner held as the day began, and `scheduled` is what was to be released for
-// its orders. That's only more than the share if the books were corrected after the water had run.
+// its orders. That's only more than the share if the books were entered after the water had run.
 pub data Owner { space: PositiveVolume, share: Volume, scheduled: Volume }
 
 // What was measured. `stored` is the volume at the end of the day.

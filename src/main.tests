@@ -461,9 +461,10 @@ test "a district whose order was cut pays for what was scheduled, and nobody pay
     (north, south) = add_everything()
     _ = order(south, 2, "2027-03-03", 1_800)
     _ = order(north, 1, "2027-03-04", 720)
-    move_clock(day * 2)
+    move_clock(day)
     _ = enter_day("2027-03-01", "104.5")
     expect operator().get("/schedule/2027-03-02").int_at("total") == 2_050
+    move_clock(day)
     entered = enter_day("2027-03-02", "103.45", inflow: 1_000, outlet: 2_050)
     expect column(entered, "released") == [250, 1_800] and column(entered, "unordered") == [0, 0]
   })
@@ -525,7 +526,13 @@ test "a correction doesn't charge a district for more than the schedule that was
     correct_march_1("105")
     report = enter_day("2027-03-02", "103.15", outlet: 1_850)
     expect column(report, "released") == [250, 1_600] and column(report, "unordered") == [0, 0]
-    expect operator().get("/schedule/2027-03-02").body == plan.body
+
+    after = operator().get("/schedule/2027-03-02")
+    for field in ["hourly", "districts.0.releases", "districts.1.releases"] {
+      expect after.json_at(field) == plan.json_at(field)
+    }
+
+    expect column(after, "share") == [3_000, 2_000] and column(after, "left") == [2_750, 400]
   })
 }
 
@@ -547,20 +554,22 @@ test "if a correction leaves a district with less than it was sent, it pays all 
   })
 }
 
-test "a correction changes a schedule that's still running, or that was never shown" {
+test "a correction changes a schedule that's still running, and not one that has ended" {
   with_server(() => {
     _ = order_for_march_2()
-    move_clock(each(0h, day))
+    (delay, sent) = each((0h, 1_800), (day, 2_000))
+    move_clock(delay)
     _ = enter_day("2027-03-01", "101")
     correct_march_1("104.5")
-    expect operator().get("/schedule/2027-03-02").int_at("total") == 2_050
+    expect operator().get("/schedule/2027-03-02").int_at("total") == 250 + sent
 
     move_clock(day)
-    expect column(enter_day("2027-03-02", "102.45", outlet: 2_050), "released") == [250, 1_800]
+    report = enter_day("2027-03-02", "102.75", inflow: 500, outlet: 250 + sent)
+    expect column(report, "released") == [250, sent]
   })
 }
 
-test "the books don't go by a schedule that was withdrawn during its day" {
+test "taking back a day plans the hours to come by the one before it" {
   with_server(() => {
     _ = order_for_march_2()
     _ = enter_day("2027-03-01", "101")
@@ -573,14 +582,15 @@ test "the books don't go by a schedule that was withdrawn during its day" {
   })
 }
 
-test "a day that never had a schedule is charged by the shares of the day before" {
+test "a day that ran by a forecast is charged by it, whatever the day before turns out to be" {
   with_server(() => {
     _ = order(add_everything().1, 2, "2027-03-04", 1_800)
     move_clock(day * 2)
     _ = enter_day("2027-03-01", "104")
     move_clock(day)
     _ = enter_day("2027-03-02", "105", inflow: 1_000)
-    expect column(enter_day("2027-03-03", "103", outlet: 2_000), "released") == [0, 2_000]
+    report = enter_day("2027-03-03", "103", outlet: 2_000)
+    expect column(report, "released") == [0, 1_600] and column(report, "unordered") == [353, 47]
   })
 }
 
@@ -1292,7 +1302,7 @@ test "through a drought, the server agrees with a clerk's books" {
 test "however the books are muddled, the server agrees with a clerk's" {
   set_time_limit(5m)
   with_server(() => {
-    seen = season.play(season.muddle(each(1, 2, 3)))
+    seen = season.play(season.muddle(1) + season.muddle(2) + season.muddle(3))
     for case in ["cut under way", "restored under way", "paid for by the others"] {
       expect seen.has(case)
     }

@@ -9,7 +9,7 @@ import server/owned
 import server/row
 import server/row_ids { Id }
 import server/verbs { Verbs }
-import ./access { Day, District, Operator, Orders, Viewer }
+import ./access { District, Operator, Orders, Viewer }
 import ./booking { HourOfDay, Standing }
 import ./calendar
 import ./canals { Gate }
@@ -47,13 +47,6 @@ data Order is Json, Row {
   release_hour: HourOfDay,
 }
 
-// The earliest hour whose releases can still be changed. That's the next one, unless the clock has
-// been set back into a day that's already in the books.
-fn first_open_hour(last: Day?) -> Int {
-  next = calendar.current_hour() + 1
-  if last is some(entered) { max(next, calendar.hour_number(entered.day, 24)) } else { next }
-}
-
 fn place_order(district: District, edit tx: Tx, new: NewOrder) -> Created<Order> {
   found = tx.find<Gate>(access.own_gates(district), new.gate_id)
   gate = error.check_field("gate_id", found, "isn't one of your gates")
@@ -70,7 +63,7 @@ fn place_order(district: District, edit tx: Tx, new: NewOrder) -> Created<Order>
     .of_district(gate.district_id)
   route = canals.route_to(edit tx, gate)
   wanted = Flow { hour: calendar.hour_number(new.day, 0), volume: new.volume }
-  release = booking.accept(route, wanted, standing, first_open_hour(last)) catch refusal {
+  release = booking.accept(route, wanted, standing, standings.first_open_hour(last)) catch refusal {
     fail explain(refusal, standing)
   }
 
@@ -118,7 +111,7 @@ fn show_order(viewer: Viewer, edit tx: Tx, id: Int) -> Order {
 fn cancel_order(viewer: Viewer, edit tx: Tx, id: Int) {
   order = show_order(viewer, edit tx, id)
   start = calendar.hour_number(order.release_day, order.release_hour)
-  if start < first_open_hour(standings.last_entered(edit tx)) {
+  if start < standings.first_open_hour(standings.last_entered(edit tx)) {
     fail error.conflict("its release has already started", code: "too_late")
   }
 
@@ -131,7 +124,7 @@ fn cancel_order(viewer: Viewer, edit tx: Tx, id: Int) {
 // It fails if one of them could no longer be kept.
 pub fn replan(operator: Operator, edit tx: Tx, gates: [Gate]) {
   last = standings.last_entered(edit tx)
-  first_hour = first_open_hour(last)
+  first_hour = standings.first_open_hour(last)
   (first_day, hour) = calendar.day_and_hour(first_hour)
   waiting = access.all_orders(operator)
     .read_only()

@@ -6,8 +6,8 @@ import server/db { Tx }
 import server/http
 import server/verbs { Verbs }
 import ./access { Viewer }
+import ./allowances
 import ./booking { HourOfDay }
-import ./standings
 import ./timetable { Demand }
 import ./units { Volume }
 
@@ -15,7 +15,7 @@ pub fn add_routes(edit router: http.Router<Text>) {
   router.query("GET /schedule/:day", show_schedule)
 }
 
-// `volume` is what to release. It's less than `ordered` if the district no longer has that much.
+// `volume` is the sum of its hours. It's less than `ordered` if the district hadn't the water.
 data Release is Json {
   gate_id: Int,
   from_hour: HourOfDay,
@@ -24,11 +24,12 @@ data Release is Json {
   volume: Int,
 }
 
-// `left` is the share at the end of `as_of`, less the releases from then to the end of this day.
+// `left` is the share at the end of `as_of`, less the releases from then to the end of this day,
+// and never below zero.
 data DistrictPlan is Json { district_id: Int, share: Volume, releases: List<Release>, left: Int }
 
 // `hourly` is the volume for the outlet to pass in each hour. It's a forecast until the day before
-// is entered, since evaporation or overflow may yet take water that it counts on.
+// is entered, since evaporation or overflow may yet take water that its hours to come count on.
 data Schedule is Json {
   day: Date,
   as_of: Date,
@@ -45,31 +46,19 @@ fn show_schedule(viewer: Viewer, edit tx: Tx, day: Date) -> Schedule {
   ) else fail error.conflict("the books don't open before that day", code: "not_open")
 
   is_forecast = time.days_between(as_of, day) > 1
-  draws = access.visible_draws(viewer)
-  held = standings.after(edit tx, as_of, access.visible_entries(viewer), draws.where("day < {day}"))
-    .as_scheduled(edit tx, day, access.visible_allowances(viewer))
-  demands = tx.all<Demand>("""
-    select district_id, gate_id, from_hour, until_hour, sum(volume)::bigint as volume
-    from {access.visible_draws(viewer)} where day = {day}
-    group by district_id, gate_id, from_hour, until_hour order by from_hour, gate_id, until_hour
-    """)
-    .group_by(demand => demand.district_id)
-
-  ids = tx.all<Int>("select id from {access.visible_districts(viewer)} order by id")
+  plans = allowances.load(edit tx, access.visible_accounts(viewer), as_of, day)
   var districts = List<DistrictPlan>(), all = List<timetable.Release>()
-  for district_id in ids {
-    standing = held.of_district(district_id)
-    unplanned = (demands.get(district_id) else []).map(demand => timetable.Release { demand })
-    releases = timetable.replan(unplanned, 0, standing.available())
-    left = standing.available() - releases.sum(release => release.volume())
+  for district_id in tx.all<Int>("select id from {access.visible_districts(viewer)} order by id") {
+    plan = plans.of_district(district_id)
+    releases = plan.releases.map(show)
     districts.push(DistrictPlan {
       district_id,
-      share: standing.share,
-      releases: releases.map(show),
-      left,
+      share: plan.share,
+      releases,
+      left: plan.left_at(24),
     })
 
-    all.append(releases)
+    all.append(plan.releases)
   }
 
   hourly = timetable.by_hour(all)

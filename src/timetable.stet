@@ -121,3 +121,22 @@ pub fn by_hour(releases: [Release]) -> Hourly {
 
   hourly
 }
+
+// A district's day. `share` is what it held as the last day entered before this one ended. The next
+// two are all that the schedule had ever sent it by then, and by the start of this day.
+pub data Plan { share: Volume, sent_by_books: Int, sent_by_midnight: Int, releases: List<Release> }
+
+pub fn Plan.total(self) -> Int { @releases.sum(release => release.volume()) }
+
+pub fn Plan.sent_by(self, hour: HourOfDay) -> Int {
+  @sent_by_midnight + @releases.sum(release => release.hourly[..hour].sum())
+}
+
+// The share, less what the schedule sends from then until `hour` begins.
+pub fn Plan.left_at(self, hour: HourOfDay) -> Volume {
+  spec sent = @sent_by_midnight - @sent_by_books + @releases.sum(each => each.hourly[..hour].sum())
+  claim result <= @share and if sent >= 0 { result == max(@share - sent, 0) }
+
+  // An order that's placed while the clock is set back can be missing from the later total.
+  (@share - (@sent_by(hour) - @sent_by_books)).clamp(0, @share)
+}

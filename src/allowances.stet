@@ -1,0 +1,115 @@
+// Keeps what the schedule showed. Each change to the books saves what every district has for the
+// hours that haven't begun, and a day's releases are worked out from those allowances. Nothing else
+// has to be saved as the hours pass, since a release that has started can't be canceled or moved,
+// and later ones take nothing from it.
+import sql { Row }
+import time { Date }
+import server/db { Tx }
+import ./access { Accounts, Operator }
+import ./booking { HourOfDay, Standing }
+import ./calendar
+import ./standings
+import ./timetable { Demand, Plan, Release }
+import ./units { Volume }
+
+// A district has `volume` for its releases from `hour` on `day`, until its next allowance. `sent`
+// is like a meter's reading: all that the schedule had ever sent it, as that hour began.
+data Allowance is Row { district_id: Int, day: Date, hour: HourOfDay, volume: Volume, sent: Int }
+
+// Call this after any change to the books.
+pub fn renew(operator: Operator, edit tx: Tx) {
+  allowances = access.all_allowances(operator)
+  last = standings.last_entered(edit tx)
+  (day, next_hour) = calendar.day_and_hour(standings.first_open_hour(last))
+
+  // The last change was only later than this one if a clock has been set back.
+  hour = tx.one<HourOfDay>(
+    "select hour from {allowances} where day = {day} and hour > {next_hour} order by hour desc limit 1"
+  ) else next_hour
+
+  plans = load(edit tx, access.all_accounts(operator), last?.day, day)
+  renewed = tx.all<Int>("select id from {access.all_districts(operator)}").map(district_id => {
+    plan = plans.of_district(district_id)
+    Allowance { district_id, day, hour, volume: plan.left_at(hour), sent: plan.sent_by(hour) }
+  })
+
+  tx.execute("delete from {allowances} where (day, hour) >= ({day}, {hour})")
+  _ = tx.insert_all(allowances, renewed)
+}
+
+// All that a day's schedule is worked out from. Each map is by district.
+pub type Plans {
+  shares: Map<Int, Volume>,
+  at_books: Map<Int, Allowance>,  // as the day of those shares ended
+  at_midnight: Map<Int, Allowance>,
+  later: Map<Int, List<Allowance>>,
+  demands: Map<Int, List<Demand>>,
+}
+
+// The shares are those at the end of `as_of`. Without it, the books aren't open and there are none.
+pub fn load(edit tx: Tx, accounts: Accounts, as_of: Date?, day: Date) -> Plans {
+  at_midnight = as_day_begins(edit tx, accounts, day)
+  var shares = Map<Int, Volume>(), at_books = copy at_midnight
+  if as_of is some(entered) {
+    shares = standings.shares_after(edit tx, entered, accounts.entries)
+    next = entered.plus_days(1) else panic("an entered day has ended")
+    if next < day { at_books = as_day_begins(edit tx, accounts, next) }
+  }
+
+  later = tx.all<Allowance>(
+    "select * from {accounts.allowances} where day = {day} and hour > 0 order by hour"
+  ).group_by(allowance => allowance.district_id)
+  Plans { shares, at_books, at_midnight, later, demands: demands_on(edit tx, accounts, day) }
+}
+
+// A district that was added later has no share or allowance, and was sent nothing.
+pub fn Plans.of_district(self, id: Int) -> Plan {
+  unplanned = (@demands.get(id) else []).map(demand => Release { demand })
+  var releases = timetable.replan(unplanned, 0, @at_midnight.get(id)?.volume else 0)
+  for allowance in @later.get(id) else [] {
+    releases = timetable.replan(releases, allowance.hour, allowance.volume)
+  }
+
+  Plan {
+    share: @shares.get(id) else 0,
+    sent_by_books: @at_books.get(id)?.sent else 0,
+    sent_by_midnight: @at_midnight.get(id)?.sent else 0,
+    releases,
+  }
+}
+
+// Carries the latest allowances forward to the start of `day`.
+fn as_day_begins(edit tx: Tx, accounts: Accounts, day: Date) -> Map<Int, Allowance> {
+  latest = tx.all<Allowance>("""
+    select * from {accounts.allowances} where (day, hour) = (
+      select day, hour from {accounts.allowances} where (day, hour) <= ({day}, 0)
+      order by day desc, hour desc limit 1)
+    """)
+
+  since = latest.first()?.day else return Map()
+  if since == day {
+    return Map.of(latest, allowance => (allowance.district_id, allowance))
+  }
+
+  demands = demands_on(edit tx, accounts, since)
+  between = standings.committed_after(edit tx, since, accounts.draws.where("day < {day}"))
+  Map.of(latest, allowance => {
+    Allowance { district_id, hour, volume, sent, .. } = allowance
+    due = (demands.get(district_id) else []).sum(demand => demand.due_from(hour))
+    ran = Standing {
+      share: volume,
+      committed: due + (between.get(district_id) else 0),
+    }.releasable()
+
+    (district_id, Allowance { district_id, day, hour: 0, volume: volume - ran, sent: sent + ran })
+  })
+}
+
+fn demands_on(edit tx: Tx, accounts: Accounts, day: Date) -> Map<Int, List<Demand>> {
+  tx.all<Demand>("""
+    select district_id, gate_id, from_hour, until_hour, sum(volume)::bigint as volume
+    from {accounts.draws} where day = {day}
+    group by district_id, gate_id, from_hour, until_hour order by from_hour, gate_id, until_hour
+    """)
+    .group_by(demand => demand.district_id)
+}
