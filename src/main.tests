@@ -1017,6 +1017,82 @@ test "what's left for the hours to come counts all that was sent since the last 
   })
 }
 
+test "an hour has begun from its first moment, and the last of a day leaves the next whole" {
+  with_server(() => {
+    south = add_low_south()
+    for on_day in ["2027-03-02", "2027-03-03"] { _ = order(south, 1, on_day, 2_400) }
+    moment = each("02T22:59", "02T23:00")
+    go_to_march(moment)
+    _ = enter_day("2027-03-01", "102")
+    expect march_2().int_at("total") == if moment == "02T22:59" { 2_300 } else { 2_400 }
+    expect operator().get("/schedule/2027-03-03").int_at("total") == 0
+
+    go_to_march("02T23:59")
+    correct_march_1("103.75")
+    expect operator().get("/schedule/2027-03-03").int_at("total")
+      == 3_600 - march_2().int_at("total")
+  })
+}
+
+test "taking back the opening keeps the hours that ran, and sends nothing until it's entered again" {
+  with_server(() => {
+    order_all_of_souths_water()
+    go_to_march("02T05:30")
+    expect operator().delete("/days/2027-02-28").status() == 204
+    expect_refusal(march_2(), "not_open")
+
+    go_to_march("02T09:30")
+    expect open_with_south_low().status() == 201
+    expect hourly(march_2()) == hours_of([(6, 200), (4, 0), (14, 200)])
+    expect march_2().int_at("districts.1.left") == 800
+  })
+}
+
+test "a correction doesn't reach back past the last one, if the clock is set back that day" {
+  with_server(() => {
+    enter_march_1_late()
+    go_to_march("02T05:30")
+    correct_march_1("100")
+    expect hourly(march_2()) == hours_of([(8, 200), (16, 0)])
+  })
+}
+
+test "the books and the schedule carry on after a day is entered by a clock that's days ahead" {
+  with_server(() => {
+    south = add_low_south()
+    go_to_march("04T09:00")
+    _ = enter_day("2027-03-01", "105")
+    go_to_march("02T09:00")
+    expect order(south, 1, "2027-03-03", 2_400).status() == 201
+
+    // The next change comes either before the clock is back where it was, or after.
+    is_sooner = each(true, false)
+    go_to_march(if is_sooner { "03T11:30" } else { "05T00:00" })
+    expect enter_day("2027-03-02", "101.25").status() == 201
+    sent = if is_sooner { 1_200 } else { 2_400 }
+    expect operator().get("/schedule/2027-03-03").int_at("total") == sent
+
+    go_to_march("05T00:00")
+    report = enter_day("2027-03-03", "102", inflow: 10_000, outlet: sent)
+    expect column(report, "released") == [0, sent] and column(report, "unordered") == [0, 0]
+  })
+}
+
+test "a correction, a cancellation and a reading at once agree on the hours that have begun" {
+  with_server(() => {
+    south = add_low_south()
+    for on_day in ["2027-03-02", "2027-03-03"] { _ = order(south, 1, on_day, 2_400) }
+    go_to_march("02T11:30")
+    _ = simulate(only: [], () => tasks.map_index(3, i => match i {
+      0 => expect enter_day("2027-03-01", "101.875").status() == 201
+      1 => expect south.delete("/orders/2").status() == 204
+      else => expect hourly(march_2())[..12] == hours_of([(12, 100)])
+    }))
+
+    expect hourly(march_2()) == hours_of([(12, 100), (12, 50)])
+  })
+}
+
 // ## Upgrading
 
 test "an order from before the rules on draws is kept, and charged by the day before's shares" {
@@ -1049,6 +1125,56 @@ test "a district that was saved with no first day shares in every day" {
 
   test_db.run(main, database.Migrations.steps[..11], inserts: [old_rows], () => {
     expect column(enter_day("2027-02-28", "106", inflow: 1_000), "closing") == [5_600, 400]
+  })
+}
+
+// North orders 1,000 for each day from February 24 to March 2.
+const orders_before_upgrade: Sql = """
+  insert into survey_point values (100, 0), (110, 10000);
+  insert into district values (1, 'North', 6000), (2, 'Added later', 4000);
+  insert into stretch values (1, 'Pipe', null, 0, 0);
+  insert into gate values (1, 'Orchard', 1, 1);
+  with added as (insert into day values ('2027-02-23', 107, 7000, 0, 0, 0, 0, 0, 7000))
+  insert into entry values (1, '2027-02-23', 7000, 0, 0, 0, 0, 0, 7000);
+  with placed as (insert into water_order
+    (district_id, gate_id, day, volume, release_volume, release_day, release_hour)
+    select 1, 1, date '2027-02-23' + n, 1000, 1000, date '2027-02-23' + n, 0
+    from generate_series(1, 7) n returning id, day)
+  insert into draw select 1, id, 1, day, 0, 24, 1000 from placed
+  """
+
+// Its share is then corrected. The 25th and the 27th ran by shares that are no longer in the books.
+const books_before_upgrade: Sql = """
+  delete from day;
+  insert into allowance values (1, '2027-02-25', 700), (1, '2027-02-27', 480);
+  with added as (insert into day values
+    ('2027-02-23', 100.6, 600, 0, 0, 0, 0, 0, 600),
+    ('2027-02-24', 100.9, 600, 900, 0, 600, 0, 0, 900),
+    ('2027-02-25', 104.2, 900, 4000, 0, 700, 0, 0, 4200))
+  insert into entry values
+    (1, '2027-02-23', 600, 0, 0, 0, 0, 0, 600),
+    (1, '2027-02-24', 600, 900, 600, 0, 0, 0, 900),
+    (1, '2027-02-25', 900, 4000, 700, 0, 0, 0, 4200)
+  """
+
+fn totals_from_february_24() -> List<Int> {
+  days = ["02-24", "02-25", "02-26", "02-27", "02-28", "03-01", "03-02"]
+  days.map(on_day => operator().get("/schedule/2027-{on_day}").int_at("total"))
+}
+
+test "the schedules that an older build showed are kept, through a correction too" {
+  old_rows = [orders_before_upgrade, books_before_upgrade]
+  test_db.run(main, database.Migrations.steps[..17], inserts: old_rows, () => {
+    expect totals_from_february_24() == [600, 700, 1_000, 480, 1_000, 1_000, 720]
+    expect operator().get("/schedule/2027-03-01").int_at("districts.0.left") == 720
+
+    // It's just after 09:00, so 420 of today's has been sent.
+    for on_day in ["2027-02-25", "2027-02-24"] { _ = operator().delete("/days/{on_day}") }
+    expect totals_from_february_24() == [600, 700, 1_000, 480, 1_000, 420, 0]
+    report = enter_day("2027-02-24", "109", inflow: 9_000, outlet: 600)
+    expect column(report, "released") == [600, 0] and column(report, "closing") == [5_400, 3_600]
+    expect totals_from_february_24() == [600, 700, 1_000, 480, 1_000, 1_000, 1_000]
+    expect march_2().int_at("districts.0.left") == 5_400 - 5_180
   })
 }
 
