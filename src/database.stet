@@ -212,11 +212,12 @@ pub Migrations is db.Schema {
     ).block_rollback(),
     // Keeps the schedules that were shown before. Each went by its day's allowance, or else by the
     // share of the day before, or else by what was `spare` of the last share in the books. An
-    // allowance that the books no longer agree with lasted for just its own day.
+    // allowance that the books no longer agree with lasted for just its own day. Unless `start` is
+    // materialized, Postgres works it out again for every day.
     db.step(
       "fill_allowances",
       """
-        with recursive start as (
+        with recursive start as materialized (
           select day, lag(day, 1, date '-infinity') over (order by day) as previous from (
             select day + 1 as day from day
             union select day from allowance

@@ -26,7 +26,7 @@ pub fn add_routes(edit router: http.Router<Text>) {
 
   // These plan today's releases again. While districts keep ordering, one may have to try several
   // times, and then wait for its turn to run alone.
-  router.with(http.Options { time_limit: canals.longest_change }, group => {
+  router.with(http.Options { time_limit: canals.longest_change, cpu: 10s }, group => {
     group.change("POST /opening", open_books)
     group.change("POST /days", enter_day)
     group.change("DELETE /days/:day", take_back_day)

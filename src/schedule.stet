@@ -12,7 +12,8 @@ import ./timetable { Demand }
 import ./units { Volume }
 
 pub fn add_routes(edit router: http.Router<Text>) {
-  router.query("GET /schedule/:day", show_schedule)
+  // Every release is planned again for each hour in which the books changed.
+  router.with(http.Options { cpu: 10s }, group => group.query("GET /schedule/:day", show_schedule))
 }
 
 // `volume` is the sum of its hours. It's less than `ordered` if the district hadn't the water.

@@ -1,9 +1,10 @@
 #!/usr/bin/env python3
 """Runs two copies of the built server on one database, fills it to its quotas, and races orders.
+Then it corrects the books in every hour of a busy day.
 
 It places 500 orders, or with --all-orders one at every gate and a district's whole quota.
 """
-import datetime, http.client, json, os, subprocess, sys, threading, time
+import contextlib, datetime, http.client, json, os, subprocess, sys, threading, time
 from concurrent.futures import ThreadPoolExecutor
 
 DISTRICTS, STRETCHES, GATES, OPEN_ORDERS, POINTS = 500, 2_000, 5_000, 10_000, 20_001
@@ -11,7 +12,9 @@ MAX_VOLUME = 10**12
 ALL_ORDERS = "--all-orders" in sys.argv
 OPERATOR = "the-operator-token-for-this-script"
 PORTS = [int(os.environ["PORT"]), int(os.environ["PORT"]) + 1]
-TODAY = datetime.datetime.now(datetime.timezone.utc).date()
+STARTED = datetime.datetime.now(datetime.timezone.utc)
+TODAY = STARTED.date()
+FLOOD = {"inflow": MAX_VOLUME, "outlet": 10**11 + 7, "spillway": 9 * 10**11 + 1}
 local = threading.local()
 
 
@@ -78,8 +81,7 @@ def lay_out():
 
 def enter_flood():
     timed("POST", "/opening", {"day": day(-2), "level": 9_999.999})
-    flows = {"inflow": MAX_VOLUME, "outlet": 10**11 + 7, "spillway": 9 * 10**11 + 1}
-    report = timed("POST", "/days", {"day": day(-1), "level": 9_000.001, **flows})
+    report = timed("POST", "/days", {"day": day(-1), "level": 9_000.001, **FLOOD})
     assert report["stored"] == 950_000_050_000
     assert sum(entry["closing"] for entry in report["districts"]) == report["stored"]
 
@@ -141,27 +143,66 @@ def change_canal(token):
     assert [call("GET", f"/schedule/{day(offset)}")["hourly"] for offset in (3, 4, 18, 19)] == before
 
 
-def main():
-    settings = {**os.environ, "OPERATOR_TOKEN": OPERATOR}
+def order_for_today(count, tokens):
+    """Each release starts today. The first gate is too far, and the third district may be full."""
+    def place(i):
+        order = {"gate_id": i + 1, "day": day(2), "volume": 10**6}
+        return call("POST", "/orders", order, tokens[i % DISTRICTS])
+
+    with ThreadPoolExecutor(8) as pool:
+        list(pool.map(place, [i for i in range(1, count) if i % DISTRICTS != 2]))
+
+
+def correct_every_hour(shown):
+    """Yesterday's level goes from nearly empty to nearly full and back, which plans all the hours
+    to come again."""
+    for hour in range(1, 23):
+        with serving(hour, copies=1):
+            ask = timed if hour == 22 else call
+            ask("DELETE", f"/days/{day(-1)}")
+            ask("POST", "/days", {"day": day(-1), "level": -9_999 if hour % 2 else 9_000, **FLOOD})
+            hourly = ask("GET", f"/schedule/{day(0)}")["hourly"]
+            assert hourly[: hour + 1] == shown[: hour + 1], (hour, hourly, shown)
+            assert hourly[-1] != shown[-1], (hour, hourly, shown)
+            shown = hourly
+            ask("GET", f"/schedule/{day(1)}")
+
+
+@contextlib.contextmanager
+def serving(hour, copies):
+    """Runs servers whose clock is set so that this script started at `hour` today."""
+    ahead = (hour - STARTED.hour) * 60 - STARTED.minute
+    offset = f"{'-' if ahead < 0 else '+'}{abs(ahead) // 60:02}:{abs(ahead) % 60:02}"
+    settings = {**os.environ, "OPERATOR_TOKEN": OPERATOR, "UTC_OFFSET": offset}
     servers = []
-    with open("server.log", "w") as log:
+    local.connections = {}
+    with open("server.log", "a") as log:
         try:
-            for copy, port in enumerate(PORTS):
+            for copy, port in enumerate(PORTS[:copies]):
                 env = {**settings, "PORT": str(port)}
                 servers.append(subprocess.Popen([os.environ["PROGRAM"]], env=env, stderr=log))
                 wait_until_up(copy)
-            lay_out()
-            enter_flood()
-            tokens = [call("POST", f"/districts/{i + 1}/token")["token"] for i in range(DISTRICTS)]
-            order_at_gates(GATES if ALL_ORDERS else DISTRICTS, tokens)
-            race_orders(tokens[1])
-            if ALL_ORDERS:
-                fill_open_orders(tokens[2])
-            change_canal(tokens[3])
+            yield
         finally:
             for server in servers:
                 server.terminate()
                 server.wait()
+
+
+def main():
+    gates = GATES if ALL_ORDERS else DISTRICTS
+    with serving(hour=0, copies=2):
+        lay_out()
+        enter_flood()
+        tokens = [call("POST", f"/districts/{i + 1}/token")["token"] for i in range(DISTRICTS)]
+        order_at_gates(gates, tokens)
+        race_orders(tokens[1])
+        if ALL_ORDERS:
+            fill_open_orders(tokens[2])
+        change_canal(tokens[3])
+        order_for_today(gates, tokens)
+        shown = call("GET", f"/schedule/{day(0)}")["hourly"]
+    correct_every_hour(shown)
 
 
 main()
