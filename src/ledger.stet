@@ -205,6 +205,18 @@ pub proof fn gauge_moves_no_water(owners: [Owner], day: Measured, i: Int) {
   }
 }
 
+// If the outlet kept to the schedule, all that the owners bear for each other is what some couldn't
+// pay, and each of those ends the day with nothing.
+pub proof fn others_pay_only_for_the_empty(owners: [Owner], day: Measured, i: Int) {
+  require 0 <= i < owners.size and day.outlet == owners.sum(owner => owner.scheduled)
+
+  claim if settle(owners, day) returns entries {
+    entries.sum(entry => entry.unordered)
+        == owners.sum(owner => owner.scheduled) - entries.sum(entry => entry.released)
+      and (entries[i].released == owners[i].scheduled or entries[i].closing == 0)
+  }
+}
+
 // A gain may just be undoing a low reading, so it goes by water held, as that loss did.
 fn divide_arrivals(shares: [Int], spaces: [Int], inflow: Int, gain: Int) -> List<Int> {
   require shares.size == spaces.size

@@ -28,7 +28,7 @@ data Statement is Json {
   above_space: Int,   // the first to go if the reservoir spills
   committed: Size,    // to releases after `as_of`
   available: Volume,  // for new orders
-  shortfall: Int,     // what the schedule has to cut, unless inflow comes
+  shortfall: Int,     // what's committed beyond the share
   days: Page<Line>,   // newest first
 }
 
