@@ -1,7 +1,8 @@
 // Keeps what the schedule showed. Each change to the books saves what every district has for the
 // hours that haven't begun, and a day's releases are worked out from those allowances. Nothing else
 // has to be saved as the hours pass, since a release that has started can't be canceled or moved,
-// and later ones take nothing from it.
+// and later ones take nothing from it. So past days are planned again whenever they're shown, and a
+// change to timetable.stet's rules would have to leave those as they were.
 import sql { Row }
 import time { Date }
 import server/db { Tx }
@@ -23,9 +24,11 @@ pub fn renew(operator: Operator, edit tx: Tx) {
   (day, next_hour) = calendar.day_and_hour(standings.first_open_hour(last))
 
   // The last change was only later than this one if a clock has been set back.
-  hour = tx.one<HourOfDay>(
-    "select hour from {allowances} where day = {day} and hour > {next_hour} order by hour desc limit 1"
-  ) else next_hour
+  hour = tx.one<HourOfDay>("""
+    select hour from {allowances} where day = {day} and hour > {next_hour}
+    order by hour desc limit 1
+    """)
+    else next_hour
 
   plans = load(edit tx, access.all_accounts(operator), last?.day, day)
   renewed = tx.all<Int>("select id from {access.all_districts(operator)}").map(district_id => {
@@ -96,11 +99,8 @@ fn as_day_begins(edit tx: Tx, accounts: Accounts, day: Date) -> Map<Int, Allowan
   Map.of(latest, allowance => {
     Allowance { district_id, hour, volume, sent, .. } = allowance
     due = (demands.get(district_id) else []).sum(demand => demand.due_from(hour))
-    ran = Standing {
-      share: volume,
-      committed: due + (between.get(district_id) else 0),
-    }.releasable()
-
+    committed = due + (between.get(district_id) else 0)
+    ran = Standing { share: volume, committed }.releasable()
     (district_id, Allowance { district_id, day, hour: 0, volume: volume - ran, sent: sent + ran })
   })
 }

@@ -45,14 +45,11 @@ fn spread(volume: Int, from_hour: HourOfDay, until_hour: HourOfDay) -> Hourly {
   for i in 0..hours {
     invariant hourly.size == 24 and hourly.sum() == i * each_hour + min(i, odd)
     invariant every hour in 0..24 {
-      hourly[hour]
-        == if not (from_hour <= hour < from_hour + i) {
-          0
-        } else if hour - from_hour < odd {
-          each_hour + 1
-        } else {
-          each_hour
-        }
+      if hour < from_hour or hour >= from_hour + i { hourly[hour] == 0 }
+    }
+
+    invariant every hour in from_hour..from_hour + i {
+      hourly[hour] == if hour - from_hour < odd { each_hour + 1 } else { each_hour }
     }
 
     hourly[from_hour + i] = if i < odd { each_hour + 1 } else { each_hour }

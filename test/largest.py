@@ -1,6 +1,6 @@
 #!/usr/bin/env python3
 """Runs two copies of the built server on one database, fills it to its quotas, and races orders.
-Then it corrects the books in every hour of a busy day.
+Then it corrects the books during a busy day, four times or with --all-orders every hour.
 
 It places 500 orders, or with --all-orders one at every gate and a district's whole quota.
 """
@@ -153,10 +153,10 @@ def order_for_today(count, tokens):
         list(pool.map(place, [i for i in range(1, count) if i % DISTRICTS != 2]))
 
 
-def correct_every_hour(shown):
+def correct_through_the_day(shown):
     """Yesterday's level goes from nearly empty to nearly full and back, which plans all the hours
     to come again."""
-    for hour in range(1, 23):
+    for hour in range(1, 23, 1 if ALL_ORDERS else 7):
         with serving(hour, copies=1):
             ask = timed if hour == 22 else call
             ask("DELETE", f"/days/{day(-1)}")
@@ -202,7 +202,7 @@ def main():
         change_canal(tokens[3])
         order_for_today(gates, tokens)
         shown = call("GET", f"/schedule/{day(0)}")["hourly"]
-    correct_every_hour(shown)
+    correct_through_the_day(shown)
 
 
 main()
