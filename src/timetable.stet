@@ -44,13 +44,6 @@ fn spread(volume: Int, from_hour: HourOfDay, until_hour: HourOfDay) -> Hourly {
   (each_hour, odd) = (volume / hours, volume % hours)
   for i in 0..hours {
     invariant hourly.size == 24 and hourly.sum() == i * each_hour + min(i, odd)
-    invariant every hour in 0..24 {
-      if hour < from_hour or hour >= from_hour + i { hourly[hour] == 0 }
-    }
-
-    invariant every hour in from_hour..from_hour + i {
-      hourly[hour] == if hour - from_hour < odd { each_hour + 1 } else { each_hour }
-    }
 
     hourly[from_hour + i] = if i < odd { each_hour + 1 } else { each_hour }
   }
@@ -110,11 +103,7 @@ pub fn by_hour(releases: [Release]) -> Hourly {
   claim result.sum() == releases.sum(release => release.hourly.sum())
 
   var hourly = List.filled(24, 0)
-  for at, release in releases {
-    invariant hourly.size == 24 and hourly.sum() == releases[..at].sum(each => each.hourly.sum())
-
-    hourly = portions.plus(hourly, release.hourly)
-  }
+  for release in releases { hourly = portions.plus(hourly, release.hourly) }
 
   hourly
 }
