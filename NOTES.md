@@ -3,26 +3,13 @@
 ## Open questions
 SPEC.md is silent on these. Each says what the program does until the owner decides.
 
-1. **Which gates are read?** The dam's outlet and spillway are, and the books follow those two.
-   Readings at the districts' own gates are recorded and shown beside what was ordered, but move no
-   water between owners. So a district that takes more than it ordered is seen, and isn't charged.
-3. **Who gets the inflow?** Every district, in proportion to its allotted space, even if that's full.
-4. **What if evaporation eats into water that's been ordered?** The order stands, but the schedule
-   releases only what the district still has, earliest release first. Later inflow restores the rest.
-5. **What if the outlet doesn't pass what was scheduled?** If it passed less, each district pays the
-   same fraction of what was scheduled for it, and the rest isn't sent later. If it passed more, all
-   owners bear the surplus, like evaporation.
-8. **What happens to orders when a stretch changes?** Each whose release hasn't started gets a new
-   one, and its district pays the new loss. If one would be late or no longer covered, the change is
-   refused until that order is canceled. A release that has started goes on by the old terms, since
-   a busy canal always has one, and could otherwise never be changed. "Started" is judged as the
-   change begins, so a slow one can alter a release that starts while it's being saved.
-9. **How many open orders are there under one stretch?** The quotas allow 5 million, but a change has
-   5 minutes to plan them again, which is enough for about 350,000. Beyond that, its travel time and
-   seepage can't be changed. More would need lower quotas, or planning in the background.
-10. **Does a district that was added after the opening share in it, if it's entered again?** It doesn't,
-    unless the operator lists it in `shares`. Then it counts as having been there from the start, which
-    is how to bring in one that was left out by mistake.
+1. **Does a district that was added after the opening share in it, if it's entered again?** It doesn't,
+   unless the operator lists it in `shares`. Then it counts as having been there from the start, which
+   is how to bring in one that was left out by mistake.
+2. **Has an hour begun, if the clock is set back to before it?** Rule 7 goes by the dam's clock, so it
+   can be planned again, and its orders changed. But a day in the books stays closed, and a correction
+   doesn't reach back past one that was made that same day. An order that's placed or canceled
+   meanwhile is charged by its schedule, but may be miscounted in `left` until its day is entered.
 
 ## Rules that must always hold
 1. The owners' shares add up exactly to the stored volume, and no share is below zero.
@@ -41,6 +28,12 @@ SPEC.md is silent on these. Each says what the program does until the owner deci
    that's still being saved as the hour begins.
 
 ## Other rules
+- The books follow the dam's outlet and spillway. Readings at the districts' own gates are shown beside
+  what was ordered, but move no water. So a district that takes more is seen, and isn't charged.
+- Inflow goes to every district in proportion to its allotted space, even if that's full.
+- If the outlet passed less than was scheduled, each district pays the same fraction of what was
+  scheduled for it, and the rest isn't sent later. If it passed more, all owners bear the surplus,
+  like evaporation.
 - Nobody enters evaporation. It's whatever the level, the inflow and the dam's gates leave unexplained,
   and owners bear it in proportion to the water that they hold.
 - If the level is higher than they explain, the gain goes by what each owner holds after that day's
@@ -61,6 +54,8 @@ SPEC.md is silent on these. Each says what the program does until the owner deci
 - An order arrives evenly over its whole day. Its release starts on the hour, the next at the soonest,
   and is paid for on the one or two days that it leaves the dam.
 - An order is judged on the last day entered. Expected inflow and evaporation aren't counted.
+- If evaporation eats into water that's been ordered, the order stands, but the schedule releases only
+  what the district still has. Later inflow restores the hours that haven't begun.
 - There's a schedule for any day after the opening. It's a forecast until the day before is entered.
 - When the books change, a district's water for the hours to come is its share on the last day
   entered, less what the schedule has sent it since, or none if that's negative. While the opening is
@@ -76,6 +71,11 @@ SPEC.md is silent on these. Each says what the program does until the owner deci
   of its day, and never below zero.
 - A canceled order is deleted. Orders are numbered from one counter, so a district can tell how many
   the others have placed between them, but not whose they are, when they're for, or how large.
+- When a stretch changes, each order whose release hasn't started gets a new one, and its district pays
+  the new loss. If one would be late or no longer covered, the change is refused until that order is
+  canceled. A release that had started as the change began goes on by the old terms.
+- A stretch's change has 5 minutes to plan its orders again. Above more than that allows, its travel
+  time and seepage can't be changed.
 - While a stretch's change is being saved, orders and cancellations may wait for it, for up to 5
   minutes. Reads don't. A second long change may first wait four times as long as the first took.
 - The dam's clock has no daylight saving, so every day has 24 hours.
