@@ -1,31 +1,29 @@
 # Notes
 
 ## Open questions
-SPEC.md is silent on these. Each says what the program does until the owner decides.
-
-1. **Does a district that was added after the opening share in it, if it's entered again?** It doesn't,
-   unless the operator lists it in `shares`. Then it counts as having been there from the start, which
-   is how to bring in one that was left out by mistake.
-2. **Has an hour begun, if the clock is set back to before it?** Rule 7 goes by the dam's clock, so it
-   can be planned again, and its orders changed. But a day in the books stays closed, and a correction
-   doesn't reach back past one that was made that same day. An order that's placed or canceled
-   meanwhile is charged by its schedule, but may be miscounted in `left` until its day is entered.
+None.
 
 ## Rules that must always hold
 1. The owners' shares add up exactly to the stored volume, and no share is below zero.
 2. Overflow takes none of my water that fits in my space while anyone still holds more than theirs.
 3. My order is refused if I can't cover both the water and its losses along the way, counting what
-   I've already ordered. If I can, and there's time to get it to me, it's accepted.
+   I've already ordered. If I can, and there's time to get it to me and room for it on the way, it's
+   accepted.
 4. What's released for my order is enough to reach my gate in full, on the day that I asked for, by
    the canals' terms as its release starts. It's only cut if the books, as the hour began, showed
    that I hadn't the water, and then my schedule shows the cut.
 5. My orders never cost me more than the schedule showed for them. If the outlet keeps to the
    schedule, I pay for another district's water only when that district ends the day with none.
 6. No other district is shown my share or my orders, or can order or cancel in my name. (All see the
-   reservoir's totals, so where there are just two, each can work out the other's share.)
+   reservoir's totals, so where there are just two, each can work out the other's share.) A district
+   can tell how full its own route is, but no reply tells it whose orders fill it, or names another's.
 7. What the schedule showed for an hour never changes once that hour has begun. That holds for each
    release, whether or not anyone asked to see it, and after a restart. The one exception is a write
    that's still being saved as the hour begins.
+8. Until my release starts, there's room for it at the outlet and in every stretch on its way, in
+   every hour, beside everyone else's.
+9. If nothing changes meanwhile, an order for the room that I was shown is accepted, unless that's 0,
+   and one for more is refused.
 
 ## Other rules
 - The books follow the dam's outlet and spillway. Readings at the districts' own gates are shown beside
@@ -48,9 +46,11 @@ SPEC.md is silent on these. Each says what the program does until the owner deci
 - A level outside the survey is refused. One inside it is rounded down to a whole cubic meter.
 - A district that's added after the opening starts with no water, and has no entry in a day that ended
   before it was added. One that was saved before those dates were kept shares in every day.
+- If the opening is entered again, a district that was added since is left out, unless the operator
+  lists it in `shares`. Then it counts as having been there from the start.
 - Spaces and the survey count as they are when a day is entered, so that wrong ones can be corrected.
 - Seepage is a fixed percentage of what enters a stretch, so orders that share a stretch bear its loss
-  in proportion. Each order's loss is rounded up, stretch by stretch. Canals have no limit on flow.
+  in proportion. Each order's loss is rounded up, stretch by stretch.
 - An order arrives evenly over its whole day. Its release starts on the hour, the next at the soonest,
   and is paid for on the one or two days that it leaves the dam.
 - An order is judged on the last day entered. Expected inflow and evaporation aren't counted.
@@ -78,6 +78,25 @@ SPEC.md is silent on these. Each says what the program does until the owner deci
   time and seepage can't be changed.
 - While a stretch's change is being saved, orders and cancellations may wait for it, for up to 5
   minutes. Reads don't. A second long change may first wait four times as long as the first took.
+- A limit is the most that may enter a stretch, or pass the outlet, in each hour of its days. Where
+  several hold, the lowest counts, and where none does, any flow fits. It never moves or cuts a
+  release, or changes the books.
+- An order's whole release passes the outlet and enters its first stretch together. It enters each
+  later one after the travel times above it, less those losses. At each place it counts for 24 hours,
+  as a 24th of what enters, rounded up. An hour there is overfull if the flows exceed its capacity.
+- Every order counts in full, from its saved release by the stretches' present terms, even if it's
+  been cut, has started or is past.
+- An order that would flow in an overfull hour, counting itself, is refused. `too_late` and
+  `not_covered` come first. First come is first served, and canceling frees the room.
+- A new limit, or a change to a stretch's travel time or seepage, is refused if any order whose release
+  hasn't started would then flow in an overfull hour, and names the newest. A stretch's other refusals
+  come first. Started releases are no grounds by themselves. They run on, and keep their room.
+- A gate's room is 0 while its district can't order at all, limited by `not_open` or `over_quota`.
 - The dam's clock has no daylight saving, so every day has 24 hours.
+- Whether an hour has begun goes by that clock. If it's set back, the hours that it passes again can be
+  planned again, and their orders changed. But a day in the books stays closed, and a correction
+  doesn't reach back past one that was made that same day. An order that's placed or canceled
+  meanwhile is charged by its schedule, but may be miscounted in `left` until its day is entered.
 - There can be 500 districts, 2,000 stretches and 5,000 gates, and none can be removed. A district can
-  have 10,000 orders for days that aren't entered yet. A volume is at most a trillion cubic meters.
+  have 10,000 orders for days that aren't entered yet. There can be 10,000 limits. A volume or a
+  capacity is at most a trillion cubic meters.
