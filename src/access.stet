@@ -180,6 +180,33 @@ pub fn all_stretches(operator: Operator) -> sql.Writable<Stretches, sql.Everyone
   Stretches.whole().for_staff(operator)
 }
 
+// With no `stretch_id`, it's on the dam's outlet. A day that's left out is no bound.
+pub data Limit is json.Json, sql.Row {
+  id: row_ids.Id<Limits>,
+  stretch_id: Int?,
+  capacity: Volume,
+  first_day: Date?,
+  last_day: Date?,
+}
+
+pub type Limits {}
+
+Limits is tables.Unowned {
+  name = "flow_limit"
+  Public = Limit
+}
+
+pub Limits is row_ids.Table {
+  Key = Int
+  fn column() -> row_ids.Column { Limits.whole().ids_in("id") }
+}
+
+pub fn limits() -> sql.Rows<Limit> { Limits.readable() }
+
+pub fn all_limits(operator: Operator) -> sql.Writable<Limits, sql.Everyone> {
+  Limits.whole().for_staff(operator)
+}
+
 pub type Gates {}
 
 Gates is tables.OfMember {

@@ -54,7 +54,7 @@ fn add_stretch(operator: Operator, edit tx: Tx, new: NewStretch) -> Created<Stre
     """)))
 }
 
-fn check_stretch_exists(edit tx: Tx, field: Str, id: Int) {
+pub fn check_stretch_exists(edit tx: Tx, field: Str, id: Int) {
   _ = error.check_field(field, tx.find<Stretch>(access.stretches(), id), "isn't a stretch")
 }
 

@@ -246,5 +246,18 @@ pub Migrations is db.Schema {
         on conflict (district_id, day, hour) do update set sent = excluded.sent
         """,
     ),
+    db.step(
+      "create_flow_limit",
+      """
+        create table flow_limit (
+          id bigserial primary key,
+          stretch_id bigint references stretch,
+          capacity bigint not null check (capacity >= 0),
+          first_day date,
+          last_day date,
+          check (first_day <= last_day));
+        create index flow_limit_by_stretch on flow_limit (stretch_id)
+        """,
+    ),
   ]
 }

@@ -15,6 +15,7 @@ import ./database
 import ./days
 import ./deliveries
 import ./districts
+import ./limits
 import ./orders
 import ./schedule
 import ./statements
@@ -25,6 +26,7 @@ fn add_routes(edit router: http.Router<Text>) {
   survey.add_routes(edit router)
   days.add_routes(edit router)
   canals.add_routes(edit router)
+  limits.add_routes(edit router)
   orders.add_routes(edit router)
   schedule.add_routes(edit router)
   statements.add_routes(edit router)

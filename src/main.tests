@@ -14,7 +14,7 @@ import server/test_db
 import server/two_worlds
 import ./requests {
   add_canals, add_district, column, enter_day, expect_refusal, open_books, operator, operator_token,
-  order, post_district, post_gate, survey_body, with_token,
+  order, post_district, post_gate, post_limit, survey_body, with_token,
 }
 import ./season
 
@@ -1093,6 +1093,78 @@ test "a correction, a cancellation and a reading at once agree on the hours that
   })
 }
 
+// ## Limits on flow
+
+const main_canal = 1
+const branch = 2
+
+// North and South each hold 250,000, as of yesterday. North's gate, Orchard, is on Branch, below
+// Main. South's are Flats, on Main, and Mill, which is right at the dam.
+fn add_valley() -> (TestClient, TestClient) {
+  expect operator().put("/survey", survey_body.replace("10000", "1000000")).status() == 204
+  districts = (add_district("North", 500_000), add_district("South", 500_000))
+  for body in [
+    `{"name":"Main","travel_hours":20,"seepage_percent":10}`,
+    `{"name":"Branch","upstream_id":1,"travel_hours":10,"seepage_percent":20}`,
+    `{"name":"Side","travel_hours":0,"seepage_percent":0}`,
+  ] {
+    expect operator().post("/stretches", body).status() == 201
+  }
+
+  for (name, district_id, stretch_id) in [("Orchard", 1, 2), ("Flats", 2, 1), ("Mill", 2, 3)] {
+    expect post_gate(name, district_id, stretch_id).status() == 201
+  }
+
+  expect open_books().status() == 201
+  districts
+}
+
+test "the operator adds and removes limits, and a district can only list them" {
+  with_server(() => {
+    (north, _) = add_valley()
+    outlet = post_limit(none, 1_000_000_000_000)
+    expect outlet.status() == 201 and outlet.body == `{"id":1,"capacity":1000000000000}`
+    closure = post_limit(branch, 0, "0001-01-01", "9999-12-31")
+    expect closure.body
+      == `{"id":2,"stretch_id":2,"capacity":0,"first_day":"0001-01-01","last_day":"9999-12-31"}`
+    expect north.get("/limits").json_at("items") == "[{outlet.body},{closure.body}]"
+    expect anonymous().get("/limits").status() == 401
+
+    expect north.post("/limits", `{"capacity":5}`).status() == 403
+    expect north.delete("/limits/1").status() == 403
+    expect operator().delete("/limits/1").status() == 204
+    expect operator().delete("/limits/1").status() == 404
+    expect north.get("/limits").json_at("items") == "[{closure.body}]"
+  })
+}
+
+test "a limit needs a capacity in range, days in order and a stretch that exists" {
+  with_server(() => {
+    _ = add_valley()
+    for refused in [
+      post_limit(main_canal, -1),
+      post_limit(main_canal, 1_000_000_000_001),
+      post_limit(main_canal, 5, "2027-03-03", "2027-03-02"),
+      post_limit(main_canal, 5, "0000-01-01"),  // Postgres has no year 0.
+      post_limit(4, 5),
+      operator().post("/limits", `{"stretch_id":1}`),
+    ] {
+      expect refused.status() == 400
+    }
+
+    expect post_limit(main_canal, 5, "2027-03-03", "2027-03-03").status() == 201
+  })
+}
+
+test "there can be 10,000 limits" {
+  rows: Sql = "insert into flow_limit (capacity) select n from generate_series(1, 9999) n"
+  test_db.run(main, database.Migrations.steps, inserts: [rows], () => {
+    expect post_limit(none, 5).status() == 201
+    expect_refusal(post_limit(none, 5), "over_quota")
+    expect operator().delete("/limits/1").status() == 204 and post_limit(none, 5).status() == 201
+  })
+}
+
 // ## Upgrading
 
 test "an order from before the rules on draws is kept, and charged by the day before's shares" {
@@ -1231,13 +1303,14 @@ test "readings at the districts' gates are shown beside what was ordered" {
 
 // ## Every route
 
-// Every district shares the survey, one canal and the books.
+// Every district shares the survey, one canal with its limit, and the books.
 fn with_reservoir(scene: fn()) {
   with_server(() => {
     _ = operator().put("/survey", survey_body)
     _ = operator().post("/stretches", `{"name":"Main","travel_hours":20,"seepage_percent":10}`)
     for i, name in access_test.names { _ = post_district(operator(), name, 1_000 + i * 700) }
     expect open_books("2027-02-26").status() == 201
+    expect post_limit(1, 100, "2027-03-01", "2027-03-31").status() == 201
     scene()
   })
 }

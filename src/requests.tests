@@ -71,3 +71,17 @@ pub fn order(client: TestClient, gate_id: Int, on_day: Str, volume: Int) -> Repl
   body = json.object().put("gate_id", gate_id).put("day", on_day).put("volume", volume)
   client.post("/orders", body.finish())
 }
+
+// With no `stretch_id`, it's on the outlet.
+pub fn post_limit(
+  stretch_id: Int?,
+  capacity: Int,
+  first_day: Str? = none,
+  last_day: Str? = none,
+) -> Reply {
+  var body = json.object().put("capacity", capacity)
+  if stretch_id is some(id) { body = body.put("stretch_id", id) }
+  if first_day is some(first) { body = body.put("first_day", first) }
+  if last_day is some(last) { body = body.put("last_day", last) }
+  operator().post("/limits", body.finish())
+}
