@@ -13,6 +13,7 @@ import server/row_ids
 import server/tables
 import server/verbs
 import ./curve
+import ./network
 import ./routing
 import ./units { Name, Volume }
 
@@ -259,6 +260,34 @@ pub fn delete_order(viewer: Viewer, edit tx: db.Tx, id: Int) {
   } else {
     tx.must_change("delete from {Orders.writable(viewer.caller.owner())} where id = {id}")
   }
+}
+
+data AnyRelease is sql.Row {
+  gate_id: Int,
+  release_volume: Volume,
+  release_day: Date,
+  release_hour: Int,
+}
+
+data AnyGate is sql.Row { id: Int, stretch_id: Int }
+
+// Every district's releases that start from hour `first` through `last`, without whose they are. A
+// district may be told how much room they leave on its own route, and nothing else (rule 6). The
+// hours stay numbers, since a long route can put one outside a Date's years.
+pub fn everyones_releases(first: Int, last: Int) -> sql.Rows<network.Batch> {
+  gates = Gates.whole().any_owner_read<AnyGate>("true")
+  releases = Orders.whole().any_owner_read<AnyRelease>("""
+    (release_day, release_hour)
+      between (date '1970-01-01' + {first.floor_div(24)}::int, {first.floor_mod(24)})
+      and (date '1970-01-01' + {last.floor_div(24)}::int, {last.floor_mod(24)})
+    """)
+
+  """
+    select stretch_id, (release_day - date '1970-01-01') * 24 + release_hour as hour,
+      array_agg(release_volume) as volumes
+    from {releases} join {gates} on gate.id = gate_id
+    group by release_day, release_hour, stretch_id
+    """
 }
 
 // The part of an order's release that leaves the dam on each day.

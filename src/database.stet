@@ -259,5 +259,9 @@ pub Migrations is db.Schema {
         create index flow_limit_by_stretch on flow_limit (stretch_id)
         """,
     ),
+    db.step(
+      "index_releases",
+      "create index water_order_by_release on water_order (release_day, release_hour)",
+    ),
   ]
 }

@@ -15,6 +15,7 @@ import ./database
 import ./days
 import ./deliveries
 import ./districts
+import ./flows
 import ./limits
 import ./orders
 import ./schedule
@@ -27,6 +28,7 @@ fn add_routes(edit router: http.Router<Text>) {
   days.add_routes(edit router)
   canals.add_routes(edit router)
   limits.add_routes(edit router)
+  flows.add_routes(edit router)
   orders.add_routes(edit router)
   schedule.add_routes(edit router)
   statements.add_routes(edit router)

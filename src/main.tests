@@ -13,8 +13,8 @@ import server/scenarios {
 import server/test_db
 import server/two_worlds
 import ./requests {
-  add_canals, add_district, column, enter_day, expect_refusal, open_books, operator, operator_token,
-  order, post_district, post_gate, post_limit, survey_body, with_token,
+  add_canals, add_district, column, enter_day, expect_refusal, get_flows, open_books, operator,
+  operator_token, order, post_district, post_gate, post_limit, survey_body, with_token,
 }
 import ./season
 
@@ -1097,6 +1097,11 @@ test "a correction, a cancellation and a reading at once agree on the hours that
 
 const main_canal = 1
 const branch = 2
+const side = 3
+
+const orchard = 1
+const flats = 2
+const mill = 3
 
 // North and South each hold 250,000, as of yesterday. North's gate, Orchard, is on Branch, below
 // Main. South's are Flats, on Main, and Mill, which is right at the dam.
@@ -1162,6 +1167,55 @@ test "there can be 10,000 limits" {
     expect post_limit(none, 5).status() == 201
     expect_refusal(post_limit(none, 5), "over_quota")
     expect operator().delete("/limits/1").status() == 204 and post_limit(none, 5).status() == 201
+  })
+}
+
+// Each of these is a release of 24,000, or 1,000 an hour.
+fn order_at_orchard(north: TestClient, day_of_march: Int) -> Reply {
+  order(north, orchard, march(day_of_march), 17_280)
+}
+
+fn order_at_flats(south: TestClient, day_of_march: Int) -> Reply {
+  order(south, flats, march(day_of_march), 21_600)
+}
+
+fn march(day_of_march: Int) -> Text { "2027-03-{day_of_march.zero_pad(2)}" }
+
+test "the operator sees what enters a stretch in each hour, after the delays and losses above it" {
+  with_server(() => {
+    (north, south) = add_valley()
+    _ = post_limit(main_canal, 1_500)
+    _ = post_limit(main_canal, 1_499, march(5))
+    _ = order_at_orchard(north, 5)
+    _ = order(south, flats, march(5), 10_800)
+
+    // Each order is rounded up by itself.
+    for _ in 0..2 { _ = order(south, mill, march(4), 25) }
+
+    on_main = get_flows(main_canal, march(4))
+    expect hourly(on_main) == hours_of([(4, 1_000), (14, 1_500), (6, 500)])
+    expect on_main.int_at("capacity") == 1_500
+    expect get_flows(main_canal, march(5)).int_at("capacity") == 1_499
+    on_branch = get_flows(branch, march(4))
+    expect hourly(on_branch) == hours_of([(14, 0), (10, 900)])
+    expect on_branch.json_at("capacity") == "null"
+    expect hourly(get_flows(side, march(4))) == hours_of([(24, 4)])
+
+    // A day that has passed still shows its flows.
+    move_clock(each(0h, day * 9))
+    expect hourly(get_flows(none, march(4))) == hours_of([(4, 1_004), (14, 1_504), (6, 504)])
+  })
+}
+
+test "flows are the operator's, for any day and any stretch that exists" {
+  with_server(() => {
+    (north, _) = add_valley()
+    for on_day in ["0000-01-01", "9999-12-31"] {
+      expect hourly(get_flows(branch, on_day)) == hours_of([(24, 0)])
+    }
+
+    expect get_flows(4, march(4)).status() == 400
+    expect north.get(each("/flows/2027-03-04", "/flows/2027-03-04?stretch_id=2")).status() == 403
   })
 }
 
@@ -1331,7 +1385,7 @@ fn set_up_district(name: Str) -> Customer {
   Customer {
     people: [district],
     staff: [operator()],
-    staff_only: ["POST PUT PATCH DELETE /* except /orders/*"],
+    staff_only: ["POST PUT PATCH DELETE /* except /orders/*", "/flows/*"],
   }
 }
 

@@ -85,3 +85,7 @@ pub fn post_limit(
   if last_day is some(last) { body = body.put("last_day", last) }
   operator().post("/limits", body.finish())
 }
+
+pub fn get_flows(stretch_id: Int?, on_day: Str) -> Reply {
+  operator().get("/flows/{on_day}" + (stretch_id.map(id => "?stretch_id={id}") else ""))
+}

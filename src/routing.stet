@@ -1,5 +1,5 @@
 // Works backward from a gate to the dam, to find how much to release and when.
-import ./units { PositiveVolume, max_volume }
+import ./units { PositiveVolume, Volume, max_volume }
 
 pub type Percent = Decimal(2)
 
@@ -27,6 +27,13 @@ pub spec fn passing(stretch: Stretch, volume: Int) -> Int {
   claim if volume >= 0 { 0 <= result <= volume }
 
   (volume * (10_000 - stretch.seepage.units)).floor_div(10_000)
+}
+
+// Returns what comes out of `stretch` when `volume` goes in.
+pub fn after_seepage(stretch: Stretch, volume: Volume) -> Volume {
+  claim result == passing(stretch, volume)
+
+  volume * (whole - stretch.seepage.units) / whole
 }
 
 // Returns what has to enter `stretch` for `leaving` to come out, unless no reservoir holds that.

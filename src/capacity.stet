@@ -1,0 +1,36 @@
+// Compares the flows at one place, which is the dam's outlet or the head of a stretch, with the
+// limits there. Days and hours are numbered as in calendar.stet.
+import ./timetable { Hourly }
+import ./units { Volume }
+
+// A day that's left out is no bound.
+pub data Limit { capacity: Volume, first_day: Int? = none, last_day: Int? = none }
+
+fn Limit.holds_on(self, day: Int) -> Bool { (@first_day else day) <= day <= (@last_day else day) }
+
+// Returns none if any flow fits.
+pub fn on_day(limits: [Limit], day: Int) -> Volume? {
+  var lowest: Volume? = none
+  for limit in limits {
+    if limit.holds_on(day) { lowest = min(limit.capacity, lowest else limit.capacity) }
+  }
+
+  lowest
+}
+
+// What an order counts for in each of its 24 hours at a place, if `volume` enters there.
+pub fn rate_of(volume: Volume) -> Size { volume.ceil_div(24) }
+
+// Orders that flow at `rate` between them, for the 24 hours from `hour`.
+pub data Load { hour: Int, rate: Size }
+
+// Returns the flow in each of the 24 hours from `start`.
+pub fn by_hour(loads: [Load], start: Int) -> Hourly {
+  var flows = List.filled(24, 0)
+  for load in loads {
+    offset = load.hour - start
+    for i in max(offset, 0)..min(offset + 24, 24) { flows[i] += load.rate }
+  }
+
+  flows
+}

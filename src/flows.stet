@@ -1,0 +1,66 @@
+// What all the districts' orders send through the outlet and the stretches, hour by hour.
+import json { Json }
+import sql
+import time { Date }
+import server/db { Tx }
+import server/http
+import server/verbs { Verbs }
+import ./access { Operator, Stretch }
+import ./calendar
+import ./canals
+import ./capacity
+import ./network { Batch, Network, Place }
+import ./routing
+import ./units { Volume }
+
+pub fn add_routes(edit router: http.Router<Text>) {
+  // Each order is followed through every stretch above the one that's asked for.
+  router.with(http.Options { cpu: 10s }, group => group.query("GET /flows/:day", show_flows))
+}
+
+data Where is http.Query { stretch_id: Int? = none }
+
+data Flows { day: Date, capacity: Volume?, hourly: List<Int> }
+Flows is Json { writes_null = true }
+
+fn show_flows(_: Operator, edit tx: Tx, day: Date, asked: Where) -> Flows {
+  place = asked.stretch_id
+  if place is some(id) { canals.check_stretch_exists(edit tx, "stretch_id", id) }
+  limits = load_limits(edit tx, access.limits().where("stretch_id is not distinct from {place}"))
+  layout = load_network(edit tx)
+  midnight = calendar.hour_number(day, 0)
+  batches = batches_overlapping(edit tx, midnight - layout.delay_to(place))
+  var hourly = List<Int>()
+  layout.follow(batches, Set.of([place]), (_, loads) => hourly = capacity.by_hour(loads, midnight))
+  Flows { day, capacity: capacity.on_day(limits.get(place) else [], day.day_number()), hourly }
+}
+
+fn load_limits(edit tx: Tx, limits: sql.Rows<access.Limit>) -> Map<Place, List<capacity.Limit>> {
+  var by_place = Map<Place, List<capacity.Limit>>()
+  for limit in tx.all<access.Limit>("select * from {limits}") {
+    by_place.get_or_insert(limit.stretch_id, []).push(capacity.Limit {
+      capacity: limit.capacity,
+      first_day: limit.first_day.map(day => Int(day.day_number())),
+      last_day: limit.last_day.map(day => Int(day.day_number())),
+    })
+  }
+
+  by_place
+}
+
+// Ids rise downstream, by a check in the table.
+fn load_network(edit tx: Tx) -> Network {
+  var layout = Network()
+  for each in tx.all<Stretch>("select * from {access.stretches()} order by id") {
+    terms = routing.Stretch { travel_hours: each.travel_hours, seepage: each.seepage_percent }
+    layout.add(each.id.value, each.upstream_id, terms)
+  }
+
+  layout
+}
+
+// Returns the releases that run in any of the 24 hours from `start`. Releases keep the same
+// distance all the way down, so those that don't overlap at the dam never do.
+fn batches_overlapping(edit tx: Tx, start: Int) -> List<Batch> {
+  tx.all<Batch>("select * from {access.everyones_releases(start - 23, start + 23)}")
+}
