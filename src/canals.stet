@@ -104,21 +104,28 @@ fn add_gate(operator: Operator, edit tx: Tx, new: NewGate) -> Created<Gate> {
     """)))
 }
 
-data Leg is Row { travel_hours: TravelHours, seepage_percent: Seepage }
+data Leg is Row { id: Int, travel_hours: TravelHours, seepage_percent: Seepage }
+pub data Route { stretch_ids: List<Int>, stretches: List<routing.Stretch> }
 
 // Returns the stretches from the dam to `gate`. Ids rise downstream, by a check in the table. The
 // limit makes Postgres look each one up, where a join would scan the table at every step.
-pub fn route_to(edit tx: Tx, gate: Gate) -> List<routing.Stretch> {
+pub fn route_to(edit tx: Tx, gate: Gate) -> Route {
   legs = tx.all<Leg>("""
     with recursive route as (
       select * from {access.stretches()} where id = {gate.stretch_id}
       union all
       select above.* from route,
         lateral (select * from {access.stretches()} where id = route.upstream_id limit 1) above)
-    select travel_hours, seepage_percent from route order by id
+    select id, travel_hours, seepage_percent from route order by id
     """)
 
-  legs.map(leg => routing.Stretch { travel_hours: leg.travel_hours, seepage: leg.seepage_percent })
+  Route {
+    stretch_ids: legs.map(leg => leg.id),
+    stretches: legs.map(leg => routing.Stretch {
+      travel_hours: leg.travel_hours,
+      seepage: leg.seepage_percent,
+    }),
+  }
 }
 
 // Returns the gates whose water passes through a stretch.

@@ -1,7 +1,7 @@
 // Compares the flows at one place, which is the dam's outlet or the head of a stretch, with the
 // limits there. Days and hours are numbered as in calendar.stet.
 import ./timetable { Hourly }
-import ./units { Volume }
+import ./units { Volume, max_volume }
 
 // A day that's left out is no bound.
 pub data Limit { capacity: Volume, first_day: Int? = none, last_day: Int? = none }
@@ -33,4 +33,16 @@ pub fn by_hour(loads: [Load], start: Int) -> Hourly {
   }
 
   flows
+}
+
+// Returns the most that one more order can bring in the 24 hours from `start`, with none of them
+// overfull. That's 0 if one already is.
+pub fn room(limits: [Limit], loads: [Load], start: Int) -> Volume {
+  var most = max_volume
+  for i, flow in by_hour(loads, start) {
+    capacity = on_day(limits, (start + i).floor_div(24)) else continue
+    most = min(most, 24 * max(capacity - flow, 0))
+  }
+
+  most
 }

@@ -7,11 +7,12 @@ import server/http
 import server/verbs { Verbs }
 import ./access { Operator, Stretch }
 import ./calendar
-import ./canals
+import ./canals { Route }
 import ./capacity
 import ./network { Batch, Network, Place }
+import ./room { Room }
 import ./routing
-import ./units { Volume }
+import ./units { Volume, max_volume }
 
 pub fn add_routes(edit router: http.Router<Text>) {
   // Each order is followed through every stretch above the one that's asked for.
@@ -33,6 +34,25 @@ fn show_flows(_: Operator, edit tx: Tx, day: Date, asked: Where) -> Flows {
   var hourly = List<Int>()
   layout.follow(batches, Set.of([place]), (_, loads) => hourly = capacity.by_hour(loads, midnight))
   Flows { day, capacity: capacity.on_day(limits.get(place) else [], day.day_number()), hourly }
+}
+
+// Returns the room on `route` for a release that starts at `start`. Other orders are only read if
+// there's a limit on the way, since that makes orders that are placed at once conflict.
+pub fn room_on(edit tx: Tx, route: Route, start: Int) -> Room {
+  on_route = access.limits().where("stretch_id is null or stretch_id = any({route.stretch_ids})")
+  limits = load_limits(edit tx, on_route)
+  var rooms = Map<Place, Volume>()
+  if not limits.is_empty() {
+    layout = load_network(edit tx)
+    layout.follow(batches_overlapping(edit tx, start), Set.of(limits.keys()), (place, loads) => {
+      rooms[place] = capacity.room(limits.get(place) else [], loads, start + layout.delay_to(place))
+    })
+  }
+
+  Room {
+    at_outlet: rooms.get(none) else max_volume,
+    in_stretches: route.stretch_ids.map(id => rooms.get(id) else max_volume),
+  }
 }
 
 fn load_limits(edit tx: Tx, limits: sql.Rows<access.Limit>) -> Map<Place, List<capacity.Limit>> {

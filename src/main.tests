@@ -1219,6 +1219,77 @@ test "flows are the operator's, for any day and any stretch that exists" {
   })
 }
 
+fn expect_no_room(reply: Reply) { expect_refusal(reply, "over_capacity") }
+
+test "an order is refused if it would overfill a stretch, until another is canceled" {
+  with_server(() => {
+    (north, south) = add_valley()
+    _ = post_limit(main_canal, 1_500)
+    expect order_at_orchard(north, 5).status() == 201
+    expect_no_room(order(south, flats, march(5), 10_801))
+    expect order(south, flats, march(5), 10_800).status() == 201
+    expect_no_room(order(south, flats, march(5), 1))
+    expect order(south, mill, march(4), 100_000).status() == 201
+
+    expect north.delete("/orders/1").status() == 204
+    expect order_at_flats(south, 5).status() == 201
+  })
+}
+
+test "an order that's late or isn't covered is told that, and not that there's no room" {
+  with_server(() => {
+    (_, south) = add_valley()
+    _ = post_limit(main_canal, 1_500)
+    expect_refusal(order(south, flats, march(2), 100_000), "too_late")
+    expect_refusal(order(south, flats, march(6), 300_000), "not_covered")
+  })
+}
+
+test "a closure refuses just the orders that would enter its stretch on its days" {
+  with_server(() => {
+    (north, south) = add_valley()
+    _ = post_limit(branch, 900)
+    closure = post_limit(branch, 0, march(10), march(10)).int_at("id")
+    for on_day in [9, 12] { expect order_at_orchard(north, on_day).status() == 201 }
+    for on_day in [10, 11] { expect_no_room(order_at_orchard(north, on_day)) }
+    expect order_at_flats(south, 10).status() == 201
+
+    expect operator().delete("/limits/{closure}").status() == 204
+    expect order_at_orchard(north, 10).status() == 201
+    expect_no_room(order_at_orchard(north, 10))
+  })
+}
+
+test "releases that share only their first and last hours still have to fit together" {
+  with_server(() => {
+    (north, south) = add_valley()
+    _ = post_limit(each(none, main_canal), 1_999)
+    _ = operator().patch("/stretches/2", `{"travel_hours":23}`)
+    is_north_first = each(true, false)
+    first = if is_north_first { order_at_orchard(north, 5) } else { order_at_flats(south, 5) }
+    second = if is_north_first { order_at_flats(south, 5) } else { order_at_orchard(north, 5) }
+    expect first.status() == 201
+    expect_no_room(second)
+  })
+}
+
+test "districts that order at once can't take the same room, and aren't told who did" {
+  with_server(() => {
+    (north, south) = add_valley()
+    _ = post_limit(main_canal, 1_500)
+    replies = simulate(only: [], () => tasks.map_index(2, i => {
+      if i == 0 { order_at_orchard(north, 5) } else { order_at_flats(south, 5) }
+    }))
+
+    expect replies.map(reply => reply.status()).sorted() == [201, 409]
+    expect replies.any(reply => {
+      reply.body == `{"error":"there isn't room for that much on the way","code":"over_capacity"}`
+    })
+
+    expect operator().get("/orders").int_at("items.size") == 1
+  })
+}
+
 // ## Upgrading
 
 test "an order from before the rules on draws is kept, and charged by the day before's shares" {

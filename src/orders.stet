@@ -13,6 +13,7 @@ import ./access { District, Operator, Orders, Viewer }
 import ./booking { HourOfDay, Standing }
 import ./calendar
 import ./canals { Gate }
+import ./flows
 import ./routing { Flow }
 import ./standings
 import ./units { PositiveVolume, Volume }
@@ -21,8 +22,9 @@ pub fn add_routes(edit router: http.Router<Text>) {
   router.read("GET /orders", list_orders)
   router.query("GET /orders/:id", show_order)
 
-  // These have to outwait a stretch's change, and a write only waits for half of its time.
-  router.with(http.Options { time_limit: canals.longest_change * 2 }, group => {
+  // These have to outwait a stretch's change, and a write only waits for half of its time. An order
+  // follows the others that overlap it down its route.
+  router.with(http.Options { time_limit: canals.longest_change * 2, cpu: 10s }, group => {
     group.change("POST /orders", place_order)
     group.change("DELETE /orders/:id", cancel_order)
   })
@@ -63,8 +65,17 @@ fn place_order(district: District, edit tx: Tx, new: NewOrder) -> Created<Order>
     .of_district(gate.district_id)
   route = canals.route_to(edit tx, gate)
   wanted = Flow { hour: calendar.hour_number(new.day, 0), volume: new.volume }
-  release = booking.accept(route, wanted, standing, standings.first_open_hour(last)) catch refusal {
+  release = booking.accept(
+    route.stretches,
+    wanted,
+    standing,
+    standings.first_open_hour(last),
+  ) catch refusal {
     fail explain(refusal, standing)
+  }
+
+  if not flows.room_on(edit tx, route, release.hour).fits(route.stretches, release.volume) {
+    fail error.conflict("there isn't room for that much on the way", code: "over_capacity")
   }
 
   (release_day, release_hour) = calendar.day_and_hour(release.hour)
@@ -140,7 +151,7 @@ pub fn replan(operator: Operator, edit tx: Tx, gates: [Gate]) {
   for district_id, own_gates in affected.group_by(gate => gate.district_id) {
     var standing = held.of_district(district_id)
     for gate in own_gates {
-      route = canals.route_to(edit tx, gate)
+      route = canals.route_to(edit tx, gate).stretches
       for order in tx.all<Order>("select * from {waiting} where gate_id = {gate.id} order by id") {
         wanted = Flow { hour: calendar.hour_number(order.day, 0), volume: order.volume }
         release = standing.replan(route, wanted, order.release_volume, first_hour) catch refusal {
