@@ -263,6 +263,7 @@ pub fn delete_order(viewer: Viewer, edit tx: db.Tx, id: Int) {
 }
 
 data AnyRelease is sql.Row {
+  id: Int,
   gate_id: Int,
   release_volume: Volume,
   release_day: Date,
@@ -284,7 +285,7 @@ pub fn everyones_releases(first: Int, last: Int) -> sql.Rows<network.Batch> {
 
   """
     select stretch_id, (release_day - date '1970-01-01') * 24 + release_hour as hour,
-      array_agg(release_volume) as volumes
+      array_agg(release_volume) as volumes, max(water_order.id) as newest_id
     from {releases} join {gates} on gate.id = gate_id
     group by release_day, release_hour, stretch_id
     """

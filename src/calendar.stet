@@ -26,6 +26,9 @@ pub fn check_has_ended(day: Date) {
 // Hours are numbered from midnight on 1970-01-01, so that travel times can be subtracted from them.
 pub fn hour_number(day: Date, hour: Int) -> Int { day.day_number() * 24 + hour }
 
+// No order can be for a later day than this hour's.
+pub const last_hour = hour_number(Date { year: 9_999, month: 12, day: 31 }, 23)
+
 pub fn day_and_hour(number: Int) -> (Date, Int) {
   claim 0 <= result.1 < 24 and hour_number(result.0, result.1) == number
 

@@ -22,7 +22,7 @@ pub fn on_day(limits: [Limit], day: Int) -> Volume? {
 pub fn rate_of(volume: Volume) -> Size { volume.ceil_div(24) }
 
 // Orders that flow at `rate` between them, for the 24 hours from `hour`.
-pub data Load { hour: Int, rate: Size }
+pub data Load { hour: Int, rate: Size, newest_id: Int }
 
 // Returns the flow in each of the 24 hours from `start`.
 pub fn by_hour(loads: [Load], start: Int) -> Hourly {
@@ -45,4 +45,36 @@ pub fn room(limits: [Limit], loads: [Load], start: Int) -> Volume {
   }
 
   most
+}
+
+// Returns the newest order that flows in an overfull hour, of those that enter at `first_hour` or
+// later. `loads` are in order of their hours.
+pub fn newest_without_room(limits: [Limit], loads: [Load], first_hour: Int) -> Int? {
+  // The flow only rises as a load begins, and the capacity only falls at midnight, so those are the
+  // hours to look at. In each, `loads[ended..begun]` are flowing.
+  var hour = try loads.first()?.hour
+  var ended = 0, begun = 0, flow = 0, newest: Int? = none
+  loop {
+    while begun < loads.size and loads[begun].hour <= hour {
+      flow += loads[begun].rate
+      begun += 1
+    }
+
+    while ended < begun and loads[ended].hour + 24 <= hour {
+      flow -= loads[ended].rate
+      ended += 1
+    }
+
+    day = hour.floor_div(24)
+    if on_day(limits, day) is some(capacity) and flow > capacity {
+      for load in loads[ended..begun] {
+        if load.hour >= first_hour { newest = max(load.newest_id, newest else load.newest_id) }
+      }
+    }
+
+    (next_load, midnight) = (loads.get(begun)?.hour, (day + 1) * 24)
+    hour = if ended < begun { min(next_load else midnight, midnight) } else { next_load else break }
+  }
+
+  newest
 }

@@ -1,4 +1,5 @@
 // What all the districts' orders send through the outlet and the stretches, hour by hour.
+import error
 import json { Json }
 import sql
 import time { Date }
@@ -52,6 +53,27 @@ pub fn room_on(edit tx: Tx, route: Route, start: Int) -> Room {
   Room {
     at_outlet: rooms.get(none) else max_volume,
     in_stretches: route.stretch_ids.map(id => rooms.get(id) else max_volume),
+  }
+}
+
+// Rule 8. Call this after a change that could leave less room. It fails if an order whose release
+// starts at `first_hour` or later would flow in an overfull hour.
+pub fn check_waiting_orders(_: Operator, edit tx: Tx, first_hour: Int) {
+  limits = load_limits(edit tx, access.limits())
+  if limits.is_empty() { return }
+  releases = access.everyones_releases(first_hour - 23, calendar.last_hour)
+  batches = tx.all<Batch>("select * from {releases} order by hour")
+  layout = load_network(edit tx)
+  var without_room = List<Int>()
+  layout.follow(batches, Set.of(limits.keys()), (place, loads) => {
+    first_here = first_hour + layout.delay_to(place)
+    if capacity.newest_without_room(limits.get(place) else [], loads, first_here) is some(id) {
+      without_room.push(id)
+    }
+  })
+
+  if without_room.max() is some(id) {
+    fail error.conflict("order {id} would have no room, so cancel it first", code: "over_capacity")
   }
 }
 

@@ -9,12 +9,18 @@ import server/row
 import server/verbs { Verbs }
 import ./access { Limit, Operator }
 import ./canals
+import ./flows
+import ./standings
 import ./units { Volume }
 
 pub fn add_routes(edit router: http.Router<Text>) {
-  router.change("POST /limits", add_limit)
   router.read("GET /limits", list_limits)
   router.change("DELETE /limits/:id", remove_limit)
+
+  // This reads every waiting order, so while districts keep ordering it may have to run alone.
+  router.with(http.Options { time_limit: canals.longest_change, cpu: 10s }, group => {
+    group.change("POST /limits", add_limit)
+  })
 }
 
 const max_limits = 10_000
@@ -37,11 +43,15 @@ fn add_limit(operator: Operator, edit tx: Tx, new: NewLimit) -> Created<Limit> {
     fail error.conflict("there can be at most {max_limits} limits", code: "over_quota")
   }
 
-  Created(row.required(tx.execute_one<Limit>("""
+  added = row.required(tx.execute_one<Limit>("""
     insert into {limits} (stretch_id, capacity, first_day, last_day)
     values ({new.stretch_id}, {new.capacity}, {new.first_day}, {new.last_day})
     returning *
-    """)))
+    """))
+
+  first_hour = standings.first_open_hour(standings.last_entered(edit tx))
+  flows.check_waiting_orders(operator, edit tx, first_hour)
+  Created(added)
 }
 
 fn list_limits(_: SignedIn<Text>, paging: owned.Wanted<500>) -> Page<Limit> {

@@ -1290,6 +1290,136 @@ test "districts that order at once can't take the same room, and aren't told who
   })
 }
 
+// ## Changes that leave less room
+
+fn expect_in_the_way(reply: Reply, order_id: Int) {
+  expect_no_room(reply)
+  expect reply.contains("order {order_id} ")
+}
+
+test "a limit is refused while a waiting order wouldn't fit, and a started one runs on" {
+  with_server(() => {
+    (north, south) = add_valley()
+    _ = order_at_orchard(north, 5)
+    _ = order_at_flats(south, 5)
+    expect_in_the_way(post_limit(main_canal, 1_999), 2)
+    expect north.get("/limits").int_at("items.size") == 0
+
+    go_to_march("03T19:00")
+    expect_in_the_way(post_limit(main_canal, 1_999), 2)
+    expect_in_the_way(post_limit(main_canal, 0), 2)
+    expect south.delete("/orders/2").status() == 204
+    expect post_limit(main_canal, 0).status() == 201
+
+    on_main = get_flows(main_canal, march(4))
+    expect hourly(on_main) == hours_of([(18, 1_000), (6, 0)]) and on_main.int_at("capacity") == 0
+    expect hourly(operator().get("/schedule/2027-03-04")) == hourly(on_main)
+  })
+}
+
+test "an order stands in a limit's way until its release starts, however far off the stretch is" {
+  with_server(() => {
+    _ = order_at_orchard(add_valley().0, 5)
+    place = each(none, branch)
+    go_to_march("03T17:59")
+    expect_in_the_way(post_limit(place, 899), 1)
+    go_to_march("03T18:00")
+    expect post_limit(place, 899).status() == 201
+  })
+}
+
+test "a release that's in its last hour, and one that's far ahead, both count against a limit" {
+  with_server(() => {
+    (north, south) = add_valley()
+    _ = operator().patch("/stretches/2", `{"travel_hours":23}`)
+    _ = order_at_flats(south, 5)
+    _ = order_at_orchard(north, 5)
+    go_to_march("04T03:59")
+    expect_in_the_way(post_limit(main_canal, 1_999), 1)
+
+    expect order(south, mill, "9999-12-31", 25).status() == 201
+    expect_in_the_way(post_limit(side, 1, "9999-12-31"), 3)
+  })
+}
+
+test "a stretch can't be changed while that would leave an order without room" {
+  with_server(() => {
+    (north, south) = add_valley()
+    _ = post_limit(main_canal, 1_500)
+    _ = order_at_orchard(north, 6)
+    _ = order_at_flats(south, 4)
+    before = ["/stretches", "/orders"].map(path => operator().get(path).body)
+    expect_in_the_way(operator().patch("/stretches/2", `{"travel_hours":25}`), 2)
+    expect_in_the_way(operator().patch("/stretches/2", `{"seepage_percent":50}`), 1)
+
+    // Neither of these would fit either.
+    late = `{"travel_hours":200,"seepage_percent":50}`
+    expect_refusal(operator().patch("/stretches/2", late), "too_late")
+    expect_refusal(operator().patch("/stretches/2", `{"seepage_percent":99}`), "not_covered")
+    expect ["/stretches", "/orders"].map(path => operator().get(path).body) == before
+
+    expect operator().patch("/stretches/2", `{"travel_hours":24}`).status() == 200
+    expect hourly(get_flows(main_canal, march(4))) == hours_of([(24, 1_000)])
+  })
+}
+
+test "a started release counts by the stretches' present terms, and doesn't stop them changing" {
+  with_server(() => {
+    (north, _) = add_valley()
+    _ = post_limit(branch, 900)
+    _ = order_at_orchard(north, 5)
+    go_to_march("03T19:00")
+    lined = `{"travel_hours":22,"seepage_percent":0}`
+    expect operator().patch("/stretches/1", lined).status() == 200
+    expect hourly(get_flows(branch, march(4))) == hours_of([(16, 0), (8, 1_000)])
+  })
+}
+
+test "a release that a slow change moves to the next hour needs room, though that hour begins" {
+  with_server(() => {
+    (north, _) = add_valley()
+    _ = post_limit(main_canal, 0, last_day: march(2))
+    _ = order_at_orchard(north, 5)
+    go_to_march("01T09:59")
+    move_clock(50s)
+    set_peer("sql", :slow(1s))
+    slower = `{"travel_hours":66}`
+    expect_in_the_way(operator().with_timeout(10m).patch("/stretches/2", slower), 1)
+  })
+}
+
+test "of an order and a change at once that can't both fit, just one is saved" {
+  with_server(() => {
+    (north, south) = add_valley()
+    _ = order_at_orchard(north, 6)
+    is_new_limit = each(true, false)
+    if not is_new_limit { _ = post_limit(main_canal, 1_500) }
+    replies = simulate(only: [], () => tasks.map_index(2, i => {
+      if i == 0 {
+        return order_at_flats(south, if is_new_limit { 6 } else { 4 })
+      }
+
+      if is_new_limit { return post_limit(main_canal, 1_500) }
+      operator().patch("/stretches/2", `{"travel_hours":25}`)
+    }))
+
+    refusals = replies.filter(reply => reply.status() >= 300)
+    expect refusals.size == 1
+    expect_no_room(refusals[0])
+  })
+}
+
+test "a slow limit is saved, though districts keep ordering" {
+  set_time_limit(5m)
+  with_server(() => {
+    (north, south) = add_everything()
+    while_districts_order([(north, 1), (south, 2)], each(20ms, 250ms), () => {
+      for stretch_id in [none, some(1)] { expect post_limit(stretch_id, 2).status() == 201 }
+      expect operator().delete("/limits/1").status() == 204
+    })
+  })
+}
+
 // ## Upgrading
 
 test "an order from before the rules on draws is kept, and charged by the day before's shares" {

@@ -8,7 +8,7 @@ import ./units { Volume }
 pub type Place = Int?
 
 // The releases that start at `hour`, for the gates at the end of one stretch.
-pub data Batch is Row { stretch_id: Int, hour: Int, volumes: List<Volume> }
+pub data Batch is Row { stretch_id: Int, hour: Int, volumes: List<Volume>, newest_id: Int }
 
 // `upstream` is a position among the links, and `delay` is the travel time from the dam to its
 // head.
@@ -59,7 +59,8 @@ pub fn Network.follow(
 
 // Each order is rounded up by itself.
 fn Batch.load(self, delay: Int) -> Load {
-  Load { hour: @hour + delay, rate: @volumes.sum(volume => capacity.rate_of(volume)) }
+  rate = @volumes.sum(volume => capacity.rate_of(volume))
+  Load { hour: @hour + delay, rate, newest_id: @newest_id }
 }
 
 fn Network.at_or_above(self, places: Set<Place>) -> List<Bool> {

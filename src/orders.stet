@@ -9,7 +9,7 @@ import server/owned
 import server/row
 import server/row_ids { Id }
 import server/verbs { Verbs }
-import ./access { District, Operator, Orders, Viewer }
+import ./access { Day, District, Operator, Orders, Viewer }
 import ./booking { HourOfDay, Standing }
 import ./calendar
 import ./canals { Gate }
@@ -135,7 +135,14 @@ fn cancel_order(viewer: Viewer, edit tx: Tx, id: Int) {
 // It fails if one of them could no longer be kept.
 pub fn replan(operator: Operator, edit tx: Tx, gates: [Gate]) {
   last = standings.last_entered(edit tx)
+
+  // Both steps go by one reading of the clock, or a release that's moved could miss the second.
   first_hour = standings.first_open_hour(last)
+  renew_releases(operator, edit tx, gates, last, first_hour)
+  flows.check_waiting_orders(operator, edit tx, first_hour)
+}
+
+fn renew_releases(operator: Operator, edit tx: Tx, gates: [Gate], last: Day?, first_hour: Int) {
   (first_day, hour) = calendar.day_and_hour(first_hour)
   waiting = access.all_orders(operator)
     .read_only()
