@@ -91,7 +91,8 @@ None.
 - A new limit, or a change to a stretch's travel time or seepage, is refused if any order whose release
   hasn't started would then flow in an overfull hour, and names the newest. A stretch's other refusals
   come first. Started releases are no grounds by themselves. They run on, and keep their room.
-- A gate's room is 0 while its district can't order at all, limited by `not_open` or `over_quota`.
+- A gate's room is 0 while its district can't order at all, limited by `not_open` or `over_quota`. Room
+  for a full trillion is limited by `not_covered`, though an order for more gets a 400 with no code.
 - The dam's clock has no daylight saving, so every day has 24 hours.
 - Whether an hour has begun goes by that clock. If it's set back, the hours that it passes again can be
   planned again, and their orders changed. But a day in the books stays closed, and a correction

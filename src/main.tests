@@ -14,7 +14,7 @@ import server/test_db
 import server/two_worlds
 import ./requests {
   add_canals, add_district, column, enter_day, expect_refusal, get_flows, open_books, operator,
-  operator_token, order, post_district, post_gate, post_limit, survey_body, with_token,
+  operator_token, order, post_district, post_gate, post_limit, room_at, survey_body, with_token,
 }
 import ./season
 
@@ -1372,6 +1372,8 @@ test "a started release counts by the stretches' present terms, and doesn't stop
     lined = `{"travel_hours":22,"seepage_percent":0}`
     expect operator().patch("/stretches/1", lined).status() == 200
     expect hourly(get_flows(branch, march(4))) == hours_of([(16, 0), (8, 1_000)])
+    expect room_at(north, orchard, march(6)) == (0, "over_capacity")
+    expect room_at(north, orchard, march(7)) == (17_280, "over_capacity")
   })
 }
 
@@ -1417,6 +1419,104 @@ test "a slow limit is saved, though districts keep ordering" {
       for stretch_id in [none, some(1)] { expect post_limit(stretch_id, 2).status() == 201 }
       expect operator().delete("/limits/1").status() == 204
     })
+  })
+}
+
+// ## Room
+
+test "a district is shown the room that the others' orders leave, as is the operator" {
+  with_server(() => {
+    (north, south) = add_valley()
+    _ = post_limit(main_canal, 1_500)
+    _ = order_at_orchard(north, 5)
+    for client in [south, operator()] {
+      expect client.get("/gates/2/room/2027-03-05").body
+        == `{"volume":10800,"limited_by":"over_capacity"}`
+    }
+
+    expect north.get("/gates/2/room/2027-03-05").status() == 404
+    expect operator().get("/gates/4/room/2027-03-05").status() == 404
+    expect order(south, flats, march(5), 10_800).status() == 201
+    expect north.delete("/orders/1").status() == 204
+    expect room_at(south, flats, march(5)) == (21_600, "over_capacity")
+  })
+}
+
+test "room is limited by time, then by water, and then by capacity" {
+  with_server(() => {
+    (_, south) = add_valley()
+    expect room_at(south, flats, march(2)) == (0, "too_late")
+    expect room_at(south, flats, march(6)) == (225_000, "not_covered")
+    _ = post_limit(main_canal, 1_500)
+    expect room_at(south, flats, "0000-01-01") == (0, "too_late")
+    expect room_at(south, flats, march(6)) == (32_400, "over_capacity")
+    expect order(south, flats, march(6), 1).status() == 201
+    expect room_at(south, flats, march(6)) == (32_378, "over_capacity")
+
+    // This leaves South 36,000, which is just what fits.
+    expect order(south, mill, march(6), 213_998).status() == 201
+    expect room_at(operator(), flats, "9999-12-31") == (32_400, "not_covered")
+  })
+}
+
+test "an order that the schedule has cut keeps all of its room" {
+  with_server(() => {
+    (north, south) = add_valley()
+    _ = post_limit(none, 1_200)
+    _ = order_at_orchard(north, 5)
+    expect room_at(south, mill, march(4)) == (4_800, "over_capacity")
+    expect room_at(south, mill, march(5)) == (28_800, "over_capacity")
+    expect order(south, mill, march(4), 4_800).status() == 201
+    in_full = hours_of([(18, 1_200), (6, 200)])
+    expect hourly(operator().get("/schedule/2027-03-04")) == in_full
+    expect hourly(get_flows(none, march(4))) == in_full
+
+    move_clock(day)
+    expect column(enter_day(march(1), "100.2"), "closing") == [10_000, 10_000]
+    expect hourly(operator().get("/schedule/2027-03-04"))[0] == 423
+    expect hourly(get_flows(none, march(4))) == in_full
+    expect room_at(south, mill, march(4)) == (0, "over_capacity")
+  })
+}
+
+test "with no room, a district is told just what an order would be" {
+  with_server(() => {
+    (north, _) = add_valley()
+    is_closed = each(true, false)
+    if is_closed { _ = operator().delete("/days/2027-02-28") }
+
+    // No release is large enough to get through these, which comes before being late.
+    for id in 4..8 {
+      sieve = json.object().put("name", "Sieve {id}").put("upstream_id", id - 1)
+      terms = `,"travel_hours":1,"seepage_percent":99.99}`
+      expect operator().post("/stretches", sieve.finish().replace("}", terms)).status() == 201
+    }
+
+    gate_id = post_gate("Desert", 1, 7).int_at("id")
+    code = if is_closed { "not_open" } else { "not_covered" }
+    expect room_at(north, gate_id, march(1)) == (0, code)
+    expect_refusal(order(north, gate_id, march(1), 1), code)
+  })
+}
+
+test "a district that has its quota of orders has no room, and the others do" {
+  set_time_limit(5m)
+  with_server(() => {
+    (north, south) = add_valley()
+    expect refusal_of("""
+      with placed as (insert into water_order
+        (district_id, gate_id, day, volume, release_volume, release_day, release_hour)
+        select 2, 3, '2027-03-09', 1, 1, '2027-03-09', 0 from generate_series(1, 10000) returning id)
+      insert into draw select 2, id, 3, '2027-03-09', 0, 24, 1 from placed
+      """)
+      .is_empty()
+    for client in [south, operator()] {
+      expect room_at(client, mill, march(5)) == (0, "over_quota")
+    }
+
+    for client in [north, operator()] {
+      expect room_at(client, orchard, march(5)) == (180_000, "not_covered")
+    }
   })
 }
 
@@ -1579,7 +1679,12 @@ fn set_up_district(name: Str) -> Customer {
     expect order(district, gate_id, on_day, 90).status() == 201
   }
 
-  for path in ["/days/2027-02-26", "/schedule/2027-03-04", "/deliveries/2027-03-04"] {
+  for path in [
+    "/days/2027-02-26",
+    "/schedule/2027-03-04",
+    "/deliveries/2027-03-04",
+    "/gates/{gate_id}/room/2027-03-04",
+  ] {
     expect district.get(path).status() == 200
   }
 
@@ -1596,6 +1701,9 @@ test "each route keeps districts apart" {
   access_test.run(with_reservoir, set_up_district, [
     :shared_reply("GET /survey"),
     :shared_reply("GET /days"),
+
+    // A district can tell how full its own route is. A secret below tests that it learns no more.
+    :shared_reply("GET /gates/:id/room/:day"),
 
     // A date is nobody's. The secrets and seasons below test that a district sees just its own
     // part.
@@ -1646,6 +1754,8 @@ fn dated_paths() -> List<Text> {
     "/schedule/{on_day}",
     "/deliveries/{on_day}",
     "/orders?from={on_day}",
+    "/gates/1/room/{on_day}",
+    "/gates/2/room/{on_day}",
   ])
 }
 
@@ -1693,6 +1803,26 @@ test "a district can't tell what another has ordered, or for when" {
 
     go_about_norths_business(north)
     worlds.also_get(dated_paths() + ["/districts/2/statement"])
+  })
+}
+
+test "a district can tell how full its route is, but not whose orders fill it" {
+  set_time_limit(5m)
+  two_worlds.run(with_server, worlds => {
+    (north, south) = add_three_districts()
+    west = with_token("West", operator().post("/districts/3/token", "").text_at("token"))
+    _ = open_with_south_holding(2_000)
+    _ = post_limit(1, 100)
+    _ = worlds.secretly_either(
+      owner: south,
+      outsiders: [north],
+      () => order(south, 2, "2027-03-04", 1_080),
+      () => order(west, 3, "2027-03-04", 1_080),
+    )
+
+    expect room_at(north, 1, "2027-03-04") == (864, "over_capacity")
+    expect_no_room(order(north, 1, "2027-03-04", 865))
+    worlds.also_get(dated_paths() + ["/flows/2027-03-03"])
   })
 }
 

@@ -14,6 +14,7 @@ import ./booking { HourOfDay, Standing }
 import ./calendar
 import ./canals { Gate }
 import ./flows
+import ./room { Offer }
 import ./routing { Flow }
 import ./standings
 import ./units { PositiveVolume, Volume }
@@ -28,6 +29,11 @@ pub fn add_routes(edit router: http.Router<Text>) {
     group.change("POST /orders", place_order)
     group.change("DELETE /orders/:id", cancel_order)
   })
+
+  router.with(
+    http.Options { cpu: 10s },
+    group => group.query("GET /gates/:id/room/:day", show_room),
+  )
 }
 
 // For each district, counting the orders whose day isn't in the books yet.
@@ -56,8 +62,7 @@ fn place_order(district: District, edit tx: Tx, new: NewOrder) -> Created<Order>
     else fail error.conflict("the books aren't open yet", code: "not_open")
 
   (orders, draws) = (access.own_orders(district), access.own_draws(district))
-  if row.required(tx.one<Int>("select count(*) from {orders} where day > {last.day}"))
-      >= max_open_orders {
+  if is_at_quota(edit tx, orders.read_only(), last) {
     fail error.conflict("you can have at most {max_open_orders} open orders", code: "over_quota")
   }
 
@@ -94,6 +99,27 @@ fn place_order(district: District, edit tx: Tx, new: NewOrder) -> Created<Order>
   }
 
   Created(order)
+}
+
+fn is_at_quota(edit tx: Tx, own_orders: sql.Rows<Orders>, last: Day) -> Bool {
+  row.required(tx.one<Int>("select count(*) from {own_orders} where day > {last.day}"))
+    >= max_open_orders
+}
+
+// Rule 9. This has to allow for each way that `place_order` refuses.
+fn show_room(viewer: Viewer, edit tx: Tx, id: Int, day: Date) -> Offer {
+  gate = error.found(tx.find<Gate>(access.visible_gates(viewer), id))
+  last = standings.last_entered(edit tx) else return Offer { volume: 0, limited_by: :not_open }
+  orders = access.visible_orders(viewer).where("district_id = {gate.district_id}")
+  if is_at_quota(edit tx, orders, last) { return Offer { volume: 0, limited_by: :over_quota } }
+
+  draws = access.visible_draws(viewer).where("district_id = {gate.district_id}")
+  standing = standings.after(edit tx, last.day, access.visible_entries(viewer), draws)
+    .of_district(gate.district_id)
+  route = canals.route_to(edit tx, gate)
+  hour = calendar.hour_number(day, 0)
+  flows.room_on(edit tx, route, hour - routing.travel_hours(route.stretches))
+    .offer(route.stretches, hour, standing, standings.first_open_hour(last))
 }
 
 fn explain(refusal: booking.Refusal, standing: Standing) -> error.Error {

@@ -89,3 +89,9 @@ pub fn post_limit(
 pub fn get_flows(stretch_id: Int?, on_day: Str) -> Reply {
   operator().get("/flows/{on_day}" + (stretch_id.map(id => "?stretch_id={id}") else ""))
 }
+
+// Returns the largest order that would be accepted, and what limits it.
+pub fn room_at(client: TestClient, gate_id: Int, on_day: Str) -> (Int, Text) {
+  reply = client.get("/gates/{gate_id}/room/{on_day}")
+  (reply.int_at("volume"), reply.text_at("limited_by"))
+}

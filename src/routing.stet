@@ -17,6 +17,8 @@ pub data Stretch { travel_hours: TravelHours, seepage: Seepage }
 // `volume` has to start entering a stretch at `hour`, which is counted as in calendar.stet.
 pub data Flow { hour: Int, volume: PositiveVolume }
 
+pub fn travel_hours(route: [Stretch]) -> Int { route.sum(stretch => Int(stretch.travel_hours)) }
+
 // What comes out of `route` when `volume` goes in. Parts of a cubic meter count as lost.
 pub spec fn arriving(route: [Stretch], volume: Int) -> Int {
   first = route.first() else return volume
