@@ -13,8 +13,9 @@ import server/scenarios {
 import server/test_db
 import server/two_worlds
 import ./requests {
-  add_canals, add_district, column, enter_day, expect_refusal, get_flows, open_books, operator,
-  operator_token, order, post_district, post_gate, post_limit, room_at, survey_body, with_token,
+  add_canals, add_district, column, enter_day, expect_in_the_way, expect_refusal, get_flows,
+  open_books, operator, operator_token, order, post_district, post_gate, post_limit, room_at,
+  survey_body, with_token,
 }
 import ./season
 
@@ -1292,11 +1293,6 @@ test "districts that order at once can't take the same room, and aren't told who
 
 // ## Changes that leave less room
 
-fn expect_in_the_way(reply: Reply, order_id: Int) {
-  expect_no_room(reply)
-  expect reply.contains("order {order_id} ")
-}
-
 test "a limit is refused while a waiting order wouldn't fit, and a started one runs on" {
   with_server(() => {
     (north, south) = add_valley()
@@ -1888,6 +1884,24 @@ test "however the books are muddled, the server agrees with a clerk's" {
   with_server(() => {
     seen = season.play(season.muddle(1) + season.muddle(2) + season.muddle(3))
     for case in ["cut under way", "restored under way", "paid for by the others"] {
+      expect seen.has(case)
+    }
+  })
+}
+
+test "however crowded the canals are, the server agrees with a clerk's books" {
+  set_time_limit(5m)
+  with_server(() => {
+    seen = season.play(season.crowding(1) + season.crowding(2) + season.crowding(3))
+    for case in [
+      "limit over_capacity",
+      "stretch over_capacity",
+      "breach",
+      "no room, too_late",
+      "no room, over_capacity",
+      "some room, over_capacity",
+      "some room, not_covered",
+    ] {
       expect seen.has(case)
     }
   })

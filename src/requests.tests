@@ -27,6 +27,11 @@ pub fn expect_refusal(reply: Reply, code: Str, status: Int = 409) {
   expect reply.status() == status and reply.text_at("code") == code
 }
 
+pub fn expect_in_the_way(reply: Reply, order_id: Int) {
+  expect_refusal(reply, "over_capacity")
+  expect reply.contains("order {order_id} ")
+}
+
 // Returns one field of each district's entry in a day's report.
 pub fn column(report: Reply, field: Str) -> List<Int> {
   List.filled_by(report.int_at("districts.size"), i => report.int_at("districts.{i}.{field}"))

@@ -6,8 +6,8 @@ import time { Date }
 import server/scenarios { Reply, TestClient, kill, move_clock, start }
 import ./model { Account, Flows, Run }
 import ./requests {
-  add_canals, add_district, column, enter_day, expect_refusal, open_books, operator, order,
-  post_gate, survey_body,
+  add_canals, add_district, column, enter_day, expect_in_the_way, expect_refusal, get_flows,
+  open_books, operator, order, post_gate, post_limit, room_at, survey_body,
 }
 
 pub type GateId = Int where 1 <= it <= 4
@@ -17,6 +17,7 @@ pub type Hours = Int where 0 <= it <= 30
 pub type Percent = Int where 0 <= it <= 30
 pub type DaysAhead = Int where 1 <= it <= 4
 pub type Amount = Int where 1 <= it <= 1_500
+pub type Capacity = Int where 0 <= it <= 60
 pub type Difference = Int where -300 <= it <= 600
 
 // A negative `drying` is a gain. `off_schedule` is what the outlet passed beyond the schedule.
@@ -34,6 +35,10 @@ pub type Event =
   | change_space(DistrictId, Amount)
   | change_stretch(StretchId, Hours?, Percent?)
   | add_district(Amount)
+  | add_limit(StretchId?, Capacity, DaysAhead?, DaysAhead?)
+  | remove_oldest_limit
+  | order_all_room(GateId, DaysAhead)
+  | inspect_flows
   | crash
 
 // Districts and stretches go by their positions, which are one less than their ids.
@@ -49,6 +54,9 @@ const gates: List<Gate> = [
 data Stretch { hours: Int, percent: Int }
 data Order { id: Int, gate: Int, day: Int, volume: Int, release: Int = 0, start: Int = 0 }
 
+// A place is a stretch's position, or none for the outlet.
+data Limit { id: Int, place: Int?, capacity: Int, first_day: Int?, last_day: Int? }
+
 fn Order.district(self) -> Int { gates[@gate - 1].district }
 
 fn Order.drawn_on(self, day: Int) -> Int {
@@ -63,6 +71,7 @@ type Clerk {
   stretches: List<Stretch>,
   books: List<List<Int>>,  // the shares at the end of each day that's entered
   orders: List<Order> = [],
+  limits: List<Limit> = [],
   runs: Map<Int, List<Run>> = Map(),  // each district's schedule, in order
   hour: Int = 24 + 9,
   looks: Map<Int, Look> = Map(),  // each day's schedule, as it was last read
@@ -89,6 +98,10 @@ pub fn play(events: [Event]) -> Set<Text> {
       :change_space(id, amount) => clerk.change_space(id, 2 * amount)
       :change_stretch(id, hours, percent) => clerk.change_stretch(id, hours, percent)
       :add_district(space) => clerk.add_district(space)
+      :add_limit(id, capacity, first, last) => clerk.add_limit(id, capacity, first, last)
+      :remove_oldest_limit => clerk.remove_oldest_limit()
+      :order_all_room(gate, ahead) => clerk.order_all_room(gate, clerk.today() + ahead)
+      :inspect_flows => clerk.inspect_flows()
       :crash => {
         kill()
         start([])
@@ -183,11 +196,17 @@ fn expect_release(reply: Reply, expected: Order) {
   expect reply.int_at("release_hour") == expected.start % 24
 }
 
+fn Clerk.refusal(self, new: Order) -> Text? {
+  if new.start <= @hour { return "too_late" }
+  if new.release > @available(new.district()) { return "not_covered" }
+  if not @has_room(new, @orders + [new]) { return "over_capacity" }
+  none
+}
+
 fn Clerk.place(edit self, gate: Int, day: Int, volume: Int) {
   new = @planned(Order { id: 0, gate, day, volume })
   reply = order(@clients[new.district()], gate, date(day), volume)
-  if new.start <= @hour { return expect_refusal(reply, "too_late") }
-  if new.release > @available(new.district()) { return expect_refusal(reply, "not_covered") }
+  if @refusal(new) is some(code) { return expect_refusal(reply, code) }
   expect_release(reply, new)
   @orders.push(Order { ..new, id: reply.int_at("id") })
   @reschedule(:orders)
@@ -219,7 +238,10 @@ fn Clerk.change_stretch(edit self, id: Int, hours: Hours?, percent: Percent?) {
 
   body = json.object().put("travel_hours", terms.hours).put("seepage_percent", terms.percent)
   reply = operator().patch("/stretches/{id}", body.finish())
-  if obstacles.is_empty() {
+  if obstacles.is_empty() and changed.newest_without_room() is some(order_id) {
+    expect_in_the_way(reply, order_id)
+    @seen.add("stretch over_capacity")
+  } else if obstacles.is_empty() {
     expect reply.status() == 200
     if changed.orders != @orders { changed.seen.add("new release") }
     self = changed
@@ -232,6 +254,115 @@ fn Clerk.change_stretch(edit self, id: Int, hours: Hours?, percent: Percent?) {
   for each in @orders.filter(each => each.day >= @today()) {
     expect_release(operator().get("/orders/{each.id}"), each)
   }
+}
+
+// ## Limits on flow
+
+fn Order.places(self) -> List<Int?> { [none] + gates[@gate - 1].route.map(at => some(at)) }
+
+// Returns the hour that an order begins to enter one of its places, and how much of it does.
+fn Clerk.entering(self, each: Order, place: Int?) -> (Int, Int) {
+  above = gates[each.gate - 1].route
+    .filter(at => place is some(here) and at < here)
+    .map(at => @stretches[at])
+  (each.start + above.sum(stretch => stretch.hours), reaching_gate(above, each.release))
+}
+
+fn Clerk.flow(self, orders: [Order], place: Int?, hour: Int) -> Int {
+  orders.filter(each => each.places().has(place)).sum(each => {
+    (from, volume) = @entering(each, place)
+    if from <= hour < from + 24 { (volume + 23) / 24 } else { 0 }
+  })
+}
+
+fn Clerk.capacity(self, place: Int?, day: Int) -> Int? {
+  @limits
+    .filter(limit => limit.place == place)
+    .filter(limit => (limit.first_day else 0) <= day and day <= (limit.last_day else 1_000))
+    .map(limit => limit.capacity)
+    .min()
+}
+
+// `orders` includes `one`.
+fn Clerk.has_room(self, one: Order, orders: [Order]) -> Bool {
+  for place in one.places() {
+    from = @entering(one, place).0
+    for hour in from..from + 24 {
+      capacity = @capacity(place, hour / 24) else continue
+      if @flow(orders, place, hour) > capacity { return false }
+    }
+  }
+
+  true
+}
+
+fn Clerk.newest_without_room(self) -> Int? {
+  @orders.last_where(each => each.start > @hour and not @has_room(each, @orders))?.id
+}
+
+// Its days are counted from yesterday, so that it can begin with today.
+fn Clerk.add_limit(edit self, id: StretchId?, capacity: Int, first: DaysAhead?, last: DaysAhead?) {
+  (first_day, last_day) = (first.map(n => @today() + n - 1), last.map(n => @today() + n - 1))
+  reply = post_limit(id.map(n => Int(n)), capacity, first_day.map(date), last_day.map(date))
+  if first is some(from) and last is some(to) and to < from {
+    expect reply.status() == 400
+    return
+  }
+
+  @limits.push(Limit { id: 0, place: id.map(n => n - 1), capacity, first_day, last_day })
+  if @newest_without_room() is some(order_id) {
+    expect_in_the_way(reply, order_id)
+    _ = @limits.pop()
+    @seen.add("limit over_capacity")
+  } else {
+    @limits[@limits.size - 1].id = reply.int_at("id")
+  }
+}
+
+fn Clerk.remove_oldest_limit(edit self) {
+  if @limits.is_empty() { return }
+  expect operator().delete("/limits/{@limits.remove(0).id}").status() == 204
+}
+
+// Rule 9. `place` compares each reply with the clerk's own answer too.
+fn Clerk.order_all_room(edit self, gate: Int, day: Int) {
+  client = @clients[gates[gate - 1].district]
+  (volume, limited_by) = room_at(client, gate, date(day))
+  expect_refusal(order(client, gate, date(day), volume + 1), limited_by)
+  expect @refusal(@planned(Order { id: 0, gate, day, volume: volume + 1 })) == limited_by
+  @seen.add(if volume == 0 { "no room, {limited_by}" } else { "some room, {limited_by}" })
+  if volume == 0 { return }
+
+  count = @orders.size
+  @place(gate, day, volume)
+  expect @orders.size == count + 1
+}
+
+data DayFlows is Json { capacity: Int?, hourly: List<Int> }
+
+fn Clerk.inspect_flows(edit self) {
+  for day in @today()..@today() + 4 {
+    for place in [none, some(0), some(1), some(2), some(3)] {
+      shown = json.decode<DayFlows>(get_flows(place.map(at => at + 1), date(day)).body)
+      expect shown.capacity == @capacity(place, day)
+      expect shown.hourly == List.filled_by(24, hour => @flow(@orders, place, day * 24 + hour))
+      if place is none { @check_outlet(day, shown.hourly) }
+      for hour, flow in shown.hourly {
+        if shown.capacity is some(most) and flow > most { @check_breach(place, day * 24 + hour) }
+      }
+    }
+  }
+}
+
+// The outlet is never told to pass more than was counted against its limits.
+fn Clerk.check_outlet(self, day: Int, counted: [Int]) {
+  for hour, volume in schedule_seen_by(operator(), day).hourly { expect volume <= counted[hour] }
+}
+
+// Rule 8. Only releases that have started may flow in an overfull hour.
+fn Clerk.check_breach(edit self, place: Int?, hour: Int) {
+  expect @flow(@orders.filter(each => each.start > @hour), place, hour) == 0
+  @seen.add("breach")
 }
 
 // ## The schedule
@@ -589,6 +720,33 @@ pub fn muddle(seed: u64) -> List<Event> {
     }
 
     events.push(:end_day)
+  }
+
+  events
+}
+
+// ## Crowded canals
+
+// Districts take all the room that they're shown, while limits come and go and the canals change.
+pub fn crowding(seed: u64) -> List<Event> {
+  var rng = random.new(seed), events = List<Event>()
+  for _ in 0..12 {
+    for _ in 0..3 {
+      (first, last) = (DaysAhead.of(rng.below(7)), DaysAhead.of(1 + rng.below(6)))
+      events.push(:add_limit(StretchId.of(rng.below(5)), 3 + rng.below(40), first, last))
+      events.push(:order(1 + rng.below(4), 1 + rng.below(4), 1 + rng.below(300)))
+      events.push(:order_all_room(1 + rng.below(4), 1 + rng.below(4)))
+      events.push(match rng.below(4) {
+        0 => :cancel_newest(1 + rng.below(4))
+        1 => :remove_oldest_limit
+        else => :change_stretch(1 + rng.below(4), rng.below(20), Percent.of(rng.below(45)))
+      })
+
+      events.push(:wait_six_hours)
+    }
+
+    events.push(:inspect_flows)
+    events.push(:pass_day(any_weather(edit rng, is_wet: true)))
   }
 
   events
