@@ -17,8 +17,14 @@ import ./units { Volume, max_volume }
 
 pub fn add_routes(edit router: http.Router<Text>) {
   // Each order is followed through every stretch above the one that's asked for.
-  router.with(http.Options { cpu: 10s }, group => group.query("GET /flows/:day", show_flows))
+  router.with(
+    http.Options { cpu: longest_check },
+    group => group.query("GET /flows/:day", show_flows),
+  )
 }
+
+// How long it may take to follow the orders down the canals.
+pub const longest_check = 10s
 
 data Where is http.Query { stretch_id: Int? = none }
 

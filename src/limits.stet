@@ -18,9 +18,10 @@ pub fn add_routes(edit router: http.Router<Text>) {
   router.change("DELETE /limits/:id", remove_limit)
 
   // This reads every waiting order, so while districts keep ordering it may have to run alone.
-  router.with(http.Options { time_limit: canals.longest_change, cpu: 10s }, group => {
-    group.change("POST /limits", add_limit)
-  })
+  router.with(
+    http.Options { time_limit: canals.longest_change, cpu: flows.longest_check },
+    group => { group.change("POST /limits", add_limit) },
+  )
 }
 
 const max_limits = 10_000

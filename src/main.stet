@@ -62,6 +62,9 @@ fn main() {
   // A write that keeps conflicting with others runs alone while they wait. That has to last for the
   // longest one, or a stream of orders could keep it from ever being saved.
   opened.max_write_pause = canals.longest_change
+
+  // A transaction sends nothing while its orders are followed down the canals.
+  opened.idle_transaction_timeout = flows.longest_check
   opened.migrate<database.Migrations>()
 
   // Up to four cores serve requests. They share what's created above, and the database's

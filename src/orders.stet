@@ -25,13 +25,16 @@ pub fn add_routes(edit router: http.Router<Text>) {
 
   // These have to outwait a stretch's change, and a write only waits for half of its time. An order
   // follows the others that overlap it down its route.
-  router.with(http.Options { time_limit: canals.longest_change * 2, cpu: 10s }, group => {
-    group.change("POST /orders", place_order)
-    group.change("DELETE /orders/:id", cancel_order)
-  })
+  router.with(
+    http.Options { time_limit: canals.longest_change * 2, cpu: flows.longest_check },
+    group => {
+      group.change("POST /orders", place_order)
+      group.change("DELETE /orders/:id", cancel_order)
+    },
+  )
 
   router.with(
-    http.Options { cpu: 10s },
+    http.Options { cpu: flows.longest_check },
     group => group.query("GET /gates/:id/room/:day", show_room),
   )
 }

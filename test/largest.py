@@ -1,8 +1,9 @@
 #!/usr/bin/env python3
-"""Runs two copies of the built server on one database, fills it to its quotas, and races orders.
-Then it corrects the books during a busy day, four times or with --all-orders every hour.
+"""Runs two copies of the built server on one database, fills it to its quotas, and races orders
+for water and for room. Then it corrects the books during a busy day, four times or with --all-orders every hour.
 
 It places 500 orders, or with --all-orders one at every gate and a district's whole quota.
+With --crowded it instead sends 15,000 orders down the whole canal at once, and limits every stretch.
 """
 import contextlib, datetime, http.client, json, os, subprocess, sys, threading, time
 from concurrent.futures import ThreadPoolExecutor
@@ -10,6 +11,7 @@ from concurrent.futures import ThreadPoolExecutor
 DISTRICTS, STRETCHES, GATES, OPEN_ORDERS, POINTS = 500, 2_000, 5_000, 10_000, 20_001
 MAX_VOLUME = 10**12
 ALL_ORDERS = "--all-orders" in sys.argv
+CROWDED = "--crowded" in sys.argv
 OPERATOR = "the-operator-token-for-this-script"
 PORTS = [int(os.environ["PORT"]), int(os.environ["PORT"]) + 1]
 STARTED = datetime.datetime.now(datetime.timezone.utc)
@@ -25,7 +27,7 @@ def day(offset):
 def send(method, path, body=None, token=OPERATOR, copy=0):
     connections = local.__dict__.setdefault("connections", {})
     if copy not in connections:
-        connections[copy] = http.client.HTTPConnection("127.0.0.1", PORTS[copy], timeout=60)
+        connections[copy] = http.client.HTTPConnection("127.0.0.1", PORTS[copy], timeout=300)
     headers = {"authorization": f"Bearer {token}", "content-type": "application/json"}
     connections[copy].request(method, path, body and json.dumps(body), headers)
     reply = connections[copy].getresponse()
@@ -45,6 +47,14 @@ def timed(method, path, body=None, token=OPERATOR):
     return reply
 
 
+def quick(method, path, body=None, token=OPERATOR):
+    """Only --crowded is held to the time, since the other tests may be running beside the rest."""
+    start = time.monotonic()
+    reply = timed(method, path, body, token)
+    assert not CROWDED or time.monotonic() - start < 1, (method, path)
+    return reply
+
+
 def expect_full(path, body, token=OPERATOR):
     status, reply = send("POST", path, body, token)
     assert (status, reply.get("code")) == (409, "over_quota"), (path, status, reply)
@@ -61,7 +71,8 @@ def wait_until_up(copy):
 
 
 def lay_out():
-    """Makes one long canal, with the first district's first gate at its far end."""
+    """Makes one long canal, with the first district's first gate at its far end. The other gates
+    are near the dam, or with --crowded at that end too."""
     points = [{"level": i - 10_000, "volume": i * MAX_VOLUME // (POINTS - 1)} for i in range(POINTS)]
     timed("PUT", "/survey", {"points": points})
     for i in range(DISTRICTS):
@@ -75,7 +86,8 @@ def lay_out():
 
     for i in range(GATES):
         gate = {"name": f"gate {i}", "district_id": i % DISTRICTS + 1}
-        call("POST", "/gates", {**gate, "stretch_id": i % 23 + 1 if i else STRETCHES})
+        stretch_id = STRETCHES - i % 23 if CROWDED or i == 0 else i % 23 + 1
+        call("POST", "/gates", {**gate, "stretch_id": stretch_id})
     expect_full("/gates", {"name": "another", "district_id": 1, "stretch_id": 1})
 
 
@@ -143,6 +155,49 @@ def change_canal(token):
     assert [call("GET", f"/schedule/{day(offset)}")["hourly"] for offset in (3, 4, 18, 19)] == before
 
 
+def fill_the_room(tokens, stretch_ids):
+    """Limits the outlet and `stretch_ids`, and then takes all the room at the farthest gate."""
+    for stretch_id in stretch_ids:
+        call("POST", "/limits", {"stretch_id": stretch_id, "capacity": MAX_VOLUME})
+    peak = max(max(call("GET", f"/flows/{day(offset)}")["hourly"]) for offset in range(4, 9))
+    timed("POST", "/limits", {"capacity": peak + 1_000, "first_day": day(4), "last_day": day(8)})
+    timed("GET", f"/flows/{day(90)}?stretch_id={STRETCHES}")
+
+    room = quick("GET", f"/gates/1/room/{day(90)}", token=tokens[0])
+    assert room["volume"] > 0 and room["limited_by"] == "over_capacity", room
+    order = {"gate_id": 1, "day": day(90), "volume": room["volume"] + 1}
+    status, reply = send("POST", "/orders", order, tokens[0])
+    assert (status, reply.get("code")) == (409, "over_capacity"), (status, reply)
+    quick("POST", "/orders", {**order, "volume": room["volume"]}, tokens[0])
+
+
+def race_for_room(tokens):
+    """Forty districts order through both copies at once, and there's room for seven."""
+    limit = {"stretch_id": 1, "capacity": 7, "first_day": day(50), "last_day": day(60)}
+    call("POST", "/limits", limit)
+
+    def place(i):
+        order = {"gate_id": i + 1, "day": day(55), "volume": 1}
+        return send("POST", "/orders", order, tokens[i], i % 2)
+
+    with ThreadPoolExecutor(40) as pool:
+        replies = list(pool.map(place, range(10, 50)))
+    outcomes = sorted((status, reply.get("code")) for status, reply in replies)
+    assert outcomes == [(201, None)] * 7 + [(409, "over_capacity")] * 33, outcomes
+
+
+def crowd_the_canal(tokens):
+    """Every release overlaps the rest, and passes nearly every stretch."""
+    def place(i):
+        order = {"gate_id": i % GATES + 1, "day": day(90), "volume": 10**6 + i}
+        call("POST", "/orders", order, tokens[i % DISTRICTS])
+
+    with ThreadPoolExecutor(4) as pool:
+        list(pool.map(place, range(15_000)))
+    fill_the_room(tokens, range(1, STRETCHES + 1))
+    timed("PATCH", "/stretches/1", {"seepage_percent": 0})
+
+
 def order_for_today(count, tokens):
     """Each release starts today. The first gate is too far, and the third district may be full."""
     def place(i):
@@ -195,12 +250,16 @@ def main():
         lay_out()
         enter_flood()
         tokens = [call("POST", f"/districts/{i + 1}/token")["token"] for i in range(DISTRICTS)]
+        if CROWDED:
+            return crowd_the_canal(tokens)
         order_at_gates(gates, tokens)
         race_orders(tokens[1])
         if ALL_ORDERS:
             fill_open_orders(tokens[2])
         change_canal(tokens[3])
         order_for_today(gates, tokens)
+        fill_the_room(tokens, range(STRETCHES, 0, -1 if ALL_ORDERS else -10))
+        race_for_room(tokens)
         shown = call("GET", f"/schedule/{day(0)}")["hourly"]
     correct_through_the_day(shown)
 
