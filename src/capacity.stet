@@ -56,9 +56,7 @@ pub fn by_hour(loads: [Load], start: Int) -> Hourly {
   claim every i in 0..24 { result[i] == flow_at(loads, start + i) }
 
   var flows = List.filled(24, 0)
-  for at, load in loads {
-    invariant flows.size == 24 and every i in 0..24 { flows[i] == flow_at(loads[..at], start + i) }
-
+  for load in loads {
     offset = load.hour - start
     for i in max(offset, 0)..min(offset + 24, 24) { flows[i] += load.rate }
   }

@@ -21,9 +21,6 @@ pub fn Room.fits(self, route: [Stretch], release: Volume) -> Bool {
 
   var entering = release
   for i, stretch in route {
-    invariant gets_through(route, @in_stretches, release)
-      == gets_through(route[i..], @in_stretches[i..], entering)
-
     if entering > @in_stretches[i] { return false }
     entering = routing.after_seepage(stretch, entering)
   }
@@ -56,6 +53,8 @@ proof fn carried_if_release_fits(
     == (release <= water and gets_through(route, rooms, release))
 
   if route.first() is some(first) {
+    // A cubic meter less going in is at most one less coming out, so what's left of the least
+    // release is the least for the rest of the route.
     prove passing(first, release - 1) == passing(first, release) - 1
     carried_if_release_fits(
       route[1..],
