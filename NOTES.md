@@ -97,7 +97,9 @@ None.
 - Whether an hour has begun goes by that clock. If it's set back, the hours that it passes again can be
   planned again, and their orders changed. But a day in the books stays closed, and a correction
   doesn't reach back past one that was made that same day. An order that's placed or canceled
-  meanwhile is charged by its schedule, but may be miscounted in `left` until its day is entered.
+  meanwhile is charged by its schedule, but may be miscounted in `left` until its day is entered. One
+  that was running through a breach is waiting again, with no room despite rule 8, and so stands in
+  the way of any new limit or change of terms.
 - There can be 500 districts, 2,000 stretches and 5,000 gates, and none can be removed. A district can
   have 10,000 orders for days that aren't entered yet. There can be 10,000 limits. A volume or a
   capacity is at most a trillion cubic meters.

@@ -1373,6 +1373,17 @@ test "a started release counts by the stretches' present terms, and doesn't stop
   })
 }
 
+test "if the clock is set back to before a breach, its order stands in any limit's way again" {
+  with_server(() => {
+    _ = order_at_orchard(add_valley().0, 5)
+    go_to_march("03T19:00")
+    expect post_limit(main_canal, 0).status() == 201
+    go_to_march("03T17:00")
+    expect_in_the_way(post_limit(side, 5), 1)
+    expect operator().delete("/orders/1").status() == 204 and post_limit(side, 5).status() == 201
+  })
+}
+
 test "a release that a slow change moves to the next hour needs room, though that hour begins" {
   with_server(() => {
     (north, _) = add_valley()
@@ -1383,6 +1394,7 @@ test "a release that a slow change moves to the next hour needs room, though tha
     set_peer("sql", :slow(1s))
     slower = `{"travel_hours":66}`
     expect_in_the_way(operator().with_timeout(10m).patch("/stretches/2", slower), 1)
+    expect "{Clock.now()}".starts_with("2027-03-01T10:00")
   })
 }
 
@@ -1598,6 +1610,13 @@ test "the schedules that an older build showed are kept, through a correction to
     expect column(report, "released") == [600, 0] and column(report, "closing") == [5_400, 3_600]
     expect totals_from_february_24() == [600, 700, 1_000, 480, 1_000, 1_000, 1_000]
     expect march_2().int_at("districts.0.left") == 5_400 - 5_180
+  })
+}
+
+test "orders that an older build saved have flows, and keep their room" {
+  test_db.run(main, database.Migrations.steps[..17], inserts: [orders_before_upgrade], () => {
+    expect hourly(get_flows(1, "2027-02-24")) == hours_of([(24, 42)])
+    expect_in_the_way(post_limit(1, 41), 7)
   })
 }
 
