@@ -159,8 +159,10 @@ def fill_the_room(tokens, stretch_ids):
     """Limits the outlet and `stretch_ids`, and then takes all the room at the farthest gate."""
     for stretch_id in stretch_ids:
         call("POST", "/limits", {"stretch_id": stretch_id, "capacity": MAX_VOLUME})
-    peak = max(max(call("GET", f"/flows/{day(offset)}")["hourly"]) for offset in range(4, 9))
-    timed("POST", "/limits", {"capacity": peak + 1_000, "first_day": day(4), "last_day": day(8)})
+
+    # That gate's release starts on one of these days.
+    peak = max(max(call("GET", f"/flows/{day(offset)}")["hourly"]) for offset in (5, 6))
+    timed("POST", "/limits", {"capacity": peak + 1_000, "first_day": day(5), "last_day": day(6)})
     timed("GET", f"/flows/{day(90)}?stretch_id={STRETCHES}")
 
     room = quick("GET", f"/gates/1/room/{day(90)}", token=tokens[0])
@@ -188,12 +190,9 @@ def race_for_room(tokens):
 
 def crowd_the_canal(tokens):
     """Every release overlaps the rest, and passes nearly every stretch."""
-    def place(i):
+    for i in range(15_000):
         order = {"gate_id": i % GATES + 1, "day": day(90), "volume": 10**6 + i}
         call("POST", "/orders", order, tokens[i % DISTRICTS])
-
-    with ThreadPoolExecutor(4) as pool:
-        list(pool.map(place, range(15_000)))
     fill_the_room(tokens, range(1, STRETCHES + 1))
     timed("PATCH", "/stretches/1", {"seepage_percent": 0})
 
