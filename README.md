@@ -3,7 +3,8 @@
 An HTTP service, on Postgres, that tracks whose water is in a shared reservoir. The dam's operator
 enters each day's level, inflow and gate readings, and the service divides the water among the
 irrigation districts that own it. Districts order water for a day at their own gates, and it works
-back through the canals' travel times and seepage to a release schedule.
+back through the canals' travel times and seepage to a release schedule. If the operator limits the
+flow at the outlet or in a stretch, an order is only accepted if there's room for it.
 
 Volumes are whole cubic meters, and levels are meters, to the millimeter. NOTES.md has the rules
 that SPEC.md doesn't give.
@@ -40,33 +41,43 @@ north=$(op /districts/1/token -X POST | cut -d'"' -f4)
 api $north /orders --json '{"gate_id": 1, "day": "'$(day 4)'", "volume": 7200}'
 op /schedule/$(day 2)
 api $north /districts/1/statement
+
+# Main can carry 1,000 an hour, and that order takes 417 of them.
+op /limits --json '{"stretch_id": 1, "capacity": 1000}'
+op "/flows/$(day 3)?stretch_id=1"
+api $north /gates/1/room/$(day 4)
 ```
 
 To upgrade from a build that refused schedules with `books_behind`, stop all of its copies first. The
 new one's first start takes about a minute for ten years of 500 districts, and there's no going back.
+A build from before `/limits` ignores them, so stop any such copy before adding one.
 
 ## Routes
 Every route but `/healthz` needs a bearer token. The operator sees everything. A district sees the
-survey, the stretches and the reservoir's daily totals, and otherwise only what's its own.
+survey, the stretches, the limits, the reservoir's daily totals and the room on its own routes, and
+otherwise only what's its own.
 
 | Route | Who | Body, or what it does |
 |-|-|-|
 | `PUT /survey` | operator | `points`, each a `level` and a `volume`, both rising |
 | `POST /districts`, `PATCH /districts/:id` | operator | `name` and allotted `space` |
 | `POST /districts/:id/token` | operator | Shows a new token once, and ends the last |
-| `POST /stretches`, `PATCH /stretches/:id` | operator | `name`, `travel_hours` and `seepage_percent`. A new one has an `upstream_id`, unless it starts at the dam. A change plans the waiting orders again, or is refused with 409 `not_covered` or `too_late`, naming one that it would break |
+| `POST /stretches`, `PATCH /stretches/:id` | operator | `name`, `travel_hours` and `seepage_percent`. A new one has an `upstream_id`, unless it starts at the dam. A change plans the waiting orders again, or is refused with 409 `not_covered`, `too_late` or `over_capacity`, naming one that it would break |
 | `POST /gates` | operator | `name`, `district_id`, and the `stretch_id` at whose end it stands |
+| `POST /limits`, `DELETE /limits/:id` | operator | The `capacity` that may enter `stretch_id` in an hour, or pass the outlet if that's left out. `first_day` and `last_day` are optional. It's refused with 409 `over_capacity` if a waiting order wouldn't fit, naming the newest |
+| `GET /flows/:day?stretch_id=N` | operator | That day's `capacity`, or null, and the 24 `hourly` flows entering the stretch, or at the outlet if it's left out |
 | `POST /opening` | operator | `day` and `level`. Give `shares`, each a `district_id` and a `volume`, or the water is divided by space |
 | `POST /days` | operator | `day`, its closing `level`, its `inflow`, and what passed the dam's `outlet` and `spillway` |
 | `DELETE /days/:day` | operator | Takes back the last day, so that it can be corrected |
 | `PUT /gates/:id/readings/:day` | operator | The `volume` that passed a district's gate |
-| `POST /orders` | district | `gate_id`, `day` and `volume`. It's refused with 409 `not_covered` or `too_late` |
+| `POST /orders` | district | `gate_id`, `day` and `volume`. It's refused with 409 `not_covered`, `too_late` or `over_capacity` |
+| `GET /gates/:id/room/:day` | both | The largest `volume` that could be ordered now, or 0. `limited_by` is the code that an order for one more would get |
 | `DELETE /orders/:id` | both | Cancels an order whose release hasn't started |
 | `GET /schedule/:day` | both | The day's releases by gate and by hour, and what each district has `left`. Until the day before is entered it `is_forecast`. An hour that has begun keeps what it showed |
 | `GET /districts/:id/statement` | both | Its `share`, what's `committed` and `available`, and its daily entries |
 | `GET /days/:day` | both | How that day's water was divided |
 | `GET /deliveries/:day` | both | What was `ordered` and `delivered` at each gate |
-| `GET /survey`, `/districts`, `/stretches`, `/gates`, `/days`, `/orders?from=DAY`, `/orders/:id` | both | |
+| `GET /survey`, `/districts`, `/stretches`, `/gates`, `/limits`, `/days`, `/orders?from=DAY`, `/orders/:id` | both | |
 
 A list has `items`, and a `next` to pass as `?after=` if there are more. A write that's sent again
 with the same `Idempotency-Key` header is only done once, except that each request for a token makes
@@ -78,6 +89,10 @@ a new one.
 - Which releases have started is judged as that change begins, so a slow one can alter a release that
   starts while it's being saved. Any write that's still being saved as an hour begins can change that
   hour, which is the one exception to rule 7 in NOTES.md.
+- Checking for room has 10 seconds. With 360,000 orders that each pass 2,000 limited stretches, an
+  order took 2 seconds and a new limit 4. So on such a canal, a new limit fails at about 900,000.
+- Orders for the same hours take turns if there's a limit on their way. On the crowded canal below,
+  the last of forty that were sent at once waited 8 seconds.
 
 ## What's proved, and what isn't
 The numbers are those of the rules in NOTES.md.
@@ -93,11 +108,18 @@ covers the SQL that loads its inputs or saves its answer.
   release by water held, a gain by water held after the inflow or by space if there's none, and a
   short release by what was scheduled, as far as each owner can pay. On a day with no flows, each
   owner keeps its fraction of the water, to within a cubic meter, whatever the gauge reads.
-- **An order** (3 and 4; src/booking.stet, src/routing.stet). It's accepted exactly when there's time
-  and the district's uncommitted water would reach the gate in full. Its release is the least that
-  would, starts the route's travel time ahead, and is split between days with nothing lost. The same
-  holds when it's planned again for a changed route, counting the water that it already had, and
-  that never leaves its district short, or shorter than it was.
+- **An order** (3 and 4; src/booking.stet, src/routing.stet). Room aside, it's accepted exactly when
+  there's time and the district's uncommitted water would reach the gate in full. Its release is the
+  least that would, starts the route's travel time ahead, and is split between days with nothing lost.
+  The same holds when it's planned again for a changed route, counting the water that it already had,
+  and that never leaves its district short, or shorter than it was.
+- **One place's flows** (8; src/capacity.stet), given what enters there and when. The lowest limit that
+  holds on a day counts. One more order has room exactly when none of its 24 hours would be overfull.
+  The check after a change finds the newest waiting order that flows in an overfull hour, or none if
+  there's none.
+- **The room at a gate** (3 and 9; src/room.stet), given the room at each place on the way. A release
+  fits exactly when what's left of it fits at each. An order passes the checks of time, water and room
+  exactly when it's no larger than the `volume` shown, and one for one more fails as `limited_by` says.
 - **The schedule** (4, 5 and 7; src/timetable.stet, src/booking.stet). Planning a district's day from
   some hour on leaves every release's earlier hours as they were. The rest never come to more than
   the water that it's given for them, or a release's to more than is still due, and are only cut when
@@ -116,6 +138,9 @@ covers the SQL that loads its inputs or saves its answer.
 **Only tested.**
 - Finding the shares, orders and routes that those functions are given, and saving and showing their
   answers. That includes which orders a changed stretch affects, and which districts share in a day.
+- Following the other orders down the canals, to find what enters each place and when
+  (src/network.stet). So rule 8 as a whole is tested, as is its holding when requests come at once,
+  and the room that's shown when the books aren't open or a district is at its quota.
 - That a begun hour never changes (7), beyond that one step: choosing the hour to plan from, counting
   what a district has been sent since the last day entered, keeping that through corrections and
   restarts, and charging the books by the same schedule (5).
@@ -124,16 +149,32 @@ covers the SQL that loads its inputs or saves its answer.
 - Keeping districts apart (6). Every route is tried as another district, and scenes are played twice
   to see that a district's replies don't change with another's share, order or gate readings. Those
   scenes keep the reservoir's totals the same, and have no overflow or off-schedule release. A
-  district's own part of those does reflect the others' combined excess or orders.
+  district's own part of those does reflect the others' combined excess or orders, and so does its
+  room under a limit. One scene shows that its replies don't change with whose order fills its route.
 
-src/season.tests plays generated seasons, three busy months, a drought and weeks of muddled books
-beside a clerk who keeps the same books, and each release's hours, by a plain model. They have three or
-more districts, days entered late or corrected at all hours, changed spaces and stretches, and an
-outlet that's off schedule. Other tests have simultaneous requests and lost replies, slow changes
-while districts keep ordering, and an older build's data.
+src/season.tests plays generated seasons, three busy months, a drought, and weeks of muddled books and
+of crowded canals, beside a clerk who keeps the same books, each release's hours and every flow, by a
+plain model. They have three or more districts, days entered late or corrected at all hours, changed
+spaces, stretches and limits, and an outlet that's off schedule. Other tests have simultaneous requests
+and lost replies, slow changes while districts keep ordering, and an older build's data.
 
 test/largest.py runs two copies of the built server at its quotas, and corrects the books as a day
 runs. slow/all_orders.sh adds one district's whole quota of orders. There, changing a stretch above
-15,000 orders takes 7 to 20 seconds, and correcting a day of 5,000 releases takes 0.2. Tried by hand,
+15,000 orders takes 7 to 25 seconds, and correcting a day of 5,000 releases takes 0.2. Tried by hand,
 360,000 orders took nearly all of a stretch's 5 minutes. With the most releases that a day can have,
 235,000, its schedule or a change to the books took up to 1.6 seconds.
+
+These times are with 15,000 orders waiting and all 2,000 stretches limited, for a gate at the far end.
+In slow/all_orders.sh the other orders are near the dam. In slow/crowded.sh they all overlap, and each
+passes nearly every stretch.
+
+| Seconds for | slow/all_orders.sh | slow/crowded.sh |
+|-|-|-|
+| An order | 0.04 | 0.13 to 0.18 |
+| A question about room | 0.03 | 0.13 to 0.16 |
+| A day's flows | 0.01 | 0.06 |
+| A new limit | 0.03 | 0.12 to 0.16 |
+| A change to the first stretch | 18 to 23 | 58 |
+
+Tried by hand on the crowded canal, 10,000 limits made no difference. Another 15,000 orders, spread
+over a year, made a new limit take 1 second, and left the times for an order and for room as they were.
