@@ -1,7 +1,9 @@
 # Notes
 
 ## Open questions
-None.
+- Should a district be able to lower or stop what's left of a release that has started? The ticket for
+  changing orders doesn't mention those, and planning one again would alter hours that have begun
+  (rule 7). So for now any change to one gets `too_late`, as canceling it does.
 
 ## Rules that must always hold
 1. The owners' shares add up exactly to the stored volume, and no share is below zero.
@@ -14,16 +16,18 @@ None.
    that I hadn't the water, and then my schedule shows the cut.
 5. My orders never cost me more than the schedule showed for them. If the outlet keeps to the
    schedule, I pay for another district's water only when that district ends the day with none.
-6. No other district is shown my share or my orders, or can order or cancel in my name. (All see the
-   reservoir's totals, so where there are just two, each can work out the other's share.) A district
+6. No other district is shown my share or my orders, or can order, change or cancel in my name. (All see
+   the reservoir's totals, so where there are just two, each can work out the other's share.) A district
    can tell how full its own route is, but no reply tells it whose orders fill it, or names another's.
 7. What the schedule showed for an hour never changes once that hour has begun. That holds for each
    release, whether or not anyone asked to see it, and after a restart. The one exception is a write
    that's still being saved as the hour begins.
 8. Until my release starts, there's room for it at the outlet and in every stretch on its way, in
    every hour, beside everyone else's.
-9. If nothing changes meanwhile, an order for the room that I was shown is accepted, unless that's 0,
-   and one for more is refused.
+9. If nothing changes meanwhile, a new order for the room that I was shown is accepted, unless that's
+   0, and one for more is refused.
+10. If my change to an order is refused, I keep the order, its water and its room, just as they were.
+11. A change to my order never leaves me short of water, or shorter than I was.
 
 ## Other rules
 - The books follow the dam's outlet and spillway. Readings at the districts' own gates are shown beside
@@ -71,13 +75,21 @@ None.
   of its day, and never below zero.
 - A canceled order is deleted. Orders are numbered from one counter, so a district can tell how many
   the others have placed between them, but not whose they are, when they're for, or how large.
+- A changed order has to pass a new order's checks, in the same order, but doesn't count against itself
+  and never gets `over_quota`. It keeps the water that's committed to it, so only an increase in its
+  release has to be `available`. It has no claim on anyone else's room.
+- A change that names no field, or the values that the order has, is checked like any other. One to an
+  order that isn't the district's gets 404 before its fields are looked at.
+- A changed order is as old as when it was first placed, wherever a refusal names the newest. But it
+  gets water by its new hours, so a short district that moves one earlier shifts the cut to its others.
+  That can include tomorrow's part of a release that's running.
 - When a stretch changes, each order whose release hasn't started gets a new one, and its district pays
   the new loss. If one would be late or no longer covered, the change is refused until that order is
   canceled. A release that had started as the change began goes on by the old terms.
 - A stretch's change has 5 minutes to plan its orders again. Above more than that allows, its travel
   time and seepage can't be changed.
-- While a stretch's change is being saved, orders and cancellations may wait for it, for up to 5
-  minutes. Reads don't. A second long change may first wait four times as long as the first took.
+- While a stretch's change is being saved, placing, changing or canceling an order may wait for it, for
+  up to 5 minutes. Reads don't. A second long change may first wait four times as long as the first took.
 - A limit is the most that may enter a stretch, or pass the outlet, in each hour of its days. Where
   several hold, the lowest counts, and where none does, any flow fits. It never moves or cuts a
   release, or changes the books.
@@ -96,10 +108,10 @@ None.
 - The dam's clock has no daylight saving, so every day has 24 hours.
 - Whether an hour has begun goes by that clock. If it's set back, the hours that it passes again can be
   planned again, and their orders changed. But a day in the books stays closed, and a correction
-  doesn't reach back past one that was made that same day. An order that's placed or canceled
+  doesn't reach back past one that was made that same day. An order that's placed, changed or canceled
   meanwhile is charged by its schedule, but may be miscounted in `left` until its day is entered. One
   that was running through a breach is waiting again, with no room despite rule 8, and so stands in
-  the way of any new limit or change of terms.
+  the way of any new limit or change of terms. It can only be changed to something that fits.
 - There can be 500 districts, 2,000 stretches and 5,000 gates, and none can be removed. A district can
   have 10,000 orders for days that aren't entered yet. There can be 10,000 limits. A volume or a
   capacity is at most a trillion cubic meters.
