@@ -126,7 +126,8 @@ pub fn accept(route: [Stretch], wanted: Flow, standing: Standing, first_hour: In
   release
 }
 
-// Returns a new release for an order whose route has changed, and commits it in place of `before`.
+// Returns a new release for an order, after a change to it or to its route, and commits that in
+// place of `before`.
 pub fn Standing.replan(
   edit self,
   route: [Stretch],

@@ -13,9 +13,9 @@ import server/scenarios {
 import server/test_db
 import server/two_worlds
 import ./requests {
-  add_canals, add_district, column, enter_day, expect_in_the_way, expect_refusal, get_flows,
-  open_books, operator, operator_token, order, post_district, post_gate, post_limit, room_at,
-  survey_body, with_token,
+  add_canals, add_district, change_order, column, enter_day, expect_in_the_way, expect_refusal,
+  get_flows, open_books, operator, operator_token, order, post_district, post_gate, post_limit,
+  room_at, survey_body, with_token,
 }
 import ./season
 
@@ -1525,6 +1525,162 @@ test "a district that has its quota of orders has no room, and the others do" {
     for client in [north, operator()] {
       expect room_at(client, orchard, march(5)) == (180_000, "not_covered")
     }
+
+    // It can still change the orders that it has.
+    expect change_order(south, 1, 5, march(5)).status() == 200
+  })
+}
+
+// ## Changing an order
+
+// North's order, number 1, is a release of 24,000 from 18:00 on March 3.
+fn add_valley_with_order() -> (TestClient, TestClient) {
+  districts = add_valley()
+  expect order_at_orchard(districts.0, 5).status() == 201
+  districts
+}
+
+fn norths(field: Str) -> Int { operator().get("/districts/1/statement").int_at(field) }
+
+fn scheduled_on(day_of_march: Int) -> List<Int> {
+  hourly(operator().get("/schedule/{march(day_of_march)}"))
+}
+
+// Rule 10. Returns the refusal, having seen that it left the orders, their water and their room.
+fn refused(change: fn() -> Reply) -> Reply {
+  paths = ["/orders", "/districts/1/statement", "/districts/2/statement"]
+    + List.filled_by(8, i => i + 2).flat_map(n => ["/schedule/{march(n)}", "/flows/{march(n)}"])
+  before = paths.map(path => operator().get(path).body)
+  reply = change()
+  expect reply.status() >= 400 and paths.map(path => operator().get(path).body) == before
+  reply
+}
+
+test "a changed order keeps its id, and the statement, schedule and deliveries follow it" {
+  with_server(() => {
+    (north, _) = add_valley_with_order()
+    halved = change_order(north, 1, 8_640)
+    expect halved.status() == 200 and north.get("/orders/1").body == halved.body
+    expect halved.body
+      == `{"id":1,"district_id":1,"gate_id":1,"day":"2027-03-05","volume":8640,`
+        + `"loss":3360,"release_volume":12000,"release_day":"2027-03-03","release_hour":18}`
+    expect norths("committed") == 12_000 and scheduled_on(4) == hours_of([(18, 500), (6, 0)])
+
+    expect change_order(north, 1, on_day: march(7)).int_at("volume") == 8_640
+    expect release_of(1) == (12_000, march(5), 18)
+    expect north.get("/schedule/2027-03-04").int_at("districts.0.releases.size") == 0
+    expect scheduled_on(6) == hours_of([(18, 500), (6, 0)])
+    expect hourly(get_flows(main_canal, march(6))) == scheduled_on(6)
+    for (on_day, volume) in [(5, 0), (7, 8_640)] {
+      expect north.get("/deliveries/{march(on_day)}").int_at("items.0.ordered") == volume
+    }
+  })
+}
+
+test "a change needs water and time, and the order doesn't count against itself" {
+  with_server(() => {
+    (north, _) = add_valley_with_order()
+    too_much = refused(() => change_order(north, 1, 180_001))
+    expect_refusal(too_much, "not_covered")
+    expect too_much.contains("more than the 250000 ")
+    expect_refusal(refused(() => change_order(north, 1, on_day: march(2))), "too_late")
+    expect_refusal(refused(() => change_order(north, 1, 180_001, "0000-01-01")), "too_late")
+
+    expect change_order(north, 1, 180_000, march(4)).status() == 200
+    expect release_of(1) == (250_000, march(2), 18)
+    expect change_order(north, 1, on_day: "9999-12-31").status() == 200
+    expect north.patch("/orders/1", "\{\}").body == north.get("/orders/1").body
+  })
+}
+
+test "a district that's short can lower or move an order, and can't raise it" {
+  with_server(() => {
+    (north, _) = add_valley_with_order()
+    _ = order_at_orchard(north, 7)
+    move_clock(day)
+    _ = enter_day(march(1), "100.2")
+    expect norths("share") == 10_000 and norths("shortfall") == 38_000
+
+    expect change_order(north, 2, 8_640).status() == 200
+    expect change_order(north, 2, on_day: march(9)).status() == 200
+    expect norths("shortfall") == 26_000
+    expect_refusal(refused(() => change_order(north, 2, 8_641)), "not_covered")
+
+    // The water goes to whichever release is now the earliest.
+    expect change_order(north, 2, 3_600, march(4)).status() == 200
+    expect [2, 3, 4].map(on_day => scheduled_on(on_day).sum()) == [1_250, 8_750, 0]
+  })
+}
+
+test "only an order's district can change it, and only while it and the books are there" {
+  with_server(() => {
+    (north, south) = add_valley_with_order()
+    for volume in [8_640, 0] {
+      others = refused(() => change_order(south, 1, volume))
+      expect others.status() == 404 and others.body == change_order(south, 9, volume).body
+    }
+
+    expect refused(() => change_order(operator(), 1, 8_640)).status() == 403
+    expect operator().delete("/days/2027-02-28").status() == 204
+    expect_refusal(refused(() => change_order(north, 1, 8_640, march(2))), "not_open")
+    expect north.delete("/orders/1").status() == 204
+    expect change_order(north, 1, 8_640).status() == 404
+  })
+}
+
+test "a change takes just a volume and a day that a new order could have" {
+  with_server(() => {
+    (north, _) = add_valley_with_order()
+    for body in [
+      `{"volume":0}`,
+      `{"volume":-1}`,
+      `{"volume":1.5}`,
+      `{"volume":"9"}`,
+      `{"volume":null}`,
+      `{"volume":1000000000001}`,
+      `{"volume":9,"volume":8}`,
+      `{"day":"2027-02-30"}`,
+      `{"day":20270307}`,
+      `{"day":null}`,
+      `{"gate_id":1}`,
+      `{"gate_id":null}`,
+      `{"volume":9,"release_volume":9}`,
+      "[]",
+      "null",
+      "",
+    ] {
+      expect refused(() => north.patch("/orders/1", body)).status() == 400
+    }
+  })
+}
+
+test "an order can be changed until its release starts, and then not even to a later day" {
+  with_server(() => {
+    (north, _) = add_valley_with_order()
+    go_to_march("03T17:59")
+    expect change_order(north, 1, 8_640).status() == 200
+    go_to_march(each("03T18:00", "04T09:00", "06T09:00"))
+    expect_refusal(refused(() => change_order(north, 1, 72)), "too_late")
+    expect_refusal(refused(() => change_order(north, 1, on_day: march(9))), "too_late")
+  })
+}
+
+test "a release that has started can't start again, though a faster canal would leave time" {
+  with_server(() => {
+    (north, _) = add_valley_with_order()
+    go_to_march("03T19:00")
+    expect operator().patch("/stretches/2", `{"travel_hours":0}`).status() == 200
+    expect_refusal(refused(() => change_order(north, 1, 8_640)), "too_late")
+  })
+}
+
+test "an order that's in the books can't be changed, even if the clock goes back" {
+  with_server(() => {
+    (north, _) = add_valley_with_order()
+    go_to_march("04T09:00")
+    for on_day in 1..=3 { expect enter_day(march(on_day), "105").status() == 201 }
+    go_to_march("01T09:00")
+    expect_refusal(refused(() => change_order(north, 1, on_day: march(9))), "too_late")
   })
 }
 

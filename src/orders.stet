@@ -9,10 +9,10 @@ import server/owned
 import server/row
 import server/row_ids { Id }
 import server/verbs { Verbs }
-import ./access { Day, District, Operator, Orders, Viewer }
-import ./booking { HourOfDay, Standing }
+import ./access { Day, District, Draws, Operator, Orders, Viewer }
+import ./booking { HourOfDay }
 import ./calendar
-import ./canals { Gate }
+import ./canals { Gate, Route }
 import ./flows
 import ./room { Offer }
 import ./routing { Flow }
@@ -29,6 +29,7 @@ pub fn add_routes(edit router: http.Router<Text>) {
     http.Options { time_limit: canals.longest_change * 2, cpu: flows.longest_check },
     group => {
       group.change("POST /orders", place_order)
+      group.change("PATCH /orders/:id", change_order)
       group.change("DELETE /orders/:id", cancel_order)
     },
   )
@@ -79,13 +80,10 @@ fn place_order(district: District, edit tx: Tx, new: NewOrder) -> Created<Order>
     standing,
     standings.first_open_hour(last),
   ) catch refusal {
-    fail explain(refusal, standing)
+    fail explain(refusal, standing.available())
   }
 
-  if not flows.room_on(edit tx, route, release.hour).fits(route.stretches, release.volume) {
-    fail error.conflict("there isn't room for that much on the way", code: "over_capacity")
-  }
-
+  check_has_room(edit tx, route, release)
   (release_day, release_hour) = calendar.day_and_hour(release.hour)
   order = row.required(tx.execute_one<Order>("""
     insert into {orders} (gate_id, day, volume, release_volume, release_day, release_hour)
@@ -93,6 +91,17 @@ fn place_order(district: District, edit tx: Tx, new: NewOrder) -> Created<Order>
     returning *
     """))
 
+  add_draws(edit tx, draws, order, release)
+  Created(order)
+}
+
+fn check_has_room(edit tx: Tx, route: Route, release: Flow) {
+  if not flows.room_on(edit tx, route, release.hour).fits(route.stretches, release.volume) {
+    fail error.conflict("there isn't room for that much on the way", code: "over_capacity")
+  }
+}
+
+fn add_draws(edit tx: Tx, draws: sql.Writable<Draws>, order: Order, release: Flow) {
   for draw in booking.draws(release) {
     tx.execute("""
       insert into {draws} (order_id, gate_id, day, from_hour, until_hour, volume)
@@ -100,8 +109,6 @@ fn place_order(district: District, edit tx: Tx, new: NewOrder) -> Created<Order>
         {draw.from_hour}, {draw.until_hour}, {draw.volume})
       """)
   }
-
-  Created(order)
 }
 
 fn is_at_quota(edit tx: Tx, own_orders: sql.Rows<Orders>, last: Day) -> Bool {
@@ -125,11 +132,12 @@ fn show_room(viewer: Viewer, edit tx: Tx, id: Int, day: Date) -> Offer {
     .offer(route.stretches, hour, standing, standings.first_open_hour(last))
 }
 
-fn explain(refusal: booking.Refusal, standing: Standing) -> error.Error {
+// `water` is the most that the order could have had.
+fn explain(refusal: booking.Refusal, water: Int) -> error.Error {
   match refusal {
     :too_late => error.conflict("the water couldn't reach the gate in time", code: "too_late")
     :not_covered => error.conflict(
-      "the water and its losses come to more than the {standing.available()} that you have left",
+      "the water and its losses come to more than the {water} that you have left",
       code: "not_covered",
     )
   }
@@ -150,12 +158,54 @@ fn show_order(viewer: Viewer, edit tx: Tx, id: Int) -> Order {
 // The operator can cancel too, as when a canal is closed. The order's draws are deleted with it.
 fn cancel_order(viewer: Viewer, edit tx: Tx, id: Int) {
   order = show_order(viewer, edit tx, id)
-  start = calendar.hour_number(order.release_day, order.release_hour)
-  if start < standings.first_open_hour(standings.last_entered(edit tx)) {
+  check_is_waiting(order, standings.first_open_hour(standings.last_entered(edit tx)))
+  access.delete_order(viewer, edit tx, id)
+}
+
+// Rule 7. The hours that have begun are worked out from the orders, so theirs have to stay.
+fn check_is_waiting(order: Order, first_hour: Int) {
+  if calendar.hour_number(order.release_day, order.release_hour) < first_hour {
     fail error.conflict("its release has already started", code: "too_late")
   }
+}
 
-  access.delete_order(viewer, edit tx, id)
+// ## Changing an order
+
+data Terms is Json { day: Date, volume: PositiveVolume }
+
+fn change_order(district: District, edit tx: Tx, id: Int, patch: http.Patch<Terms>) -> Order {
+  (orders, draws) = (access.own_orders(district), access.own_draws(district))
+  before = error.found(tx.find<Order>(orders, id))
+  Terms { day, volume } = patch.applied_to(Terms { day: before.day, volume: before.volume })
+  last = standings.last_entered(edit tx)
+    else fail error.conflict("the books aren't open yet", code: "not_open")
+
+  // None of a waiting order's release is in the books, so it's all still committed.
+  first_hour = standings.first_open_hour(last)
+  check_is_waiting(before, first_hour)
+  var standing = standings.after(edit tx, last.day, access.own_entries(district), draws.read_only())
+    .of_district(before.district_id)
+  gate = row.required(tx.find<Gate>(access.own_gates(district), before.gate_id))
+  route = canals.route_to(edit tx, gate)
+  wanted = Flow { hour: calendar.hour_number(day, 0), volume }
+  release = standing.replan(
+    route.stretches, wanted, before.release_volume, first_hour,
+  ) catch refusal {
+    fail explain(refusal, before.release_volume + standing.available())
+  }
+
+  check_has_room(edit tx, route, release)
+  (release_day, release_hour) = calendar.day_and_hour(release.hour)
+  after = row.required(tx.execute_one<Order>("""
+    update {orders}
+    set day = {day}, volume = {volume}, release_volume = {release.volume},
+      release_day = {release_day}, release_hour = {release_hour}
+    where id = {id} returning *
+    """))
+
+  tx.execute("delete from {draws} where order_id = {id}")
+  add_draws(edit tx, draws, after, release)
+  after
 }
 
 // ## When a canal changes

@@ -77,6 +77,18 @@ pub fn order(client: TestClient, gate_id: Int, on_day: Str, volume: Int) -> Repl
   client.post("/orders", body.finish())
 }
 
+pub fn change_order(
+  client: TestClient,
+  id: Int,
+  volume: Int? = none,
+  on_day: Str? = none,
+) -> Reply {
+  var body = json.object()
+  if volume is some(new) { body = body.put("volume", new) }
+  if on_day is some(new) { body = body.put("day", new) }
+  client.patch("/orders/{id}", body.finish())
+}
+
 // With no `stretch_id`, it's on the outlet.
 pub fn post_limit(
   stretch_id: Int?,
