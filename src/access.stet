@@ -274,8 +274,9 @@ data AnyGate is sql.Row { id: Int, stretch_id: Int }
 
 // Every district's releases that start from hour `first` through `last`, without whose they are. A
 // district may be told how much room they leave on its own route, and nothing else (rule 6). The
-// hours stay numbers, since a long route can put one outside a Date's years.
-pub fn everyones_releases(first: Int, last: Int) -> sql.Rows<network.Batch> {
+// hours stay numbers, since a long route can put one outside a Date's years. `left_out` is an
+// order's id.
+pub fn everyones_releases(first: Int, last: Int, left_out: Int? = none) -> sql.Rows<network.Batch> {
   gates = Gates.whole().any_owner_read<AnyGate>("true")
   releases = Orders.whole().any_owner_read<AnyRelease>("""
     (release_day, release_hour)
@@ -287,6 +288,7 @@ pub fn everyones_releases(first: Int, last: Int) -> sql.Rows<network.Batch> {
     select stretch_id, (release_day - date '1970-01-01') * 24 + release_hour as hour,
       array_agg(release_volume) as volumes, max(water_order.id) as newest_id
     from {releases} join {gates} on gate.id = gate_id
+    where water_order.id is distinct from {left_out}
     group by release_day, release_hour, stretch_id
     """
 }

@@ -43,15 +43,17 @@ fn show_flows(_: Operator, edit tx: Tx, day: Date, asked: Where) -> Flows {
   Flows { day, capacity: capacity.on_day(limits.get(place) else [], day.day_number()), hourly }
 }
 
-// Returns the room on `route` for a release that starts at `start`. Other orders are only read if
-// there's a limit on the way, since that makes orders that are placed at once conflict.
-pub fn room_on(edit tx: Tx, route: Route, start: Int) -> Room {
+// Returns the room on `route` for a release that starts at `start`, in place of the order whose id
+// is `replacing`, if any. Other orders are only read if there's a limit on the way, since that
+// makes orders that are placed at once conflict.
+pub fn room_on(edit tx: Tx, route: Route, start: Int, replacing: Int? = none) -> Room {
   on_route = access.limits().where("stretch_id is null or stretch_id = any({route.stretch_ids})")
   limits = load_limits(edit tx, on_route)
   var rooms = Map<Place, Volume>()
   if not limits.is_empty() {
     layout = load_network(edit tx)
-    layout.follow(batches_overlapping(edit tx, start), Set.of(limits.keys()), (place, loads) => {
+    batches = batches_overlapping(edit tx, start, replacing)
+    layout.follow(batches, Set.of(limits.keys()), (place, loads) => {
       rooms[place] = capacity.room(limits.get(place) else [], loads, start + layout.delay_to(place))
     })
   }
@@ -109,6 +111,6 @@ fn load_network(edit tx: Tx) -> Network {
 
 // Returns the releases that run in any of the 24 hours from `start`. Releases keep the same
 // distance all the way down, so those that don't overlap at the dam never do.
-fn batches_overlapping(edit tx: Tx, start: Int) -> List<Batch> {
-  tx.all<Batch>("select * from {access.everyones_releases(start - 23, start + 23)}")
+fn batches_overlapping(edit tx: Tx, start: Int, left_out: Int? = none) -> List<Batch> {
+  tx.all<Batch>("select * from {access.everyones_releases(start - 23, start + 23, left_out)}")
 }

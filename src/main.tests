@@ -1684,6 +1684,57 @@ test "an order that's in the books can't be changed, even if the clock goes back
   })
 }
 
+test "a change can use its order's own room and no other's, and doesn't make the order newer" {
+  with_server(() => {
+    (north, south) = add_valley_with_order()
+    _ = post_limit(main_canal, 1_500)
+    expect order(south, flats, march(5), 10_800).status() == 201
+    expect_no_room(refused(() => change_order(north, 1, 17_281)))
+    expect_refusal(refused(() => change_order(north, 1, 180_001)), "not_covered")
+
+    expect change_order(north, 1, 8_640).status() == 200
+    expect room_at(south, flats, march(5)) == (10_800, "over_capacity")
+    expect room_at(north, orchard, march(5)) == (8_640, "over_capacity")
+    expect change_order(north, 1, 17_280).status() == 200
+    expect_in_the_way(post_limit(main_canal, 1_499), 2)
+  })
+}
+
+test "an order that's moved frees its room, and one that can't be moved keeps it" {
+  with_server(() => {
+    (north, south) = add_valley_with_order()
+    _ = post_limit(main_canal, 1_000)
+    expect order_at_flats(south, 8).status() == 201
+    expect_no_room(refused(() => change_order(north, 1, on_day: march(8))))
+    expect room_at(south, flats, march(5)) == (0, "over_capacity")
+
+    expect change_order(north, 1, on_day: march(7)).status() == 200
+    expect room_at(south, flats, march(5)) == (21_600, "over_capacity")
+  })
+}
+
+test "a change counts its district's other orders, even one at the same gate on the same day" {
+  with_server(() => {
+    (north, _) = add_valley_with_order()
+    _ = post_limit(branch, 1_800)
+    expect order_at_orchard(north, 5).status() == 201
+    id = each(1, 2)
+    expect_no_room(refused(() => change_order(north, id, 17_281)))
+    expect change_order(north, id, 17_279).status() == 200
+  })
+}
+
+test "if the clock is set back to before a breach, its order can only be changed to fit" {
+  with_server(() => {
+    (north, _) = add_valley_with_order()
+    go_to_march("03T19:00")
+    expect post_limit(main_canal, 500).status() == 201
+    go_to_march("03T17:00")
+    expect_no_room(refused(() => change_order(north, 1, 8_641)))
+    expect change_order(north, 1, 8_640).status() == 200
+  })
+}
+
 // ## Upgrading
 
 test "an order from before the rules on draws is kept, and charged by the day before's shares" {

@@ -95,8 +95,9 @@ fn place_order(district: District, edit tx: Tx, new: NewOrder) -> Created<Order>
   Created(order)
 }
 
-fn check_has_room(edit tx: Tx, route: Route, release: Flow) {
-  if not flows.room_on(edit tx, route, release.hour).fits(route.stretches, release.volume) {
+fn check_has_room(edit tx: Tx, route: Route, release: Flow, replacing: Int? = none) {
+  if not flows.room_on(edit tx, route, release.hour, replacing)
+      .fits(route.stretches, release.volume) {
     fail error.conflict("there isn't room for that much on the way", code: "over_capacity")
   }
 }
@@ -194,7 +195,7 @@ fn change_order(district: District, edit tx: Tx, id: Int, patch: http.Patch<Term
     fail explain(refusal, before.release_volume + standing.available())
   }
 
-  check_has_room(edit tx, route, release)
+  check_has_room(edit tx, route, release, replacing: id)
   (release_day, release_hour) = calendar.day_and_hour(release.hour)
   after = row.required(tx.execute_one<Order>("""
     update {orders}
