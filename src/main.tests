@@ -695,9 +695,9 @@ test "an order that's placed as its stretch changes goes by the new terms" {
   })
 }
 
-// Runs `write` while each of `districts` places and cancels orders at its gate, all of which have
-// to succeed. Each call to the database takes `delay`, so that a few rows take as long as many
-// would.
+// Runs `write` while each of `districts` places, changes and cancels orders at its gate, all of
+// which have to succeed. Each call to the database takes `delay`, so that a few rows take as long
+// as many would.
 fn while_districts_order(districts: [(TestClient, Int)], delay: Duration, write: fn()) {
   set_peer("sql", :slow(delay))
   with Progress = Flag {} {
@@ -710,6 +710,7 @@ fn while_districts_order(districts: [(TestClient, Int)], delay: Duration, write:
       (district, gate_id) = (districts[i].0.with_timeout(10m), districts[i].1)
       while not Progress.is_finished() {
         id = order(district, gate_id, "2027-03-09", 9).int_at("id")
+        expect change_order(district, id, 8).status() == 200
         expect district.delete("/orders/{id}").status() == 204
       }
     })
@@ -1735,6 +1736,107 @@ test "if the clock is set back to before a breach, its order can only be changed
   })
 }
 
+// ## Changes at once
+
+fn at_once(first: fn() -> Reply, second: fn() -> Reply) -> List<Reply> {
+  simulate(only: [], () => tasks.map_index(2, i => if i == 0 { first() } else { second() }))
+}
+
+test "districts that change their orders at once can't take the same room" {
+  with_server(() => {
+    (north, south) = add_valley_with_order()
+    _ = post_limit(main_canal, 2_500)
+    _ = order_at_flats(south, 5)
+    before = [1, 2].map(id => operator().get("/orders/{id}").body)
+    replies = at_once(() => change_order(north, 1, 25_920), () => change_order(south, 2, 32_400))
+
+    expect replies.map(reply => reply.status()).sorted() == [200, 409]
+    lost = if replies[0].status() == 409 { 0 } else { 1 }
+    expect replies[lost].body
+      == `{"error":"there isn't room for that much on the way","code":"over_capacity"}`
+    expect operator().get("/orders/{lost + 1}").body == before[lost]
+    expect hourly(get_flows(main_canal, march(4)))[4..18] == List.filled(14, 2_500)
+  })
+}
+
+test "a district's requests at once can't spend the same water" {
+  with_server(() => {
+    (north, _) = add_valley_with_order()
+    _ = order_at_orchard(north, 7)
+    is_new_order = each(true, false)
+    replies = at_once(
+      () => change_order(north, 1, 125_280),
+      () => {
+        if is_new_order { return order(north, orchard, march(9), 108_000) }
+        change_order(north, 2, 125_280)
+      },
+    )
+
+    expect replies.count(reply => reply.contains("not_covered")) == 1
+    expect norths("committed") == 198_000
+  })
+}
+
+test "nobody can take an order's room while it's being changed" {
+  with_server(() => {
+    (north, south) = add_valley_with_order()
+    _ = post_limit(main_canal, 1_000)
+    replies = at_once(() => change_order(north, 1, 8_640), () => order_at_flats(south, 5))
+    expect replies[0].status() == 200
+    expect_no_room(replies[1])
+  })
+}
+
+test "of a change to an order and a limit at once that can't both hold, just one is saved" {
+  with_server(() => {
+    (north, _) = add_valley_with_order()
+    replies = at_once(() => change_order(north, 1, 25_920), () => post_limit(main_canal, 1_000))
+    refusals = replies.filter(reply => reply.status() >= 300)
+    expect refusals.size == 1
+    expect_no_room(refusals[0])
+  })
+}
+
+test "a change loses no other change that's made at once, to its order or to its canal" {
+  with_server(() => {
+    (north, _) = add_valley_with_order()
+    is_to_canal = each(true, false)
+    replies = at_once(
+      () => change_order(north, 1, 8_640),
+      () => {
+        if is_to_canal {
+          return operator().patch("/stretches/2", `{"travel_hours":34}`)
+        }
+
+        change_order(north, 1, on_day: march(4))
+      },
+    )
+
+    expect replies.all(reply => reply.status() == 200)
+    expect release_of(1) == (12_000, march(2), 18) and norths("committed") == 12_000
+  })
+}
+
+test "an order that's canceled as it's changed is gone" {
+  with_server(() => {
+    (north, _) = add_valley_with_order()
+    replies = at_once(() => change_order(north, 1, 8_640), () => operator().delete("/orders/1"))
+    expect replies[0].status() is 200 | 404 and replies[1].status() == 204
+    expect north.get("/orders/1").status() == 404 and norths("committed") == 0
+  })
+}
+
+test "a retry doesn't undo a later change, even if a reply is lost" {
+  with_server(() => {
+    (north, _) = add_valley_with_order()
+    retrying = north.with_header("idempotency-key", "k")
+    _ = simulate(only: [:lost_reply], () => change_order(retrying, 1, 8_640))
+    expect change_order(retrying, 1, 8_640).int_at("release_volume") == 12_000
+    expect change_order(north, 1, 720).status() == 200
+    expect change_order(retrying, 1, 8_640).status() == 200 and norths("committed") == 1_000
+  })
+}
+
 // ## Upgrading
 
 test "an order from before the rules on draws is kept, and charged by the day before's shares" {
@@ -1824,6 +1926,9 @@ test "orders that an older build saved have flows, and keep their room" {
   test_db.run(main, database.Migrations.steps[..17], inserts: [orders_before_upgrade], () => {
     expect hourly(get_flows(1, "2027-02-24")) == hours_of([(24, 42)])
     expect_in_the_way(post_limit(1, 41), 7)
+
+    north = with_token("North", operator().post("/districts/1/token", "").text_at("token"))
+    expect change_order(north, 7, 984).status() == 200 and post_limit(1, 41).status() == 201
   })
 }
 
@@ -1981,11 +2086,18 @@ fn dated_paths() -> List<Text> {
   ])
 }
 
-// North orders, cancels, is refused, and is released to, while a tenth of the water evaporates.
+// North orders, changes, cancels, is refused, and is released to, while a tenth of the water
+// evaporates.
 fn go_about_norths_business(north: TestClient) {
-  expect north.delete("/orders/1").status() == 404
+  expect north.delete("/orders/1").status() == 404 and change_order(north, 1, 72).status() == 404
   expect north.delete("/orders/{order(north, 1, "2027-03-09", 72).int_at("id")}").status() == 204
-  expect order(north, 1, "2027-03-04", 720).status() == 201
+  placed = order(north, 1, "2027-03-04", 720)
+  expect placed.status() == 201
+  expect_refusal(change_order(north, placed.int_at("id"), 2_161), "not_covered")
+  for volume in [2_160, 720] {
+    expect change_order(north, placed.int_at("id"), volume).status() == 200
+  }
+
   expect_refusal(order(north, 1, "2027-03-04", 2_000), "not_covered")
   expect order(north, 2, "2027-03-04", 2_000).status() == 400
   move_clock(day * 2)
@@ -2044,6 +2156,9 @@ test "a district can tell how full its route is, but not whose orders fill it" {
 
     expect room_at(north, 1, "2027-03-04") == (864, "over_capacity")
     expect_no_room(order(north, 1, "2027-03-04", 865))
+    id = order(north, 1, "2027-03-09", 865).int_at("id")
+    expect_no_room(change_order(north, id, on_day: "2027-03-04"))
+    expect change_order(north, id, 864, "2027-03-04").status() == 200
     worlds.also_get(dated_paths() + ["/flows/2027-03-03"])
   })
 }
