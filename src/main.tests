@@ -2247,3 +2247,27 @@ test "however crowded the canals are, the server agrees with a clerk's books" {
     }
   })
 }
+
+test "as orders are changed with too little water, the server agrees with a clerk's books" {
+  set_time_limit(5m)
+  events = season.drought(2) + season.muddle(4) + season.busy_month(4)
+  with_server(() => {
+    seen = season.play(season.with_changes(events, 1))
+    for case in [
+      "change while short",
+      "change not_covered",
+      "change too_late",
+      "change after its start",
+    ] {
+      expect seen.has(case)
+    }
+  })
+}
+
+test "as orders are changed on crowded canals, the server agrees with a clerk's books" {
+  set_time_limit(5m)
+  with_server(() => {
+    seen = season.play(season.with_changes(season.crowding(4) + season.crowding(5), 2))
+    for case in ["change into its own room", "change over_capacity"] { expect seen.has(case) }
+  })
+}

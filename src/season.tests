@@ -6,8 +6,8 @@ import time { Date }
 import server/scenarios { Reply, TestClient, kill, move_clock, start }
 import ./model { Account, Flows, Run }
 import ./requests {
-  add_canals, add_district, column, enter_day, expect_in_the_way, expect_refusal, get_flows,
-  open_books, operator, order, post_gate, post_limit, room_at, survey_body,
+  add_canals, add_district, change_order, column, enter_day, expect_in_the_way, expect_refusal,
+  get_flows, open_books, operator, order, post_gate, post_limit, room_at, survey_body,
 }
 
 pub type GateId = Int where 1 <= it <= 4
@@ -17,6 +17,7 @@ pub type Hours = Int where 0 <= it <= 30
 pub type Percent = Int where 0 <= it <= 30
 pub type DaysAhead = Int where 1 <= it <= 4
 pub type Amount = Int where 1 <= it <= 1_500
+pub type Recency = Int where 1 <= it <= 3  // 1 is a gate's newest order
 pub type Capacity = Int where 0 <= it <= 60
 pub type Difference = Int where -300 <= it <= 600
 
@@ -25,6 +26,7 @@ pub data Weather { inflow: Amount?, drying: Difference, spill: Amount?, off_sche
 
 pub type Event =
   | order(GateId, DaysAhead, Amount)
+  | change_order(GateId, Recency, DaysAhead?, Amount?)
   | cancel_newest(GateId)
   | wait_six_hours
   | end_day            // and leave it unentered
@@ -85,6 +87,7 @@ pub fn play(events: [Event]) -> Set<Text> {
   for event in events {
     match event {
       :order(gate, ahead, volume) => clerk.place(gate, clerk.today() + ahead, volume)
+      :change_order(gate, nth, ahead, volume) => clerk.change_order(gate, nth, ahead, volume)
       :cancel_newest(gate) => clerk.cancel_newest(gate)
       :wait_six_hours => clerk.wait(min(6, 23 - clerk.hour % 24))
       :end_day => clerk.end_day()
@@ -210,6 +213,47 @@ fn Clerk.place(edit self, gate: Int, day: Int, volume: Int) {
   expect_release(reply, new)
   @orders.push(Order { ..new, id: reply.int_at("id") })
   @reschedule(:orders)
+}
+
+fn Clerk.change_order(edit self, gate: Int, nth: Int, ahead: DaysAhead?, volume: Amount?) {
+  id = @orders.filter(each => each.gate == gate).last_items(nth).first()?.id else return
+  at = @orders.find_where(each => each.id == id) else panic("it was just found")
+  before = copy @orders[at]
+  (district, day) = (before.district(), ahead.map(n => @today() + n))
+  after = @planned(Order { ..before, day: day else before.day, volume: volume else before.volume })
+
+  shortfall = @shortfall_shown(district)
+  reply = change_order(@clients[district], id, volume.map(n => Int(n)), day.map(date))
+  if @refusal_of_change(at, after) is some(code) {
+    expect_refusal(reply, code)
+    @seen.add(if before.start <= @hour { "change after its start" } else { "change {code}" })
+  } else {
+    expect_release(reply, after)
+    if shortfall > 0 and after != before { @seen.add("change while short") }
+    if not @has_room(after, @orders + [after]) { @seen.add("change into its own room") }
+    @orders[at] = after
+    @reschedule(:orders)
+  }
+
+  // Rules 10 and 11.
+  saved = operator().get("/orders/{id}")
+  expect_release(saved, @orders[at])
+  expect saved.int_at("volume") == @orders[at].volume
+    and saved.text_at("day") == date(@orders[at].day)
+  expect @shortfall_shown(district) <= shortfall
+}
+
+fn Clerk.refusal_of_change(self, at: Int, after: Order) -> Text? {
+  before = @orders[at]
+  if before.start <= @hour or after.start <= @hour { return "too_late" }
+  if after.release - before.release > @available(after.district()) { return "not_covered" }
+  others = @orders.filter(each => each.id != after.id)
+  if not @has_room(after, others + [after]) { return "over_capacity" }
+  none
+}
+
+fn Clerk.shortfall_shown(self, district: Int) -> Int {
+  @clients[district].get("/districts/{district + 1}/statement?limit=1").int_at("shortfall")
 }
 
 fn Clerk.cancel_newest(edit self, gate: Int) {
@@ -750,4 +794,19 @@ pub fn crowding(seed: u64) -> List<Event> {
   }
 
   events
+}
+
+// ## Second thoughts
+
+// After about half of `events`, a district tries to change one of its latest orders.
+pub fn with_changes(events: [Event], seed: u64) -> List<Event> {
+  var rng = random.new(seed), mixed = List<Event>()
+  for event in events {
+    mixed.push(event)
+    if rng.below(2) == 0 { continue }
+    (ahead, volume) = (DaysAhead.of(rng.below(7)), Amount.of(rng.below(900) - 300))
+    mixed.push(:change_order(1 + rng.below(4), 1 + rng.below(3), ahead, volume))
+  }
+
+  mixed
 }
