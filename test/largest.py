@@ -125,8 +125,9 @@ def fill_open_orders(token):
     order = {"gate_id": 3, "day": day(20), "volume": 1_000}
     for _ in range(OPEN_ORDERS - GATES // DISTRICTS - 1):
         call("POST", "/orders", order, token)
-    timed("POST", "/orders", order, token)
+    last = timed("POST", "/orders", order, token)
     expect_full("/orders", order, token)
+    timed("PATCH", f"/orders/{last['id']}", {"volume": 2_000}, token)
     timed("GET", "/districts/3/statement", token=token)
     timed("GET", "/orders")
 
@@ -170,11 +171,19 @@ def fill_the_room(tokens, stretch_ids):
     order = {"gate_id": 1, "day": day(90), "volume": room["volume"] + 1}
     status, reply = send("POST", "/orders", order, tokens[0])
     assert (status, reply.get("code")) == (409, "over_capacity"), (status, reply)
-    quick("POST", "/orders", {**order, "volume": room["volume"]}, tokens[0])
+    placed = quick("POST", "/orders", {**order, "volume": room["volume"]}, tokens[0])
+
+    # That order can have its own room again, and no more.
+    path = f"/orders/{placed['id']}"
+    status, reply = send("PATCH", path, {"volume": room["volume"] + 1}, tokens[0])
+    assert (status, reply.get("code")) == (409, "over_capacity"), (status, reply)
+    quick("PATCH", path, {"volume": 1}, tokens[0])
+    assert quick("PATCH", path, {"volume": room["volume"]}, tokens[0]) == placed
 
 
 def race_for_room(tokens):
-    """Forty districts order through both copies at once, and there's room for seven."""
+    """Forty districts order through both copies at once, and there's room for seven. Then they
+    all move an order to another day that has room for seven."""
     limit = {"stretch_id": 1, "capacity": 7, "first_day": day(50), "last_day": day(60)}
     call("POST", "/limits", limit)
 
@@ -186,6 +195,21 @@ def race_for_room(tokens):
         replies = list(pool.map(place, range(10, 50)))
     outcomes = sorted((status, reply.get("code")) for status, reply in replies)
     assert outcomes == [(201, None)] * 7 + [(409, "over_capacity")] * 33, outcomes
+
+    later = {
+        i: call("POST", "/orders", {"gate_id": i + 1, "day": day(70), "volume": 1}, tokens[i])
+        for i in range(10, 50)
+    }
+
+    def move(i):
+        path = f"/orders/{later[i]['id']}"
+        status, reply = send("PATCH", path, {"day": day(58)}, tokens[i], i % 2)
+        assert call("GET", path) == (reply if status == 200 else later[i])
+        return status, reply.get("code")
+
+    with ThreadPoolExecutor(40) as pool:
+        outcomes = sorted(pool.map(move, later))
+    assert outcomes == [(200, None)] * 7 + [(409, "over_capacity")] * 33, outcomes
 
 
 def crowd_the_canal(tokens):
