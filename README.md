@@ -46,6 +46,9 @@ api $north /districts/1/statement
 op /limits --json '{"stretch_id": 1, "capacity": 1000}'
 op "/flows/$(day 3)?stretch_id=1"
 api $north /gates/1/room/$(day 4)
+
+# It rains, so North asks for half as much, two days later.
+api $north /orders/1 -X PATCH --json '{"volume": 3600, "day": "'$(day 6)'"}'
 ```
 
 To upgrade from a build that refused schedules with `books_behind`, stop all of its copies first. The
@@ -71,7 +74,8 @@ otherwise only what's its own.
 | `DELETE /days/:day` | operator | Takes back the last day, so that it can be corrected |
 | `PUT /gates/:id/readings/:day` | operator | The `volume` that passed a district's gate |
 | `POST /orders` | district | `gate_id`, `day` and `volume`. It's refused with 409 `not_covered`, `too_late` or `over_capacity` |
-| `GET /gates/:id/room/:day` | both | The largest `volume` that could be ordered now, or 0. `limited_by` is the code that an order for one more would get |
+| `PATCH /orders/:id` | district | A new `volume`, `day` or both, for an order whose release hasn't started. It's checked like a new order, but keeps its own water and room, so a district that's short can still lower or move it. If it's refused, the order stays as it was |
+| `GET /gates/:id/room/:day` | both | The largest `volume` that a new order could have now, or 0. `limited_by` is the code that an order for one more would get |
 | `DELETE /orders/:id` | both | Cancels an order whose release hasn't started |
 | `GET /schedule/:day` | both | The day's releases by gate and by hour, and what each district has `left`. Until the day before is entered it `is_forecast`. An hour that has begun keeps what it showed |
 | `GET /districts/:id/statement` | both | Its `share`, what's `committed` and `available`, and its daily entries |
@@ -108,11 +112,11 @@ covers the SQL that loads its inputs or saves its answer.
   release by water held, a gain by water held after the inflow or by space if there's none, and a
   short release by what was scheduled, as far as each owner can pay. On a day with no flows, each
   owner keeps its fraction of the water, to within a cubic meter, whatever the gauge reads.
-- **An order** (3 and 4; src/booking.stet, src/routing.stet). Room aside, it's accepted exactly when
+- **An order** (3, 4 and 11; src/booking.stet, src/routing.stet). Room aside, it's accepted exactly when
   there's time and the district's uncommitted water would reach the gate in full. Its release is the
   least that would, starts the route's travel time ahead, and is split between days with nothing lost.
-  The same holds when it's planned again for a changed route, counting the water that it already had,
-  and that never leaves its district short, or shorter than it was.
+  The same holds when it's planned again for a new volume, day or route, counting the water that it
+  already had, and that never leaves its district short, or shorter than it was.
 - **One place's flows** (8; src/capacity.stet), given what enters there and when. The lowest limit that
   holds on a day counts. One more order has room exactly when none of its 24 hours would be overfull.
   The check after a change finds the newest waiting order that flows in an overfull hour, or none if
@@ -133,7 +137,7 @@ covers the SQL that loads its inputs or saves its answer.
 - A new entry's `released` is no more than that district's own orders draw on that day (5).
 - An order's draws, which are its parts on each day, add up to its release and are for its gate and
   its hours. None is added to or taken from a day that's in the books.
-- A new order is covered (3). The database doesn't check that again when a stretch changes.
+- A new order is covered (3). The database doesn't check that again when it or a stretch changes.
 
 **Only tested.**
 - Finding the shares, orders and routes that those functions are given, and saving and showing their
@@ -141,6 +145,8 @@ covers the SQL that loads its inputs or saves its answer.
 - Following the other orders down the canals, to find what enters each place and when
   (src/network.stet). So rule 8 as a whole is tested, as is its holding when requests come at once,
   and the room that's shown when the books aren't open or a district is at its quota.
+- That a refused change leaves its order as it was (10), that an order whose release has started can't
+  be changed, and that a changed order is left out of the flows that it has to fit beside.
 - That a begun hour never changes (7), beyond that one step: choosing the hour to plan from, counting
   what a district has been sent since the last day entered, keeping that through corrections and
   restarts, and charging the books by the same schedule (5).
@@ -155,8 +161,8 @@ covers the SQL that loads its inputs or saves its answer.
 src/season.tests plays generated seasons, three busy months, a drought, and weeks of muddled books and
 of crowded canals, beside a clerk who keeps the same books, each release's hours and every flow, by a
 plain model. They have three or more districts, days entered late or corrected at all hours, changed
-spaces, stretches and limits, and an outlet that's off schedule. Other tests have simultaneous requests
-and lost replies, slow changes while districts keep ordering, and an older build's data.
+orders, spaces, stretches and limits, and an outlet that's off schedule. Other tests have simultaneous
+requests and lost replies, slow changes while districts keep ordering, and an older build's data.
 
 test/largest.py runs two copies of the built server at its quotas, and corrects the books as a day
 runs. slow/all_orders.sh adds one district's whole quota of orders. There, changing a stretch above
@@ -170,11 +176,12 @@ passes nearly every stretch.
 
 | Seconds for | slow/all_orders.sh | slow/crowded.sh |
 |-|-|-|
-| An order | 0.04 | 0.13 to 0.18 |
-| A question about room | 0.03 | 0.13 to 0.16 |
+| An order | 0.04 | 0.13 to 0.19 |
+| A change to an order | 0.03 | 0.18 to 0.19 |
+| A question about room | 0.03 | 0.13 to 0.19 |
 | A day's flows | 0.01 | 0.06 |
 | A new limit | 0.03 | 0.12 to 0.16 |
-| A change to the first stretch | 18 to 23 | 58 |
+| A change to the first stretch | 16 to 23 | 58 to 65 |
 
 Tried by hand on the crowded canal, 10,000 limits made no difference. Another 15,000 orders, spread
 over a year, made a new limit take 1 second, and left the times for an order and for room as they were.
