@@ -101,36 +101,51 @@ a new one.
 ## What's proved, and what isn't
 The numbers are those of the rules in NOTES.md.
 
-**Proved.** Each proof is about one function's arithmetic, for every input on which it returns. None
-covers the SQL that loads its inputs or saves its answer.
-- **A day's division** (1, 2 and 5; src/ledger.stet). The shares add up exactly to the stored volume,
-  and none is negative. Overflow takes nobody's water that fits in their space while anyone keeps
-  more than theirs. No owner's `released` is more than was scheduled for it, and nobody is charged
-  as `unordered` if the outlet passed no more than a schedule that the shares covered. If it passed
-  just what was scheduled, each owner pays in full or ends the day with nothing, and the others bear
-  only what's unpaid. To within a cubic meter each, inflow goes by space, evaporation and a surplus
-  release by water held, a gain by water held after the inflow or by space if there's none, and a
-  short release by what was scheduled, as far as each owner can pay. On a day with no flows, each
-  owner keeps its fraction of the water, to within a cubic meter, whatever the gauge reads.
-- **An order** (3, 4 and 11; src/booking.stet, src/routing.stet). Room aside, it's accepted exactly when
-  there's time and the district's uncommitted water would reach the gate in full. Its release is the
-  least that would, starts the route's travel time ahead, and is split between days with nothing lost.
-  The same holds when it's planned again for a new volume, day or route, counting the water that it
-  already had, and that never leaves its district short, or shorter than it was.
-- **One place's flows** (8; src/capacity.stet), given what enters there and when. The lowest limit that
-  holds on a day counts. One more order has room exactly when none of its 24 hours would be overfull.
-  The check after a change finds the newest waiting order that flows in an overfull hour, or none if
-  there's none.
-- **The room at a gate** (3 and 9; src/room.stet), given the room at each place on the way. A release
-  fits exactly when what's left of it fits at each. An order passes the checks of time, water and room
-  exactly when it's no larger than the `volume` shown, and one for one more fails as `limited_by` says.
-- **The schedule** (4, 5 and 7; src/timetable.stet, src/booking.stet). Planning a district's day from
-  some hour on leaves every release's earlier hours as they were. The rest never come to more than
-  the water that it's given for them, or a release's to more than is still due, and are only cut when
-  that water is gone. A later release gets nothing while an earlier one is cut, and those that start
-  together lose the same fraction, to within a cubic meter. The hours add up to the releases.
-- **A level** (src/curve.stet) has a volume exactly when it's within the survey, and that's on the
-  straight line between the points on either side, rounded down.
+**Proved.** Each proof covers one calculation, for every input on which it returns. None covers the
+code that reads a request or the clock, loads the inputs, or saves and shows the answer.
+- **Dividing a day's water** (1, 2 and 5; src/ledger.stet).
+  - The shares add up exactly to the stored volume, and none is negative.
+  - Overflow takes no water that fits in its owner's space while anyone keeps more than theirs.
+  - No owner pays more for its orders than was scheduled for it.
+  - Nobody pays for another's water if the outlet passed no more than the schedule, and every owner
+    began the day with enough for its own part.
+  - If the outlet passed just what was scheduled, each owner pays in full or ends the day with nothing.
+    The others bear only what's unpaid.
+  - To within a cubic meter, inflow is divided by space. Evaporation, a gain and anything released
+    beyond the schedule are divided by water held, though a gain goes by space if nobody holds any. If
+    the outlet passed too little, each owner pays the same fraction of its schedule, as far as it can.
+  - On a day with no flows, each owner keeps its fraction of the water, to within a cubic meter,
+    whatever the gauge reads.
+- **An order's water and time** (3, 4 and 11; src/booking.stet, src/routing.stet).
+  - An order passes these two checks exactly when there's time, and the district's uncommitted water
+    would reach the gate in full. It also needs room, and a new one has to be within the quota.
+  - Its release is the least that would arrive in full, starts the route's travel time ahead, and is
+    split between days with nothing lost.
+  - The same holds when the order or its route changes, counting the water that it already had.
+  - Such a change never raises the district's `shortfall`. It can still move a cut from one of the
+    district's orders to another.
+- **The flows at the outlet, or into one stretch** (8; src/capacity.stet), given what enters and when.
+  - The lowest limit that holds on a day counts.
+  - One more order has room exactly when none of its 24 hours would be over that limit.
+  - The check for a new limit or a changed stretch finds the newest waiting order that has no room
+    there, or none if they all fit.
+- **The room at a gate** (3 and 9; src/room.stet), given the room at each place on the way.
+  - A release fits exactly when what's left of it after seepage fits at each place.
+  - A new order passes the checks of time, water and room exactly when it's no larger than the `volume`
+    shown, and one for one more fails as `limited_by` says. That's proved of a copy of those checks.
+    That `POST /orders` makes the same ones is only tested.
+- **Planning the rest of one district's day** (4, 5 and 7; src/timetable.stet, src/booking.stet), given
+  the hour to plan from and the water that it has.
+  - Every release's earlier hours stay as they were.
+  - The hours to come never use more than that water, and are only cut when it's all gone. No release
+    gets more than it's still due.
+  - Within that day, a later release gets nothing while an earlier one is cut. That doesn't hold across
+    midnight: all that began the day before count as starting together.
+  - The step that shares out a cut takes the same fraction from releases that start together, to within
+    a cubic meter. That the plan keeps those fractions is only tested.
+  - The outlet's 24 hours come to the same total as the releases. Each hour's own figure is only tested.
+- **Converting a level** (src/curve.stet). A level has a volume exactly when it's within the survey.
+  That volume is on the straight line between the points on either side, rounded down.
 
 **Checked by the database at each commit** (src/database.stet).
 - A day's shares add up, and none is negative (1). A new entry starts from the day before's.
@@ -147,16 +162,15 @@ covers the SQL that loads its inputs or saves its answer.
   and the room that's shown when the books aren't open or a district is at its quota.
 - That a refused change leaves its order as it was (10), that an order whose release has started can't
   be changed, and that a changed order is left out of the flows that it has to fit beside.
-- That a begun hour never changes (7), beyond that one step: choosing the hour to plan from, counting
-  what a district has been sent since the last day entered, keeping that through corrections and
-  restarts, and charging the books by the same schedule (5).
+- The rest of rule 7, that a begun hour never changes: choosing the hour to plan from, counting what a
+  district has been sent since the last day entered, and keeping that through corrections and restarts.
+- That the books charge a district by the same schedule that it was shown (5).
 - How overflow is split among the owners who bear it, who gets an odd cubic meter, which hours a
-  release falls in and so what's still due, the dam's clock, and cancellation.
-- Keeping districts apart (6). Every route is tried as another district, and scenes are played twice
-  to see that a district's replies don't change with another's share, order or gate readings. Those
-  scenes keep the reservoir's totals the same, and have no overflow or off-schedule release. A
-  district's own part of those does reflect the others' combined excess or orders, and so does its
-  room under a limit. One scene shows that its replies don't change with whose order fills its route.
+  release falls in and so what's still due, which code a refusal gets, the dam's clock, and canceling.
+- Keeping districts apart (6). Every route is tried as another district. Other tests change a second
+  district's share, orders or gate readings, or whose order fills a canal, and see that the first one's
+  replies stay the same. A district can still learn about the others taken together, from the
+  reservoir's totals, its part of an overflow or an off-schedule release, and its room under a limit.
 
 src/season.tests plays generated seasons, three busy months, a drought, and weeks of muddled books and
 of crowded canals, beside a clerk who keeps the same books, each release's hours and every flow, by a
