@@ -1837,6 +1837,29 @@ test "a retry doesn't undo a later change, even if a reply is lost" {
   })
 }
 
+// ## Names
+
+// Sends `name` to each route that takes one. A change is to the first district or stretch.
+fn give_name(name: Str) -> Reply {
+  body = json.object().put("name", name)
+  match each(0..5) {
+    0 => post_district(operator(), name, 500_000)
+    1 => operator()
+      .post("/stretches", body.put("travel_hours", 1).put("seepage_percent", 1).finish())
+    2 => post_gate(name, 1, main_canal)
+    3 => operator().patch("/districts/1", body.finish())
+    else => operator().patch("/stretches/1", body.finish())
+  }
+}
+
+test "a stray space doesn't make a second district, stretch or gate" {
+  with_server(() => {
+    _ = add_valley()
+    expect give_name(each(" ", "North ", " East")).status() == 400
+    expect post_district(operator(), "North Fork", 500_000).status() == 201
+  })
+}
+
 // ## Upgrading
 
 test "an order from before the rules on draws is kept, and charged by the day before's shares" {
