@@ -1860,6 +1860,31 @@ test "a stray space doesn't make a second district, stretch or gate" {
   })
 }
 
+// A letter, or one of Unicode's kinds of white space.
+table Mark       | shown: Str | is_space: Bool {
+  letter         | "N"        | false
+  accented       | "à"        | false
+  space          | " "        | true
+  tab            | "\t"       | true
+  new_line       | "\n"       | true
+  no_break_space | "\u{a0}"   | true
+  wide_space     | "\u{3000}" | true
+}
+
+type Marks = List<Mark> where 1 <= it.size <= 4
+
+test "a name is refused just if it begins or ends with white space" (marks: Marks) {
+  with_server(() => {
+    _ = add_equal_districts()
+    reply = give_name(marks.map(mark => mark.shown).join(""))
+    if marks[0].is_space or marks[marks.size - 1].is_space {
+      expect reply.status() == 400 and reply.text_at("field") == "name"
+    } else {
+      expect reply.status() is 200 | 201
+    }
+  })
+}
+
 // ## Upgrading
 
 test "an order from before the rules on draws is kept, and charged by the day before's shares" {
