@@ -112,6 +112,8 @@
   meanwhile is charged by its schedule, but may be miscounted in `left` until its day is entered. One
   that was running through a breach is waiting again, with no room despite rule 8, and so stands in
   the way of any new limit or change of terms. It can only be changed to something that fits.
+- A new or changed name can't begin or end with white space, as Unicode defines it. One that's already
+  saved is still shown, and a change can leave it out or send it as it is.
 - There can be 500 districts, 2,000 stretches and 5,000 gates, and none can be removed. A district can
   have 10,000 orders for days that aren't entered yet. There can be 10,000 limits. A volume or a
   capacity is at most a trillion cubic meters.

@@ -11,7 +11,7 @@ import server/verbs { Verbs }
 import ./access { Gates, Operator, Stretch, Viewer }
 import ./orders
 import ./routing { Seepage, TravelHours }
-import ./units { Name }
+import ./units { Name, NewName }
 
 pub fn add_routes(edit router: http.Router<Text>) {
   router.change("POST /stretches", add_stretch)
@@ -34,7 +34,7 @@ const max_gates = 5_000
 
 // A stretch with no `upstream_id` starts at the dam.
 data NewStretch is Json {
-  name: Name,
+  name: NewName,
   upstream_id: Int? = none,
   travel_hours: TravelHours,
   seepage_percent: Seepage,
@@ -73,6 +73,7 @@ fn change_stretch(operator: Operator, edit tx: Tx, id: Int, patch: http.Patch<Te
     seepage_percent: before.seepage_percent,
   })
 
+  units.check_renaming(before.name, name)
   after = Stretch { ..copy before, name, travel_hours, seepage_percent }
   tx.save(stretches, before, after)
   if (travel_hours, seepage_percent) != (before.travel_hours, before.seepage_percent) {
@@ -84,7 +85,7 @@ fn change_stretch(operator: Operator, edit tx: Tx, id: Int, patch: http.Patch<Te
 
 // ## Gates
 
-data NewGate is Json { name: Name, district_id: Int, stretch_id: Int }
+data NewGate is Json { name: NewName, district_id: Int, stretch_id: Int }
 pub data Gate is Json, Row { id: Id<Gates>, name: Name, district_id: Int, stretch_id: Int }
 
 fn add_gate(operator: Operator, edit tx: Tx, new: NewGate) -> Created<Gate> {

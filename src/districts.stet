@@ -12,7 +12,7 @@ import server/verbs { Verbs }
 import ./access { Districts, Operator, Viewer }
 import ./calendar
 import ./standings
-import ./units { Name, PositiveVolume }
+import ./units { Name, NewName, PositiveVolume }
 
 pub fn add_routes(edit router: http.Router<Text>) {
   router.change("POST /districts", add_district)
@@ -25,10 +25,11 @@ pub fn add_routes(edit router: http.Router<Text>) {
 
 const max_districts = 500
 
+data NewDistrict is Json { name: NewName, space: PositiveVolume }
 data Terms is Json, Row { name: Name, space: PositiveVolume }
 data District is Json, Row { id: Id<Districts>, name: Name, space: PositiveVolume }
 
-fn add_district(operator: Operator, edit tx: Tx, new: Terms) -> Created<District> {
+fn add_district(operator: Operator, edit tx: Tx, new: NewDistrict) -> Created<District> {
   districts = access.all_districts(operator)
   if row.required(tx.one<Int>("select count(*) from {districts}")) >= max_districts {
     fail error.conflict("there can be at most {max_districts} districts", code: "over_quota")
@@ -51,6 +52,7 @@ fn change_district(operator: Operator, edit tx: Tx, id: Int, patch: http.Patch<T
   districts = access.all_districts(operator)
   before = error.found(tx.find<District>(districts, id))
   terms = patch.applied_to(Terms { name: before.name, space: before.space })
+  units.check_renaming(before.name, terms.name)
   after = District { id: before.id, name: terms.name, space: terms.space }
   tx.save(districts, before, after)
   after

@@ -1885,6 +1885,25 @@ test "a name is refused just if it begins or ends with white space" (marks: Mark
   })
 }
 
+test "a name that was saved with a stray space is shown, and doesn't prevent other changes" {
+  old_rows: Sql = """
+    insert into district (name, space) values ('North ', 6000);
+    insert into stretch values (1, ' ', null, 6, 10);
+    insert into gate values (1, ' Orchard', 1, 1)
+    """
+
+  test_db.run(main, database.Migrations.steps, inserts: [old_rows], () => {
+    expect operator().get("/gates").text_at("items.0.name") == " Orchard"
+    expect operator().patch("/stretches/1", `{"travel_hours":7}`).text_at("name") == " "
+    for body in [`{"space":7}`, `{"name":"North ","space":8}`] {
+      expect operator().patch("/districts/1", body).text_at("name") == "North "
+    }
+
+    expect operator().patch("/districts/1", `{"name":" North"}`).status() == 400
+    expect operator().patch("/districts/1", `{"name":"North"}`).status() == 200
+  })
+}
+
 // ## Upgrading
 
 test "an order from before the rules on draws is kept, and charged by the day before's shares" {

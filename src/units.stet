@@ -1,4 +1,6 @@
 // The quantities that the whole program shares.
+import error
+import unicode
 
 // Several times the largest reservoir on Earth.
 pub const max_volume = 1_000_000_000_000
@@ -7,4 +9,12 @@ pub const max_volume = 1_000_000_000_000
 pub type Volume = Int where 0 <= it <= max_volume
 pub type PositiveVolume = Int where 1 <= it <= max_volume
 
+// One that an older build saved may have white space around it.
 pub type Name = Text where 1 <= it.char_count() <= 100
+pub type NewName = Name where unicode.trim(it) == it, "can't begin or end with white space"
+
+// A name that's left as it was doesn't stand in the way of a change to another field.
+pub fn check_renaming(before: Name, after: Name) {
+  if after == before { return }
+  _ = error.check_field("name", NewName.of(after), "can't begin or end with white space")
+}
