@@ -1837,6 +1837,42 @@ test "a retry doesn't undo a later change, even if a reply is lost" {
   })
 }
 
+// ## Repeated days
+
+fn post_under(key: Str, path: Str, body: Str) -> Reply {
+  operator().with_header("idempotency-key", key).post(path, body)
+}
+
+fn open_under(key: Str) -> Reply {
+  post_under(key, "/opening", `{"day":"2027-02-28","level":105}`)
+}
+
+fn enter_under(key: Str, on_day: Int, level: Str = "105") -> Reply {
+  flows = `"inflow":0,"outlet":0,"spillway":0`
+  post_under(key, "/days", "\{\"day\":\"{march(on_day)}\",\"level\":{level},{flows}\}")
+}
+
+fn take_back(on_day: Str) { expect operator().delete("/days/{on_day}").status() == 204 }
+
+test "a day that was taken back isn't reported as saved under its old key" {
+  with_server(() => {
+    _ = add_valley()
+    go_to_march("03T09:00")
+    first = [1, 2].map(on_day => enter_under(march(on_day), on_day))
+    again = enter_under(march(2), 2)
+    expect again.status() == 201 and again.body == first[1].body
+
+    for on_day in [2, 1] { take_back(march(on_day)) }
+    expect enter_under("corrected", 1, "104.9").status() == 201
+    expect_refusal(enter_under(march(2), 2), "already_done")
+    expect operator().get("/days/2027-03-02").status() == 404
+
+    saved = enter_under("new", 2)
+    expect saved.status() == 201 and operator().get("/days/2027-03-02").body == saved.body
+    expect_refusal(enter_under(march(2), 2), "already_done")
+  })
+}
+
 // ## Names
 
 // Sends `name` to each route that takes one. A change is to the first district or stretch.
