@@ -1873,6 +1873,43 @@ test "a day that was taken back isn't reported as saved under its old key" {
   })
 }
 
+type BookStep = enter | take_back
+type BookSteps = List<BookStep> where it.size <= 8
+
+// Day 0 is the opening.
+fn send_day_under(key: Str, on_day: Int) -> Reply {
+  if on_day == 0 { open_under(key) } else { enter_under(key, on_day) }
+}
+
+test "a repeat gets 201 just while what it saved is in the books" (steps: BookSteps) {
+  with_server(() => {
+    _ = add_equal_districts()
+    go_to_march("09T09:00")
+    var sent = List<(Text, Int)>(), keys_in_books = List<Text>()
+    for i, step in steps {
+      if step == :take_back and keys_in_books.pop() is not none {
+        take_back(if keys_in_books.is_empty() { "2027-02-28" } else { march(keys_in_books.size) })
+      } else {
+        expect send_day_under("step-{i}", keys_in_books.size).status() == 201
+        sent.push(("step-{i}", keys_in_books.size))
+        keys_in_books.push("step-{i}")
+      }
+
+      for (key, on_day) in sent {
+        repeat = send_day_under(key, on_day)
+        if keys_in_books.has(key) {
+          expect repeat.status() == 201
+          expect repeat.body == operator().get("/days/{repeat.text_at("day")}").body
+        } else {
+          expect_refusal(repeat, "already_done")
+        }
+      }
+
+      expect operator().get("/days").int_at("items.size") == keys_in_books.size
+    }
+  })
+}
+
 // ## Names
 
 // Sends `name` to each route that takes one. A change is to the first district or stretch.
