@@ -46,6 +46,8 @@
   owner bears the rest in proportion to what it holds.
 - An odd cubic meter goes to the largest remainder, and in a tie to the district that was added first.
 - A day can be entered, or a gate read, only once that day has ended. Days are entered with no gaps.
+- Once a day or an opening is taken back, a repeat under its `Idempotency-Key` gets `already_done` and
+  saves nothing, even if that day has been entered again. A key lasts a day, and then counts as new.
 - A new survey's change in volume is booked as the next day's evaporation or gain.
 - A level outside the survey is refused. One inside it is rounded down to a whole cubic meter.
 - A district that's added after the opening starts with no water, and has no entry in a day that ended

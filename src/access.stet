@@ -113,6 +113,11 @@ Days is tables.Unowned {
   Public = Day
 }
 
+pub Days is row_ids.Table {
+  Key = Int
+  fn column() -> row_ids.Column { Days.whole().ids_in("id") }
+}
+
 pub fn days() -> sql.Rows<Day> { Days.readable() }
 
 pub fn all_days(operator: Operator) -> sql.Writable<Days, sql.Everyone> {

@@ -263,5 +263,14 @@ pub Migrations is db.Schema {
       "index_releases",
       "create index water_order_by_release on water_order (release_day, release_hour)",
     ),
+    // A day gets a new id each time that it's entered. Those from before this step have none.
+    db.step(
+      "add_day_id",
+      """
+        alter table day add column id bigint unique;
+        create sequence day_id_seq owned by day.id;
+        alter table day alter column id set default nextval('day_id_seq')
+        """,
+    ),
   ]
 }

@@ -8,8 +8,10 @@ import time { Date }
 import server/db { Page, Tx }
 import server/http { Created, SignedIn }
 import server/owned
+import server/row
+import server/row_ids { Id }
 import server/verbs { Verbs }
-import ./access { Day, Operator, Viewer }
+import ./access { Day, Days, Operator, Viewer }
 import ./allowances
 import ./calendar
 import ./canals
@@ -69,11 +71,21 @@ fn load_allotments(operator: Operator, edit tx: Tx, day: Date) -> List<Allotment
     """)
 }
 
-fn save(operator: Operator, edit tx: Tx, totals: Day, postings: [Posting]) -> Created<DayReport> {
+// `id` isn't sent. It's there so that a repeat gets `already_done` once this day is taken back.
+data SavedDay { id: Id<Days>, report: DayReport }
+
+SavedDay is http.Reply {
+  fn respond(take self) -> http.Response { Created(@report).respond() }
+}
+
+fn save(operator: Operator, edit tx: Tx, totals: Day, postings: [Posting]) -> SavedDay {
   tx.insert(access.all_days(operator), totals)
   _ = tx.insert_all(access.all_entries(operator), postings)
   allowances.renew(operator, edit tx)
-  Created(report(totals, postings))
+  id = tx.one<Id<Days>>(
+    "select id from {access.all_days(operator)} where day = {totals.day} and id is not null"
+  )
+  SavedDay { id: row.required(id), report: report(totals, postings) }
 }
 
 // ## Opening the books
@@ -81,7 +93,7 @@ fn save(operator: Operator, edit tx: Tx, totals: Day, postings: [Posting]) -> Cr
 data OpeningShare is Json { district_id: Int, volume: Volume }
 data Opening is Json { day: Date, level: Level, shares: List<OpeningShare>? = none }
 
-fn open_books(operator: Operator, edit tx: Tx, opening: Opening) -> Created<DayReport> {
+fn open_books(operator: Operator, edit tx: Tx, opening: Opening) -> SavedDay {
   if last_entered(edit tx) is not none {
     fail error.conflict("the books are already open", code: "already_open")
   }
@@ -137,7 +149,7 @@ fn shares_as_given(given: [OpeningShare], districts: [Allotment], stored: Volume
 // since a forgotten gate would be booked as evaporation.
 data Readings is Json { day: Date, level: Level, inflow: Volume, outlet: Volume, spillway: Volume }
 
-fn enter_day(operator: Operator, edit tx: Tx, readings: Readings) -> Created<DayReport> {
+fn enter_day(operator: Operator, edit tx: Tx, readings: Readings) -> SavedDay {
   Readings { day, level, inflow, outlet, spillway } = readings
   last = last_entered(edit tx) else fail error.conflict("open the books first", code: "not_open")
   if time.days_between(last.day, day) != 1 {
