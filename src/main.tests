@@ -14,8 +14,8 @@ import server/test_db
 import server/two_worlds
 import ./requests {
   add_canals, add_district, change_order, column, enter_day, expect_in_the_way, expect_refusal,
-  get_flows, open_books, operator, operator_token, order, post_district, post_gate, post_limit,
-  room_at, survey_body, with_token,
+  get_flows, open_books, open_with_shares, operator, operator_token, order, post_district,
+  post_gate, post_limit, room_at, survey_body, with_token,
 }
 import ./season
 
@@ -1837,6 +1837,42 @@ test "a retry doesn't undo a later change, even if a reply is lost" {
   })
 }
 
+// ## Districts that join later
+
+test "a district that's added while the opening is taken back has no part in the next one" {
+  with_server(() => {
+    _ = add_valley()
+    go_to_march("02T09:00")
+    take_back("2027-02-28")
+    _ = add_district("East", 500_000)
+    expect column(open_books(), "closing") == [250_000, 250_000]
+
+    go_to_march("03T09:00")
+    expect column(enter_day(march(1), "105.9", inflow: 90_000), "district_id") == [1, 2]
+    expect column(enter_day(march(2), "106.8", inflow: 90_000), "closing")
+      == [325_000, 325_000, 30_000]
+
+    for on_day in [march(2), march(1), "2027-02-28"] { take_back(on_day) }
+    expect column(open_books(march(2)), "closing") == [250_000, 250_000]
+  })
+}
+
+test "listing a new district in an opening is undone by taking that back" {
+  with_server(() => {
+    _ = add_valley()
+    go_to_march("02T09:00")
+    _ = add_district("East", 500_000)
+    take_back("2027-02-28")
+    _ = open_with_shares([(1, 250_000), (2, 250_000), (3, 0)])
+    expect column(enter_day(march(1), "105.9", inflow: 90_000), "inflow")
+      == [30_000, 30_000, 30_000]
+
+    for on_day in [march(1), "2027-02-28"] { take_back(on_day) }
+    expect column(open_with_shares([(1, 250_000), (2, 250_000)]), "district_id") == [1, 2]
+    expect column(enter_day(march(1), "105.9", inflow: 90_000), "closing") == [295_000, 295_000]
+  })
+}
+
 // ## Repeated days
 
 fn post_under(key: Str, path: Str, body: Str) -> Reply {
@@ -2207,11 +2243,7 @@ fn add_three_districts() -> (TestClient, TestClient) {
 
 // North holds 3,000, and South and West 5,000 between them.
 fn open_with_south_holding(volume: Int) -> Reply {
-  shares = [(1, 3_000), (2, volume), (3, 5_000 - volume)].map(
-    ((id, share)) => json.object().put("district_id", id).put("volume", share).finish()
-  )
-  operator()
-    .post("/opening", `{"day":"2027-02-28","level":108,"shares":[` + shares.join(",") + "]\}")
+  open_with_shares([(1, 3_000), (2, volume), (3, 5_000 - volume)], level: "108")
 }
 
 // The search for inputs wouldn't put together a date and a route by itself.

@@ -41,6 +41,18 @@ pub fn open_books(on_day: Str = "2027-02-28", level: Str = "105") -> Reply {
   operator().post("/opening", "\{\"day\":\"{on_day}\",\"level\":{level}\}")
 }
 
+// Each share is a district's id and its volume.
+pub fn open_with_shares(
+  shares: [(Int, Int)],
+  on_day: Str = "2027-02-28",
+  level: Str = "105",
+) -> Reply {
+  listed = shares
+    .map(((id, share)) => json.object().put("district_id", id).put("volume", share).finish())
+    .join(",")
+  operator().post("/opening", "\{\"day\":\"{on_day}\",\"level\":{level},\"shares\":[{listed}]\}")
+}
+
 pub fn enter_day(
   on_day: Str,
   level: Str,
