@@ -1873,6 +1873,52 @@ test "listing a new district in an opening is undone by taking that back" {
   })
 }
 
+type Joining = while_open | while_taken_back
+
+// The books are all taken back, and opened again the next day. If `shares` is given, it has North
+// with all the water, and the newest few of the others with none.
+data Reopening { joining: Joining?, days_ago: season.DaysAhead, newest_listed: FewDistricts? }
+
+type FewDistricts = Int where 0 <= it <= 2
+type Reopenings = List<Reopening> where it.size <= 4
+
+test "a district shares in just the days since it joined, unless the present opening lists it" (
+  reopenings: Reopenings,
+) {
+  with_server(() => {
+    _ = add_equal_districts()
+    go_to_march("05T09:00")
+    _ = open_books(march(4))
+    var first_day = 4, today = 5, ids: List<Int> = [1, 2], joined_on = Map<Int, Int>()
+    for Reopening { joining, days_ago, newest_listed } in reopenings {
+      if joining == :while_open { _ = add_district("District {today}", 50_000) }
+      for on_day in reverse first_day..today { take_back(march(on_day)) }
+      if joining == :while_taken_back { _ = add_district("District {today}", 50_000) }
+      if joining is not none {
+        ids.push(ids.size + 1)
+        joined_on[ids.size] = today
+      }
+
+      move_clock(day)
+      today += 1
+      first_day = today - days_ago
+      listed = ids[1..].last_items(newest_listed else 0)
+      opening = if newest_listed is none {
+        open_books(march(first_day))
+      } else {
+        open_with_shares(listed.map(id => (id, 0)) + [(1, 50_000)], march(first_day))
+      }
+
+      from_the_start = ids.filter(id => not joined_on.has(id) or listed.has(id))
+      expect column(opening, "district_id") == from_the_start
+      for on_day in first_day + 1..today {
+        expect column(enter_day(march(on_day), "105", inflow: 600), "district_id")
+          == ids.filter(id => from_the_start.has(id) or joined_on[id] <= on_day)
+      }
+    }
+  })
+}
+
 // ## Repeated days
 
 fn post_under(key: Str, path: Str, body: Str) -> Reply {
