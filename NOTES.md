@@ -28,6 +28,7 @@
    0, and one for more is refused.
 10. If my change to an order is refused, I keep the order, its water and its room, just as they were.
 11. A change to my order never leaves me short of water, or shorter than I was.
+12. A district gets no water from before it joined, unless the opening that's now in the books lists it.
 
 ## Other rules
 - The books follow the dam's outlet and spillway. Readings at the districts' own gates are shown beside
@@ -50,10 +51,11 @@
   saves nothing, even if that day has been entered again. A key lasts a day, and then counts as new.
 - A new survey's change in volume is booked as the next day's evaporation or gain.
 - A level outside the survey is refused. One inside it is rounded down to a whole cubic meter.
-- A district that's added after the opening starts with no water, and has no entry in a day that ended
-  before it was added. One that was saved before those dates were kept shares in every day.
-- If the opening is entered again, a district that was added since is left out, unless the operator
-  lists it in `shares`. Then it counts as having been there from the start.
+- A district that's added after the books were first opened, even while the opening is taken back, has
+  no entry in an opening whose `shares` doesn't list it, whatever day that's for. It starts with no
+  water, and shares in later days from the day that it was added.
+- If it's listed, even with 0, it shares in every day, until that opening is taken back. One that an
+  older build saved as sharing in every day keeps doing so.
 - Spaces and the survey count as they are when a day is entered, so that wrong ones can be corrected.
 - Seepage is a fixed percentage of what enters a stretch, so orders that share a stretch bear its loss
   in proportion. Each order's loss is rounded up, stretch by stretch.

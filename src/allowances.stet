@@ -40,6 +40,11 @@ pub fn renew(operator: Operator, edit tx: Tx) {
   _ = tx.insert_all(allowances, renewed)
 }
 
+// The first opening saves an allowance, and there's one from then on, whatever is taken back.
+pub fn books_were_opened(operator: Operator, edit tx: Tx) -> Bool {
+  tx.one<Int>("select district_id from {access.all_allowances(operator)} limit 1") is not none
+}
+
 // All that a day's schedule is worked out from. Each map is by district.
 pub type Plans {
   shares: Map<Int, Volume>,

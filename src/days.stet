@@ -63,11 +63,17 @@ fn show_day(viewer: Viewer, edit tx: Tx, day: Date) -> DayReport {
 
 data Allotment is Row { id: Int, space: PositiveVolume }
 
-// Returns the districts that share in `day`, with their spaces as they are now.
-fn load_allotments(operator: Operator, edit tx: Tx, day: Date) -> List<Allotment> {
+// Returns the districts that share in every day, are `included`, or were added by that date, with
+// their spaces as they are now.
+fn load_allotments(
+  operator: Operator,
+  edit tx: Tx,
+  included: [Int],
+  added_by: Date?,
+) -> List<Allotment> {
   tx.all<Allotment>("""
     select id, space from {access.all_districts(operator)}
-    where first_day is null or first_day <= {day} order by id
+    where first_day is null or id = any({included}) or first_day <= {added_by} order by id
     """)
 }
 
@@ -103,12 +109,8 @@ fn open_books(operator: Operator, edit tx: Tx, opening: Opening) -> SavedDay {
 
   // If the opening is entered again, listing a district that was added since says that it was left
   // out by mistake.
-  if opening.shares is some(given) {
-    ids = given.map(share => share.district_id)
-    tx.execute("update {access.all_districts(operator)} set first_day = null where id = any({ids})")
-  }
-
-  districts = load_allotments(operator, edit tx, opening.day)
+  listed = (opening.shares else []).map(share => share.district_id)
+  districts = load_allotments(operator, edit tx, listed, added_by: none)
   if districts.is_empty() {
     fail error.conflict("add the districts first", code: "no_districts")
   }
@@ -158,7 +160,10 @@ fn enter_day(operator: Operator, edit tx: Tx, readings: Readings) -> SavedDay {
 
   calendar.check_has_ended(day)
   stored = survey.volume_at(edit tx, level)
-  districts = load_allotments(operator, edit tx, day)
+
+  // A district that the opening lists goes on from its entry there, even before its first day.
+  shares = standings.shares_after(edit tx, last.day, access.all_entries(operator).read_only())
+  districts = load_allotments(operator, edit tx, shares.keys(), added_by: day)
   plans = allowances.load(edit tx, access.all_accounts(operator), last.day, day)
   owners = districts.map(district => {
     plan = plans.of_district(district.id)

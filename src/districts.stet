@@ -10,8 +10,8 @@ import server/row
 import server/row_ids { Id }
 import server/verbs { Verbs }
 import ./access { Districts, Operator, Viewer }
+import ./allowances
 import ./calendar
-import ./standings
 import ./units { Name, NewName, PositiveVolume }
 
 pub fn add_routes(edit router: http.Router<Text>) {
@@ -35,8 +35,9 @@ fn add_district(operator: Operator, edit tx: Tx, new: NewDistrict) -> Created<Di
     fail error.conflict("there can be at most {max_districts} districts", code: "over_quota")
   }
 
-  // Once the books are open, it has no part in a day that has ended, whenever that's entered.
-  first_day = standings.last_entered(edit tx).map(_ => calendar.today())
+  // A latecomer has no part in a day that has ended, whenever that's entered.
+  is_latecomer = allowances.books_were_opened(operator, edit tx)
+  first_day = if is_latecomer { some(calendar.today()) } else { none }
   Created(row.required(tx.execute_one<District>("""
     insert into {districts} (name, space, first_day) values ({new.name}, {new.space}, {first_day})
     returning *
