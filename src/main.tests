@@ -1837,6 +1837,34 @@ test "a retry doesn't undo a later change, even if a reply is lost" {
   })
 }
 
+// ## Water that was cut
+
+fn souths(field: Str) -> Int { operator().get("/districts/2/statement").int_at(field) }
+
+// South has 250,000, and its release of 240,000 has lost hours 1 to 12. It's 12:30 on March 2.
+fn cut_and_restore_south() -> TestClient {
+  (_, south) = add_valley()
+  expect order(south, mill, march(2), 240_000).status() == 201
+  go_to_march("02T00:30")
+  _ = enter_day(march(1), "100.2")
+  go_to_march("02T12:30")
+  correct_march_1("105")
+  south
+}
+
+test "a district can order the water that was cut from hours that have begun" {
+  with_server(() => {
+    south = cut_and_restore_south()
+    before = march_2()
+    expect hourly(before) == hours_of([(1, 10_000), (12, 0), (11, 10_000)])
+    expect souths("committed") == 120_000
+    expect room_at(south, mill, march(3)) == (130_000, "not_covered")
+    expect_refusal(order(south, mill, march(3), 130_001), "not_covered")
+    expect order(south, mill, march(3), 130_000).status() == 201
+    expect scheduled_on(3).sum() == 130_000 and march_2().body == before.body
+  })
+}
+
 // ## Districts that join later
 
 test "a district that's added while the opening is taken back has no part in the next one" {
