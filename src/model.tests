@@ -73,8 +73,8 @@ fn spread(volume: Int, from_hour: Int, until_hour: Int) -> List<Int> {
   shared_out(volume, List.filled_by(24, hour => if from_hour <= hour < until_hour { 1 } else { 0 }))
 }
 
-fn Run.still_ordered(self) -> Int {
-  spread(@ordered, @from_hour, @until_hour)[@kept_until..].sum()
+pub fn Run.ordered_from(self, hour: Int) -> Int {
+  spread(@ordered, @from_hour, @until_hour)[hour..].sum()
 }
 
 // Plans the hours that aren't kept, for one district's runs in order. It had `share` at the end of
@@ -84,7 +84,7 @@ pub fn plan_runs(edit runs: List<Run>, share: Int, as_of: Int) {
   var water = max(share - sent, 0)
   open = List.filled_by(runs.size, i => i).filter(i => runs[i].kept_until < 24)
   for _, together in open.group_by(i => (runs[i].day, runs[i].from_hour)) {
-    for at, part in up_to(water, together.map(i => runs[i].still_ordered())) {
+    for at, part in up_to(water, together.map(i => runs[i].ordered_from(runs[i].kept_until))) {
       edit run = runs[together[at]]
       to_come = spread(part, max(run.from_hour, run.kept_until), run.until_hour)
       run.hourly = run.hourly[..run.kept_until] + to_come[run.kept_until..]

@@ -142,16 +142,14 @@ fn Clerk.last_entered(self) -> Int { @books.size - 1 }
 // A district that was added later holds nothing.
 fn Clerk.share(self, district: Int) -> Int { @books[@last_entered()].get(district) else 0 }
 
-// What a district's orders draw after the last day entered.
-fn Clerk.committed(self, district: Int) -> Int {
-  var total = 0
-  for each in @orders {
-    for day in [each.start / 24, each.start / 24 + 1] {
-      if each.district() == district and day > @last_entered() { total += each.drawn_on(day) }
-    }
-  }
+fn Clerk.begun_hours(self, day: Int) -> Int { (@hour + 1 - day * 24).clamp(0, 24) }
 
-  total
+// What a district has been sent since the last day entered, and has on order for the hours to come.
+fn Clerk.committed(self, district: Int) -> Int {
+  sent = (@runs.get(district) else [])
+    .filter(run => run.day > @last_entered())
+    .sum(run => run.hourly[..@begun_hours(run.day)].sum())
+  sent + @ordered_runs(district).sum(run => run.ordered_from(@begun_hours(run.day)))
 }
 
 fn Clerk.available(self, district: Int) -> Int { max(@share(district) - @committed(district), 0) }
@@ -163,6 +161,14 @@ fn Clerk.check_statements(self) {
     expect statement.int_at("available") == @available(i)
     expect statement.int_at("shortfall") == max(@committed(i) - @share(i), 0)
     expect statement.int_at("above_space") == max(@share(i) - @spaces[i], 0)
+  }
+}
+
+// Without the model: a district can order just the water that the schedule leaves it, once all of
+// its releases have run.
+fn Clerk.check_nothing_is_stranded(self) {
+  for i, plan in schedule_seen_by(operator(), @today() + 5).districts {
+    expect @clients[i].get("/districts/{i + 1}/statement?limit=1").int_at("available") == plan.left
   }
 }
 
@@ -421,6 +427,7 @@ fn Clerk.end_day(edit self) {
   @wait(23 - @hour % 24)
   if @is_behind() { @seen.add("late books") }
   for day in [today, today + 2] { @check_own_schedules(day) }
+  @check_nothing_is_stranded()
   @wait(1)
   @read_gates(today)
 }
@@ -435,7 +442,7 @@ fn Clerk.reschedule(edit self, change: Change) {
     before = Map.of(@runs.get(district) else [], run => (run.key(), run.hourly))
     var runs = @ordered_runs(district)
     for edit run in runs {
-      begun = (@hour + 1 - run.day * 24).clamp(0, 24)
+      begun = @begun_hours(run.day)
       run.kept_until = if change == :orders and run.from_hour < begun { 24 } else { begun }
       if before.get(run.key()) is some(hourly) { run.hourly = hourly }
     }
@@ -520,8 +527,7 @@ data Look { plan: Schedule, begun_hours: Int, book_changes: Int }
 
 fn Clerk.look_at_schedule(edit self, day: Int) {
   plan = schedule_seen_by(operator(), day)
-  begun_hours = (@hour + 1 - day * 24).clamp(0, 24)
-  look = Look { plan, begun_hours, book_changes: @book_changes }
+  look = Look { plan, begun_hours: @begun_hours(day), book_changes: @book_changes }
   if @looks.get(day) is some(before) { @check_what_has_run(copy before, look) }
   @looks[day] = look
 
