@@ -29,6 +29,7 @@
 10. If my change to an order is refused, I keep the order, its water and its room, just as they were.
 11. A change to my order never leaves me short of water, or shorter than I was.
 12. A district gets no water from before it joined, unless the opening that's now in the books lists it.
+13. Water that was cut from a begun hour never counts against my share when I order.
 
 ## Other rules
 - The books follow the dam's outlet and spillway. Readings at the districts' own gates are shown beside
@@ -62,6 +63,9 @@
 - An order arrives evenly over its whole day. Its release starts on the hour, the next at the soonest,
   and is paid for on the one or two days that it leaves the dam.
 - An order is judged on the last day entered. Expected inflow and evaporation aren't counted.
+- A district's `committed` is what the schedule has sent it in the hours that have begun since the last
+  day entered, plus what's ordered for the hours to come. `available`, `shortfall`, a gate's room and
+  every check that an order is covered go by that.
 - If evaporation eats into water that's been ordered, the order stands, but the schedule releases only
   what the district still has. Later inflow restores the hours that haven't begun.
 - There's a schedule for any day after the opening. It's a forecast until the day before is entered.

@@ -135,8 +135,6 @@ pub fn all_entries(operator: Operator) -> sql.Writable<Entries, sql.Everyone> {
   Entries.whole().for_staff(operator)
 }
 
-pub fn own_entries(district: District) -> sql.Rows<Entries> { Entries.readable(district.owner) }
-
 pub fn visible_entries(viewer: Viewer) -> sql.Rows<Entries> {
   if viewer.staff is some(operator) { return all_entries(operator).read_only() }
   Entries.readable(viewer.caller.owner())
@@ -322,6 +320,22 @@ pub data Accounts {
   entries: sql.Rows<Entries>,
   allowances: sql.Rows<Allowances>,
   draws: sql.Rows<Draws>,
+}
+
+pub fn Accounts.of_district(self, id: Int) -> Accounts {
+  Accounts {
+    entries: @entries.where("district_id = {id}"),
+    allowances: @allowances.where("district_id = {id}"),
+    draws: @draws.where("district_id = {id}"),
+  }
+}
+
+pub fn own_accounts(district: District) -> Accounts {
+  Accounts {
+    entries: Entries.readable(district.owner),
+    allowances: Allowances.readable(district.owner),
+    draws: Draws.readable(district.owner),
+  }
 }
 
 pub fn all_accounts(operator: Operator) -> Accounts {

@@ -72,18 +72,64 @@ pub fn load(edit tx: Tx, accounts: Accounts, as_of: Date?, day: Date) -> Plans {
 
 // A district that was added later has no share or allowance, and was sent nothing.
 pub fn Plans.of_district(self, id: Int) -> Plan {
-  unplanned = (@demands.get(id) else []).map(demand => Release { demand })
-  var releases = timetable.replan(unplanned, 0, @at_midnight.get(id)?.volume else 0)
-  for allowance in @later.get(id) else [] {
-    releases = timetable.replan(releases, allowance.hour, allowance.volume)
-  }
-
   Plan {
     share: @shares.get(id) else 0,
     sent_by_books: @at_books.get(id)?.sent else 0,
     sent_by_midnight: @at_midnight.get(id)?.sent else 0,
-    releases,
+    releases: plan_day(
+      @demands.get(id) else [],
+      @at_midnight.get(id)?.volume else 0,
+      @later.get(id) else [],
+    ),
   }
+}
+
+// Plans a district's day, by the `water` that it has at midnight and then by each allowance in
+// turn.
+fn plan_day(demands: [Demand], water: Volume, allowances: [Allowance]) -> List<Release> {
+  var releases = timetable.replan(demands.map(demand => Release { demand }), 0, water)
+  for allowance in allowances {
+    releases = timetable.replan(releases, allowance.hour, allowance.volume)
+  }
+
+  releases
+}
+
+// `as_of` is the last day entered, and `first_hour` is the first that hasn't begun.
+pub fn standing(
+  edit tx: Tx,
+  accounts: Accounts,
+  district_id: Int,
+  as_of: Date,
+  first_hour: Int,
+) -> Standing {
+  own = accounts.of_district(district_id)
+  share = standings.shares_after(edit tx, as_of, own.entries).get(district_id) else 0
+  renewals = tx.all<Allowance>(
+    "select * from {own.allowances} where day > {as_of} order by day, hour"
+  ).group_by(allowance => allowance.day)
+  last_day = calendar.day_and_hour(first_hour).0
+  var committed: Size =
+    standings.ordered_after(edit tx, last_day, own.draws).get(district_id) else 0
+  demands = demands_by_day(edit tx, own.draws.where("day > {as_of} and day <= {last_day}"))
+  if demands.is_empty() { return Standing { share, committed } }
+
+  // Each day is planned again, since `sent` misses an order that's placed while the clock is set
+  // back, and its water could then be ordered twice (rule 3).
+  first_day = as_of.plus_days(1) else panic("an entered day has ended")
+  var water: Volume = as_day_begins(edit tx, own, first_day).get(district_id)?.volume else 0
+  for day in Set.of(demands.keys() + renewals.keys()).keys().sorted() {
+    allowances = renewals.get(day) else []
+    releases = plan_day(demands.get(day) else [], water, allowances)
+    begun_hours = (first_hour - calendar.hour_number(day, 0)).clamp(0, 24)
+    committed += releases.sum(release => release.committed(begun_hours))
+
+    since = allowances.last()?.hour else 0
+    water = (allowances.last()?.volume else water)
+      - releases.sum(release => release.hourly[since..].sum())
+  }
+
+  Standing { share, committed }
 }
 
 // Carries the latest allowances forward to the start of `day`.
@@ -100,7 +146,7 @@ fn as_day_begins(edit tx: Tx, accounts: Accounts, day: Date) -> Map<Int, Allowan
   }
 
   demands = demands_on(edit tx, accounts, since)
-  between = standings.committed_after(edit tx, since, accounts.draws.where("day < {day}"))
+  between = standings.ordered_after(edit tx, since, accounts.draws.where("day < {day}"))
   Map.of(latest, allowance => {
     Allowance { district_id, hour, volume, sent, .. } = allowance
     due = (demands.get(district_id) else []).sum(demand => demand.due_from(hour))
@@ -111,10 +157,21 @@ fn as_day_begins(edit tx: Tx, accounts: Accounts, day: Date) -> Map<Int, Allowan
 }
 
 fn demands_on(edit tx: Tx, accounts: Accounts, day: Date) -> Map<Int, List<Demand>> {
-  tx.all<Demand>("""
-    select district_id, gate_id, from_hour, until_hour, sum(volume)::bigint as volume
-    from {accounts.draws} where day = {day}
-    group by district_id, gate_id, from_hour, until_hour order by from_hour, gate_id, until_hour
+  demands = demands_by_day(edit tx, accounts.draws.where("day = {day}"))
+  (demands.get(day) else []).group_by(demand => demand.district_id)
+}
+
+data DatedDemand is Row { day: Date, demand: Demand }
+
+fn demands_by_day(edit tx: Tx, draws: sql.Rows<access.Draws>) -> Map<Date, List<Demand>> {
+  rows = tx.all<DatedDemand>("""
+    select day, district_id, gate_id, from_hour, until_hour, sum(volume)::bigint as volume
+    from {draws}
+    group by day, district_id, gate_id, from_hour, until_hour order by from_hour, gate_id, until_hour
     """)
-    .group_by(demand => demand.district_id)
+
+  var by_day = Map<Date, List<Demand>>()
+  for row in rows { by_day.get_or_insert(row.day, []).push(row.demand) }
+
+  by_day
 }

@@ -272,5 +272,30 @@ pub Migrations is db.Schema {
         alter table day alter column id set default nextval('day_id_seq')
         """,
     ),
+    // Water that was cut no longer counts against a share. So an order is also covered if the
+    // district's latest allowance has enough for all that's ordered from that hour on.
+    db_rules.drop("order_is_covered"),
+    db_rules.on_insert(
+      "order_is_covered_after_cuts",
+      "water_order",
+      """
+        (select sum(volume) from draw
+          where district_id = new.district_id and day > (select max(day.day) from day))
+        <= (select closing from entry
+          where district_id = new.district_id and day = (select max(day.day) from day))
+        or (select latest.volume >= (
+            select coalesce(sum(
+              run.volume - run.volume / run.hours * run.gone - least(run.volume % run.hours, run.gone)), 0)
+            from (
+              select sum(draw.volume)::bigint as volume, draw.until_hour - draw.from_hour as hours,
+                greatest(least((latest.day - draw.day) * 24 + latest.hour, draw.until_hour)
+                  - draw.from_hour, 0) as gone
+              from draw where draw.district_id = new.district_id and draw.day >= latest.day
+              group by draw.day, draw.gate_id, draw.from_hour, draw.until_hour) run)
+          from (select allowance.day, allowance.hour, allowance.volume from allowance
+            where allowance.district_id = new.district_id
+            order by allowance.day desc, allowance.hour desc limit 1) latest)
+        """,
+    ),
   ]
 }

@@ -1865,6 +1865,51 @@ test "a district can order the water that was cut from hours that have begun" {
   })
 }
 
+test "water that was cut also covers a larger order or a leakier canal, and no more than that" {
+  with_server(() => {
+    south = cut_and_restore_south()
+    expect order(south, mill, march(3), 65_000).status() == 201
+    if each(true, false) {
+      expect_refusal(change_order(south, 2, 130_001), "not_covered")
+      expect change_order(south, 2, 130_000).status() == 200
+    } else {
+      expect_refusal(operator().patch("/stretches/3", `{"seepage_percent":50.01}`), "not_covered")
+      expect operator().patch("/stretches/3", `{"seepage_percent":50}`).status() == 200
+    }
+
+    expect souths("committed") == 250_000 and souths("shortfall") == 0
+  })
+}
+
+// Adds an order at Mill for March 9 behind the server's back, and returns why it was refused.
+fn refusal_of_order(volume: Int) -> Text {
+  refusal_of("""
+    with drawn as (insert into draw values (2, 99, 3, '2027-03-09', 0, 24, {volume}))
+    insert into water_order values (99, 2, 3, '2027-03-09', {volume}, {volume}, default, '2027-03-09', 0)
+    """)
+}
+
+test "the database allows for water that was cut, and no more" {
+  with_server(() => {
+    _ = cut_and_restore_south()
+    expect refusal_of_order(130_001).contains("order_is_covered")
+    expect refusal_of_order(130_000).is_empty()
+  })
+}
+
+test "an order that's placed while the clock is set back stays committed once it has run" {
+  with_server(() => {
+    (_, south) = add_valley()
+    go_to_march("04T09:00")
+    _ = enter_day(march(1), "105")
+    go_to_march("02T09:00")
+    expect order(south, mill, march(3), 240_000).status() == 201
+    go_to_march(each("02T10:00", "03T12:00", "05T09:00"))
+    expect souths("committed") == 240_000
+    expect_refusal(order(south, mill, march(9), 10_001), "not_covered")
+  })
+}
+
 // ## Districts that join later
 
 test "a district that's added while the opening is taken back has no part in the next one" {

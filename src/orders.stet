@@ -10,6 +10,7 @@ import server/row
 import server/row_ids { Id }
 import server/verbs { Verbs }
 import ./access { Day, District, Draws, Operator, Orders, Viewer }
+import ./allowances
 import ./booking { HourOfDay }
 import ./calendar
 import ./canals { Gate, Route }
@@ -70,16 +71,12 @@ fn place_order(district: District, edit tx: Tx, new: NewOrder) -> Created<Order>
     fail error.conflict("you can have at most {max_open_orders} open orders", code: "over_quota")
   }
 
-  standing = standings.after(edit tx, last.day, access.own_entries(district), draws.read_only())
-    .of_district(gate.district_id)
+  first_hour = standings.first_open_hour(last)
+  accounts = access.own_accounts(district)
+  standing = allowances.standing(edit tx, accounts, gate.district_id, last.day, first_hour)
   route = canals.route_to(edit tx, gate)
   wanted = Flow { hour: calendar.hour_number(new.day, 0), volume: new.volume }
-  release = booking.accept(
-    route.stretches,
-    wanted,
-    standing,
-    standings.first_open_hour(last),
-  ) catch refusal {
+  release = booking.accept(route.stretches, wanted, standing, first_hour) catch refusal {
     fail explain(refusal, standing.available())
   }
 
@@ -124,13 +121,13 @@ fn show_room(viewer: Viewer, edit tx: Tx, id: Int, day: Date) -> Offer {
   orders = access.visible_orders(viewer).where("district_id = {gate.district_id}")
   if is_at_quota(edit tx, orders, last) { return Offer { volume: 0, limited_by: :over_quota } }
 
-  draws = access.visible_draws(viewer).where("district_id = {gate.district_id}")
-  standing = standings.after(edit tx, last.day, access.visible_entries(viewer), draws)
-    .of_district(gate.district_id)
+  first_hour = standings.first_open_hour(last)
+  accounts = access.visible_accounts(viewer)
+  standing = allowances.standing(edit tx, accounts, gate.district_id, last.day, first_hour)
   route = canals.route_to(edit tx, gate)
   hour = calendar.hour_number(day, 0)
   flows.room_on(edit tx, route, hour - routing.travel_hours(route.stretches))
-    .offer(route.stretches, hour, standing, standings.first_open_hour(last))
+    .offer(route.stretches, hour, standing, first_hour)
 }
 
 // `water` is the most that the order could have had.
@@ -184,8 +181,8 @@ fn change_order(district: District, edit tx: Tx, id: Int, patch: http.Patch<Term
   // None of a waiting order's release is in the books, so it's all still committed.
   first_hour = standings.first_open_hour(last)
   check_is_waiting(before, first_hour)
-  var standing = standings.after(edit tx, last.day, access.own_entries(district), draws.read_only())
-    .of_district(before.district_id)
+  accounts = access.own_accounts(district)
+  var standing = allowances.standing(edit tx, accounts, before.district_id, last.day, first_hour)
   gate = row.required(tx.find<Gate>(access.own_gates(district), before.gate_id))
   route = canals.route_to(edit tx, gate)
   wanted = Flow { hour: calendar.hour_number(day, 0), volume }
@@ -233,10 +230,9 @@ fn renew_releases(operator: Operator, edit tx: Tx, gates: [Gate], last: Day?, fi
   if affected.is_empty() { return }
 
   as_of = last?.day else fail error.conflict("open the books first", code: "not_open")
-  entries = access.all_entries(operator).read_only()
-  held = standings.after(edit tx, as_of, entries, access.all_draws(operator).read_only())
+  accounts = access.all_accounts(operator)
   for district_id, own_gates in affected.group_by(gate => gate.district_id) {
-    var standing = held.of_district(district_id)
+    var standing = allowances.standing(edit tx, accounts, district_id, as_of, first_hour)
     for gate in own_gates {
       route = canals.route_to(edit tx, gate).stretches
       for order in tx.all<Order>("select * from {waiting} where gate_id = {gate.id} order by id") {

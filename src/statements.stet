@@ -9,12 +9,17 @@ import server/http
 import server/owned
 import server/verbs { Verbs }
 import ./access { Viewer }
+import ./allowances
 import ./ledger { Entry }
 import ./standings
 import ./units { PositiveVolume, Volume }
 
 pub fn add_routes(edit router: http.Router<Text>) {
-  router.query("GET /districts/:id/statement", show_statement)
+  // The district's releases since the last day entered are planned again.
+  router.with(
+    http.Options { cpu: 10s },
+    group => group.query("GET /districts/:id/statement", show_statement),
+  )
 }
 
 data DatedEntry is Row { day: Date, entry: Entry }
@@ -26,7 +31,7 @@ data Statement is Json {
   space: PositiveVolume,
   share: Volume,
   above_space: Int,   // the first to go if the reservoir spills
-  committed: Size,    // to releases after `as_of`
+  committed: Size,    // sent since `as_of`, or on order for the hours to come
   available: Volume,  // for new orders
   shortfall: Int,     // what's committed beyond the share
   days: Page<Line>,   // newest first
@@ -39,10 +44,9 @@ fn show_statement(viewer: Viewer, edit tx: Tx, id: Int, paging: owned.Wanted<400
   last = standings.last_entered(edit tx)
     else fail error.conflict("the books aren't open yet", code: "not_open")
 
-  entries = access.visible_entries(viewer).where("district_id = {id}")
-  draws = access.visible_draws(viewer).where("district_id = {id}")
-  standing = standings.after(edit tx, last.day, entries, draws).of_district(id)
-  page = tx.page<DatedEntry>(entries, "day desc", paging.page())
+  accounts = access.visible_accounts(viewer)
+  standing = allowances.standing(edit tx, accounts, id, last.day, standings.first_open_hour(last))
+  page = tx.page<DatedEntry>(accounts.of_district(id).entries, "day desc", paging.page())
   lines = page.items.map(each => Line { day: each.day, entry: format.Flat(each.entry) })
 
   Statement {

@@ -56,6 +56,11 @@ pub data Release { demand: Demand, hourly: Hourly = List.filled(24, 0) }
 
 pub fn Release.volume(self) -> Int { @hourly.sum() }
 
+// What counts against the district's share, when `hour` is the first that hasn't begun.
+pub fn Release.committed(self, hour: HourOfDay) -> Int {
+  @hourly[..hour].sum() + @demand.due_from(hour)
+}
+
 spec fn Release.to_come(self, hour: HourOfDay) -> Int { @hourly[hour..].sum() }
 
 // Plans `part` for what's left of this release from `hour` on.
