@@ -15,7 +15,7 @@ import server/two_worlds
 import ./requests {
   add_canals, add_district, change_order, column, enter_day, expect_in_the_way, expect_refusal,
   get_flows, open_books, open_with_shares, operator, operator_token, order, post_district,
-  post_gate, post_limit, room_at, survey_body, with_token,
+  post_gate, post_limit, room_at, stop_order, survey_body, with_token,
 }
 import ./season
 
@@ -1907,6 +1907,23 @@ test "an order that's placed while the clock is set back stays committed once it
     go_to_march(each("02T10:00", "03T12:00", "05T09:00"))
     expect souths("committed") == 240_000
     expect_refusal(order(south, mill, march(9), 10_001), "not_covered")
+  })
+}
+
+// ## Stopping a release
+
+test "a district doesn't pay for the rest of a release that was shut off" {
+  with_server(() => {
+    (north, south) = add_valley_with_order()
+    _ = order(south, mill, march(4), 24_000)
+    go_to_march("03T19:30")
+    _ = stop_order(1)
+
+    go_to_march("05T09:00")
+    for on_day in [1, 2] { _ = enter_day(march(on_day), "105") }
+    _ = enter_day(march(3), "104.98", outlet: 2_000)
+    expect column(enter_day(march(4), "104.74", outlet: 24_000), "closing") == [248_000, 226_000]
+    expect north.get("/districts/1/statement").int_at("available") == 248_000
   })
 }
 

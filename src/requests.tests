@@ -101,6 +101,8 @@ pub fn change_order(
   client.patch("/orders/{id}", body.finish())
 }
 
+pub fn stop_order(id: Int) -> Reply { operator().post("/orders/{id}/stop", "") }
+
 // With no `stretch_id`, it's on the outlet.
 pub fn post_limit(
   stretch_id: Int?,
