@@ -2579,3 +2579,19 @@ test "as orders are changed on crowded canals, the server agrees with a clerk's 
     for case in ["change into its own room", "change over_capacity"] { expect seen.has(case) }
   })
 }
+
+test "as releases are stopped, the server agrees with a clerk's books" {
+  set_time_limit(5m)
+  events = season.drought(3) + season.muddle(5) + season.crowding(6)
+  with_server(() => {
+    seen = season.play(season.with_changes(season.with_stops(events, 1), 3))
+    for case in [
+      "stop while short",
+      "stop on its second day",
+      "stop at midnight",
+      "stop part of a release",
+    ] {
+      expect seen.has(case)
+    }
+  })
+}

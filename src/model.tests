@@ -65,6 +65,7 @@ pub data Run {
   from_hour: Int,
   until_hour: Int,
   ordered: Int = 0,
+  stopped: Int = 0,  // the part of `ordered` whose orders have been stopped
   hourly: List<Int> = List.filled(24, 0),
   kept_until: Int = 0,
 }
@@ -74,7 +75,7 @@ fn spread(volume: Int, from_hour: Int, until_hour: Int) -> List<Int> {
 }
 
 pub fn Run.ordered_from(self, hour: Int) -> Int {
-  spread(@ordered, @from_hour, @until_hour)[hour..].sum()
+  spread(@ordered - @stopped, @from_hour, @until_hour)[hour..].sum()
 }
 
 // Plans the hours that aren't kept, for one district's runs in order. It had `share` at the end of

@@ -7,7 +7,7 @@ import server/scenarios { Reply, TestClient, kill, move_clock, start }
 import ./model { Account, Flows, Run }
 import ./requests {
   add_canals, add_district, change_order, column, enter_day, expect_in_the_way, expect_refusal,
-  get_flows, open_books, operator, order, post_gate, post_limit, room_at, survey_body,
+  get_flows, open_books, operator, order, post_gate, post_limit, room_at, stop_order, survey_body,
 }
 
 pub type GateId = Int where 1 <= it <= 4
@@ -28,6 +28,7 @@ pub type Event =
   | order(GateId, DaysAhead, Amount)
   | change_order(GateId, Recency, DaysAhead?, Amount?)
   | cancel_newest(GateId)
+  | stop(GateId, Recency)
   | wait_six_hours
   | end_day            // and leave it unentered
   | pass_day(Weather)  // and enter each day that has ended
@@ -54,7 +55,16 @@ const gates: List<Gate> = [
 ]
 
 data Stretch { hours: Int, percent: Int }
-data Order { id: Int, gate: Int, day: Int, volume: Int, release: Int = 0, start: Int = 0 }
+
+data Order {
+  id: Int,
+  gate: Int,
+  day: Int,
+  volume: Int,
+  release: Int = 0,
+  start: Int = 0,
+  stopped_after: Int? = none,
+}
 
 // A place is a stretch's position, or none for the outlet.
 data Limit { id: Int, place: Int?, capacity: Int, first_day: Int?, last_day: Int? }
@@ -89,6 +99,7 @@ pub fn play(events: [Event]) -> Set<Text> {
       :order(gate, ahead, volume) => clerk.place(gate, clerk.today() + ahead, volume)
       :change_order(gate, nth, ahead, volume) => clerk.change_order(gate, nth, ahead, volume)
       :cancel_newest(gate) => clerk.cancel_newest(gate)
+      :stop(gate, nth) => clerk.stop(gate, nth)
       :wait_six_hours => clerk.wait(min(6, 23 - clerk.hour % 24))
       :end_day => clerk.end_day()
       :pass_day(weather) => {
@@ -203,6 +214,7 @@ fn expect_release(reply: Reply, expected: Order) {
   expect reply.int_at("release_volume") == expected.release
   expect reply.text_at("release_day") == date(expected.start / 24)
   expect reply.int_at("release_hour") == expected.start % 24
+  expect json.parse(reply.body).at("stopped_after").opt_int() == expected.stopped_after
 }
 
 fn Clerk.refusal(self, new: Order) -> Text? {
@@ -221,11 +233,15 @@ fn Clerk.place(edit self, gate: Int, day: Int, volume: Int) {
   @reschedule(:orders)
 }
 
+fn Clerk.find_recent(self, gate: Int, nth: Int) -> Int? {
+  id = try @orders.filter(each => each.gate == gate).last_items(nth).first()?.id
+  @orders.find_where(each => each.id == id)
+}
+
 fn Clerk.change_order(edit self, gate: Int, nth: Int, ahead: DaysAhead?, volume: Amount?) {
-  id = @orders.filter(each => each.gate == gate).last_items(nth).first()?.id else return
-  at = @orders.find_where(each => each.id == id) else panic("it was just found")
+  at = @find_recent(gate, nth) else return
   before = copy @orders[at]
-  (district, day) = (before.district(), ahead.map(n => @today() + n))
+  (id, district, day) = (before.id, before.district(), ahead.map(n => @today() + n))
   after = @planned(Order { ..before, day: day else before.day, volume: volume else before.volume })
 
   shortfall = @shortfall_shown(district)
@@ -269,6 +285,29 @@ fn Clerk.cancel_newest(edit self, gate: Int) {
   expect reply.status() == 204
   _ = @orders.remove(at)
   @reschedule(:orders)
+}
+
+fn Clerk.stop(edit self, gate: Int, nth: Int) {
+  at = @find_recent(gate, nth) else return
+  before = copy @orders[at]
+  begun = @hour + 1 - before.start
+  reply = stop_order(before.id)
+  if begun <= 0 or begun >= 24 or before.stopped_after is not none {
+    return expect_refusal(reply, "not_running")
+  }
+
+  if @committed(before.district()) > @share(before.district()) { @seen.add("stop while short") }
+  if before.start / 24 < @today() { @seen.add("stop on its second day") }
+  if @hour % 24 == 23 { @seen.add("stop at midnight") }
+  @orders[at].stopped_after = begun
+  if @orders.any(
+    each => (each.gate, each.start) == (gate, before.start) and each.stopped_after is none
+  ) {
+    @seen.add("stop part of a release")
+  }
+
+  expect_release(reply, @orders[at])
+  @reschedule(:books)
 }
 
 // Rule 4. Every order that hasn't started has to suit the canals as they are afterward.
@@ -434,8 +473,8 @@ fn Clerk.end_day(edit self) {
 
 type Change = books | orders
 
-// A change to the books plans every hour that hasn't begun. One to the orders only plans the
-// releases that haven't.
+// A change to the books plans every hour that hasn't begun, and so does a stop. One to the orders
+// only plans the releases that haven't.
 fn Clerk.reschedule(edit self, change: Change) {
   if change == :books { @book_changes += 1 }
   for district in 0..@clients.size {
@@ -466,7 +505,9 @@ fn Clerk.ordered_runs(self, district: Int) -> List<Run> {
     (first_day, hour) = (each.start / 24, each.start % 24)
     for (day, from_hour, until_hour) in [(first_day, hour, 24), (first_day + 1, 0, hour)] {
       run = Run { day, gate_id: each.gate, from_hour, until_hour }
-      runs.get_or_insert(run.key(), run).ordered += each.drawn_on(day)
+      edit total = runs.get_or_insert(run.key(), run)
+      total.ordered += each.drawn_on(day)
+      if each.stopped_after is not none { total.stopped += each.drawn_on(day) }
     }
   }
 
@@ -519,7 +560,17 @@ fn schedule_seen_by(client: TestClient, day: Int) -> Schedule {
 fn Clerk.check_own_schedules(edit self, day: Int) {
   @look_at_schedule(day)
   for i, client in @clients {
-    expect schedule_seen_by(client, day) == @expected_schedule(day, [i])
+    plan = schedule_seen_by(client, day)
+    expect plan == @expected_schedule(day, [i])
+
+    // Without the model: a district is only sent water for orders that haven't been stopped.
+    for hour, volume in plan.hourly {
+      at = day * 24 + hour
+      running = @orders.filter(
+        each => each.district() == i and at < each.start + (each.stopped_after else 24)
+      )
+      expect volume <= @flow(running, none, at)
+    }
   }
 }
 
@@ -538,7 +589,7 @@ fn Clerk.look_at_schedule(edit self, day: Int) {
 fn Schedule.releases(self) -> List<Release> { @districts.flat_map(district => district.releases) }
 
 // Rule 7, without the model. Water can't be called back, so nothing may change an hour that has
-// begun, and only the books may change the rest of a release that has.
+// begun, and only the books or a stop may change the rest of a release that has.
 fn Clerk.check_what_has_run(edit self, before: Look, after: Look) {
   hours = before.begun_hours
   expect after.plan.hourly[..hours] == before.plan.hourly[..hours]
@@ -812,6 +863,26 @@ pub fn with_changes(events: [Event], seed: u64) -> List<Event> {
     if rng.below(2) == 0 { continue }
     (ahead, volume) = (DaysAhead.of(rng.below(7)), Amount.of(rng.below(900) - 300))
     mixed.push(:change_order(1 + rng.below(4), 1 + rng.below(3), ahead, volume))
+  }
+
+  mixed
+}
+
+// ## Breaches
+
+// Some of `events`' orders are placed twice, and as time passes the operator tries to stop
+// releases.
+pub fn with_stops(events: [Event], seed: u64) -> List<Event> {
+  var rng = random.new(seed), mixed = List<Event>()
+  for event in events {
+    mixed.push(event)
+    if event is :order(gate, ahead, _) and rng.below(2) == 0 {
+      mixed.push(:order(gate, ahead, 1 + rng.below(100)))
+    }
+
+    if event is :wait_six_hours | :end_day | :pass_day(_) {
+      for _ in 0..2 { mixed.push(:stop(1 + rng.below(4), 1 + rng.below(3))) }
+    }
   }
 
   mixed
