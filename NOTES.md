@@ -1,10 +1,5 @@
 # Notes
 
-## Open questions
-- Should a district be able to lower or stop what's left of a release that has started? The ticket for
-  changing orders doesn't mention those, and planning one again would alter hours that have begun
-  (rule 7). So for now any change to one gets `too_late`, as canceling it does.
-
 ## Rules that must always hold
 1. The owners' shares add up exactly to the stored volume, and no share is below zero.
 2. Overflow takes none of my water that fits in my space while anyone still holds more than theirs.
@@ -12,8 +7,8 @@
    I've already ordered. If I can, and there's time to get it to me and room for it on the way, it's
    accepted.
 4. What's released for my order is enough to reach my gate in full, on the day that I asked for, by
-   the canals' terms as its release starts. It's only cut if the books, as the hour began, showed
-   that I hadn't the water, and then my schedule shows the cut.
+   the canals' terms as its release starts. It's only cut if the operator stopped it, or the books,
+   as the hour began, showed that I hadn't the water. Then my schedule shows the cut.
 5. My orders never cost me more than the schedule showed for them. If the outlet keeps to the
    schedule, I pay for another district's water only when that district ends the day with none.
 6. No other district is shown my share or my orders, or can order, change or cancel in my name. (All see
@@ -29,7 +24,9 @@
 10. If my change to an order is refused, I keep the order, its water and its room, just as they were.
 11. A change to my order never leaves me short of water, or shorter than I was.
 12. A district gets no water from before it joined, unless the opening that's now in the books lists it.
-13. Water that was cut from a begun hour never counts against my share when I order.
+13. Water that was stopped, or cut from a begun hour, never counts against my share when I order.
+14. Stopping my release changes no hour that has begun, and the rest of it is neither scheduled nor
+    charged to me.
 
 ## Other rules
 - The books follow the dam's outlet and spillway. Readings at the districts' own gates are shown beside
@@ -64,8 +61,8 @@
   and is paid for on the one or two days that it leaves the dam.
 - An order is judged on the last day entered. Expected inflow and evaporation aren't counted.
 - A district's `committed` is what the schedule has sent it in the hours that have begun since the last
-  day entered, plus what's ordered for the hours to come. `available`, `shortfall`, a gate's room and
-  every check that an order is covered go by that.
+  day entered, plus what's ordered, and not stopped, for the hours to come. `available`, `shortfall`,
+  a gate's room and every check that an order is covered go by that.
 - If evaporation eats into water that's been ordered, the order stands, but the schedule releases only
   what the district still has. Later inflow restores the hours that haven't begun.
 - There's a schedule for any day after the opening. It's a forecast until the day before is entered.
@@ -91,6 +88,11 @@
 - A changed order is as old as when it was first placed, wherever a refusal names the newest. But it
   gets water by its new hours, so a short district that moves one earlier shifts the cut to its others.
   That can include tomorrow's part of a release that's running.
+- Only the operator can stop a release. That's for good, as the present hour ends, whether or not the
+  books are open. Every district's hours to come are then planned again, as when the books change.
+  An order that's waiting, already stopped, or has no hour left to begin gets `not_running`.
+- A stopped order keeps its other fields, its `ordered` in the schedule and the deliveries, its flows
+  and its room. Changing or canceling an order that has started, stopped or not, gets `too_late`.
 - When a stretch changes, each order whose release hasn't started gets a new one, and its district pays
   the new loss. If one would be late or no longer covered, the change is refused until that order is
   canceled. A release that had started as the change began goes on by the old terms.
@@ -105,7 +107,7 @@
   later one after the travel times above it, less those losses. At each place it counts for 24 hours,
   as a 24th of what enters, rounded up. An hour there is overfull if the flows exceed its capacity.
 - Every order counts in full, from its saved release by the stretches' present terms, even if it's
-  been cut, has started or is past.
+  been cut or stopped, has started or is past.
 - An order that would flow in an overfull hour, counting itself, is refused. `too_late` and
   `not_covered` come first. First come is first served, and canceling frees the room.
 - A new limit, or a change to a stretch's travel time or seepage, is refused if any order whose release
@@ -120,6 +122,9 @@
   meanwhile is charged by its schedule, but may be miscounted in `left` until its day is entered. One
   that was running through a breach is waiting again, with no room despite rule 8, and so stands in
   the way of any new limit or change of terms. It can only be changed to something that fits.
+- A stop doesn't reach back past a correction or a stop made that same day either. If the clock is set
+  back to before a stopped release began, it stays stopped and can't be changed or canceled, but it
+  stands in a limit's way, as a waiting one does, until its hour comes again.
 - A new or changed name can't begin or end with white space, as Unicode defines it. One that's already
   saved is still shown, and a change can leave it out or send it as it is.
 - There can be 500 districts, 2,000 stretches and 5,000 gates, and none can be removed. A district can

@@ -12,6 +12,7 @@ import server/http { MaybeStaff, Staff }
 import server/row_ids
 import server/tables
 import server/verbs
+import ./booking { HourOfDay }
 import ./curve
 import ./network
 import ./routing
@@ -310,16 +311,35 @@ pub fn all_draws(operator: Operator) -> sql.Writable<Draws, sql.Everyone> {
   Draws.whole().for_staff(operator)
 }
 
-pub fn visible_draws(viewer: Viewer) -> sql.Rows<Draws> {
+fn visible_draws(viewer: Viewer) -> sql.Rows<Draws> {
   if viewer.staff is some(operator) { return all_draws(operator).read_only() }
   Draws.readable(viewer.caller.owner())
+}
+
+// `stop_hour` is the first hour of that day that the order's stop rules out, or 24 if there's none.
+pub data Draw is sql.Row {
+  day: Date,
+  district_id: Int,
+  gate_id: Int,
+  from_hour: HourOfDay,
+  until_hour: HourOfDay,
+  stop_hour: HourOfDay,
+  volume: Size,
+}
+
+fn with_stops(draws: sql.Rows<Draws>, orders: sql.Rows<Orders>) -> sql.Rows<Draw> {
+  """
+    select draw.day, draw.district_id, draw.gate_id, from_hour, until_hour, draw.volume,
+      greatest(least((release_day - draw.day) * 24 + release_hour + stopped_after, 24), 0) as stop_hour
+    from {draws} left join {orders} on water_order.id = order_id and stopped_after is not null
+    """
 }
 
 // The rows that a schedule is worked out from.
 pub data Accounts {
   entries: sql.Rows<Entries>,
   allowances: sql.Rows<Allowances>,
-  draws: sql.Rows<Draws>,
+  draws: sql.Rows<Draw>,
 }
 
 pub fn Accounts.of_district(self, id: Int) -> Accounts {
@@ -334,7 +354,7 @@ pub fn own_accounts(district: District) -> Accounts {
   Accounts {
     entries: Entries.readable(district.owner),
     allowances: Allowances.readable(district.owner),
-    draws: Draws.readable(district.owner),
+    draws: with_stops(Draws.readable(district.owner), Orders.readable(district.owner)),
   }
 }
 
@@ -342,7 +362,7 @@ pub fn all_accounts(operator: Operator) -> Accounts {
   Accounts {
     entries: all_entries(operator).read_only(),
     allowances: all_allowances(operator).read_only(),
-    draws: all_draws(operator).read_only(),
+    draws: with_stops(all_draws(operator).read_only(), all_orders(operator).read_only()),
   }
 }
 
@@ -350,7 +370,7 @@ pub fn visible_accounts(viewer: Viewer) -> Accounts {
   Accounts {
     entries: visible_entries(viewer),
     allowances: visible_allowances(viewer),
-    draws: visible_draws(viewer),
+    draws: with_stops(visible_draws(viewer), visible_orders(viewer)),
   }
 }
 

@@ -1,16 +1,17 @@
-// Keeps what the schedule showed. Each change to the books saves what every district has for the
-// hours that haven't begun, and a day's releases are worked out from those allowances. Nothing else
-// has to be saved as the hours pass, since a release that has started can't be canceled or moved,
-// and later ones take nothing from it. So past days are planned again whenever they're shown, and a
-// change to timetable.stet's rules would have to leave those as they were.
+// Keeps what the schedule showed. Each change to the books, and each stop, saves what every
+// district has for the hours that haven't begun, and a day's releases are worked out from those
+// allowances. Nothing else has to be saved as the hours pass, since a release that has started
+// can't be canceled or moved, and later ones take nothing from it. So past days are planned again
+// whenever they're shown, and a change to timetable.stet's rules would have to leave those as they
+// were.
 import sql { Row }
 import time { Date }
 import server/db { Tx }
-import ./access { Accounts, Operator }
+import ./access { Accounts, Draw, Operator }
 import ./booking { HourOfDay, Standing }
 import ./calendar
 import ./standings
-import ./timetable { Demand, Plan, Release }
+import ./timetable { Demand, Plan, Release, Stop }
 import ./units { Volume }
 
 // A district has `volume` for its releases from `hour` on `day`, until its next allowance. `sent`
@@ -19,25 +20,48 @@ data Allowance is Row { district_id: Int, day: Date, hour: HourOfDay, volume: Vo
 
 // Call this after any change to the books.
 pub fn renew(operator: Operator, edit tx: Tx) {
-  allowances = access.all_allowances(operator)
-  last = standings.last_entered(edit tx)
-  (day, next_hour) = calendar.day_and_hour(standings.first_open_hour(last))
+  renew_from(operator, edit tx, first_hour_to_plan(operator, edit tx))
+}
+
+pub fn first_hour_to_plan(operator: Operator, edit tx: Tx) -> Int {
+  (day, next_hour) =
+    calendar.day_and_hour(standings.first_open_hour(standings.last_entered(edit tx)))
 
   // The last change was only later than this one if a clock has been set back.
   hour = tx.one<HourOfDay>("""
-    select hour from {allowances} where day = {day} and hour > {next_hour}
+    select hour from {access.all_allowances(operator)} where day = {day} and hour > {next_hour}
     order by hour desc limit 1
     """)
-    else next_hour
 
-  plans = load(edit tx, access.all_accounts(operator), last?.day, day)
-  renewed = tx.all<Int>("select id from {access.all_districts(operator)}").map(district_id => {
-    plan = plans.of_district(district_id)
-    Allowance { district_id, day, hour, volume: plan.left_at(hour), sent: plan.sent_by(hour) }
-  })
+  calendar.hour_number(day, hour else next_hour)
+}
 
-  tx.execute("delete from {allowances} where (day, hour) >= ({day}, {hour})")
-  _ = tx.insert_all(allowances, renewed)
+pub fn renew_from(operator: Operator, edit tx: Tx, first_hour: Int) {
+  allowances = access.all_allowances(operator)
+  last = standings.last_entered(edit tx)
+
+  // A stop takes effect through the allowance for its hour, so it needs one even if the clock has
+  // been set back to before it.
+  for number in [first_hour] + stops_after(operator, edit tx, first_hour) {
+    (day, hour) = calendar.day_and_hour(number)
+    plans = load(edit tx, access.all_accounts(operator), last?.day, day)
+    renewed = tx.all<Int>("select id from {access.all_districts(operator)}").map(district_id => {
+      plan = plans.of_district(district_id)
+      Allowance { district_id, day, hour, volume: plan.left_at(hour), sent: plan.sent_by(hour) }
+    })
+
+    tx.execute("delete from {allowances} where (day, hour) >= ({day}, {hour})")
+    _ = tx.insert_all(allowances, renewed)
+  }
+}
+
+fn stops_after(operator: Operator, edit tx: Tx, hour: Int) -> List<Int> {
+  tx.all<Int>("""
+    select distinct hour from (
+      select (release_day - date '1970-01-01') * 24 + release_hour + stopped_after as hour
+      from {access.all_orders(operator)} where stopped_after is not null) stop
+    where hour > {hour} order by hour
+    """)
 }
 
 // The first opening saves an allowance, and there's one from then on, whatever is taken back.
@@ -108,7 +132,10 @@ pub fn standing(
   renewals = tx.all<Allowance>(
     "select * from {own.allowances} where day > {as_of} order by day, hour"
   ).group_by(allowance => allowance.day)
-  last_day = calendar.day_and_hour(first_hour).0
+
+  // After `last_day`, no hour has begun and no release is stopped partway.
+  today = calendar.day_and_hour(first_hour).0
+  last_day = max(today, renewals.keys().max() else today)
   var committed: Size =
     standings.ordered_after(edit tx, last_day, own.draws).get(district_id) else 0
   demands = demands_by_day(edit tx, own.draws.where("day > {as_of} and day <= {last_day}"))
@@ -161,17 +188,23 @@ fn demands_on(edit tx: Tx, accounts: Accounts, day: Date) -> Map<Int, List<Deman
   (demands.get(day) else []).group_by(demand => demand.district_id)
 }
 
-data DatedDemand is Row { day: Date, demand: Demand }
-
-fn demands_by_day(edit tx: Tx, draws: sql.Rows<access.Draws>) -> Map<Date, List<Demand>> {
-  rows = tx.all<DatedDemand>("""
-    select day, district_id, gate_id, from_hour, until_hour, sum(volume)::bigint as volume
-    from {draws}
-    group by day, district_id, gate_id, from_hour, until_hour order by from_hour, gate_id, until_hour
+fn demands_by_day(edit tx: Tx, draws: sql.Rows<Draw>) -> Map<Date, List<Demand>> {
+  rows = tx.all<Draw>("""
+    select day, district_id, gate_id, from_hour, until_hour, stop_hour, sum(volume)::bigint as volume
+    from {draws} group by day, from_hour, gate_id, until_hour, district_id, stop_hour
+    order by day, from_hour, gate_id, until_hour
     """)
 
   var by_day = Map<Date, List<Demand>>()
-  for row in rows { by_day.get_or_insert(row.day, []).push(row.demand) }
+  for parts in rows.chunks_by(row => (row.day, row.from_hour, row.gate_id, row.until_hour)) {
+    Draw { day, district_id, gate_id, from_hour, until_hour, .. } = parts[0]
+    volume = parts.sum(part => Int(part.volume))
+    stops = parts
+      .filter(part => part.stop_hour < 24)
+      .map(part => Stop { hour: part.stop_hour, volume: part.volume })
+    by_day.get_or_insert(day, [])
+      .push(Demand { district_id, gate_id, from_hour, until_hour, volume, stops })
+  }
 
   by_day
 }

@@ -272,8 +272,18 @@ pub Migrations is db.Schema {
         alter table day alter column id set default nextval('day_id_seq')
         """,
     ),
-    // Water that was cut no longer counts against a share. So an order is also covered if the
-    // district's latest allowance has enough for all that's ordered from that hour on.
+    // An older build would schedule the rest of a stopped release, and charge for it.
+    db.step(
+      "add_order_stop",
+      """
+        alter table water_order
+          add column stopped_after bigint check (stopped_after between 1 and 23);
+        create index stopped_order on water_order (district_id, id) where stopped_after is not null
+        """,
+    ).block_rollback(),
+    // Water that was cut or stopped doesn't count against a share. So an order is also covered if
+    // the district's latest allowance has enough for all that's due from that hour on. By then a
+    // run's first `gone` hours are over, and those have any odd cubic meters.
     db_rules.drop("order_is_covered"),
     db_rules.on_insert(
       "order_is_covered_after_cuts",
@@ -291,6 +301,9 @@ pub Migrations is db.Schema {
                 greatest(least((latest.day - draw.day) * 24 + latest.hour, draw.until_hour)
                   - draw.from_hour, 0) as gone
               from draw where draw.district_id = new.district_id and draw.day >= latest.day
+                and draw.order_id not in (select water_order.id from water_order
+                  where water_order.district_id = new.district_id
+                    and water_order.stopped_after is not null)
               group by draw.day, draw.gate_id, draw.from_hour, draw.until_hour) run)
           from (select allowance.day, allowance.hour, allowance.volume from allowance
             where allowance.district_id = new.district_id

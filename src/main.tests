@@ -1917,13 +1917,76 @@ test "a district doesn't pay for the rest of a release that was shut off" {
     (north, south) = add_valley_with_order()
     _ = order(south, mill, march(4), 24_000)
     go_to_march("03T19:30")
-    _ = stop_order(1)
+    before = north.get("/orders/1").body
+    stopped = stop_order(1)
+    expect stopped.status() == 200 and stopped.body == before.replace("}", `,"stopped_after":2}`)
+    if each(false, true) {
+      kill()
+      start([])
+    }
+
+    expect north.get("/orders").json_at("items") == "[{stopped.body}]"
+      and norths("committed") == 2_000
+    expect scheduled_on(3) == hours_of([(18, 0), (2, 1_000), (4, 0)])
+    expect scheduled_on(4) == hours_of([(24, 1_000)])
+    expect north.get("/schedule/2027-03-04").json_at("districts.0.releases")
+      == `[{"gate_id":1,"from_hour":0,"until_hour":18,"ordered":18000,"volume":0}]`
+    expect hourly(get_flows(main_canal, march(4))) == hours_of([(18, 1_000), (6, 0)])
+    expect north.get("/deliveries/2027-03-05").int_at("items.0.ordered") == 17_280
 
     go_to_march("05T09:00")
     for on_day in [1, 2] { _ = enter_day(march(on_day), "105") }
     _ = enter_day(march(3), "104.98", outlet: 2_000)
     expect column(enter_day(march(4), "104.74", outlet: 24_000), "closing") == [248_000, 226_000]
     expect north.get("/districts/1/statement").int_at("available") == 248_000
+  })
+}
+
+// South has 36,000 for two releases of 24,000 at Mill. It's 11:30 on their day, March 3.
+fn run_two_short_releases() -> TestClient {
+  (_, south) = add_valley()
+  for _ in 0..2 { expect order(south, mill, march(3), 24_000).status() == 201 }
+  go_to_march("02T09:00")
+  _ = enter_day(march(1), "100.72")
+  go_to_march("03T11:30")
+  south
+}
+
+test "a stop leaves its water to the district's other orders, and a correction doesn't undo it" {
+  with_server(() => {
+    _ = run_two_short_releases()
+    expect souths("committed") == 42_000 and souths("shortfall") == 6_000
+    expect stop_order(1).int_at("stopped_after") == 12
+    expect scheduled_on(3) == hours_of([(12, 1_500), (12, 1_000)])
+    expect souths("committed") == 30_000 and souths("available") == 6_000
+    expect refusal_of_order(6_001).contains("order_is_covered")
+      and refusal_of_order(6_000).is_empty()
+
+    go_to_march("03T15:30")
+    correct_march_1("105")
+    expect scheduled_on(3) == hours_of([(12, 1_500), (12, 1_000)])
+  })
+}
+
+test "only the operator can stop a release, and only once, while it has hours to come" {
+  with_server(() => {
+    (north, _) = add_valley_with_order()
+    for _ in 0..2 { _ = order_at_orchard(north, 5) }
+    go_to_march("03T17:30")
+    expect_refusal(refused(() => stop_order(1)), "not_running")
+    go_to_march("03T18:30")
+    expect refused(() => north.post("/orders/1/stop", "")).status() == 403
+    expect stop_order(1).int_at("stopped_after") == 1
+    expect_refusal(refused(() => stop_order(1)), "not_running")
+    expect_refusal(change_order(north, 1, 72), "too_late")
+    expect_refusal(north.delete("/orders/1"), "too_late")
+    expect stop_order(99).status() == 404
+
+    go_to_march("04T16:59")
+    expect stop_order(3).int_at("stopped_after") == 23
+    go_to_march("04T17:30")
+    expect_refusal(stop_order(2), "not_running")
+    expect scheduled_on(4) == hours_of([(17, 2_000), (1, 1_000), (6, 0)])
   })
 }
 
@@ -2330,7 +2393,7 @@ fn set_up_district(name: Str) -> Customer {
   Customer {
     people: [district],
     staff: [operator()],
-    staff_only: ["POST PUT PATCH DELETE /* except /orders/*", "/flows/*"],
+    staff_only: ["POST PUT PATCH DELETE /* except /orders/*", "/orders/:id/stop", "/flows/*"],
   }
 }
 

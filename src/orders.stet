@@ -32,6 +32,7 @@ pub fn add_routes(edit router: http.Router<Text>) {
       group.change("POST /orders", place_order)
       group.change("PATCH /orders/:id", change_order)
       group.change("DELETE /orders/:id", cancel_order)
+      group.change("POST /orders/:id/stop", stop_order)
     },
   )
 
@@ -47,7 +48,7 @@ const max_open_orders = 10_000
 data NewOrder is Json { gate_id: Int, day: Date, volume: PositiveVolume }
 
 // `volume` reaches the gate during `day`. The release is that plus `loss`, and starts to leave the
-// dam at `release_hour` on `release_day`.
+// dam at `release_hour` on `release_day`. It runs for 24 hours, unless it's `stopped_after` fewer.
 data Order is Json, Row {
   id: Id<Orders>,
   district_id: Int,
@@ -58,7 +59,10 @@ data Order is Json, Row {
   release_volume: PositiveVolume,
   release_day: Date,
   release_hour: HourOfDay,
+  stopped_after: Int?,
 }
+
+fn Order.start(self) -> Int { calendar.hour_number(@release_day, @release_hour) }
 
 fn place_order(district: District, edit tx: Tx, new: NewOrder) -> Created<Order> {
   found = tx.find<Gate>(access.own_gates(district), new.gate_id)
@@ -160,11 +164,30 @@ fn cancel_order(viewer: Viewer, edit tx: Tx, id: Int) {
   access.delete_order(viewer, edit tx, id)
 }
 
-// Rule 7. The hours that have begun are worked out from the orders, so theirs have to stay.
+// Rule 7. The hours that have begun are worked out from the orders, so theirs have to stay. A stop
+// is for good, even if the clock is set back.
 fn check_is_waiting(order: Order, first_hour: Int) {
-  if calendar.hour_number(order.release_day, order.release_hour) < first_hour {
+  if order.start() < first_hour or order.stopped_after is not none {
     fail error.conflict("its release has already started", code: "too_late")
   }
+}
+
+// The order keeps its draws, since the hours that have begun are worked out from them.
+fn stop_order(operator: Operator, edit tx: Tx, id: Int) -> Order {
+  orders = access.all_orders(operator)
+  before = error.found(tx.find<Order>(orders, id))
+
+  // The stop and its allowances have to go by one reading of the clock.
+  hour = allowances.first_hour_to_plan(operator, edit tx)
+  begun_hours = hour - before.start()
+  if before.stopped_after is not none or not (0 < begun_hours < 24) {
+    fail error.conflict("its release isn't running", code: "not_running")
+  }
+
+  after = Order { ..before, stopped_after: begun_hours }
+  tx.must_change("update {orders} set stopped_after = {begun_hours} where id = {id}")
+  allowances.renew_from(operator, edit tx, hour)
+  after
 }
 
 // ## Changing an order
@@ -224,6 +247,7 @@ fn renew_releases(operator: Operator, edit tx: Tx, gates: [Gate], last: Day?, fi
   waiting = access.all_orders(operator)
     .read_only()
     .where("day >= {first_day} and (release_day, release_hour) >= ({first_day}, {hour})")
+    .where("stopped_after is null")
 
   in_use = Set.of(tx.all<Int>("select distinct gate_id from {waiting}"))
   affected = gates.filter(gate => in_use.has(gate.id.value))

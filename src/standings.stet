@@ -2,7 +2,7 @@
 import sql { Row }
 import time { Date }
 import server/db { Tx }
-import ./access { Day, Draws, Entries }
+import ./access { Day, Draw, Entries }
 import ./calendar
 import ./units { Volume }
 
@@ -25,10 +25,11 @@ pub fn shares_after(edit tx: Tx, day: Date, entries: sql.Rows<Entries>) -> Map<I
   Map.of(shares, share => (share.district_id, share.closing))
 }
 
-pub fn ordered_after(edit tx: Tx, day: Date, draws: sql.Rows<Draws>) -> Map<Int, Size> {
+// A draw that's stopped partway counts in full, so this is for days that have no allowance.
+pub fn ordered_after(edit tx: Tx, day: Date, draws: sql.Rows<Draw>) -> Map<Int, Size> {
   totals = tx.all<Total>("""
     select district_id, sum(volume)::bigint as volume from {draws}
-    where day > {day} group by district_id
+    where day > {day} and stop_hour > 0 group by district_id
     """)
 
   Map.of(totals, each => (each.district_id, each.volume))

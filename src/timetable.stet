@@ -1,25 +1,37 @@
 // Plans one district's releases for a day, hour by hour.
-import sql { Row }
 import ./booking { HourOfDay, Standing }
 import ./portions { has_no_negatives }
 import ./units { Volume }
 
-// A gate's orders that leave the dam over the same hours.
-pub data Demand is Row {
+// From `hour` on, a demand is planned without `volume` of what was ordered.
+pub data Stop { hour: HourOfDay, volume: Size }
+
+// A gate's orders that leave the dam over the same hours. `volume` includes those that were
+// stopped.
+pub data Demand {
   district_id: Int,
   gate_id: Int,
   from_hour: HourOfDay,
   until_hour: HourOfDay,
   volume: Size,
+  stops: List<Stop> = [],
 } where from_hour < until_hour
 
-// What's ordered for `hour` and the rest of the day.
+// How the orders that haven't been stopped by `hour` are spread over the day.
+fn Demand.ordered_as_of(self, hour: HourOfDay) -> Hourly {
+  stopped = @stops.sum(stop => if stop.hour <= hour { Int(stop.volume) } else { 0 })
+  spread(@volume - stopped, @from_hour, @until_hour)
+}
+
+// What's ordered for `hour` and the rest of the day, as that hour begins.
 pub fn Demand.due_from(self, hour: HourOfDay) -> Int {
-  claim 0 <= result <= @volume
-  claim if hour <= @from_hour { result == @volume }
+  spec running = @volume - @stops.sum(stop => if stop.hour <= hour { Int(stop.volume) } else { 0 })
+
+  claim 0 <= result <= running <= @volume
+  claim if hour <= @from_hour { result == running }
   claim if hour >= @until_hour { result == 0 }
 
-  spread(@volume, @from_hour, @until_hour)[hour..].sum()
+  @ordered_as_of(hour)[hour..].sum()
 }
 
 // A volume for each hour of a day.
@@ -58,7 +70,14 @@ pub fn Release.volume(self) -> Int { @hourly.sum() }
 
 // What counts against the district's share, when `hour` is the first that hasn't begun.
 pub fn Release.committed(self, hour: HourOfDay) -> Int {
-  @hourly[..hour].sum() + @demand.due_from(hour)
+  // Nothing counts but what was sent, and what would be if there's the water. A stop is only later
+  // than `hour` if the clock has been set back.
+  claim if @demand.stops.all(stop => stop.hour <= hour) {
+    result == @hourly[..hour].sum() + @demand.due_from(hour)
+  }
+
+  to_come = List.filled_by(24 - hour, i => @demand.ordered_as_of(hour + i)[hour + i])
+  @hourly[..hour].sum() + to_come.sum()
 }
 
 spec fn Release.to_come(self, hour: HourOfDay) -> Int { @hourly[hour..].sum() }

@@ -21,3 +21,14 @@ test "releases that are under way are served in the order that they started" {
   // The first two share 110 by the 30 and 210 that are still to come.
   expect volumes(replan(full, 3, 110)) == [30 + 14, 30 + 96, 0]
 }
+
+test "a stop takes its order out of the hours from then on, and leaves the others at its gate" {
+  var both = unplanned(0, 24, 480)
+  both.demand.stops.push(Stop { hour: 12, volume: 240 })
+  short = replan([both], 0, 360)
+  expect short[0].hourly == List.filled(24, 15)
+
+  stopped = replan(short, 12, 180)[0]
+  expect stopped.hourly == List.filled(12, 15) + List.filled(12, 10)
+  expect [0, 12, 24].map(hour => stopped.committed(hour)) == [360, 300, 300]
+}
