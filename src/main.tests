@@ -1990,6 +1990,85 @@ test "only the operator can stop a release, and only once, while it has hours to
   })
 }
 
+test "a release can be stopped while the opening is taken back, and keeps its room" {
+  with_server(() => {
+    (_, south) = add_valley_with_order()
+    _ = post_limit(main_canal, 1_500)
+    go_to_march("03T23:30")
+    take_back("2027-02-28")
+    expect stop_order(1).int_at("stopped_after") == 6
+    _ = open_books()
+    expect [3, 4].map(on_day => scheduled_on(on_day).sum()) == [6_000, 0]
+    expect room_at(south, flats, march(5)) == (10_800, "over_capacity")
+  })
+}
+
+test "stops, a correction and an order at once agree on what was stopped" {
+  with_server(() => {
+    south = run_two_short_releases()
+    statuses = simulate(only: [], () => tasks.map_index(4, i => match i {
+      0 | 1 => stop_order(1).status()
+      2 => enter_day(march(2), "100.72").status()
+      else => order(south, mill, march(4), 6_000).status()
+    }))
+
+    expect statuses[..2].sorted() == [200, 409] and statuses[2] == 201 and statuses[3] is 201 | 409
+    expect scheduled_on(3) == hours_of([(12, 1_500), (12, 1_000)])
+    expect souths("available") == if statuses[3] == 201 { 0 } else { 6_000 }
+  })
+}
+
+test "a stop whose reply is lost can be sent again" {
+  with_server(() => {
+    _ = add_valley_with_order()
+    go_to_march("03T19:30")
+    _ = simulate(only: [:lost_reply], () => post_under("k", "/orders/1/stop", ""))
+    expect post_under("k", "/orders/1/stop", "").int_at("stopped_after") == 2
+  })
+}
+
+test "a slow stop ends the release where its reply says, though an hour begins meanwhile" {
+  with_server(() => {
+    _ = add_valley_with_order()
+    go_to_march("03T20:00")
+    move_clock(-1s * each(1..12))
+    set_peer("sql", :slow(1s))
+    hours = operator().with_timeout(10m).post("/orders/1/stop", "").int_at("stopped_after")
+    set_peer("sql", :ok)
+    expect scheduled_on(3).sum() == hours * 1_000 and scheduled_on(4).sum() == 0
+  })
+}
+
+test "a stop is for good, even if the clock is set back and the books or the canal then change" {
+  with_server(() => {
+    (north, _) = add_valley_with_order()
+    go_to_march("04T05:30")
+    stopped = stop_order(1).body
+    go_to_march(each("04T01:30", "03T19:30", "02T09:00"))
+    expect enter_day(march(1), "105").status() == 201
+    expect operator().patch("/stretches/2", `{"travel_hours":0}`).status() == 200
+    expect_refusal(stop_order(1), "not_running")
+    expect_refusal(change_order(north, 1, 72), "too_late")
+    expect_refusal(north.delete("/orders/1"), "too_late")
+
+    expect north.get("/orders/1").body == stopped and norths("committed") == 12_000
+    expect scheduled_on(4) == hours_of([(6, 1_000), (18, 0)])
+    expect north.get("/schedule/2027-03-09").int_at("districts.0.left") == 238_000
+    expect order(north, orchard, march(9), 171_360).int_at("release_volume") == 238_000
+  })
+}
+
+test "a stop doesn't reach back past a correction, if the clock is set back that day" {
+  with_server(() => {
+    _ = add_valley_with_order()
+    go_to_march("03T21:30")
+    _ = enter_day(march(1), "105")
+    go_to_march("03T19:30")
+    expect stop_order(1).int_at("stopped_after") == 4 and norths("committed") == 4_000
+    expect scheduled_on(3) == hours_of([(18, 0), (4, 1_000), (2, 0)])
+  })
+}
+
 // ## Districts that join later
 
 test "a district that's added while the opening is taken back has no part in the next one" {
@@ -2307,6 +2386,13 @@ test "orders that an older build saved have flows, and keep their room" {
   })
 }
 
+test "a release that an older build saved can be stopped" {
+  test_db.run(main, database.Migrations.steps[..17], inserts: [orders_before_upgrade], () => {
+    expect stop_order(6).int_at("stopped_after") == 10 and norths("available") == 580
+    expect totals_from_february_24() == [1_000, 1_000, 1_000, 1_000, 1_000, 420, 1_000]
+  })
+}
+
 // ## Statements
 
 test "a statement says what a district has left, and how it came to that" {
@@ -2531,6 +2617,20 @@ test "a district can tell how full its route is, but not whose orders fill it" {
     expect_no_room(change_order(north, id, on_day: "2027-03-04"))
     expect change_order(north, id, 864, "2027-03-04").status() == 200
     worlds.also_get(dated_paths() + ["/flows/2027-03-03"])
+  })
+}
+
+test "a district can't tell that another's release was stopped" {
+  set_time_limit(5m)
+  two_worlds.run(with_server, worlds => {
+    (north, south) = add_three_districts()
+    _ = open_with_south_holding(2_000)
+    expect order(south, 2, "2027-03-03", 900).status() == 201
+    expect order(north, 1, "2027-03-03", 720).status() == 201
+    move_clock(day)
+    _ = worlds.secretly(owner: south, outsiders: [north], () => stop_order(1))
+    expect north.delete("/orders/1").status() == 404 and change_order(north, 1, 72).status() == 404
+    worlds.also_get(dated_paths() + ["/districts/2/statement"])
   })
 }
 
