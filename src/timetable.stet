@@ -15,12 +15,19 @@ pub data Demand {
   until_hour: HourOfDay,
   volume: Size,
   stops: List<Stop> = [],
-} where from_hour < until_hour
+} where from_hour < until_hour and stops.sum(stop => i128(stop.volume)) <= volume
+
+fn Demand.stopped_by(self, hour: HourOfDay) -> Int {
+  claim never panics
+  claim 0 <= result <= @volume
+  claim if @stops.all(stop => stop.hour <= hour) { result == @stops.sum(stop => stop.volume) }
+
+  @stops.sum(stop => if stop.hour <= hour { Int(stop.volume) } else { 0 })
+}
 
 // How the orders that haven't been stopped by `hour` are spread over the day.
 fn Demand.ordered_as_of(self, hour: HourOfDay) -> Hourly {
-  stopped = @stops.sum(stop => if stop.hour <= hour { Int(stop.volume) } else { 0 })
-  spread(@volume - stopped, @from_hour, @until_hour)
+  spread(@volume - @stopped_by(hour), @from_hour, @until_hour)
 }
 
 // What's ordered for `hour` and the rest of the day, as that hour begins.
@@ -41,6 +48,7 @@ pub type Hourly = List<Int> where it.size == 24
 fn spread(volume: Int, from_hour: HourOfDay, until_hour: HourOfDay) -> Hourly {
   require volume == 0 or (volume > 0 and from_hour < until_hour)
 
+  claim never panics
   claim result.sum() == volume and has_no_negatives(result)
   claim every hour in 0..24 {
     if hour < from_hour or hour >= until_hour { result[hour] == 0 }
