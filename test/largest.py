@@ -1,6 +1,7 @@
 #!/usr/bin/env python3
 """Runs two copies of the built server on one database, fills it to its quotas, and races orders
-for water and for room. Then it corrects the books during a busy day, four times or with --all-orders every hour.
+for water and for room. Then it corrects the books and stops a release during a busy day, four times
+or with --all-orders every hour.
 
 It places 500 orders, or with --all-orders one at every gate and a district's whole quota.
 With --crowded it instead sends 15,000 orders down the whole canal at once, and limits every stretch.
@@ -228,10 +229,26 @@ def order_for_today(count, tokens):
         return call("POST", "/orders", order, tokens[i % DISTRICTS])
 
     with ThreadPoolExecutor(8) as pool:
-        list(pool.map(place, [i for i in range(1, count) if i % DISTRICTS != 2]))
+        return list(pool.map(place, [i for i in range(1, count) if i % DISTRICTS != 2]))
 
 
-def correct_through_the_day(shown):
+def stop_release(order, hour, token, ask):
+    """Its district can then order all that the schedule leaves it."""
+    stopped = ask("POST", f"/orders/{order['id']}/stop")
+    assert stopped == {**order, "stopped_after": hour + 1 - order["release_hour"]}, stopped
+    releases = call("GET", f"/schedule/{day(1)}", token=token)["districts"][0]["releases"]
+    assert [each["volume"] for each in releases if each["gate_id"] == order["gate_id"]] == [0]
+
+    left = call("GET", f"/schedule/{day(99)}", token=token)["districts"][0]["left"]
+    assert ask("GET", f"/districts/{order['district_id']}/statement")["available"] == left
+    room = ask("GET", f"/gates/{order['gate_id']}/room/{day(30)}")
+    assert room["limited_by"] == "not_covered", room
+    if room["volume"]:
+        rest = {"gate_id": order["gate_id"], "day": day(30), "volume": room["volume"]}
+        ask("POST", "/orders", rest, token)
+
+
+def correct_through_the_day(shown, orders, tokens):
     """Yesterday's level goes from nearly empty to nearly full and back, which plans all the hours
     to come again."""
     for hour in range(1, 23, 1 if ALL_ORDERS else 7):
@@ -239,6 +256,8 @@ def correct_through_the_day(shown):
             ask = timed if hour == 22 else call
             ask("DELETE", f"/days/{day(-1)}")
             ask("POST", "/days", {"day": day(-1), "level": -9_999 if hour % 2 else 9_000, **FLOOD})
+            order = next(each for each in orders if each["release_hour"] == hour)
+            stop_release(order, hour, tokens[order["district_id"] - 1], ask)
             hourly = ask("GET", f"/schedule/{day(0)}")["hourly"]
             assert hourly[: hour + 1] == shown[: hour + 1], (hour, hourly, shown)
             assert hourly[-1] != shown[-1], (hour, hourly, shown)
@@ -280,11 +299,11 @@ def main():
         if ALL_ORDERS:
             fill_open_orders(tokens[2])
         change_canal(tokens[3])
-        order_for_today(gates, tokens)
+        todays_orders = order_for_today(gates, tokens)
         fill_the_room(tokens, range(STRETCHES, 0, -1 if ALL_ORDERS else -10))
         race_for_room(tokens)
         shown = call("GET", f"/schedule/{day(0)}")["hourly"]
-    correct_through_the_day(shown)
+    correct_through_the_day(shown, todays_orders, tokens)
 
 
 main()
