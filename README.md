@@ -17,7 +17,16 @@ Postgres 14 or later has to be installed.
     stet release    # or writes a program to out/, for the Postgres that DATABASE_URL names
 
 `UTC_OFFSET`, such as `-07:00`, sets the dam's clock, which is otherwise UTC. `HOST` and `PORT` say
-where to listen. In another shell, with the same `OPERATOR_TOKEN`:
+where to listen.
+
+- **Give every start, and every copy, the same `UTC_OFFSET`.** Nothing checks that. A different one
+  moves the clock, and if it goes back, a district can cancel an order whose water it has already had.
+- **`/healthz` doesn't check the database.** It says `ok` even while that's unreachable.
+- **A district that was forgotten has to be listed.** One that's added after the books were first
+  opened gets none of the opening's water, even if that has been taken back. To give it some, add it,
+  take back the days and the opening, and open again with it in `shares`.
+
+In another shell, with the same `OPERATOR_TOKEN`:
 
 ```sh
 api() { token=$1 path=$2; shift 2; curl -s "127.0.0.1:8080$path" -H "Authorization: Bearer $token" "$@"; echo; }
@@ -55,6 +64,11 @@ To upgrade from a build that refused schedules with `books_behind`, stop all of 
 new one's first start takes about a minute for ten years of 500 districts, and there's no going back.
 A build from before `/limits` ignores them, so stop any such copy before adding one.
 
+Stop every copy of a build from before `/orders/:id/stop` when you upgrade too. It would go on
+scheduling a stopped release, so it can't be started again afterward. If you take back a day or an
+opening that such a build saved, enter it under a new `Idempotency-Key`. Its old one still gets the old
+201 and saves nothing, until it lapses a day after it was first used.
+
 ## Routes
 Every route but `/healthz` needs a bearer token. The operator sees everything. A district sees the
 survey, the stretches, the limits, the reservoir's daily totals and the room on its own routes, and
@@ -77,6 +91,7 @@ otherwise only what's its own.
 | `PATCH /orders/:id` | district | A new `volume`, `day` or both, for an order whose release hasn't started. It's checked like a new order, but keeps its own water and room, so a district that's short can still lower or move it. If it's refused, the order stays as it was |
 | `GET /gates/:id/room/:day` | both | The largest `volume` that a new order could have now, or 0. `limited_by` is the code that an order for one more would get |
 | `DELETE /orders/:id` | both | Cancels an order whose release hasn't started |
+| `POST /orders/:id/stop` | operator | Ends a running release for good, as the present hour ends. The rest is neither scheduled nor charged, and the order then shows `stopped_after`, the number of its hours that had begun. It's refused with 409 `not_running` |
 | `GET /schedule/:day` | both | The day's releases by gate and by hour, and what each district has `left`. Until the day before is entered it `is_forecast`. An hour that has begun keeps what it showed |
 | `GET /districts/:id/statement` | both | Its `share`, what's `committed` and `available`, and its daily entries |
 | `GET /days/:day` | both | How that day's water was divided |
@@ -85,7 +100,8 @@ otherwise only what's its own.
 
 A list has `items`, and a `next` to pass as `?after=` if there are more. A write that's sent again
 with the same `Idempotency-Key` header is only done once, except that each request for a token makes
-a new one.
+a new one. If it was a day or an opening that has since been taken back, it gets 409 `already_done`, so
+send a correction under a new key.
 
 ## Limits
 - A stretch's change has 5 minutes to plan the waiting orders below it again, which is enough for about
@@ -97,6 +113,9 @@ a new one.
   order took 2 seconds and a new limit 4. So on such a canal, a new limit fails at about 900,000.
 - Orders for the same hours take turns if there's a limit on their way. On the crowded canal below,
   the last of forty that were sent at once waited 8 seconds.
+- If an order is lowered or canceled while the clock is set back, the database's own check can miss the
+  water that this frees, until the books next change. A new order that needs both that and water that
+  was cut or stopped may then get a 500, and isn't saved.
 
 ## What's proved, and what isn't
 The numbers are those of the rules in NOTES.md.
@@ -144,6 +163,11 @@ code that reads a request or the clock, loads the inputs, or saves and shows the
   - The step that shares out a cut takes the same fraction from releases that start together, to within
     a cubic meter. That the plan keeps those fractions is only tested.
   - The outlet's 24 hours come to the same total as the releases. Each hour's own figure is only tested.
+- **A release that's stopped or cut** (13 and 14; src/timetable.stet), given its stops that day.
+  - What it's still due is never more than its orders that haven't been stopped, so a plan from then on
+    gives nothing to one whose orders all have been.
+  - Unless the clock is set back to before a stop, it counts against its district's share for just what
+    its begun hours sent, and what it's still due.
 - **Converting a level** (src/curve.stet). A level has a volume exactly when it's within the survey.
   That volume is on the straight line between the points on either side, rounded down.
 
@@ -152,7 +176,9 @@ code that reads a request or the clock, loads the inputs, or saves and shows the
 - A new entry's `released` is no more than that district's own orders draw on that day (5).
 - An order's draws, which are its parts on each day, add up to its release and are for its gate and
   its hours. None is added to or taken from a day that's in the books.
-- A new order is covered (3). The database doesn't check that again when it or a stretch changes.
+- A new order is covered (3), either by its district's share with every order counted in full, or by
+  what the district had for the hours to come at the last stop or change to the books. The database
+  doesn't check that again when the order or a stretch changes.
 
 **Only tested.**
 - Finding the shares, orders and routes that those functions are given, and saving and showing their
@@ -164,25 +190,34 @@ code that reads a request or the clock, loads the inputs, or saves and shows the
   be changed, and that a changed order is left out of the flows that it has to fit beside.
 - The rest of rule 7, that a begun hour never changes: choosing the hour to plan from, counting what a
   district has been sent since the last day entered, and keeping that through corrections and restarts.
+- The rest of rules 13 and 14: the hour that a stop takes effect, that the day is planned again from
+  there, and adding up what's `committed` over a district's days.
+- That a district gets no water from before it joined (12), what a repeated day gets, and names.
 - That the books charge a district by the same schedule that it was shown (5).
 - How overflow is split among the owners who bear it, who gets an odd cubic meter, which hours a
   release falls in and so what's still due, which code a refusal gets, the dam's clock, and canceling.
 - Keeping districts apart (6). Every route is tried as another district. Other tests change a second
-  district's share, orders or gate readings, or whose order fills a canal, and see that the first one's
-  replies stay the same. A district can still learn about the others taken together, from the
+  district's share, orders, stops or gate readings, or whose order fills a canal, and see that the first
+  one's replies stay the same. A district can still learn about the others taken together, from the
   reservoir's totals, its part of an overflow or an off-schedule release, and its room under a limit.
+  If it's short, another's stop can move an odd cubic meter among its own hours to come.
 
 src/season.tests plays generated seasons, three busy months, a drought, and weeks of muddled books and
 of crowded canals, beside a clerk who keeps the same books, each release's hours and every flow, by a
 plain model. They have three or more districts, days entered late or corrected at all hours, changed
-orders, spaces, stretches and limits, and an outlet that's off schedule. Other tests have simultaneous
-requests and lost replies, slow changes while districts keep ordering, and an older build's data.
+orders, spaces, stretches and limits, stopped releases, and an outlet that's off schedule. Other tests
+have simultaneous requests and lost replies, slow changes while districts keep ordering, and an older
+build's data.
 
-test/largest.py runs two copies of the built server at its quotas, and corrects the books as a day
-runs. slow/all_orders.sh adds one district's whole quota of orders. There, changing a stretch above
-15,000 orders takes 7 to 25 seconds, and correcting a day of 5,000 releases takes 0.2. Tried by hand,
-360,000 orders took nearly all of a stretch's 5 minutes. With the most releases that a day can have,
-235,000, its schedule or a change to the books took up to 1.6 seconds.
+test/largest.py runs two copies of the built server at its quotas, and corrects the books and stops
+releases as a day runs. slow/all_orders.sh adds one district's whole quota of orders. There, changing a
+stretch above 15,000 orders takes 7 to 25 seconds, and on a day of 5,000 releases a correction takes 0.2
+and a stop 0.1. Tried by hand, 360,000 orders took nearly all of a stretch's 5 minutes. With the most
+releases that a day can have, 235,000, its schedule, a stop or a correction took up to 1.7 seconds.
+
+An order, a statement or a gate's room plans that district's releases since the last day entered again.
+Tried by hand, an order took 4 ms, or 14 with the books 1,000 days behind. For a district with 9,000
+releases in a day that had 22 stops, it took 0.1 seconds.
 
 These times are with 15,000 orders waiting and all 2,000 stretches limited, for a gate at the far end.
 In slow/all_orders.sh the other orders are near the dam. In slow/crowded.sh they all overlap, and each

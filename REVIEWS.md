@@ -1,5 +1,8 @@
 # Reviews
 
+Each describes the program as it was then. Gaps 2, 4, 11, 12 and 16 have since been closed, and so has
+the stray space in 13. The owner chose to leave the rest as they are.
+
 ## 2027-01-07, at f74b293: no bug found
 
 ### What was tried
