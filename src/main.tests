@@ -2506,7 +2506,22 @@ fn set_up_everyone(name: Str) -> Customer {
   expect enter_day("2027-02-27", "105", inflow: 300, outlet: 100, spillway: 100).status() == 201
   for on_day in ["2027-02-27", "2027-02-26"] { _ = operator().delete("/days/{on_day}") }
   expect open_books("2027-02-26").status() == 201
-  Customer { people: set_up_district(name).people + [operator()] }
+  people = set_up_district(name).people
+  start_releases(name, people[0])
+  Customer { people: people + [operator()] }
+}
+
+// Starts a few releases in the next hour, and stops one. The search can't reach a stop by itself.
+fn start_releases(name: Str, district: TestClient) {
+  hours = 23 - Clock.now().seconds() / 3_600 % 24
+  ditch =
+    json.object().put("name", "Ditch {hours}").put("travel_hours", hours).put("seepage_percent", 0)
+  stretch_id = operator().post("/stretches", ditch.finish()).int_at("id")
+  district_id = district.get("/districts").int_at("items.0.id")
+  gate_id = post_gate("{name}'s ditch", district_id, stretch_id).int_at("id")
+  ids = List.filled_by(4, _ => order(district, gate_id, "2027-03-02", 24).int_at("id"))
+  move_clock(1h)
+  expect stop_order(ids[0]).status() == 200
 }
 
 test "no sequence of requests breaks a rule or gets a 500" (seed: request_search.Seed) {
