@@ -48,6 +48,16 @@ test "only the operator hands out tokens, and a new token ends the last one" {
   })
 }
 
+test "each request for a token makes a new one, even under the same key" {
+  with_server(() => {
+    (north, _) = add_valley()
+    replies = List.filled_by(2, _ => post_under("k", "/districts/1/token", ""))
+    expect replies.all(reply => reply.status() == 201)
+    expect replies[0].text_at("token") != replies[1].text_at("token")
+    expect north.get("/districts").status() == 401
+  })
+}
+
 test "a district sees only itself, and only the operator changes its space" {
   with_server(() => {
     (north, south) = (add_district("North", 600), add_district("South", 400))
@@ -167,6 +177,60 @@ test "days are entered in order, and taken back in reverse" {
     expect column(enter_day("2027-02-28", "103"), "closing") == [1_800, 1_200]
     expect north.get("/days").int_at("items.size") == 3
     expect north.get("/days?limit=1").int_at("items.0.stored") == 3_000
+  })
+}
+
+test "a new survey's change in volume is booked with the next day, and leaves earlier days alone" {
+  with_server(() => {
+    _ = add_valley()
+    expect operator().put("/survey", survey_body.replace("10000", "900000")).status() == 204
+    go_to_march("02T09:00")
+    report = enter_day(march(1), "105")
+    expect report.int_at("stored") == 450_000 and report.int_at("evaporation") == 50_000
+    expect column(report, "closing") == [225_000, 225_000]
+    expect operator().get("/days/2027-02-28").int_at("stored") == 500_000
+  })
+}
+
+test "a new space moves no water, but counts for an old day that's entered again" {
+  with_server(() => {
+    _ = add_valley()
+    go_to_march("02T09:00")
+    expect column(enter_day(march(1), "106", inflow: 100_000), "closing") == [300_000, 300_000]
+    expect operator().patch("/districts/1", `{"space":100000}`).status() == 200
+    expect norths("share") == 300_000 and norths("above_space") == 200_000
+
+    take_back(march(1))
+    expect column(enter_day(march(1), "106", inflow: 100_000), "closing") == [266_667, 333_333]
+  })
+}
+
+fn expect_not_open(reply: Reply, message: Str) {
+  expect_refusal(reply, "not_open")
+  expect reply.text_at("error") == message
+}
+
+test "while the opening is taken back, only what needs a share is refused" {
+  with_server(() => {
+    (north, _) = add_valley_with_order()
+    take_back("2027-02-28")
+    slower = `{"travel_hours":11}`
+    for reply in [operator().patch("/stretches/2", slower), enter_day(march(1), "105")] {
+      expect_not_open(reply, "open the books first")
+    }
+
+    for reply in [
+      order_at_orchard(north, 5),
+      change_order(north, 1, 8_640),
+      north.get("/districts/1/statement"),
+    ] {
+      expect_not_open(reply, "the books aren't open yet")
+    }
+
+    expect operator().patch("/stretches/2", `{"name":"Spur"}`).status() == 200
+    expect operator().patch("/stretches/3", slower).status() == 200
+    expect north.delete("/orders/1").status() == 204
+    expect operator().patch("/stretches/2", slower).status() == 200
   })
 }
 
@@ -296,6 +360,19 @@ test "a retry doesn't order twice, even if a reply is lost" {
     _ = simulate(only: [:lost_reply], () => order(north, 1, "2027-03-04", 720))
     expect order(north, 1, "2027-03-04", 720).status() == 201
     expect north.get("/orders").int_at("items.size") == 1
+  })
+}
+
+test "an order's key lapses after a day, and then orders again" {
+  with_server(() => {
+    north = add_valley().0.with_header("idempotency-key", "k")
+    expect order_at_orchard(north, 5).int_at("id") == 1
+    for (moment, id, committed) in [("02T08:00", 1, 24_000), ("02T10:00", 2, 48_000)] {
+      go_to_march(moment)
+      repeat = order_at_orchard(north, 5)
+      expect repeat.status() == 201 and repeat.int_at("id") == id
+      expect norths("committed") == committed
+    }
   })
 }
 
@@ -2441,6 +2518,29 @@ test "readings at the districts' gates are shown beside what was ordered" {
     expect south.get("/deliveries/2027-03-03").json_at("items")
       == `[{"gate_id":2,"district_id":2,"ordered":0,"delivered":null}]`
     expect operator().get("/deliveries/2027-03-03").int_at("items.size") == 2
+  })
+}
+
+test "a district pays for its release, whichever gate the water passed" {
+  with_server(() => {
+    _ = add_valley_with_order()
+    go_to_march("06T09:00")
+    for on_day in [1, 2] { _ = enter_day(march(on_day), "105") }
+    _ = enter_day(march(3), "104.94", outlet: 6_000)
+    _ = enter_day(march(4), "104.76", outlet: 18_000)
+    expect column(enter_day(march(5), "104.76"), "closing") == [226_000, 250_000]
+
+    for (gate_id, body) in [(orchard, `{"volume":0}`), (flats, `{"volume":21600}`)] {
+      expect operator().put("/gates/{gate_id}/readings/2027-03-05", body).status() == 204
+    }
+
+    expect operator().get("/deliveries/2027-03-05").json_at("items")
+      == `[{"gate_id":1,"district_id":1,"ordered":17280,"delivered":0},`
+        + `{"gate_id":2,"district_id":2,"ordered":0,"delivered":21600},`
+        + `{"gate_id":3,"district_id":2,"ordered":0,"delivered":null}]`
+
+    take_back(march(5))
+    expect column(enter_day(march(5), "104.76"), "closing") == [226_000, 250_000]
   })
 }
 
