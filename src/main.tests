@@ -1,31 +1,26 @@
 // These tests run the real server beside an empty database, on a simulated network and clock.
 import json
-import keys { FakeKeys }
 import sql
 import tasks
-import time
 import server/access_test { Customer }
-import server/db { Schema }
 import server/request_search
-import server/scenarios {
-  Reply, TestClient, anonymous, as_user, day, kill, move_clock, set_peer, start,
-}
-import server/test_db
+import server/scenarios { Reply, TestClient, anonymous, day, kill, move_clock, set_peer, start }
 import server/two_worlds
-import ./requests {
-  add_canals, add_district, change_order, column, enter_day, expect_in_the_way, expect_refusal,
-  get_flows, open_books, open_with_shares, operator, operator_token, order, post_district,
-  post_gate, post_limit, room_at, stop_order, survey_body, with_token,
-}
 import ./season
+import ./scenes/support/requests {
+  add_district, change_order, column, correct_march_1, enter_day, expect_in_the_way, expect_no_room,
+  expect_refusal, get_flows, go_to_march, hourly, hours_of, march, march_2, norths, open_books,
+  open_with_shares, operator, order, post_district, post_gate, post_limit, refusal_of, refused,
+  release_of, room_at, scheduled_on, souths, stop_order, survey_body, take_back, with_token,
+}
+import ./scenes/support/set_ups {
+  add_canals, add_equal_districts, add_everything, add_low_south, add_reservoir, add_valley,
+  add_valley_with_order, branch, cut_and_restore_south, flats, main_canal, mill,
+  open_with_south_low, orchard, order_at_flats, order_at_orchard, refusal_of_order,
+  run_two_short_releases, side,
+}
 
-with scenarios
-
-// The test database accepts any client, so its password is empty.
-with Keys, KeyChecks =
-  FakeKeys.with_keys([("DATABASE_URL", "".bytes), ("OPERATOR_TOKEN", operator_token.bytes)])
-
-fn with_server(scene: fn()) { test_db.run(main, database.Migrations.steps, scene) }
+with main
 
 // ## Districts
 
@@ -85,12 +80,6 @@ test "the operator replaces the survey, with one that rises" {
 
 // ## The books
 // The clock starts on 2027-03-01, just after 09:00 UTC.
-
-// North has 6,000 of space and South 4,000. The books aren't open yet.
-fn add_reservoir() -> (TestClient, TestClient) {
-  expect operator().put("/survey", survey_body).status() == 204
-  (add_district("North", 6_000), add_district("South", 4_000))
-}
 
 test "the books open once, with the water divided by space" {
   with_server(() => {
@@ -244,17 +233,6 @@ test "a day that's entered twice at once is only booked once" {
   })
 }
 
-// Sends a statement straight to the database, and returns why it was refused.
-fn refusal_of(statement: sql.Statement) -> Text {
-  with db.Pool = db.new_pool(), db.Db = test_db.of_scene() {
-    db.transaction(tx => tx.execute(statement)) catch e {
-      return if e.cause is :constraint(name) { name } else { "{e}" }
-    }
-  }
-
-  ""
-}
-
 test "the database refuses shares that don't add up, or don't follow from the day before" {
   with_server(() => {
     _ = add_reservoir()
@@ -293,14 +271,6 @@ test "the operator lays out the canals, and a district sees only its own gates" 
 }
 
 // ## Orders
-
-// North holds 3,000 and South 2,000, as of yesterday.
-fn add_everything() -> (TestClient, TestClient) {
-  districts = add_reservoir()
-  add_canals()
-  expect open_books().status() == 201
-  districts
-}
 
 test "an order is released early enough, with enough to spare for seepage" {
   with_server(() => {
@@ -588,11 +558,6 @@ fn order_for_march_2() -> (TestClient, TestClient) {
   (north, south)
 }
 
-fn correct_march_1(level: Str) {
-  expect operator().delete("/days/2027-03-01").status() == 204
-  expect enter_day("2027-03-01", level).status() == 201
-}
-
 test "a correction doesn't charge a district for more than the schedule that was run" {
   with_server(() => {
     _ = order_for_march_2()
@@ -688,11 +653,6 @@ test "an order that's placed as a day is entered is judged before it or after it
 }
 
 // ## When a canal changes
-
-fn release_of(id: Int) -> (Int, Text, Int) {
-  placed = operator().get("/orders/{id}")
-  (placed.int_at("release_volume"), placed.text_at("release_day"), placed.int_at("release_hour"))
-}
 
 test "an order still arrives in full and on its day after a stretch above its gate changes" {
   with_server(() => {
@@ -882,27 +842,6 @@ test "a district that's short gets no other's water when a slower canal moves it
 // ## Two districts with equal spaces
 // Here a level of 100.6 is a volume of 6,000.
 
-// South has gate 1, which is right at the dam. The books aren't open yet.
-fn add_equal_districts() -> TestClient {
-  expect operator().put("/survey", survey_body.replace("10000", "100000")).status() == 204
-  (_, south) = (add_district("North", 50_000), add_district("South", 50_000))
-  _ = operator().post("/stretches", `{"name":"Pipe","travel_hours":0,"seepage_percent":0}`)
-  expect post_gate("Meadow", 2, 1).status() == 201
-  south
-}
-
-fn open_with_south_low() -> Reply {
-  shares = `[{"district_id":1,"volume":45200},{"district_id":2,"volume":4800}]`
-  operator().post("/opening", "\{\"day\":\"2027-02-28\",\"level\":105,\"shares\":{shares}\}")
-}
-
-// North holds 45,200 and South 4,800, as of yesterday.
-fn add_low_south() -> TestClient {
-  south = add_equal_districts()
-  expect open_with_south_low().status() == 201
-  south
-}
-
 test "a gauge that reads low and then right leaves each district with what it had" {
   with_server(() => {
     _ = add_low_south()
@@ -982,19 +921,6 @@ test "the same readings give the same books again, whoever has been added" (spac
 }
 
 // ## Late and corrected books
-
-fn go_to_march(day_and_time: Str) {
-  move_clock((time.parse("2027-03-{day_and_time}:00Z") else panic("a time")) - Clock.now())
-}
-
-fn hourly(plan: Reply) -> List<Int> { json.decode<List<Int>>(plan.json_at("hourly")) }
-
-// Each run is a number of hours, and the volume in each of them.
-fn hours_of(runs: [(Int, Int)]) -> List<Int> {
-  runs.flat_map(((count, volume)) => List.filled(count, volume))
-}
-
-fn march_2() -> Reply { operator().get("/schedule/2027-03-02") }
 
 fn order_all_of_souths_water() {
   expect order(add_low_south(), 1, "2027-03-02", 4_800).status() == 201
@@ -1174,35 +1100,6 @@ test "a correction, a cancellation and a reading at once agree on the hours that
 
 // ## Limits on flow
 
-const main_canal = 1
-const branch = 2
-const side = 3
-
-const orchard = 1
-const flats = 2
-const mill = 3
-
-// North and South each hold 250,000, as of yesterday. North's gate, Orchard, is on Branch, below
-// Main. South's are Flats, on Main, and Mill, which is right at the dam.
-fn add_valley() -> (TestClient, TestClient) {
-  expect operator().put("/survey", survey_body.replace("10000", "1000000")).status() == 204
-  districts = (add_district("North", 500_000), add_district("South", 500_000))
-  for body in [
-    `{"name":"Main","travel_hours":20,"seepage_percent":10}`,
-    `{"name":"Branch","upstream_id":1,"travel_hours":10,"seepage_percent":20}`,
-    `{"name":"Side","travel_hours":0,"seepage_percent":0}`,
-  ] {
-    expect operator().post("/stretches", body).status() == 201
-  }
-
-  for (name, district_id, stretch_id) in [("Orchard", 1, 2), ("Flats", 2, 1), ("Mill", 2, 3)] {
-    expect post_gate(name, district_id, stretch_id).status() == 201
-  }
-
-  expect open_books().status() == 201
-  districts
-}
-
 test "the operator adds and removes limits, and a district can only list them" {
   with_server(() => {
     (north, _) = add_valley()
@@ -1242,23 +1139,12 @@ test "a limit needs a capacity in range, days in order and a stretch that exists
 
 test "there can be 10,000 limits" {
   rows: Sql = "insert into flow_limit (capacity) select n from generate_series(1, 9999) n"
-  test_db.run(main, database.Migrations.steps, inserts: [rows], () => {
+  with_saved_rows([rows], () => {
     expect post_limit(none, 5).status() == 201
     expect_refusal(post_limit(none, 5), "over_quota")
     expect operator().delete("/limits/1").status() == 204 and post_limit(none, 5).status() == 201
   })
 }
-
-// Each of these is a release of 24,000, or 1,000 an hour.
-fn order_at_orchard(north: TestClient, day_of_march: Int) -> Reply {
-  order(north, orchard, march(day_of_march), 17_280)
-}
-
-fn order_at_flats(south: TestClient, day_of_march: Int) -> Reply {
-  order(south, flats, march(day_of_march), 21_600)
-}
-
-fn march(day_of_march: Int) -> Text { "2027-03-{day_of_march.zero_pad(2)}" }
 
 test "the operator sees what enters a stretch in each hour, after the delays and losses above it" {
   with_server(() => {
@@ -1297,8 +1183,6 @@ test "flows are the operator's, for any day and any stretch that exists" {
     expect north.get(each("/flows/2027-03-04", "/flows/2027-03-04?stretch_id=2")).status() == 403
   })
 }
-
-fn expect_no_room(reply: Reply) { expect_refusal(reply, "over_capacity") }
 
 test "an order is refused if it would overfill a stretch, until another is canceled" {
   with_server(() => {
@@ -1611,29 +1495,6 @@ test "a district that has its quota of orders has no room, and the others do" {
 
 // ## Changing an order
 
-// North's order, number 1, is a release of 24,000 from 18:00 on March 3.
-fn add_valley_with_order() -> (TestClient, TestClient) {
-  districts = add_valley()
-  expect order_at_orchard(districts.0, 5).status() == 201
-  districts
-}
-
-fn norths(field: Str) -> Int { operator().get("/districts/1/statement").int_at(field) }
-
-fn scheduled_on(day_of_march: Int) -> List<Int> {
-  hourly(operator().get("/schedule/{march(day_of_march)}"))
-}
-
-// Rule 10. Returns the refusal, having seen that it left the orders, their water and their room.
-fn refused(change: fn() -> Reply) -> Reply {
-  paths = ["/orders", "/districts/1/statement", "/districts/2/statement"]
-    + List.filled_by(8, i => i + 2).flat_map(n => ["/schedule/{march(n)}", "/flows/{march(n)}"])
-  before = paths.map(path => operator().get(path).body)
-  reply = change()
-  expect reply.status() >= 400 and paths.map(path => operator().get(path).body) == before
-  reply
-}
-
 test "a changed order keeps its id, and the statement, schedule and deliveries follow it" {
   with_server(() => {
     (north, _) = add_valley_with_order()
@@ -1916,19 +1777,6 @@ test "a retry doesn't undo a later change, even if a reply is lost" {
 
 // ## Water that was cut
 
-fn souths(field: Str) -> Int { operator().get("/districts/2/statement").int_at(field) }
-
-// South has 250,000, and its release of 240,000 has lost hours 1 to 12. It's 12:30 on March 2.
-fn cut_and_restore_south() -> TestClient {
-  (_, south) = add_valley()
-  expect order(south, mill, march(2), 240_000).status() == 201
-  go_to_march("02T00:30")
-  _ = enter_day(march(1), "100.2")
-  go_to_march("02T12:30")
-  correct_march_1("105")
-  south
-}
-
 test "a district can order the water that was cut from hours that have begun" {
   with_server(() => {
     south = cut_and_restore_south()
@@ -1956,14 +1804,6 @@ test "water that was cut also covers a larger order or a leakier canal, and no m
 
     expect souths("committed") == 250_000 and souths("shortfall") == 0
   })
-}
-
-// Adds an order at Mill for March 9 behind the server's back, and returns why it was refused.
-fn refusal_of_order(volume: Int) -> Text {
-  refusal_of("""
-    with drawn as (insert into draw values (2, 99, 3, '2027-03-09', 0, 24, {volume}))
-    insert into water_order values (99, 2, 3, '2027-03-09', {volume}, {volume}, default, '2027-03-09', 0)
-    """)
 }
 
 test "the database allows for water that was cut, and no more" {
@@ -2017,16 +1857,6 @@ test "a district doesn't pay for the rest of a release that was shut off" {
     expect column(enter_day(march(4), "104.74", outlet: 24_000), "closing") == [248_000, 226_000]
     expect north.get("/districts/1/statement").int_at("available") == 248_000
   })
-}
-
-// South has 36,000 for two releases of 24,000 at Mill. It's 11:30 on their day, March 3.
-fn run_two_short_releases() -> TestClient {
-  (_, south) = add_valley()
-  for _ in 0..2 { expect order(south, mill, march(3), 24_000).status() == 201 }
-  go_to_march("02T09:00")
-  _ = enter_day(march(1), "100.72")
-  go_to_march("03T11:30")
-  south
 }
 
 test "a stop leaves its water to the district's other orders, and a correction doesn't undo it" {
@@ -2243,8 +2073,6 @@ fn enter_under(key: Str, on_day: Int, level: Str = "105") -> Reply {
   post_under(key, "/days", "\{\"day\":\"{march(on_day)}\",\"level\":{level},{flows}\}")
 }
 
-fn take_back(on_day: Str) { expect operator().delete("/days/{on_day}").status() == 204 }
-
 test "a day that was taken back isn't reported as saved under its old key" {
   with_server(() => {
     _ = add_valley()
@@ -2356,7 +2184,7 @@ test "a name that was saved with a stray space is shown, and doesn't prevent oth
     insert into gate values (1, ' Orchard', 1, 1)
     """
 
-  test_db.run(main, database.Migrations.steps, inserts: [old_rows], () => {
+  with_saved_rows([old_rows], () => {
     expect operator().get("/gates").text_at("items.0.name") == " Orchard"
     expect operator().patch("/stretches/1", `{"travel_hours":7}`).text_at("name") == " "
     for body in [`{"space":7}`, `{"name":"North ","space":8}`] {
@@ -2383,7 +2211,7 @@ test "an order from before the rules on draws is kept, and charged by the day be
     insert into water_order values (1, 1, 1, '2027-03-02', 900, 1000, default, '2027-03-01', 18)
     """
 
-  test_db.run(main, database.Migrations.steps[..11], inserts: [old_rows], () => {
+  with_saved_rows([old_rows], steps_run: 11, () => {
     expect operator().get("/schedule/2027-03-01").int_at("total") == 250
     move_clock(day)
     expect column(enter_day("2027-03-01", "104.75", outlet: 250), "released") == [250]
@@ -2398,7 +2226,7 @@ test "a district that was saved with no first day shares in every day" {
     insert into entry values (1, '2027-02-27', 5000, 0, 0, 0, 0, 0, 5000)
     """
 
-  test_db.run(main, database.Migrations.steps[..11], inserts: [old_rows], () => {
+  with_saved_rows([old_rows], steps_run: 11, () => {
     expect column(enter_day("2027-02-28", "106", inflow: 1_000), "closing") == [5_600, 400]
   })
 }
@@ -2439,7 +2267,7 @@ fn totals_from_february_24() -> List<Int> {
 
 test "the schedules that an older build showed are kept, through a correction too" {
   old_rows = [orders_before_upgrade, books_before_upgrade]
-  test_db.run(main, database.Migrations.steps[..17], inserts: old_rows, () => {
+  with_saved_rows(old_rows, steps_run: 17, () => {
     expect totals_from_february_24() == [600, 700, 1_000, 480, 1_000, 1_000, 720]
     expect operator().get("/schedule/2027-03-01").int_at("districts.0.left") == 720
 
@@ -2454,7 +2282,7 @@ test "the schedules that an older build showed are kept, through a correction to
 }
 
 test "orders that an older build saved have flows, and keep their room" {
-  test_db.run(main, database.Migrations.steps[..17], inserts: [orders_before_upgrade], () => {
+  with_saved_rows([orders_before_upgrade], steps_run: 17, () => {
     expect hourly(get_flows(1, "2027-02-24")) == hours_of([(24, 42)])
     expect_in_the_way(post_limit(1, 41), 7)
 
@@ -2464,7 +2292,7 @@ test "orders that an older build saved have flows, and keep their room" {
 }
 
 test "a release that an older build saved can be stopped" {
-  test_db.run(main, database.Migrations.steps[..17], inserts: [orders_before_upgrade], () => {
+  with_saved_rows([orders_before_upgrade], steps_run: 17, () => {
     expect stop_order(6).int_at("stopped_after") == 10 and norths("available") == 580
     expect totals_from_february_24() == [1_000, 1_000, 1_000, 1_000, 1_000, 420, 1_000]
   })

@@ -5,10 +5,11 @@ import random
 import time { Date }
 import server/scenarios { Reply, TestClient, kill, move_clock, start }
 import ./model { Account, Flows, Run }
-import ./requests {
-  add_canals, add_district, change_order, column, enter_day, expect_in_the_way, expect_refusal,
-  get_flows, open_books, operator, order, post_gate, post_limit, room_at, stop_order, survey_body,
+import ./scenes/support/requests {
+  add_district, change_order, column, enter_day, expect_in_the_way, expect_refusal, get_flows,
+  open_books, operator, order, post_gate, post_limit, room_at, stop_order, survey_body,
 }
+import ./scenes/support/set_ups { add_canals }
 
 pub type GateId = Int where 1 <= it <= 4
 pub type DistrictId = Int where 1 <= it <= 3
