@@ -15,7 +15,7 @@ import ./scenes/support/requests {
 }
 import ./scenes/support/set_ups {
   add_canals, add_equal_districts, add_everything, add_low_south, add_reservoir, add_valley,
-  add_valley_with_order, branch, cut_and_restore_south, flats, main_canal, mill,
+  add_valley_with_order, branch, cut_and_restore_south, flats, main_canal, meadow, mill,
   open_with_south_low, orchard, order_at_flats, order_at_orchard, refusal_of_order,
   run_two_short_releases, side,
 }
@@ -275,14 +275,14 @@ test "the operator lays out the canals, and a district sees only its own gates" 
 test "an order is released early enough, with enough to spare for seepage" {
   with_server(() => {
     (north, south) = add_everything()
-    placed = order(north, 1, "2027-03-04", 720)
+    placed = order(north, orchard, "2027-03-04", 720)
     expect placed.status() == 201
     expect placed.body
       == `{"id":1,"district_id":1,"gate_id":1,"day":"2027-03-04","volume":720,`
         + `"loss":280,"release_volume":1000,"release_day":"2027-03-02","release_hour":18}`
     expect north.get("/orders/1").body == placed.body and south.get("/orders/1").status() == 404
 
-    _ = order(south, 2, "2027-03-03", 90)
+    _ = order(south, meadow, "2027-03-03", 90)
     expect south.get("/orders").int_at("items.size") == 1
     expect operator().get("/orders").int_at("items.size") == 2
     expect operator().get("/orders?from=2027-03-04").json_at("items") == "[{placed.body}]"
@@ -292,33 +292,33 @@ test "an order is released early enough, with enough to spare for seepage" {
 test "an order is refused if the district can't cover both the water and its losses" {
   with_server(() => {
     (north, _) = add_everything()
-    expect_refusal(order(north, 1, "2027-03-04", 2_161), "not_covered")
-    expect order(north, 1, "9999-12-31", 720).status() == 201
-    expect_refusal(order(north, 1, "2027-03-04", 1_441), "not_covered")
-    expect order(north, 1, "2027-03-04", 1_440).status() == 201
-    expect_refusal(order(north, 1, "2027-03-05", 1), "not_covered")
+    expect_refusal(order(north, orchard, "2027-03-04", 2_161), "not_covered")
+    expect order(north, orchard, "9999-12-31", 720).status() == 201
+    expect_refusal(order(north, orchard, "2027-03-04", 1_441), "not_covered")
+    expect order(north, orchard, "2027-03-04", 1_440).status() == 201
+    expect_refusal(order(north, orchard, "2027-03-05", 1), "not_covered")
   })
 }
 
 test "an order is refused if it's too late, or isn't for the district's own gate" {
   with_server(() => {
     (north, south) = add_everything()
-    expect_refusal(order(south, 2, each("2027-03-02", "0000-01-01"), 9), "too_late")
-    expect order(north, 2, "2027-03-04", 9).text_at("field") == "gate_id"
-    expect order(operator(), 2, "2027-03-04", 9).status() == 403
+    expect_refusal(order(south, meadow, each("2027-03-02", "0000-01-01"), 9), "too_late")
+    expect order(north, meadow, "2027-03-04", 9).text_at("field") == "gate_id"
+    expect order(operator(), meadow, "2027-03-04", 9).status() == 403
 
     // It's just after 09:00, so a release can start at 10:00, and not at 09:00.
     _ = operator().patch("/stretches/1", `{"travel_hours":11}`)
-    expect_refusal(order(south, 2, "2027-03-02", 9), "too_late")
+    expect_refusal(order(south, meadow, "2027-03-02", 9), "too_late")
     _ = operator().patch("/stretches/1", `{"travel_hours":10}`)
-    expect order(south, 2, "2027-03-02", 9).int_at("release_hour") == 10
+    expect order(south, meadow, "2027-03-02", 9).int_at("release_hour") == 10
   })
 }
 
 test "orders that are placed at once can't spend the same water" {
   with_server(() => {
     (north, _) = add_everything()
-    statuses = tasks.map_index(5, _ => order(north, 1, "2027-03-04", 720).status())
+    statuses = tasks.map_index(5, _ => order(north, orchard, "2027-03-04", 720).status())
     expect statuses.sorted() == [201, 201, 201, 409, 409]
   })
 }
@@ -327,8 +327,8 @@ test "orders that are placed at once can't spend the same water" {
 test "a retry doesn't order twice, even if a reply is lost" {
   with_server(() => {
     north = add_everything().0.with_header("idempotency-key", "k")
-    _ = simulate(only: [:lost_reply], () => order(north, 1, "2027-03-04", 720))
-    expect order(north, 1, "2027-03-04", 720).status() == 201
+    _ = simulate(only: [:lost_reply], () => order(north, orchard, "2027-03-04", 720))
+    expect order(north, orchard, "2027-03-04", 720).status() == 201
     expect north.get("/orders").int_at("items.size") == 1
   })
 }
@@ -360,7 +360,7 @@ test "the database refuses an order that isn't covered" {
 test "the database refuses draws that aren't just their order's release" {
   with_server(() => {
     // Each of these is more than South has, but leaves its later draws within its share.
-    expect order(add_everything().1, 2, "2027-03-04", 90).status() == 201
+    expect order(add_everything().1, meadow, "2027-03-04", 90).status() == 201
     expect refusal_of("""
       with drawn as (insert into draw values (2, 9, 2, '2027-03-03', 0, 24, 1))
       insert into water_order values (9, 2, 2, '2027-03-04', 9000, 10000, default, '2027-03-03', 0)
@@ -378,7 +378,7 @@ test "the database keeps an order and its draws together, and keeps those that w
   with_server(() => {
     (north, _) = add_everything()
     _ = post_gate("Vineyard", 1, 3)
-    expect order(north, 1, "2027-03-03", 720).status() == 201
+    expect order(north, orchard, "2027-03-03", 720).status() == 201
     for refusal in [
       refusal_of("update water_order set release_volume = 999"),
       refusal_of("update water_order set release_hour = 17"),
@@ -398,7 +398,7 @@ test "the database keeps an order and its draws together, and keeps those that w
 
 test "the database refuses to charge a district for another's order" {
   with_server(() => {
-    _ = order(add_everything().0, 1, "2027-03-03", 720)
+    _ = order(add_everything().0, orchard, "2027-03-03", 720)
     expect refusal_of("""
       with added as (insert into day values ('2027-03-01', 104.75, 5000, 0, 0, 250, 0, 0, 4750))
       insert into entry values
@@ -411,13 +411,16 @@ test "the database refuses to charge a district for another's order" {
 test "an order can be canceled until its release starts, which frees its water" {
   with_server(() => {
     (north, south) = add_everything()
-    _ = order(north, 1, "2027-03-03", 2_160)
+    _ = order(north, orchard, "2027-03-03", 2_160)
     expect south.delete("/orders/1").status() == 404
     expect each(north, operator()).delete("/orders/1").status() == 204
     expect north.get("/orders/1").status() == 404
 
     // These both start at 18:00.
-    for _ in 0..2 { expect order(north, 1, "2027-03-03", 1_080).status() == 201 }
+    for _ in 0..2 {
+      expect order(north, orchard, "2027-03-03", 1_080).status() == 201
+    }
+
     move_clock(8h + 59m)
     expect north.delete("/orders/2").status() == 204
     move_clock(1m)
@@ -428,13 +431,13 @@ test "an order can be canceled until its release starts, which frees its water" 
 test "a day in the books is closed to orders and cancellations, even if the clock goes back" {
   with_server(() => {
     (_, south) = add_everything()
-    _ = order(south, 2, "2027-03-03", 90)
+    _ = order(south, meadow, "2027-03-03", 90)
     move_clock(day * 2)
     for on_day in ["2027-03-01", "2027-03-02"] { expect enter_day(on_day, "105").status() == 201 }
     move_clock(day * -2)
     expect_refusal(south.delete("/orders/1"), "too_late")
-    expect_refusal(order(south, 2, "2027-03-03", 90), "too_late")
-    expect order(south, 2, "2027-03-04", 90).status() == 201
+    expect_refusal(order(south, meadow, "2027-03-03", 90), "too_late")
+    expect order(south, meadow, "2027-03-04", 90).status() == 201
   })
 }
 
@@ -443,8 +446,8 @@ test "a day in the books is closed to orders and cancellations, even if the cloc
 test "the schedule has each day's releases by the hour, and what each district has left" {
   with_server(() => {
     (north, south) = add_everything()
-    _ = order(north, 1, "2027-03-04", 720)
-    for _ in 0..2 { _ = order(south, 2, "2027-03-04", 108) }
+    _ = order(north, orchard, "2027-03-04", 720)
+    for _ in 0..2 { _ = order(south, meadow, "2027-03-04", 108) }
 
     evening = operator().get("/schedule/2027-03-02")
     expect evening.json_at("hourly") == json.encode(List.filled(18, 0) + [42, 42, 42, 42, 41, 41])
@@ -469,7 +472,7 @@ test "the schedule has each day's releases by the hour, and what each district h
 test "the schedule releases only what a district still has, until inflow restores it" {
   with_server(() => {
     (_, south) = add_everything()
-    for on_day in ["2027-03-05", "2027-03-06"] { _ = order(south, 2, on_day, 900) }
+    for on_day in ["2027-03-05", "2027-03-06"] { _ = order(south, meadow, on_day, 900) }
     move_clock(day * 2)
     _ = enter_day("2027-03-01", "104.5")
     expect operator().get("/schedule/2027-03-04").int_at("total") == 1_000
@@ -485,14 +488,14 @@ test "the schedule releases only what a district still has, until inflow restore
 test "each district pays for its own releases, on the days that they leave the dam" {
   with_server(() => {
     (north, south) = add_everything()
-    _ = order(north, 1, "2027-03-03", 720)
-    _ = order(south, 2, "2027-03-03", 450)
+    _ = order(north, orchard, "2027-03-03", 720)
+    _ = order(south, meadow, "2027-03-03", 450)
     move_clock(day * 2)
     expect column(enter_day("2027-03-01", "104.75", outlet: 250), "released") == [250, 0]
 
     // What's been paid is no longer committed, so North has just 2,000 to spare.
-    expect_refusal(order(north, 1, "2027-03-09", 1_441), "not_covered")
-    expect order(north, 1, "2027-03-09", 1_440).status() == 201
+    expect_refusal(order(north, orchard, "2027-03-09", 1_441), "not_covered")
+    expect order(north, orchard, "2027-03-09", 1_440).status() == 201
 
     // 1,250 was scheduled.
     short = enter_day("2027-03-02", "103.75", outlet: 1_000)
@@ -507,8 +510,8 @@ test "each district pays for its own releases, on the days that they leave the d
 test "a district whose order was cut pays for what was scheduled, and nobody pays for the rest" {
   with_server(() => {
     (north, south) = add_everything()
-    _ = order(south, 2, "2027-03-03", 1_800)
-    _ = order(north, 1, "2027-03-04", 720)
+    _ = order(south, meadow, "2027-03-03", 1_800)
+    _ = order(north, orchard, "2027-03-04", 720)
     move_clock(day)
     _ = enter_day("2027-03-01", "104.5")
     expect operator().get("/schedule/2027-03-02").int_at("total") == 2_050
@@ -524,7 +527,7 @@ test "a day's schedule is a forecast until the day before is entered" {
     (_, south) = (add_district("North", 45_000_000), add_district("South", 1_000_000))
     add_canals()
     expect column(open_books(level: "109.2"), "closing") == [45_000_000, 1_000_000]
-    expect order(south, 2, "2027-03-04", 900_000).int_at("release_volume") == 1_000_000
+    expect order(south, meadow, "2027-03-04", 900_000).int_at("release_volume") == 1_000_000
 
     // It's 23:59 on March 2.
     move_clock(day + 14h + 59m)
@@ -552,8 +555,8 @@ test "a day's schedule is a forecast until the day before is entered" {
 // On March 2, South's order draws all of its 2,000, and North's draws 250. It's now that day.
 fn order_for_march_2() -> (TestClient, TestClient) {
   (north, south) = add_everything()
-  expect order(south, 2, "2027-03-03", 1_800).status() == 201
-  expect order(north, 1, "2027-03-04", 720).status() == 201
+  expect order(south, meadow, "2027-03-03", 1_800).status() == 201
+  expect order(north, orchard, "2027-03-04", 720).status() == 201
   move_clock(day)
   (north, south)
 }
@@ -627,7 +630,7 @@ test "taking back a day plans the hours to come by the one before it" {
 
 test "a day that ran by a forecast is charged by it, whatever the day before turns out to be" {
   with_server(() => {
-    _ = order(add_everything().1, 2, "2027-03-04", 1_800)
+    _ = order(add_everything().1, meadow, "2027-03-04", 1_800)
     move_clock(day * 2)
     _ = enter_day("2027-03-01", "104")
     move_clock(day)
@@ -642,7 +645,11 @@ test "an order that's placed as a day is entered is judged before it or after it
     (_, south) = add_everything()
     move_clock(day)
     replies = tasks.map_index(2, i => {
-      if i == 0 { enter_day("2027-03-01", "104.5") } else { order(south, 2, "2027-03-05", 1_800) }
+      if i == 0 {
+        enter_day("2027-03-01", "104.5")
+      } else {
+        order(south, meadow, "2027-03-05", 1_800)
+      }
     })
 
     expect column(replies[0], "closing") == [2_700, 1_800]
@@ -657,8 +664,8 @@ test "an order that's placed as a day is entered is judged before it or after it
 test "an order still arrives in full and on its day after a stretch above its gate changes" {
   with_server(() => {
     (north, south) = add_everything()
-    _ = order(north, 1, "2027-03-06", 720)
-    _ = order(south, 2, "2027-03-06", 900)
+    _ = order(north, orchard, "2027-03-06", 720)
+    _ = order(south, meadow, "2027-03-06", 900)
     slower = `{"travel_hours":44,"seepage_percent":25}`
     expect operator().patch("/stretches/1", slower).status() == 200
     expect release_of(1) == (1_200, "2027-03-03", 18) and release_of(2) == (1_200, "2027-03-04", 0)
@@ -675,7 +682,7 @@ test "a stretch can't be changed while that would leave an order late or uncover
   with_server(() => {
     (_, south) = add_everything()
     _ = post_gate("Pasture", 2, 1)
-    _ = order(south, 2, "2027-03-03", 810)
+    _ = order(south, meadow, "2027-03-03", 810)
     _ = order(south, 3, "2027-03-09", 810)
 
     // South could cover either order's extra loss, but not both.
@@ -697,7 +704,7 @@ test "a stretch can't be changed while that would leave an order late or uncover
 test "a release that has started stays as it is, and a shortfall only blocks a greater loss" {
   with_server(() => {
     (_, south) = add_everything()
-    for on_day in ["2027-03-03", "2027-03-06"] { _ = order(south, 2, on_day, 900) }
+    for on_day in ["2027-03-03", "2027-03-06"] { _ = order(south, meadow, on_day, 900) }
     move_clock(day)
     _ = enter_day("2027-03-01", "104")
     expect_refusal(operator().patch("/stretches/2", `{"seepage_percent":1}`), "not_covered")
@@ -709,7 +716,7 @@ test "a release that has started stays as it is, and a shortfall only blocks a g
 
 test "a release gets new terms until the hour that it starts" {
   with_server(() => {
-    _ = order(add_everything().0, 1, "2027-03-03", 720)
+    _ = order(add_everything().0, orchard, "2027-03-03", 720)
     move_clock(8h + 59m)
     expect operator().patch("/stretches/3", `{"seepage_percent":0}`).status() == 200
     expect release_of(1) == (800, "2027-03-01", 18)
@@ -723,7 +730,7 @@ test "an order that's placed as its stretch changes goes by the new terms" {
   with_server(() => {
     (_, south) = add_everything()
     statuses = simulate(only: [], () => tasks.map_index(2, i => {
-      if i == 0 { return order(south, 2, "2027-03-06", 900).status() }
+      if i == 0 { return order(south, meadow, "2027-03-06", 900).status() }
       operator().patch("/stretches/1", `{"travel_hours":44,"seepage_percent":25}`).status()
     }))
 
@@ -775,10 +782,14 @@ test "a stretch change that takes seconds or minutes is saved, though districts 
     (north, south) = add_everything()
     (gates, delay) = each((20, 100ms), (100, 500ms))
     order_at_new_gates(north, gates)
-    while_districts_order(each([(south, 2)], [(north, 1), (south, 2)]), delay, () => {
-      leakier = `{"seepage_percent":25}`
-      expect operator().with_timeout(10m).patch("/stretches/1", leakier).status() == 200
-    })
+    while_districts_order(
+      each([(south, meadow)], [(north, orchard), (south, meadow)]),
+      delay,
+      () => {
+        leakier = `{"seepage_percent":25}`
+        expect operator().with_timeout(10m).patch("/stretches/1", leakier).status() == 200
+      },
+    )
 
     expect north.get("/districts/1/statement").int_at("committed") == gates * 12
   })
@@ -791,7 +802,7 @@ test "a slow entry or correction of a day is saved, though districts keep orderi
     move_clock(day)
     is_correction = each(false, true)
     if is_correction { _ = enter_day("2027-03-01", "104") }
-    while_districts_order([(north, 1), (south, 2)], each(20ms, 250ms), () => {
+    while_districts_order([(north, orchard), (south, meadow)], each(20ms, 250ms), () => {
       if is_correction { correct_march_1("105") } else { _ = enter_day("2027-03-01", "105") }
     })
 
@@ -811,9 +822,9 @@ fn sent_on_march_2(district: TestClient, from_hour: Int, until_hour: Int) -> Int
 // for `later_day`. South has one of 1,000. The outlet follows the schedule, with `change` at 17:00.
 fn expect_each_pays_for_what_it_was_sent(later_day: Str, change: fn()) {
   (north, south) = add_everything()
-  expect order(north, 1, "2027-03-03", 1_440).status() == 201
-  expect order(north, 1, later_day, 720).status() == 201
-  expect order(south, 2, "2027-03-03", 900).status() == 201
+  expect order(north, orchard, "2027-03-03", 1_440).status() == 201
+  expect order(north, orchard, later_day, 720).status() == 201
+  expect order(south, meadow, "2027-03-03", 900).status() == 201
   move_clock(15h)
   expect column(enter_day("2027-03-01", "102.52", outlet: 500), "closing") == [1_400, 1_120]
 
@@ -923,7 +934,7 @@ test "the same readings give the same books again, whoever has been added" (spac
 // ## Late and corrected books
 
 fn order_all_of_souths_water() {
-  expect order(add_low_south(), 1, "2027-03-02", 4_800).status() == 201
+  expect order(add_low_south(), meadow, "2027-03-02", 4_800).status() == 201
 }
 
 test "the outlet has a schedule before yesterday is entered" {
@@ -952,7 +963,7 @@ test "a day that's entered late cuts only the hours to come" {
     expect plan.json_at("is_forecast") == "false"
       and hourly(plan) == hours_of([(8, 200), (16, 125)])
     expect plan.json_at("districts.1.releases")
-      == `[{"gate_id":1,"from_hour":0,"until_hour":24,"ordered":4800,"volume":3600}]`
+      == `[{"gate_id":2,"from_hour":0,"until_hour":24,"ordered":4800,"volume":3600}]`
 
     go_to_march("03T00:00")
     expect column(enter_day("2027-03-02", "103.39", outlet: 3_600), "closing") == [33_900, 0]
@@ -1010,7 +1021,7 @@ test "a forecast that ran is charged for, though nobody asked to see it" {
 test "what's left for the hours to come counts all that was sent since the last day entered" {
   with_server(() => {
     south = add_low_south()
-    for on_day in ["2027-03-02", "2027-03-03"] { _ = order(south, 1, on_day, 2_400) }
+    for on_day in ["2027-03-02", "2027-03-03"] { _ = order(south, meadow, on_day, 2_400) }
     go_to_march("03T05:30")
     _ = enter_day("2027-03-01", "103.75")
     expect hourly(march_2()) == hours_of([(24, 100)])
@@ -1025,7 +1036,7 @@ test "what's left for the hours to come counts all that was sent since the last 
 test "an hour has begun from its first moment, and the last of a day leaves the next whole" {
   with_server(() => {
     south = add_low_south()
-    for on_day in ["2027-03-02", "2027-03-03"] { _ = order(south, 1, on_day, 2_400) }
+    for on_day in ["2027-03-02", "2027-03-03"] { _ = order(south, meadow, on_day, 2_400) }
     moment = each("02T22:59", "02T23:00")
     go_to_march(moment)
     _ = enter_day("2027-03-01", "102")
@@ -1068,7 +1079,7 @@ test "the books and the schedule carry on after a day is entered by a clock that
     go_to_march("04T09:00")
     _ = enter_day("2027-03-01", "105")
     go_to_march("02T09:00")
-    expect order(south, 1, "2027-03-03", 2_400).status() == 201
+    expect order(south, meadow, "2027-03-03", 2_400).status() == 201
 
     // The next change comes either before the clock is back where it was, or after.
     is_sooner = each(true, false)
@@ -1086,7 +1097,7 @@ test "the books and the schedule carry on after a day is entered by a clock that
 test "a correction, a cancellation and a reading at once agree on the hours that have begun" {
   with_server(() => {
     south = add_low_south()
-    for on_day in ["2027-03-02", "2027-03-03"] { _ = order(south, 1, on_day, 2_400) }
+    for on_day in ["2027-03-02", "2027-03-03"] { _ = order(south, meadow, on_day, 2_400) }
     go_to_march("02T11:30")
     _ = simulate(only: [], () => tasks.map_index(3, i => match i {
       0 => expect enter_day("2027-03-01", "101.875").status() == 201
@@ -1385,7 +1396,7 @@ test "a slow limit is saved, though districts keep ordering" {
   set_time_limit(5m)
   with_server(() => {
     (north, south) = add_everything()
-    while_districts_order([(north, 1), (south, 2)], each(20ms, 250ms), () => {
+    while_districts_order([(north, orchard), (south, meadow)], each(20ms, 250ms), () => {
       for stretch_id in [none, some(1)] { expect post_limit(stretch_id, 2).status() == 201 }
       expect operator().delete("/limits/1").status() == 204
     })
@@ -2303,7 +2314,7 @@ test "a release that an older build saved can be stopped" {
 test "a statement says what a district has left, and how it came to that" {
   with_server(() => {
     (north, south) = add_everything()
-    _ = order(south, 2, "2027-03-09", 1_710)
+    _ = order(south, meadow, "2027-03-09", 1_710)
     expect south.get("/districts/2/statement").int_at("available") == 100
     move_clock(day)
     _ = enter_day("2027-03-01", "104.5")
@@ -2330,7 +2341,7 @@ test "a statement says what a district has left, and how it came to that" {
 test "readings at the districts' gates are shown beside what was ordered" {
   with_server(() => {
     (north, south) = add_everything()
-    for volume in [700, 20] { _ = order(north, 1, "2027-03-03", volume) }
+    for volume in [700, 20] { _ = order(north, orchard, "2027-03-03", volume) }
     path = "/gates/1/readings/2027-03-03"
     expect_refusal(operator().put(path, `{"volume":70}`), "too_early")
     move_clock(day * 3)
@@ -2460,7 +2471,7 @@ test "no sequence of requests breaks a rule or gets a 500" (seed: request_search
 // ## Secrets
 // Each scene is played in two worlds, and North has to be sent the same bytes in both.
 
-// North and South have gates 1 and 2, and West has 3.
+// North has Orchard, South has Meadow, and West has gate 3, beside that.
 fn add_three_districts() -> (TestClient, TestClient) {
   districts = add_reservoir()
   _ = add_district("West", 4_000)
@@ -2490,16 +2501,17 @@ fn dated_paths() -> List<Text> {
 // evaporates.
 fn go_about_norths_business(north: TestClient) {
   expect north.delete("/orders/1").status() == 404 and change_order(north, 1, 72).status() == 404
-  expect north.delete("/orders/{order(north, 1, "2027-03-09", 72).int_at("id")}").status() == 204
-  placed = order(north, 1, "2027-03-04", 720)
+  expect north.delete("/orders/{order(north, orchard, "2027-03-09", 72).int_at("id")}").status()
+    == 204
+  placed = order(north, orchard, "2027-03-04", 720)
   expect placed.status() == 201
   expect_refusal(change_order(north, placed.int_at("id"), 2_161), "not_covered")
   for volume in [2_160, 720] {
     expect change_order(north, placed.int_at("id"), volume).status() == 200
   }
 
-  expect_refusal(order(north, 1, "2027-03-04", 2_000), "not_covered")
-  expect order(north, 2, "2027-03-04", 2_000).status() == 400
+  expect_refusal(order(north, orchard, "2027-03-04", 2_000), "not_covered")
+  expect order(north, meadow, "2027-03-04", 2_000).status() == 400
   move_clock(day * 2)
   expect enter_day("2027-03-01", "107.2").status() == 201
   expect enter_day("2027-03-02", "106.95", outlet: 250).status() == 201
@@ -2531,8 +2543,8 @@ test "a district can't tell what another has ordered, or for when" {
     _ = worlds.secretly_either(
       owner: south,
       outsiders: [north],
-      () => order(south, 2, "2027-03-04", 1_800),
-      () => order(south, 2, "2027-03-05", 90),
+      () => order(south, meadow, "2027-03-04", 1_800),
+      () => order(south, meadow, "2027-03-05", 90),
     )
 
     go_about_norths_business(north)
@@ -2550,13 +2562,13 @@ test "a district can tell how full its route is, but not whose orders fill it" {
     _ = worlds.secretly_either(
       owner: south,
       outsiders: [north],
-      () => order(south, 2, "2027-03-04", 1_080),
+      () => order(south, meadow, "2027-03-04", 1_080),
       () => order(west, 3, "2027-03-04", 1_080),
     )
 
-    expect room_at(north, 1, "2027-03-04") == (864, "over_capacity")
-    expect_no_room(order(north, 1, "2027-03-04", 865))
-    id = order(north, 1, "2027-03-09", 865).int_at("id")
+    expect room_at(north, orchard, "2027-03-04") == (864, "over_capacity")
+    expect_no_room(order(north, orchard, "2027-03-04", 865))
+    id = order(north, orchard, "2027-03-09", 865).int_at("id")
     expect_no_room(change_order(north, id, on_day: "2027-03-04"))
     expect change_order(north, id, 864, "2027-03-04").status() == 200
     worlds.also_get(dated_paths() + ["/flows/2027-03-03"])
@@ -2568,8 +2580,8 @@ test "a district can't tell that another's release was stopped" {
   two_worlds.run(with_server, worlds => {
     (north, south) = add_three_districts()
     _ = open_with_south_holding(2_000)
-    expect order(south, 2, "2027-03-03", 900).status() == 201
-    expect order(north, 1, "2027-03-03", 720).status() == 201
+    expect order(south, meadow, "2027-03-03", 900).status() == 201
+    expect order(north, orchard, "2027-03-03", 720).status() == 201
     move_clock(day)
     _ = worlds.secretly(owner: south, outsiders: [north], () => stop_order(1))
     expect north.delete("/orders/1").status() == 404 and change_order(north, 1, 72).status() == 404

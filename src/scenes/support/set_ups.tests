@@ -5,6 +5,13 @@ import ./requests {
   post_gate, refusal_of, survey_body,
 }
 
+// In every set-up, gate 1 is North's, and the rest of these are South's. The valley has Flats in
+// place of Meadow.
+pub const orchard = 1
+pub const meadow = 2
+pub const flats = 2
+pub const mill = 3
+
 // ## A small reservoir
 // Here a level of 100.6 is a volume of 600.
 
@@ -14,8 +21,8 @@ pub fn add_reservoir() -> (TestClient, TestClient) {
   (add_district("North", 6_000), add_district("South", 4_000))
 }
 
-// North's gate, number 1, is 30 hours from the dam and gets 72% of a release. South's, number 2, is
-// 24 hours away and gets 90%.
+// North's gate, Orchard, is on stretch 3, 30 hours from the dam, and gets 72% of a release.
+// South's, Meadow, is on stretch 2, 24 hours away, and gets 90%. Both are below stretch 1.
 pub fn add_canals() {
   for body in [
     `{"name":"Main","travel_hours":20,"seepage_percent":10}`,
@@ -39,12 +46,12 @@ pub fn add_everything() -> (TestClient, TestClient) {
 // ## Two districts with equal spaces
 // Here a level of 100.6 is a volume of 6,000.
 
-// South has gate 1, which is right at the dam. The books aren't open yet.
+// Orchard and Meadow are both right at the dam. The books aren't open yet.
 pub fn add_equal_districts() -> TestClient {
   expect operator().put("/survey", survey_body.replace("10000", "100000")).status() == 204
   (_, south) = (add_district("North", 50_000), add_district("South", 50_000))
   _ = operator().post("/stretches", `{"name":"Pipe","travel_hours":0,"seepage_percent":0}`)
-  expect post_gate("Meadow", 2, 1).status() == 201
+  expect post_gate("Orchard", 1, 1).status() == 201 and post_gate("Meadow", 2, 1).status() == 201
   south
 }
 
@@ -66,10 +73,6 @@ pub fn add_low_south() -> TestClient {
 pub const main_canal = 1
 pub const branch = 2
 pub const side = 3
-
-pub const orchard = 1
-pub const flats = 2
-pub const mill = 3
 
 // North and South each hold 250,000, as of yesterday. North's gate, Orchard, is on Branch, below
 // Main. South's are Flats, on Main, and Mill, which is right at the dam.
