@@ -9,15 +9,15 @@ import server/two_worlds
 import ./season
 import ./scenes/support/requests {
   add_district, change_order, column, correct_march_1, enter_day, expect_in_the_way, expect_no_room,
-  expect_refusal, get_flows, go_to_march, hourly, hours_of, march, march_2, norths, open_books,
+  expect_refusal, get_flows, go_to_march, hourly, hours_of, march, north_id, open_books,
   open_with_shares, operator, order, post_district, post_gate, post_limit, refusal_of, refused,
-  release_of, room_at, scheduled_on, souths, stop_order, survey_body, take_back, with_token,
+  release_of, room_at, schedule_on, south_id, stated, stop_order, survey_body, take_back,
+  with_token,
 }
 import ./scenes/support/set_ups {
   add_canals, add_equal_districts, add_everything, add_low_south, add_reservoir, add_valley,
-  add_valley_with_order, branch, cut_and_restore_south, flats, main_canal, meadow, mill,
-  open_with_south_low, orchard, order_at_flats, order_at_orchard, refusal_of_order,
-  run_two_short_releases, side,
+  add_valley_with_order, branch, cut_and_restore_south, flats, low_south_shares, main_canal, meadow,
+  mill, orchard, order_at_flats, order_at_orchard, refusal_of_order, run_two_short_releases, side,
 }
 
 with main
@@ -46,7 +46,7 @@ test "only the operator hands out tokens, and a new token ends the last one" {
 test "each request for a token makes a new one, even under the same key" {
   with_server(() => {
     (north, _) = add_valley()
-    replies = List.filled_by(2, _ => post_under("k", "/districts/1/token", ""))
+    replies = List.filled_by(2, _ => operator(key: "k").post("/districts/1/token", ""))
     expect replies.all(reply => reply.status() == 201)
     expect replies[0].text_at("token") != replies[1].text_at("token")
     expect north.get("/districts").status() == 401
@@ -125,11 +125,7 @@ test "a day ends by the dam's clock" {
 test "a day's inflow, evaporation and overflow are divided among the owners" {
   with_server(() => {
     _ = add_reservoir()
-    _ = operator().post(
-      "/opening",
-      `{"day":"2027-02-25","level":109,"shares":[`
-        + `{"district_id":1,"volume":4000},{"district_id":2,"volume":5000}]}`,
-    )
+    _ = open_with_shares([(north_id, 4_000), (south_id, 5_000)], "2027-02-25", "109")
 
     wet = enter_day("2027-02-26", "109.4", inflow: 1_000, spillway: 500)
     expect wet.int_at("stored") == 9_400 and wet.int_at("evaporation") == 100
@@ -187,7 +183,7 @@ test "a new space moves no water, but counts for an old day that's entered again
     go_to_march("02T09:00")
     expect column(enter_day(march(1), "106", inflow: 100_000), "closing") == [300_000, 300_000]
     expect operator().patch("/districts/1", `{"space":100000}`).status() == 200
-    expect norths("share") == 300_000 and norths("above_space") == 200_000
+    expect stated(north_id, "share") == 300_000 and stated(north_id, "above_space") == 200_000
 
     take_back(march(1))
     expect column(enter_day(march(1), "106", inflow: 100_000), "closing") == [266_667, 333_333]
@@ -341,7 +337,7 @@ test "an order's key lapses after a day, and then orders again" {
       go_to_march(moment)
       repeat = order_at_orchard(north, 5)
       expect repeat.status() == 201 and repeat.int_at("id") == id
-      expect norths("committed") == committed
+      expect stated(north_id, "committed") == committed
     }
   })
 }
@@ -449,22 +445,22 @@ test "the schedule has each day's releases by the hour, and what each district h
     _ = order(north, orchard, "2027-03-04", 720)
     for _ in 0..2 { _ = order(south, meadow, "2027-03-04", 108) }
 
-    evening = operator().get("/schedule/2027-03-02")
+    evening = schedule_on(2)
     expect evening.json_at("hourly") == json.encode(List.filled(18, 0) + [42, 42, 42, 42, 41, 41])
     expect evening.int_at("total") == 250 and column(evening, "left") == [2_750, 2_000]
 
-    next = operator().get("/schedule/2027-03-03")
+    next = schedule_on(3)
     expect next.json_at("hourly")
       == json.encode(List.filled(12, 52) + List.filled(6, 51) + List.filled(6, 10))
     expect next.int_at("total") == 990 and column(next, "left") == [2_000, 1_760]
 
-    own = south.get("/schedule/2027-03-03")
+    own = schedule_on(3, south)
     expect own.int_at("total") == 240 and own.text_at("as_of") == "2027-02-28"
     expect own.json_at("districts")
       == `[{"district_id":2,"share":2000,"releases":[{"gate_id":2,`
         + `"from_hour":0,"until_hour":24,"ordered":240,"volume":240}],"left":1760}]`
 
-    expect operator().get("/schedule/2027-03-04").int_at("total") == 0
+    expect schedule_on(4).int_at("total") == 0
     expect_refusal(operator().get("/schedule/2027-02-28"), "not_open")
   })
 }
@@ -475,13 +471,13 @@ test "the schedule releases only what a district still has, until inflow restore
     for on_day in ["2027-03-05", "2027-03-06"] { _ = order(south, meadow, on_day, 900) }
     move_clock(day * 2)
     _ = enter_day("2027-03-01", "104.5")
-    expect operator().get("/schedule/2027-03-04").int_at("total") == 1_000
-    cut = operator().get("/schedule/2027-03-05")
+    expect schedule_on(4).int_at("total") == 1_000
+    cut = schedule_on(5)
     expect cut.int_at("total") == 800 and cut.int_at("districts.1.releases.0.ordered") == 1_000
     expect column(cut, "left") == [2_700, 0]
 
     _ = enter_day("2027-03-02", "105.5", inflow: 1_000)
-    expect operator().get("/schedule/2027-03-05").int_at("total") == 1_000
+    expect schedule_on(5).int_at("total") == 1_000
   })
 }
 
@@ -514,7 +510,7 @@ test "a district whose order was cut pays for what was scheduled, and nobody pay
     _ = order(north, orchard, "2027-03-04", 720)
     move_clock(day)
     _ = enter_day("2027-03-01", "104.5")
-    expect operator().get("/schedule/2027-03-02").int_at("total") == 2_050
+    expect schedule_on(2).int_at("total") == 2_050
     move_clock(day)
     entered = enter_day("2027-03-02", "103.45", inflow: 1_000, outlet: 2_050)
     expect column(entered, "released") == [250, 1_800] and column(entered, "unordered") == [0, 0]
@@ -531,20 +527,20 @@ test "a day's schedule is a forecast until the day before is entered" {
 
     // It's 23:59 on March 2.
     move_clock(day + 14h + 59m)
-    forecast = operator().get("/schedule/2027-03-03")
+    forecast = schedule_on(3)
     expect forecast.json_at("is_forecast") == "true" and forecast.int_at("total") == 1_000_000
 
     // 50,000 evaporates each day, so South no longer has that much.
     move_clock(1m)
     for (on_day, level) in [("2027-03-01", "109.19"), ("2027-03-02", "109.18")] {
       for client in [operator(), south] {
-        expect client.get("/schedule/2027-03-03").json_at("is_forecast") == "true"
+        expect schedule_on(3, client).json_at("is_forecast") == "true"
       }
 
       expect enter_day(on_day, level).int_at("evaporation") == 50_000
     }
 
-    plan = operator().get("/schedule/2027-03-03")
+    plan = schedule_on(3)
     expect plan.json_at("is_forecast") == "false" and plan.int_at("total") == 997_826
     move_clock(day)
     report = enter_day("2027-03-03", "108.97", outlet: 997_826)
@@ -565,7 +561,7 @@ test "a correction doesn't charge a district for more than the schedule that was
   with_server(() => {
     _ = order_for_march_2()
     _ = enter_day("2027-03-01", "104")
-    plan = operator().get("/schedule/2027-03-02")
+    plan = schedule_on(2)
     expect plan.int_at("total") == 1_850
 
     move_clock(day)
@@ -573,7 +569,7 @@ test "a correction doesn't charge a district for more than the schedule that was
     report = enter_day("2027-03-02", "103.15", outlet: 1_850)
     expect column(report, "released") == [250, 1_600] and column(report, "unordered") == [0, 0]
 
-    after = operator().get("/schedule/2027-03-02")
+    after = schedule_on(2)
     for field in ["hourly", "districts.0.releases", "districts.1.releases"] {
       expect after.json_at(field) == plan.json_at(field)
     }
@@ -586,7 +582,7 @@ test "if a correction leaves a district with less than it was sent, it pays all 
   with_server(() => {
     _ = order_for_march_2()
     _ = enter_day("2027-03-01", "105")
-    expect operator().get("/schedule/2027-03-02").int_at("total") == 2_250
+    expect schedule_on(2).int_at("total") == 2_250
 
     // South turns out to have had 1,800, and gets 40% of the inflow.
     move_clock(day)
@@ -607,7 +603,7 @@ test "a correction changes a schedule that's still running, and not one that has
     move_clock(delay)
     _ = enter_day("2027-03-01", "101")
     correct_march_1("104.5")
-    expect operator().get("/schedule/2027-03-02").int_at("total") == 250 + sent
+    expect schedule_on(2).int_at("total") == 250 + sent
 
     move_clock(day)
     report = enter_day("2027-03-02", "102.75", inflow: 500, outlet: 250 + sent)
@@ -620,7 +616,7 @@ test "taking back a day plans the hours to come by the one before it" {
     _ = order_for_march_2()
     _ = enter_day("2027-03-01", "101")
     expect operator().delete("/days/2027-03-01").status() == 204
-    expect operator().get("/schedule/2027-03-02").int_at("total") == 2_250
+    expect schedule_on(2).int_at("total") == 2_250
 
     move_clock(day)
     _ = enter_day("2027-03-01", "105")
@@ -654,8 +650,7 @@ test "an order that's placed as a day is entered is judged before it or after it
 
     expect column(replies[0], "closing") == [2_700, 1_800]
     if replies[1].status() != 201 { expect_refusal(replies[1], "not_covered") }
-    expect operator().get("/schedule/2027-03-04").int_at("total")
-      == if replies[1].status() == 201 { 1_800 } else { 0 }
+    expect schedule_on(4).int_at("total") == if replies[1].status() == 201 { 1_800 } else { 0 }
   })
 }
 
@@ -669,8 +664,8 @@ test "an order still arrives in full and on its day after a stretch above its ga
     slower = `{"travel_hours":44,"seepage_percent":25}`
     expect operator().patch("/stretches/1", slower).status() == 200
     expect release_of(1) == (1_200, "2027-03-03", 18) and release_of(2) == (1_200, "2027-03-04", 0)
-    expect column(operator().get("/schedule/2027-03-03"), "left") == [2_700, 2_000]
-    expect column(operator().get("/schedule/2027-03-04"), "left") == [1_800, 800]
+    expect column(schedule_on(3), "left") == [2_700, 2_000]
+    expect column(schedule_on(4), "left") == [1_800, 800]
 
     _ = operator().patch("/stretches/3", `{"travel_hours":0,"seepage_percent":0}`)
     expect release_of(1) == (960, "2027-03-04", 4) and release_of(2) == (1_200, "2027-03-04", 0)
@@ -735,7 +730,7 @@ test "an order that's placed as its stretch changes goes by the new terms" {
     }))
 
     expect statuses == [201, 200]
-    expect column(operator().get("/schedule/2027-03-04"), "left") == [3_000, 800]
+    expect column(schedule_on(4), "left") == [3_000, 800]
   })
 }
 
@@ -812,12 +807,6 @@ test "a slow entry or correction of a day is saved, though districts keep orderi
 
 // ## A day that's under way
 
-// Returns what March 2's schedule, as it is now, releases for a district in some of its hours.
-fn sent_on_march_2(district: TestClient, from_hour: Int, until_hour: Int) -> Int {
-  hourly = json.decode<List<Int>>(district.get("/schedule/2027-03-02").json_at("hourly"))
-  hourly[from_hour..until_hour].sum()
-}
-
 // North has 1,400 left for a release of 1,500 that runs until 18:00 on March 2, and a second order,
 // for `later_day`. South has one of 1,000. The outlet follows the schedule, with `change` at 17:00.
 fn expect_each_pays_for_what_it_was_sent(later_day: Str, change: fn()) {
@@ -829,9 +818,10 @@ fn expect_each_pays_for_what_it_was_sent(later_day: Str, change: fn()) {
   expect column(enter_day("2027-03-01", "102.52", outlet: 500), "closing") == [1_400, 1_120]
 
   move_clock(17h)
-  so_far = [north, south].map(district => sent_on_march_2(district, 0, 18))
+  so_far = [north, south].map(district => hourly(schedule_on(2, district))[..18].sum())
   change()
-  sent = [so_far[0] + sent_on_march_2(north, 18, 24), so_far[1] + sent_on_march_2(south, 18, 24)]
+  rest = [north, south].map(district => hourly(schedule_on(2, district))[18..].sum())
+  sent = [so_far[0] + rest[0], so_far[1] + rest[1]]
 
   move_clock(7h)
   report = enter_day("2027-03-02", "100", outlet: sent.sum())
@@ -941,7 +931,7 @@ test "the outlet has a schedule before yesterday is entered" {
   with_server(() => {
     order_all_of_souths_water()
     go_to_march("02T01:30")
-    plan = march_2()
+    plan = schedule_on(2)
     expect plan.status() == 200 and plan.json_at("is_forecast") == "true"
     expect hourly(plan) == hours_of([(24, 200)])
   })
@@ -959,7 +949,7 @@ test "a day that's entered late cuts only the hours to come" {
     enter_march_1_late()
     kill()
     start([])
-    plan = march_2()
+    plan = schedule_on(2)
     expect plan.json_at("is_forecast") == "false"
       and hourly(plan) == hours_of([(8, 200), (16, 125)])
     expect plan.json_at("districts.1.releases")
@@ -975,7 +965,7 @@ test "a correction restores the hours to come, and doesn't make up what was cut"
     enter_march_1_late()
     go_to_march("02T15:30")
     correct_march_1("105")
-    plan = march_2()
+    plan = schedule_on(2)
     expect hourly(plan) == hours_of([(8, 200), (8, 125), (8, 200)])
     expect plan.int_at("total") == 4_200 and plan.int_at("districts.1.left") == 600
 
@@ -991,7 +981,7 @@ test "a district that a correction shows to be overdrawn pays for the hours that
     _ = enter_day("2027-03-01", "105")
     go_to_march("02T22:30")
     correct_march_1("103.75")
-    plan = march_2()
+    plan = schedule_on(2)
     expect hourly(plan) == hours_of([(23, 200), (1, 0)])
     expect plan.int_at("districts.1.share") == 3_600 and plan.int_at("districts.1.left") == 0
 
@@ -1003,7 +993,7 @@ test "a district that a correction shows to be overdrawn pays for the hours that
     expect operator().delete("/days/2027-03-02").status() == 204
     dry = enter_day("2027-03-02", "103.29", outlet: 4_600)
     expect column(dry, "released") == [0, 3_600] and column(dry, "unordered") == [1_000, 0]
-    expect column(dry, "closing") == [32_900, 0] and march_2().int_at("total") == 4_600
+    expect column(dry, "closing") == [32_900, 0] and schedule_on(2).int_at("total") == 4_600
   })
 }
 
@@ -1014,7 +1004,7 @@ test "a forecast that ran is charged for, though nobody asked to see it" {
     _ = enter_day("2027-03-01", "103.75")
     report = enter_day("2027-03-02", "103.67", inflow: 4_000, outlet: 4_800)
     expect column(report, "released") == [0, 4_800] and column(report, "closing") == [35_900, 800]
-    expect hourly(march_2()) == hours_of([(24, 200)])
+    expect hourly(schedule_on(2)) == hours_of([(24, 200)])
   })
 }
 
@@ -1024,10 +1014,10 @@ test "what's left for the hours to come counts all that was sent since the last 
     for on_day in ["2027-03-02", "2027-03-03"] { _ = order(south, meadow, on_day, 2_400) }
     go_to_march("03T05:30")
     _ = enter_day("2027-03-01", "103.75")
-    expect hourly(march_2()) == hours_of([(24, 100)])
-      and march_2().int_at("districts.1.left") == 1_200
+    expect hourly(schedule_on(2)) == hours_of([(24, 100)])
+      and schedule_on(2).int_at("districts.1.left") == 1_200
 
-    plan = operator().get("/schedule/2027-03-03")
+    plan = schedule_on(3)
     expect plan.json_at("is_forecast") == "true"
     expect hourly(plan) == hours_of([(6, 100), (6, 34), (12, 33)])
   })
@@ -1040,13 +1030,12 @@ test "an hour has begun from its first moment, and the last of a day leaves the 
     moment = each("02T22:59", "02T23:00")
     go_to_march(moment)
     _ = enter_day("2027-03-01", "102")
-    expect march_2().int_at("total") == if moment == "02T22:59" { 2_300 } else { 2_400 }
-    expect operator().get("/schedule/2027-03-03").int_at("total") == 0
+    expect schedule_on(2).int_at("total") == if moment == "02T22:59" { 2_300 } else { 2_400 }
+    expect schedule_on(3).int_at("total") == 0
 
     go_to_march("02T23:59")
     correct_march_1("103.75")
-    expect operator().get("/schedule/2027-03-03").int_at("total")
-      == 3_600 - march_2().int_at("total")
+    expect schedule_on(3).int_at("total") == 3_600 - schedule_on(2).int_at("total")
   })
 }
 
@@ -1055,12 +1044,12 @@ test "taking back the opening keeps the hours that ran, and sends nothing until 
     order_all_of_souths_water()
     go_to_march("02T05:30")
     expect operator().delete("/days/2027-02-28").status() == 204
-    expect_refusal(march_2(), "not_open")
+    expect_refusal(schedule_on(2), "not_open")
 
     go_to_march("02T09:30")
-    expect open_with_south_low().status() == 201
-    expect hourly(march_2()) == hours_of([(6, 200), (4, 0), (14, 200)])
-    expect march_2().int_at("districts.1.left") == 800
+    expect open_with_shares(low_south_shares).status() == 201
+    expect hourly(schedule_on(2)) == hours_of([(6, 200), (4, 0), (14, 200)])
+    expect schedule_on(2).int_at("districts.1.left") == 800
   })
 }
 
@@ -1069,7 +1058,7 @@ test "a correction doesn't reach back past the last one, if the clock is set bac
     enter_march_1_late()
     go_to_march("02T05:30")
     correct_march_1("100")
-    expect hourly(march_2()) == hours_of([(8, 200), (16, 0)])
+    expect hourly(schedule_on(2)) == hours_of([(8, 200), (16, 0)])
   })
 }
 
@@ -1086,7 +1075,7 @@ test "the books and the schedule carry on after a day is entered by a clock that
     go_to_march(if is_sooner { "03T11:30" } else { "05T00:00" })
     expect enter_day("2027-03-02", "101.25").status() == 201
     sent = if is_sooner { 1_200 } else { 2_400 }
-    expect operator().get("/schedule/2027-03-03").int_at("total") == sent
+    expect schedule_on(3).int_at("total") == sent
 
     go_to_march("05T00:00")
     report = enter_day("2027-03-03", "102", inflow: 10_000, outlet: sent)
@@ -1102,10 +1091,10 @@ test "a correction, a cancellation and a reading at once agree on the hours that
     _ = simulate(only: [], () => tasks.map_index(3, i => match i {
       0 => expect enter_day("2027-03-01", "101.875").status() == 201
       1 => expect south.delete("/orders/2").status() == 204
-      else => expect hourly(march_2())[..12] == hours_of([(12, 100)])
+      else => expect hourly(schedule_on(2))[..12] == hours_of([(12, 100)])
     }))
 
-    expect hourly(march_2()) == hours_of([(12, 100), (12, 50)])
+    expect hourly(schedule_on(2)) == hours_of([(12, 100), (12, 50)])
   })
 }
 
@@ -1282,7 +1271,7 @@ test "a limit is refused while a waiting order wouldn't fit, and a started one r
 
     on_main = get_flows(main_canal, march(4))
     expect hourly(on_main) == hours_of([(18, 1_000), (6, 0)]) and on_main.int_at("capacity") == 0
-    expect hourly(operator().get("/schedule/2027-03-04")) == hourly(on_main)
+    expect hourly(schedule_on(4)) == hourly(on_main)
   })
 }
 
@@ -1449,12 +1438,12 @@ test "an order that the schedule has cut keeps all of its room" {
     expect room_at(south, mill, march(5)) == (28_800, "over_capacity")
     expect order(south, mill, march(4), 4_800).status() == 201
     in_full = hours_of([(18, 1_200), (6, 200)])
-    expect hourly(operator().get("/schedule/2027-03-04")) == in_full
+    expect hourly(schedule_on(4)) == in_full
     expect hourly(get_flows(none, march(4))) == in_full
 
     move_clock(day)
     expect column(enter_day(march(1), "100.2"), "closing") == [10_000, 10_000]
-    expect hourly(operator().get("/schedule/2027-03-04"))[0] == 423
+    expect hourly(schedule_on(4))[0] == 423
     expect hourly(get_flows(none, march(4))) == in_full
     expect room_at(south, mill, march(4)) == (0, "over_capacity")
   })
@@ -1514,13 +1503,14 @@ test "a changed order keeps its id, and the statement, schedule and deliveries f
     expect halved.body
       == `{"id":1,"district_id":1,"gate_id":1,"day":"2027-03-05","volume":8640,`
         + `"loss":3360,"release_volume":12000,"release_day":"2027-03-03","release_hour":18}`
-    expect norths("committed") == 12_000 and scheduled_on(4) == hours_of([(18, 500), (6, 0)])
+    expect stated(north_id, "committed") == 12_000
+      and hourly(schedule_on(4)) == hours_of([(18, 500), (6, 0)])
 
     expect change_order(north, 1, on_day: march(7)).int_at("volume") == 8_640
     expect release_of(1) == (12_000, march(5), 18)
-    expect north.get("/schedule/2027-03-04").int_at("districts.0.releases.size") == 0
-    expect scheduled_on(6) == hours_of([(18, 500), (6, 0)])
-    expect hourly(get_flows(main_canal, march(6))) == scheduled_on(6)
+    expect schedule_on(4, north).int_at("districts.0.releases.size") == 0
+    expect hourly(schedule_on(6)) == hours_of([(18, 500), (6, 0)])
+    expect hourly(get_flows(main_canal, march(6))) == hourly(schedule_on(6))
     for (on_day, volume) in [(5, 0), (7, 8_640)] {
       expect north.get("/deliveries/{march(on_day)}").int_at("items.0.ordered") == volume
     }
@@ -1549,16 +1539,16 @@ test "a district that's short can lower or move an order, and can't raise it" {
     _ = order_at_orchard(north, 7)
     move_clock(day)
     _ = enter_day(march(1), "100.2")
-    expect norths("share") == 10_000 and norths("shortfall") == 38_000
+    expect stated(north_id, "share") == 10_000 and stated(north_id, "shortfall") == 38_000
 
     expect change_order(north, 2, 8_640).status() == 200
     expect change_order(north, 2, on_day: march(9)).status() == 200
-    expect norths("shortfall") == 26_000
+    expect stated(north_id, "shortfall") == 26_000
     expect_refusal(refused(() => change_order(north, 2, 8_641)), "not_covered")
 
     // The water goes to whichever release is now the earliest.
     expect change_order(north, 2, 3_600, march(4)).status() == 200
-    expect [2, 3, 4].map(on_day => scheduled_on(on_day).sum()) == [1_250, 8_750, 0]
+    expect [2, 3, 4].map(on_day => hourly(schedule_on(on_day)).sum()) == [1_250, 8_750, 0]
   })
 }
 
@@ -1722,7 +1712,7 @@ test "a district's requests at once can't spend the same water" {
     )
 
     expect replies.count(reply => reply.contains("not_covered")) == 1
-    expect norths("committed") == 198_000
+    expect stated(north_id, "committed") == 198_000
   })
 }
 
@@ -1762,7 +1752,7 @@ test "a change loses no other change that's made at once, to its order or to its
     )
 
     expect replies.all(reply => reply.status() == 200)
-    expect release_of(1) == (12_000, march(2), 18) and norths("committed") == 12_000
+    expect release_of(1) == (12_000, march(2), 18) and stated(north_id, "committed") == 12_000
   })
 }
 
@@ -1771,7 +1761,7 @@ test "an order that's canceled as it's changed is gone" {
     (north, _) = add_valley_with_order()
     replies = at_once(() => change_order(north, 1, 8_640), () => operator().delete("/orders/1"))
     expect replies[0].status() is 200 | 404 and replies[1].status() == 204
-    expect north.get("/orders/1").status() == 404 and norths("committed") == 0
+    expect north.get("/orders/1").status() == 404 and stated(north_id, "committed") == 0
   })
 }
 
@@ -1782,7 +1772,8 @@ test "a retry doesn't undo a later change, even if a reply is lost" {
     _ = simulate(only: [:lost_reply], () => change_order(retrying, 1, 8_640))
     expect change_order(retrying, 1, 8_640).int_at("release_volume") == 12_000
     expect change_order(north, 1, 720).status() == 200
-    expect change_order(retrying, 1, 8_640).status() == 200 and norths("committed") == 1_000
+    expect change_order(retrying, 1, 8_640).status() == 200
+      and stated(north_id, "committed") == 1_000
   })
 }
 
@@ -1791,13 +1782,13 @@ test "a retry doesn't undo a later change, even if a reply is lost" {
 test "a district can order the water that was cut from hours that have begun" {
   with_server(() => {
     south = cut_and_restore_south()
-    before = march_2()
+    before = schedule_on(2)
     expect hourly(before) == hours_of([(1, 10_000), (12, 0), (11, 10_000)])
-    expect souths("committed") == 120_000
+    expect stated(south_id, "committed") == 120_000
     expect room_at(south, mill, march(3)) == (130_000, "not_covered")
     expect_refusal(order(south, mill, march(3), 130_001), "not_covered")
     expect order(south, mill, march(3), 130_000).status() == 201
-    expect scheduled_on(3).sum() == 130_000 and march_2().body == before.body
+    expect hourly(schedule_on(3)).sum() == 130_000 and schedule_on(2).body == before.body
   })
 }
 
@@ -1813,7 +1804,7 @@ test "water that was cut also covers a larger order or a leakier canal, and no m
       expect operator().patch("/stretches/3", `{"seepage_percent":50}`).status() == 200
     }
 
-    expect souths("committed") == 250_000 and souths("shortfall") == 0
+    expect stated(south_id, "committed") == 250_000 and stated(south_id, "shortfall") == 0
   })
 }
 
@@ -1833,7 +1824,7 @@ test "an order that's placed while the clock is set back stays committed once it
     go_to_march("02T09:00")
     expect order(south, mill, march(3), 240_000).status() == 201
     go_to_march(each("02T10:00", "03T12:00", "05T09:00"))
-    expect souths("committed") == 240_000
+    expect stated(south_id, "committed") == 240_000
     expect_refusal(order(south, mill, march(9), 10_001), "not_covered")
   })
 }
@@ -1854,10 +1845,10 @@ test "a district doesn't pay for the rest of a release that was shut off" {
     }
 
     expect north.get("/orders").json_at("items") == "[{stopped.body}]"
-      and norths("committed") == 2_000
-    expect scheduled_on(3) == hours_of([(18, 0), (2, 1_000), (4, 0)])
-    expect scheduled_on(4) == hours_of([(24, 1_000)])
-    expect north.get("/schedule/2027-03-04").json_at("districts.0.releases")
+      and stated(north_id, "committed") == 2_000
+    expect hourly(schedule_on(3)) == hours_of([(18, 0), (2, 1_000), (4, 0)])
+    expect hourly(schedule_on(4)) == hours_of([(24, 1_000)])
+    expect schedule_on(4, north).json_at("districts.0.releases")
       == `[{"gate_id":1,"from_hour":0,"until_hour":18,"ordered":18000,"volume":0}]`
     expect hourly(get_flows(main_canal, march(4))) == hours_of([(18, 1_000), (6, 0)])
     expect north.get("/deliveries/2027-03-05").int_at("items.0.ordered") == 17_280
@@ -1873,16 +1864,16 @@ test "a district doesn't pay for the rest of a release that was shut off" {
 test "a stop leaves its water to the district's other orders, and a correction doesn't undo it" {
   with_server(() => {
     _ = run_two_short_releases()
-    expect souths("committed") == 42_000 and souths("shortfall") == 6_000
+    expect stated(south_id, "committed") == 42_000 and stated(south_id, "shortfall") == 6_000
     expect stop_order(1).int_at("stopped_after") == 12
-    expect scheduled_on(3) == hours_of([(12, 1_500), (12, 1_000)])
-    expect souths("committed") == 30_000 and souths("available") == 6_000
+    expect hourly(schedule_on(3)) == hours_of([(12, 1_500), (12, 1_000)])
+    expect stated(south_id, "committed") == 30_000 and stated(south_id, "available") == 6_000
     expect refusal_of_order(6_001).contains("order_is_covered")
       and refusal_of_order(6_000).is_empty()
 
     go_to_march("03T15:30")
     correct_march_1("105")
-    expect scheduled_on(3) == hours_of([(12, 1_500), (12, 1_000)])
+    expect hourly(schedule_on(3)) == hours_of([(12, 1_500), (12, 1_000)])
   })
 }
 
@@ -1904,7 +1895,7 @@ test "only the operator can stop a release, and only once, while it has hours to
     expect stop_order(3).int_at("stopped_after") == 23
     go_to_march("04T17:30")
     expect_refusal(stop_order(2), "not_running")
-    expect scheduled_on(4) == hours_of([(17, 2_000), (1, 1_000), (6, 0)])
+    expect hourly(schedule_on(4)) == hours_of([(17, 2_000), (1, 1_000), (6, 0)])
   })
 }
 
@@ -1916,7 +1907,7 @@ test "a release can be stopped while the opening is taken back, and keeps its ro
     take_back("2027-02-28")
     expect stop_order(1).int_at("stopped_after") == 6
     _ = open_books()
-    expect [3, 4].map(on_day => scheduled_on(on_day).sum()) == [6_000, 0]
+    expect [3, 4].map(on_day => hourly(schedule_on(on_day)).sum()) == [6_000, 0]
     expect room_at(south, flats, march(5)) == (10_800, "over_capacity")
   })
 }
@@ -1931,8 +1922,8 @@ test "stops, a correction and an order at once agree on what was stopped" {
     }))
 
     expect statuses[..2].sorted() == [200, 409] and statuses[2] == 201 and statuses[3] is 201 | 409
-    expect scheduled_on(3) == hours_of([(12, 1_500), (12, 1_000)])
-    expect souths("available") == if statuses[3] == 201 { 0 } else { 6_000 }
+    expect hourly(schedule_on(3)) == hours_of([(12, 1_500), (12, 1_000)])
+    expect stated(south_id, "available") == if statuses[3] == 201 { 0 } else { 6_000 }
   })
 }
 
@@ -1940,8 +1931,8 @@ test "a stop whose reply is lost can be sent again" {
   with_server(() => {
     _ = add_valley_with_order()
     go_to_march("03T19:30")
-    _ = simulate(only: [:lost_reply], () => post_under("k", "/orders/1/stop", ""))
-    expect post_under("k", "/orders/1/stop", "").int_at("stopped_after") == 2
+    _ = simulate(only: [:lost_reply], () => stop_order(1, key: "k"))
+    expect stop_order(1, key: "k").int_at("stopped_after") == 2
   })
 }
 
@@ -1953,7 +1944,7 @@ test "a slow stop ends the release where its reply says, though an hour begins m
     set_peer("sql", :slow(1s))
     hours = operator().with_timeout(10m).post("/orders/1/stop", "").int_at("stopped_after")
     set_peer("sql", :ok)
-    expect scheduled_on(3).sum() == hours * 1_000 and scheduled_on(4).sum() == 0
+    expect hourly(schedule_on(3)).sum() == hours * 1_000 and hourly(schedule_on(4)).sum() == 0
   })
 }
 
@@ -1969,9 +1960,9 @@ test "a stop is for good, even if the clock is set back and the books or the can
     expect_refusal(change_order(north, 1, 72), "too_late")
     expect_refusal(north.delete("/orders/1"), "too_late")
 
-    expect north.get("/orders/1").body == stopped and norths("committed") == 12_000
-    expect scheduled_on(4) == hours_of([(6, 1_000), (18, 0)])
-    expect north.get("/schedule/2027-03-09").int_at("districts.0.left") == 238_000
+    expect north.get("/orders/1").body == stopped and stated(north_id, "committed") == 12_000
+    expect hourly(schedule_on(4)) == hours_of([(6, 1_000), (18, 0)])
+    expect schedule_on(9, north).int_at("districts.0.left") == 238_000
     expect order(north, orchard, march(9), 171_360).int_at("release_volume") == 238_000
   })
 }
@@ -1982,8 +1973,8 @@ test "a stop doesn't reach back past a correction, if the clock is set back that
     go_to_march("03T21:30")
     _ = enter_day(march(1), "105")
     go_to_march("03T19:30")
-    expect stop_order(1).int_at("stopped_after") == 4 and norths("committed") == 4_000
-    expect scheduled_on(3) == hours_of([(18, 0), (4, 1_000), (2, 0)])
+    expect stop_order(1).int_at("stopped_after") == 4 and stated(north_id, "committed") == 4_000
+    expect hourly(schedule_on(3)) == hours_of([(18, 0), (4, 1_000), (2, 0)])
   })
 }
 
@@ -2071,35 +2062,22 @@ test "a district shares in just the days since it joined, unless the present ope
 
 // ## Repeated days
 
-fn post_under(key: Str, path: Str, body: Str) -> Reply {
-  operator().with_header("idempotency-key", key).post(path, body)
-}
-
-fn open_under(key: Str) -> Reply {
-  post_under(key, "/opening", `{"day":"2027-02-28","level":105}`)
-}
-
-fn enter_under(key: Str, on_day: Int, level: Str = "105") -> Reply {
-  flows = `"inflow":0,"outlet":0,"spillway":0`
-  post_under(key, "/days", "\{\"day\":\"{march(on_day)}\",\"level\":{level},{flows}\}")
-}
-
 test "a day that was taken back isn't reported as saved under its old key" {
   with_server(() => {
     _ = add_valley()
     go_to_march("03T09:00")
-    first = [1, 2].map(on_day => enter_under(march(on_day), on_day))
-    again = enter_under(march(2), 2)
+    first = [1, 2].map(on_day => enter_day(march(on_day), "105", key: march(on_day)))
+    again = enter_day(march(2), "105", key: march(2))
     expect again.status() == 201 and again.body == first[1].body
 
     for on_day in [2, 1] { take_back(march(on_day)) }
-    expect enter_under("corrected", 1, "104.9").status() == 201
-    expect_refusal(enter_under(march(2), 2), "already_done")
+    expect enter_day(march(1), "104.9", key: "corrected").status() == 201
+    expect_refusal(enter_day(march(2), "105", key: march(2)), "already_done")
     expect operator().get("/days/2027-03-02").status() == 404
 
-    saved = enter_under("new", 2)
+    saved = enter_day(march(2), "105", key: "new")
     expect saved.status() == 201 and operator().get("/days/2027-03-02").body == saved.body
-    expect_refusal(enter_under(march(2), 2), "already_done")
+    expect_refusal(enter_day(march(2), "105", key: march(2)), "already_done")
   })
 }
 
@@ -2108,7 +2086,7 @@ type BookSteps = List<BookStep> where it.size <= 8
 
 // Day 0 is the opening.
 fn send_day_under(key: Str, on_day: Int) -> Reply {
-  if on_day == 0 { open_under(key) } else { enter_under(key, on_day) }
+  if on_day == 0 { open_books(key: key) } else { enter_day(march(on_day), "105", key: key) }
 }
 
 test "a repeat gets 201 just while what it saved is in the books" (steps: BookSteps) {
@@ -2223,7 +2201,7 @@ test "an order from before the rules on draws is kept, and charged by the day be
     """
 
   with_saved_rows([old_rows], steps_run: 11, () => {
-    expect operator().get("/schedule/2027-03-01").int_at("total") == 250
+    expect schedule_on(1).int_at("total") == 250
     move_clock(day)
     expect column(enter_day("2027-03-01", "104.75", outlet: 250), "released") == [250]
   })
@@ -2280,7 +2258,7 @@ test "the schedules that an older build showed are kept, through a correction to
   old_rows = [orders_before_upgrade, books_before_upgrade]
   with_saved_rows(old_rows, steps_run: 17, () => {
     expect totals_from_february_24() == [600, 700, 1_000, 480, 1_000, 1_000, 720]
-    expect operator().get("/schedule/2027-03-01").int_at("districts.0.left") == 720
+    expect schedule_on(1).int_at("districts.0.left") == 720
 
     // It's just after 09:00, so 420 of today's has been sent.
     for on_day in ["2027-02-25", "2027-02-24"] { _ = operator().delete("/days/{on_day}") }
@@ -2288,7 +2266,7 @@ test "the schedules that an older build showed are kept, through a correction to
     report = enter_day("2027-02-24", "109", inflow: 9_000, outlet: 600)
     expect column(report, "released") == [600, 0] and column(report, "closing") == [5_400, 3_600]
     expect totals_from_february_24() == [600, 700, 1_000, 480, 1_000, 1_000, 1_000]
-    expect march_2().int_at("districts.0.left") == 5_400 - 5_180
+    expect schedule_on(2).int_at("districts.0.left") == 5_400 - 5_180
   })
 }
 
@@ -2304,7 +2282,7 @@ test "orders that an older build saved have flows, and keep their room" {
 
 test "a release that an older build saved can be stopped" {
   with_saved_rows([orders_before_upgrade], steps_run: 17, () => {
-    expect stop_order(6).int_at("stopped_after") == 10 and norths("available") == 580
+    expect stop_order(6).int_at("stopped_after") == 10 and stated(north_id, "available") == 580
     expect totals_from_february_24() == [1_000, 1_000, 1_000, 1_000, 1_000, 420, 1_000]
   })
 }

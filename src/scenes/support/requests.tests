@@ -14,7 +14,11 @@ pub fn with_token(name: Str, token: Str) -> TestClient {
   as_user(name).with_header("authorization", "Bearer {token}")
 }
 
-pub fn operator() -> TestClient { with_token("operator", operator_token) }
+// `key` is sent as the Idempotency-Key, here and in the requests below.
+pub fn operator(key: Str? = none) -> TestClient {
+  client = with_token("operator", operator_token)
+  if key is some(given) { client.with_header("idempotency-key", given) } else { client }
+}
 
 // ## Time
 
@@ -76,9 +80,13 @@ pub fn post_gate(name: Str, district_id: Int, stretch_id: Int) -> Reply {
   operator().post("/gates", gate.finish())
 }
 
-pub fn norths(field: Str) -> Int { operator().get("/districts/1/statement").int_at(field) }
+pub const north_id = 1
+pub const south_id = 2
 
-pub fn souths(field: Str) -> Int { operator().get("/districts/2/statement").int_at(field) }
+// Returns a figure from a district's statement.
+pub fn stated(district_id: Int, field: Str) -> Int {
+  operator().get("/districts/{district_id}/statement").int_at(field)
+}
 
 // ## The books
 
@@ -86,8 +94,8 @@ pub fn souths(field: Str) -> Int { operator().get("/districts/2/statement").int_
 pub const survey_body: Str =
   `{"points":[{"level":100.000,"volume":0},{"level":110.000,"volume":10000}]}`
 
-pub fn open_books(on_day: Str = "2027-02-28", level: Str = "105") -> Reply {
-  operator().post("/opening", "\{\"day\":\"{on_day}\",\"level\":{level}\}")
+pub fn open_books(on_day: Str = "2027-02-28", level: Str = "105", key: Str? = none) -> Reply {
+  operator(key).post("/opening", "\{\"day\":\"{on_day}\",\"level\":{level}\}")
 }
 
 // Each share is a district's id and its volume.
@@ -108,9 +116,10 @@ pub fn enter_day(
   inflow: Int = 0,
   outlet: Int = 0,
   spillway: Int = 0,
+  key: Str? = none,
 ) -> Reply {
   flows = "\"inflow\":{inflow},\"outlet\":{outlet},\"spillway\":{spillway}"
-  operator().post("/days", "\{\"day\":\"{on_day}\",\"level\":{level},{flows}\}")
+  operator(key).post("/days", "\{\"day\":\"{on_day}\",\"level\":{level},{flows}\}")
 }
 
 pub fn take_back(on_day: Str) { expect operator().delete("/days/{on_day}").status() == 204 }
@@ -139,17 +148,18 @@ pub fn change_order(
   client.patch("/orders/{id}", body.finish())
 }
 
-pub fn stop_order(id: Int) -> Reply { operator().post("/orders/{id}/stop", "") }
+pub fn stop_order(id: Int, key: Str? = none) -> Reply {
+  operator(key).post("/orders/{id}/stop", "")
+}
 
 pub fn release_of(id: Int) -> (Int, Text, Int) {
   placed = operator().get("/orders/{id}")
   (placed.int_at("release_volume"), placed.text_at("release_day"), placed.int_at("release_hour"))
 }
 
-pub fn march_2() -> Reply { operator().get("/schedule/2027-03-02") }
-
-pub fn scheduled_on(day_of_march: Int) -> List<Int> {
-  hourly(operator().get("/schedule/{march(day_of_march)}"))
+// It's the whole schedule, unless it's `seen_by` a district.
+pub fn schedule_on(day_of_march: Int, seen_by: TestClient? = none) -> Reply {
+  (seen_by else operator()).get("/schedule/{march(day_of_march)}")
 }
 
 // ## Limits on flow

@@ -1,8 +1,8 @@
 // The reservoirs that scenes start from.
 import server/scenarios { Reply, TestClient }
 import ./requests {
-  add_district, correct_march_1, enter_day, go_to_march, march, open_books, operator, order,
-  post_gate, refusal_of, survey_body,
+  add_district, correct_march_1, enter_day, go_to_march, march, north_id, open_books,
+  open_with_shares, operator, order, post_gate, refusal_of, south_id, survey_body,
 }
 
 // In every set-up, gate 1 is North's, and the rest of these are South's. The valley has Flats in
@@ -55,15 +55,12 @@ pub fn add_equal_districts() -> TestClient {
   south
 }
 
-pub fn open_with_south_low() -> Reply {
-  shares = `[{"district_id":1,"volume":45200},{"district_id":2,"volume":4800}]`
-  operator().post("/opening", "\{\"day\":\"2027-02-28\",\"level\":105,\"shares\":{shares}\}")
-}
+pub const low_south_shares = [(north_id, 45_200), (south_id, 4_800)]
 
-// North holds 45,200 and South 4,800, as of yesterday.
+// The books are open with those shares, as of yesterday.
 pub fn add_low_south() -> TestClient {
   south = add_equal_districts()
-  expect open_with_south_low().status() == 201
+  expect open_with_shares(low_south_shares).status() == 201
   south
 }
 
