@@ -223,8 +223,12 @@ test "a day that's entered twice at once is only booked once" {
   with_server(() => {
     _ = add_reservoir()
     _ = open_books("2027-02-27")
-    statuses = tasks.map_index(2, _ => enter_day("2027-02-28", "106", inflow: 1_000).status())
-    expect statuses.sorted() == [201, 409]
+    replies = at_once(
+      () => enter_day("2027-02-28", "106", inflow: 1_000),
+      () => enter_day("2027-02-28", "106", inflow: 1_000),
+    )
+
+    expect replies.map(reply => reply.status()).sorted() == [201, 409]
     expect column(operator().get("/days/2027-02-28"), "closing") == [3_600, 2_400]
   })
 }
@@ -496,7 +500,7 @@ test "each district pays for its own releases, on the days that they leave the d
     // 1,250 was scheduled.
     short = enter_day("2027-03-02", "103.75", outlet: 1_000)
     expect column(short, "released") == [600, 400]
-    _ = operator().delete("/days/2027-03-02")
+    take_back("2027-03-02")
     surplus = enter_day("2027-03-02", "103.43", outlet: 1_320)
     expect column(surplus, "released") == [750, 500] and column(surplus, "unordered") == [40, 30]
     expect column(surplus, "closing") == [1_960, 1_470]
@@ -590,7 +594,7 @@ test "if a correction leaves a district with less than it was sent, it pays all 
     wet = enter_day("2027-03-02", "102.75", inflow: 500, outlet: 2_250)
     expect column(wet, "released") == [250, 2_000] and column(wet, "unordered") == [0, 0]
 
-    _ = operator().delete("/days/2027-03-02")
+    take_back("2027-03-02")
     dry = enter_day("2027-03-02", "102.35", inflow: 100, outlet: 2_250)
     expect column(dry, "released") == [250, 1_840] and column(dry, "unordered") == [160, 0]
   })
@@ -615,7 +619,7 @@ test "taking back a day plans the hours to come by the one before it" {
   with_server(() => {
     _ = order_for_march_2()
     _ = enter_day("2027-03-01", "101")
-    expect operator().delete("/days/2027-03-01").status() == 204
+    take_back("2027-03-01")
     expect schedule_on(2).int_at("total") == 2_250
 
     move_clock(day)
@@ -640,13 +644,10 @@ test "an order that's placed as a day is entered is judged before it or after it
   with_server(() => {
     (_, south) = add_everything()
     move_clock(day)
-    replies = tasks.map_index(2, i => {
-      if i == 0 {
-        enter_day("2027-03-01", "104.5")
-      } else {
-        order(south, meadow, "2027-03-05", 1_800)
-      }
-    })
+    replies = at_once(
+      () => enter_day("2027-03-01", "104.5"),
+      () => order(south, meadow, "2027-03-05", 1_800),
+    )
 
     expect column(replies[0], "closing") == [2_700, 1_800]
     if replies[1].status() != 201 { expect_refusal(replies[1], "not_covered") }
@@ -724,12 +725,12 @@ test "a release gets new terms until the hour that it starts" {
 test "an order that's placed as its stretch changes goes by the new terms" {
   with_server(() => {
     (_, south) = add_everything()
-    statuses = simulate(only: [], () => tasks.map_index(2, i => {
-      if i == 0 { return order(south, meadow, "2027-03-06", 900).status() }
-      operator().patch("/stretches/1", `{"travel_hours":44,"seepage_percent":25}`).status()
-    }))
+    replies = at_once(
+      () => order(south, meadow, "2027-03-06", 900),
+      () => operator().patch("/stretches/1", `{"travel_hours":44,"seepage_percent":25}`),
+    )
 
-    expect statuses == [201, 200]
+    expect replies.map(reply => reply.status()) == [201, 200]
     expect column(schedule_on(4), "left") == [3_000, 800]
   })
 }
@@ -873,7 +874,7 @@ test "a district gets nothing from a day that ended before it was added" {
     expect column(first, "closing") == [46_700, 6_300]
 
     _ = add_district("East", 50_000)
-    expect operator().delete("/days/2027-03-01").status() == 204
+    take_back("2027-03-01")
     expect enter_day("2027-03-01", "105.3", inflow: 3_000).body == first.body
 
     move_clock(day)
@@ -887,7 +888,7 @@ test "a district that was left out of the opening can be listed when that's ente
     _ = add_equal_districts()
     _ = open_books("2027-02-27")
     _ = add_district("East", 50_000)
-    expect operator().delete("/days/2027-02-27").status() == 204
+    take_back("2027-02-27")
     body = `{"day":"2027-02-27","level":105,"shares":[{"district_id":3,"volume":50000}]}`
     expect column(operator().post("/opening", body), "closing") == [0, 0, 50_000]
     expect column(enter_day("2027-02-28", "105.3", inflow: 3_000), "closing")
@@ -910,9 +911,7 @@ test "the same readings give the same books again, whoever has been added" (spac
     }
 
     _ = add_district("East", 50_000)
-    for on_day in dates.reversed() + ["2027-02-28"] {
-      expect operator().delete("/days/{on_day}").status() == 204
-    }
+    for on_day in dates.reversed() + ["2027-02-28"] { take_back(on_day) }
 
     expect open_books().body == books[0]
     for i, on_day in dates {
@@ -990,7 +989,7 @@ test "a district that a correction shows to be overdrawn pays for the hours that
     expect column(wet, "released") == [0, 4_600] and column(wet, "unordered") == [0, 0]
     expect column(wet, "closing") == [35_900, 1_000]
 
-    expect operator().delete("/days/2027-03-02").status() == 204
+    take_back("2027-03-02")
     dry = enter_day("2027-03-02", "103.29", outlet: 4_600)
     expect column(dry, "released") == [0, 3_600] and column(dry, "unordered") == [1_000, 0]
     expect column(dry, "closing") == [32_900, 0] and schedule_on(2).int_at("total") == 4_600
@@ -1043,7 +1042,7 @@ test "taking back the opening keeps the hours that ran, and sends nothing until 
   with_server(() => {
     order_all_of_souths_water()
     go_to_march("02T05:30")
-    expect operator().delete("/days/2027-02-28").status() == 204
+    take_back("2027-02-28")
     expect_refusal(schedule_on(2), "not_open")
 
     go_to_march("02T09:30")
@@ -1240,10 +1239,7 @@ test "districts that order at once can't take the same room, and aren't told who
   with_server(() => {
     (north, south) = add_valley()
     _ = post_limit(main_canal, 1_500)
-    replies = simulate(only: [], () => tasks.map_index(2, i => {
-      if i == 0 { order_at_orchard(north, 5) } else { order_at_flats(south, 5) }
-    }))
-
+    replies = at_once(() => order_at_orchard(north, 5), () => order_at_flats(south, 5))
     expect replies.map(reply => reply.status()).sorted() == [201, 409]
     expect replies.any(reply => {
       reply.body == `{"error":"there isn't room for that much on the way","code":"over_capacity"}`
@@ -1366,14 +1362,13 @@ test "of an order and a change at once that can't both fit, just one is saved" {
     _ = order_at_orchard(north, 6)
     is_new_limit = each(true, false)
     if not is_new_limit { _ = post_limit(main_canal, 1_500) }
-    replies = simulate(only: [], () => tasks.map_index(2, i => {
-      if i == 0 {
-        return order_at_flats(south, if is_new_limit { 6 } else { 4 })
-      }
-
-      if is_new_limit { return post_limit(main_canal, 1_500) }
-      operator().patch("/stretches/2", `{"travel_hours":25}`)
-    }))
+    replies = at_once(
+      () => order_at_flats(south, if is_new_limit { 6 } else { 4 }),
+      () => {
+        if is_new_limit { return post_limit(main_canal, 1_500) }
+        operator().patch("/stretches/2", `{"travel_hours":25}`)
+      },
+    )
 
     refusals = replies.filter(reply => reply.status() >= 300)
     expect refusals.size == 1
@@ -1453,7 +1448,7 @@ test "with no room, a district is told just what an order would be" {
   with_server(() => {
     (north, _) = add_valley()
     is_closed = each(true, false)
-    if is_closed { _ = operator().delete("/days/2027-02-28") }
+    if is_closed { take_back("2027-02-28") }
 
     // No release is large enough to get through these, which comes before being late.
     for id in 4..8 {
@@ -1561,7 +1556,7 @@ test "only an order's district can change it, and only while it and the books ar
     }
 
     expect refused(() => change_order(operator(), 1, 8_640)).status() == 403
-    expect operator().delete("/days/2027-02-28").status() == 204
+    take_back("2027-02-28")
     expect_refusal(refused(() => change_order(north, 1, 8_640, march(2))), "not_open")
     expect north.delete("/orders/1").status() == 204
     expect change_order(north, 1, 8_640).status() == 404
@@ -2261,7 +2256,7 @@ test "the schedules that an older build showed are kept, through a correction to
     expect schedule_on(1).int_at("districts.0.left") == 720
 
     // It's just after 09:00, so 420 of today's has been sent.
-    for on_day in ["2027-02-25", "2027-02-24"] { _ = operator().delete("/days/{on_day}") }
+    for on_day in ["2027-02-25", "2027-02-24"] { take_back(on_day) }
     expect totals_from_february_24() == [600, 700, 1_000, 480, 1_000, 420, 0]
     report = enter_day("2027-02-24", "109", inflow: 9_000, outlet: 600)
     expect column(report, "released") == [600, 0] and column(report, "closing") == [5_400, 3_600]
@@ -2421,7 +2416,7 @@ test "each route keeps districts apart" {
 // The search learns the operator's requests from these, which leave the books as they were.
 fn set_up_everyone(name: Str) -> Customer {
   expect enter_day("2027-02-27", "105", inflow: 300, outlet: 100, spillway: 100).status() == 201
-  for on_day in ["2027-02-27", "2027-02-26"] { _ = operator().delete("/days/{on_day}") }
+  for on_day in ["2027-02-27", "2027-02-26"] { take_back(on_day) }
   expect open_books("2027-02-26").status() == 201
   people = set_up_district(name).people
   start_releases(name, people[0])

@@ -7,7 +7,7 @@ import server/scenarios { Reply, TestClient, kill, move_clock, start }
 import ./model { Account, Flows, Run }
 import ./scenes/support/requests {
   add_district, change_order, column, enter_day, expect_in_the_way, expect_refusal, get_flows,
-  open_books, operator, order, post_gate, post_limit, room_at, stop_order, survey_body,
+  open_books, operator, order, post_gate, post_limit, room_at, stop_order, survey_body, take_back,
 }
 import ./scenes/support/set_ups { add_canals }
 
@@ -642,7 +642,7 @@ fn Clerk.catch_up(edit self, weather: Weather) {
 
 fn Clerk.take_back_day(edit self) {
   if @last_entered() == 0 { return }
-  expect operator().delete("/days/{date(@last_entered())}").status() == 204
+  take_back(date(@last_entered()))
   _ = @books.pop()
   @reschedule(:books)
 }

@@ -125,7 +125,7 @@ pub fn enter_day(
 pub fn take_back(on_day: Str) { expect operator().delete("/days/{on_day}").status() == 204 }
 
 pub fn correct_march_1(level: Str) {
-  expect operator().delete("/days/2027-03-01").status() == 204
+  take_back("2027-03-01")
   expect enter_day("2027-03-01", level).status() == 201
 }
 
