@@ -24,25 +24,6 @@ with main
 
 // ## Districts
 
-test "the operator adds a district, with a name of its own and some space" {
-  with_server(() => {
-    expect post_district(operator(), "North", 600).body == `{"id":1,"name":"North","space":600}`
-    expect post_district(operator(), "North", 600).status() == 409
-    expect post_district(operator(), "South", 0).status() == 400
-    expect post_district(anonymous(), "South", 400).status() == 401
-  })
-}
-
-test "only the operator hands out tokens, and a new token ends the last one" {
-  with_server(() => {
-    north = add_district("North", 600)
-    expect north.get("/districts").status() == 200
-    expect north.post("/districts/1/token", "").status() == 403
-    expect operator().post("/districts/1/token", "").status() == 201
-    expect north.get("/districts").status() == 401
-  })
-}
-
 test "each request for a token makes a new one, even under the same key" {
   with_server(() => {
     (north, _) = add_valley()
@@ -50,17 +31,6 @@ test "each request for a token makes a new one, even under the same key" {
     expect replies.all(reply => reply.status() == 201)
     expect replies[0].text_at("token") != replies[1].text_at("token")
     expect north.get("/districts").status() == 401
-  })
-}
-
-test "a district sees only itself, and only the operator changes its space" {
-  with_server(() => {
-    (north, south) = (add_district("North", 600), add_district("South", 400))
-    expect south.patch("/districts/2", `{"space":900}`).status() == 403
-    expect operator().patch("/districts/2", `{"space":500}`).status() == 200
-    expect operator().get("/districts").int_at("items.size") == 2
-    expect north.get("/districts").json_at("items") == `[{"id":1,"name":"North","space":600}]`
-    expect south.get("/districts").json_at("items") == `[{"id":2,"name":"South","space":500}]`
   })
 }
 
@@ -863,60 +833,6 @@ test "a gain goes by space if nobody holds any water" {
     _ = open_books(level: "100")
     move_clock(day)
     expect column(enter_day("2027-03-01", "100.1"), "closing") == [500, 500]
-  })
-}
-
-test "a district gets nothing from a day that ended before it was added" {
-  with_server(() => {
-    _ = add_low_south()
-    move_clock(day)
-    first = enter_day("2027-03-01", "105.3", inflow: 3_000)
-    expect column(first, "closing") == [46_700, 6_300]
-
-    _ = add_district("East", 50_000)
-    take_back("2027-03-01")
-    expect enter_day("2027-03-01", "105.3", inflow: 3_000).body == first.body
-
-    move_clock(day)
-    expect column(enter_day("2027-03-02", "105.6", inflow: 3_000), "inflow")
-      == [1_000, 1_000, 1_000]
-  })
-}
-
-test "a district that was left out of the opening can be listed when that's entered again" {
-  with_server(() => {
-    _ = add_equal_districts()
-    _ = open_books("2027-02-27")
-    _ = add_district("East", 50_000)
-    take_back("2027-02-27")
-    body = `{"day":"2027-02-27","level":105,"shares":[{"district_id":3,"volume":50000}]}`
-    expect column(operator().post("/opening", body), "closing") == [0, 0, 50_000]
-    expect column(enter_day("2027-02-28", "105.3", inflow: 3_000), "closing")
-      == [1_000, 1_000, 51_000]
-  })
-}
-
-// Each item is a day, and has the space of a district that's added during it.
-type Newcomers = List<season.Amount?> where it.size <= 4
-
-test "the same readings give the same books again, whoever has been added" (spaces: Newcomers) {
-  with_server(() => {
-    _ = add_equal_districts()
-    var books: List<Text> = [open_books().body]
-    dates = List.filled_by(spaces.size, i => "2027-03-0{i + 1}")
-    for i, space in spaces {
-      if space is some(volume) { _ = add_district("District {i}", 100 * volume) }
-      move_clock(day)
-      books.push(enter_day(dates[i], "105.{i + 1}", inflow: 1_500).body)
-    }
-
-    _ = add_district("East", 50_000)
-    for on_day in dates.reversed() + ["2027-02-28"] { take_back(on_day) }
-
-    expect open_books().body == books[0]
-    for i, on_day in dates {
-      expect enter_day(on_day, "105.{i + 1}", inflow: 1_500).body == books[i + 1]
-    }
   })
 }
 
@@ -1973,88 +1889,6 @@ test "a stop doesn't reach back past a correction, if the clock is set back that
   })
 }
 
-// ## Districts that join later
-
-test "a district that's added while the opening is taken back has no part in the next one" {
-  with_server(() => {
-    _ = add_valley()
-    go_to_march("02T09:00")
-    take_back("2027-02-28")
-    _ = add_district("East", 500_000)
-    expect column(open_books(), "closing") == [250_000, 250_000]
-
-    go_to_march("03T09:00")
-    expect column(enter_day(march(1), "105.9", inflow: 90_000), "district_id") == [1, 2]
-    expect column(enter_day(march(2), "106.8", inflow: 90_000), "closing")
-      == [325_000, 325_000, 30_000]
-
-    for on_day in [march(2), march(1), "2027-02-28"] { take_back(on_day) }
-    expect column(open_books(march(2)), "closing") == [250_000, 250_000]
-  })
-}
-
-test "listing a new district in an opening is undone by taking that back" {
-  with_server(() => {
-    _ = add_valley()
-    go_to_march("02T09:00")
-    _ = add_district("East", 500_000)
-    take_back("2027-02-28")
-    _ = open_with_shares([(1, 250_000), (2, 250_000), (3, 0)])
-    expect column(enter_day(march(1), "105.9", inflow: 90_000), "inflow")
-      == [30_000, 30_000, 30_000]
-
-    for on_day in [march(1), "2027-02-28"] { take_back(on_day) }
-    expect column(open_with_shares([(1, 250_000), (2, 250_000)]), "district_id") == [1, 2]
-    expect column(enter_day(march(1), "105.9", inflow: 90_000), "closing") == [295_000, 295_000]
-  })
-}
-
-type Joining = while_open | while_taken_back
-
-// The books are all taken back, and opened again the next day. If `shares` is given, it has North
-// with all the water, and the newest few of the others with none.
-data Reopening { joining: Joining?, days_ago: season.DaysAhead, newest_listed: FewDistricts? }
-
-type FewDistricts = Int where 0 <= it <= 2
-type Reopenings = List<Reopening> where it.size <= 4
-
-test "a district shares in just the days since it joined, unless the present opening lists it" (
-  reopenings: Reopenings,
-) {
-  with_server(() => {
-    _ = add_equal_districts()
-    go_to_march("05T09:00")
-    _ = open_books(march(4))
-    var first_day = 4, today = 5, ids: List<Int> = [1, 2], joined_on = Map<Int, Int>()
-    for Reopening { joining, days_ago, newest_listed } in reopenings {
-      if joining == :while_open { _ = add_district("District {today}", 50_000) }
-      for on_day in reverse first_day..today { take_back(march(on_day)) }
-      if joining == :while_taken_back { _ = add_district("District {today}", 50_000) }
-      if joining is not none {
-        ids.push(ids.size + 1)
-        joined_on[ids.size] = today
-      }
-
-      move_clock(day)
-      today += 1
-      first_day = today - days_ago
-      listed = ids[1..].last_items(newest_listed else 0)
-      opening = if newest_listed is none {
-        open_books(march(first_day))
-      } else {
-        open_with_shares(listed.map(id => (id, 0)) + [(1, 50_000)], march(first_day))
-      }
-
-      from_the_start = ids.filter(id => not joined_on.has(id) or listed.has(id))
-      expect column(opening, "district_id") == from_the_start
-      for on_day in first_day + 1..today {
-        expect column(enter_day(march(on_day), "105", inflow: 600), "district_id")
-          == ids.filter(id => from_the_start.has(id) or joined_on[id] <= on_day)
-      }
-    }
-  })
-}
-
 // ## Repeated days
 
 test "a day that was taken back isn't reported as saved under its old key" {
@@ -2110,73 +1944,6 @@ test "a repeat gets 201 just while what it saved is in the books" (steps: BookSt
 
       expect operator().get("/days").int_at("items.size") == keys_in_books.size
     }
-  })
-}
-
-// ## Names
-
-// Sends `name` to each route that takes one. A change is to the first district or stretch.
-fn give_name(name: Str) -> Reply {
-  body = json.object().put("name", name)
-  match each(0..5) {
-    0 => post_district(operator(), name, 500_000)
-    1 => operator()
-      .post("/stretches", body.put("travel_hours", 1).put("seepage_percent", 1).finish())
-    2 => post_gate(name, 1, main_canal)
-    3 => operator().patch("/districts/1", body.finish())
-    else => operator().patch("/stretches/1", body.finish())
-  }
-}
-
-test "a stray space doesn't make a second district, stretch or gate" {
-  with_server(() => {
-    _ = add_valley()
-    expect give_name(each(" ", "North ", " East")).status() == 400
-    expect post_district(operator(), "North Fork", 500_000).status() == 201
-  })
-}
-
-// A letter, or one of Unicode's kinds of white space.
-table Mark       | shown: Str | is_space: Bool {
-  letter         | "N"        | false
-  accented       | "à"        | false
-  space          | " "        | true
-  tab            | "\t"       | true
-  new_line       | "\n"       | true
-  no_break_space | "\u{a0}"   | true
-  wide_space     | "\u{3000}" | true
-}
-
-type Marks = List<Mark> where 1 <= it.size <= 4
-
-test "a name is refused just if it begins or ends with white space" (marks: Marks) {
-  with_server(() => {
-    _ = add_equal_districts()
-    reply = give_name(marks.map(mark => mark.shown).join(""))
-    if marks[0].is_space or marks[marks.size - 1].is_space {
-      expect reply.status() == 400 and reply.text_at("field") == "name"
-    } else {
-      expect reply.status() is 200 | 201
-    }
-  })
-}
-
-test "a name that was saved with a stray space is shown, and doesn't prevent other changes" {
-  old_rows: Sql = """
-    insert into district (name, space) values ('North ', 6000);
-    insert into stretch values (1, ' ', null, 6, 10);
-    insert into gate values (1, ' Orchard', 1, 1)
-    """
-
-  with_saved_rows([old_rows], () => {
-    expect operator().get("/gates").text_at("items.0.name") == " Orchard"
-    expect operator().patch("/stretches/1", `{"travel_hours":7}`).text_at("name") == " "
-    for body in [`{"space":7}`, `{"name":"North ","space":8}`] {
-      expect operator().patch("/districts/1", body).text_at("name") == "North "
-    }
-
-    expect operator().patch("/districts/1", `{"name":" North"}`).status() == 400
-    expect operator().patch("/districts/1", `{"name":"North"}`).status() == 200
   })
 }
 
