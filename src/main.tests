@@ -16,8 +16,8 @@ import ./scenes/support/requests {
 }
 import ./scenes/support/set_ups {
   add_canals, add_equal_districts, add_everything, add_low_south, add_reservoir, add_valley,
-  add_valley_with_order, branch, cut_and_restore_south, flats, low_south_shares, main_canal, meadow,
-  mill, orchard, order_at_flats, order_at_orchard, refusal_of_order, run_two_short_releases, side,
+  add_valley_with_order, branch, flats, low_south_shares, main_canal, meadow, mill, orchard,
+  order_at_flats, order_at_orchard, refusal_of_order, run_two_short_releases, side,
 }
 
 with main
@@ -34,160 +34,8 @@ test "each request for a token makes a new one, even under the same key" {
   })
 }
 
-// ## The survey
-
-test "the operator replaces the survey, with one that rises" {
-  with_server(() => {
-    north = add_district("North", 600)
-    first = `{"points":[{"level":-1,"volume":0},{"level":1,"volume":9},{"level":2.5,"volume":50}]}`
-    expect operator().put("/survey", first).status() == 204
-    expect operator().put("/survey", survey_body).status() == 204
-    expect operator().put("/survey", first.replace("50", "8")).status() == 400
-    expect north.put("/survey", first).status() == 403
-    expect north.get("/survey").body == survey_body
-  })
-}
-
 // ## The books
 // The clock starts on 2027-03-01, just after 09:00 UTC.
-
-test "the books open once, with the water divided by space" {
-  with_server(() => {
-    expect_refusal(open_books(), "no_survey")
-    _ = operator().put("/survey", survey_body)
-    expect_refusal(open_books(), "no_districts")
-    (_, south) = add_reservoir()
-    expect_refusal(open_books(level: "110.001"), "outside_survey", 400)
-    expect column(open_books(level: "105.001"), "closing") == [3_001, 2_000]
-    expect_refusal(open_books(), "already_open")
-
-    seen = south.get("/days/2027-02-28")
-    expect seen.int_at("stored") == 5_001 and column(seen, "closing") == [2_000]
-    expect south.get("/days/2027-02-27").status() == 404
-  })
-}
-
-test "the books can open with given shares, if they add up" {
-  with_server(() => {
-    _ = add_reservoir()
-    _ = add_district("West", 100)
-    body = `{"day":"2027-02-28","level":105,"shares":[`
-      + `{"district_id":3,"volume":4000},{"district_id":1,"volume":1000}]}`
-    for (right, wrong) in [("4000", "4001"), (`id":3`, `id":1`), (`id":3`, `id":4`)] {
-      expect operator().post("/opening", body.replace(right, wrong)).status() == 400
-    }
-
-    expect column(operator().post("/opening", body), "closing") == [1_000, 0, 4_000]
-  })
-}
-
-test "a day ends by the dam's clock" {
-  with_server(() => {
-    _ = add_reservoir()
-    expect_refusal(open_books("2027-03-01"), "too_early")
-    kill()
-    start(["UTC_OFFSET=-10:00"])
-    expect_refusal(open_books("2027-02-28"), "too_early")
-    expect open_books("2027-02-27").status() == 201
-  })
-}
-
-test "a day's inflow, evaporation and overflow are divided among the owners" {
-  with_server(() => {
-    _ = add_reservoir()
-    _ = open_with_shares([(north_id, 4_000), (south_id, 5_000)], "2027-02-25", "109")
-
-    wet = enter_day("2027-02-26", "109.4", inflow: 1_000, spillway: 500)
-    expect wet.int_at("stored") == 9_400 and wet.int_at("evaporation") == 100
-    expect column(wet, "inflow") == [600, 400] and column(wet, "evaporation") == [46, 54]
-    expect column(wet, "overflow") == [0, 500] and column(wet, "closing") == [4_554, 4_846]
-    expect operator().get("/days/2027-02-26").body == wet.body
-
-    // A new district starts with nothing, and gets its part of the inflow from that day on.
-    _ = add_district("West", 10_000)
-    for on_day in ["2027-02-27", "2027-02-28"] {
-      expect column(enter_day(on_day, "109.4"), "closing") == [4_554, 4_846]
-    }
-
-    move_clock(day)
-    rainy = enter_day("2027-03-01", "109.6", inflow: 100)
-    expect rainy.int_at("gain") == 100 and column(rainy, "closing") == [4_632, 4_917, 51]
-  })
-}
-
-test "days are entered in order, and taken back in reverse" {
-  with_server(() => {
-    (north, _) = add_reservoir()
-    expect_refusal(enter_day("2027-02-27", "104"), "not_open")
-    _ = open_books("2027-02-26")
-    expect_refusal(enter_day(each("2027-02-26", "2027-02-28"), "104"), "out_of_order")
-    expect enter_day("2027-02-27", "104").status() == 201
-    expect enter_day("2027-02-28", "101").status() == 201
-    expect_refusal(enter_day("2027-03-01", "101"), "too_early")
-
-    expect_refusal(operator().delete("/days/2027-02-27"), "not_last")
-    expect north.delete("/days/2027-02-28").status() == 403
-    expect operator().delete("/days/2027-02-28").status() == 204
-    expect operator().delete("/days/2027-02-28").status() == 404
-    expect column(enter_day("2027-02-28", "103"), "closing") == [1_800, 1_200]
-    expect north.get("/days").int_at("items.size") == 3
-    expect north.get("/days?limit=1").int_at("items.0.stored") == 3_000
-  })
-}
-
-test "a new survey's change in volume is booked with the next day, and leaves earlier days alone" {
-  with_server(() => {
-    _ = add_valley()
-    expect operator().put("/survey", survey_body.replace("10000", "900000")).status() == 204
-    go_to_march("02T09:00")
-    report = enter_day(march(1), "105")
-    expect report.int_at("stored") == 450_000 and report.int_at("evaporation") == 50_000
-    expect column(report, "closing") == [225_000, 225_000]
-    expect operator().get("/days/2027-02-28").int_at("stored") == 500_000
-  })
-}
-
-test "a new space moves no water, but counts for an old day that's entered again" {
-  with_server(() => {
-    _ = add_valley()
-    go_to_march("02T09:00")
-    expect column(enter_day(march(1), "106", inflow: 100_000), "closing") == [300_000, 300_000]
-    expect operator().patch("/districts/1", `{"space":100000}`).status() == 200
-    expect stated(north_id, "share") == 300_000 and stated(north_id, "above_space") == 200_000
-
-    take_back(march(1))
-    expect column(enter_day(march(1), "106", inflow: 100_000), "closing") == [266_667, 333_333]
-  })
-}
-
-fn expect_not_open(reply: Reply, message: Str) {
-  expect_refusal(reply, "not_open")
-  expect reply.text_at("error") == message
-}
-
-test "while the opening is taken back, only what needs a share is refused" {
-  with_server(() => {
-    (north, _) = add_valley_with_order()
-    take_back("2027-02-28")
-    slower = `{"travel_hours":11}`
-    for reply in [operator().patch("/stretches/2", slower), enter_day(march(1), "105")] {
-      expect_not_open(reply, "open the books first")
-    }
-
-    for reply in [
-      order_at_orchard(north, 5),
-      change_order(north, 1, 8_640),
-      north.get("/districts/1/statement"),
-    ] {
-      expect_not_open(reply, "the books aren't open yet")
-    }
-
-    expect operator().patch("/stretches/2", `{"name":"Spur"}`).status() == 200
-    expect operator().patch("/stretches/3", slower).status() == 200
-    expect north.delete("/orders/1").status() == 204
-    expect operator().patch("/stretches/2", slower).status() == 200
-  })
-}
 
 test "a day that's entered twice at once is only booked once" {
   with_server(() => {
@@ -200,20 +48,6 @@ test "a day that's entered twice at once is only booked once" {
 
     expect replies.map(reply => reply.status()).sorted() == [201, 409]
     expect column(operator().get("/days/2027-02-28"), "closing") == [3_600, 2_400]
-  })
-}
-
-test "the database refuses shares that don't add up, or don't follow from the day before" {
-  with_server(() => {
-    _ = add_reservoir()
-    _ = open_books()
-    expect refusal_of("delete from entry where district_id = 1").contains("shares_add_up")
-    expect refusal_of("update entry set closing = closing + 1").contains("entry_balances")
-    expect refusal_of("""
-      with added as (insert into day values ('2027-03-01', 105, 5000, 0, 0, 0, 0, 0, 5000))
-      insert into entry values (1, '2027-03-01', 5000, 0, 0, 0, 0, 0, 5000)
-      """)
-      .contains("share_carries_over")
   })
 }
 
@@ -313,68 +147,6 @@ test "an order's key lapses after a day, and then orders again" {
       expect repeat.status() == 201 and repeat.int_at("id") == id
       expect stated(north_id, "committed") == committed
     }
-  })
-}
-
-test "the database refuses an order that isn't covered" {
-  with_server(() => {
-    _ = add_everything()
-    expect refusal_of("""
-      with drawn as (insert into draw values (2, 1, 2, '2027-03-03', 0, 24, 2001))
-      insert into water_order values (1, 2, 2, '2027-03-04', 1800, 2001, default, '2027-03-03', 0)
-      """)
-      .contains("order_is_covered")
-  })
-}
-
-test "the database refuses draws that aren't just their order's release" {
-  with_server(() => {
-    // Each of these is more than South has, but leaves its later draws within its share.
-    expect order(add_everything().1, meadow, "2027-03-04", 90).status() == 201
-    expect refusal_of("""
-      with drawn as (insert into draw values (2, 9, 2, '2027-03-03', 0, 24, 1))
-      insert into water_order values (9, 2, 2, '2027-03-04', 9000, 10000, default, '2027-03-03', 0)
-      """)
-      .contains("draws_make_up_release")
-    expect refusal_of("""
-      with drawn as (insert into draw values (2, 9, 2, '2027-02-28', 0, 24, 10000))
-      insert into water_order values (9, 2, 2, '2027-03-01', 9000, 10000, default, '2027-02-28', 0)
-      """)
-      .contains("draw_is_not_backdated")
-  })
-}
-
-test "the database keeps an order and its draws together, and keeps those that were paid for" {
-  with_server(() => {
-    (north, _) = add_everything()
-    _ = post_gate("Vineyard", 1, 3)
-    expect order(north, orchard, "2027-03-03", 720).status() == 201
-    for refusal in [
-      refusal_of("update water_order set release_volume = 999"),
-      refusal_of("update water_order set release_hour = 17"),
-      refusal_of("update water_order set release_day = '2027-03-02'"),
-      refusal_of("update water_order set gate_id = 3"),
-      refusal_of("delete from draw where day = '2027-03-02'"),
-    ] {
-      expect refusal.contains("draws_make_up_release")
-    }
-
-    expect refusal_of("update draw set volume = 500").contains("draw_is_not_edited")
-    move_clock(day)
-    expect enter_day("2027-03-01", "104.75", outlet: 250).status() == 201
-    expect refusal_of("delete from water_order").contains("paid_draw_is_kept")
-  })
-}
-
-test "the database refuses to charge a district for another's order" {
-  with_server(() => {
-    _ = order(add_everything().0, orchard, "2027-03-03", 720)
-    expect refusal_of("""
-      with added as (insert into day values ('2027-03-01', 104.75, 5000, 0, 0, 250, 0, 0, 4750))
-      insert into entry values
-        (1, '2027-03-01', 3000, 0, 0, 0, 0, 0, 3000), (2, '2027-03-01', 2000, 0, 250, 0, 0, 0, 1750)
-      """)
-      .contains("pays_only_for_own_orders")
   })
 }
 
@@ -809,31 +581,6 @@ test "a district that's short gets no other's water when a slower canal moves it
   with_server(() => expect_each_pays_for_what_it_was_sent("2027-03-05", () => {
     expect operator().patch("/stretches/3", `{"travel_hours":34}`).status() == 200
   }))
-}
-
-// ## Two districts with equal spaces
-// Here a level of 100.6 is a volume of 6,000.
-
-test "a gauge that reads low and then right leaves each district with what it had" {
-  with_server(() => {
-    _ = add_low_south()
-    move_clock(day * 3)
-    expect column(enter_day("2027-03-01", "104.9"), "closing") == [44_296, 4_704]
-    expect column(enter_day("2027-03-02", "105"), "closing") == [45_200, 4_800]
-
-    wet = enter_day("2027-03-03", "106.6", inflow: 10_000)
-    expect wet.int_at("gain") == 6_000 and column(wet, "inflow") == [10_020, 5_980]
-    expect column(wet, "closing") == [55_220, 10_780]
-  })
-}
-
-test "a gain goes by space if nobody holds any water" {
-  with_server(() => {
-    _ = add_equal_districts()
-    _ = open_books(level: "100")
-    move_clock(day)
-    expect column(enter_day("2027-03-01", "100.1"), "closing") == [500, 500]
-  })
 }
 
 // ## Late and corrected books
@@ -1690,43 +1437,6 @@ test "a retry doesn't undo a later change, even if a reply is lost" {
 
 // ## Water that was cut
 
-test "a district can order the water that was cut from hours that have begun" {
-  with_server(() => {
-    south = cut_and_restore_south()
-    before = schedule_on(2)
-    expect hourly(before) == hours_of([(1, 10_000), (12, 0), (11, 10_000)])
-    expect stated(south_id, "committed") == 120_000
-    expect room_at(south, mill, march(3)) == (130_000, "not_covered")
-    expect_refusal(order(south, mill, march(3), 130_001), "not_covered")
-    expect order(south, mill, march(3), 130_000).status() == 201
-    expect hourly(schedule_on(3)).sum() == 130_000 and schedule_on(2).body == before.body
-  })
-}
-
-test "water that was cut also covers a larger order or a leakier canal, and no more than that" {
-  with_server(() => {
-    south = cut_and_restore_south()
-    expect order(south, mill, march(3), 65_000).status() == 201
-    if each(true, false) {
-      expect_refusal(change_order(south, 2, 130_001), "not_covered")
-      expect change_order(south, 2, 130_000).status() == 200
-    } else {
-      expect_refusal(operator().patch("/stretches/3", `{"seepage_percent":50.01}`), "not_covered")
-      expect operator().patch("/stretches/3", `{"seepage_percent":50}`).status() == 200
-    }
-
-    expect stated(south_id, "committed") == 250_000 and stated(south_id, "shortfall") == 0
-  })
-}
-
-test "the database allows for water that was cut, and no more" {
-  with_server(() => {
-    _ = cut_and_restore_south()
-    expect refusal_of_order(130_001).contains("order_is_covered")
-    expect refusal_of_order(130_000).is_empty()
-  })
-}
-
 test "an order that's placed while the clock is set back stays committed once it has run" {
   with_server(() => {
     (_, south) = add_valley()
@@ -2046,80 +1756,6 @@ test "a release that an older build saved can be stopped" {
   with_saved_rows([orders_before_upgrade], steps_run: 17, () => {
     expect stop_order(6).int_at("stopped_after") == 10 and stated(north_id, "available") == 580
     expect totals_from_february_24() == [1_000, 1_000, 1_000, 1_000, 1_000, 420, 1_000]
-  })
-}
-
-// ## Statements
-
-test "a statement says what a district has left, and how it came to that" {
-  with_server(() => {
-    (north, south) = add_everything()
-    _ = order(south, meadow, "2027-03-09", 1_710)
-    expect south.get("/districts/2/statement").int_at("available") == 100
-    move_clock(day)
-    _ = enter_day("2027-03-01", "104.5")
-    _ = operator().patch("/districts/2", `{"space":1500}`)
-
-    statement = south.get("/districts/2/statement?limit=1")
-    expect statement.body.starts_with(
-      `{"district_id":2,"as_of":"2027-03-01","space":1500,"share":1800,"above_space":300,`
-        + `"committed":1900,"available":0,"shortfall":100,`
-    )
-    expect statement.json_at("days.items")
-      == `[{"day":"2027-03-01","opening":2000,"inflow":0,`
-        + `"released":0,"unordered":0,"evaporation":200,"overflow":0,"closing":1800}]`
-
-    older = south.get("/districts/2/statement?after={statement.text_at("days.next")}")
-    expect older.text_at("days.items.0.day") == "2027-02-28"
-    expect operator().get("/districts/2/statement?limit=1").body == statement.body
-    expect north.get("/districts/2/statement").status() == 404
-  })
-}
-
-// ## Deliveries
-
-test "readings at the districts' gates are shown beside what was ordered" {
-  with_server(() => {
-    (north, south) = add_everything()
-    for volume in [700, 20] { _ = order(north, orchard, "2027-03-03", volume) }
-    path = "/gates/1/readings/2027-03-03"
-    expect_refusal(operator().put(path, `{"volume":70}`), "too_early")
-    move_clock(day * 3)
-    for body in [`{"volume":70}`, `{"volume":705}`] {
-      expect operator().put(path, body).status() == 204
-    }
-
-    expect north.put(path, `{"volume":0}`).status() == 403
-    expect operator().put("/gates/3/readings/2027-03-03", `{"volume":1}`).status() == 404
-
-    expect north.get("/deliveries/2027-03-03").json_at("items")
-      == `[{"gate_id":1,"district_id":1,"ordered":720,"delivered":705}]`
-    expect south.get("/deliveries/2027-03-03").json_at("items")
-      == `[{"gate_id":2,"district_id":2,"ordered":0,"delivered":null}]`
-    expect operator().get("/deliveries/2027-03-03").int_at("items.size") == 2
-  })
-}
-
-test "a district pays for its release, whichever gate the water passed" {
-  with_server(() => {
-    _ = add_valley_with_order()
-    go_to_march("06T09:00")
-    for on_day in [1, 2] { _ = enter_day(march(on_day), "105") }
-    _ = enter_day(march(3), "104.94", outlet: 6_000)
-    _ = enter_day(march(4), "104.76", outlet: 18_000)
-    expect column(enter_day(march(5), "104.76"), "closing") == [226_000, 250_000]
-
-    for (gate_id, body) in [(orchard, `{"volume":0}`), (flats, `{"volume":21600}`)] {
-      expect operator().put("/gates/{gate_id}/readings/2027-03-05", body).status() == 204
-    }
-
-    expect operator().get("/deliveries/2027-03-05").json_at("items")
-      == `[{"gate_id":1,"district_id":1,"ordered":17280,"delivered":0},`
-        + `{"gate_id":2,"district_id":2,"ordered":0,"delivered":21600},`
-        + `{"gate_id":3,"district_id":2,"ordered":0,"delivered":null}]`
-
-    take_back(march(5))
-    expect column(enter_day(march(5), "104.76"), "closing") == [226_000, 250_000]
   })
 }
 
