@@ -1,7 +1,7 @@
 // The reservoirs that scenes start from.
 import server/scenarios { Reply, TestClient }
 import ./requests {
-  add_district, correct_march_1, enter_day, go_to_march, march, north_id, open_books,
+  add_district, column, correct_march_1, enter_day, go_to_march, march, north_id, open_books,
   open_with_shares, operator, order, post_gate, refusal_of, south_id, survey_body,
 }
 
@@ -62,6 +62,17 @@ pub fn add_low_south() -> TestClient {
   south = add_equal_districts()
   expect open_with_shares(low_south_shares).status() == 201
   south
+}
+
+pub fn order_all_of_souths_water() {
+  expect order(add_low_south(), meadow, "2027-03-02", 4_800).status() == 201
+}
+
+// South's share turns out to be 3,600, when it has been sent 1,600 of its 4,800.
+pub fn enter_march_1_late() {
+  order_all_of_souths_water()
+  go_to_march("02T07:30")
+  expect column(enter_day("2027-03-01", "103.75"), "closing") == [33_900, 3_600]
 }
 
 // ## The valley
