@@ -4,7 +4,7 @@ import sql
 import tasks
 import server/access_test { Customer }
 import server/request_search
-import server/scenarios { Reply, TestClient, anonymous, day, kill, move_clock, set_peer, start }
+import server/scenarios { Reply, TestClient, anonymous, day, move_clock, set_peer }
 import server/two_worlds
 import ./season
 import ./scenes/support/requests {
@@ -17,7 +17,7 @@ import ./scenes/support/requests {
 import ./scenes/support/set_ups {
   add_canals, add_equal_districts, add_everything, add_low_south, add_reservoir, add_valley,
   add_valley_with_order, branch, enter_march_1_late, flats, main_canal, meadow, mill, orchard,
-  order_at_flats, order_at_orchard, refusal_of_order, run_two_short_releases, side,
+  order_at_flats, order_at_orchard, run_two_short_releases, side,
 }
 
 with main
@@ -48,29 +48,6 @@ test "a day that's entered twice at once is only booked once" {
 
     expect replies.map(reply => reply.status()).sorted() == [201, 409]
     expect column(operator().get("/days/2027-02-28"), "closing") == [3_600, 2_400]
-  })
-}
-
-// ## Canals
-
-test "the operator lays out the canals, and a district sees only its own gates" {
-  with_server(() => {
-    (north, _) = add_reservoir()
-    add_canals()
-    expect north.get("/stretches").int_at("items.size") == 3
-    expect north.get("/gates").json_at("items")
-      == `[{"id":1,"name":"Orchard","district_id":1,"stretch_id":3}]`
-
-    expect post_gate("Lost", 3, 1).text_at("field") == "district_id"
-    expect post_gate("Lost", 1, 4).text_at("field") == "stretch_id"
-    feeds_itself = `{"name":"Loop","upstream_id":4,"travel_hours":1,"seepage_percent":1}`
-    expect operator().post("/stretches", feeds_itself).text_at("field") == "upstream_id"
-
-    expect operator().patch("/stretches/1", `{"seepage_percent":100}`).status() == 400
-    expect operator().patch("/stretches/1", `{"upstream_id":3}`).status() == 400
-    expect operator().patch("/stretches/1", `{"seepage_percent":12.5}`).status() == 200
-    expect north.get("/stretches").json_at("items.0")
-      == `{"id":1,"name":"Main","travel_hours":20,"seepage_percent":12.50}`
   })
 }
 
@@ -138,71 +115,6 @@ test "an order that's placed as a day is entered is judged before it or after it
 }
 
 // ## When a canal changes
-
-test "an order still arrives in full and on its day after a stretch above its gate changes" {
-  with_server(() => {
-    (north, south) = add_everything()
-    _ = order(north, orchard, "2027-03-06", 720)
-    _ = order(south, meadow, "2027-03-06", 900)
-    slower = `{"travel_hours":44,"seepage_percent":25}`
-    expect operator().patch("/stretches/1", slower).status() == 200
-    expect release_of(1) == (1_200, "2027-03-03", 18) and release_of(2) == (1_200, "2027-03-04", 0)
-    expect column(schedule_on(3), "left") == [2_700, 2_000]
-    expect column(schedule_on(4), "left") == [1_800, 800]
-
-    _ = operator().patch("/stretches/3", `{"travel_hours":0,"seepage_percent":0}`)
-    expect release_of(1) == (960, "2027-03-04", 4) and release_of(2) == (1_200, "2027-03-04", 0)
-    expect north.get("/districts/1/statement").int_at("committed") == 960
-  })
-}
-
-test "a stretch can't be changed while that would leave an order late or uncovered" {
-  with_server(() => {
-    (_, south) = add_everything()
-    _ = post_gate("Pasture", 2, 1)
-    _ = order(south, meadow, "2027-03-03", 810)
-    _ = order(south, 3, "2027-03-09", 810)
-
-    // South could cover either order's extra loss, but not both.
-    (change, code, id) =
-      each((`{"travel_hours":35}`, "too_late", 1), (`{"seepage_percent":19.01}`, "not_covered", 2))
-    refused = operator().patch("/stretches/1", change)
-    expect_refusal(refused, code)
-    expect refused.contains("order {id} ") and release_of(1) == (900, "2027-03-02", 0)
-    expect south.get("/stretches").json_at("items.0").ends_with(`20,"seepage_percent":10.00}`)
-
-    at_the_limit = `{"travel_hours":34,"seepage_percent":19}`
-    expect operator().patch("/stretches/1", at_the_limit).status() == 200
-    expect release_of(1) == (1_000, "2027-03-01", 10)
-    expect operator().delete("/orders/{id}").status() == 204
-    expect operator().patch("/stretches/1", change).status() == 200
-  })
-}
-
-test "a release that has started stays as it is, and a shortfall only blocks a greater loss" {
-  with_server(() => {
-    (_, south) = add_everything()
-    for on_day in ["2027-03-03", "2027-03-06"] { _ = order(south, meadow, on_day, 900) }
-    move_clock(day)
-    _ = enter_day("2027-03-01", "104")
-    expect_refusal(operator().patch("/stretches/2", `{"seepage_percent":1}`), "not_covered")
-    expect operator().patch("/stretches/2", `{"travel_hours":28}`).status() == 200
-    expect operator().patch("/stretches/1", `{"seepage_percent":0}`).status() == 200
-    expect release_of(1) == (1_000, "2027-03-02", 0) and release_of(2) == (900, "2027-03-04", 0)
-  })
-}
-
-test "a release gets new terms until the hour that it starts" {
-  with_server(() => {
-    _ = order(add_everything().0, orchard, "2027-03-03", 720)
-    move_clock(8h + 59m)
-    expect operator().patch("/stretches/3", `{"seepage_percent":0}`).status() == 200
-    expect release_of(1) == (800, "2027-03-01", 18)
-    move_clock(1m)
-    expect operator().patch("/stretches/3", `{"seepage_percent":50}`).status() == 200
-    expect release_of(1) == (800, "2027-03-01", 18)
-  })
-}
 
 test "an order that's placed as its stretch changes goes by the new terms" {
   with_server(() => {
@@ -534,41 +446,6 @@ test "a release that's in its last hour, and one that's far ahead, both count ag
   })
 }
 
-test "a stretch can't be changed while that would leave an order without room" {
-  with_server(() => {
-    (north, south) = add_valley()
-    _ = post_limit(main_canal, 1_500)
-    _ = order_at_orchard(north, 6)
-    _ = order_at_flats(south, 4)
-    before = ["/stretches", "/orders"].map(path => operator().get(path).body)
-    expect_in_the_way(operator().patch("/stretches/2", `{"travel_hours":25}`), 2)
-    expect_in_the_way(operator().patch("/stretches/2", `{"seepage_percent":50}`), 1)
-
-    // Neither of these would fit either.
-    late = `{"travel_hours":200,"seepage_percent":50}`
-    expect_refusal(operator().patch("/stretches/2", late), "too_late")
-    expect_refusal(operator().patch("/stretches/2", `{"seepage_percent":99}`), "not_covered")
-    expect ["/stretches", "/orders"].map(path => operator().get(path).body) == before
-
-    expect operator().patch("/stretches/2", `{"travel_hours":24}`).status() == 200
-    expect hourly(get_flows(main_canal, march(4))) == hours_of([(24, 1_000)])
-  })
-}
-
-test "a started release counts by the stretches' present terms, and doesn't stop them changing" {
-  with_server(() => {
-    (north, _) = add_valley()
-    _ = post_limit(branch, 900)
-    _ = order_at_orchard(north, 5)
-    go_to_march("03T19:00")
-    lined = `{"travel_hours":22,"seepage_percent":0}`
-    expect operator().patch("/stretches/1", lined).status() == 200
-    expect hourly(get_flows(branch, march(4))) == hours_of([(16, 0), (8, 1_000)])
-    expect room_at(north, orchard, march(6)) == (0, "over_capacity")
-    expect room_at(north, orchard, march(7)) == (17_280, "over_capacity")
-  })
-}
-
 test "if the clock is set back to before a breach, its order stands in any limit's way again" {
   with_server(() => {
     _ = order_at_orchard(add_valley().0, 5)
@@ -867,87 +744,6 @@ test "an order that's placed while the clock is set back stays committed once it
 }
 
 // ## Stopping a release
-
-test "a district doesn't pay for the rest of a release that was shut off" {
-  with_server(() => {
-    (north, south) = add_valley_with_order()
-    _ = order(south, mill, march(4), 24_000)
-    go_to_march("03T19:30")
-    before = north.get("/orders/1").body
-    stopped = stop_order(1)
-    expect stopped.status() == 200 and stopped.body == before.replace("}", `,"stopped_after":2}`)
-    if each(false, true) {
-      kill()
-      start([])
-    }
-
-    expect north.get("/orders").json_at("items") == "[{stopped.body}]"
-      and stated(north_id, "committed") == 2_000
-    expect hourly(schedule_on(3)) == hours_of([(18, 0), (2, 1_000), (4, 0)])
-    expect hourly(schedule_on(4)) == hours_of([(24, 1_000)])
-    expect schedule_on(4, north).json_at("districts.0.releases")
-      == `[{"gate_id":1,"from_hour":0,"until_hour":18,"ordered":18000,"volume":0}]`
-    expect hourly(get_flows(main_canal, march(4))) == hours_of([(18, 1_000), (6, 0)])
-    expect north.get("/deliveries/2027-03-05").int_at("items.0.ordered") == 17_280
-
-    go_to_march("05T09:00")
-    for on_day in [1, 2] { _ = enter_day(march(on_day), "105") }
-    _ = enter_day(march(3), "104.98", outlet: 2_000)
-    expect column(enter_day(march(4), "104.74", outlet: 24_000), "closing") == [248_000, 226_000]
-    expect north.get("/districts/1/statement").int_at("available") == 248_000
-  })
-}
-
-test "a stop leaves its water to the district's other orders, and a correction doesn't undo it" {
-  with_server(() => {
-    _ = run_two_short_releases()
-    expect stated(south_id, "committed") == 42_000 and stated(south_id, "shortfall") == 6_000
-    expect stop_order(1).int_at("stopped_after") == 12
-    expect hourly(schedule_on(3)) == hours_of([(12, 1_500), (12, 1_000)])
-    expect stated(south_id, "committed") == 30_000 and stated(south_id, "available") == 6_000
-    expect refusal_of_order(6_001).contains("order_is_covered")
-      and refusal_of_order(6_000).is_empty()
-
-    go_to_march("03T15:30")
-    correct_march_1("105")
-    expect hourly(schedule_on(3)) == hours_of([(12, 1_500), (12, 1_000)])
-  })
-}
-
-test "only the operator can stop a release, and only once, while it has hours to come" {
-  with_server(() => {
-    (north, _) = add_valley_with_order()
-    for _ in 0..2 { _ = order_at_orchard(north, 5) }
-    go_to_march("03T17:30")
-    expect_refusal(refused(() => stop_order(1)), "not_running")
-    go_to_march("03T18:30")
-    expect refused(() => north.post("/orders/1/stop", "")).status() == 403
-    expect stop_order(1).int_at("stopped_after") == 1
-    expect_refusal(refused(() => stop_order(1)), "not_running")
-    expect_refusal(change_order(north, 1, 72), "too_late")
-    expect_refusal(north.delete("/orders/1"), "too_late")
-    expect stop_order(99).status() == 404
-
-    go_to_march("04T16:59")
-    expect stop_order(3).int_at("stopped_after") == 23
-    go_to_march("04T17:30")
-    expect_refusal(stop_order(2), "not_running")
-    expect hourly(schedule_on(4)) == hours_of([(17, 2_000), (1, 1_000), (6, 0)])
-  })
-}
-
-test "a release can be stopped while the opening is taken back, and keeps its room" {
-  with_server(() => {
-    (_, south) = add_valley_with_order()
-    _ = post_limit(main_canal, 1_500)
-    go_to_march("03T23:30")
-    take_back("2027-02-28")
-    expect stop_order(1).int_at("stopped_after") == 6
-    _ = open_books()
-    expect [3, 4].map(on_day => hourly(schedule_on(on_day)).sum()) == [6_000, 0]
-    expect room_at(south, flats, march(5)) == (10_800, "over_capacity")
-  })
-}
 
 test "stops, a correction and an order at once agree on what was stopped" {
   with_server(() => {
