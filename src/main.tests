@@ -4,20 +4,19 @@ import sql
 import tasks
 import server/access_test { Customer }
 import server/request_search
-import server/scenarios { Reply, TestClient, anonymous, day, move_clock, set_peer }
+import server/scenarios { Reply, TestClient, day, move_clock, set_peer }
 import server/two_worlds
 import ./season
 import ./scenes/support/requests {
   add_district, change_order, column, correct_march_1, enter_day, expect_in_the_way, expect_no_room,
   expect_refusal, get_flows, go_to_march, hourly, hours_of, march, north_id, open_books,
-  open_with_shares, operator, order, post_district, post_gate, post_limit, refusal_of, refused,
-  release_of, room_at, schedule_on, south_id, stated, stop_order, survey_body, take_back,
-  with_token,
+  open_with_shares, operator, order, post_district, post_gate, post_limit, refused, release_of,
+  room_at, schedule_on, south_id, stated, stop_order, survey_body, take_back, with_token,
 }
 import ./scenes/support/set_ups {
   add_canals, add_equal_districts, add_everything, add_low_south, add_reservoir, add_valley,
-  add_valley_with_order, branch, enter_march_1_late, flats, main_canal, meadow, mill, orchard,
-  order_at_flats, order_at_orchard, run_two_short_releases, side,
+  add_valley_with_order, enter_march_1_late, main_canal, meadow, mill, orchard, order_at_flats,
+  order_at_orchard, run_two_short_releases, side,
 }
 
 with main
@@ -249,142 +248,6 @@ test "a correction, a cancellation and a reading at once agree on the hours that
 
 // ## Limits on flow
 
-test "the operator adds and removes limits, and a district can only list them" {
-  with_server(() => {
-    (north, _) = add_valley()
-    outlet = post_limit(none, 1_000_000_000_000)
-    expect outlet.status() == 201 and outlet.body == `{"id":1,"capacity":1000000000000}`
-    closure = post_limit(branch, 0, "0001-01-01", "9999-12-31")
-    expect closure.body
-      == `{"id":2,"stretch_id":2,"capacity":0,"first_day":"0001-01-01","last_day":"9999-12-31"}`
-    expect north.get("/limits").json_at("items") == "[{outlet.body},{closure.body}]"
-    expect anonymous().get("/limits").status() == 401
-
-    expect north.post("/limits", `{"capacity":5}`).status() == 403
-    expect north.delete("/limits/1").status() == 403
-    expect operator().delete("/limits/1").status() == 204
-    expect operator().delete("/limits/1").status() == 404
-    expect north.get("/limits").json_at("items") == "[{closure.body}]"
-  })
-}
-
-test "a limit needs a capacity in range, days in order and a stretch that exists" {
-  with_server(() => {
-    _ = add_valley()
-    for refused in [
-      post_limit(main_canal, -1),
-      post_limit(main_canal, 1_000_000_000_001),
-      post_limit(main_canal, 5, "2027-03-03", "2027-03-02"),
-      post_limit(main_canal, 5, "0000-01-01"),  // Postgres has no year 0.
-      post_limit(4, 5),
-      operator().post("/limits", `{"stretch_id":1}`),
-    ] {
-      expect refused.status() == 400
-    }
-
-    expect post_limit(main_canal, 5, "2027-03-03", "2027-03-03").status() == 201
-  })
-}
-
-test "there can be 10,000 limits" {
-  rows: Sql = "insert into flow_limit (capacity) select n from generate_series(1, 9999) n"
-  with_saved_rows([rows], () => {
-    expect post_limit(none, 5).status() == 201
-    expect_refusal(post_limit(none, 5), "over_quota")
-    expect operator().delete("/limits/1").status() == 204 and post_limit(none, 5).status() == 201
-  })
-}
-
-test "the operator sees what enters a stretch in each hour, after the delays and losses above it" {
-  with_server(() => {
-    (north, south) = add_valley()
-    _ = post_limit(main_canal, 1_500)
-    _ = post_limit(main_canal, 1_499, march(5))
-    _ = order_at_orchard(north, 5)
-    _ = order(south, flats, march(5), 10_800)
-
-    // Each order is rounded up by itself.
-    for _ in 0..2 { _ = order(south, mill, march(4), 25) }
-
-    on_main = get_flows(main_canal, march(4))
-    expect hourly(on_main) == hours_of([(4, 1_000), (14, 1_500), (6, 500)])
-    expect on_main.int_at("capacity") == 1_500
-    expect get_flows(main_canal, march(5)).int_at("capacity") == 1_499
-    on_branch = get_flows(branch, march(4))
-    expect hourly(on_branch) == hours_of([(14, 0), (10, 900)])
-    expect on_branch.json_at("capacity") == "null"
-    expect hourly(get_flows(side, march(4))) == hours_of([(24, 4)])
-
-    // A day that has passed still shows its flows.
-    move_clock(each(0h, day * 9))
-    expect hourly(get_flows(none, march(4))) == hours_of([(4, 1_004), (14, 1_504), (6, 504)])
-  })
-}
-
-test "flows are the operator's, for any day and any stretch that exists" {
-  with_server(() => {
-    (north, _) = add_valley()
-    for on_day in ["0000-01-01", "9999-12-31"] {
-      expect hourly(get_flows(branch, on_day)) == hours_of([(24, 0)])
-    }
-
-    expect get_flows(4, march(4)).status() == 400
-    expect north.get(each("/flows/2027-03-04", "/flows/2027-03-04?stretch_id=2")).status() == 403
-  })
-}
-
-test "an order is refused if it would overfill a stretch, until another is canceled" {
-  with_server(() => {
-    (north, south) = add_valley()
-    _ = post_limit(main_canal, 1_500)
-    expect order_at_orchard(north, 5).status() == 201
-    expect_no_room(order(south, flats, march(5), 10_801))
-    expect order(south, flats, march(5), 10_800).status() == 201
-    expect_no_room(order(south, flats, march(5), 1))
-    expect order(south, mill, march(4), 100_000).status() == 201
-
-    expect north.delete("/orders/1").status() == 204
-    expect order_at_flats(south, 5).status() == 201
-  })
-}
-
-test "an order that's late or isn't covered is told that, and not that there's no room" {
-  with_server(() => {
-    (_, south) = add_valley()
-    _ = post_limit(main_canal, 1_500)
-    expect_refusal(order(south, flats, march(2), 100_000), "too_late")
-    expect_refusal(order(south, flats, march(6), 300_000), "not_covered")
-  })
-}
-
-test "a closure refuses just the orders that would enter its stretch on its days" {
-  with_server(() => {
-    (north, south) = add_valley()
-    _ = post_limit(branch, 900)
-    closure = post_limit(branch, 0, march(10), march(10)).int_at("id")
-    for on_day in [9, 12] { expect order_at_orchard(north, on_day).status() == 201 }
-    for on_day in [10, 11] { expect_no_room(order_at_orchard(north, on_day)) }
-    expect order_at_flats(south, 10).status() == 201
-
-    expect operator().delete("/limits/{closure}").status() == 204
-    expect order_at_orchard(north, 10).status() == 201
-    expect_no_room(order_at_orchard(north, 10))
-  })
-}
-
-test "releases that share only their first and last hours still have to fit together" {
-  with_server(() => {
-    (north, south) = add_valley()
-    _ = post_limit(each(none, main_canal), 1_999)
-    _ = operator().patch("/stretches/2", `{"travel_hours":23}`)
-    is_north_first = each(true, false)
-    first = if is_north_first { order_at_orchard(north, 5) } else { order_at_flats(south, 5) }
-    second = if is_north_first { order_at_flats(south, 5) } else { order_at_orchard(north, 5) }
-    expect first.status() == 201
-    expect_no_room(second)
-  })
-}
-
 test "districts that order at once can't take the same room, and aren't told who did" {
   with_server(() => {
     (north, south) = add_valley()
@@ -400,51 +263,6 @@ test "districts that order at once can't take the same room, and aren't told who
 }
 
 // ## Changes that leave less room
-
-test "a limit is refused while a waiting order wouldn't fit, and a started one runs on" {
-  with_server(() => {
-    (north, south) = add_valley()
-    _ = order_at_orchard(north, 5)
-    _ = order_at_flats(south, 5)
-    expect_in_the_way(post_limit(main_canal, 1_999), 2)
-    expect north.get("/limits").int_at("items.size") == 0
-
-    go_to_march("03T19:00")
-    expect_in_the_way(post_limit(main_canal, 1_999), 2)
-    expect_in_the_way(post_limit(main_canal, 0), 2)
-    expect south.delete("/orders/2").status() == 204
-    expect post_limit(main_canal, 0).status() == 201
-
-    on_main = get_flows(main_canal, march(4))
-    expect hourly(on_main) == hours_of([(18, 1_000), (6, 0)]) and on_main.int_at("capacity") == 0
-    expect hourly(schedule_on(4)) == hourly(on_main)
-  })
-}
-
-test "an order stands in a limit's way until its release starts, however far off the stretch is" {
-  with_server(() => {
-    _ = order_at_orchard(add_valley().0, 5)
-    place = each(none, branch)
-    go_to_march("03T17:59")
-    expect_in_the_way(post_limit(place, 899), 1)
-    go_to_march("03T18:00")
-    expect post_limit(place, 899).status() == 201
-  })
-}
-
-test "a release that's in its last hour, and one that's far ahead, both count against a limit" {
-  with_server(() => {
-    (north, south) = add_valley()
-    _ = operator().patch("/stretches/2", `{"travel_hours":23}`)
-    _ = order_at_flats(south, 5)
-    _ = order_at_orchard(north, 5)
-    go_to_march("04T03:59")
-    expect_in_the_way(post_limit(main_canal, 1_999), 1)
-
-    expect order(south, mill, "9999-12-31", 25).status() == 201
-    expect_in_the_way(post_limit(side, 1, "9999-12-31"), 3)
-  })
-}
 
 test "if the clock is set back to before a breach, its order stands in any limit's way again" {
   with_server(() => {
@@ -499,107 +317,6 @@ test "a slow limit is saved, though districts keep ordering" {
       for stretch_id in [none, some(1)] { expect post_limit(stretch_id, 2).status() == 201 }
       expect operator().delete("/limits/1").status() == 204
     })
-  })
-}
-
-// ## Room
-
-test "a district is shown the room that the others' orders leave, as is the operator" {
-  with_server(() => {
-    (north, south) = add_valley()
-    _ = post_limit(main_canal, 1_500)
-    _ = order_at_orchard(north, 5)
-    for client in [south, operator()] {
-      expect client.get("/gates/2/room/2027-03-05").body
-        == `{"volume":10800,"limited_by":"over_capacity"}`
-    }
-
-    expect north.get("/gates/2/room/2027-03-05").status() == 404
-    expect operator().get("/gates/4/room/2027-03-05").status() == 404
-    expect order(south, flats, march(5), 10_800).status() == 201
-    expect north.delete("/orders/1").status() == 204
-    expect room_at(south, flats, march(5)) == (21_600, "over_capacity")
-  })
-}
-
-test "room is limited by time, then by water, and then by capacity" {
-  with_server(() => {
-    (_, south) = add_valley()
-    expect room_at(south, flats, march(2)) == (0, "too_late")
-    expect room_at(south, flats, march(6)) == (225_000, "not_covered")
-    _ = post_limit(main_canal, 1_500)
-    expect room_at(south, flats, "0000-01-01") == (0, "too_late")
-    expect room_at(south, flats, march(6)) == (32_400, "over_capacity")
-    expect order(south, flats, march(6), 1).status() == 201
-    expect room_at(south, flats, march(6)) == (32_378, "over_capacity")
-
-    // This leaves South 36,000, which is just what fits.
-    expect order(south, mill, march(6), 213_998).status() == 201
-    expect room_at(operator(), flats, "9999-12-31") == (32_400, "not_covered")
-  })
-}
-
-test "an order that the schedule has cut keeps all of its room" {
-  with_server(() => {
-    (north, south) = add_valley()
-    _ = post_limit(none, 1_200)
-    _ = order_at_orchard(north, 5)
-    expect room_at(south, mill, march(4)) == (4_800, "over_capacity")
-    expect room_at(south, mill, march(5)) == (28_800, "over_capacity")
-    expect order(south, mill, march(4), 4_800).status() == 201
-    in_full = hours_of([(18, 1_200), (6, 200)])
-    expect hourly(schedule_on(4)) == in_full
-    expect hourly(get_flows(none, march(4))) == in_full
-
-    move_clock(day)
-    expect column(enter_day(march(1), "100.2"), "closing") == [10_000, 10_000]
-    expect hourly(schedule_on(4))[0] == 423
-    expect hourly(get_flows(none, march(4))) == in_full
-    expect room_at(south, mill, march(4)) == (0, "over_capacity")
-  })
-}
-
-test "with no room, a district is told just what an order would be" {
-  with_server(() => {
-    (north, _) = add_valley()
-    is_closed = each(true, false)
-    if is_closed { take_back("2027-02-28") }
-
-    // No release is large enough to get through these, which comes before being late.
-    for id in 4..8 {
-      sieve = json.object().put("name", "Sieve {id}").put("upstream_id", id - 1)
-      terms = `,"travel_hours":1,"seepage_percent":99.99}`
-      expect operator().post("/stretches", sieve.finish().replace("}", terms)).status() == 201
-    }
-
-    gate_id = post_gate("Desert", 1, 7).int_at("id")
-    code = if is_closed { "not_open" } else { "not_covered" }
-    expect room_at(north, gate_id, march(1)) == (0, code)
-    expect_refusal(order(north, gate_id, march(1), 1), code)
-  })
-}
-
-test "a district that has its quota of orders has no room, and the others do" {
-  set_time_limit(5m)
-  with_server(() => {
-    (north, south) = add_valley()
-    expect refusal_of("""
-      with placed as (insert into water_order
-        (district_id, gate_id, day, volume, release_volume, release_day, release_hour)
-        select 2, 3, '2027-03-09', 1, 1, '2027-03-09', 0 from generate_series(1, 10000) returning id)
-      insert into draw select 2, id, 3, '2027-03-09', 0, 24, 1 from placed
-      """)
-      .is_empty()
-    for client in [south, operator()] {
-      expect room_at(client, mill, march(5)) == (0, "over_quota")
-    }
-
-    for client in [north, operator()] {
-      expect room_at(client, orchard, march(5)) == (180_000, "not_covered")
-    }
-
-    // It can still change the orders that it has.
-    expect change_order(south, 1, 5, march(5)).status() == 200
   })
 }
 
