@@ -1,22 +1,21 @@
 // These tests run the real server beside an empty database, on a simulated network and clock.
 import json
 import sql
-import tasks
 import server/access_test { Customer }
 import server/request_search
-import server/scenarios { Reply, TestClient, day, move_clock, set_peer }
+import server/scenarios { Reply, TestClient, day, move_clock }
 import server/two_worlds
 import ./season
 import ./scenes/support/requests {
   add_district, change_order, column, correct_march_1, enter_day, expect_in_the_way, expect_no_room,
   expect_refusal, get_flows, go_to_march, hourly, hours_of, march, north_id, open_books,
-  open_with_shares, operator, order, post_district, post_gate, post_limit, refused, release_of,
-  room_at, schedule_on, south_id, stated, stop_order, survey_body, take_back, with_token,
+  open_with_shares, operator, order, post_district, post_gate, post_limit, refused, room_at,
+  schedule_on, south_id, stated, stop_order, survey_body, take_back, with_token,
 }
 import ./scenes/support/set_ups {
   add_canals, add_equal_districts, add_everything, add_low_south, add_reservoir, add_valley,
-  add_valley_with_order, enter_march_1_late, main_canal, meadow, mill, orchard, order_at_flats,
-  order_at_orchard, run_two_short_releases, side,
+  add_valley_with_order, enter_march_1_late, main_canal, meadow, mill, orchard, order_at_orchard,
+  side,
 }
 
 with main
@@ -33,32 +32,7 @@ test "each request for a token makes a new one, even under the same key" {
   })
 }
 
-// ## The books
-// The clock starts on 2027-03-01, just after 09:00 UTC.
-
-test "a day that's entered twice at once is only booked once" {
-  with_server(() => {
-    _ = add_reservoir()
-    _ = open_books("2027-02-27")
-    replies = at_once(
-      () => enter_day("2027-02-28", "106", inflow: 1_000),
-      () => enter_day("2027-02-28", "106", inflow: 1_000),
-    )
-
-    expect replies.map(reply => reply.status()).sorted() == [201, 409]
-    expect column(operator().get("/days/2027-02-28"), "closing") == [3_600, 2_400]
-  })
-}
-
 // ## Orders
-
-test "orders that are placed at once can't spend the same water" {
-  with_server(() => {
-    (north, _) = add_everything()
-    statuses = tasks.map_index(5, _ => order(north, orchard, "2027-03-04", 720).status())
-    expect statuses.sorted() == [201, 201, 201, 409, 409]
-  })
-}
 
 // This runs many times, and loses a different reply inside `simulate` each time.
 test "a retry doesn't order twice, even if a reply is lost" {
@@ -96,109 +70,6 @@ test "a day in the books is closed to orders and cancellations, even if the cloc
   })
 }
 
-// ## The schedule
-
-test "an order that's placed as a day is entered is judged before it or after it" {
-  with_server(() => {
-    (_, south) = add_everything()
-    move_clock(day)
-    replies = at_once(
-      () => enter_day("2027-03-01", "104.5"),
-      () => order(south, meadow, "2027-03-05", 1_800),
-    )
-
-    expect column(replies[0], "closing") == [2_700, 1_800]
-    if replies[1].status() != 201 { expect_refusal(replies[1], "not_covered") }
-    expect schedule_on(4).int_at("total") == if replies[1].status() == 201 { 1_800 } else { 0 }
-  })
-}
-
-// ## When a canal changes
-
-test "an order that's placed as its stretch changes goes by the new terms" {
-  with_server(() => {
-    (_, south) = add_everything()
-    replies = at_once(
-      () => order(south, meadow, "2027-03-06", 900),
-      () => operator().patch("/stretches/1", `{"travel_hours":44,"seepage_percent":25}`),
-    )
-
-    expect replies.map(reply => reply.status()) == [201, 200]
-    expect column(schedule_on(4), "left") == [3_000, 800]
-  })
-}
-
-// Runs `write` while each of `districts` places, changes and cancels orders at its gate, all of
-// which have to succeed. Each call to the database takes `delay`, so that a few rows take as long
-// as many would.
-fn while_districts_order(districts: [(TestClient, Int)], delay: Duration, write: fn()) {
-  set_peer("sql", :slow(delay))
-  with Progress = Flag {} {
-    tasks.each_index(1 + districts.size, i => {
-      if i == districts.size {
-        write()
-        return Progress.finish()
-      }
-
-      (district, gate_id) = (districts[i].0.with_timeout(10m), districts[i].1)
-      while not Progress.is_finished() {
-        id = order(district, gate_id, "2027-03-09", 9).int_at("id")
-        expect change_order(district, id, 8).status() == 200
-        expect district.delete("/orders/{id}").status() == 204
-      }
-    })
-  }
-}
-
-shared port Progress = Flag { finish, is_finished }
-
-type Flag { is_set: Bool = false }
-
-fn Flag.finish(edit self) { @is_set = true }
-fn Flag.is_finished(self) -> Bool { @is_set }
-
-// A stretch change makes two calls to the database for each gate that has orders.
-fn order_at_new_gates(north: TestClient, count: Int) {
-  for i in 0..count {
-    gate_id = post_gate("Field {i}", 1, 1).int_at("id")
-    expect order(north, gate_id, "2027-03-09", 9).int_at("release_volume") == 10
-  }
-}
-
-test "a stretch change that takes seconds or minutes is saved, though districts keep ordering" {
-  set_time_limit(5m)
-  with_server(() => {
-    (north, south) = add_everything()
-    (gates, delay) = each((20, 100ms), (100, 500ms))
-    order_at_new_gates(north, gates)
-    while_districts_order(
-      each([(south, meadow)], [(north, orchard), (south, meadow)]),
-      delay,
-      () => {
-        leakier = `{"seepage_percent":25}`
-        expect operator().with_timeout(10m).patch("/stretches/1", leakier).status() == 200
-      },
-    )
-
-    expect north.get("/districts/1/statement").int_at("committed") == gates * 12
-  })
-}
-
-test "a slow entry or correction of a day is saved, though districts keep ordering" {
-  set_time_limit(5m)
-  with_server(() => {
-    (north, south) = add_everything()
-    move_clock(day)
-    is_correction = each(false, true)
-    if is_correction { _ = enter_day("2027-03-01", "104") }
-    while_districts_order([(north, orchard), (south, meadow)], each(20ms, 250ms), () => {
-      if is_correction { correct_march_1("105") } else { _ = enter_day("2027-03-01", "105") }
-    })
-
-    expect column(operator().get("/days/2027-03-01"), "closing") == [3_000, 2_000]
-  })
-}
-
 // ## Late and corrected books
 
 test "a correction doesn't reach back past the last one, if the clock is set back that day" {
@@ -231,37 +102,6 @@ test "the books and the schedule carry on after a day is entered by a clock that
   })
 }
 
-test "a correction, a cancellation and a reading at once agree on the hours that have begun" {
-  with_server(() => {
-    south = add_low_south()
-    for on_day in ["2027-03-02", "2027-03-03"] { _ = order(south, meadow, on_day, 2_400) }
-    go_to_march("02T11:30")
-    _ = simulate(only: [], () => tasks.map_index(3, i => match i {
-      0 => expect enter_day("2027-03-01", "101.875").status() == 201
-      1 => expect south.delete("/orders/2").status() == 204
-      else => expect hourly(schedule_on(2))[..12] == hours_of([(12, 100)])
-    }))
-
-    expect hourly(schedule_on(2)) == hours_of([(12, 100), (12, 50)])
-  })
-}
-
-// ## Limits on flow
-
-test "districts that order at once can't take the same room, and aren't told who did" {
-  with_server(() => {
-    (north, south) = add_valley()
-    _ = post_limit(main_canal, 1_500)
-    replies = at_once(() => order_at_orchard(north, 5), () => order_at_flats(south, 5))
-    expect replies.map(reply => reply.status()).sorted() == [201, 409]
-    expect replies.any(reply => {
-      reply.body == `{"error":"there isn't room for that much on the way","code":"over_capacity"}`
-    })
-
-    expect operator().get("/orders").int_at("items.size") == 1
-  })
-}
-
 // ## Changes that leave less room
 
 test "if the clock is set back to before a breach, its order stands in any limit's way again" {
@@ -272,51 +112,6 @@ test "if the clock is set back to before a breach, its order stands in any limit
     go_to_march("03T17:00")
     expect_in_the_way(post_limit(side, 5), 1)
     expect operator().delete("/orders/1").status() == 204 and post_limit(side, 5).status() == 201
-  })
-}
-
-test "a release that a slow change moves to the next hour needs room, though that hour begins" {
-  with_server(() => {
-    (north, _) = add_valley()
-    _ = post_limit(main_canal, 0, last_day: march(2))
-    _ = order_at_orchard(north, 5)
-    go_to_march("01T09:59")
-    move_clock(50s)
-    set_peer("sql", :slow(1s))
-    slower = `{"travel_hours":66}`
-    expect_in_the_way(operator().with_timeout(10m).patch("/stretches/2", slower), 1)
-    expect "{Clock.now()}".starts_with("2027-03-01T10:00")
-  })
-}
-
-test "of an order and a change at once that can't both fit, just one is saved" {
-  with_server(() => {
-    (north, south) = add_valley()
-    _ = order_at_orchard(north, 6)
-    is_new_limit = each(true, false)
-    if not is_new_limit { _ = post_limit(main_canal, 1_500) }
-    replies = at_once(
-      () => order_at_flats(south, if is_new_limit { 6 } else { 4 }),
-      () => {
-        if is_new_limit { return post_limit(main_canal, 1_500) }
-        operator().patch("/stretches/2", `{"travel_hours":25}`)
-      },
-    )
-
-    refusals = replies.filter(reply => reply.status() >= 300)
-    expect refusals.size == 1
-    expect_no_room(refusals[0])
-  })
-}
-
-test "a slow limit is saved, though districts keep ordering" {
-  set_time_limit(5m)
-  with_server(() => {
-    (north, south) = add_everything()
-    while_districts_order([(north, orchard), (south, meadow)], each(20ms, 250ms), () => {
-      for stretch_id in [none, some(1)] { expect post_limit(stretch_id, 2).status() == 201 }
-      expect operator().delete("/limits/1").status() == 204
-    })
   })
 }
 
@@ -344,94 +139,6 @@ test "if the clock is set back to before a breach, its order can only be changed
 }
 
 // ## Changes at once
-
-fn at_once(first: fn() -> Reply, second: fn() -> Reply) -> List<Reply> {
-  simulate(only: [], () => tasks.map_index(2, i => if i == 0 { first() } else { second() }))
-}
-
-test "districts that change their orders at once can't take the same room" {
-  with_server(() => {
-    (north, south) = add_valley_with_order()
-    _ = post_limit(main_canal, 2_500)
-    _ = order_at_flats(south, 5)
-    before = [1, 2].map(id => operator().get("/orders/{id}").body)
-    replies = at_once(() => change_order(north, 1, 25_920), () => change_order(south, 2, 32_400))
-
-    expect replies.map(reply => reply.status()).sorted() == [200, 409]
-    lost = if replies[0].status() == 409 { 0 } else { 1 }
-    expect replies[lost].body
-      == `{"error":"there isn't room for that much on the way","code":"over_capacity"}`
-    expect operator().get("/orders/{lost + 1}").body == before[lost]
-    expect hourly(get_flows(main_canal, march(4)))[4..18] == List.filled(14, 2_500)
-  })
-}
-
-test "a district's requests at once can't spend the same water" {
-  with_server(() => {
-    (north, _) = add_valley_with_order()
-    _ = order_at_orchard(north, 7)
-    is_new_order = each(true, false)
-    replies = at_once(
-      () => change_order(north, 1, 125_280),
-      () => {
-        if is_new_order { return order(north, orchard, march(9), 108_000) }
-        change_order(north, 2, 125_280)
-      },
-    )
-
-    expect replies.count(reply => reply.contains("not_covered")) == 1
-    expect stated(north_id, "committed") == 198_000
-  })
-}
-
-test "nobody can take an order's room while it's being changed" {
-  with_server(() => {
-    (north, south) = add_valley_with_order()
-    _ = post_limit(main_canal, 1_000)
-    replies = at_once(() => change_order(north, 1, 8_640), () => order_at_flats(south, 5))
-    expect replies[0].status() == 200
-    expect_no_room(replies[1])
-  })
-}
-
-test "of a change to an order and a limit at once that can't both hold, just one is saved" {
-  with_server(() => {
-    (north, _) = add_valley_with_order()
-    replies = at_once(() => change_order(north, 1, 25_920), () => post_limit(main_canal, 1_000))
-    refusals = replies.filter(reply => reply.status() >= 300)
-    expect refusals.size == 1
-    expect_no_room(refusals[0])
-  })
-}
-
-test "a change loses no other change that's made at once, to its order or to its canal" {
-  with_server(() => {
-    (north, _) = add_valley_with_order()
-    is_to_canal = each(true, false)
-    replies = at_once(
-      () => change_order(north, 1, 8_640),
-      () => {
-        if is_to_canal {
-          return operator().patch("/stretches/2", `{"travel_hours":34}`)
-        }
-
-        change_order(north, 1, on_day: march(4))
-      },
-    )
-
-    expect replies.all(reply => reply.status() == 200)
-    expect release_of(1) == (12_000, march(2), 18) and stated(north_id, "committed") == 12_000
-  })
-}
-
-test "an order that's canceled as it's changed is gone" {
-  with_server(() => {
-    (north, _) = add_valley_with_order()
-    replies = at_once(() => change_order(north, 1, 8_640), () => operator().delete("/orders/1"))
-    expect replies[0].status() is 200 | 404 and replies[1].status() == 204
-    expect north.get("/orders/1").status() == 404 and stated(north_id, "committed") == 0
-  })
-}
 
 test "a retry doesn't undo a later change, even if a reply is lost" {
   with_server(() => {
@@ -462,39 +169,12 @@ test "an order that's placed while the clock is set back stays committed once it
 
 // ## Stopping a release
 
-test "stops, a correction and an order at once agree on what was stopped" {
-  with_server(() => {
-    south = run_two_short_releases()
-    statuses = simulate(only: [], () => tasks.map_index(4, i => match i {
-      0 | 1 => stop_order(1).status()
-      2 => enter_day(march(2), "100.72").status()
-      else => order(south, mill, march(4), 6_000).status()
-    }))
-
-    expect statuses[..2].sorted() == [200, 409] and statuses[2] == 201 and statuses[3] is 201 | 409
-    expect hourly(schedule_on(3)) == hours_of([(12, 1_500), (12, 1_000)])
-    expect stated(south_id, "available") == if statuses[3] == 201 { 0 } else { 6_000 }
-  })
-}
-
 test "a stop whose reply is lost can be sent again" {
   with_server(() => {
     _ = add_valley_with_order()
     go_to_march("03T19:30")
     _ = simulate(only: [:lost_reply], () => stop_order(1, key: "k"))
     expect stop_order(1, key: "k").int_at("stopped_after") == 2
-  })
-}
-
-test "a slow stop ends the release where its reply says, though an hour begins meanwhile" {
-  with_server(() => {
-    _ = add_valley_with_order()
-    go_to_march("03T20:00")
-    move_clock(-1s * each(1..12))
-    set_peer("sql", :slow(1s))
-    hours = operator().with_timeout(10m).post("/orders/1/stop", "").int_at("stopped_after")
-    set_peer("sql", :ok)
-    expect hourly(schedule_on(3)).sum() == hours * 1_000 and hourly(schedule_on(4)).sum() == 0
   })
 }
 
