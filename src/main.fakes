@@ -2,6 +2,7 @@
 // network and clock. That starts on 2027-03-01, just after 09:00 UTC. Each of their files says
 // `with main`.
 import keys { FakeKeys }
+import sql
 import server/db { Schema }
 import server/scenarios
 import server/test_db
