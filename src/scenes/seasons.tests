@@ -1,9 +1,8 @@
-// These tests run the real server beside an empty database, on a simulated network and clock.
-import ./season
+// Whole seasons, played on the server beside a clerk who keeps the same books by hand.
+import ../main { with_server }
+import ../season
 
 with main
-
-// ## A season
 
 type Season = List<season.Event> where it.size <= 14
 
