@@ -1,11 +1,11 @@
 // Districts, their tokens, and the days that they share in.
 import server/scenarios { anonymous, day, move_clock }
 import ../main { with_server }
-import ../season
 import ./support/requests {
   add_district, column, enter_day, go_to_march, march, open_books, open_with_shares, operator,
   post_district, take_back,
 }
+import ./support/season
 import ./support/set_ups { add_equal_districts, add_low_south, add_valley }
 
 with main

@@ -1,6 +1,7 @@
 // Whole seasons, played on the server beside a clerk who keeps the same books by hand.
 import ../main { with_server }
-import ../season
+import ./support/clerk
+import ./support/season
 
 with main
 
@@ -8,7 +9,7 @@ type Season = List<season.Event> where it.size <= 14
 
 test "over any season, the server agrees with a clerk's books" (events: Season) {
   set_time_limit(5m)
-  with_server(() => _ = season.play(events))
+  with_server(() => _ = clerk.play(events))
 }
 
 // A generated season is short, and seldom lasts until an order is released. These do.
@@ -16,7 +17,7 @@ test "over three busy months, the server agrees with a clerk's books" {
   set_time_limit(5m)
   events = season.busy_month(1) + season.busy_month(2) + season.busy_month(3)
   with_server(() => {
-    seen = season.play(events)
+    seen = clerk.play(events)
     for case in [
       "cut",
       "late books",
@@ -39,14 +40,14 @@ test "over three busy months, the server agrees with a clerk's books" {
 test "through a drought, the server agrees with a clerk's books" {
   set_time_limit(5m)
   with_server(() => {
-    expect season.play(season.drought(1)).has("changed during a cut")
+    expect clerk.play(season.drought(1)).has("changed during a cut")
   })
 }
 
 test "however the books are muddled, the server agrees with a clerk's" {
   set_time_limit(5m)
   with_server(() => {
-    seen = season.play(season.muddle(1) + season.muddle(2) + season.muddle(3))
+    seen = clerk.play(season.muddle(1) + season.muddle(2) + season.muddle(3))
     for case in ["cut under way", "restored under way", "paid for by the others"] {
       expect seen.has(case)
     }
@@ -56,7 +57,7 @@ test "however the books are muddled, the server agrees with a clerk's" {
 test "however crowded the canals are, the server agrees with a clerk's books" {
   set_time_limit(5m)
   with_server(() => {
-    seen = season.play(season.crowding(1) + season.crowding(2) + season.crowding(3))
+    seen = clerk.play(season.crowding(1) + season.crowding(2) + season.crowding(3))
     for case in [
       "limit over_capacity",
       "stretch over_capacity",
@@ -75,7 +76,7 @@ test "as orders are changed with too little water, the server agrees with a cler
   set_time_limit(5m)
   events = season.drought(2) + season.muddle(4) + season.busy_month(4)
   with_server(() => {
-    seen = season.play(season.with_changes(events, 1))
+    seen = clerk.play(season.with_changes(events, 1))
     for case in [
       "change while short",
       "change not_covered",
@@ -90,7 +91,7 @@ test "as orders are changed with too little water, the server agrees with a cler
 test "as orders are changed on crowded canals, the server agrees with a clerk's books" {
   set_time_limit(5m)
   with_server(() => {
-    seen = season.play(season.with_changes(season.crowding(4) + season.crowding(5), 2))
+    seen = clerk.play(season.with_changes(season.crowding(4) + season.crowding(5), 2))
     for case in ["change into its own room", "change over_capacity"] { expect seen.has(case) }
   })
 }
@@ -99,7 +100,7 @@ test "as releases are stopped, the server agrees with a clerk's books" {
   set_time_limit(5m)
   events = season.drought(3) + season.muddle(5) + season.crowding(6)
   with_server(() => {
-    seen = season.play(season.with_changes(season.with_stops(events, 1), 3))
+    seen = clerk.play(season.with_changes(season.with_stops(events, 1), 3))
     for case in [
       "stop while short",
       "stop on its second day",
