@@ -11,6 +11,7 @@ from concurrent.futures import ThreadPoolExecutor
 
 DISTRICTS, STRETCHES, GATES, OPEN_ORDERS, POINTS = 500, 2_000, 5_000, 10_000, 20_001
 MAX_VOLUME = 10**12
+RACERS = range(10, 50)  # the positions of forty districts, and of their gates
 ALL_ORDERS = "--all-orders" in sys.argv
 CROWDED = "--crowded" in sys.argv
 OPERATOR = "the-operator-token-for-this-script"
@@ -99,14 +100,20 @@ def enter_flood():
     assert sum(entry["closing"] for entry in report["districts"]) == report["stored"]
 
 
+def race(request, success, refusal):
+    """Makes forty requests through both copies at once, of which just seven should fit. `request`
+    takes one of RACERS, and the copy to send to."""
+    with ThreadPoolExecutor(len(RACERS)) as pool:
+        replies = list(pool.map(lambda i: request(i, i % 2), RACERS))
+    outcomes = sorted((status, reply.get("code")) for status, reply in replies)
+    assert outcomes == [(success, None)] * 7 + [(409, refusal)] * 33, outcomes
+
+
 def race_orders(token):
-    """Forty orders, through both copies at once, of which the district can cover seven."""
+    """The district can cover seven of these orders."""
     volume = call("GET", "/districts/2/statement")["available"] * 2 // 15
     order = {"gate_id": 2, "day": day(9), "volume": volume}
-    with ThreadPoolExecutor(40) as pool:
-        replies = list(pool.map(lambda i: send("POST", "/orders", order, token, i % 2), range(40)))
-    outcomes = sorted((status, reply.get("code")) for status, reply in replies)
-    assert outcomes == [(201, None)] * 7 + [(409, "not_covered")] * 33, outcomes
+    race(lambda _, copy: send("POST", "/orders", order, token, copy), 201, "not_covered")
 
 
 def order_at_gates(count, tokens):
@@ -188,29 +195,24 @@ def race_for_room(tokens):
     limit = {"stretch_id": 1, "capacity": 7, "first_day": day(50), "last_day": day(60)}
     call("POST", "/limits", limit)
 
-    def place(i):
+    def place(i, copy):
         order = {"gate_id": i + 1, "day": day(55), "volume": 1}
-        return send("POST", "/orders", order, tokens[i], i % 2)
+        return send("POST", "/orders", order, tokens[i], copy)
 
-    with ThreadPoolExecutor(40) as pool:
-        replies = list(pool.map(place, range(10, 50)))
-    outcomes = sorted((status, reply.get("code")) for status, reply in replies)
-    assert outcomes == [(201, None)] * 7 + [(409, "over_capacity")] * 33, outcomes
+    race(place, 201, "over_capacity")
 
     later = {
         i: call("POST", "/orders", {"gate_id": i + 1, "day": day(70), "volume": 1}, tokens[i])
-        for i in range(10, 50)
+        for i in RACERS
     }
 
-    def move(i):
+    def move(i, copy):
         path = f"/orders/{later[i]['id']}"
-        status, reply = send("PATCH", path, {"day": day(58)}, tokens[i], i % 2)
+        status, reply = send("PATCH", path, {"day": day(58)}, tokens[i], copy)
         assert call("GET", path) == (reply if status == 200 else later[i])
-        return status, reply.get("code")
+        return status, reply
 
-    with ThreadPoolExecutor(40) as pool:
-        outcomes = sorted(pool.map(move, later))
-    assert outcomes == [(200, None)] * 7 + [(409, "over_capacity")] * 33, outcomes
+    race(move, 200, "over_capacity")
 
 
 def crowd_the_canal(tokens):

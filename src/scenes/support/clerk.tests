@@ -54,7 +54,7 @@ type Clerk {
   runs: Map<Int, List<Run>> = Map(),  // each district's schedule, in order
   hour: Int = 24 + 9,
   looks: Map<Int, Look> = Map(),  // each day's schedule, as it was last read
-  book_changes: Int = 0,
+  full_reschedules: Int = 0,      // how often all the hours to come have been planned
   seen: Set<Text> = Set(),
 }
 
@@ -197,7 +197,7 @@ fn Clerk.place(edit self, gate: Int, day: Int, volume: Int) {
   if @refusal(new) is some(code) { return expect_refusal(reply, code) }
   expect_release(reply, new)
   @orders.push(Order { ..new, id: reply.int_at("id") })
-  @reschedule(:orders)
+  @reschedule(:waiting_releases)
 }
 
 fn Clerk.find_recent(self, gate: Int, nth: Int) -> Int? {
@@ -221,7 +221,7 @@ fn Clerk.change_order(edit self, gate: Int, nth: Int, ahead: DaysAhead?, volume:
     if shortfall > 0 and after != before { @seen.add("change while short") }
     if not @has_room(after, @orders + [after]) { @seen.add("change into its own room") }
     @orders[at] = after
-    @reschedule(:orders)
+    @reschedule(:waiting_releases)
   }
 
   // Rules 10 and 11.
@@ -251,7 +251,7 @@ fn Clerk.cancel_newest(edit self, gate: Int) {
   if @orders[at].start <= @hour { return expect_refusal(reply, "too_late") }
   expect reply.status() == 204
   _ = @orders.remove(at)
-  @reschedule(:orders)
+  @reschedule(:waiting_releases)
 }
 
 fn Clerk.stop(edit self, gate: Int, nth: Int) {
@@ -274,7 +274,7 @@ fn Clerk.stop(edit self, gate: Int, nth: Int) {
   }
 
   expect_release(reply, @orders[at])
-  @reschedule(:books)
+  @reschedule(:all_hours_to_come)
 }
 
 // Rule 4. Every order that hasn't started has to suit the canals as they are afterward.
@@ -301,7 +301,7 @@ fn Clerk.change_stretch(edit self, id: Int, hours: Hours?, percent: Percent?) {
     expect reply.status() == 200
     if changed.orders != @orders { changed.seen.add("new release") }
     self = changed
-    @reschedule(:orders)
+    @reschedule(:waiting_releases)
   } else {
     expect reply.status() == 409 and obstacles.has(reply.text_at("code"))
     @seen.add("stretch {reply.text_at("code")}")
@@ -438,18 +438,18 @@ fn Clerk.end_day(edit self) {
   @read_gates(today)
 }
 
-type Change = books | orders
+// A stop or a change to the books plans every hour that hasn't begun. A change to the orders only
+// plans the releases that haven't.
+type Scope = all_hours_to_come | waiting_releases
 
-// A change to the books plans every hour that hasn't begun, and so does a stop. One to the orders
-// only plans the releases that haven't.
-fn Clerk.reschedule(edit self, change: Change) {
-  if change == :books { @book_changes += 1 }
+fn Clerk.reschedule(edit self, scope: Scope) {
+  if scope == :all_hours_to_come { @full_reschedules += 1 }
   for district in 0..@clients.size {
     before = Map.of(@runs.get(district) else [], run => (run.key(), run.hourly))
     var runs = @ordered_runs(district)
     for edit run in runs {
       begun = @begun_hours(run.day)
-      run.kept_until = if change == :orders and run.from_hour < begun { 24 } else { begun }
+      run.kept_until = if scope == :waiting_releases and run.from_hour < begun { 24 } else { begun }
       if before.get(run.key()) is some(hourly) { run.hourly = hourly }
     }
 
@@ -541,11 +541,11 @@ fn Clerk.check_own_schedules(edit self, day: Int) {
   }
 }
 
-data Look { plan: Schedule, begun_hours: Int, book_changes: Int }
+data Look { plan: Schedule, begun_hours: Int, full_reschedules: Int }
 
 fn Clerk.look_at_schedule(edit self, day: Int) {
   plan = schedule_seen_by(operator(), day)
-  look = Look { plan, begun_hours: @begun_hours(day), book_changes: @book_changes }
+  look = Look { plan, begun_hours: @begun_hours(day), full_reschedules: @full_reschedules }
   if @looks.get(day) is some(before) { @check_what_has_run(copy before, look) }
   @looks[day] = look
 
@@ -562,7 +562,7 @@ fn Clerk.check_what_has_run(edit self, before: Look, after: Look) {
   expect after.plan.hourly[..hours] == before.plan.hourly[..hours]
   expect after.plan.releases().filter(each => each.until_hour <= hours)
     == before.plan.releases().filter(each => each.until_hour <= hours)
-  if after.book_changes > before.book_changes or hours == 0 { return }
+  if after.full_reschedules > before.full_reschedules or hours == 0 { return }
 
   expect after.plan.releases().filter(each => each.from_hour < hours)
     == before.plan.releases().filter(each => each.from_hour < hours)
@@ -610,7 +610,7 @@ fn Clerk.take_back_day(edit self) {
   if @last_entered() == 0 { return }
   take_back(date(@last_entered()))
   _ = @books.pop()
-  @reschedule(:books)
+  @reschedule(:all_hours_to_come)
 }
 
 // Bends the weather just enough for the water to fit the survey.
@@ -645,7 +645,7 @@ fn Clerk.enter_next_day(edit self, weather: Weather) {
   closing = column(report, "closing")
   expect closing == model.holdings(accounts) and closing.sum() == stored
   @books.push(closing)
-  @reschedule(:books)
+  @reschedule(:all_hours_to_come)
   @look_at_schedule(day)
   for i, client in @clients {
     own = client.get("/days/{date(day)}")
