@@ -12,7 +12,6 @@ import server/http { MaybeStaff, Staff }
 import server/row_ids
 import server/tables
 import server/verbs
-import ./booking { HourOfDay }
 import ./curve
 import ./network
 import ./routing
@@ -321,9 +320,9 @@ pub data Draw is sql.Row {
   day: Date,
   district_id: Int,
   gate_id: Int,
-  from_hour: HourOfDay,
-  until_hour: HourOfDay,
-  stop_hour: HourOfDay,
+  from_hour: units.HourOfDay,
+  until_hour: units.HourOfDay,
+  stop_hour: units.HourOfDay,
   volume: Size,
 }
 

@@ -8,7 +8,7 @@ import sql { Row }
 import time { Date }
 import server/db { Tx }
 import ./access { Accounts, Draw, Operator }
-import ./booking { HourOfDay, Standing }
+import ./booking { Standing }
 import ./calendar
 import ./standings
 import ./timetable { Demand, Plan, Release, Stop }
@@ -16,7 +16,13 @@ import ./units { Volume }
 
 // A district has `volume` for its releases from `hour` on `day`, until its next allowance. `sent`
 // is like a meter's reading: all that the schedule had ever sent it, as that hour began.
-data Allowance is Row { district_id: Int, day: Date, hour: HourOfDay, volume: Volume, sent: Int }
+data Allowance is Row {
+  district_id: Int,
+  day: Date,
+  hour: units.HourOfDay,
+  volume: Volume,
+  sent: Int,
+}
 
 // Call this after any change to the books.
 pub fn renew(operator: Operator, edit tx: Tx) {
@@ -28,7 +34,7 @@ pub fn first_hour_to_plan(operator: Operator, edit tx: Tx) -> Int {
     calendar.day_and_hour(standings.first_open_hour(standings.last_entered(edit tx)))
 
   // The last change was only later than this one if a clock has been set back.
-  hour = tx.one<HourOfDay>("""
+  hour = tx.one<units.HourOfDay>("""
     select hour from {access.all_allowances(operator)} where day = {day} and hour > {next_hour}
     order by hour desc limit 1
     """)
@@ -177,8 +183,7 @@ fn as_day_begins(edit tx: Tx, accounts: Accounts, day: Date) -> Map<Int, Allowan
   Map.of(latest, allowance => {
     Allowance { district_id, hour, volume, sent, .. } = allowance
     due = (demands.get(district_id) else []).sum(demand => demand.due_from(hour))
-    committed = due + (between.get(district_id) else 0)
-    ran = Standing { share: volume, committed }.releasable()
+    ran = timetable.total_released(volume, due + (between.get(district_id) else 0))
     (district_id, Allowance { district_id, day, hour: 0, volume: volume - ran, sent: sent + ran })
   })
 }

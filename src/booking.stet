@@ -13,95 +13,6 @@ pub fn Standing.available(self) -> Volume {
   if @committed < @share { @share - @committed } else { 0 }
 }
 
-// Returns what to release for each of a day's orders, given what's committed on the days before it
-// and the hour that each starts. If evaporation has left too little for them all, the earliest are
-// served first, since one may have run by the time that a later one is canceled or moved.
-pub fn Standing.ration(self, ordered: [Int], starts: [HourOfDay]) -> List<Int> {
-  require starts.size == ordered.size
-  proved require portions.has_no_negatives(ordered)
-
-  claim result.size == ordered.size and result.sum() <= max(@share - @committed, 0)
-  claim every i in 0..ordered.size { 0 <= result[i] <= ordered[i] }
-  claim result == ordered or result.sum() == max(@share - @committed, 0)
-  claim if @committed + ordered.sum() <= @share { result == ordered }
-  claim every i in 0..ordered.size {
-    every j in 0..ordered.size {
-      if starts[i] < starts[j] and result[j] > 0 { result[i] == ordered[i] }
-    }
-  }
-
-  // Those that start together are cut by the same fraction.
-  claim every i in 0..ordered.size {
-    portions.is_in_proportion(
-      result[i],
-      starting_at(starts[i], result, starts).sum(),
-      ordered[i],
-      starting_at(starts[i], ordered, starts).sum(),
-    )
-  }
-
-  var volumes = List.filled(ordered.size, 0)
-  for hour in 0..25 {
-    invariant volumes.size == ordered.size and volumes.sum() <= @available()
-    invariant every i in 0..ordered.size {
-      0 <= volumes[i] <= ordered[i]
-        and (if starts[i] >= hour { volumes[i] == 0 })
-        and (if starts[i] < hour and volumes.sum() < @available() { volumes[i] == ordered[i] })
-    }
-
-    invariant every i in 0..ordered.size {
-      every j in 0..ordered.size {
-        if starts[i] < starts[j] and volumes[j] > 0 { volumes[i] == ordered[i] }
-      }
-    }
-
-    invariant every i in 0..ordered.size {
-      if starts[i] < hour {
-        portions.is_in_proportion(
-          volumes[i],
-          starting_at(starts[i], volumes, starts).sum(),
-          ordered[i],
-          starting_at(starts[i], ordered, starts).sum(),
-        )
-      }
-    }
-
-    served = portions.take_from(starting_at(hour, ordered, starts), @available() - volumes.sum())
-    volumes = portions.plus(volumes, served)
-  }
-
-  volumes
-}
-
-// Keeps the volumes that start at `hour`, with zero in place of each other one.
-fn starting_at(hour: Int, volumes: [Int], starts: [HourOfDay]) -> List<Int> {
-  require starts.size == volumes.size
-
-  claim result.size == volumes.size
-  claim every i in 0..volumes.size {
-    result[i] == if starts[i] == hour { volumes[i] } else { 0 }
-  }
-
-  List.filled_by(volumes.size, i => if starts[i] == hour { volumes[i] } else { 0 })
-}
-
-// What the schedule releases in all, for what's committed.
-pub fn Standing.releasable(self) -> Volume { min(@committed, @share) }
-
-// An allowance is carried past a day's orders as one sum, and the schedule cuts them one by one.
-pub proof fn total_agrees_with_schedule(
-  share: Volume,
-  ordered: [Int],
-  starts: [HourOfDay],
-  committed: Size,
-) {
-  require starts.size == ordered.size
-  require portions.has_no_negatives(ordered) and ordered.sum() == committed
-
-  claim Standing { share, committed }.releasable()
-    == Standing { share, committed: 0 }.ration(ordered, starts).sum()
-}
-
 pub type Refusal = too_late | not_covered
 
 // Returns the release for an order. `first_hour` is the earliest that one could still start.
@@ -161,13 +72,11 @@ pub fn Standing.replan(
   release
 }
 
-pub type HourOfDay = Int where 0 <= it <= 24
-
 // The part of a release that leaves the dam on one day.
 pub data Draw {
   day_number: Int,
-  from_hour: HourOfDay,
-  until_hour: HourOfDay,
+  from_hour: units.HourOfDay,
+  until_hour: units.HourOfDay,
   volume: PositiveVolume,
 }
 

@@ -23,10 +23,3 @@ test "a release is drawn on the days that it runs" {
   expect draws(Flow { hour: 47, volume: 1 })
     == [Draw { day_number: 1, from_hour: 23, until_hour: 24, volume: 1 }]
 }
-
-test "a cut falls on the latest releases, and equally on those that start together" {
-  short = Standing { share: 1_000, committed: 300 }
-  expect short.ration([300, 400, 50, 100], [6, 0, 18, 6]) == [225, 400, 0, 75]
-  expect short.ration([300, 400], [23, 0]) == [300, 400]
-  expect short.ration([], []).is_empty()
-}

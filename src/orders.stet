@@ -11,7 +11,7 @@ import server/row_ids { Id }
 import server/verbs { Verbs }
 import ./access { Day, District, Draws, Operator, Orders, Viewer }
 import ./allowances
-import ./booking { HourOfDay }
+import ./booking
 import ./calendar
 import ./canals { Gate, Route }
 import ./flows
@@ -58,7 +58,7 @@ data Order is Json, Row {
   loss: Volume,
   release_volume: PositiveVolume,
   release_day: Date,
-  release_hour: HourOfDay,
+  release_hour: units.HourOfDay,
   stopped_after: Int?,
 }
 

@@ -7,7 +7,6 @@ import server/http
 import server/verbs { Verbs }
 import ./access { Viewer }
 import ./allowances
-import ./booking { HourOfDay }
 import ./timetable { Demand }
 import ./units { Volume }
 
@@ -19,8 +18,8 @@ pub fn add_routes(edit router: http.Router<Text>) {
 // `volume` is the sum of its hours. It's less than `ordered` if the district hadn't the water.
 data Release is Json {
   gate_id: Int,
-  from_hour: HourOfDay,
-  until_hour: HourOfDay,
+  from_hour: units.HourOfDay,
+  until_hour: units.HourOfDay,
   ordered: Int,
   volume: Int,
 }

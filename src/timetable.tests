@@ -1,4 +1,4 @@
-fn unplanned(from_hour: HourOfDay, until_hour: HourOfDay, volume: Size) -> Release {
+fn unplanned(from_hour: units.HourOfDay, until_hour: units.HourOfDay, volume: Size) -> Release {
   Release { demand: Demand { district_id: 1, gate_id: 1, from_hour, until_hour, volume } }
 }
 
@@ -12,6 +12,12 @@ test "a release's part is spread over its remaining hours, with odd cubic meters
   cut = replan(full, 20, 10)
   expect cut[0].hourly[17..] == [0, 101, 101, 3, 3, 2, 2]
   expect replan(cut, 22, 1_000)[0].hourly[17..] == [0, 101, 101, 3, 3, 100, 100]
+}
+
+test "a cut falls on the latest releases, and equally on those that start together" {
+  expect ration(700, [300, 400, 50, 100], [6, 0, 18, 6]) == [225, 400, 0, 75]
+  expect ration(700, [300, 400], [23, 0]) == [300, 400]
+  expect ration(700, [], []).is_empty()
 }
 
 test "releases that are under way are served in the order that they started" {

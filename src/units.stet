@@ -9,6 +9,9 @@ pub const max_volume = 1_000_000_000_000
 pub type Volume = Int where 0 <= it <= max_volume
 pub type PositiveVolume = Int where 1 <= it <= max_volume
 
+// Hour 24 is the end of the day.
+pub type HourOfDay = Int where 0 <= it <= 24
+
 // One that an older build saved may have white space around it.
 pub type Name = Text where 1 <= it.char_count() <= 100
 pub type NewName = Name where unicode.trim(it) == it, "can't begin or end with white space"
