@@ -3,8 +3,9 @@ import ./portions
 import ./routing { Flow, Stretch, arriving }
 import ./units { PositiveVolume, Volume }
 
-// `share` is a district's water after the last day that was entered, and `committed` is what its
-// orders draw on all later days.
+// `share` is a district's water after the last day that was entered. `committed` is what the
+// schedule has sent it since, plus what's ordered for the hours to come. Water that was stopped, or
+// cut from an hour that has begun, isn't counted.
 pub data Standing { share: Volume, committed: Size }
 
 pub fn Standing.available(self) -> Volume {
@@ -31,15 +32,12 @@ pub fn accept(route: [Stretch], wanted: Flow, standing: Standing, first_hour: In
       and arriving(route, result.volume - 1) < wanted.volume
   }
 
-  release = routing.release_for(route, wanted) else fail Refusal.not_covered
-  if release.hour < first_hour { fail Refusal.too_late }
-  if release.volume > standing.available() { fail Refusal.not_covered }
-  release
+  release_from(standing.available(), route, wanted, first_hour)
 }
 
 // Returns a new release for an order, after a change to it or to its route, and commits that in
 // place of `before`.
-pub fn Standing.replan(
+pub fn Standing.accept_change(
   edit self,
   route: [Stretch],
   wanted: Flow,
@@ -66,9 +64,16 @@ pub fn Standing.replan(
   // It never leaves the district short of water, or shorter than it was.
   claim @share == old @share and @committed <= max(@share, old @committed)
 
-  release =
-    accept(route, wanted, Standing { share: before + @available(), committed: 0 }, first_hour)
+  release = release_from(before + @available(), route, wanted, first_hour)
   @committed = @committed - before + release.volume
+  release
+}
+
+// Returns the release for `wanted`, if there's time for it and it takes no more than `water`.
+fn release_from(water: Volume, route: [Stretch], wanted: Flow, first_hour: Int) -> Flow {
+  release = routing.release_for(route, wanted) else fail Refusal.not_covered
+  if release.hour < first_hour { fail Refusal.too_late }
+  if release.volume > water { fail Refusal.not_covered }
   release
 }
 

@@ -209,7 +209,7 @@ fn change_order(district: District, edit tx: Tx, id: Int, patch: http.Patch<Term
   gate = row.required(tx.find<Gate>(access.own_gates(district), before.gate_id))
   route = canals.route_to(edit tx, gate)
   wanted = Flow { hour: calendar.hour_number(day, 0), volume }
-  release = standing.replan(
+  release = standing.accept_change(
     route.stretches, wanted, before.release_volume, first_hour,
   ) catch refusal {
     fail explain(refusal, before.release_volume + standing.available())
@@ -261,7 +261,9 @@ fn renew_releases(operator: Operator, edit tx: Tx, gates: [Gate], last: Day?, fi
       route = canals.route_to(edit tx, gate).stretches
       for order in tx.all<Order>("select * from {waiting} where gate_id = {gate.id} order by id") {
         wanted = Flow { hour: calendar.hour_number(order.day, 0), volume: order.volume }
-        release = standing.replan(route, wanted, order.release_volume, first_hour) catch refusal {
+        release = standing.accept_change(
+          route, wanted, order.release_volume, first_hour,
+        ) catch refusal {
           fail explain_obstacle(refusal, order)
         }
 
