@@ -140,7 +140,7 @@ pub fn visible_entries(viewer: Viewer) -> sql.Rows<Entries> {
   Entries.readable(viewer.caller.owner())
 }
 
-// What the schedule had to go by, after each change to the books.
+// What the schedule had to go by, after each stop and each change to the books.
 pub type Allowances {}
 
 Allowances is tables.OfMember {
@@ -315,36 +315,19 @@ fn visible_draws(viewer: Viewer) -> sql.Rows<Draws> {
   Draws.readable(viewer.caller.owner())
 }
 
-// `stop_hour` is the first hour of that day that the order's stop rules out, or 24 if there's none.
-pub data Draw is sql.Row {
-  day: Date,
-  district_id: Int,
-  gate_id: Int,
-  from_hour: units.HourOfDay,
-  until_hour: units.HourOfDay,
-  stop_hour: units.HourOfDay,
-  volume: Size,
-}
-
-fn with_stops(draws: sql.Rows<Draws>, orders: sql.Rows<Orders>) -> sql.Rows<Draw> {
-  """
-    select draw.day, draw.district_id, draw.gate_id, from_hour, until_hour, draw.volume,
-      greatest(least((release_day - draw.day) * 24 + release_hour + stopped_after, 24), 0) as stop_hour
-    from {draws} left join {orders} on water_order.id = order_id and stopped_after is not null
-    """
-}
-
 // The rows that a schedule is worked out from.
 pub data Accounts {
   entries: sql.Rows<Entries>,
   allowances: sql.Rows<Allowances>,
-  draws: sql.Rows<Draw>,
+  orders: sql.Rows<Orders>,
+  draws: sql.Rows<Draws>,
 }
 
 pub fn Accounts.of_district(self, id: Int) -> Accounts {
   Accounts {
     entries: @entries.where("district_id = {id}"),
     allowances: @allowances.where("district_id = {id}"),
+    orders: @orders.where("district_id = {id}"),
     draws: @draws.where("district_id = {id}"),
   }
 }
@@ -353,7 +336,8 @@ pub fn own_accounts(district: District) -> Accounts {
   Accounts {
     entries: Entries.readable(district.owner),
     allowances: Allowances.readable(district.owner),
-    draws: with_stops(Draws.readable(district.owner), Orders.readable(district.owner)),
+    orders: Orders.readable(district.owner),
+    draws: Draws.readable(district.owner),
   }
 }
 
@@ -361,7 +345,8 @@ pub fn all_accounts(operator: Operator) -> Accounts {
   Accounts {
     entries: all_entries(operator).read_only(),
     allowances: all_allowances(operator).read_only(),
-    draws: with_stops(all_draws(operator).read_only(), all_orders(operator).read_only()),
+    orders: all_orders(operator).read_only(),
+    draws: all_draws(operator).read_only(),
   }
 }
 
@@ -369,7 +354,8 @@ pub fn visible_accounts(viewer: Viewer) -> Accounts {
   Accounts {
     entries: visible_entries(viewer),
     allowances: visible_allowances(viewer),
-    draws: with_stops(visible_draws(viewer), visible_orders(viewer)),
+    orders: visible_orders(viewer),
+    draws: visible_draws(viewer),
   }
 }
 

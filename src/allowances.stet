@@ -7,11 +7,12 @@
 import sql { Row }
 import time { Date }
 import server/db { Tx }
-import ./access { Accounts, Draw, Operator }
+import ./access { Accounts, Operator }
 import ./booking { Standing }
 import ./calendar
+import ./demands
 import ./standings
-import ./timetable { Demand, Plan, Release, Stop }
+import ./timetable { Demand, Plan, Release }
 import ./units { Volume }
 
 // A district has `volume` for its releases from `hour` on `day`, until its next allowance. `sent`
@@ -97,7 +98,13 @@ pub fn load(edit tx: Tx, accounts: Accounts, as_of: Date?, day: Date) -> Plans {
   later = tx.all<Allowance>(
     "select * from {accounts.allowances} where day = {day} and hour > 0 order by hour"
   ).group_by(allowance => allowance.district_id)
-  Plans { shares, at_books, at_midnight, later, demands: demands_on(edit tx, accounts, day) }
+  Plans {
+    shares,
+    at_books,
+    at_midnight,
+    later,
+    demands: demands.by_district(edit tx, accounts, day),
+  }
 }
 
 // A district that was added later has no share or allowance, and was sent nothing.
@@ -142,18 +149,19 @@ pub fn standing(
   // After `last_day`, no hour has begun and no release is stopped partway.
   today = calendar.day_and_hour(first_hour).0
   last_day = max(today, renewals.keys().max() else today)
-  var committed: Size =
-    standings.ordered_after(edit tx, last_day, own.draws).get(district_id) else 0
-  demands = demands_by_day(edit tx, own.draws.where("day > {as_of} and day <= {last_day}"))
-  if demands.is_empty() { return Standing { share, committed } }
+  var committed: Size = demands.totals_for_days_without_allowances(edit tx, own, "day > {last_day}")
+      .get(district_id)
+    else 0
+  due = demands.by_day(edit tx, own, "day > {as_of} and day <= {last_day}")
+  if due.is_empty() { return Standing { share, committed } }
 
   // Each day is planned again, since `sent` misses an order that's placed while the clock is set
   // back, and its water could then be ordered twice (rule 3).
   first_day = as_of.plus_days(1) else panic("an entered day has ended")
   var water: Volume = as_day_begins(edit tx, own, first_day).get(district_id)?.volume else 0
-  for day in Set.of(demands.keys() + renewals.keys()).keys().sorted() {
+  for day in Set.of(due.keys() + renewals.keys()).keys().sorted() {
     allowances = renewals.get(day) else []
-    releases = plan_day(demands.get(day) else [], water, allowances)
+    releases = plan_day(due.get(day) else [], water, allowances)
     begun_hours = (first_hour - calendar.hour_number(day, 0)).clamp(0, 24)
     committed += releases.sum(release => release.committed(begun_hours))
 
@@ -178,38 +186,13 @@ fn as_day_begins(edit tx: Tx, accounts: Accounts, day: Date) -> Map<Int, Allowan
     return Map.of(latest, allowance => (allowance.district_id, allowance))
   }
 
-  demands = demands_on(edit tx, accounts, since)
-  between = standings.ordered_after(edit tx, since, accounts.draws.where("day < {day}"))
+  that_day = demands.by_district(edit tx, accounts, since)
+  between =
+    demands.totals_for_days_without_allowances(edit tx, accounts, "day > {since} and day < {day}")
   Map.of(latest, allowance => {
     Allowance { district_id, hour, volume, sent, .. } = allowance
-    due = (demands.get(district_id) else []).sum(demand => demand.due_from(hour))
+    due = (that_day.get(district_id) else []).sum(demand => demand.due_from(hour))
     ran = timetable.total_released(volume, due + (between.get(district_id) else 0))
     (district_id, Allowance { district_id, day, hour: 0, volume: volume - ran, sent: sent + ran })
   })
-}
-
-fn demands_on(edit tx: Tx, accounts: Accounts, day: Date) -> Map<Int, List<Demand>> {
-  demands = demands_by_day(edit tx, accounts.draws.where("day = {day}"))
-  (demands.get(day) else []).group_by(demand => demand.district_id)
-}
-
-fn demands_by_day(edit tx: Tx, draws: sql.Rows<Draw>) -> Map<Date, List<Demand>> {
-  rows = tx.all<Draw>("""
-    select day, district_id, gate_id, from_hour, until_hour, stop_hour, sum(volume)::bigint as volume
-    from {draws} group by day, from_hour, gate_id, until_hour, district_id, stop_hour
-    order by day, from_hour, gate_id, until_hour
-    """)
-
-  var by_day = Map<Date, List<Demand>>()
-  for parts in rows.chunks_by(row => (row.day, row.from_hour, row.gate_id, row.until_hour)) {
-    Draw { day, district_id, gate_id, from_hour, until_hour, .. } = parts[0]
-    volume = parts.sum(part => Int(part.volume))
-    stops = parts
-      .filter(part => part.stop_hour < 24)
-      .map(part => Stop { hour: part.stop_hour, volume: part.volume })
-    by_day.get_or_insert(day, [])
-      .push(Demand { district_id, gate_id, from_hour, until_hour, volume, stops })
-  }
-
-  by_day
 }

@@ -151,8 +151,9 @@ pub Migrations is db.Schema {
         create index water_order_by_gate on water_order (gate_id, day)
         """,
     ),
-    // `order_is_covered` counts only the draws on days that aren't entered. These two rules make
-    // sure that those are all of a new order's release.
+    // The rule that an order is covered, which is now `order_is_covered_after_cuts` below, goes by
+    // draws. These two rules make sure that a new order's are all of its release, and are on days
+    // that aren't entered.
     db_rules.always(
       "draws_make_up_release",
       "water_order",

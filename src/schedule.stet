@@ -11,11 +11,12 @@ import ./timetable { Demand }
 import ./units { Volume }
 
 pub fn add_routes(edit router: http.Router<Text>) {
-  // Every release is planned again for each hour in which the books changed.
+  // Every release is planned again for each hour that had a stop or a change to the books.
   router.with(http.Options { cpu: 10s }, group => group.query("GET /schedule/:day", show_schedule))
 }
 
-// `volume` is the sum of its hours. It's less than `ordered` if the district hadn't the water.
+// `volume` is the sum of its hours. It's less than `ordered` if the district hadn't the water, or
+// an order was stopped.
 data Release is Json {
   gate_id: Int,
   from_hour: units.HourOfDay,
