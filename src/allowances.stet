@@ -8,16 +8,15 @@ import sql { Row }
 import time { Date }
 import server/db { Tx }
 import ./access { Accounts, Operator }
-import ./booking { Standing }
 import ./calendar
 import ./demands
-import ./standings
+import ./books
 import ./timetable { Demand, Plan, Release }
 import ./units { Volume }
 
 // A district has `volume` for its releases from `hour` on `day`, until its next allowance. `sent`
 // is like a meter's reading: all that the schedule had ever sent it, as that hour began.
-data Allowance is Row {
+pub data Allowance is Row {
   district_id: Int,
   day: Date,
   hour: units.HourOfDay,
@@ -31,8 +30,7 @@ pub fn renew(operator: Operator, edit tx: Tx) {
 }
 
 pub fn first_hour_to_plan(operator: Operator, edit tx: Tx) -> Int {
-  (day, next_hour) =
-    calendar.day_and_hour(standings.first_open_hour(standings.last_entered(edit tx)))
+  (day, next_hour) = calendar.day_and_hour(books.first_open_hour(books.last_entered(edit tx)))
 
   // The last change was only later than this one if a clock has been set back.
   hour = tx.one<units.HourOfDay>("""
@@ -45,7 +43,7 @@ pub fn first_hour_to_plan(operator: Operator, edit tx: Tx) -> Int {
 
 pub fn renew_from(operator: Operator, edit tx: Tx, first_hour: Int) {
   allowances = access.all_allowances(operator)
-  last = standings.last_entered(edit tx)
+  last = books.last_entered(edit tx)
 
   // A stop takes effect through the allowance for its hour, so it needs one even if the clock has
   // been set back to before it.
@@ -90,7 +88,7 @@ pub fn load(edit tx: Tx, accounts: Accounts, as_of: Date?, day: Date) -> Plans {
   at_midnight = as_day_begins(edit tx, accounts, day)
   var shares = Map<Int, Volume>(), at_books = copy at_midnight
   if as_of is some(entered) {
-    shares = standings.shares_after(edit tx, entered, accounts.entries)
+    shares = books.shares_after(edit tx, entered, accounts.entries)
     next = entered.plus_days(1) else panic("an entered day has ended")
     if next < day { at_books = as_day_begins(edit tx, accounts, next) }
   }
@@ -123,7 +121,7 @@ pub fn Plans.of_district(self, id: Int) -> Plan {
 
 // Plans a district's day, by the `water` that it has at midnight and then by each allowance in
 // turn.
-fn plan_day(demands: [Demand], water: Volume, allowances: [Allowance]) -> List<Release> {
+pub fn plan_day(demands: [Demand], water: Volume, allowances: [Allowance]) -> List<Release> {
   var releases = timetable.replan(demands.map(demand => Release { demand }), 0, water)
   for allowance in allowances {
     releases = timetable.replan(releases, allowance.hour, allowance.volume)
@@ -132,49 +130,17 @@ fn plan_day(demands: [Demand], water: Volume, allowances: [Allowance]) -> List<R
   releases
 }
 
-// `as_of` is the last day entered, and `first_hour` is the first that hasn't begun.
-pub fn standing(
-  edit tx: Tx,
-  accounts: Accounts,
-  district_id: Int,
-  as_of: Date,
-  first_hour: Int,
-) -> Standing {
-  own = accounts.of_district(district_id)
-  share = standings.shares_after(edit tx, as_of, own.entries).get(district_id) else 0
-  renewals = tx.all<Allowance>(
-    "select * from {own.allowances} where day > {as_of} order by day, hour"
-  ).group_by(allowance => allowance.day)
-
-  // After `last_day`, no hour has begun and no release is stopped partway.
-  today = calendar.day_and_hour(first_hour).0
-  last_day = max(today, renewals.keys().max() else today)
-  var committed: Size = demands.totals_for_days_without_allowances(edit tx, own, "day > {last_day}")
-      .get(district_id)
-    else 0
-  due = demands.by_day(edit tx, own, "day > {as_of} and day <= {last_day}")
-  if due.is_empty() { return Standing { share, committed } }
-
-  // Each day is planned again, since `sent` misses an order that's placed while the clock is set
-  // back, and its water could then be ordered twice (rule 3).
-  first_day = as_of.plus_days(1) else panic("an entered day has ended")
-  var water: Volume = as_day_begins(edit tx, own, first_day).get(district_id)?.volume else 0
-  for day in Set.of(due.keys() + renewals.keys()).keys().sorted() {
-    allowances = renewals.get(day) else []
-    releases = plan_day(due.get(day) else [], water, allowances)
-    begun_hours = (first_hour - calendar.hour_number(day, 0)).clamp(0, 24)
-    committed += releases.sum(release => release.committed(begun_hours))
-
-    since = allowances.last()?.hour else 0
-    water = (allowances.last()?.volume else water)
-      - releases.sum(release => release.hourly[since..].sum())
-  }
-
-  Standing { share, committed }
+// Returns what's left of this allowance as a later `day` begins, if there's no other before then.
+// `own_day` has the demands on the allowance's day, and `between` is all that's due on the days
+// between.
+pub fn Allowance.carried_to(self, day: Date, own_day: [Demand], between: Size) -> Allowance {
+  due = own_day.sum(demand => demand.due_from(@hour)) + between
+  ran = timetable.total_released(@volume, due)
+  Allowance { district_id: @district_id, day, hour: 0, volume: @volume - ran, sent: @sent + ran }
 }
 
 // Carries the latest allowances forward to the start of `day`.
-fn as_day_begins(edit tx: Tx, accounts: Accounts, day: Date) -> Map<Int, Allowance> {
+pub fn as_day_begins(edit tx: Tx, accounts: Accounts, day: Date) -> Map<Int, Allowance> {
   latest = tx.all<Allowance>("""
     select * from {accounts.allowances} where (day, hour) = (
       select day, hour from {accounts.allowances} where (day, hour) <= ({day}, 0)
@@ -190,9 +156,7 @@ fn as_day_begins(edit tx: Tx, accounts: Accounts, day: Date) -> Map<Int, Allowan
   between =
     demands.totals_for_days_without_allowances(edit tx, accounts, "day > {since} and day < {day}")
   Map.of(latest, allowance => {
-    Allowance { district_id, hour, volume, sent, .. } = allowance
-    due = (that_day.get(district_id) else []).sum(demand => demand.due_from(hour))
-    ran = timetable.total_released(volume, due + (between.get(district_id) else 0))
-    (district_id, Allowance { district_id, day, hour: 0, volume: volume - ran, sent: sent + ran })
+    id = allowance.district_id
+    (id, allowance.carried_to(day, that_day.get(id) else [], between.get(id) else 0))
   })
 }

@@ -18,7 +18,7 @@ import ./canals
 import ./curve { Level }
 import ./ledger { Entry }
 import ./portions
-import ./standings { last_entered }
+import ./books { last_entered }
 import ./survey
 import ./units { PositiveVolume, Volume }
 
@@ -162,7 +162,7 @@ fn enter_day(operator: Operator, edit tx: Tx, readings: Readings) -> SavedDay {
   stored = survey.volume_at(edit tx, level)
 
   // A district that the opening lists goes on from its entry there, even before its first day.
-  shares = standings.shares_after(edit tx, last.day, access.all_entries(operator).read_only())
+  shares = books.shares_after(edit tx, last.day, access.all_entries(operator).read_only())
   districts = load_allotments(operator, edit tx, shares.keys(), added_by: day)
   plans = allowances.load(edit tx, access.all_accounts(operator), last.day, day)
   owners = districts.map(district => {

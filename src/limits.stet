@@ -10,7 +10,7 @@ import server/verbs { Verbs }
 import ./access { Limit, Operator }
 import ./canals
 import ./flows
-import ./standings
+import ./books
 import ./units { Volume }
 
 pub fn add_routes(edit router: http.Router<Text>) {
@@ -50,7 +50,7 @@ fn add_limit(operator: Operator, edit tx: Tx, new: NewLimit) -> Created<Limit> {
     returning *
     """))
 
-  first_hour = standings.first_open_hour(standings.last_entered(edit tx))
+  first_hour = books.first_open_hour(books.last_entered(edit tx))
   flows.check_waiting_orders(operator, edit tx, first_hour)
   Created(added)
 }

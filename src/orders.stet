@@ -12,6 +12,7 @@ import server/verbs { Verbs }
 import ./access { Day, District, Draws, Operator, Orders, Viewer }
 import ./allowances
 import ./booking
+import ./books { Cutoff }
 import ./calendar
 import ./canals { Gate, Route }
 import ./flows
@@ -67,20 +68,16 @@ fn Order.start(self) -> Int { calendar.hour_number(@release_day, @release_hour) 
 fn place_order(district: District, edit tx: Tx, new: NewOrder) -> Created<Order> {
   found = tx.find<Gate>(access.own_gates(district), new.gate_id)
   gate = error.check_field("gate_id", found, "isn't one of your gates")
-  last = standings.last_entered(edit tx)
-    else fail error.conflict("the books aren't open yet", code: "not_open")
-
+  cutoff = books.required_cutoff(edit tx)
   (orders, draws) = (access.own_orders(district), access.own_draws(district))
-  if is_at_quota(edit tx, orders.read_only(), last) {
+  if is_at_quota(edit tx, orders.read_only(), cutoff) {
     fail error.conflict("you can have at most {max_open_orders} open orders", code: "over_quota")
   }
 
-  first_hour = standings.first_open_hour(last)
-  accounts = access.own_accounts(district)
-  standing = allowances.standing(edit tx, accounts, gate.district_id, last.day, first_hour)
+  standing = standings.of_district(edit tx, access.own_accounts(district), gate.district_id, cutoff)
   route = canals.route_to(edit tx, gate)
   wanted = Flow { hour: calendar.hour_number(new.day, 0), volume: new.volume }
-  release = booking.accept(route.stretches, wanted, standing, first_hour) catch refusal {
+  release = booking.accept(route.stretches, wanted, standing, cutoff.first_hour) catch refusal {
     fail explain(refusal, standing.available())
   }
 
@@ -113,25 +110,24 @@ fn add_draws(edit tx: Tx, draws: sql.Writable<Draws>, order: Order, release: Flo
   }
 }
 
-fn is_at_quota(edit tx: Tx, own_orders: sql.Rows<Orders>, last: Day) -> Bool {
-  row.required(tx.one<Int>("select count(*) from {own_orders} where day > {last.day}"))
+fn is_at_quota(edit tx: Tx, own_orders: sql.Rows<Orders>, cutoff: Cutoff) -> Bool {
+  row.required(tx.one<Int>("select count(*) from {own_orders} where day > {cutoff.as_of}"))
     >= max_open_orders
 }
 
 // Rule 9. This has to allow for each way that `place_order` refuses.
 fn show_room(viewer: Viewer, edit tx: Tx, id: Int, day: Date) -> Offer {
   gate = error.found(tx.find<Gate>(access.visible_gates(viewer), id))
-  last = standings.last_entered(edit tx) else return Offer { volume: 0, limited_by: :not_open }
+  cutoff = books.cutoff(edit tx) else return Offer { volume: 0, limited_by: :not_open }
   orders = access.visible_orders(viewer).where("district_id = {gate.district_id}")
-  if is_at_quota(edit tx, orders, last) { return Offer { volume: 0, limited_by: :over_quota } }
+  if is_at_quota(edit tx, orders, cutoff) { return Offer { volume: 0, limited_by: :over_quota } }
 
-  first_hour = standings.first_open_hour(last)
-  accounts = access.visible_accounts(viewer)
-  standing = allowances.standing(edit tx, accounts, gate.district_id, last.day, first_hour)
+  standing =
+    standings.of_district(edit tx, access.visible_accounts(viewer), gate.district_id, cutoff)
   route = canals.route_to(edit tx, gate)
   hour = calendar.hour_number(day, 0)
   flows.room_on(edit tx, route, hour - routing.travel_hours(route.stretches))
-    .offer(route.stretches, hour, standing, first_hour)
+    .offer(route.stretches, hour, standing, cutoff.first_hour)
 }
 
 // `water` is the most that the order could have had.
@@ -160,7 +156,7 @@ fn show_order(viewer: Viewer, edit tx: Tx, id: Int) -> Order {
 // The operator can cancel too, as when a canal is closed. The order's draws are deleted with it.
 fn cancel_order(viewer: Viewer, edit tx: Tx, id: Int) {
   order = show_order(viewer, edit tx, id)
-  check_is_waiting(order, standings.first_open_hour(standings.last_entered(edit tx)))
+  check_is_waiting(order, books.first_open_hour(books.last_entered(edit tx)))
   access.delete_order(viewer, edit tx, id)
 }
 
@@ -198,19 +194,17 @@ fn change_order(district: District, edit tx: Tx, id: Int, patch: http.Patch<Term
   (orders, draws) = (access.own_orders(district), access.own_draws(district))
   before = error.found(tx.find<Order>(orders, id))
   Terms { day, volume } = patch.applied_to(Terms { day: before.day, volume: before.volume })
-  last = standings.last_entered(edit tx)
-    else fail error.conflict("the books aren't open yet", code: "not_open")
+  cutoff = books.required_cutoff(edit tx)
 
   // None of a waiting order's release is in the books, so it's all still committed.
-  first_hour = standings.first_open_hour(last)
-  check_is_waiting(before, first_hour)
-  accounts = access.own_accounts(district)
-  var standing = allowances.standing(edit tx, accounts, before.district_id, last.day, first_hour)
+  check_is_waiting(before, cutoff.first_hour)
+  var standing =
+    standings.of_district(edit tx, access.own_accounts(district), before.district_id, cutoff)
   gate = row.required(tx.find<Gate>(access.own_gates(district), before.gate_id))
   route = canals.route_to(edit tx, gate)
   wanted = Flow { hour: calendar.hour_number(day, 0), volume }
   release = standing.accept_change(
-    route.stretches, wanted, before.release_volume, first_hour,
+    route.stretches, wanted, before.release_volume, cutoff.first_hour,
   ) catch refusal {
     fail explain(refusal, before.release_volume + standing.available())
   }
@@ -234,10 +228,10 @@ fn change_order(district: District, edit tx: Tx, id: Int, patch: http.Patch<Term
 // Works out a new release for each order at `gates` whose water hasn't started to leave the dam.
 // It fails if one of them could no longer be kept.
 pub fn replan(operator: Operator, edit tx: Tx, gates: [Gate]) {
-  last = standings.last_entered(edit tx)
+  last = books.last_entered(edit tx)
 
   // Both steps go by one reading of the clock, or a release that's moved could miss the second.
-  first_hour = standings.first_open_hour(last)
+  first_hour = books.first_open_hour(last)
   renew_releases(operator, edit tx, gates, last, first_hour)
   flows.check_waiting_orders(operator, edit tx, first_hour)
 }
@@ -256,7 +250,8 @@ fn renew_releases(operator: Operator, edit tx: Tx, gates: [Gate], last: Day?, fi
   as_of = last?.day else fail error.conflict("open the books first", code: "not_open")
   accounts = access.all_accounts(operator)
   for district_id, own_gates in affected.group_by(gate => gate.district_id) {
-    var standing = allowances.standing(edit tx, accounts, district_id, as_of, first_hour)
+    var standing =
+      standings.of_district(edit tx, accounts, district_id, Cutoff { as_of, first_hour })
     for gate in own_gates {
       route = canals.route_to(edit tx, gate).stretches
       for order in tx.all<Order>("select * from {waiting} where gate_id = {gate.id} order by id") {

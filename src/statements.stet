@@ -9,7 +9,7 @@ import server/http
 import server/owned
 import server/verbs { Verbs }
 import ./access { Viewer }
-import ./allowances
+import ./books
 import ./ledger { Entry }
 import ./standings
 import ./units { PositiveVolume, Volume }
@@ -41,17 +41,15 @@ fn show_statement(viewer: Viewer, edit tx: Tx, id: Int, paging: owned.Wanted<400
   space = error.found(
     tx.one<PositiveVolume>("select space from {access.visible_districts(viewer)} where id = {id}")
   )
-  last = standings.last_entered(edit tx)
-    else fail error.conflict("the books aren't open yet", code: "not_open")
-
+  cutoff = books.required_cutoff(edit tx)
   accounts = access.visible_accounts(viewer)
-  standing = allowances.standing(edit tx, accounts, id, last.day, standings.first_open_hour(last))
+  standing = standings.of_district(edit tx, accounts, id, cutoff)
   page = tx.page<DatedEntry>(accounts.of_district(id).entries, "day desc", paging.page())
   lines = page.items.map(each => Line { day: each.day, entry: format.Flat(each.entry) })
 
   Statement {
     district_id: id,
-    as_of: last.day,
+    as_of: cutoff.as_of,
     space,
     share: standing.share,
     above_space: max(standing.share - space, 0),
