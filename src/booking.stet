@@ -1,7 +1,7 @@
 // Decides whether an order can be accepted, and which days its release is drawn on.
 import ./portions
 import ./routing { Flow, Stretch, arriving }
-import ./units { PositiveVolume, Volume }
+import ./units { HourOfDay, PositiveVolume, Volume }
 
 // `share` is a district's water after the last day that was entered. `committed` is what the
 // schedule has sent it since, plus what's ordered for the hours to come. Water that was stopped, or
@@ -80,8 +80,8 @@ fn release_from(water: Volume, route: [Stretch], wanted: Flow, first_hour: Int) 
 // The part of a release that leaves the dam on one day.
 pub data Draw {
   day_number: Int,
-  from_hour: units.HourOfDay,
-  until_hour: units.HourOfDay,
+  from_hour: HourOfDay,
+  until_hour: HourOfDay,
   volume: PositiveVolume,
 }
 

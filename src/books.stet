@@ -13,7 +13,7 @@ pub fn last_entered(edit tx: Tx) -> Day? {
 
 // The earliest hour whose releases can still be changed. That's the next one, unless the clock has
 // been set back into a day that's already in the books. Use this to judge an order, a limit or a
-// stretch. Whatever saves an allowance has to use `first_hour_to_plan` instead.
+// stretch. Whatever saves an allowance has to use `renewals.first_hour_to_plan` instead.
 pub fn first_open_hour(last: Day?) -> Int {
   next = calendar.current_hour() + 1
   if last is some(entered) { max(next, calendar.hour_number(entered.day, 24)) } else { next }

@@ -12,13 +12,14 @@ import server/row
 import server/row_ids { Id }
 import server/verbs { Verbs }
 import ./access { Day, Days, Operator, Viewer }
-import ./allowances
+import ./books { last_entered }
 import ./calendar
 import ./canals
 import ./curve { Level }
 import ./ledger { Entry }
+import ./plans
 import ./portions
-import ./books { last_entered }
+import ./renewals
 import ./survey
 import ./units { PositiveVolume, Volume }
 
@@ -87,7 +88,7 @@ SavedDay is http.Reply {
 fn save(operator: Operator, edit tx: Tx, totals: Day, postings: [Posting]) -> SavedDay {
   tx.insert(access.all_days(operator), totals)
   _ = tx.insert_all(access.all_entries(operator), postings)
-  allowances.renew(operator, edit tx)
+  renewals.renew(operator, edit tx)
   id = tx.one<Id<Days>>(
     "select id from {access.all_days(operator)} where day = {totals.day} and id is not null"
   )
@@ -164,9 +165,9 @@ fn enter_day(operator: Operator, edit tx: Tx, readings: Readings) -> SavedDay {
   // A district that the opening lists goes on from its entry there, even before its first day.
   shares = books.shares_after(edit tx, last.day, access.all_entries(operator).read_only())
   districts = load_allotments(operator, edit tx, shares.keys(), added_by: day)
-  plans = allowances.load(edit tx, access.all_accounts(operator), last.day, day)
+  planned = plans.load(edit tx, access.all_accounts(operator), last.day, day)
   owners = districts.map(district => {
-    plan = plans.of_district(district.id)
+    plan = planned.of_district(district.id)
     ledger.Owner { space: district.space, share: plan.share, scheduled: plan.total() }
   })
 
@@ -202,5 +203,5 @@ fn take_back_day(operator: Operator, edit tx: Tx, day: Date) {
   }
 
   tx.must_change("delete from {access.all_days(operator)} where day = {day}")
-  allowances.renew(operator, edit tx)
+  renewals.renew(operator, edit tx)
 }

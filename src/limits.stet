@@ -8,9 +8,9 @@ import server/owned
 import server/row
 import server/verbs { Verbs }
 import ./access { Limit, Operator }
+import ./books
 import ./canals
 import ./flows
-import ./books
 import ./units { Volume }
 
 pub fn add_routes(edit router: http.Router<Text>) {

@@ -10,16 +10,16 @@ import server/row
 import server/row_ids { Id }
 import server/verbs { Verbs }
 import ./access { Day, District, Draws, Operator, Orders, Viewer }
-import ./allowances
 import ./booking
 import ./books { Cutoff }
 import ./calendar
 import ./canals { Gate, Route }
 import ./flows
+import ./renewals
 import ./room { Offer }
 import ./routing { Flow }
 import ./standings
-import ./units { PositiveVolume, Volume }
+import ./units { HourOfDay, PositiveVolume, Volume }
 
 pub fn add_routes(edit router: http.Router<Text>) {
   router.read("GET /orders", list_orders)
@@ -59,7 +59,7 @@ data Order is Json, Row {
   loss: Volume,
   release_volume: PositiveVolume,
   release_day: Date,
-  release_hour: units.HourOfDay,
+  release_hour: HourOfDay,
   stopped_after: Int?,
 }
 
@@ -174,7 +174,7 @@ fn stop_order(operator: Operator, edit tx: Tx, id: Int) -> Order {
   before = error.found(tx.find<Order>(orders, id))
 
   // The stop and its allowances have to go by one reading of the clock.
-  hour = allowances.first_hour_to_plan(operator, edit tx)
+  hour = renewals.first_hour_to_plan(operator, edit tx)
   begun_hours = hour - before.start()
   if before.stopped_after is not none or not (0 < begun_hours < 24) {
     fail error.conflict("its release isn't running", code: "not_running")
@@ -182,7 +182,7 @@ fn stop_order(operator: Operator, edit tx: Tx, id: Int) -> Order {
 
   after = Order { ..before, stopped_after: begun_hours }
   tx.must_change("update {orders} set stopped_after = {begun_hours} where id = {id}")
-  allowances.renew_from(operator, edit tx, hour)
+  renewals.renew_from(operator, edit tx, hour)
   after
 }
 

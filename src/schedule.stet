@@ -6,9 +6,9 @@ import server/db { Tx }
 import server/http
 import server/verbs { Verbs }
 import ./access { Viewer }
-import ./allowances
+import ./plans
 import ./timetable { Demand }
-import ./units { Volume }
+import ./units { HourOfDay, Volume }
 
 pub fn add_routes(edit router: http.Router<Text>) {
   // Every release is planned again for each hour that had a stop or a change to the books.
@@ -19,8 +19,8 @@ pub fn add_routes(edit router: http.Router<Text>) {
 // an order was stopped.
 data Release is Json {
   gate_id: Int,
-  from_hour: units.HourOfDay,
-  until_hour: units.HourOfDay,
+  from_hour: HourOfDay,
+  until_hour: HourOfDay,
   ordered: Int,
   volume: Int,
 }
@@ -47,10 +47,10 @@ fn show_schedule(viewer: Viewer, edit tx: Tx, day: Date) -> Schedule {
   ) else fail error.conflict("the books don't open before that day", code: "not_open")
 
   is_forecast = time.days_between(as_of, day) > 1
-  plans = allowances.load(edit tx, access.visible_accounts(viewer), as_of, day)
+  planned = plans.load(edit tx, access.visible_accounts(viewer), as_of, day)
   var districts = List<DistrictPlan>(), all = List<timetable.Release>()
   for district_id in tx.all<Int>("select id from {access.visible_districts(viewer)} order by id") {
-    plan = plans.of_district(district_id)
+    plan = planned.of_district(district_id)
     releases = plan.releases.map(show)
     districts.push(DistrictPlan {
       district_id,

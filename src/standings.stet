@@ -7,6 +7,7 @@ import ./booking { Standing }
 import ./books { Cutoff }
 import ./calendar
 import ./demands
+import ./plans
 import ./timetable { Demand }
 
 pub fn of_district(edit tx: Tx, accounts: Accounts, district_id: Int, cutoff: Cutoff) -> Standing {
@@ -49,7 +50,7 @@ fn committed_to(
     }
 
     that_day = renewed.get(day) else []
-    releases = allowances.plan_day(due.get(day) else [], latest.volume, that_day)
+    releases = plans.plan_day(due.get(day) else [], latest.volume, that_day)
     begun_hours = (first_hour - calendar.hour_number(day, 0)).clamp(0, 24)
     committed += releases.sum(release => release.committed(begun_hours))
     latest = that_day.last() else latest

@@ -3,20 +3,20 @@ import ./portions { has_no_negatives }
 import ./units { HourOfDay, Volume }
 
 // From `hour` on, a demand is planned without `volume` of what was ordered.
-pub data Stop { hour: units.HourOfDay, volume: Size }
+pub data Stop { hour: HourOfDay, volume: Size }
 
 // A gate's orders that leave the dam over the same hours. `volume` includes those that were
 // stopped.
 pub data Demand {
   district_id: Int,
   gate_id: Int,
-  from_hour: units.HourOfDay,
-  until_hour: units.HourOfDay,
+  from_hour: HourOfDay,
+  until_hour: HourOfDay,
   volume: Size,
   stops: List<Stop> = [],
 } where from_hour < until_hour and stops.sum(stop => i128(stop.volume)) <= volume
 
-fn Demand.stopped_by(self, hour: units.HourOfDay) -> Int {
+fn Demand.stopped_by(self, hour: HourOfDay) -> Int {
   claim never panics
   claim 0 <= result <= @volume
   claim if @stops.all(stop => stop.hour <= hour) { result == @stops.sum(stop => stop.volume) }
@@ -25,12 +25,12 @@ fn Demand.stopped_by(self, hour: units.HourOfDay) -> Int {
 }
 
 // How the orders that haven't been stopped by `hour` are spread over the day.
-fn Demand.ordered_as_of(self, hour: units.HourOfDay) -> Hourly {
+fn Demand.ordered_as_of(self, hour: HourOfDay) -> Hourly {
   spread(@volume - @stopped_by(hour), @from_hour, @until_hour)
 }
 
 // What's ordered for `hour` and the rest of the day, as that hour begins.
-pub fn Demand.due_from(self, hour: units.HourOfDay) -> Int {
+pub fn Demand.due_from(self, hour: HourOfDay) -> Int {
   spec running = @volume - @stops.sum(stop => if stop.hour <= hour { Int(stop.volume) } else { 0 })
 
   claim 0 <= result <= running <= @volume
@@ -44,7 +44,7 @@ pub fn Demand.due_from(self, hour: units.HourOfDay) -> Int {
 pub type Hourly = List<Int> where it.size == 24
 
 // Spreads `volume` evenly over some hours, with any odd cubic meters in the earliest.
-fn spread(volume: Int, from_hour: units.HourOfDay, until_hour: units.HourOfDay) -> Hourly {
+fn spread(volume: Int, from_hour: HourOfDay, until_hour: HourOfDay) -> Hourly {
   require volume == 0 or (volume > 0 and from_hour < until_hour)
 
   claim never panics
@@ -76,7 +76,7 @@ pub data Release { demand: Demand, hourly: Hourly = List.filled(24, 0) }
 pub fn Release.volume(self) -> Int { @hourly.sum() }
 
 // What counts against the district's share, when `hour` is the first that hasn't begun.
-pub fn Release.committed(self, hour: units.HourOfDay) -> Int {
+pub fn Release.committed(self, hour: HourOfDay) -> Int {
   // Nothing counts but what was sent, and what would be if there's the water. A stop is only later
   // than `hour` if the clock has been set back.
   claim if @demand.stops.all(stop => stop.hour <= hour) {
@@ -87,10 +87,10 @@ pub fn Release.committed(self, hour: units.HourOfDay) -> Int {
   @hourly[..hour].sum() + to_come.sum()
 }
 
-spec fn Release.to_come(self, hour: units.HourOfDay) -> Int { @hourly[hour..].sum() }
+spec fn Release.to_come(self, hour: HourOfDay) -> Int { @hourly[hour..].sum() }
 
 // Plans `part` for what's left of this release from `hour` on.
-fn Release.with_part(self, part: Int, hour: units.HourOfDay) -> Release {
+fn Release.with_part(self, part: Int, hour: HourOfDay) -> Release {
   require part == 0 or (part > 0 and hour < @demand.until_hour)
 
   claim result.demand == @demand and result.hourly[..hour] == @hourly[..hour]
@@ -101,7 +101,7 @@ fn Release.with_part(self, part: Int, hour: units.HourOfDay) -> Release {
 }
 
 // Plans the hours from `hour` on, when the district has `water` for them.
-pub fn replan(releases: [Release], hour: units.HourOfDay, water: Volume) -> List<Release> {
+pub fn replan(releases: [Release], hour: HourOfDay, water: Volume) -> List<Release> {
   // The hours that have begun stay as they were.
   claim result.size == releases.size
   claim every i, release in result {
@@ -132,7 +132,7 @@ pub fn replan(releases: [Release], hour: units.HourOfDay, water: Volume) -> List
 // Returns what to release of `water` for each of a day's orders, given the hour that each starts.
 // If evaporation has left too little for them all, the earliest are served first, since one may
 // have run by the time that a later one is canceled or moved.
-fn ration(water: Volume, ordered: [Int], starts: [units.HourOfDay]) -> List<Int> {
+fn ration(water: Volume, ordered: [Int], starts: [HourOfDay]) -> List<Int> {
   require starts.size == ordered.size
   proved require has_no_negatives(ordered)
 
@@ -190,7 +190,7 @@ fn ration(water: Volume, ordered: [Int], starts: [units.HourOfDay]) -> List<Int>
 }
 
 // Keeps the volumes that start at `hour`, with zero in place of each other one.
-fn starting_at(hour: Int, volumes: [Int], starts: [units.HourOfDay]) -> List<Int> {
+fn starting_at(hour: Int, volumes: [Int], starts: [HourOfDay]) -> List<Int> {
   require starts.size == volumes.size
 
   claim result.size == volumes.size
@@ -233,12 +233,12 @@ pub data Plan { share: Volume, sent_by_books: Int, sent_by_midnight: Int, releas
 
 pub fn Plan.total(self) -> Int { @releases.sum(release => release.volume()) }
 
-pub fn Plan.sent_by(self, hour: units.HourOfDay) -> Int {
+pub fn Plan.sent_by(self, hour: HourOfDay) -> Int {
   @sent_by_midnight + @releases.sum(release => release.hourly[..hour].sum())
 }
 
 // The share, less what the schedule sends from then until `hour` begins.
-pub fn Plan.left_at(self, hour: units.HourOfDay) -> Volume {
+pub fn Plan.left_at(self, hour: HourOfDay) -> Volume {
   spec sent = @sent_by_midnight - @sent_by_books + @releases.sum(each => each.hourly[..hour].sum())
   claim result <= @share and if sent >= 0 { result == max(@share - sent, 0) }
 
