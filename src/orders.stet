@@ -65,12 +65,16 @@ data Order is Json, Row {
 
 fn Order.start(self) -> Int { calendar.hour_number(@release_day, @release_hour) }
 
+// What has to reach the gate.
+fn Order.wanted(self) -> Flow {
+  Flow { hour: calendar.hour_number(@day, 0), volume: @volume }
+}
+
 fn place_order(district: District, edit tx: Tx, new: NewOrder) -> Created<Order> {
   found = tx.find<Gate>(access.own_gates(district), new.gate_id)
   gate = error.check_field("gate_id", found, "isn't one of your gates")
   cutoff = books.required_cutoff(edit tx)
-  (orders, draws) = (access.own_orders(district), access.own_draws(district))
-  if is_at_quota(edit tx, orders.read_only(), cutoff) {
+  if is_at_quota(edit tx, access.own_orders(district).read_only(), cutoff) {
     fail error.conflict("you can have at most {max_open_orders} open orders", code: "over_quota")
   }
 
@@ -82,31 +86,13 @@ fn place_order(district: District, edit tx: Tx, new: NewOrder) -> Created<Order>
   }
 
   check_has_room(edit tx, route, release)
-  (release_day, release_hour) = calendar.day_and_hour(release.hour)
-  order = row.required(tx.execute_one<Order>("""
-    insert into {orders} (gate_id, day, volume, release_volume, release_day, release_hour)
-    values ({new.gate_id}, {new.day}, {new.volume}, {release.volume}, {release_day}, {release_hour})
-    returning *
-    """))
-
-  add_draws(edit tx, draws, order, release)
-  Created(order)
+  Created(insert(district, edit tx, new, release))
 }
 
 fn check_has_room(edit tx: Tx, route: Route, release: Flow, replacing: Int? = none) {
   if not flows.room_on(edit tx, route, release.hour, replacing)
       .fits(route.stretches, release.volume) {
     fail error.conflict("there isn't room for that much on the way", code: "over_capacity")
-  }
-}
-
-fn add_draws(edit tx: Tx, draws: sql.Writable<Draws>, order: Order, release: Flow) {
-  for draw in booking.draws(release) {
-    tx.execute("""
-      insert into {draws} (order_id, gate_id, day, from_hour, until_hour, volume)
-      values ({order.id}, {order.gate_id}, {Date.from_day_number(draw.day_number)},
-        {draw.from_hour}, {draw.until_hour}, {draw.volume})
-      """)
   }
 }
 
@@ -191,7 +177,7 @@ fn stop_order(operator: Operator, edit tx: Tx, id: Int) -> Order {
 data Terms is Json { day: Date, volume: PositiveVolume }
 
 fn change_order(district: District, edit tx: Tx, id: Int, patch: http.Patch<Terms>) -> Order {
-  (orders, draws) = (access.own_orders(district), access.own_draws(district))
+  orders = access.own_orders(district)
   before = error.found(tx.find<Order>(orders, id))
   Terms { day, volume } = patch.applied_to(Terms { day: before.day, volume: before.volume })
   cutoff = books.required_cutoff(edit tx)
@@ -202,25 +188,89 @@ fn change_order(district: District, edit tx: Tx, id: Int, patch: http.Patch<Term
     standings.of_district(edit tx, access.own_accounts(district), before.district_id, cutoff)
   gate = row.required(tx.find<Gate>(access.own_gates(district), before.gate_id))
   route = canals.route_to(edit tx, gate)
-  wanted = Flow { hour: calendar.hour_number(day, 0), volume }
+  changed = Order { ..before, day, volume }
   release = standing.accept_change(
-    route.stretches, wanted, before.release_volume, cutoff.first_hour,
+    route.stretches,
+    changed.wanted(),
+    before.release_volume,
+    cutoff.first_hour,
   ) catch refusal {
     fail explain(refusal, before.release_volume + standing.available())
   }
 
   check_has_room(edit tx, route, release, replacing: id)
+  save_release(edit tx, orders, access.own_draws(district), changed, release)
+}
+
+// ## Saving an order
+
+fn insert(district: District, edit tx: Tx, new: NewOrder, release: Flow) -> Order {
   (release_day, release_hour) = calendar.day_and_hour(release.hour)
-  after = row.required(tx.execute_one<Order>("""
-    update {orders}
-    set day = {day}, volume = {volume}, release_volume = {release.volume},
-      release_day = {release_day}, release_hour = {release_hour}
-    where id = {id} returning *
+  order = row.required(tx.execute_one<Order>("""
+    insert into {access.own_orders(district)}
+      (gate_id, day, volume, release_volume, release_day, release_hour)
+    values ({new.gate_id}, {new.day}, {new.volume}, {release.volume}, {release_day}, {release_hour})
+    returning *
     """))
 
-  tx.execute("delete from {draws} where order_id = {id}")
-  add_draws(edit tx, draws, after, release)
-  after
+  add_draws(edit tx, access.own_draws(district), order, release)
+  order
+}
+
+// Saves a waiting order's day and volume, with a new release for them, and returns it as it then
+// is. This reads nothing back, so that a stretch's change can send thousands without waiting for
+// each.
+fn save_release<W: sql.Inserted>(
+  edit tx: Tx,
+  orders: sql.Writable<Orders, W>,
+  draws: sql.Writable<Draws, W>,
+  order: Order,
+  release: Flow,
+) -> Order {
+  (release_day, release_hour) = calendar.day_and_hour(release.hour)
+  tx.must_change("""
+    update {orders}
+    set day = {order.day}, volume = {order.volume}, release_volume = {release.volume},
+      release_day = {release_day}, release_hour = {release_hour}
+    where id = {order.id}
+    """)
+
+  tx.execute("""
+    delete from {draws} where district_id = {order.district_id} and order_id = {order.id}
+    """)
+
+  add_draws(edit tx, draws, order, release)
+  loss = release.volume - order.volume
+  Order { ..order, loss, release_volume: release.volume, release_day, release_hour }
+}
+
+data SavedDraw is Row {
+  district_id: Int,
+  order_id: Id<Orders>,
+  gate_id: Int,
+  day: Date,
+  from_hour: HourOfDay,
+  until_hour: HourOfDay,
+  volume: PositiveVolume,
+}
+
+fn add_draws<W: sql.Inserted>(
+  edit tx: Tx,
+  draws: sql.Writable<Draws, W>,
+  order: Order,
+  release: Flow,
+) {
+  for draw in booking.draws(release) {
+    tx.insert(draws, SavedDraw {
+      district_id: order.district_id,
+      order_id: order.id,
+      gate_id: order.gate_id,
+      day: Date.from_day_number(draw.day_number),
+      from_hour: draw.from_hour,
+      until_hour: draw.until_hour,
+      volume: draw.volume,
+    })
+  }
 }
 
 // ## When a canal changes
@@ -255,14 +305,22 @@ fn renew_releases(operator: Operator, edit tx: Tx, gates: [Gate], last: Day?, fi
     for gate in own_gates {
       route = canals.route_to(edit tx, gate).stretches
       for order in tx.all<Order>("select * from {waiting} where gate_id = {gate.id} order by id") {
-        wanted = Flow { hour: calendar.hour_number(order.day, 0), volume: order.volume }
         release = standing.accept_change(
-          route, wanted, order.release_volume, first_hour,
+          route,
+          order.wanted(),
+          order.release_volume,
+          first_hour,
         ) catch refusal {
           fail explain_obstacle(refusal, order)
         }
 
-        save_release(operator, edit tx, order, release)
+        _ = save_release(
+          edit tx,
+          access.all_orders(operator),
+          access.all_draws(operator),
+          order,
+          release,
+        )
       }
     }
   }
@@ -276,27 +334,5 @@ fn explain_obstacle(refusal: booking.Refusal, order: Order) -> error.Error {
       "order {order.id} would no longer be covered, so cancel it first",
       code: "not_covered",
     )
-  }
-}
-
-fn save_release(operator: Operator, edit tx: Tx, order: Order, release: Flow) {
-  (day, hour) = calendar.day_and_hour(release.hour)
-  tx.must_change("""
-    update {access.all_orders(operator)}
-    set release_volume = {release.volume}, release_day = {day}, release_hour = {hour}
-    where id = {order.id}
-    """)
-
-  draws = access.all_draws(operator)
-  tx.execute("""
-    delete from {draws} where district_id = {order.district_id} and order_id = {order.id}
-    """)
-
-  for draw in booking.draws(release) {
-    tx.execute("""
-      insert into {draws} (district_id, order_id, gate_id, day, from_hour, until_hour, volume)
-      values ({order.district_id}, {order.id}, {order.gate_id},
-        {Date.from_day_number(draw.day_number)}, {draw.from_hour}, {draw.until_hour}, {draw.volume})
-      """)
   }
 }
