@@ -9,7 +9,6 @@ import server/row
 import server/row_ids { Id }
 import server/verbs { Verbs }
 import ./access { Gates, Operator, Stretch, Viewer }
-import ./orders
 import ./routing { Seepage, TravelHours }
 import ./units { Name, NewName }
 
@@ -18,13 +17,9 @@ pub fn add_routes(edit router: http.Router<Text>) {
   router.read("GET /stretches", list_stretches)
   router.change("POST /gates", add_gate)
   router.read("GET /gates", list_gates)
-
-  // This may plan every open order again, and one gate can have 10,000 of them.
-  router.with(http.Options { time_limit: longest_change, cpu: 10s }, group => {
-    group.change("PATCH /stretches/:id", change_stretch)
-  })
 }
 
+// How long a stretch's change may take, and so how long other writes may have to wait for one.
 pub const longest_change = 5m
 
 const max_stretches = 2_000
@@ -60,27 +55,6 @@ pub fn check_stretch_exists(edit tx: Tx, field: Str, id: Int) {
 
 fn list_stretches(_: SignedIn<Text>, paging: owned.Wanted<500>) -> Page<Stretch> {
   db.page<Stretch>(access.stretches(), "id", paging.page())
-}
-
-data Terms is Json { name: Name, travel_hours: TravelHours, seepage_percent: Seepage }
-
-fn change_stretch(operator: Operator, edit tx: Tx, id: Int, patch: http.Patch<Terms>) -> Stretch {
-  stretches = access.all_stretches(operator)
-  before = error.found(tx.find<Stretch>(stretches, id))
-  Terms { name, travel_hours, seepage_percent } = patch.applied_to(Terms {
-    name: before.name,
-    travel_hours: before.travel_hours,
-    seepage_percent: before.seepage_percent,
-  })
-
-  units.check_renaming(before.name, name)
-  after = Stretch { ..copy before, name, travel_hours, seepage_percent }
-  tx.save(stretches, before, after)
-  if (travel_hours, seepage_percent) != (before.travel_hours, before.seepage_percent) {
-    orders.replan(operator, edit tx, gates_below(operator, edit tx, id))
-  }
-
-  after
 }
 
 // ## Gates
@@ -127,18 +101,6 @@ pub fn route_to(edit tx: Tx, gate: Gate) -> Route {
       seepage: leg.seepage_percent,
     }),
   }
-}
-
-// Returns the gates whose water passes through a stretch.
-fn gates_below(operator: Operator, edit tx: Tx, stretch_id: Int) -> List<Gate> {
-  tx.all<Gate>("""
-    with recursive below as (
-      select id from {access.stretches()} where id = {stretch_id}
-      union all
-      select stretch.id from below join {access.stretches()} on stretch.upstream_id = below.id)
-    select * from {access.all_gates(operator)}
-    where stretch_id in (select id from below) order by id
-    """)
 }
 
 fn list_gates(viewer: Viewer, paging: owned.Wanted<500>) -> Page<Gate> {

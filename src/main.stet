@@ -17,9 +17,11 @@ import ./deliveries
 import ./districts
 import ./flows
 import ./limits
+import ./offers
 import ./orders
 import ./schedule
 import ./statements
+import ./stretch_changes
 import ./survey
 
 fn add_routes(edit router: http.Router<Text>) {
@@ -27,9 +29,11 @@ fn add_routes(edit router: http.Router<Text>) {
   survey.add_routes(edit router)
   days.add_routes(edit router)
   canals.add_routes(edit router)
+  stretch_changes.add_routes(edit router)
   limits.add_routes(edit router)
   flows.add_routes(edit router)
   orders.add_routes(edit router)
+  offers.add_routes(edit router)
   schedule.add_routes(edit router)
   statements.add_routes(edit router)
   deliveries.add_routes(edit router)

@@ -9,14 +9,13 @@ import server/owned
 import server/row
 import server/row_ids { Id }
 import server/verbs { Verbs }
-import ./access { Day, District, Draws, Operator, Orders, Viewer }
+import ./access { District, Draws, Operator, Orders, Viewer }
 import ./booking
 import ./books { Cutoff }
 import ./calendar
 import ./canals { Gate, Route }
 import ./flows
 import ./renewals
-import ./room { Offer }
 import ./routing { Flow }
 import ./standings
 import ./units { HourOfDay, PositiveVolume, Volume }
@@ -36,21 +35,11 @@ pub fn add_routes(edit router: http.Router<Text>) {
       group.change("POST /orders/:id/stop", stop_order)
     },
   )
-
-  router.with(
-    http.Options { cpu: flows.longest_check },
-    group => group.query("GET /gates/:id/room/:day", show_room),
-  )
 }
-
-// For each district, counting the orders whose day isn't in the books yet.
-const max_open_orders = 10_000
-
-data NewOrder is Json { gate_id: Int, day: Date, volume: PositiveVolume }
 
 // `volume` reaches the gate during `day`. The release is that plus `loss`, and starts to leave the
 // dam at `release_hour` on `release_day`. It runs for 24 hours, unless it's `stopped_after` fewer.
-data Order is Json, Row {
+pub data Order is Json, Row {
   id: Id<Orders>,
   district_id: Int,
   gate_id: Int,
@@ -66,9 +55,28 @@ data Order is Json, Row {
 fn Order.start(self) -> Int { calendar.hour_number(@release_day, @release_hour) }
 
 // What has to reach the gate.
-fn Order.wanted(self) -> Flow {
+pub fn Order.wanted(self) -> Flow {
   Flow { hour: calendar.hour_number(@day, 0), volume: @volume }
 }
+
+data Filter is http.Query { from: Date? = none }
+
+fn list_orders(viewer: Viewer, filter: Filter, paging: owned.Wanted<500>) -> Page<Order> {
+  var orders = access.visible_orders(viewer)
+  if filter.from is some(from) { orders = orders.where("day >= {from}") }
+  db.page<Order>(orders, "day, id", paging.page())
+}
+
+fn show_order(viewer: Viewer, edit tx: Tx, id: Int) -> Order {
+  error.found(tx.find<Order>(access.visible_orders(viewer), id))
+}
+
+// ## Placing an order
+
+// For each district, counting the orders whose day isn't in the books yet.
+const max_open_orders = 10_000
+
+data NewOrder is Json { gate_id: Int, day: Date, volume: PositiveVolume }
 
 fn place_order(district: District, edit tx: Tx, new: NewOrder) -> Created<Order> {
   found = tx.find<Gate>(access.own_gates(district), new.gate_id)
@@ -96,24 +104,9 @@ fn check_has_room(edit tx: Tx, route: Route, release: Flow, replacing: Int? = no
   }
 }
 
-fn is_at_quota(edit tx: Tx, own_orders: sql.Rows<Orders>, cutoff: Cutoff) -> Bool {
+pub fn is_at_quota(edit tx: Tx, own_orders: sql.Rows<Orders>, cutoff: Cutoff) -> Bool {
   row.required(tx.one<Int>("select count(*) from {own_orders} where day > {cutoff.as_of}"))
     >= max_open_orders
-}
-
-// Rule 9. This has to allow for each way that `place_order` refuses.
-fn show_room(viewer: Viewer, edit tx: Tx, id: Int, day: Date) -> Offer {
-  gate = error.found(tx.find<Gate>(access.visible_gates(viewer), id))
-  cutoff = books.cutoff(edit tx) else return Offer { volume: 0, limited_by: :not_open }
-  orders = access.visible_orders(viewer).where("district_id = {gate.district_id}")
-  if is_at_quota(edit tx, orders, cutoff) { return Offer { volume: 0, limited_by: :over_quota } }
-
-  standing =
-    standings.of_district(edit tx, access.visible_accounts(viewer), gate.district_id, cutoff)
-  route = canals.route_to(edit tx, gate)
-  hour = calendar.hour_number(day, 0)
-  flows.room_on(edit tx, route, hour - routing.travel_hours(route.stretches))
-    .offer(route.stretches, hour, standing, cutoff.first_hour)
 }
 
 // `water` is the most that the order could have had.
@@ -127,17 +120,7 @@ fn explain(refusal: booking.Refusal, water: Int) -> error.Error {
   }
 }
 
-data Filter is http.Query { from: Date? = none }
-
-fn list_orders(viewer: Viewer, filter: Filter, paging: owned.Wanted<500>) -> Page<Order> {
-  var orders = access.visible_orders(viewer)
-  if filter.from is some(from) { orders = orders.where("day >= {from}") }
-  db.page<Order>(orders, "day, id", paging.page())
-}
-
-fn show_order(viewer: Viewer, edit tx: Tx, id: Int) -> Order {
-  error.found(tx.find<Order>(access.visible_orders(viewer), id))
-}
+// ## Canceling an order, or stopping its release
 
 // The operator can cancel too, as when a canal is closed. The order's draws are deleted with it.
 fn cancel_order(viewer: Viewer, edit tx: Tx, id: Int) {
@@ -220,7 +203,7 @@ fn insert(district: District, edit tx: Tx, new: NewOrder, release: Flow) -> Orde
 // Saves a waiting order's day and volume, with a new release for them, and returns it as it then
 // is. This reads nothing back, so that a stretch's change can send thousands without waiting for
 // each.
-fn save_release<W: sql.Inserted>(
+pub fn save_release<W: sql.Inserted>(
   edit tx: Tx,
   orders: sql.Writable<Orders, W>,
   draws: sql.Writable<Draws, W>,
@@ -270,69 +253,5 @@ fn add_draws<W: sql.Inserted>(
       until_hour: draw.until_hour,
       volume: draw.volume,
     })
-  }
-}
-
-// ## When a canal changes
-
-// Works out a new release for each order at `gates` whose water hasn't started to leave the dam.
-// It fails if one of them could no longer be kept.
-pub fn replan(operator: Operator, edit tx: Tx, gates: [Gate]) {
-  last = books.last_entered(edit tx)
-
-  // Both steps go by one reading of the clock, or a release that's moved could miss the second.
-  first_hour = books.first_open_hour(last)
-  renew_releases(operator, edit tx, gates, last, first_hour)
-  flows.check_waiting_orders(operator, edit tx, first_hour)
-}
-
-fn renew_releases(operator: Operator, edit tx: Tx, gates: [Gate], last: Day?, first_hour: Int) {
-  (first_day, hour) = calendar.day_and_hour(first_hour)
-  waiting = access.all_orders(operator)
-    .read_only()
-    .where("day >= {first_day} and (release_day, release_hour) >= ({first_day}, {hour})")
-    .where("stopped_after is null")
-
-  in_use = Set.of(tx.all<Int>("select distinct gate_id from {waiting}"))
-  affected = gates.filter(gate => in_use.has(gate.id.value))
-  if affected.is_empty() { return }
-
-  as_of = last?.day else fail error.conflict("open the books first", code: "not_open")
-  accounts = access.all_accounts(operator)
-  for district_id, own_gates in affected.group_by(gate => gate.district_id) {
-    var standing =
-      standings.of_district(edit tx, accounts, district_id, Cutoff { as_of, first_hour })
-    for gate in own_gates {
-      route = canals.route_to(edit tx, gate).stretches
-      for order in tx.all<Order>("select * from {waiting} where gate_id = {gate.id} order by id") {
-        release = standing.accept_change(
-          route,
-          order.wanted(),
-          order.release_volume,
-          first_hour,
-        ) catch refusal {
-          fail explain_obstacle(refusal, order)
-        }
-
-        _ = save_release(
-          edit tx,
-          access.all_orders(operator),
-          access.all_draws(operator),
-          order,
-          release,
-        )
-      }
-    }
-  }
-}
-
-fn explain_obstacle(refusal: booking.Refusal, order: Order) -> error.Error {
-  match refusal {
-    :too_late =>
-      error.conflict("order {order.id} would be late, so cancel it first", code: "too_late")
-    :not_covered => error.conflict(
-      "order {order.id} would no longer be covered, so cancel it first",
-      code: "not_covered",
-    )
   }
 }
