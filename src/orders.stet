@@ -196,7 +196,7 @@ fn insert(district: District, edit tx: Tx, new: NewOrder, release: Flow) -> Orde
     returning *
     """))
 
-  add_draws(edit tx, access.own_draws(district), order, release)
+  for draw in order.draws() { tx.insert(access.own_draws(district), draw) }
   order
 }
 
@@ -222,13 +222,16 @@ pub fn save_release<W: sql.Inserted>(
     delete from {draws} where district_id = {order.district_id} and order_id = {order.id}
     """)
 
-  add_draws(edit tx, draws, order, release)
   loss = release.volume - order.volume
-  Order { ..order, loss, release_volume: release.volume, release_day, release_hour }
+  saved = Order { ..order, loss, release_volume: release.volume, release_day, release_hour }
+  for draw in saved.draws() {
+    tx.insert(draws, OwnedDraw { district_id: order.district_id, draw })
+  }
+
+  saved
 }
 
-data SavedDraw is Row {
-  district_id: Int,
+data OrderDraw is Row {
   order_id: Id<Orders>,
   gate_id: Int,
   day: Date,
@@ -237,21 +240,16 @@ data SavedDraw is Row {
   volume: PositiveVolume,
 }
 
-fn add_draws<W: sql.Inserted>(
-  edit tx: Tx,
-  draws: sql.Writable<Draws, W>,
-  order: Order,
-  release: Flow,
-) {
-  for draw in booking.draws(release) {
-    tx.insert(draws, SavedDraw {
-      district_id: order.district_id,
-      order_id: order.id,
-      gate_id: order.gate_id,
-      day: Date.from_day_number(draw.day_number),
-      from_hour: draw.from_hour,
-      until_hour: draw.until_hour,
-      volume: draw.volume,
-    })
-  }
+// The operator has to say whose a draw is. A district needn't, and it's quicker if it doesn't.
+data OwnedDraw is Row { district_id: Int, draw: OrderDraw }
+
+fn Order.draws(self) -> List<OrderDraw> {
+  booking.draws(Flow { hour: @start(), volume: @release_volume }).map(draw => OrderDraw {
+    order_id: @id,
+    gate_id: @gate_id,
+    day: Date.from_day_number(draw.day_number),
+    from_hour: draw.from_hour,
+    until_hour: draw.until_hour,
+    volume: draw.volume,
+  })
 }
