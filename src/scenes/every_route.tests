@@ -55,10 +55,10 @@ test "each route keeps districts apart" {
     :shared_reply("GET /survey"),
     :shared_reply("GET /days"),
 
-    // A district can tell how full its own route is. A secret below tests that it learns no more.
+    // A district can tell how full its own route is. secrets.tests sees that it learns no more.
     :shared_reply("GET /gates/:id/room/:day"),
 
-    // A date is nobody's. The secrets and seasons below test that a district sees just its own
+    // A date is nobody's. secrets.tests and seasons.tests check that a district sees just its own
     // part.
     :shared_input("GET /days/:day", "day"),
     :shared_input("GET /schedule/:day", "day"),
